@@ -1,0 +1,37 @@
+# Notes
+
+## Open questions
+The brief is silent on these. Each says what the app does today.
+
+- **Does an acceptance outlast its lead?** No. A new lead never saw those promises, so they're asked
+  about each one. Otherwise a manager could take a team, accept for it, and hand it back.
+- **What if a promise changes and then changes back?** An acceptance is of words and a month, so it
+  counts again. Whoever accepted the version in between is asked again.
+- **Is a milestone's title part of its wording?** Yes, since a new title can change what it means.
+- **Does a month that has passed make a milestone shaky?** No. It's marked overdue until its lead
+  delivers, moves or withdraws it.
+- **Can a delivered milestone be shaky?** No, since it no longer relies on anything. Its lead's word
+  is enough to mark it delivered.
+
+## Rules that always hold
+
+### Who may see and do what
+- A visitor sees only the sign-in form. Nobody joins without an invitation.
+- Everyone who is signed in sees the whole roadmap and its history.
+- Only managers and admins see email addresses, invite people, add teams and choose their leads.
+  Only admins give roles.
+- Only a team's lead can add its milestones, change them, or say what they rely on. Being a manager
+  or an admin doesn't allow any of that.
+
+### Promises
+- An acceptance covers only the wording and month that the lead saw.
+- Nobody can accept for a lead, or object or reply in their name.
+- A milestone is firm only when everything it relies on is firm, accepted as it stands and due no
+  later. So a changed promise makes everything further along shaky.
+- Every shaky milestone is waiting for someone's answer.
+- No milestone relies on itself, directly or through others.
+- Nothing is promised for a month that has already ended.
+- A milestone is never deleted or moved to another team, and its history is never rewritten.
+
+## Other rules
+- A team has one lead, and one person may lead several teams. No two teams have the same name.
