@@ -1,0 +1,75 @@
+// The teams, and who leads each. Managers set them up.
+import calls { Edit }
+import unicode
+import server/backend { Staff, Tx, User }
+import ./access
+import ./account
+import ./state { State }
+
+pub type TeamName = state.TeamName
+
+pub data TeamDetails { name: TeamName, lead_id: Text }
+pub data Team { key id: Text, details: TeamDetails, lead: Text, is_mine: Bool }
+
+// Gives the teams in the order that they were added.
+export query list(user: User, db: State) -> List<Team> {
+  access.teams(db, user).map((id, team) => Team {
+    id,
+    details: details_of(team),
+    lead: account.name_of(db, team.lead_id),
+    is_mine: team.lead_id == user.id,
+  })
+}
+
+export mutation add(_manager: Staff, edit db: State, edit tx: Tx, details: TeamDetails) -> Text {
+  id = tx.new_id()
+  check_name_is_free(db, id, details.name)
+  check_can_lead(tx, details.lead_id)
+  db.teams.insert(id, state.Team {
+    name: details.name,
+    lead_id: details.lead_id,
+    led_since: tx.now,
+  })
+
+  id
+}
+
+export mutation update(
+  manager: Staff,
+  edit db: State,
+  edit tx: Tx,
+  id: Text,
+  change: Edit<TeamDetails>,
+) -> TeamDetails {
+  var team = access.team_to_manage(db, manager, id)
+  details = change.over(details_of(team))
+  check_name_is_free(db, id, details.name)
+  team.name = details.name
+  if details.lead_id != team.lead_id {
+    check_can_lead(tx, details.lead_id)
+    team.lead_id = details.lead_id
+    team.led_since = tx.now
+  }
+
+  db.teams.put(id, team)
+  details
+}
+
+fn details_of(team: state.Team) -> TeamDetails {
+  TeamDetails { name: team.name, lead_id: team.lead_id }
+}
+
+fn check_name_is_free(db: State, team_id: Str, name: Str) {
+  for row in db.teams.all() {
+    if row.key() != team_id and unicode.name_key(row.value().name) == unicode.name_key(name) {
+      fail calls.invalid("Another team has that name.", field: "name")
+    }
+  }
+}
+
+// Someone who has only been invited can lead, so that a manager can set everything up at once.
+fn check_can_lead(tx: Tx, person_id: Str) {
+  if tx.members.get(person_id)?.disabled != false {
+    fail calls.invalid("Choose a lead who has an account that isn't disabled.", field: "lead_id")
+  }
+}
