@@ -35,3 +35,7 @@ The brief is silent on these. Each says what the app does today.
 
 ## Other rules
 - A team has one lead, and one person may lead several teams. No two teams have the same name.
+- A month has ended once it has in every time zone. A promise can be for up to five years ahead.
+- An overdue promise can be reworded without moving its month.
+- A delivered or withdrawn promise can't be changed, but its lead can reopen it.
+- A title has up to 60 characters, a team's name 40, and a sentence or a note 300.

@@ -1,12 +1,31 @@
 // Who may see and do what. Queries and mutations get their rows from these functions, and don't
 // test the user themselves. What's only for managers takes a `Staff` in place of a `User`.
 import calls
-import server/backend { Staff, User }
-import ./state { State, Team }
+import server/backend { Staff, Tx, User }
+import ./state { Milestone, State, Team }
 
 // Everyone who is signed in may read every team, so having a User is enough.
 pub fn teams(db: State, _user: User) -> Map<Text, Team> { db.teams.all().to_map() }
 
 pub fn team_to_manage(db: State, _manager: Staff, id: Str) -> Team {
   db.teams.get(id) else fail calls.not_found("There's no such team.")
+}
+
+// ## What's only for a team's lead
+// These go by `tx.user_id`, since that's the user whom `State.rules` is about.
+
+pub fn check_leads(db: State, tx: Tx, team_id: Str) {
+  // The rules would all hold if everyone were refused, so this claims exactly who is let through.
+  claim succeeds == (db.teams.row(team_id)?.lead_id == tx.user_id)
+
+  team = db.teams.get(team_id) else fail calls.not_found("There's no such team.")
+  if team.lead_id != tx.user_id {
+    fail calls.forbidden("Only the lead of {team.name} can do that.")
+  }
+}
+
+pub fn own_milestone(db: State, tx: Tx, id: Str) -> Milestone {
+  milestone = db.milestones.get(id) else fail calls.not_found("There's no such milestone.")
+  check_leads(db, tx, milestone.team_id)
+  milestone
 }

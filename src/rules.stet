@@ -1,17 +1,35 @@
-// The rules that `State.rules` holds every change to. state.tests breaks each of them on purpose.
+// The tests behind `State.rules`. Each looks only at the rows that a change has touched.
 part of state
 
-fn keep_people_rules(before: State, after: State, edit tx: saved_state.Tx) {
-  is_manager = tx.role >= Role.manager.rank()
+// ## Milestones
 
-  only_own_name = after.names.all_changes(before.names, (id, _, _) => id == tx.user_id)
-  tx.guard_rule("only a manager can set someone else's name", only_own_name or is_manager)
+fn State.is_lead(self, user_id: Str, team_id: Str) -> Bool {
+  @teams.get(team_id)?.lead_id == user_id
+}
 
-  same_teams = after.teams.all_changes(before.teams, (_, _, _) => false)
-  kept_teams = tx.keeps_rule("only a manager can add or change a team", same_teams or is_manager)
-  proved require kept_teams
+fn changes_only_own_milestones(before: State, after: State, user_id: Str) -> Bool {
+  after.milestones.all_changes(before.milestones, (_, _, now) => {
+    now is some(milestone) and before.is_lead(user_id, milestone.team_id)
+  })
+}
 
-  teams_stay = after.teams.all_changes(before.teams, (_, _, team) => team is not none)
-  kept_teams_stay = tx.keeps_rule("a team is never deleted", teams_stay)
-  proved require kept_teams_stay
+fn moves_no_milestone(before: State, after: State) -> Bool {
+  after.milestones.all_changes(before.milestones, (_, was, now) => {
+    was is none or was?.team_id == now?.team_id
+  })
+}
+
+fn changes_only_planned_promises(before: State, after: State) -> Bool {
+  after.milestones.all_changes(before.milestones, (_, was, now) => {
+    was is none or was?.stage == :planned or was?.promise == now?.promise
+  })
+}
+
+fn promises_no_past_month(before: State, after: State, now: Moment) -> Bool {
+  this_month = current_month(now)
+  after.milestones.all_new_values(
+    before.milestones,
+    milestone => milestone.promise.month,
+    month => month >= this_month,
+  )
 }

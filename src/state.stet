@@ -1,10 +1,11 @@
-// What the server saves. Rows are held in memory, and each change is synced to a log on disk before
-// the reply is sent. rules.stet has the rules that every change has to follow.
+// What the server saves, and the rules that it follows. Rows are held in memory, and each change is
+// synced to a log on disk before the reply is sent.
 part rules
 
 import server/members
 import server/saved_state
 import server/store
+import ../share/promise { Promise, current_month }
 import ./roles { Role }
 
 // A form shows the message that follows each `where`.
@@ -16,11 +17,36 @@ pub type TeamName = Text
 
 pub data Team { name: TeamName, lead_id: Text, led_since: Moment }
 
+pub type Note = Text where it.char_count() <= 300, "Keep the note to 300 characters."
+
+pub type Stage = planned | delivered | withdrawn
+
+pub data Milestone {
+  team_id: Text,
+  promise: Promise,
+  stage: Stage = :planned,
+  note: Note = "",  // Why the promise last changed.
+  revision: Text,   // Each change to the promise or the stage gives this a new value.
+  changed_at: Moment,
+}
+
+pub type Deed =
+  | promised(promise: Promise)
+  | revised(was: Promise, now: Promise, note: Note)
+  | staged(stage: Stage)
+
+// One line of a milestone's history.
+pub data Event { person_id: Text, at: Moment, deed: Deed }
+
 // Everyone who is signed in may see all of these rows.
 pub type State {
   // By user id. Show these to others, and not email addresses.
   pub names: store.Table<Text, UserName> = store.Table(),
-  pub teams: store.Table<Text, Team> = store.Table(),  // by id
+  pub teams: store.Table<Text, Team> = store.Table(),            // by id
+  pub milestones: store.Table<Text, Milestone> = store.Table(),  // by id
+
+  // By the milestone's id and then the event's, which sorts them by time.
+  pub history: store.Table<(Text, Text), Event> = store.Table(),
 }
 
 pub State is store.Tables
@@ -47,8 +73,61 @@ pub State is saved_state.Stored {
   // nothing is saved. A `proved require` shows that no mutation can break that rule.
   fn rules(before: State, after: State, edit tx: saved_state.Tx) {
     // A new table won't compile until it's listed here, as a reminder to give it a rule.
-    State { names: _, teams: _ } = after
+    State { names, teams, milestones: _, history } = after
+    is_manager = tx.role >= Role.manager.rank()
 
-    keep_people_rules(before, after, edit tx)
+    only_own_name = names.all_changes(before.names, (id, _, _) => id == tx.user_id)
+    tx.guard_rule("only a manager can set someone else's name", only_own_name or is_manager)
+
+    kept_managers = tx.keeps_rule(
+      "only a manager can add or change a team",
+      is_manager or teams.all_changes(before.teams, (_, _, _) => false),
+    )
+    proved require kept_managers
+
+    kept_teams = tx.keeps_rule(
+      "a team is never deleted",
+      teams.all_changes(before.teams, (_, _, team) => team is not none),
+    )
+    proved require kept_teams
+
+    kept_leads = tx.keeps_rule(
+      "only its lead can change a milestone, and nobody can delete one",
+      changes_only_own_milestones(before, after, tx.user_id),
+    )
+    proved require kept_leads
+
+    kept_owners =
+      tx.keeps_rule("a milestone stays with its team", moves_no_milestone(before, after))
+    proved require kept_owners
+
+    kept_promises = tx.keeps_rule(
+      "only a planned milestone's promise can change",
+      changes_only_planned_promises(before, after),
+    )
+    proved require kept_promises
+
+    kept_months = tx.keeps_rule(
+      "nothing is promised for a month that has ended",
+      promises_no_past_month(before, after, tx.now),
+    )
+    proved require kept_months
+
+    kept_history = tx.keeps_rule(
+      "the history is never rewritten",
+      history.all_old_rows(before.history, _ => false),
+    )
+    proved require kept_history
+
+    kept_authors = tx.keeps_rule(
+      "the history names whoever acted",
+      history.all_new_values(before.history, event => event.person_id, id => id == tx.user_id),
+    )
+    proved require kept_authors
   }
+}
+
+// Adds what the user has just done to a milestone's history.
+pub fn State.record(edit self, edit tx: saved_state.Tx, milestone_id: Str, take deed: Deed) {
+  @history.insert((milestone_id, tx.new_id()), Event { person_id: tx.user_id, at: tx.now, deed })
 }

@@ -1,22 +1,43 @@
 // These tests break each rule on purpose. The mutations never do, so nothing else would notice if a
 // rule were weakened or removed.
 
-// Ann leads Platform, and Bo leads Mobile.
+import time
+import ./milestones { promise_of }
+
+const today = time.parse("2027-03-15T09:00:00Z") else never
+
+// Ann leads Platform, which has promised the API. Bo leads Mobile, which has promised the app.
 fn sample_state() -> State {
   var sample = State {}
   sample.teams.insert("platform", team_led_by("ann"))
   sample.teams.insert("mobile", team_led_by("bo"))
+  sample.milestones.insert("api", milestone_of("platform", "2027-04"))
+  sample.milestones.insert("app", milestone_of("mobile", "2027-05"))
+  sample.milestones.insert("done", Milestone {
+    ..milestone_of("platform", "2027-01"),
+    stage: :delivered,
+  })
+
+  sample.history.insert(("done", "1"), delivery_by("ann"))
   sample
 }
 
-fn team_led_by(lead_id: Str) -> Team { Team { name: "A team", lead_id, led_since: Moment.epoch() } }
+fn milestone_of(team_id: Str, month: Str) -> Milestone {
+  Milestone { team_id, promise: promise_of("It", month), revision: "1", changed_at: today }
+}
+
+fn delivery_by(person_id: Str) -> Event {
+  Event { person_id, at: today, deed: :staged(:delivered) }
+}
+
+fn team_led_by(lead_id: Str) -> Team { Team { name: "A team", lead_id, led_since: today } }
 
 // Returns the name of the rule that stops `user_id` from making this edit, if any does. Meg is the
 // only manager.
 fn broken_rule(user_id: Str, make_edit: fn(edit State)) -> Text? {
   before = sample_state()
   role = if user_id == "meg" { Role.manager } else { Role.member }
-  var after = copy before, tx = saved_state.fake_tx(user_id, Moment.epoch(), role.rank())
+  var after = copy before, tx = saved_state.fake_tx(user_id, today, role.rank())
   make_edit(edit after)
   saved_state.run_rules(before, after, edit tx)
   tx.broken_rule.map(rule => "{rule.text()}")
@@ -34,4 +55,40 @@ test "only a manager can add or change a team, and nobody can delete one" {
   expect broken_rule(each("ann", "bo"), db => db.teams.put(id, team_led_by("bo")))
     == "only a manager can add or change a team"
   expect broken_rule("meg", db => db.teams.remove("mobile")) == "a team is never deleted"
+}
+
+test "only its lead can change a milestone, and nobody can delete one" {
+  rule = "only its lead can change a milestone, and nobody can delete one"
+  (id, later) = (each("api", "new"), milestone_of("platform", "2027-09"))
+  expect broken_rule("ann", db => db.milestones.put(id, later)) is none
+  expect broken_rule(each("bo", "meg", ""), db => db.milestones.put(id, later)) == rule
+  expect broken_rule("ann", db => db.milestones.remove("api")) == rule
+}
+
+test "a milestone stays with its team" {
+  taken = milestone_of("mobile", "2027-04")
+  expect broken_rule("bo", db => db.milestones.put("api", taken))
+    == "a milestone stays with its team"
+}
+
+test "only a planned milestone's promise can change" {
+  changed = Milestone { ..milestone_of("platform", "2027-04"), stage: :delivered }
+  expect broken_rule("ann", db => db.milestones.put("done", changed))
+    == "only a planned milestone's promise can change"
+}
+
+test "nothing is promised for a month that has ended" {
+  (march, february) = (milestone_of("platform", "2027-03"), milestone_of("platform", "2027-02"))
+  id = each("api", "new")
+  expect broken_rule("ann", db => db.milestones.put(id, march)) is none
+  expect broken_rule("ann", db => db.milestones.put(id, february))
+    == "nothing is promised for a month that has ended"
+}
+
+test "the history is never rewritten, and names whoever acted" {
+  expect broken_rule("ann", db => db.history.put(("api", "2"), delivery_by("ann"))) is none
+  expect broken_rule("bo", db => db.history.put(("api", "2"), delivery_by("ann")))
+    == "the history names whoever acted"
+  expect broken_rule("ann", db => db.history.remove(("done", "1")))
+    == "the history is never rewritten"
 }

@@ -1,0 +1,89 @@
+// What a lead does to their own team's milestones.
+import calls { Edit, Seen }
+import time { YearMonth }
+import unicode
+import server/backend { Tx }
+import ../share/promise { Promise, current_month, month_text, months_offered }
+import ./access
+import ./state { Milestone, State }
+
+pub type Note = state.Note
+pub type Stage = state.Stage
+
+// Returns the new milestone's id.
+export mutation add(edit db: State, edit tx: Tx, team_id: Text, typed: Promise) -> Text {
+  access.check_leads(db, tx, team_id)
+  check_month(typed.month, tx.now)
+  (id, promise) = (tx.new_id(), trimmed(typed))
+  db.milestones.insert(id, Milestone { team_id, promise, revision: id, changed_at: tx.now })
+  db.record(edit tx, id, :promised(promise))
+  id
+}
+
+// Nothing here marks other milestones as shaky, since that's worked out whenever they're read.
+export mutation revise(
+  edit db: State,
+  edit tx: Tx,
+  id: Text,
+  change: Edit<Promise>,
+  note: Note,
+) -> Promise {
+  saved = access.own_milestone(db, tx, id)
+  check_is_planned(saved)
+  promise = trimmed(change.over(saved.promise))
+  if promise == saved.promise { return promise }
+  if promise.month != saved.promise.month { check_month(promise.month, tx.now) }
+
+  db.milestones.put(id, Milestone {
+    ..saved,
+    promise,
+    note,
+    revision: tx.new_id(),
+    changed_at: tx.now,
+  })
+
+  db.record(edit tx, id, :revised(saved.promise, promise, note))
+  promise
+}
+
+// Delivers, withdraws or reopens a milestone, if it's still at the revision that the lead saw.
+export mutation set_stage(
+  edit db: State,
+  edit tx: Tx,
+  id: Text,
+  revision: Seen<Text>,
+  stage: Stage,
+) {
+  saved = access.own_milestone(db, tx, id)
+  revision.check_unchanged(saved.revision)
+  if stage == saved.stage { return }
+  if stage != :planned { check_is_planned(saved) }
+
+  db.milestones.put(id, Milestone { ..saved, stage, revision: tx.new_id(), changed_at: tx.now })
+  db.record(edit tx, id, :staged(stage))
+}
+
+pub fn check_is_planned(milestone: Milestone) {
+  if milestone.stage != :planned {
+    fail calls.invalid(
+      "“{milestone.promise.title}” has been {milestone.stage.name}. Reopen it first."
+    )
+  }
+}
+
+fn check_month(month: YearMonth, now: Moment) {
+  this_month = current_month(now)
+  if month < this_month {
+    fail calls.invalid("{month_text(month)} has already ended.", field: "month")
+  }
+
+  // This allows one more than the page offers, since a lead's month may begin before the server's.
+  if this_month.months_until(month) > months_offered {
+    fail calls.invalid("Choose a month within the next five years.", field: "month")
+  }
+}
+
+// A stray space at either end shouldn't put other teams' plans in question.
+fn trimmed(typed: Promise) -> Promise {
+  Promise { ..typed, title: unicode.trim(typed.title), wording: unicode.trim(typed.wording) }
+}

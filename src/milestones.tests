@@ -1,0 +1,79 @@
+import server/scenarios { anonymous, wait }
+import ../share/promise { Title }
+import ./account { signed_in }
+import ./main { play }
+import ./teams { Lead, lead_of }
+
+with scenarios
+
+// A milestone, as a test knows it.
+pub data Known { id: Text, promise: Promise }
+
+// Scenes start in March 2027.
+pub fn promise_of(title: Title, month: Str) -> Promise {
+  Promise { title, wording: "{title} is ready.", month: YearMonth.parse(month) else never }
+}
+
+pub fn promised(lead: Lead, title: Title, month: Str) -> Known {
+  promise = promise_of(title, month)
+  Known { id: lead.client.send(Server.milestones.add(lead.team_id, promise)), promise }
+}
+
+pub fn changed(lead: Lead, known: Known, promise: Promise, note: Note = "") -> Known {
+  revising = Server.milestones.revise(known.id, Edit.of(known.promise, promise), note)
+  Known { id: known.id, promise: lead.client.send(revising) }
+}
+
+pub fn moved(lead: Lead, known: Known, month: Str) -> Known {
+  changed(lead, known, Promise { ..known.promise, month: YearMonth.parse(month) else never })
+}
+
+test "only a team's lead can add or change its milestones, and not even an admin can" {
+  play(() => {
+    (ann, bo) = (lead_of("Platform", "ann"), lead_of("Mobile", "bo"))
+    api = promised(ann, "API", "2027-04")
+    adding = Server.milestones.add(ann.team_id, api.promise)
+    change = Edit.of(api.promise, promise_of("API", "2027-05"))
+    withdrawing = Server.milestones.set_stage(api.id, Seen.of(api.id), :withdrawn)
+    for other in [copy bo.client, signed_in("admin")] {
+      expect other.send(adding) fails e and e.message == "Only the lead of Platform can do that."
+      expect other.send(Server.milestones.revise(api.id, change, "")) fails e
+        and e.kind is :forbidden
+      expect other.send(withdrawing) fails e and e.kind is :forbidden
+    }
+
+    expect anonymous().send(adding) fails e and e.kind is :signed_out
+  })
+}
+
+test "a promise is for this month, or a later one within five years" {
+  play(() => {
+    ann = lead_of("Platform", "ann")
+    api = moved(ann, promised(ann, "API", "2027-03"), "2032-02")
+    wait(3h)  // February has now ended in every time zone.
+    expect promised(ann, "Late", "2027-02") fails e
+      and e.message == "February 2027 has already ended."
+    expect moved(ann, api, "2026-12") fails e and e.message == "December 2026 has already ended."
+    expect moved(ann, api, each("2032-04", "9999-12")) fails e and e.message.contains("five years")
+  })
+}
+
+test "an overdue promise can be reworded without moving its month" {
+  play(() => {
+    var ann = lead_of("Platform", "ann")
+    api = promised(ann, "API", "2027-03")
+    wait(24h * 35)
+    ann.client = signed_in("ann")
+    reworded = Promise { ..api.promise, wording: "Half of it is ready." }
+    expect changed(ann, api, reworded).promise == reworded
+  })
+}
+
+test "a change from a screen that's out of date doesn't overwrite a newer one" {
+  play(() => {
+    ann = lead_of("Platform", "ann")
+    api = promised(ann, "API", "2027-04")
+    _ = moved(ann, api, "2027-05")
+    expect moved(ann, api, "2027-06") fails e and e.code == "changed_elsewhere"
+  })
+}
