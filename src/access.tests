@@ -6,6 +6,7 @@ import ./account { joined, signed_in }
 import ./main { play }
 import ./milestones { moved, promised }
 import ./people { invited }
+import ./reliances { accepting, rely }
 import ./teams { Lead, lead_of }
 
 // This fails if a user can see or change what's another's, or use what's only for staff. It finds
@@ -16,6 +17,7 @@ test "each route keeps users apart" with scenarios {
     :shared("/_calls/account/join"),
     :shared("/_calls/reset/*"),
     :shared("/_calls/teams/list"),
+    :shared_input("POST /_calls/reliances/add", "relied_id"),  // A lead may rely on any promise.
   ])
 }
 
@@ -63,7 +65,12 @@ fn set_up_users(name: Str) -> Customer {
 
 // Shows the test a call that works for each of a lead's mutations.
 fn do_everything(lead: Lead) {
-  _ = moved(lead, promised(lead, "API", "2027-04"), "2027-05")
+  (api, app) = (promised(lead, "API", "2027-04"), promised(lead, "App", "2027-05"))
+  rely(lead, app, api)
+  lead.client.send(accepting(app, moved(lead, api, "2027-06")))
+
   spare = promised(lead, "Spare", "2027-04")
+  rely(lead, app, spare)
+  lead.client.send(Server.reliances.end(app.id, spare.id, Seen.of(spare.promise)))
   lead.client.send(Server.milestones.set_stage(spare.id, Seen.of(spare.id), :withdrawn))
 }

@@ -33,3 +33,34 @@ fn promises_no_past_month(before: State, after: State, now: Moment) -> Bool {
     month => month >= this_month,
   )
 }
+
+// ## Reliances
+
+fn State.leads_milestone(self, user_id: Str, id: Str) -> Bool {
+  @milestones.get(id) is some(milestone) and @is_lead(user_id, milestone.team_id)
+}
+
+fn changes_only_own_reliances(before: State, after: State, user_id: Str) -> Bool {
+  after.reliances.all_changes(
+    before.reliances,
+    ((id, _), _, _) => before.leads_milestone(user_id, id),
+  )
+}
+
+fn accepts_only_current_promises(before: State, after: State, user_id: Str) -> Bool {
+  after.reliances.all_changes(before.reliances, ((_, relied_id), _, now) => {
+    acceptance = now else return true
+    acceptance.lead_id == user_id and after.milestones.get(relied_id)?.promise == acceptance.promise
+  })
+}
+
+fn makes_no_loop(before: State, after: State) -> Bool {
+  after.reliances.all_changes(before.reliances, ((id, relied_id), was, _) => {
+    was is not none or not after.would_loop(id, relied_id)
+  })
+}
+
+// Whether `relied_id` is `id`, or relies on it through any number of others.
+pub fn State.would_loop(self, id: Str, relied_id: Str) -> Bool {
+  graph.reach(graph.arrows_of(@reliances.all().keys()), [relied_id]).has(id)
+}

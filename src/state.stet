@@ -5,6 +5,7 @@ part rules
 import server/members
 import server/saved_state
 import server/store
+import ../share/graph
 import ../share/promise { Promise, current_month }
 import ./roles { Role }
 
@@ -30,10 +31,15 @@ pub data Milestone {
   changed_at: Moment,
 }
 
+// This keeps a whole copy of the promise, so it can never come to cover a later one.
+pub data Acceptance { promise: Promise, lead_id: Text, at: Moment }
+
 pub type Deed =
   | promised(promise: Promise)
   | revised(was: Promise, now: Promise, note: Note)
   | staged(stage: Stage)
+  | accepted(relied_id: Text, promise: Promise)
+  | stopped_relying(relied_id: Text, promise: Promise)
 
 // One line of a milestone's history.
 pub data Event { person_id: Text, at: Moment, deed: Deed }
@@ -44,6 +50,9 @@ pub type State {
   pub names: store.Table<Text, UserName> = store.Table(),
   pub teams: store.Table<Text, Team> = store.Table(),            // by id
   pub milestones: store.Table<Text, Milestone> = store.Table(),  // by id
+
+  // By the id of the milestone that relies, and then of the one that it relies on.
+  pub reliances: store.Table<(Text, Text), Acceptance> = store.Table(),
 
   // By the milestone's id and then the event's, which sorts them by time.
   pub history: store.Table<(Text, Text), Event> = store.Table(),
@@ -73,7 +82,7 @@ pub State is saved_state.Stored {
   // nothing is saved. A `proved require` shows that no mutation can break that rule.
   fn rules(before: State, after: State, edit tx: saved_state.Tx) {
     // A new table won't compile until it's listed here, as a reminder to give it a rule.
-    State { names, teams, milestones: _, history } = after
+    State { names, teams, milestones: _, reliances: _, history } = after
     is_manager = tx.role >= Role.manager.rank()
 
     only_own_name = names.all_changes(before.names, (id, _, _) => id == tx.user_id)
@@ -112,6 +121,20 @@ pub State is saved_state.Stored {
       promises_no_past_month(before, after, tx.now),
     )
     proved require kept_months
+
+    kept_reliances = tx.keeps_rule(
+      "only its lead can say what a milestone relies on",
+      changes_only_own_reliances(before, after, tx.user_id),
+    )
+    proved require kept_reliances
+
+    kept_acceptances = tx.keeps_rule(
+      "an acceptance is in the user's own name, and of the promise as it stands",
+      accepts_only_current_promises(before, after, tx.user_id),
+    )
+    proved require kept_acceptances
+
+    tx.guard_rule("no milestone relies on itself", makes_no_loop(before, after))
 
     kept_history = tx.keeps_rule(
       "the history is never rewritten",

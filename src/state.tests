@@ -6,7 +6,8 @@ import ./milestones { promise_of }
 
 const today = time.parse("2027-03-15T09:00:00Z") else never
 
-// Ann leads Platform, which has promised the API. Bo leads Mobile, which has promised the app.
+// Ann leads Platform, which has promised the API. Bo leads Mobile, which has promised the app. That
+// relies on the API, which has moved from March to April since Bo accepted it.
 fn sample_state() -> State {
   var sample = State {}
   sample.teams.insert("platform", team_led_by("ann"))
@@ -18,12 +19,17 @@ fn sample_state() -> State {
     stage: :delivered,
   })
 
+  sample.reliances.insert(("app", "api"), acceptance_by("bo", "2027-03"))
   sample.history.insert(("done", "1"), delivery_by("ann"))
   sample
 }
 
 fn milestone_of(team_id: Str, month: Str) -> Milestone {
   Milestone { team_id, promise: promise_of("It", month), revision: "1", changed_at: today }
+}
+
+fn acceptance_by(lead_id: Str, month: Str) -> Acceptance {
+  Acceptance { promise: promise_of("It", month), lead_id, at: today }
 }
 
 fn delivery_by(person_id: Str) -> Event {
@@ -83,6 +89,30 @@ test "nothing is promised for a month that has ended" {
   expect broken_rule("ann", db => db.milestones.put(id, march)) is none
   expect broken_rule("ann", db => db.milestones.put(id, february))
     == "nothing is promised for a month that has ended"
+}
+
+test "only its lead can say what a milestone relies on" {
+  rule = "only its lead can say what a milestone relies on"
+  expect broken_rule("bo", db => db.reliances.remove(("app", "api"))) is none
+
+  other = each("ann", "meg")
+  theirs = acceptance_by(other, "2027-04")
+  expect broken_rule(other, db => db.reliances.remove(("app", "api"))) == rule
+  expect broken_rule(other, db => db.reliances.put(("app", "api"), theirs)) == rule
+}
+
+test "an acceptance is in the user's own name, and of the promise as it stands" {
+  right = acceptance_by("bo", "2027-04")
+  wrong = each(acceptance_by("ann", "2027-04"), acceptance_by("bo", "2027-05"))
+  expect broken_rule("bo", db => db.reliances.put(("app", "api"), right)) is none
+  expect broken_rule("bo", db => db.reliances.put(("app", "api"), wrong))
+    == "an acceptance is in the user's own name, and of the promise as it stands"
+}
+
+test "no milestone relies on itself" {
+  (id, month) = each(("app", "2027-05"), ("api", "2027-04"))
+  expect broken_rule("ann", db => db.reliances.put(("api", id), acceptance_by("ann", month)))
+    == "no milestone relies on itself"
 }
 
 test "the history is never rewritten, and names whoever acted" {

@@ -1,0 +1,77 @@
+// Relying on a promise, accepting it again once it has changed, and ceasing to rely on it.
+// In each of these, `id` is the lead's own milestone, and `relied_id` is the one that it relies on.
+import calls { Seen }
+import server/backend { Tx }
+import ../share/promise { Promise }
+import ./access
+import ./milestones { check_is_planned }
+import ./state { Acceptance, Milestone, State }
+
+// To begin relying on a milestone is to accept its promise.
+export mutation add(edit db: State, edit tx: Tx, id: Text, relied_id: Text, seen: Seen<Promise>) {
+  claim if succeeds { db.reliances.row((id, relied_id))?.promise == seen.value }
+
+  check_is_planned(access.own_milestone(db, tx, id))
+  relied = as_seen(db, relied_id, seen)
+  if db.would_loop(id, relied_id) {
+    fail calls.invalid("That would make this milestone wait for itself.")
+  }
+
+  save_acceptance(edit db, edit tx, id, relied_id, relied)
+}
+
+export mutation accept(
+  edit db: State,
+  edit tx: Tx,
+  id: Text,
+  relied_id: Text,
+  seen: Seen<Promise>,
+) {
+  claim if succeeds { db.reliances.row((id, relied_id))?.promise == seen.value }
+
+  check_relies(db, tx, id, relied_id)
+  relied = as_seen(db, relied_id, seen)
+  save_acceptance(edit db, edit tx, id, relied_id, relied)
+}
+
+export mutation end(edit db: State, edit tx: Tx, id: Text, relied_id: Text, seen: Seen<Promise>) {
+  check_relies(db, tx, id, relied_id)
+  relied = as_seen(db, relied_id, seen)
+  db.reliances.remove((id, relied_id))
+  db.record(edit tx, id, :stopped_relying(relied_id, relied.promise))
+}
+
+// Refuses unless the user leads a planned milestone that still relies on the other.
+pub fn check_relies(db: State, tx: Tx, id: Str, relied_id: Str) {
+  check_is_planned(access.own_milestone(db, tx, id))
+  if not db.reliances.has((id, relied_id)) {
+    fail calls.invalid("Your milestone no longer relies on that one.")
+  }
+}
+
+// Returns a milestone, unless its promise isn't the one that the lead was looking at.
+pub fn as_seen(db: State, id: Str, seen: Seen<Promise>) -> Milestone {
+  milestone = db.milestones.get(id) else fail calls.not_found("There's no such milestone.")
+  seen.check_unchanged(
+    milestone.promise,
+    message: "That promise has changed since you saw it. Read it again before you answer.",
+  )
+  milestone
+}
+
+fn save_acceptance(edit db: State, edit tx: Tx, id: Str, relied_id: Str, relied: Milestone) {
+  if relied.stage == :withdrawn {
+    fail calls.invalid("“{relied.promise.title}” has been withdrawn, so it can't be accepted.")
+  }
+
+  earlier = db.reliances.get((id, relied_id))
+  if earlier?.promise == relied.promise and earlier?.lead_id == tx.user_id { return }
+
+  db.reliances.put((id, relied_id), Acceptance {
+    promise: relied.promise,
+    lead_id: tx.user_id,
+    at: tx.now,
+  })
+
+  db.record(edit tx, id, :accepted(relied_id, relied.promise))
+}
