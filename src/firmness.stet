@@ -1,0 +1,109 @@
+// Which milestones are firm. That's never saved, so it can't fall behind a change.
+import ./state { Acceptance, Milestone, Team }
+
+pub data Reliance { relied_id: Text, accepted: Acceptance }
+
+// A milestone, with all that its firmness depends on.
+pub data Plan { milestone: Milestone, team: Team, reliances: List<Reliance> }
+
+pub type Plans = Map<Text, Plan>  // by the milestone's id
+
+pub type Trouble = withdrawn | changed | new_lead | too_late
+
+// What's wrong with one reliance, leaving aside whatever is wrong further back.
+pub fn trouble(plan: Plan, accepted: Acceptance, relied: Milestone) -> Trouble? {
+  if relied.stage == :withdrawn { return :withdrawn }
+  if accepted.promise != relied.promise { return :changed }
+  if accepted.lead_id != plan.team.lead_id { return :new_lead }
+  if relied.promise.month > plan.milestone.promise.month { return :too_late }
+  none
+}
+
+// Starts with none, and keeps adding those that stand only on firm ones until no more do.
+pub fn firm_ids(plans: Plans) -> Set<Text> {
+  claim follows_the_brief(plans, result)
+
+  var firm = Set<Text>()
+  loop {
+    invariant has_none_wrongly(plans, firm)
+
+    var has_grown = false
+    for id, plan in plans {
+      invariant has_none_wrongly(plans, firm)
+      invariant has_grown or every other_id, other in plans {
+        _rest.has(other_id) or firm.has(other_id) or not should_be_firm(plans, firm, other)
+      }
+
+      if not firm.has(id) and stands_on(firm, plans, plan) {
+        firm.add(id)
+        has_grown = true
+      }
+    }
+
+    if not has_grown { return firm }
+  }
+}
+
+fn stands_on(firm: Set<Text>, plans: Plans, plan: Plan) -> Bool {
+  claim result == should_be_firm(plans, firm, plan)
+
+  plan.milestone.stage != :withdrawn and plan.reliances.all(reliance => {
+    firm.has(reliance.relied_id)
+      and plans.get(reliance.relied_id) is some(relied)
+      and trouble(plan, reliance.accepted, relied.milestone) is none
+  })
+}
+
+// ## What's proved
+
+spec fn follows_the_brief(plans: Plans, firm: Set<Text>) -> Bool {
+  every id, plan in plans { firm.has(id) == should_be_firm(plans, firm, plan) }
+}
+
+spec fn has_none_wrongly(plans: Plans, firm: Set<Text>) -> Bool {
+  every id, plan in plans {
+    if firm.has(id) { should_be_firm(plans, firm, plan) }
+  }
+}
+
+// Everything that it relies on is firm, accepted as it stands by its own lead, and due no later.
+spec fn should_be_firm(plans: Plans, firm: Set<Text>, plan: Plan) -> Bool {
+  plan.milestone.stage != :withdrawn and every reliance in plan.reliances {
+    plans.get(reliance.relied_id) is some(relied)
+      and firm.has(reliance.relied_id)
+      and relied.milestone.stage != :withdrawn
+      and reliance.accepted.promise == relied.milestone.promise
+      and reliance.accepted.lead_id == plan.team.lead_id
+      and relied.milestone.promise.month <= plan.milestone.promise.month
+  }
+}
+
+// Each of these milestones relies on the next.
+spec fn is_chain(plans: Plans, ids: [Text]) -> Bool {
+  every i in 1..ids.size {
+    plans.get(ids[i - 1]) is some(plan)
+      and any reliance in plan.reliances { reliance.relied_id == ids[i] }
+  }
+}
+
+// The harm would be to trust a firm milestone when, however far back, it needs something that has
+// been withdrawn, that comes after it, or that isn't what was accepted.
+pub proof fn nothing_is_wrong_behind_a_firm_milestone(
+  plans: Plans,
+  firm: Set<Text>,
+  chain: [Text],
+  depth: Int,
+) {
+  require follows_the_brief(plans, firm) and is_chain(plans, chain) and 0 <= depth < chain.size
+  require plans.has(chain[0]) and firm.has(chain[0])
+  claim plans.has(chain[depth]) and firm.has(chain[depth])
+  claim plans[chain[depth]].milestone.stage != :withdrawn
+  claim plans[chain[depth]].milestone.promise.month <= plans[chain[0]].milestone.promise.month
+  claim every reliance in plans[chain[depth]].reliances {
+    plans.get(reliance.relied_id)?.milestone.promise == reliance.accepted.promise
+  }
+
+  if depth > 0 {
+    nothing_is_wrong_behind_a_firm_milestone(plans, firm, chain, depth - 1)
+  }
+}

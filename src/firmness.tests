@@ -1,0 +1,65 @@
+import ./milestones { promise_of }
+
+// Adds a milestone that accepts each of `relied_ids` as it stands. Its lead has its own id.
+pub fn add_plan(edit plans: Plans, id: Str, month: Str, relied_ids: [Str] = []) {
+  at = Moment.epoch()
+  reliances = relied_ids.map(relied_id => Reliance {
+    relied_id,
+    accepted: Acceptance { promise: plans[relied_id].milestone.promise, lead_id: id, at },
+  })
+
+  milestone = Milestone {
+    team_id: id,
+    promise: promise_of(id, month),
+    revision: "",
+    changed_at: at,
+  }
+
+  plans[id] = Plan { milestone, team: Team { name: id, lead_id: id, led_since: at }, reliances }
+}
+
+// The launch needs the app and the docs, and only the app needs the API.
+pub fn sample_plans() -> Plans {
+  var plans = Plans()
+  add_plan(edit plans, "api", "2027-12")
+  add_plan(edit plans, "docs", "2027-04")
+  add_plan(edit plans, "app", "2028-01", ["api"])
+  add_plan(edit plans, "launch", "2028-01", ["docs", "app"])
+  plans
+}
+
+fn not_firm(plans: Plans) -> List<Text> {
+  firm = firm_ids(plans)
+  plans.keys().filter(id => not firm.has(id))
+}
+
+test "what's due in the same month or the year before is in time, in whatever order it's listed" {
+  plans = sample_plans()
+  expect not_firm(plans).is_empty()
+  expect not_firm(Map.of(plans.keys().reversed(), id => (copy id, copy plans[id]))).is_empty()
+  expect firm_ids(Plans()).is_empty()
+}
+
+test "a changed promise shakes everything further along, even if it now comes sooner" {
+  var plans = sample_plans()
+  plans["api"].milestone.promise = each(promise_of("api", "2027-11"), promise_of("API", "2027-12"))
+  expect not_firm(plans) == ["app", "launch"]
+}
+
+test "a milestone that's due before what it relies on is shaky, though its lead has accepted" {
+  var plans = sample_plans()
+  add_plan(edit plans, "demo", "2027-11", ["api"])
+  expect not_firm(plans) == ["demo"]
+}
+
+test "an earlier lead's acceptance doesn't count" {
+  var plans = sample_plans()
+  plans["app"].team.lead_id = "newcomer"
+  expect not_firm(plans) == ["app", "launch"]
+}
+
+test "a withdrawn milestone isn't firm, and nor is what relies on it" {
+  var plans = sample_plans()
+  plans["docs"].milestone.stage = :withdrawn
+  expect not_firm(plans) == ["docs", "launch"]
+}
