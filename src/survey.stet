@@ -1,0 +1,62 @@
+// How the whole roadmap stands: what's firm, and whose answer the rest is waiting for.
+import ../share/graph
+import ./firmness { Plan, Plans, Reliance, Trouble }
+
+// A reliance that's in trouble, and the lead who has to answer for that.
+pub data Question { id: Text, relied_id: Text, trouble: Trouble, lead_id: Text, since: Moment }
+
+pub type Survey {
+  pub readonly plans: Plans,
+  pub readonly firm: Set<Text>,
+  pub readonly questions: List<Question>,  // The oldest comes first.
+
+  // For each lead who owes an answer, the milestones that can't be firm without it.
+  pub readonly held_up: Map<Text, Set<Text>>,
+}
+
+pub fn Survey.new(take plans: Plans) -> Survey {
+  firm = firmness.firm_ids(plans)
+  questions = all_questions(plans)
+  forward = forward_arrows(plans)
+  var held_up = Map<Text, Set<Text>>()
+  for lead_id, ids in graph.arrows_of(questions.map(asked => (copy asked.lead_id, copy asked.id))) {
+    held_up[lead_id] = graph.reach(forward, ids)
+  }
+
+  Survey { plans, firm, questions, held_up }
+}
+
+// The leads whose answers a milestone is waiting for.
+pub fn Survey.awaited(self, id: Str) -> List<Text> {
+  @held_up.keys().filter(lead_id => @held_up[lead_id].has(id))
+}
+
+fn all_questions(plans: Plans) -> List<Question> {
+  var questions = List<Question>()
+  for id, plan in plans {
+    questions += plan.reliances.filter_map(it => question_about(id, plan, it, plans[it.relied_id]))
+  }
+
+  questions.sorted_by(question => question.since)
+}
+
+fn question_about(id: Str, plan: Plan, reliance: Reliance, relied: Plan) -> Question? {
+  trouble = try firmness.trouble(plan, reliance.accepted, relied.milestone)
+  since = match trouble {
+    :withdrawn | :changed => relied.milestone.changed_at
+    :new_lead => plan.team.led_since
+    :too_late => max(reliance.accepted.at, plan.milestone.changed_at)
+  }
+
+  Question { id, relied_id: reliance.relied_id, trouble, lead_id: plan.team.lead_id, since }
+}
+
+// These point from each milestone to those that rely on it.
+fn forward_arrows(plans: Plans) -> graph.Arrows {
+  var arrows = graph.Arrows()
+  for id, plan in plans {
+    for reliance in plan.reliances { arrows.get_or_insert(reliance.relied_id, []).push(id) }
+  }
+
+  arrows
+}
