@@ -41,3 +41,5 @@ The brief is silent on these. Each says what the app does today.
 - A title has up to 60 characters, a team's name 40, and a sentence or a note 300.
 - A milestone may rely on another of its own team's. Its lead then accepts their own changes too.
 - A promise that's due too late can be accepted, but that doesn't make the milestone firm.
+- Spaces at the ends of a title or a sentence are dropped, so they aren't a change.
+- A delivered or withdrawn milestone relies on nothing. Reopening it brings its reliances back.

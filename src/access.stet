@@ -2,10 +2,33 @@
 // test the user themselves. What's only for managers takes a `Staff` in place of a `User`.
 import calls
 import server/backend { Staff, Tx, User }
-import ./state { Milestone, State, Team }
+import ./firmness { Plan, Plans, Reliance }
+import ./state { Milestone, State, Team, UserName }
 
-// Everyone who is signed in may read every team, so having a User is enough.
+// ## What's for everyone who is signed in
+// They may read the whole roadmap, so having a User is enough.
+
+pub fn names(db: State, _user: User) -> Map<Text, UserName> { db.names.all().to_map() }
 pub fn teams(db: State, _user: User) -> Map<Text, Team> { db.teams.all().to_map() }
+
+pub fn plans(db: State, _user: User) -> Plans {
+  var found = Plans()
+  for row in db.milestones.all() { found[row.key()] = plan_of(db, row.key(), row.value()) }
+  found
+}
+
+// A milestone that's delivered or withdrawn relies on nothing, until it's reopened.
+fn plan_of(db: State, id: Str, take milestone: Milestone) -> Plan {
+  team = db.teams.get(milestone.team_id) else panic("a team is never deleted")
+  if milestone.stage != :planned { return Plan { milestone, team, reliances: [] } }
+
+  reliances = db.reliances.all()
+    .under(id)
+    .map(row => Reliance { relied_id: row.key().1, accepted: row.value() })
+  Plan { milestone, team, reliances }
+}
+
+// ## What's only for managers
 
 pub fn team_to_manage(db: State, _manager: Staff, id: Str) -> Team {
   db.teams.get(id) else fail calls.not_found("There's no such team.")

@@ -4,7 +4,7 @@ import server/scenarios { anonymous }
 import server/two_worlds
 import ./account { joined, signed_in }
 import ./main { play }
-import ./milestones { moved, promised }
+import ./milestones { moved, promise_of, promised }
 import ./people { invited }
 import ./reliances { accepting, rely }
 import ./teams { Lead, lead_of }
@@ -16,14 +16,14 @@ test "each route keeps users apart" with scenarios {
   access_test.run(play, set_up_users, [
     :shared("/_calls/account/join"),
     :shared("/_calls/reset/*"),
+    :shared("/_calls/roadmap/*"),
     :shared("/_calls/teams/list"),
     :shared_input("POST /_calls/reliances/add", "relied_id"),  // A lead may rely on any promise.
   ])
 }
 
-// The test above lets a `:shared` route send anything. This one plays a scene twice, changing only
-// a secret, and fails if any route then sends an outsider something different. Copy it for each
-// thing that your app hides, such as a private title or a bid.
+// The test above lets a `:shared` route send anything. The next two play a scene twice, changing
+// only a secret, and fail if any route then sends an outsider something different.
 test "only managers can tell what a member's email address is" with scenarios {
   set_time_limit(5m)
   two_worlds.run(play, worlds => {
@@ -35,6 +35,20 @@ test "only managers can tell what a member's email address is" with scenarios {
       () => admin.post_call(Server.people.invite("Ann", "amy@example.com", :member)),
     )
     do_everything(bo)
+  })
+}
+
+test "a visitor, or someone who has left, can't tell what's on the roadmap" with scenarios {
+  set_time_limit(5m)
+  two_worlds.run(play, worlds => {
+    (ann, (leaver, leaver_id)) = (lead_of("Platform", "ann"), invited("bo"))
+    signed_in("admin").send(Server.people.set_disabled(leaver_id, true))
+    adding = Server.milestones.add(ann.team_id, promise_of("Merger", "2027-04"))
+    _ = worlds.secretly(
+      owner: ann.client,
+      outsiders: [leaver, anonymous()],
+      () => ann.client.post_call(adding),
+    )
   })
 }
 

@@ -7,6 +7,7 @@ import ./milestones
 import ./people
 import ./reliances
 import ./reset
+import ./roadmap
 import ./state { database }
 import ./teams
 
@@ -24,6 +25,7 @@ pub fn add(edit router: backend.Router) {
   people.add_routes(edit router)
   reliances.add_routes(edit router)
   reset.add_routes(edit router)
+  roadmap.add_routes(edit router)
   teams.add_routes(edit router)
   backend.add_sign_out(edit router, database)
   router.background(() => account_mail.send_codes(database))

@@ -1,0 +1,55 @@
+// A milestone as every screen shows it.
+import server/backend { User }
+import ../share/promise { Promise, current_month }
+import ./access
+import ./firmness { Plan }
+import ./state { State }
+import ./survey { Survey }
+
+pub type Standing = shaky | firm | delivered | withdrawn
+
+pub data Card {
+  key id: Text,
+  promise: Promise,
+  team_id: Text,
+  team: Text,
+  lead: Text,
+  standing: Standing,
+  is_overdue: Bool,
+  waiting_for: List<Text>,  // The names of the leads whose answers it needs.
+}
+
+// The roadmap as one person reads it at one moment.
+pub data Reading { survey: Survey, names: Map<Text, state.UserName>, now: Moment }
+
+pub fn Reading.new(db: State, user: User, now: Moment) -> Reading {
+  Reading { survey: Survey(access.plans(db, user)), names: access.names(db, user), now }
+}
+
+pub fn Reading.name_of(self, person_id: Str) -> Text { @names[person_id] }
+
+pub fn Reading.card(self, id: Str) -> Card {
+  Plan { milestone, team, .. } = @survey.plans[id]
+  Card {
+    id,
+    promise: milestone.promise,
+    team_id: milestone.team_id,
+    team: team.name,
+    lead: @name_of(team.lead_id),
+    standing: standing(milestone.stage, is_firm: @survey.firm.has(id)),
+    is_overdue: milestone.stage == :planned and milestone.promise.month < current_month(@now),
+    waiting_for: @survey.awaited(id).map(lead_id => @name_of(lead_id)),
+  }
+}
+
+// Gives the soonest first, and those of one month in the order that they were added.
+pub fn Reading.cards(self, ids: [Text]) -> List<Card> {
+  ids.sorted().map(id => @card(id)).sorted_by(card => card.promise.month)
+}
+
+table standing(stage: state.Stage, is_firm: Bool) -> Standing {
+  :planned   | true  => :firm
+  :planned   | false => :shaky
+  :delivered | _     => :delivered
+  :withdrawn | _     => :withdrawn
+}

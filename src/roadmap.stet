@@ -1,0 +1,37 @@
+// The queries about the whole roadmap.
+import server/backend { Now, User }
+import ./cards { Card, Reading }
+import ./firmness
+import ./state { State }
+import ./survey { Survey }
+
+// A reliance is `shaken` if it's accepted and in time, but what it relies on is shaky.
+pub type Health = sound | shaken | in_question
+
+pub data Link { id: Text, relied_id: Text, health: Health }
+pub data Overview { cards: List<Card>, links: List<Link> }
+
+export query overview(user: User, db: State, now: Now) -> Overview {
+  reading = Reading(db, user, now)
+  Overview { cards: reading.cards(reading.survey.plans.keys()), links: all_links(reading.survey) }
+}
+
+fn all_links(survey: Survey) -> List<Link> {
+  var links = List<Link>()
+  for id, plan in survey.plans {
+    for reliance in plan.reliances {
+      relied_id = reliance.relied_id
+      trouble = firmness.trouble(plan, reliance.accepted, survey.plans[relied_id].milestone)
+      health = health_of(has_trouble: trouble is not none, is_firm: survey.firm.has(relied_id))
+      links.push(Link { id, relied_id, health })
+    }
+  }
+
+  links
+}
+
+table health_of(has_trouble: Bool, is_firm: Bool) -> Health {
+  true  | _     => :in_question
+  false | false => :shaken
+  false | true  => :sound
+}

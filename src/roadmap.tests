@@ -1,0 +1,103 @@
+import calls { Edit }
+import tasks
+import server/scenarios { kill, start, wait }
+import ./account { signed_in }
+import ./main { play }
+import ./milestones { changed, moved, promise_of }
+import ./people { invited }
+import ./reliances { Chain, accepting, firm_chain }
+import ./teams { hand_over }
+import ../share/promise { Promise }
+
+with scenarios
+
+// Says whom each shaky milestone is waiting for, as in "Launch: bo, cy".
+pub fn shaky() -> List<Text> {
+  all_cards = signed_in("admin").send(Server.roadmap.overview()).cards
+  all_cards
+    .filter(card => card.standing == :shaky)
+    .map(card => "{card.promise.title}: {card.waiting_for.join(", ")}")
+}
+
+test "a change makes everything further along shaky until it's accepted, even after a restart" {
+  play(() => {
+    Chain { ann, bo, api, app, .. } = firm_chain()
+    expect shaky().is_empty()
+    in_may = moved(ann, api, "2027-05")
+    kill()
+    start([])
+    expect shaky() == ["App: bo", "Launch: bo"]
+    bo.client.send(accepting(app, in_may))
+    expect shaky().is_empty()
+  })
+}
+
+test "a slip is passed along one lead at a time" {
+  play(() => {
+    Chain { ann, bo, cy, api, app, launch } = firm_chain()
+    bo.client.send(accepting(app, moved(ann, api, "2027-06")))
+    expect shaky() == ["App: bo", "Launch: bo"]
+    in_june = moved(bo, app, "2027-06")
+    expect shaky() == ["Launch: cy"]
+    cy.client.send(accepting(launch, in_june))
+    expect shaky().is_empty()
+  })
+}
+
+test "a promise that's changed back is covered again, unless the one between was accepted" {
+  play(() => {
+    Chain { ann, bo, api, app, .. } = firm_chain()
+    _ = moved(ann, moved(ann, api, "2027-05"), "2027-04")
+    expect shaky().is_empty()
+
+    in_may = moved(ann, api, "2027-05")
+    bo.client.send(accepting(app, in_may))
+    _ = moved(ann, in_may, "2027-04")
+    expect shaky() == ["App: bo", "Launch: bo"]
+  })
+}
+
+test "a space at the end of a promise isn't a change" {
+  play(() => {
+    Chain { ann, api, .. } = firm_chain()
+    _ = changed(ann, api, Promise { ..api.promise, wording: "API is ready. \n" })
+    expect shaky().is_empty()
+  })
+}
+
+test "a manager can't accept for a lead by taking their team and handing it back" {
+  play(() => {
+    (Chain { ann, bo, api, app, .. }, (meg, meg_id)) = (firm_chain(), invited("meg", :manager))
+    in_may = moved(ann, api, "2027-05")
+    hand_over(bo.team_id, meg_id)
+    meg.send(accepting(app, in_may))
+    hand_over(bo.team_id, bo.id)
+    expect shaky() == ["App: bo", "Launch: bo"]
+  })
+}
+
+test "an acceptance that races with a second change never covers that" {
+  play(() => {
+    Chain { ann, bo, api, app, .. } = firm_chain()
+    seen = moved(ann, api, "2027-05")
+    second = Edit.of(seen.promise, promise_of("Less", "2027-05"))
+    simulate(only: [], () => {
+      _ = tasks.map_index(2, i => match i {
+        0 => bo.client.post_call(accepting(app, seen))
+        else => ann.client.post_call(Server.milestones.revise(api.id, second, ""))
+      })
+    })
+
+    expect shaky() == ["App: bo", "Launch: bo"]
+  })
+}
+
+test "a milestone is overdue once its month has ended, but isn't shaky for that" {
+  play(() => {
+    _ = firm_chain()
+    wait(24h * 70)  // It's now May 10.
+    all_cards = signed_in("admin").send(Server.roadmap.overview()).cards
+    expect all_cards.map(card => card.is_overdue) == [true, false, false]
+    expect shaky().is_empty()
+  })
+}
