@@ -3,6 +3,8 @@
 /* The build works out the page's colors from this one. Green and amber are kept for firm and shaky. */
 @palette { color: #3f4cb0 }
 
+main.flow:has(> .full-width) { max-width: none }
+@media (min-width: 64rem) { .shell > header { padding-inline: 2.5rem } }
 .person { display: inline-flex; align-items: center; gap: .5rem; color: inherit; text-decoration: none }
 .short-form { max-width: 30rem }
 

@@ -26,7 +26,7 @@ pub fn hand_over(team_id: Str, lead_id: Str) {
 test "a manager adds a team, and is warned before handing it over" with test_tabs {
   play(() => {
     (_, _, (meg, _)) = (invited("ann"), invited("bo"), invited("meg", :manager))
-    tab = meg.open_tab("/")
+    tab = meg.open_tab("/teams")
     tab.click("New team")
     tab.type("Team name", "Platform")
     tab.type("Lead", "ann (ann@example.com)")
@@ -44,7 +44,7 @@ test "a manager adds a team, and is warned before handing it over" with test_tab
 test "a lead can't add a team, or take another's" with test_tabs {
   play(() => {
     (ann, bo) = (lead_of("Platform", "ann"), lead_of("Mobile", "bo"))
-    tab = bo.client.open_tab("/")
+    tab = bo.client.open_tab("/teams")
     expect not tab.is_visible("New team") and not tab.is_visible("Edit Platform")
 
     mine = TeamDetails { name: "Mine", lead_id: bo.id }

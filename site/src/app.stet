@@ -2,10 +2,11 @@
 // import that file here.
 import calls { CallError }
 import site
-import ./layout { Lobby }
 import ./account_screen
+import ./layout { Lobby }
 import ./people_screen
 import ./reset_screens
+import ./roadmap_screen
 import ./sign_in { SignInForm }
 import ./teams_screen
 

@@ -80,7 +80,7 @@ fn Layout.add_lane(edit self, team_id: Str, cards: [Card], lefts: Map<YearMonth,
 }
 
 // The SVG path of an arrow from the card that's relied on to the one that relies on it.
-pub fn arrow_path(start: Spot, end: Spot) -> Text {
+pub fn Layout.arrow_path(self, start: Spot, end: Spot) -> Text {
   (y1, y2) = (start.top + card_height / 2, end.top + card_height / 2)
   if start.left == end.left {
     bulge = start.left - column_gap * 3 / 5
@@ -93,9 +93,11 @@ pub fn arrow_path(start: Spot, end: Spot) -> Text {
     (start.left, end.left + card_width, -column_gap)
   }
 
-  if x1 + gap == x2 { return "M{x1} {y1} {curve(x1, y1, x2, y2)}" }
+  is_blocked =
+    @spots.any((_, spot) => spot.top == end.top and min(x1, x2) < spot.left < max(x1, x2))
+  if not is_blocked { return "M{x1} {y1} {curve(x1, y1, x1 + gap, y2)} H{x2}" }
 
-  // It has to cross other columns, which it does just above or below the row that it's going to.
+  // Other cards are in the way, so it runs just above or below their row.
   between_rows = if y1 > y2 { end.top + card_height + row_gap / 2 } else { end.top - row_gap / 2 }
   (leaving, arriving) =
     (curve(x1, y1, x1 + gap, between_rows), curve(x2 - gap, between_rows, x2, y2))

@@ -35,8 +35,12 @@ test "cards are stacked under their month in their team's lane, and empty months
 test "an arrow joins the nearest edges of its cards, and goes round those between" {
   (first, below) = (Spot { left: 20, top: 20 }, Spot { left: 20, top: 116 })
   (next, far) = (Spot { left: 224, top: 116 }, Spot { left: 428, top: 20 })
-  expect arrow_path(first, next) == "M184 58 C224 58 184 154 224 154"
-  expect arrow_path(next, first) == "M224 154 C184 154 224 58 184 58"
-  expect arrow_path(first, below) == "M20 58 C-4 58 -4 154 20 154"
-  expect arrow_path(first, far) == "M184 58 C224 58 184 10 224 10 H388 C428 10 388 58 428 58"
+  var layout = Layout {}
+  expect layout.arrow_path(first, next) == "M184 58 C224 58 184 154 224 154 H224"
+  expect layout.arrow_path(next, first) == "M224 154 C184 154 224 58 184 58 H184"
+  expect layout.arrow_path(first, below) == "M20 58 C-4 58 -4 154 20 154"
+  expect layout.arrow_path(first, far) == "M184 58 C224 58 184 58 224 58 H428"
+
+  layout.spots["between"] = Spot { left: 224, top: 20 }
+  expect layout.arrow_path(first, far) == "M184 58 C224 58 184 10 224 10 H388 C428 10 388 58 428 58"
 }

@@ -4,6 +4,7 @@ import icons { Icon }
 import router
 import widgets/dialog
 import widgets/toasts
+import widgets/tooltips
 import ../../src/account
 import ./sign_in { SignInAgain }
 
@@ -41,7 +42,8 @@ pub view Shell(children: view()) in Layout {
     <header>
       <a class="brand" href="/"><Icon name={icons.waypoints}/>"Roadmap of Promises"</a>
       <nav>
-        <a href="/" aria-current={current("")}><Icon name={icons.users}/>"Teams"</a>
+        <a href="/" aria-current={current("")}><Icon name={icons.map}/>"Roadmap"</a>
+        <a href="/teams" aria-current={current("teams")}><Icon name={icons.users}/>"Teams"</a>
         if @is_manager {
           <a href="/people" aria-current={current("people")}>
             <Icon name={icons.contact}/>"People"
@@ -60,6 +62,7 @@ pub view Shell(children: view()) in Layout {
   </div>
   <dialog.ConfirmDialog/>
   <toasts.ToastList/>
+  <tooltips.Tooltips/>
 }
 
 fn current(section: Str) -> Literal? {

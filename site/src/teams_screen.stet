@@ -8,7 +8,7 @@ import ../../src/people
 import ../../src/teams { Team, TeamDetails }
 import ./layout { Field, Shell }
 
-view TeamsScreen() at "/" in Shell {
+view TeamsScreen() at "/teams" in Shell {
   live all_teams = await Server.teams.list()
   live is_manager = await Server.account.is_staff()
   var is_adding = false

@@ -1,0 +1,51 @@
+// The first screen, which has every team's milestones.
+import time { YearMonth }
+import ../../src/cards { Card }
+import ../../src/roadmap { Link }
+import ../../src/teams
+import ./board { Board }
+import ./layout { Shell }
+import ./months { local_month }
+
+view RoadmapScreen(edit finished: Bool = false) at "/" in Shell {
+  live overview = await Server.roadmap.overview()
+  live all_teams = await Server.teams.list()
+  var this_month = local_month()
+  live current = @overview.cards.filter(card => is_current(card, @overview.links, @this_month))
+  live shown = if @finished { @overview.cards } else { @current }
+
+  <title>"Roadmap"</title>
+  <header class="full-width">
+    <hgroup><h1>"Roadmap"</h1><p>{summary(@overview.cards)}</p></hgroup>
+    if @current.size < @overview.cards.size {
+      <label><input type="checkbox" role="switch" checked={edit @finished}/>"Show finished"</label>
+    }
+  </header>
+  if @all_teams.is_empty() {
+    <div class="empty">
+      <p>"A roadmap starts with its teams. A manager adds them, and gives each a lead."</p>
+      <a class="button" href="/teams">"Go to the teams"</a>
+    </div>
+  } else {
+    <Board teams={@all_teams} cards={@shown} links={@overview.links} this_month={@this_month}/>
+  }
+}
+
+// A withdrawn milestone stays on the board for as long as another relies on it.
+fn is_current(card: Card, links: [Link], this_month: YearMonth) -> Bool {
+  match card.standing {
+    :firm | :shaky => true
+    :delivered => card.promise.month >= this_month
+    :withdrawn => links.any(link => link.relied_id == card.id)
+  }
+}
+
+fn summary(cards: [Card]) -> Text {
+  firm = cards.count(card => card.standing == :firm)
+  shaky = cards.count(card => card.standing == :shaky)
+  if firm + shaky == 0 {
+    return "Nothing is planned. Each team's lead adds its milestones."
+  }
+
+  "{(firm + shaky).with_noun("milestone", "milestones")} planned: {firm} firm, {shaky} shaky."
+}

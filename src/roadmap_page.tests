@@ -1,0 +1,53 @@
+import test_tabs { css }
+import server/scenarios { becomes_true }
+import ./account { signed_in }
+import ./company { company }
+import ./main { play }
+import ./milestones { moved }
+import ./reliances { Chain, firm_chain }
+
+with scenarios, test_tabs
+
+test "the board shows each milestone's standing, and an arrow for each reliance" {
+  play(() => {
+    tab = company().dana.client.open_tab("/")
+    expect tab.is_visible("10 milestones planned: 6 firm, 4 shaky.")
+    expect tab.texts(css(".months > div"))
+      == ["March 2027", "April 2027", "May 2027", "June 2027", "Jul", "August 2027"]
+    expect tab.texts(css(".shaky strong"))
+      == ["Self-serve checkout", "In-app upgrades", "Pricing review", "Summer launch"]
+    expect tab.texts(css(".shaky small"))
+      == ["Waiting for Marco", "Waiting for Yuki", "Waiting for Dana", "Waiting for 3 leads"]
+    expect tab.texts(css(".delivered strong")) == ["Event pipeline"]
+    expect tab.count(css(".arrows .in_question")) == 3
+    expect tab.count(css(".arrows .shaken")) == 3
+    expect tab.count(css(".arrows .sound")) == 4
+  })
+}
+
+test "pointing at a milestone fades all but its chain" {
+  play(() => {
+    tab = company().dana.client.open_tab("/")
+    tab.hover(css(".milestone", showing: "In-app upgrades"))
+    expect tab.texts(css(".milestone:not(.faded) strong"))
+      == ["Single sign-on", "Billing API v2", "In-app upgrades", "Summer launch"]
+  })
+}
+
+test "an open board follows someone else's change" {
+  play(() => {
+    Chain { ann, cy, api, .. } = firm_chain()
+    tab = cy.client.open_tab("/")
+    _ = moved(ann, api, "2027-05")
+    expect becomes_true(15s, () => tab.texts(css(".shaky strong")) == ["App", "Launch"])
+    expect tab.attribute(css(".arrows .in_question"), "d") == "M292 58 C268 58 268 174 292 174"
+  })
+}
+
+test "a new server's roadmap says how to begin" {
+  play(() => {
+    tab = signed_in("admin").open_tab("/")
+    tab.click("Go to the teams")
+    expect tab.is_visible("New team")
+  })
+}
