@@ -16,6 +16,7 @@ test "each route keeps users apart" with scenarios {
   access_test.run(play, set_up_users, [
     :shared("/_calls/account/join"),
     :shared("/_calls/reset/*"),
+    :shared("/_calls/details/get"),
     :shared("/_calls/roadmap/*"),
     :shared("/_calls/teams/list"),
     :shared_input("POST /_calls/reliances/add", "relied_id"),  // A lead may rely on any promise.

@@ -12,6 +12,7 @@ pub type Survey {
 
   // For each lead who owes an answer, the milestones that can't be firm without it.
   pub readonly held_up: Map<Text, Set<Text>>,
+  forward: graph.Arrows,  // These point from each milestone to those that rely on it.
 }
 
 pub fn Survey.new(take plans: Plans) -> Survey {
@@ -23,12 +24,29 @@ pub fn Survey.new(take plans: Plans) -> Survey {
     held_up[lead_id] = graph.reach(forward, ids)
   }
 
-  Survey { plans, firm, questions, held_up }
+  Survey { plans, firm, questions, held_up, forward }
 }
 
 // The leads whose answers a milestone is waiting for.
 pub fn Survey.awaited(self, id: Str) -> List<Text> {
   @held_up.keys().filter(lead_id => @held_up[lead_id].has(id))
+}
+
+pub fn Survey.relying_on(self, id: Str) -> List<Text> { @forward.get(id) else [] }
+
+// The milestones that rely on this one, directly or through others.
+pub fn Survey.further_along(self, id: Str) -> List<Text> {
+  graph.reach(@forward, @relying_on(id)).into_list()
+}
+
+// This milestone, and all that it relies on, directly or through others.
+pub fn Survey.behind(self, id: Str) -> Set<Text> {
+  var backward = graph.Arrows()
+  for relying_id, plan in @plans {
+    backward[relying_id] = plan.reliances.map(it => copy it.relied_id)
+  }
+
+  graph.reach(backward, [id])
 }
 
 fn all_questions(plans: Plans) -> List<Question> {
@@ -51,7 +69,6 @@ fn question_about(id: Str, plan: Plan, reliance: Reliance, relied: Plan) -> Ques
   Question { id, relied_id: reliance.relied_id, trouble, lead_id: plan.team.lead_id, since }
 }
 
-// These point from each milestone to those that rely on it.
 fn forward_arrows(plans: Plans) -> graph.Arrows {
   var arrows = graph.Arrows()
   for id, plan in plans {

@@ -4,6 +4,7 @@ import calls { CallError }
 import site
 import ./account_screen
 import ./layout { Lobby }
+import ./milestone_screen
 import ./people_screen
 import ./reset_screens
 import ./roadmap_screen

@@ -50,9 +50,7 @@ pub view Board(teams: List<Team>, cards: List<Card>, links: List<Link>, this_mon
 fn chain_through(links: [Link], id: Str) -> Set<Text> {
   backward = graph.arrows_of(links.map(link => (copy link.id, copy link.relied_id)))
   forward = graph.arrows_of(links.map(link => (copy link.relied_id, copy link.id)))
-  var chain = graph.reach(backward, [id])
-  for later_id in graph.reach(forward, [id]) { chain.add(later_id) }
-  chain
+  graph.reach(backward, [id]).union(graph.reach(forward, [id]))
 }
 
 fn is_faded(traced: Set<Text>?, id: Str) -> Bool { traced is some(ids) and not ids.has(id) }

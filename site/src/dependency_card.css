@@ -1,0 +1,6 @@
+.dependency { --gap: .75rem }
+.in-question { border-inline-start: 3px solid var(--warning-mark) }
+header, h3, p { margin: 0 }
+.trouble { font-weight: 550 }
+.remark { padding-inline-start: .75rem; border-inline-start: 2px solid var(--input); overflow-wrap: anywhere }
+.awaited { font-size: .8125rem }

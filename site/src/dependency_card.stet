@@ -1,0 +1,80 @@
+// One milestone's reliance on another, in full or as a row of a list.
+import locale
+import widgets/relative_time { RelativeTime }
+import ../../share/promise { month_text }
+import ../../src/cards { Card }
+import ../../src/dependencies { Dependency }
+import ./comparison { Comparison, Quote }
+import ./standing { StandingBadge }
+
+pub view DependencyCard(dependency: Dependency) {
+  live relied = dependency.relied
+
+  <article class="card stack dependency" class.in-question={dependency.question is not none}>
+    <header class="row">
+      <h3><MilestoneLink card={@relied}/></h3>
+      <span class="muted">"{@relied.team} · {@relied.lead}"</span>
+      <StandingBadge standing={@relied.standing}/>
+      if @relied.is_overdue { <span class="badge danger">"Overdue"</span> }
+    </header>
+    if dependency.question is not none { <p class="trouble">{describe(dependency)}</p> }
+    if dependency.accepted == @relied.promise {
+      <Quote promise={dependency.accepted} label={acceptance(dependency)}/>
+    } else {
+      <Comparison
+        was={dependency.accepted}
+        now={@relied.promise}
+        was_label={acceptance(dependency)}
+        now_label={
+          if @relied.standing == :withdrawn { "When it was withdrawn" } else { "Promised now" }
+        }
+      />
+      if not dependency.note.is_blank() { <Remark speaker={@relied.team} text={dependency.note}/> }
+    }
+    if dependency.question is not none { <Awaited dependency={dependency}/> }
+  </article>
+}
+
+// Shows a reliance from the side of the milestone that relies.
+pub view DependencyRow(dependency: Dependency) {
+  <li>
+    <div>
+      <MilestoneLink card={dependency.relying}/>
+      <small>{describe(dependency)}</small>
+    </div>
+    <Awaited dependency={dependency}/>
+    <StandingBadge standing={dependency.relying.standing}/>
+  </li>
+}
+
+pub view MilestoneLink(card: Card) { <a href="/milestones/{card.id}">{card.promise.title}</a> }
+
+pub view Remark(speaker: Str, text: Str) { <p class="remark"><b>"{speaker}: "</b>{text}</p> }
+
+view Awaited(dependency: Dependency) {
+  question = dependency.question else return
+
+  <span class="awaited muted">
+    "Waiting for {question.lead}, asked "
+    <RelativeTime at={question.since} is_past={true}/>
+  </span>
+}
+
+fn acceptance(dependency: Dependency) -> Text {
+  "{dependency.accepted_by} accepted, {locale.moment_date(dependency.accepted_at)}"
+}
+
+fn describe(dependency: Dependency) -> Text {
+  Dependency { relying, relied, accepted_by, question, .. } = dependency
+  (title, own_title) = (relied.promise.title, relying.promise.title)
+  lateness = "{title} is due in {month_text(relied.promise.month)}, after {own_title} in {month_text(relying.promise.month)}."
+  if_late = if relied.promise.month > relying.promise.month { " {lateness}" } else { "" }
+  match question?.trouble {
+    none => "{accepted_by} has accepted {title} as it stands."
+    some(:withdrawn) => "{relied.team} has withdrawn {title}."
+    some(:changed) => "{relied.team} has changed {title} since {accepted_by} accepted it.{if_late}"
+    some(:new_lead) =>
+      "{accepted_by} accepted {title}, but no longer leads {relying.team}.{if_late}"
+    some(:too_late) => lateness
+  }
+}

@@ -1,0 +1,81 @@
+// One milestone: its promise, why it's firm or shaky, and who relies on it.
+import locale
+import ../../share/promise { month_text }
+import ../../src/cards { Card }
+import ../../src/dependencies { Dependency }
+import ../../src/details { Details }
+import ./dependency_card { DependencyCard, DependencyRow }
+import ./layout { Shell }
+import ./standing
+
+view MilestoneScreen(id: Text) at "/milestones/{id}" in Shell {
+  live milestone = await Server.details.get(id)
+  live card = @milestone.card
+
+  <title>{@card.promise.title}</title>
+  <header>
+    <hgroup>
+      <h1>{@card.promise.title}</h1>
+      <p>"{@card.team} · {@card.lead}"</p>
+    </hgroup>
+  </header>
+  <PromisePanel card={@card} relies_on_any={not @milestone.relies_on.is_empty()}/>
+  <ReliesOn milestone={@milestone}/>
+  if not @milestone.further_back.is_empty() {
+    <section id="further-back">
+      <h2>"In question further back"</h2>
+      <DependencyList dependencies={@milestone.further_back}/>
+    </section>
+  }
+  <section id="relied-on-by">
+    <h2>"Relied on by"</h2>
+    if @milestone.relied_on_by.is_empty() {
+      <p class="muted">"No planned milestone relies on this one."</p>
+    } else {
+      <DependencyList dependencies={@milestone.relied_on_by}/>
+    }
+  </section>
+}
+
+view PromisePanel(card: Card, relies_on_any: Bool) {
+  <div class="promise {card.standing.name}">
+    <p class="row">
+      <b>"Promised for {month_text(card.promise.month)}"</b>
+      if card.is_overdue { <span class="badge danger">"Overdue"</span> }
+    </p>
+    <p class="sentence">{card.promise.wording}</p>
+    <p class="verdict">
+      <standing.StandingIcon standing={card.standing}/>{verdict(card, relies_on_any)}
+    </p>
+  </div>
+}
+
+fn verdict(card: Card, relies_on_any: Bool) -> Text {
+  match card.standing {
+    :firm if relies_on_any => "Firm. All that it relies on is firm, accepted and due no later."
+    :firm => "Firm. It relies on no other milestone."
+    :shaky => "Shaky. It's waiting for {locale.list(card.waiting_for)} to answer."
+    :delivered => "Delivered."
+    :withdrawn => "Withdrawn. Whatever still relies on it is shaky."
+  }
+}
+
+view ReliesOn(milestone: Details) {
+  live questions_first = milestone.relies_on.sorted_by(it => it.question is none)
+
+  <section id="relies-on">
+    <header><h2>"Relies on"</h2></header>
+    if milestone.relies_on.is_empty() { <p class="muted">"It needs nothing from anyone else."</p> }
+    for dependency in @questions_first key dependency.relied.id {
+      <DependencyCard dependency={dependency}/>
+    }
+  </section>
+}
+
+view DependencyList(dependencies: List<Dependency>) {
+  <ul class="list">
+    for dependency in dependencies key (dependency.relying.id, dependency.relied.id) {
+      <DependencyRow dependency={dependency}/>
+    }
+  </ul>
+}

@@ -1,0 +1,32 @@
+// Everything about one milestone.
+import calls
+import server/backend { Now, User }
+import ./cards { Card, Reading }
+import ./dependencies { Dependency }
+import ./state { State }
+
+pub data Details {
+  card: Card,
+  revision: Text,
+  relies_on: List<Dependency>,
+  further_back: List<Dependency>,  // Those in question that it only relies on through others.
+  relied_on_by: List<Dependency>,
+  further_along: List<Card>,  // All that a change to its promise would put in question.
+}
+
+export query get(user: User, db: State, now: Now, id: Text) -> Details {
+  reading = Reading(db, user, now)
+  survey = reading.survey
+  plan = survey.plans.get(id) else fail calls.not_found("There's no such milestone.")
+  behind = survey.behind(id)
+  Details {
+    card: reading.card(id),
+    revision: plan.milestone.revision,
+    relies_on: plan.reliances.map(it => Dependency(reading, id, it.relied_id)),
+    further_back: survey.questions
+      .filter(it => it.id != id and behind.has(it.id))
+      .map(it => Dependency(reading, it.id, it.relied_id)),
+    relied_on_by: survey.relying_on(id).map(relying_id => Dependency(reading, relying_id, id)),
+    further_along: reading.cards(survey.further_along(id)),
+  }
+}
