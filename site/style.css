@@ -6,6 +6,7 @@
 main.flow:has(> .full-width) { max-width: none }
 @media (min-width: 64rem) { .shell > header { padding-inline: 2.5rem } }
 .person { display: inline-flex; align-items: center; gap: .5rem; color: inherit; text-decoration: none }
+dialog.roomy { width: 38rem }
 .short-form { max-width: 30rem }
 
 /* Signing in */

@@ -11,6 +11,11 @@ import ./state { Milestone, State, Team, UserName }
 pub fn names(db: State, _user: User) -> Map<Text, UserName> { db.names.all().to_map() }
 pub fn teams(db: State, _user: User) -> Map<Text, Team> { db.teams.all().to_map() }
 
+// The teams for which the page should offer a lead's buttons.
+pub fn own_team_ids(db: State, user: User) -> List<Text> {
+  db.teams.all().keys().filter(id => db.teams.get(id)?.lead_id == user.id)
+}
+
 pub fn plans(db: State, _user: User) -> Plans {
   var found = Plans()
   for row in db.milestones.all() { found[row.key()] = plan_of(db, row.key(), row.value()) }

@@ -16,14 +16,25 @@ pub data Card {
   lead: Text,
   standing: Standing,
   is_overdue: Bool,
+  is_mine: Bool = false,
   waiting_for: List<Text>,  // The names of the leads whose answers it needs.
 }
 
 // The roadmap as one person reads it at one moment.
-pub data Reading { survey: Survey, names: Map<Text, state.UserName>, now: Moment }
+pub data Reading {
+  survey: Survey,
+  names: Map<Text, state.UserName>,
+  own_team_ids: List<Text>,
+  now: Moment,
+}
 
 pub fn Reading.new(db: State, user: User, now: Moment) -> Reading {
-  Reading { survey: Survey(access.plans(db, user)), names: access.names(db, user), now }
+  Reading {
+    survey: Survey(access.plans(db, user)),
+    names: access.names(db, user),
+    own_team_ids: access.own_team_ids(db, user),
+    now,
+  }
 }
 
 pub fn Reading.name_of(self, person_id: Str) -> Text { @names[person_id] }
@@ -38,6 +49,7 @@ pub fn Reading.card(self, id: Str) -> Card {
     lead: @name_of(team.lead_id),
     standing: standing(milestone.stage, is_firm: @survey.firm.has(id)),
     is_overdue: milestone.stage == :planned and milestone.promise.month < current_month(@now),
+    is_mine: @own_team_ids.has(milestone.team_id),
     waiting_for: @survey.awaited(id).map(lead_id => @name_of(lead_id)),
   }
 }

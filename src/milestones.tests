@@ -3,6 +3,7 @@ import ../share/promise { Title }
 import ./account { signed_in }
 import ./main { play }
 import ./teams { Lead, lead_of }
+import ./details
 
 with scenarios
 
@@ -26,6 +27,11 @@ pub fn changed(lead: Lead, known: Known, promise: Promise, note: Note = "") -> K
 
 pub fn moved(lead: Lead, known: Known, month: Str) -> Known {
   changed(lead, known, Promise { ..known.promise, month: YearMonth.parse(month) else never })
+}
+
+pub fn set_stage_of(lead: Lead, known: Known, stage: Stage) {
+  revision = lead.client.send(Server.details.get(known.id)).revision
+  lead.client.send(Server.milestones.set_stage(known.id, Seen.of(revision), stage))
 }
 
 test "only a team's lead can add or change its milestones, and not even an admin can" {
@@ -75,5 +81,21 @@ test "a change from a screen that's out of date doesn't overwrite a newer one" {
     api = promised(ann, "API", "2027-04")
     _ = moved(ann, api, "2027-05")
     expect moved(ann, api, "2027-06") fails e and e.code == "changed_elsewhere"
+  })
+}
+
+test "a delivered promise can't be changed or withdrawn, and a late Withdraw can't undo a Reopen" {
+  play(() => {
+    ann = lead_of("Platform", "ann")
+    api = promised(ann, "API", "2027-04")
+    first_revision = Seen.of(ann.client.send(Server.details.get(api.id)).revision)
+    set_stage_of(ann, api, :delivered)
+    refusal = "“API” has been delivered. Reopen it first."
+    expect moved(ann, api, "2027-05") fails e and e.message == refusal
+    expect set_stage_of(ann, api, :withdrawn) fails e and e.message == refusal
+
+    set_stage_of(ann, api, :planned)
+    expect ann.client.send(Server.milestones.set_stage(api.id, first_revision, :withdrawn)) fails e
+      and e.code == "changed_elsewhere"
   })
 }

@@ -3,7 +3,7 @@ import tasks
 import server/scenarios { kill, start, wait }
 import ./account { signed_in }
 import ./main { play }
-import ./milestones { changed, moved, promise_of }
+import ./milestones { changed, moved, promise_of, set_stage_of }
 import ./people { invited }
 import ./reliances { Chain, accepting, firm_chain }
 import ./teams { hand_over }
@@ -99,5 +99,16 @@ test "a milestone is overdue once its month has ended, but isn't shaky for that"
     all_cards = signed_in("admin").send(Server.roadmap.overview()).cards
     expect all_cards.map(card => card.is_overdue) == [true, false, false]
     expect shaky().is_empty()
+  })
+}
+
+test "a delivered milestone isn't shaken by what it used to need, unless it's reopened" {
+  play(() => {
+    Chain { ann, bo, api, app, .. } = firm_chain()
+    set_stage_of(bo, app, :delivered)
+    _ = moved(ann, api, "2027-09")
+    expect shaky().is_empty()
+    set_stage_of(bo, app, :planned)
+    expect shaky() == ["App: bo", "Launch: bo"]
   })
 }

@@ -13,11 +13,12 @@ pub data Team { key id: Text, details: TeamDetails, lead: Text, is_mine: Bool }
 
 // Gives the teams in the order that they were added.
 export query list(user: User, db: State) -> List<Team> {
+  own_ids = access.own_team_ids(db, user)
   access.teams(db, user).map((id, team) => Team {
     id,
     details: details_of(team),
     lead: account.name_of(db, team.lead_id),
-    is_mine: team.lead_id == user.id,
+    is_mine: own_ids.has(id),
   })
 }
 

@@ -6,6 +6,7 @@ import ../../src/dependencies { Dependency }
 import ../../src/details { Details }
 import ./dependency_card { DependencyCard, DependencyRow }
 import ./layout { Shell }
+import ./milestone_actions { MilestoneActions }
 import ./standing
 
 view MilestoneScreen(id: Text) at "/milestones/{id}" in Shell {
@@ -18,6 +19,7 @@ view MilestoneScreen(id: Text) at "/milestones/{id}" in Shell {
       <h1>{@card.promise.title}</h1>
       <p>"{@card.team} · {@card.lead}"</p>
     </hgroup>
+    if @card.is_mine { <MilestoneActions milestone={@milestone}/> }
   </header>
   <PromisePanel card={@card} relies_on_any={not @milestone.relies_on.is_empty()}/>
   <ReliesOn milestone={@milestone}/>

@@ -1,4 +1,5 @@
 // The first screen, which has every team's milestones.
+import icons { Icon }
 import time { YearMonth }
 import ../../src/cards { Card }
 import ../../src/roadmap { Link }
@@ -6,6 +7,7 @@ import ../../src/teams
 import ./board { Board }
 import ./layout { Shell }
 import ./months { local_month }
+import ./promise_forms { NewMilestoneDialog }
 
 view RoadmapScreen(edit finished: Bool = false) at "/" in Shell {
   live overview = await Server.roadmap.overview()
@@ -13,6 +15,8 @@ view RoadmapScreen(edit finished: Bool = false) at "/" in Shell {
   var this_month = local_month()
   live current = @overview.cards.filter(card => is_current(card, @overview.links, @this_month))
   live shown = if @finished { @overview.cards } else { @current }
+  live my_teams = @all_teams.filter(team => team.is_mine)
+  var is_adding = false
 
   <title>"Roadmap"</title>
   <header class="full-width">
@@ -20,7 +24,15 @@ view RoadmapScreen(edit finished: Bool = false) at "/" in Shell {
     if @current.size < @overview.cards.size {
       <label><input type="checkbox" role="switch" checked={edit @finished}/>"Show finished"</label>
     }
+    if not @my_teams.is_empty() {
+      <button class="primary" on.click={@is_adding = true}>
+        <Icon name={icons.plus}/>"New milestone"
+      </button>
+    }
   </header>
+  if @is_adding {
+    <NewMilestoneDialog teams={@my_teams} on.close={@is_adding = false}/>
+  }
   if @all_teams.is_empty() {
     <div class="empty">
       <p>"A roadmap starts with its teams. A manager adds them, and gives each a lead."</p>

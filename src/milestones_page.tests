@@ -1,0 +1,84 @@
+import test_tabs { css }
+import server/scenarios { wait }
+import ./account { signed_in }
+import ./main { play }
+import ./milestones { set_stage_of }
+import ./reliances { Chain, firm_chain }
+import ./roadmap { shaky }
+import ./teams { lead_of }
+
+with scenarios, test_tabs
+
+test "a lead promises a milestone, which is added once whatever the network does" {
+  play(() => {
+    tab = lead_of("Platform", "ann").client.open_tab("/")
+    tab.click("New milestone")
+    tab.type("Title", "API")
+    tab.type("What will be delivered", "\u{a0}")
+    tab.type("Month", "May 2027")
+    tab.click("Add to the roadmap")
+    expect tab.is_visible("Write a sentence of up to 300 characters.")
+
+    tab.type("What will be delivered", "Orders can be placed.")
+    tab.set_network(each(:ok, :lost_request(1), :lost_reply(1)))
+    tab.click("Add to the roadmap")
+    wait(45s)
+    expect tab.texts(css(".promise p")) == [
+      "Promised for May 2027",
+      "Orders can be placed.",
+      "Firm. It relies on no other milestone.",
+    ]
+    tab.click("Roadmap")
+    expect tab.is_visible("1 milestone planned: 1 firm, 0 shaky.")
+  })
+}
+
+test "a lead is told what a change will put in question, and then it does" {
+  play(() => {
+    Chain { ann, api, .. } = firm_chain()
+    tab = ann.client.open_tab("/milestones/{api.id}")
+    tab.click("Change the promise")
+    expect tab.is_visible("A change puts 2 milestones in question: App and Launch.")
+    tab.type("What will be delivered", "Only reading works.")
+    tab.click("Save the change")
+    expect tab.texts(css(".sentence")) == ["Only reading works."]
+    expect shaky() == ["App: bo", "Launch: bo"]
+  })
+}
+
+test "withdrawing a milestone shakes what relies on it, until it's reopened" {
+  play(() => {
+    Chain { ann, api, .. } = firm_chain()
+    tab = ann.client.open_tab("/milestones/{api.id}")
+    tab.click("Withdraw")
+    expect tab.is_visible("2 milestones further along will be shaky.")
+    tab.click("Withdraw it")
+    expect shaky() == ["App: bo", "Launch: bo"]
+    tab.click("Reopen")
+    expect shaky().is_empty()
+    tab.click("Mark delivered")
+    expect tab.is_visible("Delivered.") and not tab.is_visible("Change the promise")
+  })
+}
+
+test "the board leaves out what's finished, but not a withdrawn milestone that's still needed" {
+  play(() => {
+    Chain { ann, cy, api, launch, .. } = firm_chain()
+    set_stage_of(ann, api, :withdrawn)
+    set_stage_of(cy, launch, :withdrawn)
+    tab = ann.client.open_tab("/")
+    expect tab.texts(css(".milestone strong")) == ["API", "App"]
+    tab.click("Show finished")
+    expect tab.texts(css(".milestone strong")) == ["API", "App", "Launch"]
+  })
+}
+
+test "only a lead is offered a lead's buttons" {
+  play(() => {
+    Chain { app, .. } = firm_chain()
+    tab = signed_in("admin").open_tab("/")
+    expect not tab.is_visible("New milestone")
+    tab.visit("/milestones/{app.id}")
+    expect tab.is_visible("App is ready.") and tab.count(css("main button")) == 0
+  })
+}
