@@ -16,7 +16,7 @@ test "each route keeps users apart" with scenarios {
   access_test.run(play, set_up_users, [
     :shared("/_calls/account/join"),
     :shared("/_calls/reset/*"),
-    :shared("/_calls/details/get"),
+    :shared("/_calls/details/*"),
     :shared("/_calls/roadmap/*"),
     :shared("/_calls/teams/list"),
     :shared_input("POST /_calls/reliances/add", "relied_id"),  // A lead may rely on any promise.
@@ -44,6 +44,7 @@ test "a visitor, or someone who has left, can't tell what's on the roadmap" with
   two_worlds.run(play, worlds => {
     (ann, (leaver, leaver_id)) = (lead_of("Platform", "ann"), invited("bo"))
     signed_in("admin").send(Server.people.set_disabled(leaver_id, true))
+    do_everything(ann)
     adding = Server.milestones.add(ann.team_id, promise_of("Merger", "2027-04"))
     _ = worlds.secretly(
       owner: ann.client,

@@ -30,3 +30,15 @@ export query get(user: User, db: State, now: Now, id: Text) -> Details {
     further_along: reading.cards(survey.further_along(id)),
   }
 }
+
+// The milestones that this one could begin to rely on.
+export query could_rely_on(user: User, db: State, now: Now, id: Text) -> List<Card> {
+  reading = Reading(db, user, now)
+  plans = reading.survey.plans
+  plan = plans.get(id) else fail calls.not_found("There's no such milestone.")
+  ruled_out =
+    Set.of([id] + reading.survey.further_along(id) + plan.reliances.map(it => copy it.relied_id))
+  reading.cards(
+    plans.keys().filter(it => not ruled_out.has(it) and plans[it].milestone.stage != :withdrawn)
+  )
+}

@@ -4,3 +4,6 @@ header, h3, p { margin: 0 }
 .trouble { font-weight: 550 }
 .remark { padding-inline-start: .75rem; border-inline-start: 2px solid var(--input); overflow-wrap: anywhere }
 .awaited { font-size: .8125rem }
+.answers { justify-content: end }
+.answers:not(:has(*)) { display: none }
+.answers .awaited { margin-inline-end: auto }

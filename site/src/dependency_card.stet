@@ -4,6 +4,7 @@ import widgets/relative_time { RelativeTime }
 import ../../share/promise { month_text }
 import ../../src/cards { Card }
 import ../../src/dependencies { Dependency }
+import ./answer_buttons { AnswerButtons }
 import ./comparison { Comparison, Quote }
 import ./standing { StandingBadge }
 
@@ -31,7 +32,10 @@ pub view DependencyCard(dependency: Dependency) {
       />
       if not dependency.note.is_blank() { <Remark speaker={@relied.team} text={dependency.note}/> }
     }
-    if dependency.question is not none { <Awaited dependency={dependency}/> }
+    <div class="row answers">
+      <Awaited dependency={dependency}/>
+      <AnswerButtons dependency={dependency}/>
+    </div>
   </article>
 }
 

@@ -1,4 +1,5 @@
 // One milestone: its promise, why it's firm or shaky, and who relies on it.
+import icons { Icon }
 import locale
 import ../../share/promise { month_text }
 import ../../src/cards { Card }
@@ -7,6 +8,7 @@ import ../../src/details { Details }
 import ./dependency_card { DependencyCard, DependencyRow }
 import ./layout { Shell }
 import ./milestone_actions { MilestoneActions }
+import ./rely_dialog { RelyDialog }
 import ./standing
 
 view MilestoneScreen(id: Text) at "/milestones/{id}" in Shell {
@@ -64,9 +66,18 @@ fn verdict(card: Card, relies_on_any: Bool) -> Text {
 
 view ReliesOn(milestone: Details) {
   live questions_first = milestone.relies_on.sorted_by(it => it.question is none)
+  var is_adding = false
 
   <section id="relies-on">
-    <header><h2>"Relies on"</h2></header>
+    <header>
+      <h2>"Relies on"</h2>
+      if milestone.card.is_mine and milestone.card.standing is :firm | :shaky {
+        <button on.click={@is_adding = true}><Icon name={icons.plus}/>"Rely on a promise"</button>
+      }
+    </header>
+    if @is_adding {
+      <RelyDialog own={milestone.card} on.close={@is_adding = false}/>
+    }
     if milestone.relies_on.is_empty() { <p class="muted">"It needs nothing from anyone else."</p> }
     for dependency in @questions_first key dependency.relied.id {
       <DependencyCard dependency={dependency}/>

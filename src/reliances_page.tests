@@ -1,0 +1,81 @@
+import test_tabs { css }
+import server/scenarios { becomes_true, wait }
+import ./main { play }
+import ./milestones { moved, promised, set_stage_of }
+import ./reliances { Chain, firm_chain }
+import ./roadmap { shaky }
+import ./teams { hand_over }
+
+with scenarios, test_tabs
+
+test "a lead finds a promise, is warned that it's too late, and relies on it" {
+  play(() => {
+    Chain { ann, bo, app, .. } = firm_chain()
+    _ = (promised(ann, "Search", "2027-07"), promised(ann, "Maps", "2027-05"))
+    set_stage_of(ann, promised(ann, "Dropped", "2027-04"), :withdrawn)
+    tab = bo.client.open_tab("/milestones/{app.id}")
+    tab.click("Rely on a promise")
+    expect tab.texts(css("[role=option] span")) == ["Maps", "Search"]
+
+    tab.type("Search the milestones", "sea platform")
+    tab.press("enter")
+    expect tab.texts(css("dialog .quote p")) == ["July 2027", "Search", "Search is ready."]
+    expect tab.has_text(css("dialog"), "That's after your own May 2027")
+    tab.click("Accept and rely on it")
+    expect tab.count(css("dialog")) == 0
+    expect tab.is_visible("Search is due in July 2027, after App in May 2027.")
+  })
+}
+
+test "Accept is refused if the promise changes again while it's on its way" {
+  play(() => {
+    Chain { ann, bo, api, app, .. } = firm_chain()
+    in_may = moved(ann, api, "2027-05")
+    tab = bo.client.open_tab("/milestones/{app.id}")
+    tab.set_network(:late_request(2s))
+    tab.click("Accept API as it stands")
+    _ = moved(ann, in_may, "2027-03")
+    expect becomes_true(10s, () => tab.has_text(css("body"), "has changed since you saw it"))
+    expect shaky() == ["App: bo", "Launch: bo"]
+  })
+}
+
+test "Accept is stopped once if the promise has changed under the lead's eyes" {
+  play(() => {
+    Chain { ann, bo, api, app, .. } = firm_chain()
+    in_may = moved(ann, api, "2027-05")
+    tab = bo.client.open_tab("/milestones/{app.id}")
+    _ = moved(ann, in_may, "2027-03")
+    expect becomes_true(15s, () => tab.texts(css(".dependency ins")) == ["March 2027"])
+    tab.click("Accept API as it stands")
+    expect shaky() == ["App: bo", "Launch: bo"]
+    tab.click("Accept API as it stands")
+    expect shaky().is_empty()
+  })
+}
+
+test "a new lead accepts for themselves, even if the reply is lost" {
+  play(() => {
+    Chain { bo, cy, app, .. } = firm_chain()
+    hand_over(bo.team_id, cy.id)
+    tab = cy.client.open_tab("/milestones/{app.id}")
+    expect tab.is_visible("bo accepted API, but no longer leads Mobile.")
+    tab.set_network(:lost_reply(1))
+    tab.click("Accept API as it stands")
+    wait(45s)
+    expect tab.is_visible("Firm. All that it relies on is firm, accepted and due no later.")
+  })
+}
+
+test "a withdrawn promise can't be accepted, but the lead can stop relying on it" {
+  play(() => {
+    Chain { ann, bo, api, app, .. } = firm_chain()
+    set_stage_of(ann, api, :withdrawn)
+    tab = bo.client.open_tab("/milestones/{app.id}")
+    expect tab.is_visible("Platform has withdrawn API.")
+    expect not tab.is_visible("Accept API as it stands")
+    tab.click("Stop relying on API")
+    tab.click("We don't need it")
+    expect shaky().is_empty() and tab.count(css(".dependency")) == 0
+  })
+}
