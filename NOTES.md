@@ -43,3 +43,7 @@ The brief is silent on these. Each says what the app does today.
 - A promise that's due too late can be accepted, but that doesn't make the milestone firm.
 - Spaces at the ends of a title or a sentence are dropped, so they aren't a change.
 - A delivered or withdrawn milestone relies on nothing. Reopening it brings its reliances back.
+- A lead can object to a promise that's in question, and the milestone then waits for whoever made
+  it. Their reply passes the question back, after which the lead may object again.
+- An objection lapses if that milestone changes again, or if whoever raised it accepts, stops
+  relying or no longer leads.

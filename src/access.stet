@@ -2,7 +2,7 @@
 // test the user themselves. What's only for managers takes a `Staff` in place of a `User`.
 import calls
 import server/backend { Staff, Tx, User }
-import ./firmness { Plan, Plans, Reliance }
+import ./firmness { Plan, Plans }
 import ./state { Milestone, State, Team, UserName }
 
 // ## What's for everyone who is signed in
@@ -17,20 +17,10 @@ pub fn own_team_ids(db: State, user: User) -> List<Text> {
 }
 
 pub fn plans(db: State, _user: User) -> Plans {
-  var found = Plans()
-  for row in db.milestones.all() { found[row.key()] = plan_of(db, row.key(), row.value()) }
-  found
-}
-
-// A milestone that's delivered or withdrawn relies on nothing, until it's reopened.
-fn plan_of(db: State, id: Str, take milestone: Milestone) -> Plan {
-  team = db.teams.get(milestone.team_id) else panic("a team is never deleted")
-  if milestone.stage != :planned { return Plan { milestone, team, reliances: [] } }
-
-  reliances = db.reliances.all()
-    .under(id)
-    .map(row => Reliance { relied_id: row.key().1, accepted: row.value() })
-  Plan { milestone, team, reliances }
+  Map.of(
+    db.milestones.all().keys(),
+    id => (copy id, Plan.load(db, id) else panic("it's just been listed")),
+  )
 }
 
 // ## What's only for managers

@@ -5,6 +5,7 @@ import server/two_worlds
 import ./account { joined, signed_in }
 import ./main { play }
 import ./milestones { moved, promise_of, promised }
+import ./objections { objecting, replying }
 import ./people { invited }
 import ./reliances { accepting, rely }
 import ./teams { Lead, lead_of }
@@ -83,7 +84,10 @@ fn set_up_users(name: Str) -> Customer {
 fn do_everything(lead: Lead) {
   (api, app) = (promised(lead, "API", "2027-04"), promised(lead, "App", "2027-05"))
   rely(lead, app, api)
-  lead.client.send(accepting(app, moved(lead, api, "2027-06")))
+  late = moved(lead, api, "2027-06")
+  lead.client.send(objecting(app, late))
+  lead.client.send(replying(app, late))
+  lead.client.send(accepting(app, late))
 
   spare = promised(lead, "Spare", "2027-04")
   rely(lead, app, spare)

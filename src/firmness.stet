@@ -1,12 +1,27 @@
 // Which milestones are firm. That's never saved, so it can't fall behind a change.
-import ./state { Acceptance, Milestone, Team }
+import ./state { Acceptance, Milestone, Objection, State, Team }
 
-pub data Reliance { relied_id: Text, accepted: Acceptance }
+pub data Reliance { relied_id: Text, accepted: Acceptance, objection: Objection? = none }
 
 // A milestone, with all that its firmness depends on.
 pub data Plan { milestone: Milestone, team: Team, reliances: List<Reliance> }
 
 pub type Plans = Map<Text, Plan>  // by the milestone's id
+
+// A milestone that's delivered or withdrawn relies on nothing, until it's reopened.
+pub fn Plan.load(db: State, id: Str) -> Plan? {
+  milestone = try db.milestones.get(id)
+  team = db.teams.get(milestone.team_id) else panic("a team is never deleted")
+  if milestone.stage != :planned { return Plan { milestone, team, reliances: [] } }
+
+  reliances = db.reliances.all().under(id).map(row => Reliance {
+    relied_id: row.key().1,
+    accepted: row.value(),
+    objection: db.objections.get(row.key()),
+  })
+
+  Plan { milestone, team, reliances }
+}
 
 pub type Trouble = withdrawn | changed | new_lead | too_late
 

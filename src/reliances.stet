@@ -38,6 +38,7 @@ export mutation end(edit db: State, edit tx: Tx, id: Text, relied_id: Text, seen
   check_relies(db, tx, id, relied_id)
   relied = as_seen(db, relied_id, seen)
   db.reliances.remove((id, relied_id))
+  db.objections.remove((id, relied_id))
   db.record(edit tx, id, :stopped_relying(relied_id, relied.promise))
 }
 
@@ -73,5 +74,6 @@ fn save_acceptance(edit db: State, edit tx: Tx, id: Str, relied_id: Str, relied:
     at: tx.now,
   })
 
+  db.objections.remove((id, relied_id))
   db.record(edit tx, id, :accepted(relied_id, relied.promise))
 }

@@ -5,6 +5,7 @@ import ./account
 import ./account_mail
 import ./details
 import ./milestones
+import ./objections
 import ./people
 import ./reliances
 import ./reset
@@ -24,6 +25,7 @@ pub fn add(edit router: backend.Router) {
   account.add_routes(edit router)
   details.add_routes(edit router)
   milestones.add_routes(edit router)
+  objections.add_routes(edit router)
   people.add_routes(edit router)
   reliances.add_routes(edit router)
   reset.add_routes(edit router)

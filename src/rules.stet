@@ -64,3 +64,17 @@ fn makes_no_loop(before: State, after: State) -> Bool {
 pub fn State.would_loop(self, id: Str, relied_id: Str) -> Bool {
   graph.reach(graph.arrows_of(@reliances.all().keys()), [relied_id]).has(id)
 }
+
+// ## Objections
+
+fn speaks_only_for_self(before: State, after: State, user_id: Str) -> Bool {
+  after.objections.all_changes(before.objections, ((id, relied_id), was, now) => {
+    objection = now else return before.leads_milestone(user_id, id)
+    reply = objection.reply
+      else return before.leads_milestone(user_id, id) and objection.raised.lead_id == user_id
+
+    before.leads_milestone(user_id, relied_id)
+      and reply.lead_id == user_id
+      and was?.raised == objection.raised
+  })
+}

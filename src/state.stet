@@ -6,7 +6,7 @@ import server/members
 import server/saved_state
 import server/store
 import ../share/graph
-import ../share/promise { Promise, current_month }
+import ../share/promise { Promise, Sentence, current_month }
 import ./roles { Role }
 
 // A form shows the message that follows each `where`.
@@ -34,12 +34,19 @@ pub data Milestone {
 // This keeps a whole copy of the promise, so it can never come to cover a later one.
 pub data Acceptance { promise: Promise, lead_id: Text, at: Moment }
 
+pub data Remark { lead_id: Text, text: Sentence, at: Moment }
+
+// `revision` is that of the milestone that's objected to.
+pub data Objection { revision: Text, raised: Remark, reply: Remark? = none }
+
 pub type Deed =
   | promised(promise: Promise)
   | revised(was: Promise, now: Promise, note: Note)
   | staged(stage: Stage)
   | accepted(relied_id: Text, promise: Promise)
   | stopped_relying(relied_id: Text, promise: Promise)
+  | objected(relied_id: Text, promise: Promise, text: Sentence)
+  | replied(relied_id: Text, promise: Promise, text: Sentence)
 
 // One line of a milestone's history.
 pub data Event { person_id: Text, at: Moment, deed: Deed }
@@ -51,8 +58,9 @@ pub type State {
   pub teams: store.Table<Text, Team> = store.Table(),            // by id
   pub milestones: store.Table<Text, Milestone> = store.Table(),  // by id
 
-  // By the id of the milestone that relies, and then of the one that it relies on.
+  // These are by the id of the milestone that relies, and then of the one that it relies on.
   pub reliances: store.Table<(Text, Text), Acceptance> = store.Table(),
+  pub objections: store.Table<(Text, Text), Objection> = store.Table(),
 
   // By the milestone's id and then the event's, which sorts them by time.
   pub history: store.Table<(Text, Text), Event> = store.Table(),
@@ -82,7 +90,7 @@ pub State is saved_state.Stored {
   // nothing is saved. A `proved require` shows that no mutation can break that rule.
   fn rules(before: State, after: State, edit tx: saved_state.Tx) {
     // A new table won't compile until it's listed here, as a reminder to give it a rule.
-    State { names, teams, milestones: _, reliances: _, history } = after
+    State { names, teams, milestones: _, reliances: _, objections: _, history } = after
     is_manager = tx.role >= Role.manager.rank()
 
     only_own_name = names.all_changes(before.names, (id, _, _) => id == tx.user_id)
@@ -135,6 +143,12 @@ pub State is saved_state.Stored {
     proved require kept_acceptances
 
     tx.guard_rule("no milestone relies on itself", makes_no_loop(before, after))
+
+    kept_voices = tx.keeps_rule(
+      "nobody can object or reply for a lead",
+      speaks_only_for_self(before, after, tx.user_id),
+    )
+    proved require kept_voices
 
     kept_history = tx.keeps_rule(
       "the history is never rewritten",

@@ -7,7 +7,7 @@ import ./milestones { promise_of }
 const today = time.parse("2027-03-15T09:00:00Z") else never
 
 // Ann leads Platform, which has promised the API. Bo leads Mobile, which has promised the app. That
-// relies on the API, which has moved from March to April since Bo accepted it.
+// relies on the API, which has moved from March to April since Bo accepted it. Bo has objected.
 fn sample_state() -> State {
   var sample = State {}
   sample.teams.insert("platform", team_led_by("ann"))
@@ -20,6 +20,7 @@ fn sample_state() -> State {
   })
 
   sample.reliances.insert(("app", "api"), acceptance_by("bo", "2027-03"))
+  sample.objections.insert(("app", "api"), objection_by("bo", "No."))
   sample.history.insert(("done", "1"), delivery_by("ann"))
   sample
 }
@@ -30,6 +31,11 @@ fn milestone_of(team_id: Str, month: Str) -> Milestone {
 
 fn acceptance_by(lead_id: Str, month: Str) -> Acceptance {
   Acceptance { promise: promise_of("It", month), lead_id, at: today }
+}
+
+fn objection_by(lead_id: Str, text: Sentence, replier_id: Str? = none) -> Objection {
+  reply = replier_id.map(id => Remark { lead_id: id, text: "Sorry.", at: today })
+  Objection { revision: "1", raised: Remark { lead_id, text, at: today }, reply }
 }
 
 fn delivery_by(person_id: Str) -> Event {
@@ -107,6 +113,23 @@ test "an acceptance is in the user's own name, and of the promise as it stands" 
   expect broken_rule("bo", db => db.reliances.put(("app", "api"), right)) is none
   expect broken_rule("bo", db => db.reliances.put(("app", "api"), wrong))
     == "an acceptance is in the user's own name, and of the promise as it stands"
+}
+
+test "nobody can object or reply for a lead" {
+  rule = "nobody can object or reply for a lead"
+  expect saving("bo", objection_by("bo", "Never.")) is none
+  expect saving("ann", objection_by("bo", "No.", replier_id: "ann")) is none
+
+  expect saving("ann", objection_by(each("ann", "bo"), "Never.")) == rule
+  expect saving("bo", objection_by("ann", "Never.")) == rule
+  expect saving("bo", objection_by("bo", "No.", replier_id: "bo")) == rule
+  expect saving("ann", objection_by("bo", "No.", replier_id: "meg")) == rule
+  expect saving("ann", objection_by("bo", "Fine.", replier_id: "ann")) == rule
+  expect broken_rule("ann", db => db.objections.remove(("app", "api"))) == rule
+}
+
+fn saving(user_id: Str, objection: Objection) -> Text? {
+  broken_rule(user_id, db => db.objections.put(("app", "api"), objection))
 }
 
 test "no milestone relies on itself" {

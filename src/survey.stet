@@ -1,9 +1,21 @@
 // How the whole roadmap stands: what's firm, and whose answer the rest is waiting for.
 import ../share/graph
 import ./firmness { Plan, Plans, Reliance, Trouble }
+import ./state { Objection }
 
 // A reliance that's in trouble, and the lead who has to answer for that.
-pub data Question { id: Text, relied_id: Text, trouble: Trouble, lead_id: Text, since: Moment }
+pub data Question {
+  id: Text,
+  relied_id: Text,
+  trouble: Trouble,
+  lead_id: Text,
+  since: Moment,
+  objection: Objection?,
+}
+
+pub fn Question.awaits_reply(self) -> Bool {
+  @objection is some(objection) and objection.reply is none
+}
 
 pub type Survey {
   pub readonly plans: Plans,
@@ -58,15 +70,34 @@ fn all_questions(plans: Plans) -> List<Question> {
   questions.sorted_by(question => question.since)
 }
 
-fn question_about(id: Str, plan: Plan, reliance: Reliance, relied: Plan) -> Question? {
+// The lead who relies has to answer, unless they've objected and are waiting for a reply.
+pub fn question_about(id: Str, plan: Plan, reliance: Reliance, relied: Plan) -> Question? {
   trouble = try firmness.trouble(plan, reliance.accepted, relied.milestone)
-  since = match trouble {
+  objection = standing_objection(plan, reliance, relied)
+  (lead_id, since) = if objection?.reply is some(reply) {
+    (plan.team.lead_id, reply.at)
+  } else if objection is some(unanswered) {
+    (relied.team.lead_id, unanswered.raised.at)
+  } else {
+    (plan.team.lead_id, start_of(trouble, plan, reliance, relied))
+  }
+
+  Question { id, relied_id: reliance.relied_id, trouble, lead_id, since, objection }
+}
+
+// An objection lapses when the milestone changes again, or whoever raised it stops leading.
+fn standing_objection(plan: Plan, reliance: Reliance, relied: Plan) -> Objection? {
+  objection = try reliance.objection
+  is_current = objection.revision == relied.milestone.revision
+  if is_current and objection.raised.lead_id == plan.team.lead_id { objection } else { none }
+}
+
+fn start_of(trouble: Trouble, plan: Plan, reliance: Reliance, relied: Plan) -> Moment {
+  match trouble {
     :withdrawn | :changed => relied.milestone.changed_at
     :new_lead => plan.team.led_since
     :too_late => max(reliance.accepted.at, plan.milestone.changed_at)
   }
-
-  Question { id, relied_id: reliance.relied_id, trouble, lead_id: plan.team.lead_id, since }
 }
 
 fn forward_arrows(plans: Plans) -> graph.Arrows {

@@ -1,0 +1,64 @@
+// Saying no to a promise. An objection passes the question to the lead who made the promise, and
+// their reply passes it back. Neither makes anything firm.
+import calls { Seen }
+import server/backend { Tx }
+import ../share/promise { Promise, Sentence }
+import ./access
+import ./firmness { Plan }
+import ./reliances
+import ./state { Objection, Remark, State }
+import ./survey { Question }
+
+export mutation raise(
+  edit db: State,
+  edit tx: Tx,
+  id: Text,
+  relied_id: Text,
+  seen: Seen<Promise>,
+  text: Sentence,
+) {
+  reliances.check_relies(db, tx, id, relied_id)
+  relied = reliances.as_seen(db, relied_id, seen)
+  question = open_question(db, id, relied_id) else fail calls.invalid(
+    "You've accepted that promise and it's in time, so there's nothing to object to."
+  )
+  if question.awaits_reply() {
+    fail calls.invalid("You've already objected, and they haven't replied yet.")
+  }
+
+  raised = Remark { lead_id: tx.user_id, text, at: tx.now }
+  db.objections.put((id, relied_id), Objection { revision: relied.revision, raised })
+  db.record(edit tx, id, :objected(relied_id, relied.promise, text))
+}
+
+// The lead of `relied_id` stands by their promise. `seen` is what the objection said.
+export mutation reply(
+  edit db: State,
+  edit tx: Tx,
+  id: Text,
+  relied_id: Text,
+  seen: Seen<Text>,
+  text: Sentence,
+) {
+  own = access.own_milestone(db, tx, relied_id)
+  if open_question(db, id, relied_id)?.objection is none {
+    fail calls.invalid("That objection no longer stands.")
+  }
+
+  objection = db.objections.get((id, relied_id)) else panic("its question has just been found")
+  if objection.reply is not none {
+    fail calls.invalid("That objection has already had a reply.")
+  }
+
+  seen.check_unchanged(objection.raised.text)
+
+  answer = Remark { lead_id: tx.user_id, text, at: tx.now }
+  db.objections.put((id, relied_id), Objection { ..objection, reply: answer })
+  db.record(edit tx, id, :replied(relied_id, own.promise, text))
+}
+
+fn open_question(db: State, id: Str, relied_id: Str) -> Question? {
+  (plan, relied) = (try Plan.load(db, id), try Plan.load(db, relied_id))
+  reliance = try plan.reliances.first_where(it => it.relied_id == relied_id)
+  survey.question_about(id, plan, reliance, relied)
+}
