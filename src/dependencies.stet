@@ -2,8 +2,19 @@
 import ../share/promise { Promise }
 import ./cards { Card, Reading }
 import ./firmness { Trouble }
+import ./state
+import ./survey { Question }
 
-pub data OpenQuestion { trouble: Trouble, lead: Text, since: Moment }
+pub data Remark { lead: Text, text: Text }
+
+// `lead` is the name of whoever has to answer.
+pub data OpenQuestion {
+  trouble: Trouble,
+  lead: Text,
+  since: Moment,
+  objection: Remark?,
+  reply: Remark?,
+}
 
 pub data Dependency {
   relying: Card,
@@ -27,10 +38,20 @@ pub fn Dependency.new(reading: Reading, id: Str, relied_id: Str) -> Dependency {
     accepted_by: reading.name_of(reliance.accepted.lead_id),
     accepted_at: reliance.accepted.at,
     note: survey.plans[relied_id].milestone.note,
-    question: asked.map(it => OpenQuestion {
-      trouble: it.trouble,
-      lead: reading.name_of(it.lead_id),
-      since: it.since,
-    }),
+    question: asked.map(question => OpenQuestion(reading, question)),
   }
+}
+
+fn OpenQuestion.new(reading: Reading, question: Question) -> OpenQuestion {
+  OpenQuestion {
+    trouble: question.trouble,
+    lead: reading.name_of(question.lead_id),
+    since: question.since,
+    objection: question.objection.map(objection => Remark(reading, objection.raised)),
+    reply: (question.objection?.reply).map(reply => Remark(reading, reply)),
+  }
+}
+
+fn Remark.new(reading: Reading, saved: state.Remark) -> Remark {
+  Remark { lead: reading.name_of(saved.lead_id), text: saved.text }
 }

@@ -61,7 +61,7 @@ pub fn Survey.behind(self, id: Str) -> Set<Text> {
   graph.reach(backward, [id])
 }
 
-fn all_questions(plans: Plans) -> List<Question> {
+pub fn all_questions(plans: Plans) -> List<Question> {
   var questions = List<Question>()
   for id, plan in plans {
     questions += plan.reliances.filter_map(it => question_about(id, plan, it, plans[it.relied_id]))

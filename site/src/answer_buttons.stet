@@ -1,41 +1,112 @@
-// What a lead can do about one reliance.
+// What each of the two leads can do about one reliance.
 import calls
 import widgets/dialog
 import widgets/toasts
-import ../../src/dependencies { Dependency }
+import ../../share/promise { Sentence }
+import ../../src/dependencies { Dependency, Remark }
+import ../../src/objections
 import ../../src/reliances
 
 pub view AnswerButtons(dependency: Dependency) {
+  if dependency.relying.is_mine { <RelyingLeadButtons dependency={dependency}/> }
+  if dependency.relied.is_mine and unanswered(dependency) is some(objection) {
+    <PromisingLeadButtons dependency={dependency} objection={objection}/>
+  }
+}
+
+fn unanswered(dependency: Dependency) -> Remark? {
+  question = try dependency.question
+  if question.reply is none { question.objection } else { none }
+}
+
+view RelyingLeadButtons(dependency: Dependency) {
   live own = dependency.relying
   live relied = dependency.relied
   live title = @relied.promise.title
+  live trouble = dependency.question?.trouble
   live decision = calls.deciding_on(@relied.promise)
+  var is_objecting = false
 
-  if @own.is_mine {
+  <button
+    class="ghost"
+    aria-label="Stop relying on {@title}"
+    on.click={
+      detail = "This tells everyone that {@own.promise.title} no longer needs it."
+      if await dialog.confirm("Stop relying on {@title}?", detail, accept: "We don't need it") {
+        await Server.reliances.end(@own.id, @relied.id, @decision.seen)
+      }
+    }
+  >
+    "Stop relying"
+  </button>
+  if @trouble is not none and unanswered(dependency) is none {
+    <button aria-label="Object to {@title}" on.click={@is_objecting = true}>"Object"</button>
+  }
+  if @trouble is some(:too_late) {
+    <a class="button primary" href="/milestones/{@own.id}?revising=true">"Move ours"</a>
+  }
+  if @trouble is some(:changed | :new_lead) {
     <button
-      class="ghost"
-      aria-label="Stop relying on {@title}"
+      class="primary"
+      aria-label="Accept {@title} as it stands"
       on.click={
-        detail = "This tells everyone that {@own.promise.title} no longer needs it."
-        if await dialog.confirm("Stop relying on {@title}?", detail, accept: "We don't need it") {
-          await Server.reliances.end(@own.id, @relied.id, @decision.seen)
-        }
+        message = "You've accepted {@title}."
+        await Server.reliances.accept(@own.id, @relied.id, @decision.seen)
+        toasts.show(message, kind: :success)
       }
     >
-      "Stop relying"
+      "Accept"
     </button>
-    if dependency.question?.trouble is some(:changed | :new_lead) {
-      <button
-        class="primary"
-        aria-label="Accept {@title} as it stands"
-        on.click={
-          message = "You've accepted {@title}."
-          await Server.reliances.accept(@own.id, @relied.id, @decision.seen)
-          toasts.show(message, kind: :success)
-        }
-      >
-        "Accept as it stands"
-      </button>
-    }
   }
+  if @is_objecting {
+    <RemarkDialog
+      title="Object to {@title}"
+      label="What do you need instead?"
+      hint="{@own.promise.title} will then be waiting for {@relied.lead} to answer."
+      on.send={
+        await Server.objections.raise(@own.id, @relied.id, @decision.seen, value)
+        @is_objecting = false
+      }
+      on.close={@is_objecting = false}
+    />
+  }
+}
+
+view PromisingLeadButtons(dependency: Dependency, objection: Remark) {
+  live theirs = dependency.relying
+  live own = dependency.relied
+  live decision = calls.deciding_on(objection.text)
+  var is_replying = false
+
+  <button aria-label="Reply about {@theirs.promise.title}" on.click={@is_replying = true}>
+    "Reply"
+  </button>
+  if @own.standing is :firm | :shaky {
+    <a class="button primary" href="/milestones/{@own.id}?revising=true">"Change our promise"</a>
+  }
+  if @is_replying {
+    <RemarkDialog
+      title="Reply to {objection.lead}"
+      label="Why can't it change?"
+      hint="The question then goes back to {@theirs.lead}."
+      on.send={await Server.objections.reply(@theirs.id, @own.id, @decision.seen, value)}
+      on.close={@is_replying = false}
+    />
+  }
+}
+
+view RemarkDialog(title: Str, label: Str, hint: Str, on.send: Sentence, on.close) {
+  fn send(text: Sentence) { await on.send(text) }
+
+  <dialog.Dialog class="roomy" aria-label={title} on.close={on.close()}>
+    <h2>{title}</h2>
+    <form on.submit={await send(form)}>
+      <div><label>{label}<textarea name="text" required autofocus></textarea></label></div>
+      <p class="muted">{hint}</p>
+      <footer>
+        <button type="button" on.click={on.close()}>"Cancel"</button>
+        <button class="primary">"Send"</button>
+      </footer>
+    </form>
+  </dialog.Dialog>
 }

@@ -3,6 +3,7 @@
 import calls { CallError }
 import site
 import ./account_screen
+import ./inbox_screen
 import ./layout { Lobby }
 import ./milestone_screen
 import ./people_screen

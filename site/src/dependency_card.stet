@@ -8,12 +8,19 @@ import ./answer_buttons { AnswerButtons }
 import ./comparison { Comparison, Quote }
 import ./standing { StandingBadge }
 
-pub view DependencyCard(dependency: Dependency) {
+// `names_both` is for a screen that isn't about the milestone that relies.
+pub view DependencyCard(dependency: Dependency, names_both: Bool = false) {
   live relied = dependency.relied
 
   <article class="card stack dependency" class.in-question={dependency.question is not none}>
     <header class="row">
-      <h3><MilestoneLink card={@relied}/></h3>
+      <h3>
+        if names_both {
+          <MilestoneLink card={dependency.relying}/>
+          " relies on "
+        }
+        <MilestoneLink card={@relied}/>
+      </h3>
       <span class="muted">"{@relied.team} · {@relied.lead}"</span>
       <StandingBadge standing={@relied.standing}/>
       if @relied.is_overdue { <span class="badge danger">"Overdue"</span> }
@@ -31,6 +38,12 @@ pub view DependencyCard(dependency: Dependency) {
         }
       />
       if not dependency.note.is_blank() { <Remark speaker={@relied.team} text={dependency.note}/> }
+    }
+    if dependency.question?.objection is some(objection) {
+      <Remark speaker="{objection.lead} objects" text={objection.text}/>
+    }
+    if dependency.question?.reply is some(reply) {
+      <Remark speaker="{reply.lead} replies" text={reply.text}/>
     }
     <div class="row answers">
       <Awaited dependency={dependency}/>

@@ -6,6 +6,7 @@ import widgets/dialog
 import widgets/toasts
 import widgets/tooltips
 import ../../src/account
+import ../../src/inbox
 import ./sign_in { SignInAgain }
 
 // Goes around every screen.
@@ -35,6 +36,7 @@ pub view Lobby(children: view()) in Layout {
 pub view Shell(children: view()) in Layout {
   live name = await Server.account.my_name()
   live is_manager = await Server.account.is_staff()
+  live answers_owed = await Server.inbox.count()
 
   task live { await Server.follow_changes() }
 
@@ -43,6 +45,11 @@ pub view Shell(children: view()) in Layout {
       <a class="brand" href="/"><Icon name={icons.waypoints}/>"Roadmap of Promises"</a>
       <nav>
         <a href="/" aria-current={current("")}><Icon name={icons.map}/>"Roadmap"</a>
+        <a href="/inbox" aria-current={current("inbox")}>
+          <Icon name={icons.inbox}/>
+          "Inbox"
+          if @answers_owed > 0 { <span class="badge warning">"{@answers_owed}"</span> }
+        </a>
         <a href="/teams" aria-current={current("teams")}><Icon name={icons.users}/>"Teams"</a>
         if @is_manager {
           <a href="/people" aria-current={current("people")}>

@@ -5,10 +5,9 @@ import ../../src/details { Details }
 import ../../src/milestones
 import ./promise_forms { ReviseDialog }
 
-pub view MilestoneActions(milestone: Details) {
+pub view MilestoneActions(milestone: Details, edit is_revising: Bool) {
   live card = milestone.card
   live decision = calls.deciding_on(milestone.revision)
-  var is_revising = false
 
   <div class="row">
     if @card.standing is :delivered | :withdrawn {

@@ -11,7 +11,7 @@ import ./milestone_actions { MilestoneActions }
 import ./rely_dialog { RelyDialog }
 import ./standing
 
-view MilestoneScreen(id: Text) at "/milestones/{id}" in Shell {
+view MilestoneScreen(id: Text, edit revising: Bool = false) at "/milestones/{id}" in Shell {
   live milestone = await Server.details.get(id)
   live card = @milestone.card
 
@@ -21,7 +21,9 @@ view MilestoneScreen(id: Text) at "/milestones/{id}" in Shell {
       <h1>{@card.promise.title}</h1>
       <p>"{@card.team} · {@card.lead}"</p>
     </hgroup>
-    if @card.is_mine { <MilestoneActions milestone={@milestone}/> }
+    if @card.is_mine {
+      <MilestoneActions milestone={@milestone} is_revising={edit @revising}/>
+    }
   </header>
   <PromisePanel card={@card} relies_on_any={not @milestone.relies_on.is_empty()}/>
   <ReliesOn milestone={@milestone}/>
