@@ -19,6 +19,7 @@ test "each route keeps users apart" with scenarios {
     :shared("/_calls/reset/*"),
     :shared("/_calls/details/*"),
     :shared("/_calls/roadmap/*"),
+    :shared("/_calls/status/get"),
     :shared("/_calls/teams/list"),
     :shared_input("POST /_calls/reliances/add", "relied_id"),  // A lead may rely on any promise.
   ])

@@ -1,4 +1,4 @@
-// The queries about the whole roadmap.
+// The whole roadmap, for the board to draw.
 import server/backend { Now, User }
 import ./cards { Card, Reading }
 import ./firmness

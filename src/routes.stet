@@ -12,6 +12,7 @@ import ./reliances
 import ./reset
 import ./roadmap
 import ./state { database }
+import ./status
 import ./teams
 
 // To keep one user from filling the server, add `calls_per_tenant` (`stet doc OVERLOAD`).
@@ -32,6 +33,7 @@ pub fn add(edit router: backend.Router) {
   reliances.add_routes(edit router)
   reset.add_routes(edit router)
   roadmap.add_routes(edit router)
+  status.add_routes(edit router)
   teams.add_routes(edit router)
   backend.add_sign_out(edit router, database)
   router.background(() => account_mail.send_codes(database))

@@ -10,6 +10,7 @@ import ./people_screen
 import ./reset_screens
 import ./roadmap_screen
 import ./sign_in { SignInForm }
+import ./status_screen
 import ./teams_screen
 
 // The page's settings, which an ordinary app leaves as they are.

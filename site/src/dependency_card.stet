@@ -81,7 +81,7 @@ fn acceptance(dependency: Dependency) -> Text {
   "{dependency.accepted_by} accepted, {locale.moment_date(dependency.accepted_at)}"
 }
 
-fn describe(dependency: Dependency) -> Text {
+pub fn describe(dependency: Dependency) -> Text {
   Dependency { relying, relied, accepted_by, question, .. } = dependency
   (title, own_title) = (relied.promise.title, relying.promise.title)
   lateness = "{title} is due in {month_text(relied.promise.month)}, after {own_title} in {month_text(relying.promise.month)}."

@@ -50,6 +50,7 @@ pub view Shell(children: view()) in Layout {
           "Inbox"
           if @answers_owed > 0 { <span class="badge warning">"{@answers_owed}"</span> }
         </a>
+        <a href="/status" aria-current={current("status")}><Icon name={icons.gauge}/>"Status"</a>
         <a href="/teams" aria-current={current("teams")}><Icon name={icons.users}/>"Teams"</a>
         if @is_manager {
           <a href="/people" aria-current={current("people")}>

@@ -1,0 +1,71 @@
+// The managers' view: how much is firm, and whose answer the rest is waiting for.
+import avatar { Avatar }
+import widgets/relative_time { RelativeTime }
+import ../../src/status { AwaitedLead }
+import ./dependency_card { MilestoneLink, describe }
+import ./layout { Shell }
+import ./milestone_table { MilestoneTable }
+
+view StatusScreen() at "/status" in Shell {
+  live report = await Server.status.get()
+  live planned = @report.planned
+
+  <title>"Status"</title>
+  <header>
+    <hgroup>
+      <h1>"Status"</h1><p>"What's firm, and whose answer the rest is waiting for."</p>
+    </hgroup>
+  </header>
+  <dl class="stats">
+    <div>
+      <dt>"Firm"</dt><dd class="success">"{@planned.count(it => it.standing == :firm)}"</dd>
+    </div>
+    <div>
+      <dt>"Shaky"</dt><dd class="warning">"{@planned.count(it => it.standing == :shaky)}"</dd>
+    </div>
+    <div><dt>"Answers owed"</dt><dd>"{@report.awaited.sum(it => it.questions.size)}"</dd></div>
+    <div><dt>"Overdue"</dt><dd>"{@planned.count(it => it.is_overdue)}"</dd></div>
+  </dl>
+  <section>
+    <h2>"Waiting for"</h2>
+    if @report.awaited.is_empty() { <p class="muted">"Nobody owes an answer."</p> }
+    <div class="leads">
+      for lead in @report.awaited { <LeadCard lead={lead}/> }
+    </div>
+  </section>
+  <section>
+    <h2>"Planned milestones"</h2>
+    <MilestoneTable cards={@planned}/>
+  </section>
+}
+
+view LeadCard(lead: AwaitedLead) {
+  <article class="card">
+    <div class="row">
+      <Avatar name={lead.name}/>
+      <h3>{lead.name}</h3>
+      <span class="badge warning end">
+        "{lead.held_up_count.with_noun("milestone", "milestones")} waiting"
+      </span>
+    </div>
+    <ul class="list">
+      for dependency in lead.questions key (dependency.relying.id, dependency.relied.id) {
+        question = dependency.question else continue
+        <li>
+          <div>
+            <MilestoneLink card={dependency.relying}/>
+            <p>
+              {describe(dependency)}
+              if question.reply is some(reply) {
+                " {reply.lead} has replied to an objection."
+              } else if question.objection is some(objection) {
+                " {objection.lead} has objected."
+              }
+            </p>
+            <small>"Asked " <RelativeTime at={question.since} is_past={true}/></small>
+          </div>
+        </li>
+      }
+    </ul>
+  </article>
+}

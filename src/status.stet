@@ -1,0 +1,33 @@
+// What a manager wants to know: which milestones are firm, and who is holding up the rest.
+import server/backend { Now, User }
+import ./cards { Card, Reading }
+import ./dependencies { Dependency }
+import ./state { State }
+
+pub data AwaitedLead {
+  key id: Text,
+  name: Text,
+  questions: List<Dependency>,
+  held_up_count: Int,  // How many milestones can't be firm until they answer.
+}
+
+// `awaited` begins with whoever is holding up the most.
+pub data Status { planned: List<Card>, awaited: List<AwaitedLead> }
+
+export query get(user: User, db: State, now: Now) -> Status {
+  reading = Reading(db, user, now)
+  survey = reading.survey
+  awaited = survey.held_up.map((lead_id, held_up) => AwaitedLead {
+    id: lead_id,
+    name: reading.name_of(lead_id),
+    questions: survey.questions
+      .filter(it => it.lead_id == lead_id)
+      .map(it => Dependency(reading, it.id, it.relied_id)),
+    held_up_count: held_up.size,
+  })
+
+  Status {
+    planned: reading.cards(survey.plans.keys()).filter(card => card.standing is :firm | :shaky),
+    awaited: awaited.sorted_by(lead => -lead.held_up_count),
+  }
+}

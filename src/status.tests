@@ -1,0 +1,54 @@
+import test_tabs { css }
+import server/scenarios { wait }
+import ./account { signed_in }
+import ./company { company }
+import ./main { play }
+import ./milestones { promised }
+import ./objections { objecting }
+import ./people { invited }
+import ./reliances { rely }
+
+with scenarios, test_tabs
+
+test "a manager sees what's firm, and whose answer each of the rest is waiting for" {
+  play(() => {
+    _ = company()
+    tab = invited("meg", :manager).0.open_tab("/status")
+    expect tab.texts(css(".stats dd")) == ["6", "4", "3", "0"]
+    expect tab.count(css("tbody tr")) == 10
+
+    tab.type("Search", "shaky")
+    expect tab.texts(css("tbody a"))
+      == ["Pricing review", "Self-serve checkout", "In-app upgrades", "Summer launch"]
+    expect tab.texts(css("tbody td:nth-child(3)"))
+      == ["April 2027", "May 2027", "June 2027", "August 2027"]
+    expect tab.texts(css("tbody td:nth-child(5)")) == ["Dana", "Marco", "Yuki", "Dana, Marco, Yuki"]
+  })
+}
+
+test "whoever holds up the most comes first, with how long they've been asked" {
+  play(() => {
+    staff = company()
+    rely(staff.yuki, promised(staff.yuki, "Widgets", "2027-09"), staff.app)
+    wait(24h * 30)
+    signed_in("Yuki").send(objecting(staff.app, staff.api))
+    wait(24h * 3)
+
+    tab = signed_in("admin").open_tab("/status")
+    expect tab.texts(css(".stats dd")) == ["6", "5", "3", "1"]
+    expect tab.texts(css(".leads h3")) == ["Priya", "Dana", "Marco"]
+    expect tab.texts(css(".leads .badge"))
+      == ["3 milestones waiting", "2 milestones waiting", "2 milestones waiting"]
+    expect tab.texts(css(".leads time")) == ["3 days ago", "1 month ago", "1 month ago"]
+    expect tab.texts(css(".leads p"))[0].ends_with("Yuki has objected.")
+    expect tab.is_visible("March 2027, overdue")
+  })
+}
+
+test "an empty roadmap has nobody to wait for" {
+  play(() => {
+    tab = signed_in("admin").open_tab("/status")
+    expect tab.texts(css(".stats dd")) == ["0", "0", "0", "0"]
+    expect tab.is_visible("Nobody owes an answer.") and tab.is_visible("Nothing is planned.")
+  })
+}
