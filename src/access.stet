@@ -3,7 +3,7 @@
 import calls
 import server/backend { Staff, Tx, User }
 import ./firmness { Plan, Plans }
-import ./state { Milestone, State, Team, UserName }
+import ./state { Event, Milestone, State, Team, UserName }
 
 // ## What's for everyone who is signed in
 // They may read the whole roadmap, so having a User is enough.
@@ -21,6 +21,10 @@ pub fn plans(db: State, _user: User) -> Plans {
     db.milestones.all().keys(),
     id => (copy id, Plan.load(db, id) else panic("it's just been listed")),
   )
+}
+
+pub fn history(db: State, _user: User, milestone_id: Str) -> Map<(Text, Text), Event> {
+  db.history.all().under(milestone_id).to_map()
 }
 
 // ## What's only for managers

@@ -18,6 +18,7 @@ test "each route keeps users apart" with scenarios {
     :shared("/_calls/account/join"),
     :shared("/_calls/reset/*"),
     :shared("/_calls/details/*"),
+    :shared("/_calls/history/list"),
     :shared("/_calls/roadmap/*"),
     :shared("/_calls/status/get"),
     :shared("/_calls/teams/list"),

@@ -4,6 +4,7 @@ import server/http
 import ./account
 import ./account_mail
 import ./details
+import ./history
 import ./inbox
 import ./milestones
 import ./objections
@@ -26,6 +27,7 @@ pub fn config() -> http.Config {
 pub fn add(edit router: backend.Router) {
   account.add_routes(edit router)
   details.add_routes(edit router)
+  history.add_routes(edit router)
   inbox.add_routes(edit router)
   milestones.add_routes(edit router)
   objections.add_routes(edit router)

@@ -8,3 +8,9 @@
 .shaky { border: 1px dashed var(--warning); background: var(--warning-soft) }
 .shaky .verdict { color: var(--warning) }
 .withdrawn .sentence { color: var(--muted-foreground); text-decoration: line-through }
+
+.with-history { display: grid; gap: 2.5rem; align-items: start; margin-top: 1rem }
+@media (min-width: 64rem) { .with-history { grid-template-columns: minmax(0, 1fr) 22rem } }
+.with-history > .stack { gap: 2.5rem }
+section { display: grid; gap: .75rem; min-width: 0 }
+section > header { display: flex; justify-content: space-between; align-items: center; margin: 0 }

@@ -5,14 +5,17 @@ import ../../share/promise { month_text }
 import ../../src/cards { Card }
 import ../../src/dependencies { Dependency }
 import ../../src/details { Details }
+import ../../src/history
 import ./dependency_card { DependencyCard, DependencyRow }
 import ./layout { Shell }
 import ./milestone_actions { MilestoneActions }
 import ./rely_dialog { RelyDialog }
 import ./standing
+import ./timeline { Timeline }
 
 view MilestoneScreen(id: Text, edit revising: Bool = false) at "/milestones/{id}" in Shell {
   live milestone = await Server.details.get(id)
+  live events = await Server.history.list(id)
   live card = @milestone.card
 
   <title>{@card.promise.title}</title>
@@ -26,21 +29,29 @@ view MilestoneScreen(id: Text, edit revising: Bool = false) at "/milestones/{id}
     }
   </header>
   <PromisePanel card={@card} relies_on_any={not @milestone.relies_on.is_empty()}/>
-  <ReliesOn milestone={@milestone}/>
-  if not @milestone.further_back.is_empty() {
-    <section id="further-back">
-      <h2>"In question further back"</h2>
-      <DependencyList dependencies={@milestone.further_back}/>
+  <div class="with-history">
+    <div class="stack">
+      <ReliesOn milestone={@milestone}/>
+      if not @milestone.further_back.is_empty() {
+        <section id="further-back">
+          <h2>"In question further back"</h2>
+          <DependencyList dependencies={@milestone.further_back}/>
+        </section>
+      }
+      <section id="relied-on-by">
+        <h2>"Relied on by"</h2>
+        if @milestone.relied_on_by.is_empty() {
+          <p class="muted">"No planned milestone relies on this one."</p>
+        } else {
+          <DependencyList dependencies={@milestone.relied_on_by}/>
+        }
+      </section>
+    </div>
+    <section>
+      <h2>"History"</h2>
+      <Timeline events={@events}/>
     </section>
-  }
-  <section id="relied-on-by">
-    <h2>"Relied on by"</h2>
-    if @milestone.relied_on_by.is_empty() {
-      <p class="muted">"No planned milestone relies on this one."</p>
-    } else {
-      <DependencyList dependencies={@milestone.relied_on_by}/>
-    }
-  </section>
+  </div>
 }
 
 view PromisePanel(card: Card, relies_on_any: Bool) {
