@@ -47,3 +47,6 @@ The brief is silent on these. Each says what the app does today.
   it. Their reply passes the question back, after which the lead may object again.
 - An objection lapses if that milestone changes again, or if whoever raised it accepts, stops
   relying or no longer leads.
+- A lead gets one email when someone else's change, withdrawal, objection, reply or handover needs
+  their answer, unless their account is disabled.
+- A lead's wait is counted from the latest of those.

@@ -2,7 +2,7 @@
 // test the user themselves. What's only for managers takes a `Staff` in place of a `User`.
 import calls
 import server/backend { Staff, Tx, User }
-import ./firmness { Plan, Plans }
+import ./firmness { Plans }
 import ./state { Event, Milestone, State, Team, UserName }
 
 // ## What's for everyone who is signed in
@@ -16,12 +16,7 @@ pub fn own_team_ids(db: State, user: User) -> List<Text> {
   db.teams.all().keys().filter(id => db.teams.get(id)?.lead_id == user.id)
 }
 
-pub fn plans(db: State, _user: User) -> Plans {
-  Map.of(
-    db.milestones.all().keys(),
-    id => (copy id, Plan.load(db, id) else panic("it's just been listed")),
-  )
-}
+pub fn plans(db: State, _user: User) -> Plans { firmness.load_plans(db) }
 
 pub fn history(db: State, _user: User, milestone_id: Str) -> Map<(Text, Text), Event> {
   db.history.all().under(milestone_id).to_map()

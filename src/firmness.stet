@@ -8,6 +8,13 @@ pub data Plan { milestone: Milestone, team: Team, reliances: List<Reliance> }
 
 pub type Plans = Map<Text, Plan>  // by the milestone's id
 
+pub fn load_plans(db: State) -> Plans {
+  Map.of(
+    db.milestones.all().keys(),
+    id => (copy id, Plan.load(db, id) else panic("it's just been listed")),
+  )
+}
+
 // A milestone that's delivered or withdrawn relies on nothing, until it's reopened.
 pub fn Plan.load(db: State, id: Str) -> Plan? {
   milestone = try db.milestones.get(id)

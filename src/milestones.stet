@@ -5,6 +5,7 @@ import unicode
 import server/backend { Tx }
 import ../share/promise { Promise, current_month, month_text, months_offered }
 import ./access
+import ./notices
 import ./state { Milestone, State }
 
 pub type Note = state.Note
@@ -43,6 +44,7 @@ export mutation revise(
   })
 
   db.record(edit tx, id, :revised(saved.promise, promise, note))
+  notices.tell_leads(db, edit tx)
   promise
 }
 
@@ -61,6 +63,7 @@ export mutation set_stage(
 
   db.milestones.put(id, Milestone { ..saved, stage, revision: tx.new_id(), changed_at: tx.now })
   db.record(edit tx, id, :staged(stage))
+  notices.tell_leads(db, edit tx)
 }
 
 pub fn check_is_planned(milestone: Milestone) {

@@ -5,6 +5,7 @@ import server/backend { Tx }
 import ../share/promise { Promise, Sentence }
 import ./access
 import ./firmness { Plan }
+import ./notices
 import ./reliances
 import ./state { Objection, Remark, State }
 import ./survey { Question }
@@ -29,6 +30,7 @@ export mutation raise(
   raised = Remark { lead_id: tx.user_id, text, at: tx.now }
   db.objections.put((id, relied_id), Objection { revision: relied.revision, raised })
   db.record(edit tx, id, :objected(relied_id, relied.promise, text))
+  notices.tell_leads(db, edit tx)
 }
 
 // The lead of `relied_id` stands by their promise. `seen` is what the objection said.
@@ -55,6 +57,7 @@ export mutation reply(
   answer = Remark { lead_id: tx.user_id, text, at: tx.now }
   db.objections.put((id, relied_id), Objection { ..objection, reply: answer })
   db.record(edit tx, id, :replied(relied_id, own.promise, text))
+  notices.tell_leads(db, edit tx)
 }
 
 fn open_question(db: State, id: Str, relied_id: Str) -> Question? {

@@ -7,6 +7,7 @@ import ./details
 import ./history
 import ./inbox
 import ./milestones
+import ./notices
 import ./objections
 import ./people
 import ./reliances
@@ -40,6 +41,7 @@ pub fn add(edit router: backend.Router) {
   backend.add_sign_out(edit router, database)
   router.background(() => account_mail.send_codes(database))
   router.background(() => account_mail.send_links(database))
+  router.background(() => notices.send_all())
 }
 
 // Says who sent each request.

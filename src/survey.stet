@@ -74,15 +74,17 @@ pub fn all_questions(plans: Plans) -> List<Question> {
 pub fn question_about(id: Str, plan: Plan, reliance: Reliance, relied: Plan) -> Question? {
   trouble = try firmness.trouble(plan, reliance.accepted, relied.milestone)
   objection = standing_objection(plan, reliance, relied)
-  (lead_id, since) = if objection?.reply is some(reply) {
-    (plan.team.lead_id, reply.at)
+  (team, start) = if objection?.reply is some(reply) {
+    (plan.team, reply.at)
   } else if objection is some(unanswered) {
-    (relied.team.lead_id, unanswered.raised.at)
+    (relied.team, unanswered.raised.at)
   } else {
-    (plan.team.lead_id, start_of(trouble, plan, reliance, relied))
+    (plan.team, start_of(trouble, plan, reliance, relied))
   }
 
-  Question { id, relied_id: reliance.relied_id, trouble, lead_id, since, objection }
+  // Nobody has kept others waiting from before they were a lead.
+  since = max(start, team.led_since)
+  Question { id, relied_id: reliance.relied_id, trouble, lead_id: team.lead_id, since, objection }
 }
 
 // An objection lapses when the milestone changes again, or whoever raised it stops leading.

@@ -4,6 +4,7 @@ import unicode
 import server/backend { Staff, Tx, User }
 import ./access
 import ./account
+import ./notices
 import ./state { State }
 
 pub type TeamName = state.TeamName
@@ -53,6 +54,7 @@ export mutation update(
   }
 
   db.teams.put(id, team)
+  notices.tell_leads(db, edit tx)
   details
 }
 

@@ -1,0 +1,83 @@
+// The mail that tells a lead that their answer is needed.
+import error
+import json { Json }
+import smtp
+import server/backend { Tx }
+import server/jobs
+import server/mail
+import ../share/promise { month_text }
+import ./firmness { Plans }
+import ./mail_settings { Mailer }
+import ./state { database, State }
+import ./survey { Question }
+
+// The questions are looked up when the mail is sent, so it leaves out any that have been settled.
+data Notice { lead_id: Text, asked_at: Moment }
+Notice is Json { is_saved = true }
+
+data Notices {}
+
+Notices is jobs.Queue {
+  name = "notices"
+  Value = Notice
+}
+
+// Ends a change by queueing one mail to each other lead for whom it has raised a question.
+pub fn tell_leads(db: State, edit tx: Tx) {
+  raised = survey.all_questions(firmness.load_plans(db)).filter(it => it.since == tx.now)
+  for lead_id in Set.of(raised.map(question => copy question.lead_id)) {
+    if lead_id != tx.user_id {
+      Notices {}.add(edit tx, lead_id, Notice { lead_id, asked_at: tx.now })
+    }
+  }
+}
+
+// Sends the mail until the server stops. account_mail.stet logs what's wrong with the settings.
+pub fn send_all() {
+  (mailer, site_url) = (mail_settings.mailer(), mail_settings.site_url()) catch _ { return }
+  Notices {}.run_calls(database, :one_peer, job => send(mailer, site_url, job.value))
+}
+
+fn send(mailer: Mailer, site_url: Href, notice: Notice) {
+  lead = database.members().get(notice.lead_id) else return
+  plans = firmness.load_plans(database.state())
+  questions = survey.all_questions(plans)
+    .filter(it => it.lead_id == notice.lead_id and it.since == notice.asked_at)
+  if lead.disabled or questions.is_empty() { return }
+
+  address =
+    smtp.Address.parse_international(lead.name) else fail jobs.give_up(error.other("bad address"))
+  inbox: Href = "{site_url}/inbox"
+  message = smtp.Mail {
+    sender: smtp.Mailbox { name: "Roadmap of Promises", address: mailer.sender },
+    to: [smtp.Mailbox { name: "", address }],
+    subject: "The roadmap is waiting for your answer",
+    text: "{questions.map(it => describe(plans, it)).join("\n\n")}\n\nAnswer at {inbox}\n",
+  }
+
+  with mail.Transport = mailer.relay { jobs.require_sent(mail.try_send("", message)) }
+}
+
+fn describe(plans: Plans, question: Question) -> Text {
+  (relying, relied) = (plans[question.id], plans[question.relied_id])
+  promise = relied.milestone.promise
+  news = if question.objection?.reply is some(reply) {
+    "{relied.team.name} has replied: {reply.text}"
+  } else if question.objection is some(objection) {
+    "{relying.team.name} objects: {objection.raised.text}"
+  } else {
+    Text(headline(question.trouble))
+  }
+
+  """
+    {relying.milestone.promise.title} relies on {promise.title}. {news}
+    {month_text(promise.month)}: {promise.wording}
+    """
+}
+
+table headline(trouble: firmness.Trouble) -> Str {
+  :withdrawn => "That has been withdrawn."
+  :changed   => "That has changed."
+  :new_lead  => "As the new lead, you haven't accepted that yet."
+  :too_late  => "That's due too late."
+}

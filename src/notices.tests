@@ -1,0 +1,52 @@
+import server/scenarios { checkpoint, last_as_reply, wait }
+import ./account { signed_in }
+import ./main { play }
+import ./milestones { moved, promised, set_stage_of }
+import ./objections { objecting, replying }
+import ./reliances { Chain, firm_chain, rely }
+import ./teams { hand_over }
+import ./people
+
+with scenarios
+
+// Returns the lines of the only mail that `act` causes, which has to go to `name`.
+fn only_mail(name: Str, act: fn()) -> List<Text> {
+  since = checkpoint()
+  act()
+  wait(1m)
+  expect since.outgoing_calls("MAIL").size == 1
+  last_as_reply(since.outgoing_calls("MAIL {name}@example.com")).body
+    .lines()
+    .map(line => Text(line))
+}
+
+test "each turn of a disagreement is mailed to just the lead who has to answer" {
+  play(() => {
+    Chain { ann, bo, cy, api, app, .. } = firm_chain()
+    var late = copy api
+    expect only_mail("bo", () => { late = moved(ann, api, "2027-08") }) == [
+      "App relies on API. That has changed.",
+      "August 2027: API is ready.",
+      "",
+      "Answer at https://app.example/inbox",
+    ]
+    expect only_mail("ann", () => bo.client.send(objecting(app, late)))[0]
+      .ends_with("Mobile objects: Too late.")
+    expect only_mail("bo", () => ann.client.send(replying(app, late)))[0]
+      .ends_with("Platform has replied: Sorry.")
+    expect only_mail("bo", () => set_stage_of(ann, late, :withdrawn))[0].ends_with("withdrawn.")
+    expect only_mail("cy", () => hand_over(bo.team_id, cy.id))[0].ends_with("withdrawn.")
+  })
+}
+
+test "one change is one mail, and none goes to whoever made it or to someone who has left" {
+  play(() => {
+    Chain { ann, bo, cy, api, launch, .. } = firm_chain()
+    rely(ann, promised(ann, "Docs", "2027-09"), api)
+    rely(bo, promised(bo, "Watch", "2027-09"), api)
+    rely(cy, launch, api)
+    signed_in("admin").send(Server.people.set_disabled(cy.id, true))
+    lines = only_mail("bo", () => { _ = moved(ann, api, "2027-05") })
+    expect lines.count(line => line.ends_with("That has changed.")) == 2
+  })
+}
