@@ -51,3 +51,16 @@ test "a new server's roadmap says how to begin" {
     expect tab.is_visible("New team")
   })
 }
+
+test "a phone gets the roadmap as a list of months" {
+  play(() => {
+    Chain { ann, api, .. } = firm_chain()
+    _ = moved(ann, api, "2027-06")
+    tab = ann.client.open_tab("/")
+    tab.resize(390, 800)
+    expect tab.texts(css(".agenda h2, .agenda a"))
+      == ["May 2027", "App", "June 2027", "API", "Launch"]
+    expect tab.texts(css(".agenda .badge")) == ["Shaky", "Firm", "Shaky"]
+    expect tab.texts(css(".agenda small"))[2] == "Growth · waiting for bo"
+  })
+}

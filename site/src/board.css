@@ -7,7 +7,6 @@
   background: var(--card);
 }
 @media screen { .board { max-height: calc(100dvh - var(--look-bars) - 5rem) } }
-@media (max-width: 40rem) { .board { --names: 88px } }
 
 .months { position: sticky; top: 0; z-index: 3; display: flex; width: max-content; min-width: 100%; border-bottom: 1px solid var(--border); background: var(--card) }
 .months::before { content: ""; position: sticky; left: 0; width: var(--names); border-right: 1px solid var(--border); background: var(--card) }

@@ -17,7 +17,7 @@ pub view Board(teams: List<Team>, cards: List<Card>, links: List<Link>, this_mon
     none
   }
 
-  <div class="board" role="region" aria-label="Milestones by team and month" tabindex="0">
+  <div class="board wide-only" role="region" aria-label="Milestones by team and month" tabindex="0">
     <div class="months">
       for column in @layout.columns key column.left {
         <div class.now={column.is_now} style.width="{column.width}px">{column.label}</div>
@@ -117,7 +117,7 @@ table meaning(health: Health) -> Str {
 }
 
 view Legend() {
-  <div class="legend row muted">
+  <div class="legend row muted wide-only">
     for health in Health.all {
       <span>
         <svg width="28" height="8" aria-hidden="true">
@@ -126,6 +126,6 @@ view Legend() {
         {meaning(health)}
       </span>
     }
-    <span class="end wide-only">"Point at a milestone to trace its chain."</span>
+    <span class="end">"Point at a milestone to trace its chain."</span>
   </div>
 }

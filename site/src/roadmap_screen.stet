@@ -4,6 +4,7 @@ import time { YearMonth }
 import ../../src/cards { Card }
 import ../../src/roadmap { Link }
 import ../../src/teams
+import ./agenda { Agenda }
 import ./board { Board }
 import ./layout { Shell }
 import ./months { local_month }
@@ -40,6 +41,7 @@ view RoadmapScreen(edit finished: Bool = false) at "/" in Shell {
     </div>
   } else {
     <Board teams={@all_teams} cards={@shown} links={@overview.links} this_month={@this_month}/>
+    <Agenda cards={@shown}/>
   }
 }
 
