@@ -52,3 +52,14 @@ test "an empty roadmap has nobody to wait for" {
     expect tab.is_visible("Nobody owes an answer.") and tab.is_visible("Nothing is planned.")
   })
 }
+
+test "a manager is told when the roadmap is waiting for someone who has left" {
+  play(() => {
+    (staff, admin) = (company(), signed_in("admin"))
+    admin.send(Server.people.set_disabled(staff.marco.id, true))
+    tab = admin.open_tab("/status")
+    expect tab.has_text(css(".leads article", showing: "Marco"), "Their account is disabled.")
+    tab.click("Their team needs a new lead.")
+    expect tab.has_text(css(".teams li", showing: "Needs a new lead"), "Payments")
+  })
+}

@@ -5,7 +5,7 @@ import server/backend { Staff, Tx, User }
 import ./access
 import ./account
 import ./notices
-import ./state { State }
+import ./state { database, State }
 
 pub type TeamName = state.TeamName
 
@@ -21,6 +21,12 @@ export query list(user: User, db: State) -> List<Team> {
     lead: account.name_of(db, team.lead_id),
     is_mine: own_ids.has(id),
   })
+}
+
+// The ids of the leads whose accounts are disabled. A query that takes `db` can't read accounts.
+export query departed_leads(user: User) -> List<Text> {
+  lead_ids = access.teams(database.state(), user).map((_, team) => copy team.lead_id)
+  lead_ids.filter(id => database.members().get(id)?.disabled == true)
 }
 
 export mutation add(_manager: Staff, edit db: State, edit tx: Tx, details: TeamDetails) -> Text {

@@ -2,12 +2,14 @@
 import avatar { Avatar }
 import widgets/relative_time { RelativeTime }
 import ../../src/status { AwaitedLead }
+import ../../src/teams
 import ./dependency_card { MilestoneLink, describe }
 import ./layout { Shell }
 import ./milestone_table { MilestoneTable }
 
 view StatusScreen() at "/status" in Shell {
   live report = await Server.status.get()
+  live departed = await Server.teams.departed_leads()
   live planned = @report.planned
 
   <title>"Status"</title>
@@ -30,7 +32,9 @@ view StatusScreen() at "/status" in Shell {
     <h2>"Waiting for"</h2>
     if @report.awaited.is_empty() { <p class="muted">"Nobody owes an answer."</p> }
     <div class="leads">
-      for lead in @report.awaited { <LeadCard lead={lead}/> }
+      for lead in @report.awaited {
+        <LeadCard lead={lead} has_left={@departed.has(lead.id)}/>
+      }
     </div>
   </section>
   <section>
@@ -39,7 +43,7 @@ view StatusScreen() at "/status" in Shell {
   </section>
 }
 
-view LeadCard(lead: AwaitedLead) {
+view LeadCard(lead: AwaitedLead, has_left: Bool) {
   <article class="card">
     <div class="row">
       <Avatar name={lead.name}/>
@@ -48,6 +52,11 @@ view LeadCard(lead: AwaitedLead) {
         "{lead.held_up_count.with_noun("milestone", "milestones")} waiting"
       </span>
     </div>
+    if has_left {
+      <p class="danger">
+        "Their account is disabled. " <a href="/teams">"Their team needs a new lead."</a>
+      </p>
+    }
     <ul class="list">
       for dependency in lead.questions key (dependency.relying.id, dependency.relied.id) {
         question = dependency.question else continue

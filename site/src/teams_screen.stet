@@ -10,6 +10,7 @@ import ./layout { Field, Shell }
 
 view TeamsScreen() at "/teams" in Shell {
   live all_teams = await Server.teams.list()
+  live departed = await Server.teams.departed_leads()
   live is_manager = await Server.account.is_staff()
   var is_adding = false
 
@@ -31,17 +32,24 @@ view TeamsScreen() at "/teams" in Shell {
     </p>
   }
   <ul class="list teams">
-    for team in @all_teams { <TeamRow team={team} may_edit={@is_manager}/> }
+    for team in @all_teams {
+      <TeamRow
+        team={team}
+        may_edit={@is_manager}
+        has_lead_left={@departed.has(team.details.lead_id)}
+      />
+    }
   </ul>
   if @is_adding { <NewTeamDialog on.close={@is_adding = false}/> }
 }
 
-view TeamRow(team: Team, may_edit: Bool) {
+view TeamRow(team: Team, may_edit: Bool, has_lead_left: Bool) {
   var is_editing = false
 
   <li>
     <Avatar name={team.lead}/>
     <div><strong>{team.details.name}</strong><small>"Led by {team.lead}"</small></div>
+    if has_lead_left { <span class="badge danger">"Needs a new lead"</span> }
     if team.is_mine { <span class="badge primary">"Your team"</span> }
     if may_edit {
       <button aria-label="Edit {team.details.name}" on.click={@is_editing = true}>"Edit"</button>
