@@ -5,13 +5,16 @@
 
 main.flow:has(> .full-width) { max-width: none }
 @media (min-width: 64rem) { .shell > header { padding-inline: 2.5rem } }
+@media (40rem < width < 60rem) { .brand span { display: none } }
+.shell nav .badge { border-radius: 1rem; background: var(--destructive-fill); color: var(--destructive-foreground) }
 .person { display: inline-flex; align-items: center; gap: .5rem; color: inherit; text-decoration: none }
 dialog.roomy { width: 38rem }
+dialog form > p { margin-block: 0 }
 .short-form { max-width: 30rem }
 
 /* Signing in */
 .lobby { padding-top: 10vh }
-.lobby > hgroup { text-align: center }
+.lobby > hgroup p { max-width: none; text-align: center }
 .lobby .lobby-name { display: flex; justify-content: center; align-items: center; gap: .6rem; color: var(--primary-text); font-size: 1.6rem; font-weight: 650 }
 .sign-in { width: 100%; max-width: 24rem; margin-inline: auto }
 .signed-out { visibility: hidden }

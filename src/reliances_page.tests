@@ -24,6 +24,7 @@ test "a lead finds a promise, is warned that it's too late, and relies on it" {
     tab.click("Accept and rely on it")
     expect tab.count(css("dialog")) == 0
     expect tab.is_visible("Search is due in July 2027, after App in May 2027.")
+    expect tab.is_visible("July 2027: Search is ready.") and tab.is_visible("Stop relying on API")
   })
 }
 

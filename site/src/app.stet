@@ -4,7 +4,7 @@ import calls { CallError }
 import site
 import ./account_screen
 import ./inbox_screen
-import ./layout { Lobby }
+import ./layout { FrontDoor, Layout }
 import ./milestone_screen
 import ./people_screen
 import ./reset_screens
@@ -18,12 +18,14 @@ const config = site.Config {}
 
 // This takes a screen's place if there's no such address, or if a query that the screen awaits is
 // refused.
-view ErrorPage(error: CallError) at else in Lobby {
-  // If a session has just ended, the layout is already offering a sign-in.
-  if error.kind is :signed_out and not Server.session_ended {
-    <SignInForm/>
-  } else {
-    <h1>{error.message}</h1>
-    <a href="/">"Go to the roadmap"</a>
-  }
+view ErrorPage(error: CallError) at else in Layout {
+  <FrontDoor>
+    // If a session has just ended, the layout is already offering a sign-in.
+    if error.kind is :signed_out and not Server.session_ended {
+      <SignInForm/>
+    } else {
+      <h1>{error.message}</h1>
+      <a href="/">"Go to the roadmap"</a>
+    }
+  </FrontDoor>
 }

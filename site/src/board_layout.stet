@@ -93,6 +93,9 @@ pub fn Layout.arrow_path(self, start: Spot, end: Spot) -> Text {
     (start.left, end.left + card_width, -column_gap)
   }
 
+  // A last stretch of no length would turn the arrow's head the wrong way.
+  if x1 + gap == x2 { return "M{x1} {y1} {curve(x1, y1, x2, y2)}" }
+
   is_blocked =
     @spots.any((_, spot) => spot.top == end.top and min(x1, x2) < spot.left < max(x1, x2))
   if not is_blocked { return "M{x1} {y1} {curve(x1, y1, x1 + gap, y2)} H{x2}" }

@@ -36,8 +36,8 @@ test "an arrow joins the nearest edges of its cards, and goes round those betwee
   (first, below) = (Spot { left: 20, top: 20 }, Spot { left: 20, top: 116 })
   (next, far) = (Spot { left: 224, top: 116 }, Spot { left: 428, top: 20 })
   var layout = Layout {}
-  expect layout.arrow_path(first, next) == "M184 58 C224 58 184 154 224 154 H224"
-  expect layout.arrow_path(next, first) == "M224 154 C184 154 224 58 184 58 H184"
+  expect layout.arrow_path(first, next) == "M184 58 C224 58 184 154 224 154"
+  expect layout.arrow_path(next, first) == "M224 154 C184 154 224 58 184 58"
   expect layout.arrow_path(first, below) == "M20 58 C-4 58 -4 154 20 154"
   expect layout.arrow_path(first, far) == "M184 58 C224 58 184 58 224 58 H428"
 

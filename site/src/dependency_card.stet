@@ -5,7 +5,7 @@ import ../../share/promise { month_text }
 import ../../src/cards { Card }
 import ../../src/dependencies { Dependency }
 import ./answer_buttons { AnswerButtons }
-import ./comparison { Comparison, Quote }
+import ./comparison { Comparison }
 import ./standing { StandingBadge }
 
 // `names_both` is for a screen that isn't about the milestone that relies.
@@ -22,12 +22,15 @@ pub view DependencyCard(dependency: Dependency, names_both: Bool = false) {
         <MilestoneLink card={@relied}/>
       </h3>
       <span class="muted">"{@relied.team} · {@relied.lead}"</span>
-      <StandingBadge standing={@relied.standing}/>
+      // "Firm" beside a question would look as if nothing were wrong.
+      if dependency.question is none or @relied.standing != :firm {
+        <StandingBadge standing={@relied.standing}/>
+      }
       if @relied.is_overdue { <span class="badge danger">"Overdue"</span> }
     </header>
     if dependency.question is not none { <p class="trouble">{describe(dependency)}</p> }
     if dependency.accepted == @relied.promise {
-      <Quote promise={dependency.accepted} label={acceptance(dependency)}/>
+      <p><b>"{month_text(@relied.promise.month)}: "</b>{@relied.promise.wording}</p>
     } else {
       <Comparison
         was={dependency.accepted}
@@ -39,13 +42,9 @@ pub view DependencyCard(dependency: Dependency, names_both: Bool = false) {
       />
       if not dependency.note.is_blank() { <Remark speaker={@relied.team} text={dependency.note}/> }
     }
-    if dependency.question?.objection is some(objection) {
-      <Remark speaker="{objection.lead} objects" text={objection.text}/>
-    }
-    if dependency.question?.reply is some(reply) {
-      <Remark speaker="{reply.lead} replies" text={reply.text}/>
-    }
+    <Exchange dependency={dependency}/>
     <div class="row answers">
+      if dependency.question is none { <small class="muted">{acceptance(dependency)}</small> }
       <Awaited dependency={dependency}/>
       <AnswerButtons dependency={dependency}/>
     </div>
@@ -58,15 +57,25 @@ pub view DependencyRow(dependency: Dependency) {
     <div>
       <MilestoneLink card={dependency.relying}/>
       <small>{describe(dependency)}</small>
+      <Exchange dependency={dependency}/>
+      <Awaited dependency={dependency}/>
     </div>
-    <Awaited dependency={dependency}/>
     <StandingBadge standing={dependency.relying.standing}/>
   </li>
 }
 
 pub view MilestoneLink(card: Card) { <a href="/milestones/{card.id}">{card.promise.title}</a> }
 
-pub view Remark(speaker: Str, text: Str) { <p class="remark"><b>"{speaker}: "</b>{text}</p> }
+view Exchange(dependency: Dependency) {
+  if dependency.question?.objection is some(objection) {
+    <Remark speaker="{objection.lead} objects" text={objection.text}/>
+  }
+  if dependency.question?.reply is some(reply) {
+    <Remark speaker="{reply.lead} replies" text={reply.text}/>
+  }
+}
+
+view Remark(speaker: Str, text: Str) { <p class="remark"><b>"{speaker}: "</b>{text}</p> }
 
 view Awaited(dependency: Dependency) {
   question = dependency.question else return

@@ -22,7 +22,10 @@ pub view Layout(children: view()) {
 }
 
 // Goes around the screens that a visitor can reach.
-pub view Lobby(children: view()) in Layout {
+pub view Lobby(children: view()) in Layout { <FrontDoor>children()</FrontDoor> }
+
+// The error page draws this itself, since it doesn't get a layout that the refused screen lacked.
+pub view FrontDoor(children: view()) {
   <main class="flow narrow lobby">
     <hgroup>
       <p class="lobby-name"><Icon name={icons.waypoints}/>"Roadmap of Promises"</p>
@@ -42,13 +45,15 @@ pub view Shell(children: view()) in Layout {
 
   <div class="shell">
     <header>
-      <a class="brand" href="/"><Icon name={icons.waypoints}/>"Roadmap of Promises"</a>
+      <a class="brand" href="/" aria-label="Roadmap of Promises">
+        <Icon name={icons.waypoints}/><span>"Roadmap of Promises"</span>
+      </a>
       <nav>
         <a href="/" aria-current={current("")}><Icon name={icons.map}/>"Roadmap"</a>
         <a href="/inbox" aria-current={current("inbox")}>
           <Icon name={icons.inbox}/>
           "Inbox"
-          if @answers_owed > 0 { <span class="badge warning">"{@answers_owed}"</span> }
+          if @answers_owed > 0 { <span class="badge">"{@answers_owed}"</span> }
         </a>
         <a href="/status" aria-current={current("status")}><Icon name={icons.gauge}/>"Status"</a>
         <a href="/teams" aria-current={current("teams")}><Icon name={icons.users}/>"Teams"</a>

@@ -9,8 +9,10 @@
 .shaky .verdict { color: var(--warning) }
 .withdrawn .sentence { color: var(--muted-foreground); text-decoration: line-through }
 
-.with-history { display: grid; gap: 2.5rem; align-items: start; margin-top: 1rem }
+.with-history { display: grid; gap: 2.5rem; align-items: start; margin-top: 2rem }
 @media (min-width: 64rem) { .with-history { grid-template-columns: minmax(0, 1fr) 22rem } }
 .with-history > .stack { gap: 2.5rem }
 section { display: grid; gap: .75rem; min-width: 0 }
-section > header { display: flex; justify-content: space-between; align-items: center; margin: 0 }
+section > :global(:not(dialog)) { margin-block: 0 }
+section > header { display: flex; justify-content: space-between; align-items: center }
+h2 { line-height: 2rem }

@@ -91,7 +91,7 @@ view ReliesOn(milestone: Details) {
     if @is_adding {
       <RelyDialog own={milestone.card} on.close={@is_adding = false}/>
     }
-    if milestone.relies_on.is_empty() { <p class="muted">"It needs nothing from anyone else."</p> }
+    if milestone.relies_on.is_empty() { <p class="muted">"Nothing."</p> }
     for dependency in @questions_first key dependency.relied.id {
       <DependencyCard dependency={dependency}/>
     }

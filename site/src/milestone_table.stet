@@ -52,7 +52,7 @@ pub view MilestoneTable(cards: List<Card>) {
   <DataTable table={@table} label="Planned milestones" empty="Nothing is planned.">
     view cell(row, field) {
       match field {
-        "title" => <div>
+        "title" => <div style.padding-block=".375rem">
           <a href="/milestones/{row.id}">{row.title}</a><div class="muted">{row.wording}</div>
         </div>
         "due" => <span class.danger={row.is_overdue}>{due_text(row)}</span>
