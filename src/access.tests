@@ -1,5 +1,6 @@
 import calls { Seen }
 import server/access_test { Customer }
+import server/request_search
 import server/scenarios { anonymous }
 import server/two_worlds
 import ./account { joined, signed_in }
@@ -56,6 +57,12 @@ test "a visitor, or someone who has left, can't tell what's on the roadmap" with
       () => ann.client.post_call(adding),
     )
   })
+}
+
+test "no request breaks a rule or makes the server panic" (seed: request_search.Seed)
+    with scenarios {
+  set_time_limit(5m)
+  request_search.run(play, seed, set_up_users)
 }
 
 // List what a lower role may use after `except`, so that a route that's added later is refused too.

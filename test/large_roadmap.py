@@ -1,0 +1,78 @@
+#!/usr/bin/env python3
+"""Gives the built server a chain of 1,000 milestones, and changes the promise at its far end.
+
+Each relies on the one that was added after it, which is the slowest order for working out firmness.
+"""
+import datetime
+import http.cookiejar
+import json
+import os
+import subprocess
+import time
+import urllib.error
+import urllib.request
+
+LENGTH = 1000
+URL = os.environ["URL"].rstrip("/")
+LOGIN = {"email": "admin@example.com", "password": "only-for-this-test"}
+browser = urllib.request.build_opener(
+    urllib.request.ProxyHandler({}), urllib.request.HTTPCookieProcessor(http.cookiejar.CookieJar())
+)
+
+
+def call(export, **arguments):
+    headers = {"content-type": "application/json", "origin": URL}
+    request = urllib.request.Request(f"{URL}/_calls/{export}", json.dumps(arguments).encode(), headers)
+    try:
+        return json.load(browser.open(request, timeout=30))
+    except urllib.error.HTTPError as refusal:
+        raise SystemExit(f"{export}: {refusal.code} {refusal.read().decode()}")
+
+
+def timed(export, **arguments):
+    start = time.monotonic()
+    result = call(export, **arguments)
+    print(f"{export}: {1000 * (time.monotonic() - start):.0f} ms")
+    return result
+
+
+def wait_for_server():
+    for _ in range(300):
+        try:
+            return browser.open(f"{URL}/healthz", timeout=5)
+        except OSError:
+            time.sleep(0.1)
+    raise SystemExit("The server didn't start.")
+
+
+def standings():
+    return [card["standing"] for card in timed("roadmap/overview")["cards"]]
+
+
+def check_long_chain():
+    call("account/sign_in", **LOGIN)
+    team_id = call("teams/add", details={"name": "All", "lead_id": call("people/list")[0]["id"]})
+    promise = {"title": "Step", "wording": "x" * 300, "month": f"{datetime.date.today().year + 1}-06"}
+    ids = [call("milestones/add", team_id=team_id, typed=promise) for _ in range(LENGTH)]
+    for own, relied in zip(ids, ids[1:]):
+        call("reliances/add", id=own, relied_id=relied, seen=promise)
+    assert standings() == ["firm"] * LENGTH
+
+    smaller = {**promise, "wording": "Less."}
+    timed("milestones/revise", id=ids[-1], change={"was": promise, "now": smaller}, note="")
+    assert standings() == ["shaky"] * (LENGTH - 1) + ["firm"]
+    assert timed("status/get")["awaited"][0]["held_up_count"] == LENGTH - 1
+    assert len(timed("details/get", id=ids[0])["further_back"]) == 1
+
+    timed("reliances/accept", id=ids[-2], relied_id=ids[-1], seen=smaller)
+    assert standings() == ["firm"] * LENGTH
+
+
+settings = {**os.environ, "ADMIN_EMAIL": LOGIN["email"], "ADMIN_PASSWORD": LOGIN["password"]}
+server = subprocess.Popen([os.environ["PROGRAM"]], env=settings, stderr=open("server.log", "w"))
+try:
+    wait_for_server()
+    check_long_chain()
+finally:
+    server.terminate()
+    server.wait()
