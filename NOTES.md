@@ -42,7 +42,8 @@ The brief is silent on these. Each says what the app does today.
 - A milestone may rely on another of its own team's. Its lead then accepts their own changes too.
 - A promise that's due too late can be accepted, but that doesn't make the milestone firm.
 - Spaces at the ends of a title or a sentence are dropped, so they aren't a change.
-- A delivered or withdrawn milestone relies on nothing. Reopening it brings its reliances back.
+- A delivered or withdrawn milestone relies on nothing. Reopening it brings its reliances back, so
+  those still count when a loop is looked for.
 - A lead can object to a promise that's in question, and the milestone then waits for whoever made
   it. Their reply passes the question back, after which the lead may object again.
 - An objection lapses if that milestone changes again, or if whoever raised it accepts, stops
@@ -50,3 +51,6 @@ The brief is silent on these. Each says what the app does today.
 - A lead gets one email when someone else's change, withdrawal, objection, reply or handover needs
   their answer, unless their account is disabled.
 - A lead's wait is counted from the latest of those.
+- The board hides what was delivered for an earlier month, and what's withdrawn and no longer relied
+  on, until someone asks to see what's finished.
+- A lead's invitation can't be withdrawn until their team has another lead.
