@@ -56,3 +56,15 @@ test "a milestone further along says what's in question behind it, and who has t
     expect tab.is_visible("There's no such milestone.")
   })
 }
+
+test "a change that also makes a promise too late says both, and only once" {
+  play(() => {
+    Chain { ann, bo, api, app, .. } = firm_chain()
+    _ = moved(ann, api, "2027-06")
+    tab = bo.client.open_tab("/milestones/{app.id}")
+    expect tab.texts(css(".trouble")) == [
+      "Platform has changed API since bo accepted it. API is due in June 2027, after App in May 2027.",
+    ]
+    expect tab.count(css("#further-back")) == 0
+  })
+}

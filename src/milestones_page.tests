@@ -5,7 +5,7 @@ import ./main { play }
 import ./milestones { set_stage_of }
 import ./reliances { Chain, firm_chain }
 import ./roadmap { shaky }
-import ./teams { lead_of }
+import ./teams { hand_over, lead_of }
 
 with scenarios, test_tabs
 
@@ -80,5 +80,37 @@ test "only a lead is offered a lead's buttons" {
     expect not tab.is_visible("New milestone")
     tab.visit("/milestones/{app.id}")
     expect tab.is_visible("App is ready.") and tab.count(css("main button")) == 0
+  })
+}
+
+test "as months pass, what's delivered leaves the board, and what's overdue can still be reworded" {
+  play(() => {
+    Chain { ann, cy, api, app, launch, .. } = firm_chain()
+    set_stage_of(ann, api, :delivered)
+    set_stage_of(cy, launch, :delivered)
+    wait(24h * 100)  // It's now June 9.
+    tab = signed_in("bo").open_tab("/")
+    expect tab.texts(css(".milestone strong, .milestone .badge")) == ["App", "Overdue", "Launch"]
+    expect tab.texts(css(".months .now")) == ["June 2027"]
+
+    tab.visit("/milestones/{app.id}?revising=true")
+    tab.type("What will be delivered", "Half of it.")
+    tab.click("Save the change")
+    expect tab.texts(css(".promise b, .sentence")) == ["Promised for May 2027", "Half of it."]
+  })
+}
+
+test "someone who leads two teams chooses which one is promising" {
+  play(() => {
+    Chain { ann, cy, .. } = firm_chain()
+    hand_over(cy.team_id, ann.id)
+    tab = ann.client.open_tab("/")
+    tab.click("New milestone")
+    tab.type("Team", "Growth")
+    tab.type("Title", "Ads")
+    tab.type("What will be delivered", "They run.")
+    tab.type("Month", "March 2027")
+    tab.click("Add to the roadmap")
+    expect tab.texts(css("hgroup > *")) == ["Ads", "Growth · ann"]
   })
 }

@@ -80,3 +80,15 @@ test "a withdrawn promise can't be accepted, but the lead can stop relying on it
     expect shaky().is_empty() and tab.count(css(".dependency")) == 0
   })
 }
+
+test "a lead is warned before relying on something that's shaky" {
+  play(() => {
+    Chain { ann, cy, api, .. } = firm_chain()
+    _ = moved(ann, api, "2027-05")
+    tab = cy.client.open_tab("/milestones/{promised(cy, "Ads", "2027-05").id}")
+    tab.click("Rely on a promise")
+    tab.type("Search the milestones", "mobile")
+    tab.press("enter")
+    expect tab.texts(css("dialog .alert")) == ["It's shaky, so yours will be too."]
+  })
+}
