@@ -53,6 +53,27 @@ test "an objection lapses if the promise changes or is withdrawn, or its lead ac
   })
 }
 
+test "an objection doesn't come back when its lead gets their team back" {
+  play(() => {
+    Chain { ann, bo, cy, api, app, .. } = firm_chain()
+    bo.client.send(objecting(app, moved(ann, api, "2027-08")))
+    hand_over(bo.team_id, cy.id)
+    hand_over(bo.team_id, bo.id)
+    expect shaky() == ["App: bo", "Launch: bo"]
+  })
+}
+
+test "accepting ends an objection, even if the lead had accepted that promise before" {
+  play(() => {
+    Chain { ann, bo, api, app, .. } = firm_chain()
+    late = moved(ann, api, "2027-08")
+    bo.client.send(accepting(app, late))
+    bo.client.send(objecting(app, late))
+    bo.client.send(accepting(app, late))
+    expect shaky() == ["App: bo", "Launch: bo"]
+  })
+}
+
 test "a lead can't object to what they've accepted, unless it's too late for them" {
   play(() => {
     Chain { bo, api, app, .. } = firm_chain()

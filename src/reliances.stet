@@ -66,7 +66,8 @@ fn save_acceptance(edit db: State, edit tx: Tx, id: Str, relied_id: Str, relied:
   }
 
   earlier = db.reliances.get((id, relied_id))
-  if earlier?.promise == relied.promise and earlier?.lead_id == tx.user_id { return }
+  is_repeat = earlier?.promise == relied.promise and earlier?.lead_id == tx.user_id
+  if is_repeat and not db.objections.has((id, relied_id)) { return }
 
   db.reliances.put((id, relied_id), Acceptance {
     promise: relied.promise,

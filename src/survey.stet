@@ -91,7 +91,9 @@ pub fn question_about(id: Str, plan: Plan, reliance: Reliance, relied: Plan) -> 
 fn standing_objection(plan: Plan, reliance: Reliance, relied: Plan) -> Objection? {
   objection = try reliance.objection
   is_current = objection.revision == relied.milestone.revision
-  if is_current and objection.raised.lead_id == plan.team.lead_id { objection } else { none }
+  has_led_since =
+    objection.raised.lead_id == plan.team.lead_id and plan.team.led_since <= objection.raised.at
+  if is_current and has_led_since { objection } else { none }
 }
 
 fn start_of(trouble: Trouble, plan: Plan, reliance: Reliance, relied: Plan) -> Moment {

@@ -1,0 +1,148 @@
+// A slow, plain roadmap that's written from NOTES.md, and calls none of the server's code. People
+// go by their names, and teams and milestones by their places in a list.
+import ../share/promise { Promise }
+import ./cards { Standing }
+import ./state { Stage }
+
+// A milestone, and one that it relies on.
+pub type Pair = (Int, Int)
+
+pub type Action =
+  | promise(team: Int, promise: Promise)
+  | revise(milestone: Int, promise: Promise)
+  | set_stage(milestone: Int, stage: Stage)
+  | rely(pair: Pair, seen: Promise)
+  | accept(pair: Pair, seen: Promise)
+  | stop_relying(pair: Pair, seen: Promise)
+  | object(pair: Pair, seen: Promise)
+  | reply(pair: Pair)
+  | hand_over(team: Int, lead: Text)
+
+pub const manager = "meg"
+
+pub data Milestone { team: Int, promise: Promise, stage: Stage = :planned }
+
+pub type Dispute = quiet | objected | replied
+
+pub data Reliance { accepted: Promise, accepted_by: Text, dispute: Dispute = :quiet }
+
+pub data Model {
+  leads: List<Text>,  // by team
+  milestones: List<Milestone> = [],
+  reliances: Map<Pair, Reliance> = Map(),
+}
+
+// ## How it stands
+
+pub fn Model.lead_of(self, milestone: Int) -> Text { @leads[@milestones[milestone].team] }
+
+// The reliances that count, which are those of planned milestones.
+pub fn Model.pairs(self) -> List<Pair> {
+  @reliances.keys().filter(((own, _)) => @milestones[own].stage == :planned).sorted()
+}
+
+pub fn Model.is_in_question(self, pair: Pair) -> Bool {
+  reliance = @reliances.get(pair) else return false
+  (own, relied) = (@milestones[pair.0], @milestones[pair.1])
+  is_settled = relied.stage != :withdrawn
+    and reliance.accepted == relied.promise
+    and reliance.accepted_by == @lead_of(pair.0)
+    and "{relied.promise.month}" <= "{own.promise.month}"
+  own.stage == :planned and not is_settled
+}
+
+// Whose answer one reliance is waiting for.
+pub fn Model.answerer(self, pair: Pair) -> Text? {
+  if not @is_in_question(pair) { return none }
+  @lead_of(if @reliances[pair].dispute == :objected { pair.1 } else { pair.0 })
+}
+
+// Whose answers a milestone is waiting for, however far back.
+pub fn Model.awaited(self, milestone: Int) -> List<Text> {
+  var leads = List<Text>()
+  for pair in @pairs().filter(it => it.0 == milestone) {
+    if @answerer(pair) is some(lead) { leads.push(lead) }
+    leads += @awaited(pair.1)
+  }
+
+  Set.of(leads).into_list().sorted()
+}
+
+// The server works out firmness first, so this checks that shaky means waiting for someone.
+pub fn Model.standing(self, milestone: Int) -> Standing {
+  match @milestones[milestone].stage {
+    :planned => if @awaited(milestone).is_empty() { :firm } else { :shaky }
+    :delivered => :delivered
+    :withdrawn => :withdrawn
+  }
+}
+
+// ## What may be done
+
+pub fn Model.entitled_to(self, action: Action) -> Text {
+  match action {
+    :promise(team, _) => @leads[team]
+    :revise(milestone, _) | :set_stage(milestone, _) => @lead_of(milestone)
+    :rely(pair, _) | :accept(pair, _) | :stop_relying(pair, _) | :object(pair, _) => @lead_of(pair.0)
+    :reply(pair) => @lead_of(pair.1)
+    :hand_over(_, _) => manager
+  }
+}
+
+pub fn Model.allows(self, actor: Str, action: Action) -> Bool {
+  actor == @entitled_to(action) and match action {
+    :promise(_, _) | :hand_over(_, _) => true
+    :revise(milestone, _) => @milestones[milestone].stage == :planned
+    :set_stage(milestone, stage) =>
+      stage == :planned or [Stage.planned, stage].has(@milestones[milestone].stage)
+    :rely((own, relied), seen) =>
+      @milestones[own].stage == :planned and @is_on_offer(relied, seen) and not @needs(relied, own)
+    :accept(pair, seen) => @pairs().has(pair) and @is_on_offer(pair.1, seen)
+    :stop_relying(pair, seen) => @pairs().has(pair) and @milestones[pair.1].promise == seen
+    :object(pair, seen) => @is_in_question(pair)
+      and @milestones[pair.1].promise == seen
+      and @reliances[pair].dispute != :objected
+    :reply(pair) => @is_in_question(pair) and @reliances[pair].dispute == :objected
+  }
+}
+
+fn Model.is_on_offer(self, milestone: Int, seen: Promise) -> Bool {
+  @milestones[milestone].stage != :withdrawn and @milestones[milestone].promise == seen
+}
+
+// This counts a finished milestone's reliances, since reopening it would bring them back.
+fn Model.needs(self, start: Int, end: Int) -> Bool {
+  start == end or @reliances.keys().any(((own, relied)) => own == start and @needs(relied, end))
+}
+
+// ## What an action does
+
+pub fn Model.apply(edit self, actor: Str, action: Action) {
+  match action {
+    :promise(team, promise) => @milestones.push(Milestone { team, promise })
+    :revise(milestone, promise) => @change(milestone, Milestone { ..@milestones[milestone], promise })
+    :set_stage(milestone, stage) => @change(milestone, Milestone { ..@milestones[milestone], stage })
+    :rely(pair, seen) | :accept(pair, seen) =>
+      @reliances[pair] = Reliance { accepted: seen, accepted_by: actor }
+    :stop_relying(pair, _) => _ = @reliances.swap_remove(pair)
+    :object(pair, _) => @reliances[pair].dispute = :objected
+    :reply(pair) => @reliances[pair].dispute = :replied
+    :hand_over(team, lead) => @hand_over(team, lead)
+  }
+}
+
+fn Model.change(edit self, milestone: Int, take changed: Milestone) {
+  if changed == @milestones[milestone] { return }
+  @milestones[milestone] = changed
+  for pair in @reliances.keys() {
+    if pair.1 == milestone { @reliances[pair].dispute = :quiet }
+  }
+}
+
+fn Model.hand_over(edit self, team: Int, lead: Str) {
+  if lead == @leads[team] { return }
+  @leads[team] = lead
+  for pair in @reliances.keys() {
+    if @milestones[pair.0].team == team { @reliances[pair].dispute = :quiet }
+  }
+}

@@ -1,0 +1,217 @@
+// Long runs of drawn actions, sent to the real server and compared with the model after each one.
+import calls { Edit, Seen }
+import random { Rng }
+import server/scenarios { TestClient, kill, start, wait }
+import ../share/promise { Promise }
+import ./dependencies { Dependency }
+import ./details
+import ./inbox
+import ./main { play }
+import ./milestones { promise_of }
+import ./model { Action, Model, Pair, manager }
+import ./objections
+import ./people { invited }
+import ./reliances
+import ./roadmap { Health }
+import ./status
+import ./teams { TeamDetails, lead_of }
+
+with scenarios
+
+test "the server agrees with the model through a long run of actions" (seed: u32) {
+  set_time_limit(5m)
+  play(() => {
+    var run = Run(), rng = random.new(seed)
+    for step in 1..=150 {
+      action = draw_action(edit rng, run.model)
+      actor = if rng.below(12) == 0 { pick(edit rng, names) } else { run.model.entitled_to(action) }
+      run.act(actor, action)
+      if step % 75 == 0 {
+        kill()
+        start([])
+      }
+
+      run.check_board()
+      run.check_status()
+      run.check_inbox(pick(edit rng, names))
+    }
+  })
+}
+
+// ## Drawing actions
+// There are few people, milestones and promises, so that things are often changed back.
+
+const names: List<Text> = ["ann", "bo", "cy", manager]
+
+fn pick<T: Copy>(edit rng: Rng, choices: [T]) -> T { choices[rng.below(choices.size)] }
+
+fn draw_promise(edit rng: Rng) -> Promise {
+  promise = promise_of(if rng.below(4) == 0 { "Less" } else { "All" }, "2027-0{4 + rng.below(3)}")
+  if rng.below(4) == 0 { Promise { ..promise, wording: "Some of it." } } else { promise }
+}
+
+fn draw_action(edit rng: Rng, model: Model) -> Action {
+  (count, team) = (model.milestones.size, rng.below(model.leads.size))
+  if count < 3 or (count < 6 and rng.below(25) == 0) {
+    return :promise(team, draw_promise(edit rng))
+  }
+
+  // Most actions are about a reliance that exists, since the rest are just refused.
+  kind = rng.below(20)
+  existing = model.reliances.keys()
+  is_any_pair = kind < 3 or existing.is_empty() or rng.below(10) == 0
+  pair: Pair = if is_any_pair {
+    (rng.below(count), rng.below(count))
+  } else {
+    pick(edit rng, existing)
+  }
+
+  milestone = pick(edit rng, [pair.0, pair.1])
+  seen = if rng.below(10) == 0 { draw_promise(edit rng) } else { model.milestones[pair.1].promise }
+  is_finished = model.milestones[milestone].stage != :planned
+  match kind {
+    0..=2 => :rely(pair, seen)
+    3..=4 => :accept(pair, seen)
+    5 if existing.size > 2 => :stop_relying(pair, seen)
+    5..=9 => :object(pair, seen)
+    10..=11 => :reply(pair)
+    12..=13 => :hand_over(model.milestones[milestone].team, pick(edit rng, names))
+    14..=17 if is_finished => :set_stage(milestone, :planned)
+    14..=18 => :revise(milestone, draw_promise(edit rng))
+    else => :set_stage(milestone, if rng.below(2) == 0 { :delivered } else { :withdrawn })
+  }
+}
+
+// ## Acting on both
+
+// The lists of ids are in the model's order.
+type Run {
+  model: Model = Model { leads: [] },
+  clients: Map<Text, TestClient> = Map(),  // by name
+  person_ids: Map<Text, Text> = Map(),     // by name
+  team_ids: List<Text> = [],
+  ids: List<Text> = [],
+}
+
+fn Run.new() -> Run {
+  var run = Run {}
+  for name in names.filter(it => it != manager) {
+    lead = lead_of("Team {name}", name)
+    run.model.leads.push(name)
+    run.team_ids.push(lead.team_id)
+    run.clients[name] = lead.client
+    run.person_ids[name] = lead.id
+  }
+
+  (client, id) = invited(manager, :manager)
+  run.clients[manager] = client
+  run.person_ids[manager] = id
+  run
+}
+
+fn Run.act(edit self, actor: Str, action: Action) {
+  was_allowed = {
+    @send(actor, action)
+    true
+  } catch e {
+    expect e.kind is :invalid | :forbidden or e.code == "changed_elsewhere"
+    false
+  }
+
+  expect (action, was_allowed) == (action, @model.allows(actor, action))
+  if was_allowed { @model.apply(actor, action) }
+  wait(2s)
+}
+
+fn Run.send(edit self, actor: Str, action: Action) {
+  (client, ids) = (copy @clients[actor], copy @ids)
+  match action {
+    :promise(team, promise) =>
+      @ids.push(client.send(Server.milestones.add(@team_ids[team], promise)))
+    :revise(milestone, promise) => {
+      change = Edit.of(@model.milestones[milestone].promise, promise)
+      _ = client.send(Server.milestones.revise(ids[milestone], change, ""))
+    }
+    :set_stage(milestone, stage) => {
+      revision = @clients[manager].send(Server.details.get(ids[milestone])).revision
+      client.send(Server.milestones.set_stage(ids[milestone], Seen.of(revision), stage))
+    }
+    :rely((own, relied), seen) =>
+      client.send(Server.reliances.add(ids[own], ids[relied], Seen.of(seen)))
+    :accept((own, relied), seen) =>
+      client.send(Server.reliances.accept(ids[own], ids[relied], Seen.of(seen)))
+    :stop_relying((own, relied), seen) =>
+      client.send(Server.reliances.end(ids[own], ids[relied], Seen.of(seen)))
+    :object((own, relied), seen) =>
+      client.send(Server.objections.raise(ids[own], ids[relied], Seen.of(seen), "No."))
+    :reply((own, relied)) =>
+      client.send(Server.objections.reply(ids[own], ids[relied], Seen.of("No."), "Sorry."))
+    :hand_over(team, lead) => {
+      was = TeamDetails { name: "Team {names[team]}", lead_id: @person_ids[@model.leads[team]] }
+      change = Edit.of(was, TeamDetails { ..was, lead_id: @person_ids[lead] })
+      _ = client.send(Server.teams.update(@team_ids[team], change))
+    }
+  }
+}
+
+// ## Comparing them
+
+fn Run.place_of(self, id: Text) -> Int { @ids.find(id) else panic("nobody promised that") }
+
+fn Run.check_board(self) {
+  model = @model
+  overview = @clients[manager].send(Server.roadmap.overview())
+  expect overview.cards.map(card => copy card.id).sorted() == @ids
+  for card in overview.cards {
+    place = @place_of(card.id)
+    expect (card.promise, card.lead) == (model.milestones[place].promise, model.lead_of(place))
+    expect (card.standing, card.waiting_for.sorted())
+      == (model.standing(place), model.awaited(place))
+  }
+
+  links = overview.links.map(it => ((@place_of(it.id), @place_of(it.relied_id)), it.health))
+  expect links == model.pairs().map(pair => (pair, health_of(model, pair)))
+}
+
+fn health_of(model: Model, pair: Pair) -> Health {
+  if model.is_in_question(pair) { return :in_question }
+  if model.standing(pair.1) == :shaky { :shaken } else { :sound }
+}
+
+fn Run.check_status(self) {
+  awaited = @clients[manager].send(Server.status.get()).awaited
+  expect awaited.map(lead => copy lead.name).sorted()
+    == names.filter(it => not @owed_by(it).is_empty())
+  for lead in awaited {
+    @check_questions(lead.questions, @owed_by(lead.name))
+    expect lead.held_up_count == @ids.count(id => @model.awaited(@place_of(id)).has(lead.name))
+  }
+}
+
+fn Run.check_inbox(self, name: Str) {
+  shown = @clients[name].send(Server.inbox.get())
+  @check_questions(shown.to_answer, @owed_by(name))
+  @check_questions(shown.objected_to, @model.pairs().filter(pair => {
+    @model.lead_of(pair.0) == name and @model.answerer(pair) is some(other) and other != name
+  }))
+
+  expect @clients[name].send(Server.inbox.count()) == @owed_by(name).size
+}
+
+fn Run.owed_by(self, name: Str) -> List<Pair> {
+  @model.pairs().filter(pair => @model.answerer(pair) == name)
+}
+
+fn Run.check_questions(self, shown: [Dependency], expected: [Pair]) {
+  pairs = shown.map(it => (@place_of(it.relying.id), @place_of(it.relied.id)))
+  expect pairs.sorted() == expected
+  for i, dependency in shown {
+    reliance = @model.reliances[pairs[i]]
+    question = dependency.question else panic("it's listed as a question")
+    expect (dependency.accepted, dependency.accepted_by)
+      == (reliance.accepted, reliance.accepted_by)
+    expect question.lead == @model.answerer(pairs[i])
+    expect (question.objection is none) == (reliance.dispute == :quiet)
+    expect (question.reply is not none) == (reliance.dispute == :replied)
+  }
+}
