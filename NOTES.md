@@ -50,7 +50,8 @@ The brief is silent on these. Each says what the app does today.
   relying or no longer leads.
 - A lead gets one email when someone else's change, withdrawal, objection, reply or handover needs
   their answer, unless their account is disabled.
-- A lead's wait is counted from the latest of those.
+- A lead's wait is counted from the latest of those, or from when their own action raised the
+  question. Rewording their milestone, or accepting a promise that's too late, doesn't restart it.
 - The board hides what was delivered for an earlier month, and what's withdrawn and no longer relied
   on, until someone asks to see what's finished.
 - A lead's invitation can't be withdrawn until their team has another lead.

@@ -1,7 +1,12 @@
 // Which milestones are firm. That's never saved, so it can't fall behind a change.
 import ./state { Acceptance, Milestone, Objection, State, Team }
 
-pub data Reliance { relied_id: Text, accepted: Acceptance, objection: Objection? = none }
+pub data Reliance {
+  relied_id: Text,
+  accepted: Acceptance,
+  objection: Objection? = none,
+  wait_start: Moment? = none,
+}
 
 // A milestone, with all that its firmness depends on.
 pub data Plan { milestone: Milestone, team: Team, reliances: List<Reliance> }
@@ -25,6 +30,7 @@ pub fn Plan.load(db: State, id: Str) -> Plan? {
     relied_id: row.key().1,
     accepted: row.value(),
     objection: db.objections.get(row.key()),
+    wait_start: db.wait_starts.get(row.key()),
   })
 
   Plan { milestone, team, reliances }

@@ -7,6 +7,7 @@ import ../share/promise { Promise, current_month, month_text, months_offered }
 import ./access
 import ./notices
 import ./state { Milestone, State }
+import ./waits
 
 pub type Note = state.Note
 pub type Stage = state.Stage
@@ -35,6 +36,7 @@ export mutation revise(
   if promise == saved.promise { return promise }
   if promise.month != saved.promise.month { check_month(promise.month, tx.now) }
 
+  waits.note_starts(edit db, tx, id)
   db.milestones.put(id, Milestone {
     ..saved,
     promise,
@@ -61,6 +63,7 @@ export mutation set_stage(
   if stage == saved.stage { return }
   if stage != :planned { check_is_planned(saved) }
 
+  waits.note_starts(edit db, tx, id)
   db.milestones.put(id, Milestone { ..saved, stage, revision: tx.new_id(), changed_at: tx.now })
   db.record(edit tx, id, :staged(stage))
   notices.tell_leads(db, edit tx)

@@ -30,6 +30,7 @@ pub data Model {
   leads: List<Text>,  // by team
   milestones: List<Milestone> = [],
   reliances: Map<Pair, Reliance> = Map(),
+  asked_in: Map<Pair, Int> = Map(),  // The step that last asked a lead about each reliance.
 }
 
 // ## How it stands
@@ -51,10 +52,12 @@ pub fn Model.is_in_question(self, pair: Pair) -> Bool {
   own.stage == :planned and not is_settled
 }
 
+fn Model.awaits_reply(self, pair: Pair) -> Bool { @reliances.get(pair)?.dispute == :objected }
+
 // Whose answer one reliance is waiting for.
 pub fn Model.answerer(self, pair: Pair) -> Text? {
   if not @is_in_question(pair) { return none }
-  @lead_of(if @reliances[pair].dispute == :objected { pair.1 } else { pair.0 })
+  @lead_of(if @awaits_reply(pair) { pair.1 } else { pair.0 })
 }
 
 // Whose answers a milestone is waiting for, however far back.
@@ -101,8 +104,8 @@ pub fn Model.allows(self, actor: Str, action: Action) -> Bool {
     :stop_relying(pair, seen) => @pairs().has(pair) and @milestones[pair.1].promise == seen
     :object(pair, seen) => @is_in_question(pair)
       and @milestones[pair.1].promise == seen
-      and @reliances[pair].dispute != :objected
-    :reply(pair) => @is_in_question(pair) and @reliances[pair].dispute == :objected
+      and not @awaits_reply(pair)
+    :reply(pair) => @is_in_question(pair) and @awaits_reply(pair)
   }
 }
 
@@ -117,7 +120,17 @@ fn Model.needs(self, start: Int, end: Int) -> Bool {
 
 // ## What an action does
 
-pub fn Model.apply(edit self, actor: Str, action: Action) {
+pub fn Model.take_step(edit self, step: Int, actor: Str, action: Action) {
+  before = copy self
+  @apply(actor, action)
+  for pair in @pairs().filter(it => @is_in_question(it)) {
+    is_new_turn = before.answerer(pair) != @answerer(pair)
+      or before.awaits_reply(pair) != @awaits_reply(pair)
+    if is_new_turn or before.milestones[pair.1] != @milestones[pair.1] { @asked_in[pair] = step }
+  }
+}
+
+fn Model.apply(edit self, actor: Str, action: Action) {
   match action {
     :promise(team, promise) => @milestones.push(Milestone { team, promise })
     :revise(milestone, promise) => @change(milestone, Milestone { ..@milestones[milestone], promise })

@@ -1,7 +1,7 @@
 // Long runs of drawn actions, sent to the real server and compared with the model after each one.
 import calls { Edit, Seen }
 import random { Rng }
-import server/scenarios { TestClient, kill, start, wait }
+import server/scenarios { TestClient, checkpoint, kill, start, wait }
 import ../share/promise { Promise }
 import ./dependencies { Dependency }
 import ./details
@@ -91,6 +91,7 @@ type Run {
   person_ids: Map<Text, Text> = Map(),     // by name
   team_ids: List<Text> = [],
   ids: List<Text> = [],
+  step_starts: List<Int> = [],  // in milliseconds
 }
 
 fn Run.new() -> Run {
@@ -110,6 +111,7 @@ fn Run.new() -> Run {
 }
 
 fn Run.act(edit self, actor: Str, action: Action) {
+  @step_starts.push(checkpoint().at)
   was_allowed = {
     @send(actor, action)
     true
@@ -119,7 +121,7 @@ fn Run.act(edit self, actor: Str, action: Action) {
   }
 
   expect (action, was_allowed) == (action, @model.allows(actor, action))
-  if was_allowed { @model.apply(actor, action) }
+  if was_allowed { @model.take_step(@step_starts.size, actor, action) }
   wait(2s)
 }
 
@@ -205,12 +207,14 @@ fn Run.owed_by(self, name: Str) -> List<Pair> {
 fn Run.check_questions(self, shown: [Dependency], expected: [Pair]) {
   pairs = shown.map(it => (@place_of(it.relying.id), @place_of(it.relied.id)))
   expect pairs.sorted() == expected
+  expect pairs == pairs.sorted_by(pair => @model.asked_in[pair])
   for i, dependency in shown {
     reliance = @model.reliances[pairs[i]]
     question = dependency.question else panic("it's listed as a question")
     expect (dependency.accepted, dependency.accepted_by)
       == (reliance.accepted, reliance.accepted_by)
     expect question.lead == @model.answerer(pairs[i])
+    expect @step_starts.count(at => at <= question.since.ms()) == @model.asked_in[pairs[i]]
     expect (question.objection is none) == (reliance.dispute == :quiet)
     expect (question.reply is not none) == (reliance.dispute == :replied)
   }

@@ -4,11 +4,10 @@ import calls { Seen }
 import server/backend { Tx }
 import ../share/promise { Promise, Sentence }
 import ./access
-import ./firmness { Plan }
 import ./notices
 import ./reliances
 import ./state { Objection, Remark, State }
-import ./survey { Question }
+import ./survey
 
 export mutation raise(
   edit db: State,
@@ -20,7 +19,7 @@ export mutation raise(
 ) {
   reliances.check_relies(db, tx, id, relied_id)
   relied = reliances.as_seen(db, relied_id, seen)
-  question = open_question(db, id, relied_id) else fail calls.invalid(
+  question = survey.open_question(db, id, relied_id) else fail calls.invalid(
     "You've accepted that promise and it's in time, so there's nothing to object to."
   )
   if question.awaits_reply() {
@@ -43,7 +42,7 @@ export mutation reply(
   text: Sentence,
 ) {
   own = access.own_milestone(db, tx, relied_id)
-  if open_question(db, id, relied_id)?.objection is none {
+  if survey.open_question(db, id, relied_id)?.objection is none {
     fail calls.invalid("That objection no longer stands.")
   }
 
@@ -58,10 +57,4 @@ export mutation reply(
   db.objections.put((id, relied_id), Objection { ..objection, reply: answer })
   db.record(edit tx, id, :replied(relied_id, own.promise, text))
   notices.tell_leads(db, edit tx)
-}
-
-fn open_question(db: State, id: Str, relied_id: Str) -> Question? {
-  (plan, relied) = (try Plan.load(db, id), try Plan.load(db, relied_id))
-  reliance = try plan.reliances.first_where(it => it.relied_id == relied_id)
-  survey.question_about(id, plan, reliance, relied)
 }

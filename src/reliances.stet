@@ -6,6 +6,7 @@ import ../share/promise { Promise }
 import ./access
 import ./milestones { check_is_planned }
 import ./state { Acceptance, Milestone, State }
+import ./waits
 
 // To begin relying on a milestone is to accept its promise.
 export mutation add(edit db: State, edit tx: Tx, id: Text, relied_id: Text, seen: Seen<Promise>) {
@@ -69,6 +70,7 @@ fn save_acceptance(edit db: State, edit tx: Tx, id: Str, relied_id: Str, relied:
   is_repeat = earlier?.promise == relied.promise and earlier?.lead_id == tx.user_id
   if is_repeat and not db.objections.has((id, relied_id)) { return }
 
+  waits.note_start(edit db, tx, id, relied_id)
   db.reliances.put((id, relied_id), Acceptance {
     promise: relied.promise,
     lead_id: tx.user_id,

@@ -61,6 +61,7 @@ pub type State {
   // These are by the id of the milestone that relies, and then of the one that it relies on.
   pub reliances: store.Table<(Text, Text), Acceptance> = store.Table(),
   pub objections: store.Table<(Text, Text), Objection> = store.Table(),
+  pub wait_starts: store.Table<(Text, Text), Moment> = store.Table(),  // See waits.stet.
 
   // By the milestone's id and then the event's, which sorts them by time.
   pub history: store.Table<(Text, Text), Event> = store.Table(),
@@ -90,7 +91,7 @@ pub State is saved_state.Stored {
   // nothing is saved. A `proved require` shows that no mutation can break that rule.
   fn rules(before: State, after: State, edit tx: saved_state.Tx) {
     // A new table won't compile until it's listed here, as a reminder to give it a rule.
-    State { names, teams, milestones: _, reliances: _, objections: _, history } = after
+    State { names, teams, milestones: _, reliances: _, objections: _, wait_starts, history } = after
     is_manager = tx.role >= Role.manager.rank()
 
     only_own_name = names.all_changes(before.names, (id, _, _) => id == tx.user_id)
@@ -149,6 +150,12 @@ pub State is saved_state.Stored {
       speaks_only_for_self(before, after, tx.user_id),
     )
     proved require kept_voices
+
+    only_own_waits = wait_starts.all_changes(
+      before.wait_starts,
+      ((id, _), _, _) => before.leads_milestone(tx.user_id, id),
+    )
+    tx.guard_rule("only its lead's actions note when a milestone's wait began", only_own_waits)
 
     kept_history = tx.keeps_rule(
       "the history is never rewritten",

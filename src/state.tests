@@ -138,6 +138,12 @@ test "no milestone relies on itself" {
     == "no milestone relies on itself"
 }
 
+test "only its lead's actions note when a milestone's wait began" {
+  expect broken_rule("bo", db => db.wait_starts.put(("app", "api"), today)) is none
+  expect broken_rule(each("ann", "meg"), db => db.wait_starts.put(("app", "api"), today))
+    == "only its lead's actions note when a milestone's wait began"
+}
+
 test "the history is never rewritten, and names whoever acted" {
   expect broken_rule("ann", db => db.history.put(("api", "2"), delivery_by("ann"))) is none
   expect broken_rule("bo", db => db.history.put(("api", "2"), delivery_by("ann")))

@@ -1,7 +1,7 @@
 // How the whole roadmap stands: what's firm, and whose answer the rest is waiting for.
 import ../share/graph
 import ./firmness { Plan, Plans, Reliance, Trouble }
-import ./state { Objection }
+import ./state { Objection, State }
 
 // A reliance that's in trouble, and the lead who has to answer for that.
 pub data Question {
@@ -70,6 +70,12 @@ pub fn all_questions(plans: Plans) -> List<Question> {
   questions.sorted_by(question => question.since)
 }
 
+pub fn open_question(db: State, id: Str, relied_id: Str) -> Question? {
+  (plan, relied) = (try Plan.load(db, id), try Plan.load(db, relied_id))
+  reliance = try plan.reliances.first_where(it => it.relied_id == relied_id)
+  question_about(id, plan, reliance, relied)
+}
+
 // The lead who relies has to answer, unless they've objected and are waiting for a reply.
 pub fn question_about(id: Str, plan: Plan, reliance: Reliance, relied: Plan) -> Question? {
   trouble = try firmness.trouble(plan, reliance.accepted, relied.milestone)
@@ -79,11 +85,11 @@ pub fn question_about(id: Str, plan: Plan, reliance: Reliance, relied: Plan) -> 
   } else if objection is some(unanswered) {
     (relied.team, unanswered.raised.at)
   } else {
-    (plan.team, start_of(trouble, plan, reliance, relied))
+    (plan.team, relied.milestone.changed_at)
   }
 
-  // Nobody has kept others waiting from before they were a lead.
-  since = max(start, team.led_since)
+  // Nobody has kept others waiting from before they were a lead, or before there was a question.
+  since = max(max(start, team.led_since), reliance.wait_start else reliance.accepted.at)
   Question { id, relied_id: reliance.relied_id, trouble, lead_id: team.lead_id, since, objection }
 }
 
@@ -94,14 +100,6 @@ fn standing_objection(plan: Plan, reliance: Reliance, relied: Plan) -> Objection
   has_led_since =
     objection.raised.lead_id == plan.team.lead_id and plan.team.led_since <= objection.raised.at
   if is_current and has_led_since { objection } else { none }
-}
-
-fn start_of(trouble: Trouble, plan: Plan, reliance: Reliance, relied: Plan) -> Moment {
-  match trouble {
-    :withdrawn | :changed => relied.milestone.changed_at
-    :new_lead => plan.team.led_since
-    :too_late => max(reliance.accepted.at, plan.milestone.changed_at)
-  }
 }
 
 fn forward_arrows(plans: Plans) -> graph.Arrows {
