@@ -36,6 +36,7 @@ export mutation revise(
   if promise == saved.promise { return promise }
   if promise.month != saved.promise.month { check_month(promise.month, tx.now) }
 
+  before = copy db
   waits.note_starts(edit db, tx, id)
   db.milestones.put(id, Milestone {
     ..saved,
@@ -46,7 +47,7 @@ export mutation revise(
   })
 
   db.record(edit tx, id, :revised(saved.promise, promise, note))
-  notices.tell_leads(db, edit tx)
+  notices.tell_leads(before, db, edit tx)
   promise
 }
 
@@ -63,10 +64,11 @@ export mutation set_stage(
   if stage == saved.stage { return }
   if stage != :planned { check_is_planned(saved) }
 
+  before = copy db
   waits.note_starts(edit db, tx, id)
   db.milestones.put(id, Milestone { ..saved, stage, revision: tx.new_id(), changed_at: tx.now })
   db.record(edit tx, id, :staged(stage))
-  notices.tell_leads(db, edit tx)
+  notices.tell_leads(before, db, edit tx)
 }
 
 pub fn check_is_planned(milestone: Milestone) {

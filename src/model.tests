@@ -17,6 +17,7 @@ pub type Action =
   | object(pair: Pair, seen: Promise)
   | reply(pair: Pair)
   | hand_over(team: Int, lead: Text)
+  | set_disabled(name: Text, is_disabled: Bool)
 
 pub const manager = "meg"
 
@@ -28,6 +29,7 @@ pub data Reliance { accepted: Promise, accepted_by: Text, dispute: Dispute = :qu
 
 pub data Model {
   leads: List<Text>,  // by team
+  disabled: List<Text> = [],
   milestones: List<Milestone> = [],
   reliances: Map<Pair, Reliance> = Map(),
   asked_in: Map<Pair, Int> = Map(),  // The step that last asked a lead about each reliance.
@@ -88,13 +90,16 @@ pub fn Model.entitled_to(self, action: Action) -> Text {
     :revise(milestone, _) | :set_stage(milestone, _) => @lead_of(milestone)
     :rely(pair, _) | :accept(pair, _) | :stop_relying(pair, _) | :object(pair, _) => @lead_of(pair.0)
     :reply(pair) => @lead_of(pair.1)
-    :hand_over(_, _) => manager
+    :hand_over(_, _) | :set_disabled(_, _) => manager
   }
 }
 
 pub fn Model.allows(self, actor: Str, action: Action) -> Bool {
-  actor == @entitled_to(action) and match action {
-    :promise(_, _) | :hand_over(_, _) => true
+  if actor != @entitled_to(action) or @disabled.has(actor) { return false }
+  match action {
+    :promise(_, _) => true
+    :hand_over(team, lead) => lead == @leads[team] or not @disabled.has(lead)
+    :set_disabled(name, _) => name != manager
     :revise(milestone, _) => @milestones[milestone].stage == :planned
     :set_stage(milestone, stage) =>
       stage == :planned or [Stage.planned, stage].has(@milestones[milestone].stage)
@@ -120,6 +125,13 @@ fn Model.needs(self, start: Int, end: Int) -> Bool {
 
 // ## What an action does
 
+// Each lead whom a step mails, and how many questions their one mail has.
+pub fn Model.mailed_in(self, step: Int, actor: Str) -> List<(Text, Int)> {
+  asked = @pairs().filter(pair => @asked_in.get(pair) == step).filter_map(pair => @answerer(pair))
+  told = Set.of(asked).into_list().filter(lead => lead != actor and not @disabled.has(lead))
+  told.map(lead => (copy lead, asked.count(it => it == lead))).sorted()
+}
+
 pub fn Model.take_step(edit self, step: Int, actor: Str, action: Action) {
   before = copy self
   @apply(actor, action)
@@ -141,6 +153,8 @@ fn Model.apply(edit self, actor: Str, action: Action) {
     :object(pair, _) => @reliances[pair].dispute = :objected
     :reply(pair) => @reliances[pair].dispute = :replied
     :hand_over(team, lead) => @hand_over(team, lead)
+    :set_disabled(name, true) => @disabled.push(name)
+    :set_disabled(name, false) => @disabled.retain(it => it != name)
   }
 }
 

@@ -1,8 +1,9 @@
 // Long runs of drawn actions, sent to the real server and compared with the model after each one.
 import calls { Edit, Seen }
 import random { Rng }
-import server/scenarios { TestClient, checkpoint, kill, start, wait }
+import server/scenarios { Checkpoint, TestClient, checkpoint, kill, start, wait }
 import ../share/promise { Promise }
+import ./account { signed_in }
 import ./dependencies { Dependency }
 import ./details
 import ./inbox
@@ -33,7 +34,7 @@ test "the server agrees with the model through a long run of actions" (seed: u32
 
       run.check_board()
       run.check_status()
-      run.check_inbox(pick(edit rng, names))
+      run.check_inbox(pick(edit rng, names.filter(it => not run.model.disabled.has(it))))
     }
   })
 }
@@ -54,6 +55,11 @@ fn draw_action(edit rng: Rng, model: Model) -> Action {
   (count, team) = (model.milestones.size, rng.below(model.leads.size))
   if count < 3 or (count < 6 and rng.below(25) == 0) {
     return :promise(team, draw_promise(edit rng))
+  }
+
+  if rng.below(40) == 0 { return :set_disabled(pick(edit rng, names), true) }
+  if model.disabled.first() is some(name) and rng.below(8) == 0 {
+    return :set_disabled(name, false)
   }
 
   // Most actions are about a reliance that exists, since the rest are just refused.
@@ -111,18 +117,25 @@ fn Run.new() -> Run {
 }
 
 fn Run.act(edit self, actor: Str, action: Action) {
-  @step_starts.push(checkpoint().at)
+  since = checkpoint()
+  @step_starts.push(since.at)
   was_allowed = {
     @send(actor, action)
     true
   } catch e {
-    expect e.kind is :invalid | :forbidden or e.code == "changed_elsewhere"
+    if @model.disabled.has(actor) {
+      expect e.kind is :signed_out
+    } else {
+      expect e.kind is :invalid | :forbidden or e.code == "changed_elsewhere"
+    }
+
     false
   }
 
   expect (action, was_allowed) == (action, @model.allows(actor, action))
   if was_allowed { @model.take_step(@step_starts.size, actor, action) }
   wait(2s)
+  expect mailed(since) == @model.mailed_in(@step_starts.size, actor)
 }
 
 fn Run.send(edit self, actor: Str, action: Action) {
@@ -153,10 +166,21 @@ fn Run.send(edit self, actor: Str, action: Action) {
       change = Edit.of(was, TeamDetails { ..was, lead_id: @person_ids[lead] })
       _ = client.send(Server.teams.update(@team_ids[team], change))
     }
+    :set_disabled(name, is_disabled) => {
+      client.send(Server.people.set_disabled(@person_ids[name], is_disabled))
+      if not is_disabled { @clients[name] = signed_in(name) }
+    }
   }
 }
 
 // ## Comparing them
+
+// Each mail's receiver, and how many questions it has.
+fn mailed(since: Checkpoint) -> List<(Text, Int)> {
+  names.flat_map(name => since.outgoing_calls("MAIL {name}@example.com").map(mail => {
+    (copy name, mail.body.lines().count(line => line.contains(" relies on ")))
+  }))
+}
 
 fn Run.place_of(self, id: Text) -> Int { @ids.find(id) else panic("nobody promised that") }
 

@@ -23,13 +23,21 @@ Notices is jobs.Queue {
 }
 
 // Ends a change by queueing one mail to each other lead for whom it has raised a question.
-pub fn tell_leads(db: State, edit tx: Tx) {
-  raised = survey.all_questions(firmness.load_plans(db)).filter(it => it.since == tx.now)
+pub fn tell_leads(before: State, db: State, edit tx: Tx) {
+  raised = survey.all_questions(firmness.load_plans(db))
+    .filter(it => it.since == tx.now and is_new(before, db, it))
   for lead_id in Set.of(raised.map(question => copy question.lead_id)) {
     if lead_id != tx.user_id {
       Notices {}.add(edit tx, lead_id, Notice { lead_id, asked_at: tx.now })
     }
   }
+}
+
+// A question's time doesn't show which change raised it, since several can have the same time.
+fn is_new(before: State, db: State, question: Question) -> Bool {
+  Question { id, relied_id, .. } = question
+  before.milestones.get(relied_id)?.revision != db.milestones.get(relied_id)?.revision
+    or survey.open_question(before, id, relied_id) != question
 }
 
 // Sends the mail until the server stops. account_mail.stet logs what's wrong with the settings.

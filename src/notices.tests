@@ -1,9 +1,9 @@
-import server/scenarios { checkpoint, last_as_reply, wait }
+import server/scenarios { checkpoint, kill, last_as_reply, move_clock, set_peer, start, wait }
 import ./account { signed_in }
 import ./main { play }
 import ./milestones { moved, promised, set_stage_of }
 import ./objections { objecting, replying }
-import ./reliances { Chain, firm_chain, rely }
+import ./reliances { Chain, accepting, firm_chain, rely }
 import ./teams { hand_over }
 import ./people
 
@@ -48,5 +48,37 @@ test "one change is one mail, and none goes to whoever made it or to someone who
     signed_in("admin").send(Server.people.set_disabled(cy.id, true))
     lines = only_mail("bo", () => { _ = moved(ann, api, "2027-05") })
     expect lines.count(line => line.ends_with("That has changed.")) == 2
+  })
+}
+
+test "a change doesn't repeat the mail of another that has the same time" {
+  play(() => {
+    Chain { ann, cy, api, launch, .. } = firm_chain()
+    _ = only_mail("bo", () => {
+      _ = moved(ann, api, "2027-05")
+      move_clock(-10s)  // The store's time then stands still.
+      if each(false, true) {
+        hand_over(ann.team_id, cy.id)
+      } else {
+        _ = moved(cy, launch, "2027-07")
+      }
+    })
+  })
+}
+
+test "a mail outlasts an outage and a restart, and leaves out what's been settled meanwhile" {
+  play(() => {
+    Chain { ann, bo, api, app, .. } = firm_chain()
+    rely(bo, promised(bo, "Watch", "2027-09"), api)
+    lines = only_mail("bo", () => {
+      set_peer("smtp", :down)
+      bo.client.send(accepting(app, moved(ann, api, "2027-05")))
+      kill()
+      set_peer("smtp", :ok)
+      start([])
+    })
+
+    expect lines.filter(line => line.contains("relies"))
+      == ["Watch relies on API. That has changed."]
   })
 }

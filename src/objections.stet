@@ -27,9 +27,10 @@ export mutation raise(
   }
 
   raised = Remark { lead_id: tx.user_id, text, at: tx.now }
+  before = copy db
   db.objections.put((id, relied_id), Objection { revision: relied.revision, raised })
   db.record(edit tx, id, :objected(relied_id, relied.promise, text))
-  notices.tell_leads(db, edit tx)
+  notices.tell_leads(before, db, edit tx)
 }
 
 // The lead of `relied_id` stands by their promise. `seen` is what the objection said.
@@ -54,7 +55,8 @@ export mutation reply(
   seen.check_unchanged(objection.raised.text)
 
   answer = Remark { lead_id: tx.user_id, text, at: tx.now }
+  before = copy db
   db.objections.put((id, relied_id), Objection { ..objection, reply: answer })
   db.record(edit tx, id, :replied(relied_id, own.promise, text))
-  notices.tell_leads(db, edit tx)
+  notices.tell_leads(before, db, edit tx)
 }

@@ -59,8 +59,9 @@ export mutation update(
     team.led_since = tx.now
   }
 
+  before = copy db
   db.teams.put(id, team)
-  notices.tell_leads(db, edit tx)
+  notices.tell_leads(before, db, edit tx)
   details
 }
 
