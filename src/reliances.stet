@@ -11,6 +11,7 @@ import ./waits
 // To begin relying on a milestone is to accept its promise.
 export mutation add(edit db: State, edit tx: Tx, id: Text, relied_id: Text, seen: Seen<Promise>) {
   claim if succeeds { db.reliances.row((id, relied_id))?.promise == seen.value }
+  claim db.reliances.differs_only_at(old db.reliances, (id, relied_id))
 
   check_is_planned(access.own_milestone(db, tx, id))
   relied = as_seen(db, relied_id, seen)
@@ -29,6 +30,10 @@ export mutation accept(
   seen: Seen<Promise>,
 ) {
   claim if succeeds { db.reliances.row((id, relied_id))?.promise == seen.value }
+  claim db.reliances.differs_only_at(old db.reliances, (id, relied_id))
+  claim succeeds
+    == (may_accept(old db, tx.user_id, id, relied_id, seen.value)
+      and (old db).reliances.row((id, relied_id)) is not none)
 
   check_relies(db, tx, id, relied_id)
   relied = as_seen(db, relied_id, seen)
@@ -36,11 +41,23 @@ export mutation accept(
 }
 
 export mutation end(edit db: State, edit tx: Tx, id: Text, relied_id: Text, seen: Seen<Promise>) {
+  claim if succeeds { db.reliances.row((id, relied_id)) is none }
+  claim db.reliances.differs_only_at(old db.reliances, (id, relied_id))
+
   check_relies(db, tx, id, relied_id)
   relied = as_seen(db, relied_id, seen)
-  db.reliances.remove((id, relied_id))
-  db.objections.remove((id, relied_id))
+  db.remove_reliance(id, relied_id)
   db.record(edit tx, id, :stopped_relying(relied_id, relied.promise))
+}
+
+// The user leads a planned milestone, and has seen a promise that stands.
+spec fn may_accept(db: State, user_id: Str, id: Str, relied_id: Str, seen: Promise) -> Bool {
+  db.milestones.row(id) is some(own)
+    and own.stage == :planned
+    and db.teams.row(own.team_id)?.lead_id == user_id
+    and db.milestones.row(relied_id) is some(relied)
+    and relied.stage != :withdrawn
+    and relied.promise == seen
 }
 
 // Refuses unless the user leads a planned milestone that still relies on the other.
@@ -71,12 +88,11 @@ fn save_acceptance(edit db: State, edit tx: Tx, id: Str, relied_id: Str, relied:
   if is_repeat and not db.objections.has((id, relied_id)) { return }
 
   waits.note_start(edit db, tx, id, relied_id)
-  db.reliances.put((id, relied_id), Acceptance {
+  db.put_reliance(id, relied_id, Acceptance {
     promise: relied.promise,
     lead_id: tx.user_id,
     at: tx.now,
   })
 
-  db.objections.remove((id, relied_id))
   db.record(edit tx, id, :accepted(relied_id, relied.promise))
 }

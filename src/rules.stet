@@ -54,6 +54,26 @@ fn accepts_only_current_promises(before: State, after: State, user_id: Str) -> B
   })
 }
 
+// Every new line has to name each reliance that changed, so there can't be two.
+fn changes_only_the_named_reliance(before: State, after: State) -> Bool {
+  has_new_line = not after.history.all_changes(before.history, (_, _, _) => false)
+  after.reliances.all_changes(before.reliances, ((id, relied_id), _, now) => {
+    has_new_line and after.history.all_changes(before.history, ((line_id, _), _, event) => {
+      line_id == id and match event?.deed {
+        some(:accepted(named_id, promise)) => named_id == relied_id and now?.promise == promise
+        some(:stopped_relying(named_id, _)) => named_id == relied_id and now is none
+        else => false
+      }
+    })
+  })
+}
+
+fn changes_reliances_apart(before: State, after: State) -> Bool {
+  after.reliances.all_changes(before.reliances, (_, _, _) => false)
+    or (after.milestones.all_changes(before.milestones, (_, _, _) => false)
+      and after.teams.all_changes(before.teams, (_, _, _) => false))
+}
+
 fn makes_no_loop(before: State, after: State) -> Bool {
   after.reliances.all_changes(before.reliances, ((id, relied_id), was, _) => {
     was is not none or not after.would_loop(id, relied_id)

@@ -59,7 +59,7 @@ pub type State {
   pub milestones: store.Table<Text, Milestone> = store.Table(),  // by id
 
   // These are by the id of the milestone that relies, and then of the one that it relies on.
-  pub reliances: store.Table<(Text, Text), Acceptance> = store.Table(),
+  pub readonly reliances: store.Table<(Text, Text), Acceptance> = store.Table(),
   pub objections: store.Table<(Text, Text), Objection> = store.Table(),
   pub wait_starts: store.Table<(Text, Text), Moment> = store.Table(),  // See waits.stet.
 
@@ -143,6 +143,18 @@ pub State is saved_state.Stored {
     )
     proved require kept_acceptances
 
+    kept_answers = tx.keeps_rule(
+      "an action changes only the one reliance that its line of history names",
+      changes_only_the_named_reliance(before, after),
+    )
+    proved require kept_answers
+
+    kept_apart = tx.keeps_rule(
+      "changing a milestone or a team leaves every reliance alone",
+      changes_reliances_apart(before, after),
+    )
+    proved require kept_apart
+
     tx.guard_rule("no milestone relies on itself", makes_no_loop(before, after))
 
     kept_voices = tx.keeps_rule(
@@ -174,4 +186,16 @@ pub State is saved_state.Stored {
 // Adds what the user has just done to a milestone's history.
 pub fn State.record(edit self, edit tx: saved_state.Tx, milestone_id: Str, take deed: Deed) {
   @history.insert((milestone_id, tx.new_id()), Event { person_id: tx.user_id, at: tx.now, deed })
+}
+
+// Other modules can only change a reliance with these two, and main.stet says which may.
+pub fn State.put_reliance(edit self, id: Str, relied_id: Str, take acceptance: Acceptance) {
+  @reliances.put((id, relied_id), acceptance)
+  @objections.remove((id, relied_id))
+}
+
+pub fn State.remove_reliance(edit self, id: Str, relied_id: Str) {
+  @reliances.remove((id, relied_id))
+  @objections.remove((id, relied_id))
+  @wait_starts.remove((id, relied_id))
 }

@@ -44,11 +44,28 @@ fn delivery_by(person_id: Str) -> Event {
 
 fn team_led_by(lead_id: Str) -> Team { Team { name: "A team", lead_id, led_since: today } }
 
-// Returns the name of the rule that stops `user_id` from making this edit, if any does. Meg is the
-// only manager.
-fn broken_rule(user_id: Str, make_edit: fn(edit State)) -> Text? {
+// Has the lead of `id` accept a promise as it stands, with its line of history.
+fn accept(edit db: State, id: Str, relied_id: Str) {
+  lead_id = if id == "app" { "bo" } else { "ann" }
+  promise = db.milestones.get(relied_id)?.promise else panic("it's in the sample")
+  db.reliances.put((id, relied_id), Acceptance { promise, lead_id, at: today })
+  db.history.put((id, relied_id), Event {
+    person_id: lead_id,
+    at: today,
+    deed: :accepted(relied_id, promise),
+  })
+}
+
+fn drop_api(edit db: State) {
+  db.reliances.remove(("app", "api"))
+  deed = Deed.stopped_relying("api", promise_of("It", "2027-04"))
+  db.history.put(("app", "2"), Event { person_id: "bo", at: today, deed })
+}
+
+// Returns the name of the rule that stops `user_id` from making this edit, if any does.
+fn broken_rule(user_id: Str, manager_id: Str = "meg", make_edit: fn(edit State)) -> Text? {
   before = sample_state()
-  role = if user_id == "meg" { Role.manager } else { Role.member }
+  role = if user_id == manager_id { Role.manager } else { Role.member }
   var after = copy before, tx = saved_state.fake_tx(user_id, today, role.rank())
   make_edit(edit after)
   saved_state.run_rules(before, after, edit tx)
@@ -99,7 +116,7 @@ test "nothing is promised for a month that has ended" {
 
 test "only its lead can say what a milestone relies on" {
   rule = "only its lead can say what a milestone relies on"
-  expect broken_rule("bo", db => db.reliances.remove(("app", "api"))) is none
+  expect broken_rule("bo", db => drop_api(edit db)) is none
 
   other = each("ann", "meg")
   theirs = acceptance_by(other, "2027-04")
@@ -108,11 +125,43 @@ test "only its lead can say what a milestone relies on" {
 }
 
 test "an acceptance is in the user's own name, and of the promise as it stands" {
-  right = acceptance_by("bo", "2027-04")
   wrong = each(acceptance_by("ann", "2027-04"), acceptance_by("bo", "2027-05"))
-  expect broken_rule("bo", db => db.reliances.put(("app", "api"), right)) is none
+  expect broken_rule("bo", db => accept(edit db, "app", "api")) is none
   expect broken_rule("bo", db => db.reliances.put(("app", "api"), wrong))
     == "an acceptance is in the user's own name, and of the promise as it stands"
+}
+
+test "an action changes only the one reliance that its line of history names" {
+  way = each(0..6)
+  renewed = acceptance_by("bo", "2027-04")
+  broken = broken_rule("bo", db => {
+    if way >= 2 { accept(edit db, "app", "done") }
+    match way {
+      0 | 2 => db.reliances.put(("app", "api"), renewed)
+      1 | 3 => db.reliances.remove(("app", "api"))
+      4 => accept(edit db, "app", "api")
+      else => drop_api(edit db)
+    }
+  })
+
+  expect broken == "an action changes only the one reliance that its line of history names"
+}
+
+test "changing a milestone or a team leaves every reliance alone" {
+  is_dropped = each(false, true)
+  broken = broken_rule("bo", db => {
+    db.milestones.put("app", milestone_of("mobile", "2027-06"))
+    if is_dropped { drop_api(edit db) } else { accept(edit db, "app", "api") }
+  })
+
+  expect broken == "changing a milestone or a team leaves every reliance alone"
+
+  by_manager = broken_rule("bo", manager_id: "bo", db => {
+    db.teams.put("mobile", team_led_by("cy"))
+    accept(edit db, "app", "api")
+  })
+
+  expect by_manager == broken
 }
 
 test "nobody can object or reply for a lead" {
@@ -133,9 +182,8 @@ fn saving(user_id: Str, objection: Objection) -> Text? {
 }
 
 test "no milestone relies on itself" {
-  (id, month) = each(("app", "2027-05"), ("api", "2027-04"))
-  expect broken_rule("ann", db => db.reliances.put(("api", id), acceptance_by("ann", month)))
-    == "no milestone relies on itself"
+  id = each("app", "api")
+  expect broken_rule("ann", db => accept(edit db, "api", id)) == "no milestone relies on itself"
 }
 
 test "only its lead's actions note when a milestone's wait began" {

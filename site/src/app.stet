@@ -13,6 +13,9 @@ import ./sign_in { SignInForm }
 import ./status_screen
 import ./teams_screen
 
+// What's sent as seen always comes from a view that's deciding on it.
+claim never uses calls.Seen.of except [calls.deciding_on]
+
 // The page's settings, which an ordinary app leaves as they are.
 const config = site.Config {}
 
