@@ -4,6 +4,10 @@
 pub type Arrows = Map<Text, List<Text>>
 
 pub fn arrows_of(pairs: [(Text, Text)]) -> Arrows {
+  claim every start: Text {
+    every end: Text { points(result, start, end) == pairs.has((start, end)) }
+  }
+
   var arrows = Arrows()
   for (start, end) in pairs { arrows.get_or_insert(start, []).push(end) }
   arrows
@@ -11,11 +15,26 @@ pub fn arrows_of(pairs: [(Text, Text)]) -> Arrows {
 
 // Returns `starts`, and every id that can be reached from one of them.
 pub fn reach(arrows: Arrows, starts: [Text]) -> Set<Text> {
+  claim is_closed_over(arrows, starts, result)
+  claim has_nothing_needless(arrows, starts, result)
+
   var reached = Set.of(starts)
   var pending: List<Text> = starts
   while pending.pop() is some(id) {
+    invariant has_nothing_needless(arrows, starts, reached)
+    invariant every it in starts { reached.has(it) }
+    invariant every it in pending { reached.has(it) }
+    invariant every it in reached { pending.has(it) or stays_in(arrows, it, reached) }
+
     ends = arrows.get(id) else continue
-    for end in ends {
+    for at, end in ends {
+      invariant has_nothing_needless(arrows, starts, reached) and reached.has(id)
+      invariant every it in starts { reached.has(it) }
+      invariant every it in pending { reached.has(it) }
+      invariant every it in ends[..at] { reached.has(it) }
+      invariant every it in reached { it == id or pending.has(it) or stays_in(arrows, it, reached) }
+
+      prove points(arrows, id, end)
       if reached.has(end) { continue }
       reached.add(end)
       pending.push(end)
@@ -23,6 +42,29 @@ pub fn reach(arrows: Arrows, starts: [Text]) -> Set<Text> {
   }
 
   reached
+}
+
+pub spec fn points(arrows: Arrows, start: Text, end: Text) -> Bool {
+  arrows.get(start) is some(ends) and ends.has(end)
+}
+
+// The set has each of `starts`, and no arrow leaves it.
+pub spec fn is_closed_over(arrows: Arrows, starts: [Text], ids: Set<Text>) -> Bool {
+  (every id in starts { ids.has(id) }) and every id in ids { stays_in(arrows, id, ids) }
+}
+
+pub spec fn stays_in(arrows: Arrows, start: Text, ids: Set<Text>) -> Bool {
+  every end: Text {
+    if points(arrows, start, end) { ids.has(end) }
+  }
+}
+
+pub spec fn has_nothing_needless(arrows: Arrows, starts: [Text], ids: Set<Text>) -> Bool {
+  every other: Set<Text> {
+    if is_closed_over(arrows, starts, other) {
+      every id in ids { other.has(id) }
+    }
+  }
 }
 
 test "arrows are followed only forward, and a loop only once" {

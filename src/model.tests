@@ -88,7 +88,8 @@ pub fn Model.entitled_to(self, action: Action) -> Text {
   match action {
     :promise(team, _) => @leads[team]
     :revise(milestone, _) | :set_stage(milestone, _) => @lead_of(milestone)
-    :rely(pair, _) | :accept(pair, _) | :stop_relying(pair, _) | :object(pair, _) => @lead_of(pair.0)
+    :rely(pair, _) | :accept(pair, _) | :stop_relying(pair, _) | :object(pair, _) =>
+      @lead_of(pair.0)
     :reply(pair) => @lead_of(pair.1)
     :hand_over(_, _) | :set_disabled(_, _) => manager
   }
@@ -107,9 +108,8 @@ pub fn Model.allows(self, actor: Str, action: Action) -> Bool {
       @milestones[own].stage == :planned and @is_on_offer(relied, seen) and not @needs(relied, own)
     :accept(pair, seen) => @pairs().has(pair) and @is_on_offer(pair.1, seen)
     :stop_relying(pair, seen) => @pairs().has(pair) and @milestones[pair.1].promise == seen
-    :object(pair, seen) => @is_in_question(pair)
-      and @milestones[pair.1].promise == seen
-      and not @awaits_reply(pair)
+    :object(pair, seen) =>
+      @is_in_question(pair) and @milestones[pair.1].promise == seen and not @awaits_reply(pair)
     :reply(pair) => @is_in_question(pair) and @awaits_reply(pair)
   }
 }
@@ -136,8 +136,8 @@ pub fn Model.take_step(edit self, step: Int, actor: Str, action: Action) {
   before = copy self
   @apply(actor, action)
   for pair in @pairs().filter(it => @is_in_question(it)) {
-    is_new_turn = before.answerer(pair) != @answerer(pair)
-      or before.awaits_reply(pair) != @awaits_reply(pair)
+    is_new_turn =
+      before.answerer(pair) != @answerer(pair) or before.awaits_reply(pair) != @awaits_reply(pair)
     if is_new_turn or before.milestones[pair.1] != @milestones[pair.1] { @asked_in[pair] = step }
   }
 }
@@ -145,10 +145,14 @@ pub fn Model.take_step(edit self, step: Int, actor: Str, action: Action) {
 fn Model.apply(edit self, actor: Str, action: Action) {
   match action {
     :promise(team, promise) => @milestones.push(Milestone { team, promise })
-    :revise(milestone, promise) => @change(milestone, Milestone { ..@milestones[milestone], promise })
-    :set_stage(milestone, stage) => @change(milestone, Milestone { ..@milestones[milestone], stage })
-    :rely(pair, seen) | :accept(pair, seen) =>
-      @reliances[pair] = Reliance { accepted: seen, accepted_by: actor }
+    :revise(milestone, promise) =>
+      @change(milestone, Milestone { ..@milestones[milestone], promise })
+    :set_stage(milestone, stage) =>
+      @change(milestone, Milestone { ..@milestones[milestone], stage })
+    :rely(pair, seen) | :accept(pair, seen) => @reliances[pair] = Reliance {
+      accepted: seen,
+      accepted_by: actor,
+    }
     :stop_relying(pair, _) => _ = @reliances.swap_remove(pair)
     :object(pair, _) => @reliances[pair].dispute = :objected
     :reply(pair) => @reliances[pair].dispute = :replied

@@ -4,6 +4,7 @@ import calls { Seen }
 import server/backend { Tx }
 import ../share/promise { Promise }
 import ./access
+import ./loops
 import ./milestones { check_is_planned }
 import ./state { Acceptance, Milestone, State }
 import ./waits
@@ -12,14 +13,18 @@ import ./waits
 export mutation add(edit db: State, edit tx: Tx, id: Text, relied_id: Text, seen: Seen<Promise>) {
   claim if succeeds { db.reliances.row((id, relied_id))?.promise == seen.value }
   claim db.reliances.differs_only_at(old db.reliances, (id, relied_id))
+  claim succeeds
+    == (may_accept(old db, tx.user_id, id, relied_id, seen.value)
+      and not loops.leads_to(old db, relied_id, id))
 
   check_is_planned(access.own_milestone(db, tx, id))
   relied = as_seen(db, relied_id, seen)
-  if db.would_loop(id, relied_id) {
+  if loops.would_loop(db, id, relied_id) {
     fail calls.invalid("That would make this milestone wait for itself.")
   }
 
   save_acceptance(edit db, edit tx, id, relied_id, relied)
+  proof loops.adding_makes_no_loop(old db, db, id, relied_id)
 }
 
 export mutation accept(

@@ -74,17 +74,6 @@ fn changes_reliances_apart(before: State, after: State) -> Bool {
       and after.teams.all_changes(before.teams, (_, _, _) => false))
 }
 
-fn makes_no_loop(before: State, after: State) -> Bool {
-  after.reliances.all_changes(before.reliances, ((id, relied_id), was, _) => {
-    was is not none or not after.would_loop(id, relied_id)
-  })
-}
-
-// Whether `relied_id` is `id`, or relies on it through any number of others.
-pub fn State.would_loop(self, id: Str, relied_id: Str) -> Bool {
-  graph.reach(graph.arrows_of(@reliances.all().keys()), [relied_id]).has(id)
-}
-
 // ## Objections
 
 fn speaks_only_for_self(before: State, after: State, user_id: Str) -> Bool {

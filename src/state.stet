@@ -5,8 +5,8 @@ part rules
 import server/members
 import server/saved_state
 import server/store
-import ../share/graph
 import ../share/promise { Promise, Sentence, current_month }
+import ./loops { has_no_loop }
 import ./roles { Role }
 
 // A form shows the message that follows each `where`.
@@ -155,7 +155,10 @@ pub State is saved_state.Stored {
     )
     proved require kept_apart
 
-    tx.guard_rule("no milestone relies on itself", makes_no_loop(before, after))
+    // `invariants` guards this rule, and this shows that no mutation depends on that guard.
+    if not tx.skips_proof {
+      proved require if has_no_loop(before) { has_no_loop(after) }
+    }
 
     kept_voices = tx.keeps_rule(
       "nobody can object or reply for a lead",
@@ -181,7 +184,15 @@ pub State is saved_state.Stored {
     )
     proved require kept_authors
   }
+
+  // This runs after every change too, and on all the rows if another release has saved them.
+  fn invariants(before: State, after: State, edit checks: saved_state.Checks) {
+    adds_none = after.reliances.all_changes(before.reliances, (_, was, _) => was is not none)
+    checks.guard_rule("no milestone relies on itself", adds_none or loops.can_be_ordered(after))
+  }
 }
+
+pub proof fn a_new_server_has_no_loop() { claim has_no_loop(State {}) }
 
 // Adds what the user has just done to a milestone's history.
 pub fn State.record(edit self, edit tx: saved_state.Tx, milestone_id: Str, take deed: Deed) {

@@ -6,6 +6,8 @@ import ./milestones { promise_of }
 
 const today = time.parse("2027-03-15T09:00:00Z") else never
 
+pub fn empty_state() -> State { State {} }
+
 // Ann leads Platform, which has promised the API. Bo leads Mobile, which has promised the app. That
 // relies on the API, which has moved from March to April since Bo accepted it. Bo has objected.
 fn sample_state() -> State {
