@@ -2,7 +2,9 @@
 import server/backend { User }
 import ../share/promise { Promise, current_month }
 import ./access
+import ./brief
 import ./firmness { Plan }
+import ./loops { has_no_loop }
 import ./state { State }
 import ./survey { Survey }
 
@@ -21,25 +23,34 @@ pub data Card {
 }
 
 // The roadmap as one person reads it at one moment.
-pub data Reading {
-  survey: Survey,
+pub type Reading {
+  pub readonly survey: Survey,
   names: Map<Text, state.UserName>,
   own_team_ids: List<Text>,
   now: Moment,
+  pub readonly db: ProofOnly<State>,  // The rows that were read.
 }
+  claim firmness.are_loaded(@db, @survey.plans)
 
 pub fn Reading.new(db: State, user: User, now: Moment) -> Reading {
+  claim identical(result.db, db)
+
   Reading {
     survey: Survey(access.plans(db, user)),
     names: access.names(db, user),
     own_team_ids: access.own_team_ids(db, user),
     now,
+    db: proof_only(db),
   }
 }
 
 pub fn Reading.name_of(self, person_id: Str) -> Text { @names[person_id] }
 
 pub fn Reading.card(self, id: Str) -> Card {
+  claim result.id == id and is_true(@db, result)
+
+  proof firmness.carries_over(@db, @survey.plans, @survey.firm)
+  proof brief.has_one_answer(@db, @survey.firm)
   Plan { milestone, team, .. } = @survey.plans[id]
   Card {
     id,
@@ -56,6 +67,11 @@ pub fn Reading.card(self, id: Str) -> Card {
 
 // Gives the soonest first, and those of one month in the order that they were added.
 pub fn Reading.cards(self, ids: [Text]) -> List<Card> {
+  claim every card in result { ids.has(card.id) and is_true(@db, card) }
+  claim every id in ids {
+    any card in result { card.id == id }
+  }
+
   ids.sorted().map(id => @card(id)).sorted_by(card => card.promise.month)
 }
 
@@ -64,4 +80,16 @@ table standing(stage: state.Stage, is_firm: Bool) -> Standing {
   :planned   | false => :shaky
   :delivered | _     => :delivered
   :withdrawn | _     => :withdrawn
+}
+
+// The card has the saved promise, and the standing that the brief gives it.
+pub spec fn is_true(db: State, card: Card) -> Bool {
+  db.milestones.row(card.id) is some(saved)
+    and card.promise == saved.promise
+    and match saved.stage {
+      :planned => card.standing is :firm | :shaky
+        and if has_no_loop(db) { (card.standing == :firm) == brief.is_firm(db, card.id) }
+      :delivered => card.standing == :delivered
+      :withdrawn => card.standing == :withdrawn
+    }
 }

@@ -2,7 +2,7 @@
 import ../share/promise { Promise }
 import ./cards { Card, Reading }
 import ./firmness { Trouble }
-import ./state
+import ./state { State }
 import ./survey { Question }
 
 pub data Remark { lead: Text, text: Text }
@@ -27,6 +27,8 @@ pub data Dependency {
 }
 
 pub fn Dependency.new(reading: Reading, id: Str, relied_id: Str) -> Dependency {
+  claim result.relying.id == id and result.relied.id == relied_id and is_true(reading.db, result)
+
   survey = reading.survey
   reliance = survey.plans[id].reliances.first_where(it => it.relied_id == relied_id)
     else panic("both ids come from the survey")
@@ -40,6 +42,13 @@ pub fn Dependency.new(reading: Reading, id: Str, relied_id: Str) -> Dependency {
     note: survey.plans[relied_id].milestone.note,
     question: asked.map(question => OpenQuestion(reading, question)),
   }
+}
+
+// The old promise that it shows is the one that was accepted, and both of its cards are true.
+pub spec fn is_true(db: State, shown: Dependency) -> Bool {
+  db.reliances.row((shown.relying.id, shown.relied.id))?.promise == shown.accepted
+    and cards.is_true(db, shown.relying)
+    and cards.is_true(db, shown.relied)
 }
 
 fn OpenQuestion.new(reading: Reading, question: Question) -> OpenQuestion {

@@ -1,6 +1,7 @@
 // Everything about one milestone.
 import calls
 import server/backend { Now, User }
+import ./brief
 import ./cards { Card, Reading }
 import ./dependencies { Dependency }
 import ./state { State }
@@ -15,6 +16,18 @@ pub data Details {
 }
 
 export query get(user: User, db: State, now: Now, id: Text) -> Details {
+  claim if succeeds { result.card.id == id and cards.is_true(db, result.card) }
+  claim if succeeds {
+    every shown in result.relies_on { shown.relying.id == id and dependencies.is_true(db, shown) }
+  }
+
+  claim if succeeds {
+    every relied_id: Text {
+      brief.needs(db, id, relied_id)
+        == any shown in result.relies_on { shown.relied.id == relied_id }
+    }
+  }
+
   reading = Reading(db, user, now)
   survey = reading.survey
   plan = survey.plans.get(id) else fail calls.not_found("There's no such milestone.")
@@ -33,6 +46,10 @@ export query get(user: User, db: State, now: Now, id: Text) -> Details {
 
 // The milestones that this one could begin to rely on.
 export query could_rely_on(user: User, db: State, now: Now, id: Text) -> List<Card> {
+  claim if succeeds {
+    every card in result { cards.is_true(db, card) }
+  }
+
   reading = Reading(db, user, now)
   plans = reading.survey.plans
   plan = plans.get(id) else fail calls.not_found("There's no such milestone.")

@@ -1,4 +1,5 @@
 // Which milestones are firm. That's never saved, so it can't fall behind a change.
+import ./brief
 import ./state { Acceptance, Milestone, Objection, State, Team }
 
 pub data Reliance {
@@ -14,25 +15,43 @@ pub data Plan { milestone: Milestone, team: Team, reliances: List<Reliance> }
 pub type Plans = Map<Text, Plan>  // by the milestone's id
 
 pub fn load_plans(db: State) -> Plans {
-  Map.of(
-    db.milestones.all().keys(),
-    id => (copy id, Plan.load(db, id) else panic("it's just been listed")),
-  )
+  claim are_loaded(db, result)
+
+  var plans = Plans()
+  ids = db.milestones.all().keys()
+  for at, id in ids {
+    invariant every loaded_id, plan in plans { is_loaded(db, loaded_id, plan) }
+    invariant every loaded_id in ids[..at] { plans.has(loaded_id) }
+
+    plans[id] = Plan.load(db, id) else panic("it's just been listed")
+  }
+
+  plans
 }
 
 // A milestone that's delivered or withdrawn relies on nothing, until it's reopened.
 pub fn Plan.load(db: State, id: Str) -> Plan? {
+  claim if result is some(plan) { is_loaded(db, id, plan) } else { db.milestones.row(id) is none }
+
   milestone = try db.milestones.get(id)
   team = db.teams.get(milestone.team_id) else panic("a team is never deleted")
   if milestone.stage != :planned { return Plan { milestone, team, reliances: [] } }
 
-  reliances = db.reliances.all().under(id).map(row => Reliance {
-    relied_id: row.key().1,
-    accepted: row.value(),
-    objection: db.objections.get(row.key()),
-    wait_start: db.wait_starts.get(row.key()),
+  rows = db.reliances.all().under(id).to_list()
+  reliances = rows.map(((key, accepted)) => Reliance {
+    relied_id: key.1,
+    accepted,
+    objection: db.objections.get(key),
+    wait_start: db.wait_starts.get(key),
   })
 
+  prove every relied_id: Text {
+    if brief.needs(db, id, relied_id) {
+      any row in rows { row.0 == (id, relied_id) }
+    }
+  }
+
+  prove every i, row in rows { reliances[i].relied_id == row.0.1 }
   Plan { milestone, team, reliances }
 }
 
@@ -50,6 +69,7 @@ pub fn trouble(plan: Plan, accepted: Acceptance, relied: Milestone) -> Trouble? 
 // Starts with none, and keeps adding those that stand only on firm ones until no more do.
 pub fn firm_ids(plans: Plans) -> Set<Text> {
   claim follows_the_brief(plans, result)
+  claim every id in result { plans.has(id) }
 
   var firm = Set<Text>()
   loop {
@@ -84,7 +104,44 @@ fn stands_on(firm: Set<Text>, plans: Plans, plan: Plan) -> Bool {
 
 // ## What's proved
 
-spec fn follows_the_brief(plans: Plans, firm: Set<Text>) -> Bool {
+// Every saved milestone has a plan, and there are no others.
+pub spec fn are_loaded(db: State, plans: Plans) -> Bool {
+  every id: Text {
+    if plans.get(id) is some(plan) {
+      is_loaded(db, id, plan)
+    } else {
+      db.milestones.row(id) is none
+    }
+  }
+}
+
+// No reliance is lost or made up on the way in, and each has its saved acceptance.
+pub spec fn is_loaded(db: State, id: Text, plan: Plan) -> Bool {
+  db.milestones.row(id) == plan.milestone
+    and db.teams.row(plan.milestone.team_id) == plan.team
+    and (every reliance in plan.reliances {
+      brief.needs(db, id, reliance.relied_id)
+        and db.reliances.row((id, reliance.relied_id)) == reliance.accepted
+    })
+    and every relied_id: Text {
+      if brief.needs(db, id, relied_id) {
+        any reliance in plan.reliances { reliance.relied_id == relied_id }
+      }
+    }
+}
+
+// What's true of the plans is true of the saved rows.
+pub proof fn carries_over(db: State, plans: Plans, firm: Set<Text>) {
+  require are_loaded(db, plans) and follows_the_brief(plans, firm)
+  require every id in firm { plans.has(id) }
+  claim brief.is_what_is_firm(db, firm)
+
+  prove every id, plan in plans {
+    should_be_firm(plans, firm, plan) == brief.deserves_to_be_firm(db, firm, id)
+  }
+}
+
+pub spec fn follows_the_brief(plans: Plans, firm: Set<Text>) -> Bool {
   every id, plan in plans { firm.has(id) == should_be_firm(plans, firm, plan) }
 }
 

@@ -13,6 +13,9 @@ pub data Inbox {
 }
 
 export query get(user: User, db: State, now: Now) -> Inbox {
+  claim succeeds and every shown in result.to_answer { dependencies.is_true(db, shown) }
+  claim succeeds and every shown in result.objected_to { dependencies.is_true(db, shown) }
+
   reading = Reading(db, user, now)
   var inbox = Inbox { to_answer: [], objected_to: [], overdue: [] }
   for question in reading.survey.questions {

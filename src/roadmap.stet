@@ -12,6 +12,13 @@ pub data Link { id: Text, relied_id: Text, health: Health }
 pub data Overview { cards: List<Card>, links: List<Link> }
 
 export query overview(user: User, db: State, now: Now) -> Overview {
+  claim succeeds and every card in result.cards { cards.is_true(db, card) }
+  claim succeeds and every id: Text {
+    if db.milestones.row(id) is not none {
+      any card in result.cards { card.id == id }
+    }
+  }
+
   reading = Reading(db, user, now)
   Overview { cards: reading.cards(reading.survey.plans.keys()), links: all_links(reading.survey) }
 }

@@ -15,6 +15,11 @@ pub data AwaitedLead {
 pub data Status { planned: List<Card>, awaited: List<AwaitedLead> }
 
 export query get(user: User, db: State, now: Now) -> Status {
+  claim succeeds and every card in result.planned { cards.is_true(db, card) }
+  claim succeeds and every id: Text {
+    (db.milestones.row(id)?.stage == :planned) == any card in result.planned { card.id == id }
+  }
+
   reading = Reading(db, user, now)
   survey = reading.survey
   awaited = survey.held_up.map((lead_id, held_up) => AwaitedLead {
@@ -26,8 +31,13 @@ export query get(user: User, db: State, now: Now) -> Status {
     held_up_count: held_up.size,
   })
 
+  planned_ids = survey.plans.keys().filter(id => survey.plans[id].milestone.stage == :planned)
+  prove every id: Text {
+    planned_ids.has(id) == (db.milestones.row(id)?.stage == :planned)
+  }
+
   Status {
-    planned: reading.cards(survey.plans.keys()).filter(card => card.standing is :firm | :shaky),
+    planned: reading.cards(planned_ids),
     awaited: awaited.sorted_by(lead => -lead.held_up_count),
   }
 }

@@ -26,6 +26,8 @@ pub type Survey {
   pub readonly held_up: Map<Text, Set<Text>>,
   forward: graph.Arrows,  // These point from each milestone to those that rely on it.
 }
+  claim firmness.follows_the_brief(@plans, @firm)
+  claim every id in @firm { @plans.has(id) }
 
 pub fn Survey.new(take plans: Plans) -> Survey {
   firm = firmness.firm_ids(plans)

@@ -1,0 +1,53 @@
+// What "firm" means, in terms of the saved rows. Claims use this, and it calls none of the code.
+import ./loops { has_no_loop, is_stuck, relies }
+import ./state { State }
+
+// A delivered or withdrawn milestone needs nothing.
+pub spec fn needs(db: State, id: Text, relied_id: Text) -> Bool {
+  db.milestones.row(id)?.stage == :planned and relies(db, id, relied_id)
+}
+
+// The promise stands, is accepted as it stands by the current lead, and is due no later.
+pub spec fn is_settled(db: State, id: Text, relied_id: Text) -> Bool {
+  db.milestones.row(id) is some(own)
+    and db.milestones.row(relied_id) is some(relied)
+    and db.reliances.row((id, relied_id)) is some(accepted)
+    and relied.stage != :withdrawn
+    and accepted.promise == relied.promise
+    and db.teams.row(own.team_id)?.lead_id == accepted.lead_id
+    and relied.promise.month <= own.promise.month
+}
+
+pub spec fn deserves_to_be_firm(db: State, firm: Set<Text>, id: Text) -> Bool {
+  db.milestones.row(id) is some(own) and own.stage != :withdrawn and every relied_id: Text {
+    if needs(db, id, relied_id) { firm.has(relied_id) and is_settled(db, id, relied_id) }
+  }
+}
+
+pub spec fn is_what_is_firm(db: State, firm: Set<Text>) -> Bool {
+  every id: Text { firm.has(id) == deserves_to_be_firm(db, firm, id) }
+}
+
+pub spec fn is_firm(db: State, id: Text) -> Bool {
+  opaque
+
+  any firm: Set<Text> { is_what_is_firm(db, firm) and firm.has(id) }
+}
+
+// Milestones in a loop could vouch for each other. Without one, the brief has just one answer.
+pub proof fn has_one_answer(db: State, firm: Set<Text>) {
+  require is_what_is_firm(db, firm)
+  claim if has_no_loop(db) {
+    every id: Text { firm.has(id) == is_firm(db, id) }
+  }
+
+  prove every other: Set<Text> {
+    if has_no_loop(db) and is_what_is_firm(db, other) {
+      every id: Text { firm.has(id) or not other.has(id) }
+    }
+  } by {
+    extra = SpecSet.of(other.keys()).filter(id => not firm.has(id))
+    prove every id: Text { extra.has(id) == (other.has(id) and not firm.has(id)) }
+    prove is_stuck(db, extra)
+  }
+}
