@@ -59,9 +59,18 @@ pub spec fn stays_in(arrows: Arrows, start: Text, ids: Set<Text>) -> Bool {
   }
 }
 
+// The same, of a set that a proof has built.
+pub spec fn encloses(ids: SpecSet<Text>, arrows: Arrows, starts: [Text]) -> Bool {
+  (every id in starts { ids.has(id) }) and every start: Text {
+    every end: Text {
+      if ids.has(start) and points(arrows, start, end) { ids.has(end) }
+    }
+  }
+}
+
 pub spec fn has_nothing_needless(arrows: Arrows, starts: [Text], ids: Set<Text>) -> Bool {
-  every other: Set<Text> {
-    if is_closed_over(arrows, starts, other) {
+  every other: SpecSet<Text> {
+    if encloses(other, arrows, starts) {
       every id in ids { other.has(id) }
     }
   }

@@ -51,6 +51,7 @@ pub fn Reading.card(self, id: Str) -> Card {
 
   proof firmness.carries_over(@db, @survey.plans, @survey.firm)
   proof brief.has_one_answer(@db, @survey.firm)
+  proof survey.what_is_shaky_waits_for_someone(@db, @survey, id)
   Plan { milestone, team, .. } = @survey.plans[id]
   Card {
     id,
@@ -82,14 +83,17 @@ table standing(stage: state.Stage, is_firm: Bool) -> Standing {
   :withdrawn | _     => :withdrawn
 }
 
-// The card has the saved promise, and the standing that the brief gives it.
+// The card has the saved promise, and the standing that the brief gives it. If it's planned, it
+// names someone to wait for just when it's shaky.
 pub spec fn is_true(db: State, card: Card) -> Bool {
-  db.milestones.row(card.id) is some(saved)
-    and card.promise == saved.promise
-    and match saved.stage {
-      :planned => card.standing is :firm | :shaky
-        and if has_no_loop(db) { (card.standing == :firm) == brief.is_firm(db, card.id) }
-      :delivered => card.standing == :delivered
-      :withdrawn => card.standing == :withdrawn
+  saved = db.milestones.row(card.id) else return false
+  is_firm = brief.is_firm(db, card.id)
+  card.promise == saved.promise and match saved.stage {
+    :planned => if has_no_loop(db) {
+      card.standing == (if is_firm { :firm } else { :shaky })
+        and card.waiting_for.is_empty() == is_firm
     }
+    :delivered => card.standing == :delivered
+    :withdrawn => card.standing == :withdrawn
+  }
 }

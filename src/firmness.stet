@@ -154,13 +154,16 @@ spec fn has_none_wrongly(plans: Plans, firm: Set<Text>) -> Bool {
 // Everything that it relies on is firm, accepted as it stands by its own lead, and due no later.
 spec fn should_be_firm(plans: Plans, firm: Set<Text>, plan: Plan) -> Bool {
   plan.milestone.stage != :withdrawn and every reliance in plan.reliances {
-    plans.get(reliance.relied_id) is some(relied)
-      and firm.has(reliance.relied_id)
-      and relied.milestone.stage != :withdrawn
-      and reliance.accepted.promise == relied.milestone.promise
-      and reliance.accepted.lead_id == plan.team.lead_id
-      and relied.milestone.promise.month <= plan.milestone.promise.month
+    firm.has(reliance.relied_id) and is_settled(plans, plan, reliance)
   }
+}
+
+pub spec fn is_settled(plans: Plans, plan: Plan, reliance: Reliance) -> Bool {
+  plans.get(reliance.relied_id) is some(relied)
+    and relied.milestone.stage != :withdrawn
+    and reliance.accepted.promise == relied.milestone.promise
+    and reliance.accepted.lead_id == plan.team.lead_id
+    and relied.milestone.promise.month <= plan.milestone.promise.month
 }
 
 // Each of these milestones relies on the next.

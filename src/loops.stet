@@ -9,7 +9,11 @@ import ./state { State }
 pub fn would_loop(db: State, id: Str, relied_id: Str) -> Bool {
   claim result == leads_to(db, relied_id, id)
 
-  graph.reach(graph.arrows_of(db.reliances.all().keys()), [relied_id]).has(id)
+  arrows = graph.arrows_of(db.reliances.all().keys())
+  reached = graph.reach(arrows, [relied_id])
+  spec needs = SpecSet.of(reached.keys())
+  prove needs.has(relied_id) and is_self_contained(db, needs) and needs.has(id) == reached.has(id)
+  reached.has(id)
 }
 
 // Whether the milestones can be put in an order in which each comes after all that it relies on.
@@ -56,7 +60,7 @@ pub spec fn relies(db: State, id: Text, relied_id: Text) -> Bool {
 }
 
 // Nothing in the group relies on anything outside it.
-pub spec fn is_self_contained(db: State, group: Set<Text>) -> Bool {
+pub spec fn is_self_contained(db: State, group: SpecSet<Text>) -> Bool {
   every id: Text {
     every relied_id: Text {
       if group.has(id) and relies(db, id, relied_id) { group.has(relied_id) }
@@ -66,7 +70,7 @@ pub spec fn is_self_contained(db: State, group: Set<Text>) -> Bool {
 
 // `end` can't be left out of what `start` needs.
 pub spec fn leads_to(db: State, start: Text, end: Text) -> Bool {
-  every needs: Set<Text> {
+  every needs: SpecSet<Text> {
     if needs.has(start) and is_self_contained(db, needs) { needs.has(end) }
   }
 }

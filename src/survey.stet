@@ -1,6 +1,9 @@
 // How the whole roadmap stands: what's firm, and whose answer the rest is waiting for.
+part proofs/survey
+
 import ../share/graph
 import ./firmness { Plan, Plans, Reliance, Trouble }
+import ./loops
 import ./state { Objection, State }
 
 // A reliance that's in trouble, and the lead who has to answer for that.
@@ -28,21 +31,38 @@ pub type Survey {
 }
   claim firmness.follows_the_brief(@plans, @firm)
   claim every id in @firm { @plans.has(id) }
+  claim misses_no_trouble(@plans, @held_up)
+  claim every id in @firm { not is_held_up(@held_up, id) }
 
 pub fn Survey.new(take plans: Plans) -> Survey {
   firm = firmness.firm_ids(plans)
   questions = all_questions(plans)
   forward = forward_arrows(plans)
+  asked = graph.arrows_of(questions.map(question => (copy question.lead_id, copy question.id)))
+  held_up = reach_from_each(forward, asked)
+  proof each_trouble_holds_up(plans, questions, forward, asked, held_up)
+  proof nothing_firm_is_held_up(plans, firm, questions, forward, asked, held_up)
+  Survey { plans, firm, questions, held_up, forward }
+}
+
+fn reach_from_each(forward: graph.Arrows, asked: graph.Arrows) -> Map<Text, Set<Text>> {
+  claim is_reach_from_each(forward, asked, result)
+
   var held_up = Map<Text, Set<Text>>()
-  for lead_id, ids in graph.arrows_of(questions.map(asked => (copy asked.lead_id, copy asked.id))) {
+  for lead_id, ids in asked {
+    invariant every done_id, _ in asked { _rest.has(done_id) or held_up.has(done_id) }
+    invariant has_only_reaches(forward, asked, held_up)
+
     held_up[lead_id] = graph.reach(forward, ids)
   }
 
-  Survey { plans, firm, questions, held_up, forward }
+  held_up
 }
 
 // The leads whose answers a milestone is waiting for.
 pub fn Survey.awaited(self, id: Str) -> List<Text> {
+  claim result.is_empty() != is_held_up(@held_up, id)
+
   @held_up.keys().filter(lead_id => @held_up[lead_id].has(id))
 }
 
@@ -64,12 +84,33 @@ pub fn Survey.behind(self, id: Str) -> Set<Text> {
 }
 
 pub fn all_questions(plans: Plans) -> List<Question> {
+  claim are_all_asked(plans, result)
+
   var questions = List<Question>()
   for id, plan in plans {
-    questions += plan.reliances.filter_map(it => question_about(id, plan, it, plans[it.relied_id]))
+    invariant every question in questions { has_trouble(plans, question.id) }
+    invariant every done_id: Text {
+      if has_trouble(plans, done_id) and not _rest.has(done_id) { is_asked(questions, done_id) }
+    }
+
+    questions += questions_about(plans, id, plan)
   }
 
   questions.sorted_by(question => question.since)
+}
+
+fn questions_about(plans: Plans, id: Str, plan: Plan) -> List<Question> {
+  claim every question in result { question.id == id }
+  claim result.is_empty() == every it in plan.reliances { firmness.is_settled(plans, plan, it) }
+
+  var questions = List<Question>()
+  for reliance in plan.reliances {
+    if question_about(id, plan, reliance, plans[reliance.relied_id]) is some(question) {
+      questions.push(question)
+    }
+  }
+
+  questions
 }
 
 pub fn open_question(db: State, id: Str, relied_id: Str) -> Question? {
@@ -105,10 +146,70 @@ fn standing_objection(plan: Plan, reliance: Reliance, relied: Plan) -> Objection
 }
 
 fn forward_arrows(plans: Plans) -> graph.Arrows {
+  claim are_forward(plans, result)
+
   var arrows = graph.Arrows()
   for id, plan in plans {
-    for reliance in plan.reliances { arrows.get_or_insert(reliance.relied_id, []).push(id) }
+    invariant every start: Text {
+      every end: Text {
+        graph.points(arrows, start, end) == (not _rest.has(end) and relies(plans, end, start))
+      }
+    }
+
+    add_arrows(edit arrows, id, plan)
   }
 
   arrows
+}
+
+fn add_arrows(edit arrows: graph.Arrows, id: Str, plan: Plan) {
+  claim every start: Text {
+    every end: Text {
+      graph.points(arrows, start, end)
+        == (graph.points(old arrows, start, end) or (end == id and names(plan.reliances, start)))
+    }
+  }
+
+  for reliance in plan.reliances { arrows.get_or_insert(reliance.relied_id, []).push(id) }
+}
+
+// ## What's proved
+
+pub spec fn is_held_up(held_up: Map<Text, Set<Text>>, id: Text) -> Bool {
+  any _, ids in held_up { ids.has(id) }
+}
+
+// A milestone waits for someone if a reliance isn't settled, or is on something that waits.
+spec fn misses_no_trouble(plans: Plans, held_up: Map<Text, Set<Text>>) -> Bool {
+  every id, plan in plans {
+    is_held_up(held_up, id) or every reliance in plan.reliances {
+      firmness.is_settled(plans, plan, reliance) and not is_held_up(held_up, reliance.relied_id)
+    }
+  }
+}
+
+// The harm would be a milestone that stays shaky with nobody to ask. It would have to rely on
+// another like it, and so on forever, which takes a loop.
+pub proof fn what_is_shaky_waits_for_someone(db: State, survey: Survey, id: Text) {
+  require firmness.are_loaded(db, survey.plans)
+  claim if loops.has_no_loop(db) { not is_forgotten(survey, id) }
+
+  forgotten = SpecSet.of(survey.plans.keys()).filter(it => is_forgotten(survey, it))
+  prove every other: Text { forgotten.has(other) == is_forgotten(survey, other) }
+  prove every other, plan in survey.plans {
+    if forgotten.has(other) {
+      any reliance in plan.reliances {
+        forgotten.has(reliance.relied_id) and loops.relies(db, other, reliance.relied_id)
+      }
+    }
+  }
+
+  prove loops.is_stuck(db, forgotten)
+}
+
+spec fn is_forgotten(survey: Survey, id: Text) -> Bool {
+  survey.plans.get(id) is some(plan)
+    and plan.milestone.stage != :withdrawn
+    and not survey.firm.has(id)
+    and not is_held_up(survey.held_up, id)
 }

@@ -5,7 +5,7 @@ pub proof fn adding_makes_no_loop(before: State, after: State, id: Text, relied_
   require not leads_to(before, relied_id, id)
   claim if has_no_loop(before) { has_no_loop(after) }
 
-  prove every needs: Set<Text> {
+  prove every needs: SpecSet<Text> {
     if has_no_loop(before)
         and needs.has(relied_id)
         and is_self_contained(before, needs)

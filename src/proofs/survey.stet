@@ -1,0 +1,111 @@
+// How the steps of `Survey.new` add up to a Survey's claims.
+part of survey
+
+spec fn has_trouble(plans: Plans, id: Text) -> Bool {
+  plans.get(id) is some(plan)
+    and any it in plan.reliances { not firmness.is_settled(plans, plan, it) }
+}
+
+spec fn is_asked(questions: [Question], id: Text) -> Bool {
+  any question in questions { question.id == id }
+}
+
+spec fn are_all_asked(plans: Plans, questions: [Question]) -> Bool {
+  every id: Text { is_asked(questions, id) == has_trouble(plans, id) }
+}
+
+spec fn names(reliances: [Reliance], relied_id: Text) -> Bool {
+  any reliance in reliances { reliance.relied_id == relied_id }
+}
+
+spec fn relies(plans: Plans, id: Text, relied_id: Text) -> Bool {
+  plans.get(id) is some(plan) and names(plan.reliances, relied_id)
+}
+
+spec fn are_forward(plans: Plans, arrows: graph.Arrows) -> Bool {
+  every start: Text {
+    every end: Text {
+      graph.points(arrows, start, end) == relies(plans, end, start)
+    }
+  }
+}
+
+// Each lead's arrows point to the milestones that they're asked about.
+spec fn are_by_lead(questions: [Question], asked: graph.Arrows) -> Bool {
+  (every question in questions { graph.points(asked, question.lead_id, question.id) })
+    and every lead_id: Text {
+      every id: Text {
+        if graph.points(asked, lead_id, id) { is_asked(questions, id) }
+      }
+    }
+}
+
+spec fn has_only_reaches(
+  forward: graph.Arrows,
+  asked: graph.Arrows,
+  held_up: Map<Text, Set<Text>>,
+) -> Bool {
+  every lead_id, ids in held_up {
+    asked.get(lead_id) is some(starts)
+      and graph.is_closed_over(forward, starts, ids)
+      and graph.has_nothing_needless(forward, starts, ids)
+  }
+}
+
+spec fn is_reach_from_each(
+  forward: graph.Arrows,
+  asked: graph.Arrows,
+  held_up: Map<Text, Set<Text>>,
+) -> Bool {
+  has_only_reaches(forward, asked, held_up) and every lead_id, _ in asked { held_up.has(lead_id) }
+}
+
+proof fn each_trouble_holds_up(
+  plans: Plans,
+  questions: [Question],
+  forward: graph.Arrows,
+  asked: graph.Arrows,
+  held_up: Map<Text, Set<Text>>,
+) {
+  require are_all_asked(plans, questions) and are_by_lead(questions, asked)
+  require are_forward(plans, forward) and is_reach_from_each(forward, asked, held_up)
+  claim misses_no_trouble(plans, held_up)
+
+  prove every question in questions {
+    held_up.get(question.lead_id) is some(ids) and ids.has(question.id)
+  }
+
+  prove every id: Text {
+    if has_trouble(plans, id) { is_held_up(held_up, id) }
+  }
+
+  prove every id, plan in plans {
+    every it in plan.reliances {
+      graph.points(forward, it.relied_id, id)
+        and (firmness.is_settled(plans, plan, it) or has_trouble(plans, id))
+    }
+  }
+}
+
+proof fn nothing_firm_is_held_up(
+  plans: Plans,
+  firm: Set<Text>,
+  questions: [Question],
+  forward: graph.Arrows,
+  asked: graph.Arrows,
+  held_up: Map<Text, Set<Text>>,
+) {
+  require firmness.follows_the_brief(plans, firm)
+  require are_all_asked(plans, questions) and are_by_lead(questions, asked)
+  require are_forward(plans, forward) and is_reach_from_each(forward, asked, held_up)
+  claim every id in firm { not is_held_up(held_up, id) }
+
+  // Every question is about something that isn't firm, and no arrow leads from those to the rest.
+  not_firm = SpecSet.of(plans.keys()).filter(id => not firm.has(id))
+  prove every id: Text { not_firm.has(id) == (plans.has(id) and not firm.has(id)) }
+  prove every lead_id, starts in asked {
+    every id in starts { graph.points(asked, lead_id, id) and not_firm.has(id) }
+  }
+
+  prove every _, starts in asked { graph.encloses(not_firm, forward, starts) }
+}
