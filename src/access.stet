@@ -18,6 +18,9 @@ pub fn own_team_ids(db: State, user: User) -> List<Text> {
 
 pub fn plans(db: State, _user: User) -> Plans { firmness.load_plans(db) }
 
+// Unlike the plans, these include the reliances of milestones that are finished.
+pub fn all_reliances(db: State, _user: User) -> List<(Text, Text)> { db.reliances.all().keys() }
+
 pub fn history(db: State, _user: User, milestone_id: Str) -> Map<(Text, Text), Event> {
   db.history.all().under(milestone_id).to_map()
 }

@@ -1,6 +1,8 @@
 // Everything about one milestone.
 import calls
 import server/backend { Now, User }
+import ../share/graph
+import ./access
 import ./brief
 import ./cards { Card, Reading }
 import ./dependencies { Dependency }
@@ -53,8 +55,8 @@ export query could_rely_on(user: User, db: State, now: Now, id: Text) -> List<Ca
   reading = Reading(db, user, now)
   plans = reading.survey.plans
   plan = plans.get(id) else fail calls.not_found("There's no such milestone.")
-  ruled_out =
-    Set.of([id] + reading.survey.further_along(id) + plan.reliances.map(it => copy it.relied_id))
+  forward = graph.arrows_of(access.all_reliances(db, user).map(pair => (copy pair.1, copy pair.0)))
+  ruled_out = graph.reach(forward, [id]).union(Set.of(plan.reliances.map(it => copy it.relied_id)))
   reading.cards(
     plans.keys().filter(it => not ruled_out.has(it) and plans[it].milestone.stage != :withdrawn)
   )

@@ -2,7 +2,7 @@ import test_tabs { css }
 import server/scenarios
 import ./company { company }
 import ./main { play }
-import ./milestones { moved }
+import ./milestones { moved, set_stage_of }
 import ./reliances { Chain, firm_chain }
 
 with scenarios, test_tabs
@@ -66,5 +66,13 @@ test "a change that also makes a promise too late says both, and only once" {
       "Platform has changed API since bo accepted it. API is due in June 2027, after App in May 2027.",
     ]
     expect tab.count(css("#further-back")) == 0
+  })
+}
+
+test "a promise isn't offered if relying on it would make a loop through a delivered milestone" {
+  play(() => {
+    Chain { ann, bo, api, app, .. } = firm_chain()
+    set_stage_of(bo, app, :delivered)
+    expect ann.client.send(Server.details.could_rely_on(api.id)).is_empty()
   })
 }

@@ -96,7 +96,10 @@ pub fn Model.entitled_to(self, action: Action) -> Text {
 }
 
 pub fn Model.allows(self, actor: Str, action: Action) -> Bool {
-  if actor != @entitled_to(action) or @disabled.has(actor) { return false }
+  actor == @entitled_to(action) and not @disabled.has(actor) and @is_valid(action)
+}
+
+pub fn Model.is_valid(self, action: Action) -> Bool {
   match action {
     :promise(_, _) => true
     :hand_over(team, lead) => lead == @leads[team] or not @disabled.has(lead)

@@ -34,6 +34,7 @@ test "the server agrees with the model through a long run of actions" (seed: u32
 
       run.check_board()
       run.check_status()
+      if not run.ids.is_empty() { run.check_details(rng.below(run.ids.size)) }
       run.check_inbox(pick(edit rng, names.filter(it => not run.model.disabled.has(it))))
     }
   })
@@ -184,6 +185,10 @@ fn mailed(since: Checkpoint) -> List<(Text, Int)> {
 
 fn Run.place_of(self, id: Text) -> Int { @ids.find(id) else panic("nobody promised that") }
 
+fn Run.pairs_of(self, shown: [Dependency]) -> List<Pair> {
+  shown.map(it => (@place_of(it.relying.id), @place_of(it.relied.id)))
+}
+
 fn Run.check_board(self) {
   model = @model
   overview = @clients[manager].send(Server.roadmap.overview())
@@ -202,6 +207,23 @@ fn Run.check_board(self) {
 fn health_of(model: Model, pair: Pair) -> Health {
   if model.is_in_question(pair) { return :in_question }
   if model.standing(pair.1) == :shaky { :shaken } else { :sound }
+}
+
+fn Run.check_details(self, place: Int) {
+  model = @model
+  shown = @clients[manager].send(Server.details.get(@ids[place]))
+  expect shown.card.standing == model.standing(place)
+  expect @pairs_of(shown.relies_on) == model.pairs().filter(pair => pair.0 == place)
+  expect @pairs_of(shown.relied_on_by) == model.pairs().filter(pair => pair.1 == place)
+  if model.milestones[place].stage != :planned { return }
+
+  // A lead is offered just the new reliances that they'd be allowed.
+  offered = @clients[manager].send(Server.details.could_rely_on(@ids[place]))
+  for other, milestone in model.milestones {
+    is_allowed = model.is_valid(:rely((place, other), milestone.promise))
+    is_new = not model.reliances.has((place, other))
+    expect offered.any(card => card.id == @ids[other]) == (is_allowed and is_new)
+  }
 }
 
 fn Run.check_status(self) {
@@ -229,7 +251,7 @@ fn Run.owed_by(self, name: Str) -> List<Pair> {
 }
 
 fn Run.check_questions(self, shown: [Dependency], expected: [Pair]) {
-  pairs = shown.map(it => (@place_of(it.relying.id), @place_of(it.relied.id)))
+  pairs = @pairs_of(shown)
   expect pairs.sorted() == expected
   expect pairs == pairs.sorted_by(pair => @model.asked_in[pair])
   for i, dependency in shown {
