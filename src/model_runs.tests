@@ -24,9 +24,7 @@ test "the server agrees with the model through a long run of actions" (seed: u32
   play(() => {
     var run = Run(), rng = random.new(seed)
     for step in 1..=150 {
-      action = draw_action(edit rng, run.model)
-      actor = if rng.below(12) == 0 { pick(edit rng, names) } else { run.model.entitled_to(action) }
-      run.act(actor, action)
+      run.take_drawn_step(edit rng)
       if step % 75 == 0 {
         kill()
         start([])
@@ -92,16 +90,16 @@ fn draw_action(edit rng: Rng, model: Model) -> Action {
 // ## Acting on both
 
 // The lists of ids are in the model's order.
-type Run {
-  model: Model = Model { leads: [] },
+pub type Run {
+  pub readonly model: Model = Model { leads: [] },
   clients: Map<Text, TestClient> = Map(),  // by name
   person_ids: Map<Text, Text> = Map(),     // by name
   team_ids: List<Text> = [],
-  ids: List<Text> = [],
+  pub readonly ids: List<Text> = [],
   step_starts: List<Int> = [],  // in milliseconds
 }
 
-fn Run.new() -> Run {
+pub fn Run.new() -> Run {
   var run = Run {}
   for name in names.filter(it => it != manager) {
     lead = lead_of("Team {name}", name)
@@ -115,6 +113,12 @@ fn Run.new() -> Run {
   run.clients[manager] = client
   run.person_ids[manager] = id
   run
+}
+
+pub fn Run.take_drawn_step(edit self, edit rng: Rng) {
+  action = draw_action(edit rng, @model)
+  actor = if rng.below(12) == 0 { pick(edit rng, names) } else { @model.entitled_to(action) }
+  @act(actor, action)
 }
 
 fn Run.act(edit self, actor: Str, action: Action) {

@@ -1,0 +1,57 @@
+// The proofs stop at what the server sends, so this compares what the screens say with the model.
+import random
+import test_tabs { BrowserTab, css }
+import server/scenarios
+import ./account { signed_in }
+import ./main { play }
+import ./model { manager }
+import ./model_runs { Run }
+
+with scenarios, test_tabs
+
+test "each screen shows the standing that the model gives a milestone" {
+  set_time_limit(5m)
+  play(() => {
+    var run = Run(), rng = random.new(each(1, 2, 3))
+    for _ in 0..3 {
+      for _ in 0..40 { run.take_drawn_step(edit rng) }
+      tab = signed_in(manager).open_tab("/?finished=true")
+      for place, _ in run.ids { check_board(tab, run, place) }
+      tab.visit("/status")
+      for place, _ in run.ids { check_status(tab, run, place) }
+      for place, _ in run.ids { check_own_screen(tab, run, place) }
+      tab.close()
+    }
+  })
+}
+
+fn check_board(tab: BrowserTab, run: Run, place: Int) {
+  standing = run.model.standing(place).name
+  caption = match run.model.awaited(place) {
+    [] => "{standing}"
+    [lead] => "waiting for {lead}"
+    leads => "waiting for {leads.size} leads"
+  }
+
+  shown = tab.texts(css(".milestone.{standing}[href='/milestones/{run.ids[place]}'] small"))
+  expect shown.map(it => it.lower_ascii()) == [caption]
+}
+
+fn check_status(tab: BrowserTab, run: Run, place: Int) {
+  standing = run.model.standing(place)
+  cells = tab.texts(css("tr:has(a[href='/milestones/{run.ids[place]}']) td"))
+  if standing is :delivered | :withdrawn {
+    expect cells.is_empty()
+    return
+  }
+
+  expect cells[3].lower_ascii() == standing.name
+  expect cells[4].replace(",", "").words().map(it => Text(it)).sorted() == run.model.awaited(place)
+}
+
+fn check_own_screen(tab: BrowserTab, run: Run, place: Int) {
+  tab.visit("/milestones/{run.ids[place]}")
+  verdict = tab.texts(css(".verdict"))[0].lower_ascii()
+  expect verdict.starts_with(run.model.standing(place).name)
+  expect run.model.awaited(place).all(lead => verdict.contains(lead))
+}
