@@ -21,8 +21,9 @@ pub fn reach(arrows: Arrows, starts: [Text]) -> Set<Text> {
   var reached = Set.of(starts)
   var pending: List<Text> = starts
   while pending.pop() is some(id) {
-    invariant has_nothing_needless(arrows, starts, reached)
+    // The starts are always reached, and only a pending id may have an arrow still to follow.
     invariant every it in starts { reached.has(it) }
+    invariant has_nothing_needless(arrows, starts, reached)
     invariant every it in pending { reached.has(it) }
     invariant every it in reached { pending.has(it) or stays_in(arrows, it, reached) }
 

@@ -135,10 +135,6 @@ pub proof fn carries_over(db: State, plans: Plans, firm: Set<Text>) {
   require are_loaded(db, plans) and follows_the_brief(plans, firm)
   require every id in firm { plans.has(id) }
   claim brief.is_what_is_firm(db, firm)
-
-  prove every id, plan in plans {
-    should_be_firm(plans, firm, plan) == brief.deserves_to_be_firm(db, firm, id)
-  }
 }
 
 pub spec fn follows_the_brief(plans: Plans, firm: Set<Text>) -> Bool {

@@ -101,12 +101,5 @@ pub proof fn no_chain_comes_back(db: State, chain: [Text]) {
   claim chain[0] != chain[chain.size - 1]
 
   group = SpecSet.of(chain)
-  if chain[0] == chain[chain.size - 1] {
-    prove every i in 0..chain.size {
-      next = chain[if i + 1 < chain.size { i + 1 } else { 1 }]
-      group.has(next) and relies(db, chain[i], next)
-    }
-
-    prove is_stuck(db, group) and group.has(chain[0])
-  }
+  if chain[0] == chain[chain.size - 1] { prove is_stuck(db, group) and group.has(chain[0]) }
 }

@@ -50,7 +50,6 @@ fn reach_from_each(forward: graph.Arrows, asked: graph.Arrows) -> Map<Text, Set<
 
   var held_up = Map<Text, Set<Text>>()
   for lead_id, ids in asked {
-    invariant every done_id, _ in asked { _rest.has(done_id) or held_up.has(done_id) }
     invariant has_only_reaches(forward, asked, held_up)
 
     held_up[lead_id] = graph.reach(forward, ids)
@@ -196,14 +195,6 @@ pub proof fn what_is_shaky_waits_for_someone(db: State, survey: Survey, id: Text
 
   forgotten = SpecSet.of(survey.plans.keys()).filter(it => is_forgotten(survey, it))
   prove every other: Text { forgotten.has(other) == is_forgotten(survey, other) }
-  prove every other, plan in survey.plans {
-    if forgotten.has(other) {
-      any reliance in plan.reliances {
-        forgotten.has(reliance.relied_id) and loops.relies(db, other, reliance.relied_id)
-      }
-    }
-  }
-
   prove loops.is_stuck(db, forgotten)
 }
 

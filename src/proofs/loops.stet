@@ -20,7 +20,6 @@ pub proof fn adding_makes_no_loop(before: State, after: State, id: Text, relied_
       // used.
       needed = group.filter(it => needs.has(it))
       prove is_stuck(before, needed)
-      prove not needed.has(relied_id)
     }
   }
 }

@@ -74,17 +74,6 @@ proof fn each_trouble_holds_up(
   prove every question in questions {
     held_up.get(question.lead_id) is some(ids) and ids.has(question.id)
   }
-
-  prove every id: Text {
-    if has_trouble(plans, id) { is_held_up(held_up, id) }
-  }
-
-  prove every id, plan in plans {
-    every it in plan.reliances {
-      graph.points(forward, it.relied_id, id)
-        and (firmness.is_settled(plans, plan, it) or has_trouble(plans, id))
-    }
-  }
 }
 
 proof fn nothing_firm_is_held_up(
