@@ -4,7 +4,8 @@
 The brief is silent on these. Each says what the app does today.
 
 - **Does an acceptance outlast its lead?** No. A new lead never saw those promises, so they're asked
-  about each one. Otherwise a manager could take a team, accept for it, and hand it back.
+  about each one. Otherwise a manager could take a team, accept for it, and hand it back. If a
+  lead gets their team back, their own acceptances count again, unless another has replaced them.
 - **What if a promise changes and then changes back?** An acceptance is of words and a month, so it
   counts again. Whoever accepted the version in between is asked again.
 - **Is a milestone's title part of its wording?** Yes, since a new title can change what it means.
@@ -12,6 +13,8 @@ The brief is silent on these. Each says what the app does today.
   delivers, moves or withdraws it.
 - **Can a delivered milestone be shaky?** No, since it no longer relies on anything. Its lead's word
   is enough to mark it delivered.
+- **Is delivering or reopening a milestone a change, for objections, waits and mail?** Yes. Whoever
+  still has a question about it is asked afresh. It doesn't undo an acceptance.
 
 ## Rules that always hold
 
@@ -47,7 +50,9 @@ The brief is silent on these. Each says what the app does today.
 - A lead can object to a promise that's in question, and the milestone then waits for whoever made
   it. Their reply passes the question back, after which the lead may object again.
 - An objection lapses if that milestone changes again, or if whoever raised it accepts, stops
-  relying or no longer leads.
+  relying or no longer leads. It doesn't come back after that.
+- An objection is only set aside while the objector's own milestone is finished, or has moved late
+  enough. If they reopen it or move it back, the promiser is asked again.
 - A lead gets one email when someone else's change, withdrawal, objection, reply or handover needs
   their answer, unless their account is disabled.
 - A lead's wait is counted from the latest of those, or from when their own action raised the

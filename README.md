@@ -14,29 +14,45 @@ Open http://127.0.0.1:8081 and sign in. Invite the leads under People, and give 
 
 ## What's proved
 
+The proofs take Stet's store on trust, and say nothing about a call that panics or never ends.
+
 Of every mutation, including any that's added later:
 - Only a team's lead can add or change its milestones, or say what they rely on. Only a manager or an admin can add or change a team.
 - An acceptance is saved in the name of whoever gave it, and is of the promise as it stood then. Nobody can object or reply for a lead.
+- An action adds, renews or drops at most one reliance, and adds a line of history that names it. One that changes a milestone or a team leaves every reliance alone.
+- No milestone comes to rely on itself, directly or through others.
 - No team or milestone is deleted, no milestone changes teams, and a delivered or withdrawn promise stays as it is until it's reopened.
 - Nothing is promised for a month before the current one. Working out the current month is only tested.
-- A line of history names whoever acted, and is never changed. That each action adds one is only tested.
+- A line of history names whoever acted, and is never changed. That the other actions each add one is only tested.
 
-Of particular functions:
-- When Accept succeeds, the saved acceptance has just the title, wording and month that were sent as seen. That the page sends what it showed is only tested.
-- A milestone that isn't withdrawn is firm exactly when all that it relies on is firm, accepted as it stands by its current lead, and due no later. So nothing behind a firm milestone, however far back, is withdrawn, changed or due after it. Reading the saved rows for that, which leaves out a finished milestone's reliances, and showing the answer are only tested.
+Of Rely, Accept and Stop relying, which are the only ways to change a reliance from outside the State's own module:
+- Each leaves alone every reliance but the one that it names.
+- After Rely or Accept, the saved acceptance has just the title, wording and month that were sent as seen. That the page sends what it showed, and only for the button that was pressed, is only tested.
+- Rely and Accept go through exactly when the user leads a planned milestone, and has seen the current version of a promise that isn't withdrawn. For Rely it also mustn't make a loop, and for Accept the reliance has to be there.
 
-That no milestone relies on itself is checked on every change, and isn't proved.
+Of what the server sends, starting from saved rows that have no loop:
+- A planned milestone is firm exactly when all that it relies on is firm or delivered, accepted as it stands by its current lead, and due no later. So nothing behind a firm milestone, however far back, is withdrawn, changed or due after it. A delivered milestone has nothing behind it.
+- A planned milestone is waiting for someone exactly when it's shaky. Who that is, is only tested.
+- Those two hold on the board, in the status table, in the inbox's questions, and for a milestone and what it relies on, on its own screen. The other lists use the same proved function for each card, and have no claim of their own.
+- The board is sent every milestone, and the status table every planned one. A planned milestone's screen is sent all its reliances, each with the promise that was accepted and the one that stands now.
+
+The proofs stop there. Drawing the answer is only tested.
+
+## What's checked as it runs
+
+- The rules of every mutation above are checked again before a change is saved. The check for loops shares no code with Rely's refusal, and also runs at a start on rows that another release saved. Its search is proved to miss no loop. That it's run for each new reliance, and passes a roadmap that has no loop, is only tested.
+- Two rules are checked on every change, and aren't proved: only a manager can set someone else's name, and only a milestone's lead's actions note when its waits began.
 
 ## What's only tested
 
-- Whose answer a milestone is waiting for. That's compared with a slow model on generated roadmaps, apart from objections, which have examples.
+- Whose answer is awaited, since when, who is mailed, when an objection lapses, and the board's arrows. Runs of 150 drawn actions go to the real server, with handovers, disabled accounts, stale promises and restarts, and each step is compared with a model of NOTES.md. The runs have up to six milestones. A few also compare the standings on the screens.
 - That visitors and people who have left learn nothing of the roadmap, and that only managers and admins see email addresses. No table is `Private`, since everyone who is signed in may read every row.
 - The screens, the mail and the accounts, with stale screens, races, lost replies and crashes.
 - The built server, on a chain of 1,000 milestones. Each query reads the whole roadmap, which took under 50 ms there. The board hasn't been tried at that size.
 
 ## Reading the code
 
-NOTES.md has the rules in plain words, and the open questions. src/state.stet has the saved data and its rules, and src/access.stet says who may do what. src/firmness.stet decides what's firm, and src/survey.stet whose answer is needed. The page starts in site/src/app.stet. src/company.tests has a realistic roadmap, which `stet eval src/main.stet` can open as `company()`.
+NOTES.md has the rules in plain words, and the open questions. src/state.stet has the saved data and its rules, and src/access.stet says who may do what. src/brief.stet defines firm for the proofs, src/firmness.stet works out what's firm, and src/survey.stet whose answer is needed. src/loops.stet keeps loops out, and src/model.tests is the model. The page starts in site/src/app.stet. src/company.tests has a realistic roadmap, which `stet eval src/main.stet` can open as `company()`.
 
 The page uses Stet's look, data table, combobox, dialogs, toasts, tooltips and icons. It leaves out these parts:
 - extra/diff_view. Its side-by-side view is for files of numbered lines, and its prose view is inline, with a count of changed paragraphs. A promise is one sentence, so its two sides are drawn from `diff.words`.
