@@ -49,6 +49,8 @@ The brief is silent on these. Each says what the app does today.
   those still count when a loop is looked for.
 - A lead can object to a promise that's in question, and the milestone then waits for whoever made
   it. Their reply passes the question back, after which the lead may object again.
+- An objection or a Stop relying is refused if the other milestone has changed in any way since the
+  lead saw it, as by being withdrawn or reopened.
 - An objection lapses if that milestone changes again, or if whoever raised it accepts, stops
   relying or no longer leads. It doesn't come back after that.
 - An objection is only set aside while the objector's own milestone is finished, or has moved late

@@ -5,7 +5,7 @@ import server/scenarios { anonymous }
 import server/two_worlds
 import ./account { joined, signed_in }
 import ./main { play }
-import ./milestones { moved, promise_of, promised }
+import ./milestones { moved, promise_of, promised, seen_now }
 import ./objections { objecting, replying }
 import ./people { invited }
 import ./reliances { accepting, rely }
@@ -101,6 +101,6 @@ fn do_everything(lead: Lead) {
 
   spare = promised(lead, "Spare", "2027-04")
   rely(lead, app, spare)
-  lead.client.send(Server.reliances.end(app.id, spare.id, Seen.of(spare.promise)))
+  lead.client.send(Server.reliances.end(app.id, spare.id, seen_now(spare)))
   lead.client.send(Server.milestones.set_stage(spare.id, Seen.of(spare.id), :withdrawn))
 }

@@ -19,6 +19,7 @@ pub data OpenQuestion {
 pub data Dependency {
   relying: Card,
   relied: Card,
+  relied_revision: Text,
   accepted: Promise,
   accepted_by: Text,
   accepted_at: Moment,
@@ -36,6 +37,7 @@ pub fn Dependency.new(reading: Reading, id: Str, relied_id: Str) -> Dependency {
   Dependency {
     relying: reading.card(id),
     relied: reading.card(relied_id),
+    relied_revision: survey.plans[relied_id].milestone.revision,
     accepted: reliance.accepted.promise,
     accepted_by: reading.name_of(reliance.accepted.lead_id),
     accepted_at: reliance.accepted.at,

@@ -29,6 +29,10 @@ pub fn moved(lead: Lead, known: Known, month: Str) -> Known {
   changed(lead, known, Promise { ..known.promise, month: YearMonth.parse(month) else never })
 }
 
+pub fn seen_now(known: Known) -> Seen<Text> {
+  Seen.of(signed_in("admin").send(Server.details.get(known.id)).revision)
+}
+
 pub fn set_stage_of(lead: Lead, known: Known, stage: Stage) {
   revision = lead.client.send(Server.details.get(known.id)).revision
   lead.client.send(Server.milestones.set_stage(known.id, Seen.of(revision), stage))

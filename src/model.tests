@@ -13,8 +13,8 @@ pub type Action =
   | set_stage(milestone: Int, stage: Stage)
   | rely(pair: Pair, seen: Promise)
   | accept(pair: Pair, seen: Promise)
-  | stop_relying(pair: Pair, seen: Promise)
-  | object(pair: Pair, seen: Promise)
+  | stop_relying(pair: Pair, is_stale: Bool)
+  | object(pair: Pair, is_stale: Bool)
   | reply(pair: Pair)
   | hand_over(team: Int, lead: Text)
   | set_disabled(name: Text, is_disabled: Bool)
@@ -110,9 +110,8 @@ pub fn Model.is_valid(self, action: Action) -> Bool {
     :rely((own, relied), seen) =>
       @milestones[own].stage == :planned and @is_on_offer(relied, seen) and not @needs(relied, own)
     :accept(pair, seen) => @pairs().has(pair) and @is_on_offer(pair.1, seen)
-    :stop_relying(pair, seen) => @pairs().has(pair) and @milestones[pair.1].promise == seen
-    :object(pair, seen) =>
-      @is_in_question(pair) and @milestones[pair.1].promise == seen and not @awaits_reply(pair)
+    :stop_relying(pair, is_stale) => @pairs().has(pair) and not is_stale
+    :object(pair, is_stale) => @is_in_question(pair) and not is_stale and not @awaits_reply(pair)
     :reply(pair) => @is_in_question(pair) and @awaits_reply(pair)
   }
 }

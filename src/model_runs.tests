@@ -73,12 +73,13 @@ fn draw_action(edit rng: Rng, model: Model) -> Action {
 
   milestone = pick(edit rng, [pair.0, pair.1])
   seen = if rng.below(10) == 0 { draw_promise(edit rng) } else { model.milestones[pair.1].promise }
+  is_stale = seen != model.milestones[pair.1].promise
   is_finished = model.milestones[milestone].stage != :planned
   match kind {
     0..=2 => :rely(pair, seen)
     3..=4 => :accept(pair, seen)
-    5 if existing.size > 2 => :stop_relying(pair, seen)
-    5..=9 => :object(pair, seen)
+    5 if existing.size > 2 => :stop_relying(pair, is_stale)
+    5..=9 => :object(pair, is_stale)
     10..=11 => :reply(pair)
     12..=13 => :hand_over(model.milestones[milestone].team, pick(edit rng, names))
     14..=17 if is_finished => :set_stage(milestone, :planned)
@@ -152,18 +153,18 @@ fn Run.send(edit self, actor: Str, action: Action) {
       change = Edit.of(@model.milestones[milestone].promise, promise)
       _ = client.send(Server.milestones.revise(ids[milestone], change, ""))
     }
-    :set_stage(milestone, stage) => {
-      revision = @clients[manager].send(Server.details.get(ids[milestone])).revision
-      client.send(Server.milestones.set_stage(ids[milestone], Seen.of(revision), stage))
-    }
+    :set_stage(milestone, stage) =>
+      client.send(Server.milestones.set_stage(ids[milestone], @revision_of(milestone), stage))
     :rely((own, relied), seen) =>
       client.send(Server.reliances.add(ids[own], ids[relied], Seen.of(seen)))
     :accept((own, relied), seen) =>
       client.send(Server.reliances.accept(ids[own], ids[relied], Seen.of(seen)))
-    :stop_relying((own, relied), seen) =>
-      client.send(Server.reliances.end(ids[own], ids[relied], Seen.of(seen)))
-    :object((own, relied), seen) =>
-      client.send(Server.objections.raise(ids[own], ids[relied], Seen.of(seen), "No."))
+    :stop_relying((own, relied), is_stale) =>
+      client.send(Server.reliances.end(ids[own], ids[relied], @revision_of(relied, is_stale)))
+    :object((own, relied), is_stale) => {
+      revision = @revision_of(relied, is_stale)
+      client.send(Server.objections.raise(ids[own], ids[relied], revision, "No."))
+    }
     :reply((own, relied)) =>
       client.send(Server.objections.reply(ids[own], ids[relied], Seen.of("No."), "Sorry."))
     :hand_over(team, lead) => {
@@ -176,6 +177,11 @@ fn Run.send(edit self, actor: Str, action: Action) {
       if not is_disabled { @clients[name] = signed_in(name) }
     }
   }
+}
+
+fn Run.revision_of(self, milestone: Int, is_stale: Bool = false) -> Seen<Text> {
+  if is_stale { return Seen.of(Text("an earlier one")) }
+  Seen.of(@clients[manager].send(Server.details.get(@ids[milestone])).revision)
 }
 
 // ## Comparing them

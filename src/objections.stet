@@ -2,7 +2,7 @@
 // their reply passes it back. Neither makes anything firm.
 import calls { Seen }
 import server/backend { Tx }
-import ../share/promise { Promise, Sentence }
+import ../share/promise { Sentence }
 import ./access
 import ./notices
 import ./reliances
@@ -14,11 +14,11 @@ export mutation raise(
   edit tx: Tx,
   id: Text,
   relied_id: Text,
-  seen: Seen<Promise>,
+  revision: Seen<Text>,
   text: Sentence,
 ) {
   reliances.check_relies(db, tx, id, relied_id)
-  relied = reliances.as_seen(db, relied_id, seen)
+  relied = reliances.at_revision(db, relied_id, revision)
   question = survey.open_question(db, id, relied_id) else fail calls.invalid(
     "You've accepted that promise and it's in time, so there's nothing to object to."
   )

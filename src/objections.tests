@@ -1,7 +1,7 @@
 import server/scenarios
 import ./account { signed_in }
 import ./main { play }
-import ./milestones { Known, moved, set_stage_of }
+import ./milestones { Known, moved, seen_now, set_stage_of }
 import ./reliances { Chain, accepting, firm_chain }
 import ./roadmap { shaky }
 import ./teams { hand_over }
@@ -9,7 +9,7 @@ import ./teams { hand_over }
 with scenarios
 
 pub fn objecting(own: Known, relied: Known, text: Sentence = "Too late.") -> calls.ExportCall<()> {
-  Server.objections.raise(own.id, relied.id, Seen.of(relied.promise), text)
+  Server.objections.raise(own.id, relied.id, seen_now(relied), text)
 }
 
 pub fn replying(theirs: Known, own: Known) -> calls.ExportCall<()> {

@@ -45,21 +45,29 @@ export mutation accept(
   save_acceptance(edit db, edit tx, id, relied_id, relied)
 }
 
-export mutation end(edit db: State, edit tx: Tx, id: Text, relied_id: Text, seen: Seen<Promise>) {
+export mutation end(edit db: State, edit tx: Tx, id: Text, relied_id: Text, revision: Seen<Text>) {
   claim if succeeds { db.reliances.row((id, relied_id)) is none }
   claim db.reliances.differs_only_at(old db.reliances, (id, relied_id))
+  claim succeeds
+    == (leads_planned(old db, tx.user_id, id)
+      and (old db).reliances.row((id, relied_id)) is not none
+      and (old db).milestones.row(relied_id)?.revision == revision.value)
 
   check_relies(db, tx, id, relied_id)
-  relied = as_seen(db, relied_id, seen)
+  relied = at_revision(db, relied_id, revision)
   db.remove_reliance(id, relied_id)
   db.record(edit tx, id, :stopped_relying(relied_id, relied.promise))
 }
 
-// The user leads a planned milestone, and has seen a promise that stands.
-spec fn may_accept(db: State, user_id: Str, id: Str, relied_id: Str, seen: Promise) -> Bool {
+spec fn leads_planned(db: State, user_id: Str, id: Str) -> Bool {
   db.milestones.row(id) is some(own)
     and own.stage == :planned
     and db.teams.row(own.team_id)?.lead_id == user_id
+}
+
+// The user leads a planned milestone, and has seen a promise that stands.
+spec fn may_accept(db: State, user_id: Str, id: Str, relied_id: Str, seen: Promise) -> Bool {
+  leads_planned(db, user_id, id)
     and db.milestones.row(relied_id) is some(relied)
     and relied.stage != :withdrawn
     and relied.promise == seen
@@ -74,14 +82,20 @@ pub fn check_relies(db: State, tx: Tx, id: Str, relied_id: Str) {
 }
 
 // Returns a milestone, unless its promise isn't the one that the lead was looking at.
-pub fn as_seen(db: State, id: Str, seen: Seen<Promise>) -> Milestone {
+fn as_seen(db: State, id: Str, seen: Seen<Promise>) -> Milestone {
   milestone = db.milestones.get(id) else fail calls.not_found("There's no such milestone.")
-  seen.check_unchanged(
-    milestone.promise,
-    message: "That promise has changed since you saw it. Read it again before you answer.",
-  )
+  seen.check_unchanged(milestone.promise, message: has_changed)
   milestone
 }
+
+// The same, for an answer that also depends on whether it's been withdrawn or delivered.
+pub fn at_revision(db: State, id: Str, revision: Seen<Text>) -> Milestone {
+  milestone = db.milestones.get(id) else fail calls.not_found("There's no such milestone.")
+  revision.check_unchanged(milestone.revision, message: has_changed)
+  milestone
+}
+
+const has_changed = "That promise has changed since you saw it. Read it again before you answer."
 
 fn save_acceptance(edit db: State, edit tx: Tx, id: Str, relied_id: Str, relied: Milestone) {
   if relied.stage == :withdrawn {

@@ -2,7 +2,7 @@ import tasks
 import server/scenarios
 import ./account { signed_in }
 import ./main { play }
-import ./milestones { Known, changed, moved, promised }
+import ./milestones { Known, changed, moved, promised, seen_now }
 import ./teams { Lead, hand_over, lead_of }
 
 with scenarios
@@ -52,7 +52,8 @@ test "nobody can accept for a lead: not the promiser, an admin, or the lead befo
       expect other.send(accepting(app, api)) fails e
         and e.message == "Only the lead of Mobile can do that."
       expect other.send(Server.reliances.add(app.id, api.id, seen)) fails e and e.kind is :forbidden
-      expect other.send(Server.reliances.end(app.id, api.id, seen)) fails e and e.kind is :forbidden
+      expect other.send(Server.reliances.end(app.id, api.id, seen_now(api))) fails e
+        and e.kind is :forbidden
     }
 
     cy.client.send(accepting(app, api))
@@ -94,7 +95,7 @@ test "a withdrawn promise can't be accepted, and a late Accept doesn't bring a r
     expect bo.client.send(accepting(app, api)) fails e and e.message.contains("withdrawn")
     expect rely(cy, launch, api) fails e and e.message.contains("withdrawn")
 
-    cy.client.send(Server.reliances.end(launch.id, app.id, Seen.of(app.promise)))
+    cy.client.send(Server.reliances.end(launch.id, app.id, seen_now(app)))
     expect cy.client.send(accepting(launch, app)) fails e and e.message.contains("no longer relies")
   })
 }

@@ -24,8 +24,11 @@ view RelyingLeadButtons(dependency: Dependency) {
   live relied = dependency.relied
   live title = @relied.promise.title
   live trouble = dependency.question?.trouble
-  live decision = calls.deciding_on(@relied.promise)
   var is_objecting = false
+
+  // An acceptance is of just the words and the month. The other answers depend on the stage too.
+  live acceptance = calls.deciding_on(@relied.promise)
+  live decision = calls.deciding_on(dependency.relied_revision)
 
   <button
     class="ghost"
@@ -51,7 +54,7 @@ view RelyingLeadButtons(dependency: Dependency) {
       aria-label="Accept {@title} as it stands"
       on.click={
         message = "You've accepted {@title}."
-        await Server.reliances.accept(@own.id, @relied.id, @decision.seen)
+        await Server.reliances.accept(@own.id, @relied.id, @acceptance.seen)
         toasts.show(message, kind: :success)
       }
     >
