@@ -66,6 +66,15 @@ test "a change doesn't repeat the mail of another that has the same time" {
   })
 }
 
+test "a change is mailed after the server's clock has been set back" {
+  play(() => {
+    Chain { ann, api, .. } = firm_chain()
+    move_clock(-1h)
+    lines = only_mail("bo", () => { _ = moved(ann, api, "2027-05") })
+    expect lines[0] == "App relies on API. That has changed."
+  })
+}
+
 test "a mail outlasts an outage and a restart, and leaves out what's been settled meanwhile" {
   play(() => {
     Chain { ann, bo, api, app, .. } = firm_chain()

@@ -1,4 +1,4 @@
-import server/scenarios
+import server/scenarios { move_clock }
 import ./account { signed_in }
 import ./main { play }
 import ./milestones { Known, moved, seen_now, set_stage_of }
@@ -60,6 +60,16 @@ test "an objection doesn't come back when its lead gets their team back" {
     hand_over(bo.team_id, cy.id)
     hand_over(bo.team_id, bo.id)
     expect shaky() == ["App: bo", "Launch: bo"]
+  })
+}
+
+test "an objection counts after the server's clock has been set back" {
+  play(() => {
+    Chain { ann, bo, api, app, .. } = firm_chain()
+    late = moved(ann, api, "2027-08")
+    move_clock(-1h)
+    bo.client.send(objecting(app, late))
+    expect shaky() == ["App: ann", "Launch: ann"]
   })
 }
 
