@@ -1,7 +1,7 @@
 // Long runs of drawn actions, sent to the real server and compared with the model after each one.
 import calls { Edit, Seen }
 import random { Rng }
-import server/scenarios { Checkpoint, TestClient, checkpoint, kill, start, wait }
+import server/scenarios { Checkpoint, TestClient, checkpoint, kill, move_clock, start, wait }
 import ../share/promise { Promise }
 import ./account { signed_in }
 import ./dependencies { Dependency }
@@ -34,6 +34,18 @@ test "the server agrees with the model through a long run of actions" (seed: u32
       run.check_status()
       if not run.ids.is_empty() { run.check_details(rng.below(run.ids.size)) }
       run.check_inbox(pick(edit rng, names.filter(it => not run.model.disabled.has(it))))
+    }
+  })
+}
+
+test "who has to answer, and who is mailed, don't depend on the server's clock" (seed: u32) {
+  set_time_limit(5m)
+  play(() => {
+    var run = Run(), rng = random.new(seed)
+    for _ in 0..80 {
+      if rng.below(6) == 0 { move_clock(pick(edit rng, [-1h, -10m, 20m])) }
+      run.take_drawn_step(edit rng)
+      run.check_board()
     }
   })
 }
