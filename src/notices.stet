@@ -12,8 +12,16 @@ import ./state { database, State }
 import ./survey { Question }
 
 // The questions are looked up when the mail is sent, so it leaves out any that have been settled.
-data Notice { lead_id: Text, asked_at: Moment }
+data Notice { lead_id: Text, asked_at: Moment, asked: List<Asked>? = none }
 Notice is Json { is_saved = true }
+
+// If a later change asks afresh, the question has another `since`, and that change's mail has it.
+data Asked { id: Text, relied_id: Text, since: Moment }
+Asked is Json { is_saved = true }
+
+fn Asked.new(question: Question) -> Asked {
+  Asked { id: question.id, relied_id: question.relied_id, since: question.since }
+}
 
 data Notices {}
 
@@ -24,16 +32,15 @@ Notices is jobs.Queue {
 
 // Ends a change by queueing one mail to each other lead for whom it has raised a question.
 pub fn tell_leads(before: State, db: State, edit tx: Tx) {
-  raised = survey.all_questions(firmness.load_plans(db))
-    .filter(it => it.since == tx.now and is_new(before, db, it))
+  raised = survey.all_questions(firmness.load_plans(db)).filter(it => is_new(before, db, it))
   for lead_id in Set.of(raised.map(question => copy question.lead_id)) {
-    if lead_id != tx.user_id {
-      Notices {}.add(edit tx, lead_id, Notice { lead_id, asked_at: tx.now })
-    }
+    if lead_id == tx.user_id { continue }
+    asked = raised.filter(it => it.lead_id == lead_id).map(it => Asked(it))
+    Notices {}.add(edit tx, lead_id, Notice { lead_id, asked_at: tx.now, asked })
   }
 }
 
-// A question's time doesn't show which change raised it, since several can have the same time.
+// A question's time doesn't show which change raised it, since a clock can stop or go back.
 fn is_new(before: State, db: State, question: Question) -> Bool {
   Question { id, relied_id, .. } = question
   before.milestones.get(relied_id)?.revision != db.milestones.get(relied_id)?.revision
@@ -49,8 +56,7 @@ pub fn send_all() {
 fn send(mailer: Mailer, site_url: Href, notice: Notice) {
   lead = database.members().get(notice.lead_id) else return
   plans = firmness.load_plans(database.state())
-  questions = survey.all_questions(plans)
-    .filter(it => it.lead_id == notice.lead_id and it.since == notice.asked_at)
+  questions = notice.open_questions(plans)
   if lead.disabled or questions.is_empty() { return }
 
   address =
@@ -64,6 +70,15 @@ fn send(mailer: Mailer, site_url: Href, notice: Notice) {
   }
 
   with mail.Transport = mailer.relay { jobs.require_sent(mail.try_send("", message)) }
+}
+
+fn Notice.open_questions(self, plans: Plans) -> List<Question> {
+  owed = survey.all_questions(plans).filter(it => it.lead_id == @lead_id)
+
+  // A notice that an earlier release queued has only its time.
+  listed = @asked else return owed.filter(it => it.since == @asked_at)
+  asked = Set.of(listed)
+  owed.filter(it => asked.has(Asked(it)))
 }
 
 fn describe(plans: Plans, question: Question) -> Text {

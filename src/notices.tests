@@ -1,5 +1,6 @@
 import server/scenarios { checkpoint, kill, last_as_reply, move_clock, set_peer, start, wait }
 import ./account { signed_in }
+import ./firmness { sample_plans }
 import ./main { play }
 import ./milestones { moved, promised, set_stage_of }
 import ./objections { objecting, replying }
@@ -90,4 +91,13 @@ test "a mail outlasts an outage and a restart, and leaves out what's been settle
     expect lines.filter(line => line.contains("relies"))
       == ["Watch relies on API. That has changed."]
   })
+}
+
+test "a notice that an earlier release queued has the questions of its time" {
+  var plans = sample_plans()
+  plans["api"].milestone.stage = :withdrawn
+  notice = json.decode<Notice>(`{"lead_id": "app", "asked_at": "1970-01-01T00:00:00Z"}`)
+  expect notice.open_questions(plans).map(it => copy it.relied_id) == ["api"]
+  plans["api"].milestone.changed_at = Moment.epoch() + 1h
+  expect notice.open_questions(plans).is_empty()
 }

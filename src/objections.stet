@@ -27,8 +27,10 @@ export mutation raise(
   }
 
   raised = Remark { lead_id: tx.user_id, text, at: tx.now }
+  handovers = db.teams.get(access.own_milestone(db, tx, id).team_id)?.handovers
+    else panic("a team is never deleted")
   before = copy db
-  db.objections.put((id, relied_id), Objection { revision: relied.revision, raised })
+  db.objections.put((id, relied_id), Objection { revision: relied.revision, handovers, raised })
   db.record(edit tx, id, :objected(relied_id, relied.promise, text))
   notices.tell_leads(before, db, edit tx)
 }

@@ -16,7 +16,7 @@ pub type UserName = Text
 pub type TeamName = Text
   where not it.is_blank() and it.char_count() <= 40, "Enter a name of up to 40 characters."
 
-pub data Team { name: TeamName, lead_id: Text, led_since: Moment }
+pub data Team { name: TeamName, lead_id: Text, led_since: Moment, handovers: Int = 0 }
 
 pub type Note = Text where it.char_count() <= 300, "Keep the note to 300 characters."
 
@@ -36,8 +36,12 @@ pub data Acceptance { promise: Promise, lead_id: Text, at: Moment }
 
 pub data Remark { lead_id: Text, text: Sentence, at: Moment }
 
-// `revision` is that of the milestone that's objected to.
-pub data Objection { revision: Text, raised: Remark, reply: Remark? = none }
+pub data Objection {
+  revision: Text,          // That of the milestone that's objected to.
+  handovers: Int? = none,  // How many the objector's team had had. Earlier releases didn't count.
+  raised: Remark,
+  reply: Remark? = none,
+}
 
 pub type Deed =
   | promised(promise: Promise)

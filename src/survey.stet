@@ -4,7 +4,7 @@ part proofs/survey
 import ../share/graph
 import ./firmness { Plan, Plans, Reliance, Trouble }
 import ./loops
-import ./state { Objection, State }
+import ./state { Objection, State, Team }
 
 // A reliance that's in trouble, and the lead who has to answer for that.
 pub data Question {
@@ -139,9 +139,14 @@ pub fn question_about(id: Str, plan: Plan, reliance: Reliance, relied: Plan) -> 
 fn standing_objection(plan: Plan, reliance: Reliance, relied: Plan) -> Objection? {
   objection = try reliance.objection
   is_current = objection.revision == relied.milestone.revision
-  has_led_since =
-    objection.raised.lead_id == plan.team.lead_id and plan.team.led_since <= objection.raised.at
-  if is_current and has_led_since { objection } else { none }
+  if is_current and not has_changed_hands(plan.team, objection) { objection } else { none }
+}
+
+// Times can't always tell, since a clock can be set back. So only an older row goes by them.
+fn has_changed_hands(team: Team, objection: Objection) -> Bool {
+  if team.lead_id != objection.raised.lead_id { return true }
+  if objection.handovers is some(count) { return team.handovers != count }
+  team.handovers > 0 or team.led_since > objection.raised.at
 }
 
 fn forward_arrows(plans: Plans) -> graph.Arrows {

@@ -11,6 +11,19 @@ test "a milestone waits for the lead who has to accept, and not the one who made
   expect Survey(plans).awaited("app") == ["app"]
 }
 
+test "an earlier release's objection stands until its team changes hands" {
+  var plans = sample_plans()
+  plans["api"].milestone.promise.wording = "Something else."
+  raised = state.Remark { lead_id: "app", text: "No.", at: Moment.epoch() + 1h }
+  plans["app"].reliances[0].objection = Objection { revision: "", raised }
+  expect Survey(plans).awaited("app") == ["api"]
+
+  was_before_the_upgrade = each(false, true)
+  edit team = plans["app"].team
+  if was_before_the_upgrade { team.led_since = Moment.epoch() + 2h } else { team.handovers = 2 }
+  expect Survey(plans).awaited("app") == ["app"]
+}
+
 // ## Against a slow, plain model
 
 type Mishap = reworded | withdrawn | handed_over | slipped

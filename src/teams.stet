@@ -57,6 +57,7 @@ export mutation update(
     check_can_lead(tx, details.lead_id)
     team.lead_id = details.lead_id
     team.led_since = tx.now
+    team.handovers += 1
   }
 
   before = copy db
