@@ -1,0 +1,61 @@
+// Any lead can give the roadmap any shape, and a request that runs out of CPU time is refused.
+import tasks
+import server/backend { fake_user }
+import server/saved_state { fake_tx }
+import ./milestones { promise_of }
+import ./notices
+import ./roadmap
+import ./state { Acceptance, Milestone, State, Team, empty_state }
+
+type Shape = backward_chain | needs_all
+type Request = board | hand_over
+
+test "a team can be handed over when one of its milestones relies on all the others" {
+  make_in_time(large_roadmap(:needs_all, accepted_by: "ann"), :hand_over)
+}
+
+test "the board is sent when each milestone relies on the one that was added after it" {
+  make_in_time(large_roadmap(:backward_chain, accepted_by: "ann"), :board)
+}
+
+// A test counts its CPU time in calls and loop passes, so this is the same on any machine.
+fn make_in_time(db: State, request: Request) {
+  tasks.isolated(limits: tasks.Limits { cpu: :total(300ms) }, () => make(db, request))
+}
+
+fn make(saved: State, request: Request) {
+  (user, now) = (fake_user("ann"), Moment.epoch())
+  var db = copy saved, tx = fake_tx("ann", now)
+  match request {
+    :board => _ = roadmap.overview(user, db, now)
+    :hand_over => {
+      db.teams.put("all", Team { name: "All", lead_id: "cy", led_since: now, handovers: 1 })
+      notices.tell_leads(saved, db, edit tx)
+    }
+  }
+}
+
+fn id_of(place: Int) -> Text { place.zero_pad(32) }
+
+const reliance_count = 10_000
+
+// Ann leads the only team, so every reliance is in question unless she accepted it.
+fn large_roadmap(shape: Shape, accepted_by: Str) -> State {
+  (promise, at) = (promise_of("It", "2027-04"), Moment.epoch())
+  var db = empty_state()
+  for name in ["ann", "bo"] { db.names.put(name, name) }
+  db.teams.put("all", Team { name: "All", lead_id: "ann", led_since: at })
+  milestone = Milestone { team_id: "all", promise, revision: "", changed_at: at }
+  for place in 0..=reliance_count { db.milestones.put(id_of(place), milestone) }
+
+  for i in 0..reliance_count {
+    (own, relied) = match shape {
+      :backward_chain => (i, i + 1)
+      :needs_all => (0, i + 1)
+    }
+
+    db.put_reliance(id_of(own), id_of(relied), Acceptance { promise, lead_id: accepted_by, at })
+  }
+
+  db
+}
