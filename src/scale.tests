@@ -1,14 +1,19 @@
 // Any lead can give the roadmap any shape, and a request that runs out of CPU time is refused.
+import calls { Edit }
 import tasks
 import server/backend { fake_user }
 import server/saved_state { fake_tx }
+import ./details
+import ./inbox
+import ./loops
 import ./milestones { promise_of }
 import ./notices
 import ./roadmap
 import ./state { Acceptance, Milestone, State, Team, empty_state }
+import ./status
 
-type Shape = backward_chain | needs_all
-type Request = board | hand_over
+type Shape = chain | backward_chain | needs_all | needed_by_all | hub | dense
+type Request = board | status | inbox | details | could_rely_on | loop_checks | revise | hand_over
 
 test "a team can be handed over when one of its milestones relies on all the others" {
   make_in_time(large_roadmap(:needs_all, accepted_by: "ann"), :hand_over)
@@ -18,16 +23,32 @@ test "the board is sent when each milestone relies on the one that was added aft
   make_in_time(large_roadmap(:backward_chain, accepted_by: "ann"), :board)
 }
 
+test "every request is answered in time, whatever the roadmap's shape" {
+  set_time_limit(5m)
+  db = large_roadmap(Shape.all[each(0..6)], accepted_by: each("ann", "bo"))
+  for request in Request.all { make_in_time(db, request) }
+}
+
 // A test counts its CPU time in calls and loop passes, so this is the same on any machine.
 fn make_in_time(db: State, request: Request) {
   tasks.isolated(limits: tasks.Limits { cpu: :total(300ms) }, () => make(db, request))
 }
 
+// A request for one milestone is about the first.
 fn make(saved: State, request: Request) {
   (user, now) = (fake_user("ann"), Moment.epoch())
   var db = copy saved, tx = fake_tx("ann", now)
   match request {
     :board => _ = roadmap.overview(user, db, now)
+    :status => _ = status.get(user, db, now)
+    :inbox => _ = (inbox.get(user, db, now), inbox.count(user, db))
+    :details => _ = details.get(user, db, now, id_of(0))
+    :could_rely_on => _ = details.could_rely_on(user, db, now, id_of(0))
+    :loop_checks => _ = (loops.would_loop(db, id_of(1), id_of(0)), loops.can_be_ordered(db))
+    :revise => {
+      change = Edit.of(promise_of("It", "2027-04"), promise_of("Less", "2027-04"))
+      _ = milestones.revise(edit db, edit tx, id_of(0), change, "")
+    }
     :hand_over => {
       db.teams.put("all", Team { name: "All", lead_id: "cy", led_since: now, handovers: 1 })
       notices.tell_leads(saved, db, edit tx)
@@ -50,8 +71,12 @@ fn large_roadmap(shape: Shape, accepted_by: Str) -> State {
 
   for i in 0..reliance_count {
     (own, relied) = match shape {
+      :chain => (i + 1, i)
       :backward_chain => (i, i + 1)
       :needs_all => (0, i + 1)
+      :needed_by_all => (i + 1, 0)
+      :hub => if i % 2 == 0 { (0, i + 1) } else { (i + 1, 0) }
+      :dense => (i % 100, 100 + i / 100)
     }
 
     db.put_reliance(id_of(own), id_of(relied), Acceptance { promise, lead_id: accepted_by, at })
