@@ -19,7 +19,7 @@ pub fn reach(arrows: Arrows, starts: [Text]) -> Set<Text> {
   claim has_nothing_needless(arrows, starts, result)
 
   var reached = Set.of(starts)
-  var pending: List<Text> = starts
+  var pending = reached.keys()
   while pending.pop() is some(id) {
     // The starts are always reached, and only a pending id may have an arrow still to follow.
     invariant every it in starts { reached.has(it) }
@@ -75,6 +75,18 @@ pub spec fn has_nothing_needless(arrows: Arrows, starts: [Text], ids: Set<Text>)
       every id in ids { other.has(id) }
     }
   }
+}
+
+// Otherwise the rest would do without it.
+pub proof fn is_reached_for_a_reason(arrows: Arrows, starts: [Text], ids: Set<Text>, id: Text) {
+  require is_closed_over(arrows, starts, ids) and has_nothing_needless(arrows, starts, ids)
+  claim if ids.has(id) {
+    starts.has(id) or any earlier: Text { ids.has(earlier) and points(arrows, earlier, id) }
+  }
+
+  rest = SpecSet.of(ids.keys()).filter(it => it != id)
+  prove every it: Text { rest.has(it) == (ids.has(it) and it != id) }
+  prove if ids.has(id) { not encloses(rest, arrows, starts) }
 }
 
 test "arrows are followed only forward, and a loop only once" {

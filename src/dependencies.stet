@@ -30,18 +30,18 @@ pub data Dependency {
 pub fn Dependency.new(reading: Reading, id: Str, relied_id: Str) -> Dependency {
   claim result.relying.id == id and result.relied.id == relied_id and is_true(reading.db, result)
 
-  survey = reading.survey
-  reliance = survey.plans[id].reliances.first_where(it => it.relied_id == relied_id)
-    else panic("both ids come from the survey")
-  asked = survey.questions.first_where(it => it.id == id and it.relied_id == relied_id)
+  plan = reading.survey.plans[id]
+  relied = reading.survey.plans[relied_id]
+  reliance = plan.reliance_on(relied_id) else panic("both ids come from the survey")
+  asked = survey.question_about(id, plan, reliance, relied)
   Dependency {
     relying: reading.card(id),
     relied: reading.card(relied_id),
-    relied_revision: survey.plans[relied_id].milestone.revision,
+    relied_revision: relied.milestone.revision,
     accepted: reliance.accepted.promise,
     accepted_by: reading.name_of(reliance.accepted.lead_id),
     accepted_at: reliance.accepted.at,
-    note: survey.plans[relied_id].milestone.note,
+    note: relied.milestone.note,
     question: asked.map(question => OpenQuestion(reading, question)),
   }
 }

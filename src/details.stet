@@ -37,13 +37,28 @@ export query get(user: User, db: State, now: Now, id: Text) -> Details {
   Details {
     card: reading.card(id),
     revision: plan.milestone.revision,
-    relies_on: plan.reliances.map(it => Dependency(reading, id, it.relied_id)),
+    relies_on: dependencies_of(reading, id),
     further_back: survey.questions
       .filter(it => it.id != id and behind.has(it.id))
       .map(it => Dependency(reading, it.id, it.relied_id)),
     relied_on_by: survey.relying_on(id).map(relying_id => Dependency(reading, relying_id, id)),
     further_along: reading.cards(survey.further_along(id)),
   }
+}
+
+fn dependencies_of(reading: Reading, id: Str) -> List<Dependency> {
+  claim every shown in result {
+    shown.relying.id == id and dependencies.is_true(reading.db, shown)
+  }
+
+  claim every relied_id: Text {
+    brief.needs(reading.db, id, relied_id) == any shown in result { shown.relied.id == relied_id }
+  }
+
+  reliances = reading.survey.plans[id].reliances
+  all_shown = reliances.map(it => Dependency(reading, id, it.relied_id))
+  prove every i, it in reliances { all_shown[i].relied.id == it.relied_id }
+  all_shown
 }
 
 // The milestones that this one could begin to rely on.

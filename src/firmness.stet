@@ -1,4 +1,7 @@
 // Which milestones are firm. That's never saved, so it can't fall behind a change.
+part proofs/firmness
+
+import ../share/graph
 import ./brief
 import ./state { Acceptance, Milestone, Objection, State, Team }
 
@@ -55,6 +58,14 @@ pub fn Plan.load(db: State, id: Str) -> Plan? {
   Plan { milestone, team, reliances }
 }
 
+// The reliances are in the order of their table, which is by `relied_id`.
+pub fn Plan.reliance_on(self, relied_id: Str) -> read Reliance? {
+  claim if result is some(it) { it.relied_id == relied_id and @reliances.has(it) }
+
+  found = try @reliances.get(@reliances.partition_point(it => it.relied_id < relied_id))
+  if found.relied_id == relied_id { found } else { none }
+}
+
 pub type Trouble = withdrawn | changed | new_lead | too_late
 
 // What's wrong with one reliance, leaving aside whatever is wrong further back.
@@ -66,40 +77,56 @@ pub fn trouble(plan: Plan, accepted: Acceptance, relied: Milestone) -> Trouble? 
   none
 }
 
-// Starts with none, and keeps adding those that stand only on firm ones until no more do.
+// Everything is firm but what has something wrong with it, and all that's further along from there.
 pub fn firm_ids(plans: Plans) -> Set<Text> {
   claim follows_the_brief(plans, result)
   claim every id in result { plans.has(id) }
 
-  var firm = Set<Text>()
-  loop {
-    invariant has_none_wrongly(plans, firm)
+  forward = forward_arrows(plans)
+  unsound = plans.keys().filter(id => not is_sound(plans, plans[id]))
+  shaken = graph.reach(forward, unsound)
+  firm = Set.of(plans.keys().filter(id => not shaken.has(id)))
+  proof what_is_not_shaken_is_firm(plans, forward, unsound, shaken, firm)
+  firm
+}
 
-    var has_grown = false
-    for id, plan in plans {
-      invariant has_none_wrongly(plans, firm)
-      invariant has_grown or every other_id, other in plans {
-        _rest.has(other_id) or firm.has(other_id) or not should_be_firm(plans, firm, other)
-      }
+// This leaves aside whatever is wrong further back.
+fn is_sound(plans: Plans, plan: Plan) -> Bool {
+  claim result == has_nothing_wrong(plans, plan)
 
-      if not firm.has(id) and stands_on(firm, plans, plan) {
-        firm.add(id)
-        has_grown = true
+  plan.milestone.stage != :withdrawn and plan.reliances.all(reliance => {
+    plans.get(reliance.relied_id) is some(relied)
+      and trouble(plan, reliance.accepted, relied.milestone) is none
+  })
+}
+
+// These point from each milestone to those that rely on it.
+pub fn forward_arrows(plans: Plans) -> graph.Arrows {
+  claim are_forward(plans, result)
+
+  var arrows = graph.Arrows()
+  for id, plan in plans {
+    invariant every start: Text {
+      every end: Text {
+        graph.points(arrows, start, end) == (not _rest.has(end) and relies(plans, end, start))
       }
     }
 
-    if not has_grown { return firm }
+    add_arrows(edit arrows, id, plan)
   }
+
+  arrows
 }
 
-fn stands_on(firm: Set<Text>, plans: Plans, plan: Plan) -> Bool {
-  claim result == should_be_firm(plans, firm, plan)
+fn add_arrows(edit arrows: graph.Arrows, id: Str, plan: Plan) {
+  claim every start: Text {
+    every end: Text {
+      graph.points(arrows, start, end)
+        == (graph.points(old arrows, start, end) or (end == id and names(plan.reliances, start)))
+    }
+  }
 
-  plan.milestone.stage != :withdrawn and plan.reliances.all(reliance => {
-    firm.has(reliance.relied_id)
-      and plans.get(reliance.relied_id) is some(relied)
-      and trouble(plan, reliance.accepted, relied.milestone) is none
-  })
+  for reliance in plan.reliances { arrows.get_or_insert(reliance.relied_id, []).push(id) }
 }
 
 // ## What's proved
@@ -139,12 +166,6 @@ pub proof fn carries_over(db: State, plans: Plans, firm: Set<Text>) {
 
 pub spec fn follows_the_brief(plans: Plans, firm: Set<Text>) -> Bool {
   every id, plan in plans { firm.has(id) == should_be_firm(plans, firm, plan) }
-}
-
-spec fn has_none_wrongly(plans: Plans, firm: Set<Text>) -> Bool {
-  every id, plan in plans {
-    if firm.has(id) { should_be_firm(plans, firm, plan) }
-  }
 }
 
 // Everything that it relies on is firm, accepted as it stands by its own lead, and due no later.

@@ -32,7 +32,7 @@ Notices is jobs.Queue {
 
 // Ends a change by queueing one mail to each other lead for whom it has raised a question.
 pub fn tell_leads(before: State, db: State, edit tx: Tx) {
-  raised = survey.all_questions(firmness.load_plans(db)).filter(it => is_new(before, db, it))
+  raised = new_questions(before, db)
   for lead_id in Set.of(raised.map(question => copy question.lead_id)) {
     if lead_id == tx.user_id { continue }
     asked = raised.filter(it => it.lead_id == lead_id).map(it => Asked(it))
@@ -41,10 +41,12 @@ pub fn tell_leads(before: State, db: State, edit tx: Tx) {
 }
 
 // A question's time doesn't show which change raised it, since a clock can stop or go back.
-fn is_new(before: State, db: State, question: Question) -> Bool {
-  Question { id, relied_id, .. } = question
-  before.milestones.get(relied_id)?.revision != db.milestones.get(relied_id)?.revision
-    or survey.open_question(before, id, relied_id) != question
+fn new_questions(before: State, db: State) -> List<Question> {
+  earlier = Set.of(survey.all_questions(firmness.load_plans(before)))
+  survey.all_questions(firmness.load_plans(db)).filter(it => {
+    not earlier.has(it)
+      or before.milestones.get(it.relied_id)?.revision != db.milestones.get(it.relied_id)?.revision
+  })
 }
 
 // Sends the mail until the server stops. account_mail.stet logs what's wrong with the settings.

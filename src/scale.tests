@@ -25,7 +25,9 @@ test "the board is sent when each milestone relies on the one that was added aft
 
 test "every request is answered in time, whatever the roadmap's shape" {
   set_time_limit(5m)
-  db = large_roadmap(Shape.all[each(0..6)], accepted_by: each("ann", "bo"))
+  accepted_by = each("ann", "bo")
+  db = large_roadmap(Shape.all[each(0..6)], accepted_by)
+  expect inbox.count(fake_user("ann"), db) == if accepted_by == "ann" { 0 } else { reliance_count }
   for request in Request.all { make_in_time(db, request) }
 }
 

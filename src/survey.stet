@@ -2,7 +2,7 @@
 part proofs/survey
 
 import ../share/graph
-import ./firmness { Plan, Plans, Reliance, Trouble }
+import ./firmness { Plan, Plans, Reliance, Trouble, are_forward }
 import ./loops
 import ./state { Objection, State, Team }
 
@@ -27,7 +27,7 @@ pub type Survey {
 
   // For each lead who owes an answer, the milestones that can't be firm without it.
   pub readonly held_up: Map<Text, Set<Text>>,
-  forward: graph.Arrows,  // These point from each milestone to those that rely on it.
+  forward: graph.Arrows,
 }
   claim firmness.follows_the_brief(@plans, @firm)
   claim every id in @firm { @plans.has(id) }
@@ -37,7 +37,7 @@ pub type Survey {
 pub fn Survey.new(take plans: Plans) -> Survey {
   firm = firmness.firm_ids(plans)
   questions = all_questions(plans)
-  forward = forward_arrows(plans)
+  forward = firmness.forward_arrows(plans)
   asked = graph.arrows_of(questions.map(question => (copy question.lead_id, copy question.id)))
   held_up = reach_from_each(forward, asked)
   proof each_trouble_holds_up(plans, questions, forward, asked, held_up)
@@ -147,34 +147,6 @@ fn has_changed_hands(team: Team, objection: Objection) -> Bool {
   if team.lead_id != objection.raised.lead_id { return true }
   if objection.handovers is some(count) { return team.handovers != count }
   team.handovers > 0 or team.led_since > objection.raised.at
-}
-
-fn forward_arrows(plans: Plans) -> graph.Arrows {
-  claim are_forward(plans, result)
-
-  var arrows = graph.Arrows()
-  for id, plan in plans {
-    invariant every start: Text {
-      every end: Text {
-        graph.points(arrows, start, end) == (not _rest.has(end) and relies(plans, end, start))
-      }
-    }
-
-    add_arrows(edit arrows, id, plan)
-  }
-
-  arrows
-}
-
-fn add_arrows(edit arrows: graph.Arrows, id: Str, plan: Plan) {
-  claim every start: Text {
-    every end: Text {
-      graph.points(arrows, start, end)
-        == (graph.points(old arrows, start, end) or (end == id and names(plan.reliances, start)))
-    }
-  }
-
-  for reliance in plan.reliances { arrows.get_or_insert(reliance.relied_id, []).push(id) }
 }
 
 // ## What's proved

@@ -1,8 +1,5 @@
 #!/usr/bin/env python3
-"""Gives the built server a chain of 1,000 milestones, and changes the promise at its far end.
-
-Each relies on the one that was added after it, which is the slowest order for working out firmness.
-"""
+"""Gives the built server a chain of 1,000 milestones, and changes the promise at its far end."""
 import datetime
 import http.cookiejar
 import json

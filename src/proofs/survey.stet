@@ -14,22 +14,6 @@ spec fn are_all_asked(plans: Plans, questions: [Question]) -> Bool {
   every id: Text { is_asked(questions, id) == has_trouble(plans, id) }
 }
 
-spec fn names(reliances: [Reliance], relied_id: Text) -> Bool {
-  any reliance in reliances { reliance.relied_id == relied_id }
-}
-
-spec fn relies(plans: Plans, id: Text, relied_id: Text) -> Bool {
-  plans.get(id) is some(plan) and names(plan.reliances, relied_id)
-}
-
-spec fn are_forward(plans: Plans, arrows: graph.Arrows) -> Bool {
-  every start: Text {
-    every end: Text {
-      graph.points(arrows, start, end) == relies(plans, end, start)
-    }
-  }
-}
-
 // Each lead's arrows point to the milestones that they're asked about.
 spec fn are_by_lead(questions: [Question], asked: graph.Arrows) -> Bool {
   (every question in questions { graph.points(asked, question.lead_id, question.id) })
