@@ -63,3 +63,12 @@ test "a manager is told when the roadmap is waiting for someone who has left" {
     expect tab.has_text(css(".teams li", showing: "Needs a new lead"), "Payments")
   })
 }
+
+test "searching for a month finds what's due then" {
+  play(() => {
+    _ = company()
+    tab = signed_in("admin").open_tab("/status")
+    tab.type("Search", "August")
+    expect tab.texts(css("tbody a")) == ["VAT invoices", "Summer launch"]
+  })
+}
