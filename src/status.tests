@@ -1,4 +1,4 @@
-import test_tabs { css }
+import test_tabs { BrowserTab, css }
 import server/scenarios { wait }
 import ./account { signed_in }
 import ./company { company }
@@ -71,4 +71,24 @@ test "searching for a month finds what's due then" {
     tab.type("Search", "August")
     expect tab.texts(css("tbody a")) == ["VAT invoices", "Summer launch"]
   })
+}
+
+test "searching for any word in the table finds just the rows that show it" {
+  set_time_limit(5m)
+  play(() => {
+    _ = company()
+    wait(24h * 40)
+    tab = signed_in("admin").open_tab("/status")
+    rows = row_texts(tab)
+    expect rows.size == 10
+    words = rows.flat_map(row => row.replace(",", "").words().map(word => Text(word)))
+    for word in Set.of(words + ["31"]) {
+      tab.type("Search", word)
+      expect (word, row_texts(tab)) == (word, rows.filter(row => row.contains(word)))
+    }
+  })
+}
+
+fn row_texts(tab: BrowserTab) -> List<Text> {
+  tab.texts(css("tbody tr:has(a)")).map(row => row.lower_ascii())
 }
