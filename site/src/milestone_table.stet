@@ -6,13 +6,14 @@ import ../../share/promise { month_text }
 import ../../src/cards { Card, Standing }
 import ./standing { StandingBadge }
 
-// `due` is a date, so that it sorts by time and not by the month's name.
+// The month sorts by `due`, and is shown and searched as `due_text`.
 pub data Row {
   id: Text,
   title: Text,
   wording: Text,
   team: Text,
   due: time.Date,
+  due_text: Text,
   is_overdue: Bool,
   standing: Standing,
   waiting_for: Text,
@@ -27,6 +28,7 @@ fn Row.new(card: Card) -> Row {
     wording: card.promise.wording,
     team: card.team,
     due: card.promise.month.last_day(),
+    due_text: due_text(card),
     is_overdue: card.is_overdue,
     standing: card.standing,
     waiting_for: card.waiting_for.join(", "),
@@ -42,7 +44,7 @@ pub view MilestoneTable(cards: List<Card>) {
   live columns = [
     data_table.column("title", "Milestone", cell_class: "wrap", also_shows: ["wording"]),
     data_table.column("team", "Team", filter: true),
-    data_table.column("due", "Month"),
+    data_table.column("due", "Month", searchable: false, also_shows: ["due_text"]),
     data_table.column("standing", "Standing", options: standings),
     data_table.column("waiting_for", "Waiting for", cell_class: "wrap"),
   ]
@@ -55,7 +57,7 @@ pub view MilestoneTable(cards: List<Card>) {
         "title" => <div style.padding-block=".375rem">
           <a href="/milestones/{row.id}">{row.title}</a><div class="muted">{row.wording}</div>
         </div>
-        "due" => <span class.danger={row.is_overdue}>{due_text(row)}</span>
+        "due" => <span class.danger={row.is_overdue}>{row.due_text}</span>
         "standing" => <StandingBadge standing={row.standing}/>
         else => "{@table.cell_text(row, field)}"
       }
@@ -63,6 +65,6 @@ pub view MilestoneTable(cards: List<Card>) {
   </DataTable>
 }
 
-fn due_text(row: Row) -> Text {
-  "{month_text(row.due.year_month())}{if row.is_overdue { ", overdue" } else { "" }}"
+fn due_text(card: Card) -> Text {
+  "{month_text(card.promise.month)}{if card.is_overdue { ", overdue" } else { "" }}"
 }
