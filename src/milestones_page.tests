@@ -114,3 +114,14 @@ test "someone who leads two teams chooses which one is promising" {
     expect tab.texts(css("hgroup > *")) == ["Ads", "Growth · ann"]
   })
 }
+
+test "a reason that comes with no change isn't thrown away" {
+  play(() => {
+    Chain { ann, api, .. } = firm_chain()
+    tab = ann.client.open_tab("/milestones/{api.id}?revising=true")
+    tab.type("Why it's changing (optional)", "The audit took longer.")
+    tab.click("Save the change")
+    expect tab.is_visible("A reason is only saved with a change, and the promise is as it was.")
+    expect tab.value("Why it's changing (optional)") == "The audit took longer."
+  })
+}
