@@ -30,6 +30,9 @@ export mutation revise(
   change: Edit<Promise>,
   note: Note,
 ) -> Promise {
+  claim if succeeds { db.milestones.row(id)?.promise == result }
+  claim if succeeds and not note.is_blank() { db.milestones.row(id)?.note == note }
+
   saved = access.own_milestone(db, tx, id)
   check_is_planned(saved)
   promise = trimmed(change.over(saved.promise))
