@@ -45,6 +45,8 @@ The brief is silent on these. Each says what the app does today.
 - A milestone may rely on another of its own team's. Its lead then accepts their own changes too.
 - A promise that's due too late can be accepted, but that doesn't make the milestone firm.
 - Spaces at the ends of a title or a sentence are dropped, so they aren't a change.
+- A reason is refused unless it comes with a change. A changed promise is shown with the reason for
+  its latest change only, and its history has the others.
 - A delivered or withdrawn milestone relies on nothing. Reopening it brings its reliances back, so
   those still count when a loop is looked for.
 - A lead can object to a promise that's in question, and the milestone then waits for whoever made

@@ -36,7 +36,14 @@ export mutation revise(
   saved = access.own_milestone(db, tx, id)
   check_is_planned(saved)
   promise = trimmed(change.over(saved.promise))
-  if promise == saved.promise { return promise }
+  if promise == saved.promise {
+    if note.is_blank() { return promise }
+    fail calls.invalid(
+      "A reason is only saved with a change, and the promise is as it was.",
+      field: "note",
+    )
+  }
+
   if promise.month != saved.promise.month { check_month(promise.month, tx.now) }
 
   before = copy db
