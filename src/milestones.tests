@@ -103,3 +103,10 @@ test "a delivered promise can't be changed or withdrawn, and a late Withdraw can
       and e.code == "changed_elsewhere"
   })
 }
+
+test "a title isn't just a zero-width space" {
+  play(() => {
+    expect promised(lead_of("Platform", "ann"), "\u{200b}", "2027-04") fails e
+      and e.kind is :invalid
+  })
+}
