@@ -42,6 +42,7 @@ The brief is silent on these. Each says what the app does today.
 - An overdue promise can be reworded without moving its month.
 - A delivered or withdrawn promise can't be changed, but its lead can reopen it.
 - A title has up to 60 characters, a team's name 40, and a sentence or a note 300.
+- A title, a sentence, a name, an objection or a reply can't be just invisible characters.
 - A milestone may rely on another of its own team's. Its lead then accepts their own changes too.
 - A promise that's due too late can be accepted, but that doesn't make the milestone firm.
 - Spaces at the ends of a title or a sentence are dropped, so they aren't a change.

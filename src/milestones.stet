@@ -7,6 +7,7 @@ import ../share/promise { Promise, current_month, month_text, months_offered }
 import ./access
 import ./notices
 import ./state { Milestone, State }
+import ./visible { check_is_visible }
 import ./waits
 
 pub type Note = state.Note
@@ -15,6 +16,7 @@ pub type Stage = state.Stage
 // Returns the new milestone's id.
 export mutation add(edit db: State, edit tx: Tx, team_id: Text, typed: Promise) -> Text {
   access.check_leads(db, tx, team_id)
+  check_words(typed)
   check_month(typed.month, tx.now)
   (id, promise) = (tx.new_id(), trimmed(typed))
   db.milestones.insert(id, Milestone { team_id, promise, revision: id, changed_at: tx.now })
@@ -44,6 +46,7 @@ export mutation revise(
     )
   }
 
+  check_words(promise)
   if promise.month != saved.promise.month { check_month(promise.month, tx.now) }
 
   before = copy db
@@ -87,6 +90,11 @@ pub fn check_is_planned(milestone: Milestone) {
       "“{milestone.promise.title}” has been {milestone.stage.name}. Reopen it first."
     )
   }
+}
+
+fn check_words(promise: Promise) {
+  check_is_visible(promise.title, field: "title")
+  check_is_visible(promise.wording, field: "wording")
 }
 
 fn check_month(month: YearMonth, now: Moment) {

@@ -19,6 +19,10 @@ test "a lead promises a milestone, which is added once whatever the network does
     tab.click("Add to the roadmap")
     expect tab.is_visible("Write a sentence of up to 300 characters.")
 
+    tab.type("What will be delivered", "\u{200b}")
+    tab.click("Add to the roadmap")
+    expect tab.is_visible("Enter something that can be seen.")
+
     tab.type("What will be delivered", "Orders can be placed.")
     tab.set_network(each(:ok, :lost_request(1), :lost_reply(1)))
     tab.click("Add to the roadmap")

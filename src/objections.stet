@@ -8,6 +8,7 @@ import ./notices
 import ./reliances
 import ./state { Objection, Remark, State }
 import ./survey
+import ./visible { check_is_visible }
 
 export mutation raise(
   edit db: State,
@@ -26,6 +27,7 @@ export mutation raise(
     fail calls.invalid("You've already objected, and they haven't replied yet.")
   }
 
+  check_is_visible(text, field: "text")
   raised = Remark { lead_id: tx.user_id, text, at: tx.now }
   handovers = db.teams.get(access.own_milestone(db, tx, id).team_id)?.handovers
     else panic("a team is never deleted")
@@ -56,6 +58,7 @@ export mutation reply(
 
   seen.check_unchanged(objection.raised.text)
 
+  check_is_visible(text, field: "text")
   answer = Remark { lead_id: tx.user_id, text, at: tx.now }
   before = copy db
   db.objections.put((id, relied_id), Objection { ..objection, reply: answer })

@@ -6,6 +6,7 @@ import ./access
 import ./account
 import ./notices
 import ./state { database, State }
+import ./visible { check_is_visible }
 
 pub type TeamName = state.TeamName
 
@@ -31,7 +32,7 @@ export query departed_leads(user: User) -> List<Text> {
 
 export mutation add(_manager: Staff, edit db: State, edit tx: Tx, details: TeamDetails) -> Text {
   id = tx.new_id()
-  check_name_is_free(db, id, details.name)
+  check_name(db, id, details.name)
   check_can_lead(tx, details.lead_id)
   db.teams.insert(id, state.Team {
     name: details.name,
@@ -51,7 +52,7 @@ export mutation update(
 ) -> TeamDetails {
   var team = access.team_to_manage(db, manager, id)
   details = change.over(details_of(team))
-  check_name_is_free(db, id, details.name)
+  check_name(db, id, details.name)
   team.name = details.name
   if details.lead_id != team.lead_id {
     check_can_lead(tx, details.lead_id)
@@ -70,7 +71,8 @@ fn details_of(team: state.Team) -> TeamDetails {
   TeamDetails { name: team.name, lead_id: team.lead_id }
 }
 
-fn check_name_is_free(db: State, team_id: Str, name: Str) {
+fn check_name(db: State, team_id: Str, name: Str) {
+  check_is_visible(name, field: "name")
   for row in db.teams.all() {
     if row.key() != team_id and unicode.name_key(row.value().name) == unicode.name_key(name) {
       fail calls.invalid("Another team has that name.", field: "name")
