@@ -192,7 +192,13 @@ pub State is saved_state.Stored {
   // This runs after every change too, and on all the rows if another release has saved them.
   fn invariants(before: State, after: State, edit checks: saved_state.Checks) {
     adds_none = after.reliances.all_changes(before.reliances, (_, was, _) => was is not none)
-    checks.guard_rule("no milestone relies on itself", adds_none or loops.can_be_ordered(after))
+    was_empty = before.reliances.size() == 0  // It always is at a start.
+    is_kept = (adds_none and not was_empty) or loops.can_be_ordered(after)
+    checks.guard_rule("no milestone relies on itself", is_kept)
+
+    // So the server only starts on rows that have no loop.
+    proved require if checks.have_passed() { is_kept }
+    proved require if was_empty and is_kept { has_no_loop(after) }
   }
 }
 
