@@ -18,6 +18,7 @@ pub data Details {
 }
 
 export query get(user: User, db: State, now: Now, id: Text) -> Details {
+  claim succeeds == (db.milestones.row(id) is not none)
   claim if succeeds { result.card.id == id and cards.is_true(db, result.card) }
   claim if succeeds {
     every shown in result.relies_on { shown.relying.id == id and dependencies.is_true(db, shown) }
