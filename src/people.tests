@@ -1,10 +1,13 @@
 import test_tabs { open_tab }
 import server/scenarios { TestClient, anonymous, checkpoint }
 import ./account { mailed_code, signed_in }
+import ./details
 import ./main { play }
 import ./people
+import ./reliances { Chain, firm_chain }
 import ./reset
 import ./roles { Role }
+import ./teams { hand_over }
 
 // Returns someone whom the admin has invited, and their account's id.
 pub fn invited(name: Str, role: Role = :member) -> (TestClient, Text) {
@@ -56,5 +59,15 @@ test "an admin can disable another, even the first, but not themselves" with sce
     ann.send(Server.people.set_disabled(id_of(ann, "admin"), true))
     expect first.send(Server.people.list()) fails e and e.kind is :signed_out
     expect ann.send(Server.people.set_disabled(ann_id, true)) fails e and e.kind is :forbidden
+  })
+}
+
+test "a former lead can't be deleted, since their acceptances still name them" with scenarios {
+  play(() => {
+    (Chain { bo, cy, app, .. }, admin) = (firm_chain(), signed_in("admin"))
+    hand_over(bo.team_id, cy.id)
+    admin.send(Server.people.set_disabled(bo.id, each(false, true)))
+    expect admin.send(Server.people.withdraw(bo.id)) fails e and e.code == "in_use"
+    expect admin.send(Server.details.get(app.id)).relies_on[0].accepted_by == "bo"
   })
 }
