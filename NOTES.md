@@ -1,18 +1,33 @@
 # Notes
 
 ## Open questions
-The brief is silent on these. Each says what the app does today.
+The brief is silent on these. Each says what the app does today. The first three can do harm, so they
+need the owner's answer before a release.
 
+- **Can a manager settle a lead's question by borrowing their team?** Yes. They can make themselves
+  its lead, stop relying on the changed promise or mark the milestone delivered, and hand the team
+  back. All that was shaky turns firm, the lead isn't told, and only the history shows it. They can
+  also invite a second account with the lead's name. The alternatives are that nobody may appoint
+  themselves, or that a lead confirms what was dropped while they were away.
+- **Can a delivered milestone be shaky?** No, since it no longer relies on anything. Its lead's word
+  is enough, even while it's shaky or months early, and what relies on it then turns firm. The
+  alternative is to refuse that until its questions are answered.
+- **Is a lead mailed before they've joined?** Yes, with the promises' wording, even once their
+  invitation has expired. So a mistyped address keeps getting them, and Status doesn't say that the
+  lead has never signed in. The alternative is to mail only those who have joined.
 - **Does an acceptance outlast its lead?** No. A new lead never saw those promises, so they're asked
   about each one. Otherwise a manager could take a team, accept for it, and hand it back. If a
   lead gets their team back, their own acceptances count again, unless another has replaced them.
+  They then see what that lead accepted, and not what they did. A disabled lead's acceptances count
+  until their team is handed over.
 - **What if a promise changes and then changes back?** An acceptance is of words and a month, so it
   counts again. Whoever accepted the version in between is asked again.
 - **Is a milestone's title part of its wording?** Yes, since a new title can change what it means.
 - **Does a month that has passed make a milestone shaky?** No. It's marked overdue until its lead
   delivers, moves or withdraws it.
-- **Can a delivered milestone be shaky?** No, since it no longer relies on anything. Its lead's word
-  is enough to mark it delivered.
+- **Is a promise that's delivered early still too late?** Yes, since its month still counts. Its
+  lead has to reopen and move it. The alternative is to count the month of its delivery.
+- **Is a change of spacing inside a sentence a change?** Yes, though the two sides then read alike.
 - **Is delivering or reopening a milestone a change, for objections, waits and mail?** Yes. Whoever
   still has a question about it is asked afresh. It doesn't undo an acceptance.
 
@@ -33,13 +48,15 @@ The brief is silent on these. Each says what the app does today.
   later. So a changed promise makes everything further along shaky.
 - Every shaky milestone is waiting for someone's answer.
 - No milestone relies on itself, directly or through others.
-- Nothing is promised for a month that has already ended.
+- No milestone is added for a month that has already ended, or moved to one.
 - A milestone is never deleted or moved to another team, and its history is never rewritten.
 
 ## Other rules
 - A team has one lead, and one person may lead several teams. No two teams have the same name.
+- Two people may have the same name, and nobody's can be changed once they've joined. An admin who's
+  added by the settings is called Admin.
 - A month has ended once it has in every time zone. A promise can be for up to five years ahead.
-- An overdue promise can be reworded without moving its month.
+- An overdue promise can be reworded, or reopened, without moving its month.
 - A delivered or withdrawn promise can't be changed, but its lead can reopen it.
 - A title has up to 60 characters, a team's name 40, and a sentence or a note 300.
 - A title, a sentence, a name, an objection or a reply can't be just invisible characters.

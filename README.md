@@ -18,17 +18,20 @@ The proofs take Stet's store on trust, and say nothing about a call that panics 
 
 Of every mutation, including any that's added later:
 - Only a team's lead can add or change its milestones, or say what they rely on. Only a manager or an admin can add or change a team.
-- An acceptance is saved in the name of whoever gave it, and is of the promise as it stood then. Nobody can object or reply for a lead.
+- An acceptance is saved in the name of whoever gave it, and is of the promise as it stood then. Nobody can object or reply for a lead. "Lead" means whoever leads the team at that moment, and a manager can make that anyone, including themselves.
 - An action adds, renews or drops at most one reliance, and adds a line of history that names it. One that changes a milestone or a team leaves every reliance alone.
 - No milestone comes to rely on itself, directly or through others.
 - No team or milestone is deleted, no milestone changes teams, and a delivered or withdrawn promise stays as it is until it's reopened.
-- Nothing is promised for a month before the current one. Working out the current month is only tested.
+- No milestone is added for a month before the current one, or moved to one. An overdue one can still be reworded or reopened. Working out the current month is only tested.
 - A line of history names whoever acted, and is never changed. That the other actions each add one is only tested.
 
 Of Rely, Accept and Stop relying, which are the only ways to change a reliance from outside the State's own module:
 - Each leaves alone every reliance but the one that it names.
 - After Rely or Accept, the saved acceptance has just the title, wording and month that were sent as seen. That the page sends what it showed, and only for the button that was pressed, is only tested.
 - Rely and Accept go through exactly when the user leads a planned milestone, and has seen the current version of a promise that isn't withdrawn. For Rely it also mustn't make a loop, and for Accept the reliance has to be there.
+- Stop relying goes through exactly when the user leads a planned milestone that has the reliance, and sent the other milestone's current revision. That each change gives it a new revision is only tested.
+
+Of changing a promise: if that succeeds, the promise that it returns is saved, and so is any reason that was given.
 
 Of what the server sends, starting from saved rows that have no loop:
 - A planned milestone is firm exactly when all that it relies on is firm or delivered, accepted as it stands by its current lead, and due no later. So nothing behind a firm milestone, however far back, is withdrawn, changed or due after it. A delivered milestone has nothing behind it.
@@ -40,15 +43,17 @@ The proofs stop there. Drawing the answer is only tested.
 
 ## What's checked as it runs
 
-- The rules of every mutation above are checked again before a change is saved. The check for loops shares no code with Rely's refusal, and also runs at a start on rows that another release saved. Its search is proved to miss no loop. That it's run for each new reliance, and passes a roadmap that has no loop, is only tested.
+- The rules of every mutation above are checked again before a change is saved. The check for loops shares no code with Rely's refusal, and also runs at a start on rows that another release saved. It's proved to miss no loop there. That it's run for each new reliance, and passes a roadmap that has no loop, is only tested.
 - Two rules are checked on every change, and aren't proved: only a manager can set someone else's name, and only a milestone's lead's actions note when its waits began.
 
 ## What's only tested
 
-- Whose answer is awaited, since when, who is mailed, when an objection lapses, and the board's arrows. Runs of 150 drawn actions go to the real server, with handovers, disabled accounts, stale promises and restarts, and each step is compared with a model of NOTES.md. The runs have up to six milestones. A few also compare the standings on the screens.
+- Which questions an inbox lists, which promises Rely offers, whose answer is awaited, since when, who is mailed, when an objection lapses, and the board's arrows. Runs of 150 drawn actions go to the real server, with handovers, disabled accounts, stale promises and restarts, and each step is compared with a model of NOTES.md. The runs have up to six milestones. A few also compare the standings on the screens, and shorter ones move the server's clock both ways.
 - That visitors and people who have left learn nothing of the roadmap, and that only managers and admins see email addresses. No table is `Private`, since everyone who is signed in may read every row.
 - The screens, the mail and the accounts, with stale screens, races, lost replies and crashes.
-- The built server, on a chain of 1,000 milestones. Each query reads the whole roadmap, which took under 50 ms there. The board hasn't been tried at that size.
+- The built server, on a chain of 1,000 milestones. The roadmap's queries, a change and a handover are also held to a limit on their work, on six shapes of 10,000 reliances.
+
+Each query reads the whole roadmap. With 1,000 milestones and 3,000 reliances, one took 10 to 120 ms, and Chromium drew the board in under 2 s. Nothing limits how many milestones, changes or mails one lead can cause.
 
 ## Reading the code
 
