@@ -7,7 +7,7 @@ pub spec fn needs(db: State, id: Text, relied_id: Text) -> Bool {
   db.milestones.row(id)?.stage == :planned and relies(db, id, relied_id)
 }
 
-// The promise stands, is accepted as it stands by the current lead, and is due no later.
+// The promise stands, is accepted as it stands by the current lead, and is delivered or in time.
 pub spec fn is_settled(db: State, id: Text, relied_id: Text) -> Bool {
   db.milestones.row(id) is some(own)
     and db.milestones.row(relied_id) is some(relied)
@@ -15,7 +15,7 @@ pub spec fn is_settled(db: State, id: Text, relied_id: Text) -> Bool {
     and relied.stage != :withdrawn
     and accepted.promise == relied.promise
     and db.teams.row(own.team_id)?.lead_id == accepted.lead_id
-    and relied.promise.month <= own.promise.month
+    and (relied.stage == :delivered or relied.promise.month <= own.promise.month)
 }
 
 pub spec fn deserves_to_be_firm(db: State, firm: Set<Text>, id: Text) -> Bool {

@@ -73,6 +73,7 @@ pub fn trouble(plan: Plan, accepted: Acceptance, relied: Milestone) -> Trouble? 
   if relied.stage == :withdrawn { return :withdrawn }
   if accepted.promise != relied.promise { return :changed }
   if accepted.lead_id != plan.team.lead_id { return :new_lead }
+  if relied.stage == :delivered { return none }  // It's no longer due.
   if relied.promise.month > plan.milestone.promise.month { return :too_late }
   none
 }
@@ -180,19 +181,21 @@ pub spec fn is_settled(plans: Plans, plan: Plan, reliance: Reliance) -> Bool {
     and relied.milestone.stage != :withdrawn
     and reliance.accepted.promise == relied.milestone.promise
     and reliance.accepted.lead_id == plan.team.lead_id
-    and relied.milestone.promise.month <= plan.milestone.promise.month
+    and (relied.milestone.stage == :delivered
+      or relied.milestone.promise.month <= plan.milestone.promise.month)
 }
 
-// Each of these milestones relies on the next.
+// Each of these milestones relies on the next, which only a planned one can.
 spec fn is_chain(plans: Plans, ids: [Text]) -> Bool {
   every i in 1..ids.size {
     plans.get(ids[i - 1]) is some(plan)
+      and plan.milestone.stage == :planned
       and any reliance in plan.reliances { reliance.relied_id == ids[i] }
   }
 }
 
 // The harm would be to trust a firm milestone when, however far back, it needs something that has
-// been withdrawn, that comes after it, or that isn't what was accepted.
+// been withdrawn, that's still to come after it, or that isn't what was accepted.
 pub proof fn nothing_is_wrong_behind_a_firm_milestone(
   plans: Plans,
   firm: Set<Text>,
@@ -203,7 +206,8 @@ pub proof fn nothing_is_wrong_behind_a_firm_milestone(
   require plans.has(chain[0]) and firm.has(chain[0])
   claim plans.has(chain[depth]) and firm.has(chain[depth])
   claim plans[chain[depth]].milestone.stage != :withdrawn
-  claim plans[chain[depth]].milestone.promise.month <= plans[chain[0]].milestone.promise.month
+  claim plans[chain[depth]].milestone.stage == :delivered
+    or plans[chain[depth]].milestone.promise.month <= plans[chain[0]].milestone.promise.month
   claim every reliance in plans[chain[depth]].reliances {
     plans.get(reliance.relied_id)?.milestone.promise == reliance.accepted.promise
   }

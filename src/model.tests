@@ -50,7 +50,7 @@ pub fn Model.is_in_question(self, pair: Pair) -> Bool {
   is_settled = relied.stage != :withdrawn
     and reliance.accepted == relied.promise
     and reliance.accepted_by == @lead_of(pair.0)
-    and "{relied.promise.month}" <= "{own.promise.month}"
+    and (relied.stage == :delivered or "{relied.promise.month}" <= "{own.promise.month}")
   own.stage == :planned and not is_settled
 }
 

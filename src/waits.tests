@@ -1,9 +1,9 @@
 import server/scenarios { checkpoint, wait }
 import ./inbox
 import ./main { play }
-import ./milestones { changed, moved, promise_of, set_stage_of }
+import ./milestones { changed, moved, promise_of, promised, set_stage_of }
 import ./objections { objecting }
-import ./reliances { Chain, accepting, firm_chain }
+import ./reliances { Chain, accepting, firm_chain, rely }
 import ./teams { Lead }
 
 with scenarios
@@ -27,6 +27,7 @@ test "a lead can't restart their wait with something that doesn't settle the que
 test "a wait doesn't count the time when no answer was owed" {
   play(() => {
     Chain { ann, bo, cy, api, app, launch } = firm_chain()
+    rely(cy, launch, promised(ann, "Docs", "2027-05"))
     set_stage_of(bo, app, :delivered)
     _ = moved(ann, api, "2027-05")
     wait(2h)
@@ -40,8 +41,7 @@ test "a wait doesn't count the time when no answer was owed" {
 test "a wait starts again when an objection lapses" {
   play(() => {
     Chain { ann, bo, api, app, .. } = firm_chain()
-    _ = moved(bo, app, "2027-03")
-    bo.client.send(objecting(app, api))
+    bo.client.send(objecting(app, moved(ann, api, "2027-08")))
     wait(2h)
     set_stage_of(ann, api, :delivered)
     expect hours_waited(bo) == [0]

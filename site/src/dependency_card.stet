@@ -6,7 +6,7 @@ import ../../src/cards { Card }
 import ../../src/dependencies { Dependency }
 import ./answer_buttons { AnswerButtons }
 import ./comparison { Comparison }
-import ./standing { StandingBadge }
+import ./standing { StandingBadge, is_too_late }
 
 // `names_both` is for a screen that isn't about the milestone that relies.
 pub view DependencyCard(dependency: Dependency, names_both: Bool = false) {
@@ -94,7 +94,7 @@ pub fn describe(dependency: Dependency) -> Text {
   Dependency { relying, relied, accepted_by, question, .. } = dependency
   (title, own_title) = (relied.promise.title, relying.promise.title)
   lateness = "{title} is due in {month_text(relied.promise.month)}, after {own_title} in {month_text(relying.promise.month)}."
-  if_late = if relied.promise.month > relying.promise.month { " {lateness}" } else { "" }
+  if_late = if is_too_late(relied, relying) { " {lateness}" } else { "" }
   match question?.trouble {
     none => "{accepted_by} has accepted {title} as it stands."
     some(:withdrawn) => "{relied.team} has withdrawn {title}."

@@ -8,6 +8,7 @@ import ../../src/cards { Card }
 import ../../src/details
 import ../../src/reliances
 import ./comparison { Quote }
+import ./standing { is_too_late }
 
 const max_options = 50
 
@@ -63,7 +64,7 @@ view Offer(own: Card, offered: Card, on.back, on.accept) {
     }
   >
     <Quote promise={offered.promise} label="{offered.team} promises"/>
-    if offered.promise.month > own.promise.month {
+    if is_too_late(offered, own) {
       <p class="alert warning">
         "That's after your own {month_text(own.promise.month)}, so yours will be shaky until one of them moves."
       </p>

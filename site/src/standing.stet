@@ -1,6 +1,11 @@
 // How a milestone's standing is shown, wherever it appears.
 import icons { Icon }
-import ../../src/cards { Standing }
+import ../../src/cards { Card, Standing }
+
+// A delivered promise is no longer due.
+pub fn is_too_late(relied: Card, relying: Card) -> Bool {
+  relied.standing != :delivered and relied.promise.month > relying.promise.month
+}
 
 pub table label(standing: Standing) -> Str {
   :firm      => "Firm"
