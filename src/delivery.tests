@@ -1,9 +1,13 @@
-// What delivering a milestone does to those that rely on it.
+// When a milestone can be delivered, and what that does to those that rely on it.
+import calls { Edit }
+import tasks
 import test_tabs { css }
 import server/scenarios
+import ./history
 import ./inbox
 import ./main { play }
-import ./milestones { moved, promised, set_stage_of }
+import ./milestones { moved, promise_of, promised, reworded, seen_now, set_stage_of }
+import ./objections { objecting, replying }
 import ./reliances { Chain, accepting, firm_chain }
 import ./roadmap { shaky }
 
@@ -44,5 +48,44 @@ test "a lead isn't warned about the month of a promise that's been delivered" {
     expect tab.count(css("dialog .alert")) == 0
     tab.click("Accept and rely on it")
     expect shaky().is_empty() and tab.count(css(".dependency")) == 2
+  })
+}
+
+test "a milestone can't be delivered with a question of its own, even one that's objected to" {
+  play(() => {
+    Chain { ann, bo, cy, api, app, launch } = firm_chain()
+    less = reworded(ann, api)
+    refusal = "Settle the question about “API” before you mark this delivered."
+    tab = bo.client.open_tab("/milestones/{app.id}")
+    tab.click("Mark delivered")
+    expect tab.is_visible(refusal)
+    expect bo.client.send(Server.history.list(app.id)).size == 2
+
+    bo.client.send(objecting(app, less))
+    expect set_stage_of(bo, app, :delivered) fails e and e.message == refusal
+    set_stage_of(cy, launch, :delivered)  // It's shaky only from further back.
+    ann.client.send(replying(app, less))
+    expect set_stage_of(bo, app, :delivered) fails e and e.message == refusal
+
+    bo.client.send(accepting(app, less))
+    set_stage_of(bo, app, :delivered)
+  })
+}
+
+test "a delivery that races with a change only goes through if it came first" {
+  play(() => {
+    Chain { ann, bo, api, app, .. } = firm_chain()
+    delivering = Server.milestones.set_stage(app.id, seen_now(app), :delivered)
+    change = Edit.of(api.promise, promise_of("Less", "2027-04"))
+    simulate(only: [], () => {
+      _ = tasks.map_index(2, i => match i {
+        0 => bo.client.post_call(delivering)
+        else => ann.client.post_call(Server.milestones.revise(api.id, change, ""))
+      })
+    })
+
+    latest = [app, api].map(it => copy bo.client.send(Server.history.list(it.id))[0])
+    expect latest[0].id < latest[1].id
+    expect shaky().is_empty() == (latest[0].deed == :staged(:delivered))
   })
 }

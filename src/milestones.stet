@@ -5,8 +5,10 @@ import unicode
 import server/backend { Tx }
 import ../share/promise { Promise, current_month, month_text, months_offered }
 import ./access
+import ./brief
 import ./notices
 import ./state { Milestone, State }
+import ./survey
 import ./visible { check_is_visible }
 import ./waits
 
@@ -72,10 +74,19 @@ export mutation set_stage(
   revision: Seen<Text>,
   stage: Stage,
 ) {
+  // Nothing but a question of its own keeps a lead from delivering, and nothing from withdrawing.
+  claim if (old db).milestones.row(id) is some(own) and own.stage == :planned {
+    succeeds
+      == ((old db).teams.row(own.team_id)?.lead_id == tx.user_id
+        and own.revision == revision.value
+        and (stage != :delivered or brief.has_nothing_to_answer(old db, id)))
+  }
+
   saved = access.own_milestone(db, tx, id)
   revision.check_unchanged(saved.revision)
   if stage == saved.stage { return }
   if stage != :planned { check_is_planned(saved) }
+  if stage == :delivered { check_has_no_question(db, id) }
 
   before = copy db
   waits.note_starts(edit db, tx, id)
@@ -90,6 +101,14 @@ pub fn check_is_planned(milestone: Milestone) {
       "“{milestone.promise.title}” has been {milestone.stage.name}. Reopen it first."
     )
   }
+}
+
+fn check_has_no_question(db: State, id: Str) {
+  [question, ..] = survey.own_questions(db, id) else return
+  relied = db.milestones.get(question.relied_id) else panic("a milestone is never deleted")
+  fail calls.invalid(
+    "Settle the question about “{relied.promise.title}” before you mark this delivered."
+  )
 }
 
 fn check_words(promise: Promise) {

@@ -29,6 +29,10 @@ pub fn moved(lead: Lead, known: Known, month: Str) -> Known {
   changed(lead, known, Promise { ..known.promise, month: YearMonth.parse(month) else never })
 }
 
+pub fn reworded(lead: Lead, known: Known) -> Known {
+  changed(lead, known, Promise { ..known.promise, wording: "Less of {known.promise.wording}" })
+}
+
 pub fn seen_now(known: Known) -> Seen<Text> {
   Seen.of(signed_in("admin").send(Server.details.get(known.id)).revision)
 }

@@ -105,6 +105,7 @@ pub fn Model.is_valid(self, action: Action) -> Bool {
     :hand_over(team, lead) => lead == @leads[team] or not @disabled.has(lead)
     :set_disabled(name, _) => name != manager
     :revise(milestone, _) => @milestones[milestone].stage == :planned
+    :set_stage(milestone, :delivered) if @has_own_question(milestone) => false
     :set_stage(milestone, stage) =>
       stage == :planned or [Stage.planned, stage].has(@milestones[milestone].stage)
     :rely((own, relied), seen) =>
@@ -114,6 +115,10 @@ pub fn Model.is_valid(self, action: Action) -> Bool {
     :object(pair, is_stale) => @is_in_question(pair) and not is_stale and not @awaits_reply(pair)
     :reply(pair) => @is_in_question(pair) and @awaits_reply(pair)
   }
+}
+
+fn Model.has_own_question(self, milestone: Int) -> Bool {
+  @pairs().any(pair => pair.0 == milestone and @is_in_question(pair))
 }
 
 fn Model.is_on_offer(self, milestone: Int, seen: Promise) -> Bool {

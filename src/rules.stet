@@ -34,6 +34,13 @@ fn promises_no_past_month(before: State, after: State, now: Moment) -> Bool {
   )
 }
 
+fn delivers_nothing_in_question(before: State, after: State) -> Bool {
+  after.milestones.all_changes(before.milestones, (id, was, now) => {
+    is_delivery = now?.stage == :delivered and was?.stage != :delivered
+    not is_delivery or (was?.stage == :planned and survey.own_questions(before, id).is_empty())
+  })
+}
+
 // ## Reliances
 
 fn State.leads_milestone(self, user_id: Str, id: Str) -> Bool {

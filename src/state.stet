@@ -8,6 +8,7 @@ import server/store
 import ../share/promise { Promise, Sentence, current_month }
 import ./loops { has_no_loop }
 import ./roles { Role }
+import ./survey
 
 // A form shows the message that follows each `where`.
 pub type UserName = Text
@@ -134,6 +135,12 @@ pub State is saved_state.Stored {
       promises_no_past_month(before, after, tx.now),
     )
     proved require kept_months
+
+    kept_questions = tx.keeps_rule(
+      "no milestone is delivered while it has a question of its own",
+      delivers_nothing_in_question(before, after),
+    )
+    proved require kept_questions
 
     kept_reliances = tx.keeps_rule(
       "only its lead can say what a milestone relies on",

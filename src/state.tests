@@ -116,6 +116,19 @@ test "nothing is promised for a month that has ended" {
     == "nothing is promised for a month that has ended"
 }
 
+test "no milestone is delivered while it has a question of its own" {
+  expect staging("ann", "api", :delivered) is none
+  expect staging("bo", "app", :withdrawn) is none
+  expect staging("bo", "app", :delivered)
+    == "no milestone is delivered while it has a question of its own"
+}
+
+fn staging(user_id: Str, id: Str, stage: Stage) -> Text? {
+  broken_rule(user_id, db => {
+    _ = db.milestones.update(id, it => { it.stage = stage })
+  })
+}
+
 test "only its lead can say what a milestone relies on" {
   rule = "only its lead can say what a milestone relies on"
   expect broken_rule("bo", db => drop_api(edit db)) is none

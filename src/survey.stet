@@ -2,6 +2,7 @@
 part proofs/survey
 
 import ../share/graph
+import ./brief
 import ./firmness { Plan, Plans, Reliance, Trouble, are_forward }
 import ./loops
 import ./state { Objection, State, Team }
@@ -107,6 +108,20 @@ fn questions_about(plans: Plans, id: Str, plan: Plan) -> List<Question> {
     if question_about(id, plan, reliance, plans[reliance.relied_id]) is some(question) {
       questions.push(question)
     }
+  }
+
+  questions
+}
+
+// The questions about one milestone's own reliances, whoever has to answer them.
+pub fn own_questions(db: State, id: Str) -> List<Question> {
+  claim result.is_empty() == brief.has_nothing_to_answer(db, id)
+
+  plan = Plan.load(db, id) else return []
+  var questions = List<Question>()
+  for reliance in plan.reliances {
+    relied = Plan.load(db, reliance.relied_id) else panic("a milestone is never deleted")
+    if question_about(id, plan, reliance, relied) is some(question) { questions.push(question) }
   }
 
   questions

@@ -1,21 +1,13 @@
 // When a lead's wait began. That's mostly the time of someone else's change, but their own can
 // raise a question too. A milestone's row doesn't say whether one did, so they're noted here.
 import server/backend { Tx }
-import ./firmness { Plan }
 import ./state { State }
 import ./survey
 
 // Call this before changing a milestone. A wait that has begun keeps its start, and any that the
 // change brings about starts now.
 pub fn note_starts(edit db: State, tx: Tx, id: Str) {
-  plan = Plan.load(db, id) else panic("the caller has found it")
-  var starts = Map<Text, Moment>()
-  for reliance in plan.reliances {
-    relied = Plan.load(db, reliance.relied_id) else panic("a milestone is never deleted")
-    question = survey.question_about(id, plan, reliance, relied) else continue
-    starts[reliance.relied_id] = question.since
-  }
-
+  starts = Map.of(survey.own_questions(db, id), it => (copy it.relied_id, it.since))
   for key in db.reliances.all().under(id).keys() {
     db.wait_starts.put(key, starts.get(key.1) else tx.now)
   }
