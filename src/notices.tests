@@ -2,11 +2,11 @@ import server/scenarios { checkpoint, kill, last_as_reply, move_clock, set_peer,
 import ./account { signed_in }
 import ./firmness { sample_plans }
 import ./main { play }
-import ./milestones { moved, promised, set_stage_of }
+import ./milestones { moved, promised, reworded, set_stage_of }
 import ./objections { objecting, replying }
 import ./reliances { Chain, accepting, firm_chain, rely }
 import ./teams { hand_over }
-import ./people
+import ./people { invite_only }
 
 with scenarios
 
@@ -100,4 +100,19 @@ test "a notice that an earlier release queued has the questions of its time" {
   expect notice.open_questions(plans).map(it => copy it.relied_id) == ["api"]
   plans["api"].milestone.changed_at = Moment.epoch() + 1h
   expect notice.open_questions(plans).is_empty()
+}
+
+test "a lead who hasn't joined gets only their invitation, and later no mail that they missed" {
+  play(() => {
+    (Chain { ann, bo, api, .. }, since) = (firm_chain(), checkpoint())
+    dee = invite_only("dee")
+    hand_over(bo.team_id, dee.id)
+    less = reworded(ann, api)
+    wait(1m)
+    _ = dee.join()
+    wait(1h)
+    expect since.outgoing_calls("MAIL dee@example.com").size == 1
+    expect only_mail("dee", () => { _ = reworded(ann, less) })[0]
+      == "App relies on API. That has changed."
+  })
 }

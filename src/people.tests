@@ -11,10 +11,22 @@ import ./teams { hand_over }
 
 // Returns someone whom the admin has invited, and their account's id.
 pub fn invited(name: Str, role: Role = :member) -> (TestClient, Text) {
+  invitee = invite_only(name, role)
+  (invitee.join(), invitee.id)
+}
+
+// Someone who has been mailed an invitation, and hasn't used it.
+pub data Invitee { name: Text, id: Text, code: Text }
+
+pub fn invite_only(name: Str, role: Role = :member) -> Invitee {
   (admin, since) = (signed_in("admin"), checkpoint())
   admin.send(Server.people.invite(name, "{name}@example.com", role))
-  anonymous().send(Server.reset.set_password(mailed_code(name, since), "a-password"))
-  (signed_in(name), id_of(admin, name))
+  Invitee { name, code: mailed_code(name, since), id: id_of(admin, name) }
+}
+
+pub fn Invitee.join(self) -> TestClient {
+  anonymous().send(Server.reset.set_password(@code, "a-password"))
+  signed_in(@name)
 }
 
 fn id_of(staff: TestClient, name: Str) -> Text {
