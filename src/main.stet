@@ -11,7 +11,10 @@ import server/compression
 import server/config
 import server/earlier_pages
 import server/http
+import server/mail
 import server/saved_state
+import ./account_mail
+import ./notices
 import ./people
 import ./reliances
 import ./routes
@@ -21,6 +24,9 @@ import ./state { database }
 claim never uses state.State.put_reliance except [reliances.add, reliances.accept]
 claim never uses state.State.remove_reliance except [reliances.end]
 claim never uses calls.Seen.of
+
+// The mail for accounts has just a code or a link, and `notices.send` claims who gets the rest.
+claim never uses mail.Transport except [account_mail.send_codes, account_mail.send_links, notices.send]
 
 fn main() {
   system.private_file_modes()  // so that this machine's other users can't read what it saves

@@ -18,6 +18,7 @@ pub type Action =
   | reply(pair: Pair)
   | hand_over(team: Int, lead: Text)
   | set_disabled(name: Text, is_disabled: Bool)
+  | join(name: Text)
 
 pub const manager = "meg"
 
@@ -30,6 +31,7 @@ pub data Reliance { accepted: Promise, accepted_by: Text, dispute: Dispute = :qu
 pub data Model {
   leads: List<Text>,  // by team
   disabled: List<Text> = [],
+  yet_to_join: List<Text> = [],
   milestones: List<Milestone> = [],
   reliances: Map<Pair, Reliance> = Map(),
   asked_in: Map<Pair, Int> = Map(),  // The step that last asked a lead about each reliance.
@@ -92,16 +94,21 @@ pub fn Model.entitled_to(self, action: Action) -> Text {
       @lead_of(pair.0)
     :reply(pair) => @lead_of(pair.1)
     :hand_over(_, _) | :set_disabled(_, _) => manager
+    :join(name) => name
   }
 }
 
 pub fn Model.allows(self, actor: Str, action: Action) -> Bool {
-  actor == @entitled_to(action) and not @disabled.has(actor) and @is_valid(action)
+  actor == @entitled_to(action) and (@can_sign_in(actor) or action is :join(_)) and @is_valid(action)
+}
+
+pub fn Model.can_sign_in(self, name: Str) -> Bool {
+  not @disabled.has(name) and not @yet_to_join.has(name)
 }
 
 pub fn Model.is_valid(self, action: Action) -> Bool {
   match action {
-    :promise(_, _) => true
+    :promise(_, _) | :join(_) => true
     :hand_over(team, lead) => lead == @leads[team] or not @disabled.has(lead)
     :set_disabled(name, _) => name != manager
     :revise(milestone, _) => @milestones[milestone].stage == :planned
@@ -135,7 +142,7 @@ fn Model.needs(self, start: Int, end: Int) -> Bool {
 // Each lead whom a step mails, and how many questions their one mail has.
 pub fn Model.mailed_in(self, step: Int, actor: Str) -> List<(Text, Int)> {
   asked = @pairs().filter(pair => @asked_in.get(pair) == step).filter_map(pair => @answerer(pair))
-  told = Set.of(asked).into_list().filter(lead => lead != actor and not @disabled.has(lead))
+  told = Set.of(asked).into_list().filter(lead => lead != actor and @can_sign_in(lead))
   told.map(lead => (copy lead, asked.count(it => it == lead))).sorted()
 }
 
@@ -166,6 +173,7 @@ fn Model.apply(edit self, actor: Str, action: Action) {
     :hand_over(team, lead) => @hand_over(team, lead)
     :set_disabled(name, true) => @disabled.push(name)
     :set_disabled(name, false) => @disabled.retain(it => it != name)
+    :join(name) => @yet_to_join.retain(it => it != name)
   }
 }
 

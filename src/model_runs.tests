@@ -1,7 +1,9 @@
 // Long runs of drawn actions, sent to the real server and compared with the model after each one.
 import calls { Edit, Seen }
 import random { Rng }
-import server/scenarios { Checkpoint, TestClient, checkpoint, kill, move_clock, start, wait }
+import server/scenarios {
+  Checkpoint, TestClient, anonymous, checkpoint, kill, move_clock, start, wait,
+}
 import ../share/promise { Promise }
 import ./account { signed_in }
 import ./dependencies { Dependency }
@@ -11,11 +13,11 @@ import ./main { play }
 import ./milestones { promise_of }
 import ./model { Action, Model, Pair, manager }
 import ./objections
-import ./people { invited }
+import ./people { Invitee, invite_only, invited }
 import ./reliances
 import ./roadmap { Health }
 import ./status
-import ./teams { TeamDetails, lead_of }
+import ./teams { TeamDetails }
 
 with scenarios
 
@@ -33,7 +35,7 @@ test "the server agrees with the model through a long run of actions" (seed: u32
       run.check_board()
       run.check_status()
       if not run.ids.is_empty() { run.check_details(rng.below(run.ids.size)) }
-      run.check_inbox(pick(edit rng, names.filter(it => not run.model.disabled.has(it))))
+      run.check_inbox(pick(edit rng, names.filter(it => run.model.can_sign_in(it))))
     }
   })
 }
@@ -68,7 +70,11 @@ fn draw_action(edit rng: Rng, model: Model) -> Action {
     return :promise(team, draw_promise(edit rng))
   }
 
-  if rng.below(40) == 0 { return :set_disabled(pick(edit rng, names), true) }
+  if model.yet_to_join.first() is some(name) and rng.below(30) == 0 { return :join(name) }
+  if rng.below(40) == 0 {
+    return :set_disabled(pick(edit rng, names.filter(it => not model.yet_to_join.has(it))), true)
+  }
+
   if model.disabled.first() is some(name) and rng.below(8) == 0 {
     return :set_disabled(name, false)
   }
@@ -104,25 +110,32 @@ fn draw_action(edit rng: Rng, model: Model) -> Action {
 
 // The lists of ids are in the model's order.
 pub type Run {
-  pub readonly model: Model = Model { leads: [] },
+  pub readonly model: Model,
   clients: Map<Text, TestClient> = Map(),  // by name
   person_ids: Map<Text, Text> = Map(),     // by name
+  invitees: Map<Text, Invitee> = Map(),    // by name
   team_ids: List<Text> = [],
   pub readonly ids: List<Text> = [],
   step_starts: List<Int> = [],  // in milliseconds
 }
 
+// Cy leads a team from the start, but has yet to join.
 pub fn Run.new() -> Run {
-  var run = Run {}
+  var run = Run { model: Model { leads: [], yet_to_join: ["cy"] } }
+  (client, id) = invited(manager, :manager)
   for name in names.filter(it => it != manager) {
-    lead = lead_of("Team {name}", name)
+    lead = invite_only(name)
     run.model.leads.push(name)
-    run.team_ids.push(lead.team_id)
-    run.clients[name] = lead.client
+    run.team_ids.push(client.send(Server.teams.add(TeamDetails {
+      name: "Team {name}",
+      lead_id: lead.id,
+    })))
+
+    run.clients[name] = if run.model.can_sign_in(name) { lead.join() } else { anonymous() }
     run.person_ids[name] = lead.id
+    run.invitees[name] = lead
   }
 
-  (client, id) = invited(manager, :manager)
   run.clients[manager] = client
   run.person_ids[manager] = id
   run
@@ -130,7 +143,8 @@ pub fn Run.new() -> Run {
 
 pub fn Run.take_drawn_step(edit self, edit rng: Rng) {
   action = draw_action(edit rng, @model)
-  actor = if rng.below(12) == 0 { pick(edit rng, names) } else { @model.entitled_to(action) }
+  is_anyone = rng.below(12) == 0 and action is not :join(_)
+  actor = if is_anyone { pick(edit rng, names) } else { @model.entitled_to(action) }
   @act(actor, action)
 }
 
@@ -141,7 +155,7 @@ fn Run.act(edit self, actor: Str, action: Action) {
     @send(actor, action)
     true
   } catch e {
-    if @model.disabled.has(actor) {
+    if not @model.can_sign_in(actor) {
       expect e.kind is :signed_out
     } else {
       expect e.kind is :invalid | :forbidden or e.code == "changed_elsewhere"
@@ -188,6 +202,7 @@ fn Run.send(edit self, actor: Str, action: Action) {
       client.send(Server.people.set_disabled(@person_ids[name], is_disabled))
       if not is_disabled { @clients[name] = signed_in(name) }
     }
+    :join(name) => @clients[name] = @invitees[name].join()
   }
 }
 

@@ -5,6 +5,7 @@ import smtp
 import server/backend { Tx }
 import server/jobs
 import server/mail
+import server/members
 import ../share/promise { month_text }
 import ./firmness { Plans }
 import ./mail_settings { Mailer }
@@ -56,6 +57,11 @@ pub fn send_all() {
 }
 
 fn send(mailer: Mailer, site_url: Href, notice: Notice) {
+  // An address that's only been invited may be a stranger's.
+  claim before mail.try_send(_, _) {
+    last members.Members.get(_, _) returned some(receiver) and not receiver.invited
+  }
+
   lead = database.members().get(notice.lead_id) else return
   plans = firmness.load_plans(database.state())
   questions = notice.open_questions(plans)
