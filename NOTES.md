@@ -7,6 +7,7 @@ There are none.
 
 ### Who may see and do what
 - A visitor sees only the sign-in form. Nobody joins without an invitation.
+- Nobody who hasn't joined learns anything that's on the roadmap, even by mail.
 - Everyone who is signed in sees the whole roadmap and its history.
 - Only managers and admins see email addresses, invite people, add teams and choose their leads.
   Only admins give roles.
@@ -62,7 +63,8 @@ There are none.
 - An objection is only set aside while the objector's own milestone is finished, or has moved late
   enough. If they reopen it or move it back, the promiser is asked again.
 - A lead gets one email when someone else's change, withdrawal, objection, reply or handover needs
-  their answer, unless their account is disabled.
+  their answer, unless their account is disabled or they haven't joined. When they join, their
+  questions are in their inbox, and missed mail isn't sent.
 - A lead's wait is counted from the latest of those, or from when their own action raised the
   question. Rewording their milestone, or accepting a promise that's too late, doesn't restart it.
 - The board hides what was delivered for an earlier month, and what's withdrawn and no longer relied

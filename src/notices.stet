@@ -36,6 +36,9 @@ pub fn tell_leads(before: State, db: State, edit tx: Tx) {
   raised = new_questions(before, db)
   for lead_id in Set.of(raised.map(question => copy question.lead_id)) {
     if lead_id == tx.user_id { continue }
+
+    // `send` checks this too, but they might have joined by then, and missed mail isn't sent.
+    if tx.members.get(lead_id)?.invited == true { continue }
     asked = raised.filter(it => it.lead_id == lead_id).map(it => Asked(it))
     Notices {}.add(edit tx, lead_id, Notice { lead_id, asked_at: tx.now, asked })
   }
@@ -65,7 +68,7 @@ fn send(mailer: Mailer, site_url: Href, notice: Notice) {
   lead = database.members().get(notice.lead_id) else return
   plans = firmness.load_plans(database.state())
   questions = notice.open_questions(plans)
-  if lead.disabled or questions.is_empty() { return }
+  if lead.disabled or lead.invited or questions.is_empty() { return }
 
   address =
     smtp.Address.parse_international(lead.name) else fail jobs.give_up(error.other("bad address"))

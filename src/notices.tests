@@ -116,3 +116,16 @@ test "a lead who hasn't joined gets only their invitation, and later no mail tha
       == "App relies on API. That has changed."
   })
 }
+
+test "missed mail isn't sent to a lead who joins while the relay is down" {
+  play(() => {
+    (Chain { bo, .. }, dee) = (firm_chain(), invite_only("dee"))
+    set_peer("smtp", :down, optional: true)
+    hand_over(bo.team_id, dee.id)
+    _ = dee.join()
+    since = checkpoint()
+    set_peer("smtp", :ok)
+    wait(1h)
+    expect since.outgoing_calls("MAIL").is_empty()
+  })
+}
