@@ -69,4 +69,6 @@ There are none.
   question. Rewording their milestone, or accepting a promise that's too late, doesn't restart it.
 - The board hides what was delivered for an earlier month, and what's withdrawn and no longer relied
   on, until someone asks to see what's finished.
+- Someone can be given a team before they've joined. Teams then says that they haven't, and so does
+  Status while anything is waiting for them.
 - A lead's invitation can't be withdrawn until their team has another lead.

@@ -23,6 +23,7 @@ test "each route keeps users apart" with scenarios {
     :shared("/_calls/roadmap/*"),
     :shared("/_calls/status/get"),
     :shared("/_calls/teams/departed_leads"),
+    :shared("/_calls/teams/invited_leads"),
     :shared("/_calls/teams/list"),
     :shared_input("POST /_calls/reliances/add", "relied_id"),  // A lead may rely on any promise.
   ])

@@ -1,12 +1,13 @@
 import test_tabs { BrowserTab, css }
-import server/scenarios { wait }
+import server/scenarios { becomes_true, wait }
 import ./account { signed_in }
 import ./company { company }
 import ./main { play }
-import ./milestones { promised }
+import ./milestones { promised, reworded }
 import ./objections { objecting }
-import ./people { invited }
-import ./reliances { rely }
+import ./people { invite_only, invited }
+import ./reliances { Chain, firm_chain, rely }
+import ./teams { hand_over }
 
 with scenarios, test_tabs
 
@@ -61,6 +62,24 @@ test "a manager is told when the roadmap is waiting for someone who has left" {
     expect tab.has_text(css(".leads article", showing: "Marco"), "Their account is disabled.")
     tab.click("Their team needs a new lead.")
     expect tab.has_text(css(".teams li", showing: "Needs a new lead"), "Payments")
+  })
+}
+
+test "Status and Teams say that a lead hasn't joined, until they have" {
+  play(() => {
+    (Chain { ann, bo, api, .. }, dee) = (firm_chain(), invite_only("dee"))
+    hand_over(bo.team_id, dee.id)
+    _ = reworded(ann, api)
+    (status_tab, teams_tab) = (ann.client.open_tab("/status"), ann.client.open_tab("/teams"))
+    expect status_tab.texts(css("tbody td:nth-child(5)")) == ["", "dee", "dee"]
+    expect status_tab.has_text(css(".leads article", showing: "dee"), "They haven't joined yet.")
+    expect teams_tab.has_text(css(".teams li", showing: "Lead hasn't joined yet"), "Mobile")
+
+    inbox_tab = dee.join().open_tab("/inbox")
+    expect inbox_tab.texts(css("#to-answer h3")) == ["App relies on API"]
+    for tab in [status_tab, teams_tab] {
+      expect becomes_true(15s, () => not tab.screen().contains("joined"))
+    }
   })
 }
 

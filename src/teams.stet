@@ -26,8 +26,16 @@ export query list(user: User, db: State) -> List<Team> {
 
 // The ids of the leads whose accounts are disabled. A query that takes `db` can't read accounts.
 export query departed_leads(user: User) -> List<Text> {
-  lead_ids = access.teams(database.state(), user).map((_, team) => copy team.lead_id)
-  lead_ids.filter(id => database.members().get(id)?.disabled == true)
+  lead_ids(user).filter(id => database.members().get(id)?.disabled == true)
+}
+
+// The same, for those who haven't joined yet.
+export query invited_leads(user: User) -> List<Text> {
+  lead_ids(user).filter(id => database.members().get(id)?.invited == true)
+}
+
+fn lead_ids(user: User) -> List<Text> {
+  access.teams(database.state(), user).map((_, team) => copy team.lead_id)
 }
 
 export mutation add(_manager: Staff, edit db: State, edit tx: Tx, details: TeamDetails) -> Text {

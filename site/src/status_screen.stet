@@ -10,6 +10,7 @@ import ./milestone_table { MilestoneTable }
 view StatusScreen() at "/status" in Shell {
   live report = await Server.status.get()
   live departed = await Server.teams.departed_leads()
+  live invited = await Server.teams.invited_leads()
   live planned = @report.planned
 
   <title>"Status"</title>
@@ -33,7 +34,7 @@ view StatusScreen() at "/status" in Shell {
     if @report.awaited.is_empty() { <p class="muted">"Nobody owes an answer."</p> }
     <div class="leads">
       for lead in @report.awaited {
-        <LeadCard lead={lead} has_left={@departed.has(lead.id)}/>
+        <LeadCard lead={lead} has_left={@departed.has(lead.id)} is_invited={@invited.has(lead.id)}/>
       }
     </div>
   </section>
@@ -43,7 +44,7 @@ view StatusScreen() at "/status" in Shell {
   </section>
 }
 
-view LeadCard(lead: AwaitedLead, has_left: Bool) {
+view LeadCard(lead: AwaitedLead, has_left: Bool, is_invited: Bool) {
   <article class="card">
     <div class="row">
       <Avatar name={lead.name}/>
@@ -52,6 +53,7 @@ view LeadCard(lead: AwaitedLead, has_left: Bool) {
         "{lead.held_up_count.with_noun("milestone", "milestones")} waiting"
       </span>
     </div>
+    if is_invited { <p class="warning">"They haven't joined yet."</p> }
     if has_left {
       <p class="danger">
         "Their account is disabled. " <a href="/teams">"Their team needs a new lead."</a>

@@ -11,6 +11,7 @@ import ./layout { Field, Shell }
 view TeamsScreen() at "/teams" in Shell {
   live all_teams = await Server.teams.list()
   live departed = await Server.teams.departed_leads()
+  live invited = await Server.teams.invited_leads()
   live is_manager = await Server.account.is_staff()
   var is_adding = false
 
@@ -37,18 +38,20 @@ view TeamsScreen() at "/teams" in Shell {
         team={team}
         may_edit={@is_manager}
         has_lead_left={@departed.has(team.details.lead_id)}
+        is_lead_invited={@invited.has(team.details.lead_id)}
       />
     }
   </ul>
   if @is_adding { <NewTeamDialog on.close={@is_adding = false}/> }
 }
 
-view TeamRow(team: Team, may_edit: Bool, has_lead_left: Bool) {
+view TeamRow(team: Team, may_edit: Bool, has_lead_left: Bool, is_lead_invited: Bool) {
   var is_editing = false
 
   <li>
     <Avatar name={team.lead}/>
     <div><strong>{team.details.name}</strong><small>"Led by {team.lead}"</small></div>
+    if is_lead_invited { <span class="badge warning">"Lead hasn't joined yet"</span> }
     if has_lead_left { <span class="badge danger">"Needs a new lead"</span> }
     if team.is_mine { <span class="badge primary">"Your team"</span> }
     if may_edit {
