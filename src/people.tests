@@ -1,5 +1,5 @@
 import test_tabs { open_tab }
-import server/scenarios { TestClient, anonymous, checkpoint }
+import server/scenarios { TestClient, anonymous, checkpoint, wait }
 import ./account { mailed_code, signed_in }
 import ./details
 import ./main { play }
@@ -81,5 +81,25 @@ test "a former lead can't be deleted, since their acceptances still name them" w
     admin.send(Server.people.set_disabled(bo.id, each(false, true)))
     expect admin.send(Server.people.withdraw(bo.id)) fails e and e.code == "in_use"
     expect admin.send(Server.details.get(app.id)).relies_on[0].accepted_by == "bo"
+  })
+}
+
+test "a manager can't invite a second Bo, but can invite the same address again" with scenarios {
+  play(() => {
+    (_, (meg, _)) = (invited("Bo"), invited("meg", :manager))
+    since = checkpoint()
+    expect meg.send(Server.people.invite("bo", "other@example.com", :member)) fails e
+      and e.message == "Someone else has that name."
+    wait(1m)
+    expect since.outgoing_calls("MAIL").is_empty()
+
+    for _ in 0..2 {
+      meg.send(Server.people.invite("Dee", "dee@example.com", :member))
+      wait(1m)
+    }
+
+    expect since.outgoing_calls("MAIL dee@example.com").size == 2
+    expect meg.send(Server.people.invite("Dee", "other@example.com", :member)) fails e
+      and e.message == "Someone else has that name."
   })
 }
