@@ -1,3 +1,4 @@
+import tasks
 import test_tabs { open_tab }
 import server/scenarios { TestClient, anonymous, checkpoint, wait }
 import ./account { mailed_code, signed_in }
@@ -101,5 +102,54 @@ test "a manager can't invite a second Bo, but can invite the same address again"
     expect since.outgoing_calls("MAIL dee@example.com").size == 2
     expect meg.send(Server.people.invite("Dee", "other@example.com", :member)) fails e
       and e.message == "Someone else has that name."
+  })
+}
+
+// Each row has the ways to spell one name.
+const spellings: List<List<Text>> = [
+  ["Zoé", " ZOÉ\u{a0}", "zoe\u{301}"],
+  ["Zoe", "zoe ", "ZOE"],
+  ["Admin", "admin", " Admin"],
+]
+
+type Account = invited | expired | joined | disabled | deleted
+
+test "an invitation is refused just when its name is another person's" with scenarios {
+  set_time_limit(5m)
+  play(() => {
+    (zoe, account_is) = (invite_only("zoe"), Account.all[each(0..5)])
+    if account_is is :joined | :disabled { _ = zoe.join() }
+    if account_is is :expired { wait(24h * 8) }
+    admin = signed_in("admin")
+    if account_is is :disabled { admin.send(Server.people.set_disabled(zoe.id, true)) }
+    if account_is is :deleted { admin.send(Server.people.withdraw(zoe.id)) }
+
+    // Inviting an address again can change its name.
+    is_new_address = each(false, true)
+    if not is_new_address { _ = invite_only("other") }
+    row = each(0..3)
+    is_taken = [false, account_is != :deleted, true][row]
+    for name in spellings[row] {
+      everyone = admin.send(Server.people.list())
+      reply = admin.post_call(Server.people.invite(name, "other@example.com", :member))
+      expect reply.status() == if is_taken { 400 } else { 200 }
+      expect (admin.send(Server.people.list()) == everyone) == is_taken
+      expect admin.send(
+        Server.people.invite(spellings[row][0], "third@example.com", :member)
+      ) fails e and e.message == "Someone else has that name."
+    }
+  })
+}
+
+test "of two invitations with one name at the same moment, just one succeeds" with scenarios {
+  play(() => {
+    admin = signed_in("admin")
+    simulate(only: [], () => {
+      statuses = tasks.map_index(2, i => {
+        admin.post_call(Server.people.invite("Dee", "dee{i}@example.com", :member)).status()
+      })
+
+      expect statuses.sorted() == [200, 400]
+    })
   })
 }
