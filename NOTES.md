@@ -28,8 +28,10 @@ There are none.
 
 ## Other rules
 - A team has one lead, and one person may lead several teams. No two teams have the same name.
-- Two people may have the same name, and nobody's can be changed once they've joined. An admin who's
-  added by the settings is called Admin.
+- An invitation is refused if another person has its name, even one who's invited or disabled. As
+  with teams, case and spaces at the ends don't count. People who already share a name keep it.
+- Nobody's name can be changed once they've joined. Every admin who's added by the settings is
+  called Admin.
 - A month has ended once it has in every time zone. A promise can be for up to five years ahead.
 - A milestone whose month has ended is overdue until it's delivered, moved or withdrawn. That alone
   doesn't make it shaky. It can be reworded, or reopened, without moving its month.

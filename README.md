@@ -8,6 +8,8 @@ A roadmap built from what teams have promised one another. A lead promises a mil
 
 Open http://127.0.0.1:8081 and sign in. Invite the leads under People, and give each a team under Teams. `stet run` prints the mail, with each invitation's link. Without those two settings the server starts, but nobody can sign in to a new one. Admins give roles, and can demote or disable each other.
 
+An invitation can't have another person's name, but look-alike names can get through, such as "Bo" with a Cyrillic о or an invisible character. People shows the address behind each name.
+
     stet test --scripts    # runs the tests, which need Node 22.15 or later, and Python 3
     stet prove             # proves the claims
     stet accept            # records the saved types, after they change

@@ -5,6 +5,7 @@
 // Nothing here sets a password or an address, since whoever can do that can sign in as anyone, and
 // read what's private to them. People choose their own passwords, by a link that's mailed to them.
 import calls
+import unicode
 import server/backend { After, Staff, Tx }
 import server/members
 import server/password_reset
@@ -67,7 +68,18 @@ Invitation is backend.Change {
     if @role is not :member { roles.check_at_least(staff.role, :admin) }
     member = password_reset.invite(edit tx, @email, members.as_staff(staff), database)
     members.set_role(edit tx, member.id, @role.rank(), members.as_staff(staff), database)
+    check_name_is_free(db, member.id, @name)
     db.names.put(member.id, @name)
+  }
+}
+
+// Screens show only names, so a second Bo's acts would read as Bo's. An earlier release let people
+// share a name, and they keep it.
+fn check_name_is_free(db: State, id: Str, name: Str) {
+  wanted = unicode.name_key(name)
+  if db.names.get(id) is some(own) and unicode.name_key(own) == wanted { return }
+  if db.names.all().values().any(other => unicode.name_key(other) == wanted) {
+    fail calls.invalid("Someone else has that name.", field: "name")
   }
 }
 

@@ -8,6 +8,7 @@ import ./people
 import ./reliances { Chain, firm_chain }
 import ./reset
 import ./roles { Role }
+import ./state { empty_state }
 import ./teams { hand_over }
 
 // Returns someone whom the admin has invited, and their account's id.
@@ -152,4 +153,11 @@ test "of two invitations with one name at the same moment, just one succeeds" wi
       expect statuses.sorted() == [200, 400]
     })
   })
+}
+
+test "someone who already shares a name can be invited again under it" {
+  var db = empty_state()
+  for id in ["first", "second"] { db.names.put(id, "Bo") }
+  check_name_is_free(db, "second", "Bo")
+  expect check_name_is_free(db, "third", "Bo") fails _
 }
