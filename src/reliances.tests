@@ -11,6 +11,10 @@ pub fn rely(lead: Lead, own: Known, relied: Known) {
   lead.client.send(Server.reliances.add(own.id, relied.id, Seen.of(relied.promise)))
 }
 
+pub fn stop_relying(lead: Lead, own: Known, relied: Known) {
+  lead.client.send(Server.reliances.end(own.id, relied.id, seen_now(relied)))
+}
+
 pub fn accepting(own: Known, relied: Known) -> calls.ExportCall<()> {
   Server.reliances.accept(own.id, relied.id, Seen.of(relied.promise))
 }
