@@ -28,6 +28,8 @@ pub type Dispute = quiet | objected | replied
 
 pub data Reliance { accepted: Promise, accepted_by: Text, dispute: Dispute = :quiet }
 
+pub data Drop { reliance: Reliance, dropped_by: Text }
+
 pub data Model {
   leads: List<Text>,  // by team
   disabled: List<Text> = [],
@@ -35,6 +37,10 @@ pub data Model {
   milestones: List<Milestone> = [],
   reliances: Map<Pair, Reliance> = Map(),
   asked_in: Map<Pair, Int> = Map(),  // The step that last asked a lead about each reliance.
+  drops: Map<Pair, Drop> = Map(),  // How each reliance was last dropped.
+
+  // What each lead relied on when they lost a team, and hasn't let go of since.
+  had: List<(Text, Pair)> = [],
 }
 
 // ## How it stands
@@ -46,8 +52,18 @@ pub fn Model.pairs(self) -> List<Pair> {
   @reliances.keys().filter(((own, _)) => @milestones[own].stage == :planned).sorted()
 }
 
+// Those that someone else has dropped, of a lead who has their team back.
+pub fn Model.dropped_pairs(self) -> List<Pair> {
+  gone = @drops.keys().filter(it => not @reliances.has(it) and @milestones[it.0].stage == :planned)
+  gone.filter(pair => @had.has((@lead_of(pair.0), pair))).sorted()
+}
+
+pub fn Model.questions(self) -> List<Pair> {
+  (@pairs() + @dropped_pairs()).filter(pair => @is_in_question(pair)).sorted()
+}
+
 pub fn Model.is_in_question(self, pair: Pair) -> Bool {
-  reliance = @reliances.get(pair) else return false
+  reliance = @reliances.get(pair) else return @dropped_pairs().has(pair)
   (own, relied) = (@milestones[pair.0], @milestones[pair.1])
   is_settled = relied.stage != :withdrawn
     and reliance.accepted == relied.promise
@@ -66,12 +82,8 @@ pub fn Model.answerer(self, pair: Pair) -> Text? {
 
 // Whose answers a milestone is waiting for, however far back.
 pub fn Model.awaited(self, milestone: Int) -> List<Text> {
-  var leads = List<Text>()
-  for pair in @pairs().filter(it => it.0 == milestone) {
-    if @answerer(pair) is some(lead) { leads.push(lead) }
-    leads += @awaited(pair.1)
-  }
-
+  var leads = @questions().filter(it => it.0 == milestone).filter_map(pair => @answerer(pair))
+  for pair in @pairs().filter(it => it.0 == milestone) { leads += @awaited(pair.1) }
   Set.of(leads).into_list().sorted()
 }
 
@@ -119,13 +131,13 @@ pub fn Model.is_valid(self, action: Action) -> Bool {
       @milestones[own].stage == :planned and @is_on_offer(relied, seen) and not @needs(relied, own)
     :accept(pair, seen) => @pairs().has(pair) and @is_on_offer(pair.1, seen)
     :stop_relying(pair, is_stale) => @pairs().has(pair) and not is_stale
-    :object(pair, is_stale) => @is_in_question(pair) and not is_stale and not @awaits_reply(pair)
+    :object(pair, is_stale) => @pairs().has(pair) and @is_in_question(pair) and not is_stale and not @awaits_reply(pair)
     :reply(pair) => @is_in_question(pair) and @awaits_reply(pair)
   }
 }
 
 fn Model.has_own_question(self, milestone: Int) -> Bool {
-  @pairs().any(pair => pair.0 == milestone and @is_in_question(pair))
+  @questions().any(pair => pair.0 == milestone)
 }
 
 fn Model.is_on_offer(self, milestone: Int, seen: Promise) -> Bool {
@@ -141,7 +153,7 @@ fn Model.needs(self, start: Int, end: Int) -> Bool {
 
 // Each lead whom a step mails, and how many questions their one mail has.
 pub fn Model.mailed_in(self, step: Int, actor: Str) -> List<(Text, Int)> {
-  asked = @pairs().filter(pair => @asked_in.get(pair) == step).filter_map(pair => @answerer(pair))
+  asked = @questions().filter(pair => @asked_in.get(pair) == step).filter_map(pair => @answerer(pair))
   told = Set.of(asked).into_list().filter(lead => lead != actor and @can_sign_in(lead))
   told.map(lead => (copy lead, asked.count(it => it == lead))).sorted()
 }
@@ -149,7 +161,7 @@ pub fn Model.mailed_in(self, step: Int, actor: Str) -> List<(Text, Int)> {
 pub fn Model.take_step(edit self, step: Int, actor: Str, action: Action) {
   before = copy self
   @apply(actor, action)
-  for pair in @pairs().filter(it => @is_in_question(it)) {
+  for pair in @questions() {
     is_new_turn =
       before.answerer(pair) != @answerer(pair) or before.awaits_reply(pair) != @awaits_reply(pair)
     if is_new_turn or before.milestones[pair.1] != @milestones[pair.1] { @asked_in[pair] = step }
@@ -167,7 +179,12 @@ fn Model.apply(edit self, actor: Str, action: Action) {
       accepted: seen,
       accepted_by: actor,
     }
-    :stop_relying(pair, _) => _ = @reliances.swap_remove(pair)
+    :stop_relying(pair, _) => {
+      @drops[pair] = Drop { reliance: @reliances[pair], dropped_by: actor }
+      @drops[pair].reliance.dispute = :quiet
+      _ = @reliances.swap_remove(pair)
+      @had.retain(it => it != (actor, pair))
+    }
     :object(pair, _) => @reliances[pair].dispute = :objected
     :reply(pair) => @reliances[pair].dispute = :replied
     :hand_over(team, lead) => @hand_over(team, lead)
@@ -187,8 +204,10 @@ fn Model.change(edit self, milestone: Int, take changed: Milestone) {
 
 fn Model.hand_over(edit self, team: Int, lead: Str) {
   if lead == @leads[team] { return }
-  @leads[team] = lead
-  for pair in @reliances.keys() {
-    if @milestones[pair.0].team == team { @reliances[pair].dispute = :quiet }
+  for pair in @reliances.keys().filter(it => @milestones[it.0].team == team) {
+    @reliances[pair].dispute = :quiet
+    @had.push((@leads[team], pair))
   }
+
+  @leads[team] = lead
 }

@@ -32,10 +32,19 @@ test "the server agrees with the model through a long run of actions" (seed: u32
         start([])
       }
 
-      run.check_board()
-      run.check_status()
-      if not run.ids.is_empty() { run.check_details(rng.below(run.ids.size)) }
-      run.check_inbox(pick(edit rng, names.filter(it => run.model.can_sign_in(it))))
+      run.check_queries(edit rng)
+    }
+  })
+}
+
+test "the server agrees with the model while one team is passed from lead to lead" (seed: u32) {
+  set_time_limit(5m)
+  play(() => {
+    var run = Run(), rng = random.new(seed)
+    for _ in 0..150 {
+      action = draw_borrowing(edit rng, run.model)
+      run.act(run.model.entitled_to(action), action)
+      run.check_queries(edit rng)
     }
   })
 }
@@ -81,7 +90,7 @@ fn draw_action(edit rng: Rng, model: Model) -> Action {
 
   // Most actions are about a reliance that exists, since the rest are just refused.
   kind = rng.below(20)
-  existing = model.reliances.keys()
+  existing = model.reliances.keys() + model.dropped_pairs()
   is_any_pair = kind < 3 or existing.is_empty() or rng.below(10) == 0
   pair: Pair = if is_any_pair {
     (rng.below(count), rng.below(count))
@@ -103,6 +112,22 @@ fn draw_action(edit rng: Rng, model: Model) -> Action {
     14..=17 if is_finished => :set_stage(milestone, :planned)
     14..=18 => :revise(milestone, draw_promise(edit rng))
     else => :set_stage(milestone, if rng.below(2) == 0 { :delivered } else { :withdrawn })
+  }
+}
+
+// This keeps to the first milestone, so that its leads often come back to find it changed.
+fn draw_borrowing(edit rng: Rng, model: Model) -> Action {
+  if model.milestones.size < 3 { return draw_action(edit rng, model) }
+  own = model.milestones[0]
+  pair: Pair = (0, 1 + rng.below(2))
+  match rng.below(20) {
+    0..=5 => :hand_over(own.team, pick(edit rng, names))
+    6..=9 if own.stage != :planned => :set_stage(0, :planned)
+    6..=10 if model.reliances.has(pair) => :stop_relying(pair, false)
+    6..=10 => :rely(pair, model.milestones[pair.1].promise)
+    11 => :rely((pair.1, 0), own.promise)
+    12 => :set_stage(0, if rng.below(3) == 0 { :withdrawn } else { :delivered })
+    else => draw_action(edit rng, model)
   }
 }
 
@@ -216,7 +241,10 @@ fn Run.revision_of(self, milestone: Int, is_stale: Bool = false) -> Seen<Text> {
 // Each mail's receiver, and how many questions it has.
 fn mailed(since: Checkpoint) -> List<(Text, Int)> {
   names.flat_map(name => since.outgoing_calls("MAIL {name}@example.com").map(mail => {
-    (copy name, mail.body.lines().count(line => line.contains(" relies on ")))
+    (
+      copy name,
+      mail.body.lines().count(line => line.contains(" relies on ") or line.contains(" relied on ")),
+    )
   }))
 }
 
@@ -224,6 +252,13 @@ fn Run.place_of(self, id: Text) -> Int { @ids.find(id) else panic("nobody promis
 
 fn Run.pairs_of(self, shown: [Dependency]) -> List<Pair> {
   shown.map(it => (@place_of(it.relying.id), @place_of(it.relied.id)))
+}
+
+fn Run.check_queries(self, edit rng: Rng) {
+  @check_board()
+  @check_status()
+  if not @ids.is_empty() { @check_details(rng.below(@ids.size)) }
+  @check_inbox(pick(edit rng, names.filter(it => @model.can_sign_in(it))))
 }
 
 fn Run.check_board(self) {
@@ -284,7 +319,7 @@ fn Run.check_inbox(self, name: Str) {
 }
 
 fn Run.owed_by(self, name: Str) -> List<Pair> {
-  @model.pairs().filter(pair => @model.answerer(pair) == name)
+  @model.questions().filter(pair => @model.answerer(pair) == name)
 }
 
 fn Run.check_questions(self, shown: [Dependency], expected: [Pair]) {
@@ -292,7 +327,7 @@ fn Run.check_questions(self, shown: [Dependency], expected: [Pair]) {
   expect pairs.sorted() == expected
   expect pairs == pairs.sorted_by(pair => @model.asked_in[pair])
   for i, dependency in shown {
-    reliance = @model.reliances[pairs[i]]
+    reliance = @model.reliances.get(pairs[i]) else @model.drops[pairs[i]].reliance
     question = dependency.question else panic("it's listed as a question")
     expect (dependency.accepted, dependency.accepted_by)
       == (reliance.accepted, reliance.accepted_by)
