@@ -21,6 +21,8 @@ There are none.
   later. So a changed promise makes everything further along shaky. A delivered promise is no longer
   due, so its month doesn't count unless it's reopened. It still has to be accepted as it stands.
 - No milestone becomes delivered while it has a question of its own open.
+- A reliance that a lead had when they lost their team can't go without their answer. Whenever they
+  lead that team, its milestone isn't firm until they've given one or the reliance is back.
 - Every shaky milestone is waiting for someone's answer.
 - No milestone relies on itself, directly or through others.
 - No milestone is added for a month that has already ended, or moved to one.
@@ -50,6 +52,12 @@ There are none.
 - A new lead is asked about each promise that their team relies on. A returning lead's own
   acceptances count again, unless another lead has replaced them, and they then see what that lead
   accepted. A disabled lead's acceptances count until their team is handed over.
+- If someone else has dropped a reliance that a lead had when they lost their team, it's that lead's
+  question whenever they have the team and the milestone is planned. That includes a reliance of a
+  milestone that they left finished. They can't object to it, and it doesn't count towards loops.
+- That question shows who dropped the reliance last, and the promise as it stands, beside the one
+  that was last accepted if they differ. A change to that promise asks the lead afresh.
+- A handover by a release that didn't note what a lead had raises no such question.
 - Delivering or reopening a milestone is a change for objections, waits and mail, so whoever then
   has a question about it is asked afresh. It doesn't undo an acceptance.
 - A reason is refused unless it comes with a change. A changed promise is shown with the reason for

@@ -18,16 +18,33 @@ pub spec fn is_settled(db: State, id: Text, relied_id: Text) -> Bool {
     and (relied.stage == :delivered or relied.promise.month <= own.promise.month)
 }
 
+// Its lead had the reliance when they lost the team, and it has gone without their answer.
+pub spec fn is_dropped(db: State, id: Text, relied_id: Text) -> Bool {
+  db.milestones.row(id) is some(own)
+    and own.stage == :planned
+    and db.teams.row(own.team_id) is some(team)
+    and db.left_behind.row((id, team.lead_id, relied_id)) is not none
+    and not relies(db, id, relied_id)
+}
+
 // This leaves aside whatever is wrong further back.
 pub spec fn has_nothing_to_answer(db: State, id: Text) -> Bool {
   every relied_id: Text {
-    if needs(db, id, relied_id) { is_settled(db, id, relied_id) }
+    if needs(db, id, relied_id) {
+      is_settled(db, id, relied_id)
+    } else {
+      not is_dropped(db, id, relied_id)
+    }
   }
 }
 
 pub spec fn deserves_to_be_firm(db: State, firm: Set<Text>, id: Text) -> Bool {
   db.milestones.row(id) is some(own) and own.stage != :withdrawn and every relied_id: Text {
-    if needs(db, id, relied_id) { firm.has(relied_id) and is_settled(db, id, relied_id) }
+    if needs(db, id, relied_id) {
+      firm.has(relied_id) and is_settled(db, id, relied_id)
+    } else {
+      not is_dropped(db, id, relied_id)
+    }
   }
 }
 

@@ -1,5 +1,6 @@
 // A reliance as the screens show it: what was accepted, what's promised now, and who has to answer.
 import ../share/promise { Promise }
+import ./brief
 import ./cards { Card, Reading }
 import ./firmness { Trouble }
 import ./state { State }
@@ -14,6 +15,7 @@ pub data OpenQuestion {
   since: Moment,
   objection: Remark?,
   reply: Remark?,
+  dropped_by: Text?,
 }
 
 pub data Dependency {
@@ -32,15 +34,20 @@ pub fn Dependency.new(reading: Reading, id: Str, relied_id: Str) -> Dependency {
 
   plan = reading.survey.plans[id]
   relied = reading.survey.plans[relied_id]
-  reliance = plan.reliance_on(relied_id) else panic("both ids come from the survey")
-  asked = survey.question_about(id, plan, reliance, relied)
+  (accepted, asked) = if plan.reliance_on(relied_id) is some(reliance) {
+    (reliance.accepted, survey.question_about(id, plan, reliance, relied))
+  } else {
+    dropped = plan.dropped_reliance_on(relied_id) else panic("both ids come from the survey")
+    (dropped.ending.accepted, some(survey.question_about_dropped(id, plan, dropped, relied)))
+  }
+
   Dependency {
     relying: reading.card(id),
     relied: reading.card(relied_id),
     relied_revision: relied.milestone.revision,
-    accepted: reliance.accepted.promise,
-    accepted_by: reading.name_of(reliance.accepted.lead_id),
-    accepted_at: reliance.accepted.at,
+    accepted: accepted.promise,
+    accepted_by: reading.name_of(accepted.lead_id),
+    accepted_at: accepted.at,
     note: relied.milestone.note,
     question: asked.map(question => OpenQuestion(reading, question)),
   }
@@ -48,7 +55,14 @@ pub fn Dependency.new(reading: Reading, id: Str, relied_id: Str) -> Dependency {
 
 // The old promise that it shows is the one that was accepted, and both of its cards are true.
 pub spec fn is_true(db: State, shown: Dependency) -> Bool {
-  db.reliances.row((shown.relying.id, shown.relied.id))?.promise == shown.accepted
+  (id, relied_id) = (shown.relying.id, shown.relied.id)
+  accepted = if brief.is_dropped(db, id, relied_id) {
+    db.endings.row((id, relied_id))?.accepted
+  } else {
+    db.reliances.row((id, relied_id))
+  }
+
+  accepted?.promise == shown.accepted
     and cards.is_true(db, shown.relying)
     and cards.is_true(db, shown.relied)
 }
@@ -60,6 +74,7 @@ fn OpenQuestion.new(reading: Reading, question: Question) -> OpenQuestion {
     since: question.since,
     objection: question.objection.map(objection => Remark(reading, objection.raised)),
     reply: (question.objection?.reply).map(reply => Remark(reading, reply)),
+    dropped_by: question.dropper_id.map(id => reading.name_of(id)),
   }
 }
 

@@ -3,7 +3,7 @@ part proofs/firmness
 
 import ../share/graph
 import ./brief
-import ./state { Acceptance, Milestone, Objection, State, Team }
+import ./state { Acceptance, Ending, Milestone, Objection, State, Team }
 
 pub data Reliance {
   relied_id: Text,
@@ -12,8 +12,16 @@ pub data Reliance {
   wait_start: Moment? = none,
 }
 
+// A reliance that someone else ended while the team's lead was away. Nothing is reached through it.
+pub data Dropped { relied_id: Text, ending: Ending, wait_start: Moment? }
+
 // A milestone, with all that its firmness depends on.
-pub data Plan { milestone: Milestone, team: Team, reliances: List<Reliance> }
+pub data Plan {
+  milestone: Milestone,
+  team: Team,
+  reliances: List<Reliance>,
+  dropped: List<Dropped> = [],
+}
 
 pub type Plans = Map<Text, Plan>  // by the milestone's id
 
@@ -55,7 +63,17 @@ pub fn Plan.load(db: State, id: Str) -> Plan? {
   }
 
   prove every i, row in rows { reliances[i].relied_id == row.0.1 }
-  Plan { milestone, team, reliances }
+  dropped = load_dropped(db, id, team.lead_id)
+  Plan { milestone, team, reliances, dropped }
+}
+
+fn load_dropped(db: State, id: Str, lead_id: Str) -> List<Dropped> {
+  keys = db.left_behind.all().under((id, lead_id)).keys()
+  keys.filter(key => not db.reliances.has((id, key.2))).map(key => Dropped {
+    relied_id: key.2,
+    ending: db.endings.get((id, key.2)) else panic("each ending is saved"),
+    wait_start: db.wait_starts.get((id, key.2)),
+  })
 }
 
 // The reliances are in the order of their table, which is by `relied_id`.
@@ -66,7 +84,15 @@ pub fn Plan.reliance_on(self, relied_id: Str) -> read Reliance? {
   if found.relied_id == relied_id { found } else { none }
 }
 
-pub type Trouble = withdrawn | changed | new_lead | too_late
+// So are those that were dropped.
+pub fn Plan.dropped_reliance_on(self, relied_id: Str) -> read Dropped? {
+  claim if result is some(it) { it.relied_id == relied_id and @dropped.has(it) }
+
+  found = try @dropped.get(@dropped.partition_point(it => it.relied_id < relied_id))
+  if found.relied_id == relied_id { found } else { none }
+}
+
+pub type Trouble = withdrawn | changed | new_lead | too_late | dropped
 
 // What's wrong with one reliance, leaving aside whatever is wrong further back.
 pub fn trouble(plan: Plan, accepted: Acceptance, relied: Milestone) -> Trouble? {
@@ -95,10 +121,12 @@ pub fn firm_ids(plans: Plans) -> Set<Text> {
 fn is_sound(plans: Plans, plan: Plan) -> Bool {
   claim result == has_nothing_wrong(plans, plan)
 
-  plan.milestone.stage != :withdrawn and plan.reliances.all(reliance => {
-    plans.get(reliance.relied_id) is some(relied)
-      and trouble(plan, reliance.accepted, relied.milestone) is none
-  })
+  plan.milestone.stage != :withdrawn
+    and plan.dropped.is_empty()
+    and plan.reliances.all(reliance => {
+      plans.get(reliance.relied_id) is some(relied)
+        and trouble(plan, reliance.accepted, relied.milestone) is none
+    })
 }
 
 // These point from each milestone to those that rely on it.
@@ -147,6 +175,7 @@ pub spec fn are_loaded(db: State, plans: Plans) -> Bool {
 pub spec fn is_loaded(db: State, id: Text, plan: Plan) -> Bool {
   db.milestones.row(id) == plan.milestone
     and db.teams.row(plan.milestone.team_id) == plan.team
+    and are_what_was_dropped(db, id, plan.dropped)
     and (every reliance in plan.reliances {
       brief.needs(db, id, reliance.relied_id)
         and db.reliances.row((id, reliance.relied_id)) == reliance.accepted
@@ -154,6 +183,17 @@ pub spec fn is_loaded(db: State, id: Text, plan: Plan) -> Bool {
     and every relied_id: Text {
       if brief.needs(db, id, relied_id) {
         any reliance in plan.reliances { reliance.relied_id == relied_id }
+      }
+    }
+}
+
+spec fn are_what_was_dropped(db: State, id: Text, dropped: [Dropped]) -> Bool {
+  (every it in dropped {
+    brief.is_dropped(db, id, it.relied_id) and db.endings.row((id, it.relied_id)) == it.ending
+  })
+    and every relied_id: Text {
+      if brief.is_dropped(db, id, relied_id) {
+        any it in dropped { it.relied_id == relied_id }
       }
     }
 }
@@ -170,10 +210,13 @@ pub spec fn follows_the_brief(plans: Plans, firm: Set<Text>) -> Bool {
 }
 
 // Everything that it relies on is firm, accepted as it stands by its own lead, and due no later.
+// Nothing has been dropped without that lead's answer.
 spec fn should_be_firm(plans: Plans, firm: Set<Text>, plan: Plan) -> Bool {
-  plan.milestone.stage != :withdrawn and every reliance in plan.reliances {
-    firm.has(reliance.relied_id) and is_settled(plans, plan, reliance)
-  }
+  plan.milestone.stage != :withdrawn
+    and plan.dropped.is_empty()
+    and every reliance in plan.reliances {
+      firm.has(reliance.relied_id) and is_settled(plans, plan, reliance)
+    }
 }
 
 pub spec fn is_settled(plans: Plans, plan: Plan, reliance: Reliance) -> Bool {

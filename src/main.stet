@@ -26,7 +26,11 @@ claim never uses state.State.remove_reliance except [reliances.end]
 claim never uses calls.Seen.of
 
 // The mail for accounts has just a code or a link, and `notices.send` claims who gets the rest.
-claim never uses mail.Transport except [account_mail.send_codes, account_mail.send_links, notices.send]
+claim never uses mail.Transport except [
+  account_mail.send_codes,
+  account_mail.send_links,
+  notices.send,
+]
 
 fn main() {
   system.private_file_modes()  // so that this machine's other users can't read what it saves

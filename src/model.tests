@@ -37,7 +37,7 @@ pub data Model {
   milestones: List<Milestone> = [],
   reliances: Map<Pair, Reliance> = Map(),
   asked_in: Map<Pair, Int> = Map(),  // The step that last asked a lead about each reliance.
-  drops: Map<Pair, Drop> = Map(),  // How each reliance was last dropped.
+  drops: Map<Pair, Drop> = Map(),    // How each reliance was last dropped.
 
   // What each lead relied on when they lost a team, and hasn't let go of since.
   had: List<(Text, Pair)> = [],
@@ -111,7 +111,9 @@ pub fn Model.entitled_to(self, action: Action) -> Text {
 }
 
 pub fn Model.allows(self, actor: Str, action: Action) -> Bool {
-  actor == @entitled_to(action) and (@can_sign_in(actor) or action is :join(_)) and @is_valid(action)
+  actor == @entitled_to(action)
+    and (@can_sign_in(actor) or action is :join(_))
+    and @is_valid(action)
 }
 
 pub fn Model.can_sign_in(self, name: Str) -> Bool {
@@ -131,7 +133,8 @@ pub fn Model.is_valid(self, action: Action) -> Bool {
       @milestones[own].stage == :planned and @is_on_offer(relied, seen) and not @needs(relied, own)
     :accept(pair, seen) => @pairs().has(pair) and @is_on_offer(pair.1, seen)
     :stop_relying(pair, is_stale) => @pairs().has(pair) and not is_stale
-    :object(pair, is_stale) => @pairs().has(pair) and @is_in_question(pair) and not is_stale and not @awaits_reply(pair)
+    :object(pair, is_stale) =>
+      @pairs().has(pair) and @is_in_question(pair) and not is_stale and not @awaits_reply(pair)
     :reply(pair) => @is_in_question(pair) and @awaits_reply(pair)
   }
 }
@@ -153,7 +156,8 @@ fn Model.needs(self, start: Int, end: Int) -> Bool {
 
 // Each lead whom a step mails, and how many questions their one mail has.
 pub fn Model.mailed_in(self, step: Int, actor: Str) -> List<(Text, Int)> {
-  asked = @questions().filter(pair => @asked_in.get(pair) == step).filter_map(pair => @answerer(pair))
+  asked =
+    @questions().filter(pair => @asked_in.get(pair) == step).filter_map(pair => @answerer(pair))
   told = Set.of(asked).into_list().filter(lead => lead != actor and @can_sign_in(lead))
   told.map(lead => (copy lead, asked.count(it => it == lead))).sorted()
 }

@@ -331,6 +331,9 @@ fn Run.check_questions(self, shown: [Dependency], expected: [Pair]) {
     question = dependency.question else panic("it's listed as a question")
     expect (dependency.accepted, dependency.accepted_by)
       == (reliance.accepted, reliance.accepted_by)
+    is_dropped = @model.dropped_pairs().has(pairs[i])
+    expect question.dropped_by
+      == if is_dropped { @model.drops.get(pairs[i])?.dropped_by } else { none }
     expect question.lead == @model.answerer(pairs[i])
     expect @step_starts.count(at => at <= question.since.ms()) == @model.asked_in[pairs[i]]
     expect (question.objection is none) == (reliance.dispute == :quiet)

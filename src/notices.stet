@@ -7,6 +7,7 @@ import server/jobs
 import server/mail
 import server/members
 import ../share/promise { month_text }
+import ./account
 import ./firmness { Plans }
 import ./mail_settings { Mailer }
 import ./state { database, State }
@@ -66,7 +67,8 @@ fn send(mailer: Mailer, site_url: Href, notice: Notice) {
   }
 
   lead = database.members().get(notice.lead_id) else return
-  plans = firmness.load_plans(database.state())
+  db = database.state()
+  plans = firmness.load_plans(db)
   questions = notice.open_questions(plans)
   if lead.disabled or lead.invited or questions.is_empty() { return }
 
@@ -77,7 +79,7 @@ fn send(mailer: Mailer, site_url: Href, notice: Notice) {
     sender: smtp.Mailbox { name: "Roadmap of Promises", address: mailer.sender },
     to: [smtp.Mailbox { name: "", address }],
     subject: "The roadmap is waiting for your answer",
-    text: "{questions.map(it => describe(plans, it)).join("\n\n")}\n\nAnswer at {inbox}\n",
+    text: "{questions.map(it => describe(db, plans, it)).join("\n\n")}\n\nAnswer at {inbox}\n",
   }
 
   with mail.Transport = mailer.relay { jobs.require_sent(mail.try_send("", message)) }
@@ -92,7 +94,7 @@ fn Notice.open_questions(self, plans: Plans) -> List<Question> {
   owed.filter(it => asked.has(Asked(it)))
 }
 
-fn describe(plans: Plans, question: Question) -> Text {
+fn describe(db: State, plans: Plans, question: Question) -> Text {
   (relying, relied) = (plans[question.id], plans[question.relied_id])
   promise = relied.milestone.promise
   news = if question.objection?.reply is some(reply) {
@@ -100,18 +102,25 @@ fn describe(plans: Plans, question: Question) -> Text {
   } else if question.objection is some(objection) {
     "{relying.team.name} objects: {objection.raised.text}"
   } else {
-    Text(headline(question.trouble))
+    headline(db, question)
   }
 
+  verb = if question.trouble is :dropped { "relied" } else { "relies" }
   """
-    {relying.milestone.promise.title} relies on {promise.title}. {news}
+    {relying.milestone.promise.title} {verb} on {promise.title}. {news}
     {month_text(promise.month)}: {promise.wording}
     """
 }
 
-table headline(trouble: firmness.Trouble) -> Str {
-  :withdrawn => "That has been withdrawn."
-  :changed   => "That has changed."
-  :new_lead  => "As the new lead, you haven't accepted that yet."
-  :too_late  => "That's due too late."
+fn headline(db: State, question: Question) -> Text {
+  match question.trouble {
+    :withdrawn => "That has been withdrawn."
+    :changed => "That has changed."
+    :new_lead => "As the new lead, you haven't accepted that yet."
+    :too_late => "That's due too late."
+    :dropped => {
+      dropper_id = question.dropper_id else panic("such a question has one")
+      "{account.name_of(db, dropper_id)} dropped that while you were away."
+    }
+  }
 }

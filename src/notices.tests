@@ -11,7 +11,7 @@ import ./people { invite_only }
 with scenarios
 
 // Returns the lines of the only mail that `act` causes, which has to go to `name`.
-fn only_mail(name: Str, act: fn()) -> List<Text> {
+pub fn only_mail(name: Str, act: fn()) -> List<Text> {
   since = checkpoint()
   act()
   wait(1m)

@@ -55,7 +55,7 @@ export mutation end(edit db: State, edit tx: Tx, id: Text, relied_id: Text, revi
 
   check_relies(db, tx, id, relied_id)
   relied = at_revision(db, relied_id, revision)
-  db.remove_reliance(id, relied_id)
+  db.remove_reliance(id, relied_id, tx.user_id)
   db.record(edit tx, id, :stopped_relying(relied_id, relied.promise))
 }
 

@@ -35,6 +35,9 @@ pub data Milestone {
 // This keeps a whole copy of the promise, so it can never come to cover a later one.
 pub data Acceptance { promise: Promise, lead_id: Text, at: Moment }
 
+// A reliance that has ended: its last acceptance, and who stopped relying.
+pub data Ending { accepted: Acceptance, lead_id: Text }
+
 pub data Remark { lead_id: Text, text: Sentence, at: Moment }
 
 pub data Objection {
@@ -66,7 +69,12 @@ pub type State {
   // These are by the id of the milestone that relies, and then of the one that it relies on.
   pub readonly reliances: store.Table<(Text, Text), Acceptance> = store.Table(),
   pub objections: store.Table<(Text, Text), Objection> = store.Table(),
-  pub wait_starts: store.Table<(Text, Text), Moment> = store.Table(),  // See waits.stet.
+  pub wait_starts: store.Table<(Text, Text), Moment> = store.Table(),       // See waits.stet.
+  pub readonly endings: store.Table<(Text, Text), Ending> = store.Table(),  // The latest of each.
+
+  // The reliances that a lead had when they lost a team, until they let go of each themselves. The
+  // key is the id of the milestone that relies, the lead's, and that of the one that it relies on.
+  pub readonly left_behind: store.Table<(Text, Text, Text), ()> = store.Table(),
 
   // By the milestone's id and then the event's, which sorts them by time.
   pub history: store.Table<(Text, Text), Event> = store.Table(),
@@ -96,7 +104,18 @@ pub State is saved_state.Stored {
   // nothing is saved. A `proved require` shows that no mutation can break that rule.
   fn rules(before: State, after: State, edit tx: saved_state.Tx) {
     // A new table won't compile until it's listed here, as a reminder to give it a rule.
-    State { names, teams, milestones: _, reliances: _, objections: _, wait_starts, history } = after
+    State {
+      names,
+      teams,
+      milestones: _,
+      reliances: _,
+      objections: _,
+      wait_starts,
+      endings: _,
+      left_behind: _,
+      history,
+    } = after
+
     is_manager = tx.role >= Role.manager.rank()
 
     only_own_name = names.all_changes(before.names, (id, _, _) => id == tx.user_id)
@@ -222,8 +241,19 @@ pub fn State.put_reliance(edit self, id: Str, relied_id: Str, take acceptance: A
   @objections.remove((id, relied_id))
 }
 
-pub fn State.remove_reliance(edit self, id: Str, relied_id: Str) {
+pub fn State.remove_reliance(edit self, id: Str, relied_id: Str, lead_id: Str) {
+  accepted = @reliances.get((id, relied_id)) else panic("the caller has found it")
+  @endings.put((id, relied_id), Ending { accepted, lead_id })
+  @left_behind.remove((id, lead_id, relied_id))
   @reliances.remove((id, relied_id))
   @objections.remove((id, relied_id))
   @wait_starts.remove((id, relied_id))
+}
+
+// Call this as a lead loses a team. A finished milestone's reliances count, since it may be
+// reopened.
+pub fn State.note_departure(edit self, team_id: Str, lead_id: Str) {
+  for (id, relied_id) in @reliances.all().keys() {
+    if @milestones.get(id)?.team_id == team_id { @left_behind.put((id, lead_id, relied_id), ()) }
+  }
 }

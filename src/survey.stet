@@ -3,7 +3,7 @@ part proofs/survey
 
 import ../share/graph
 import ./brief
-import ./firmness { Plan, Plans, Reliance, Trouble, are_forward }
+import ./firmness { Dropped, Plan, Plans, Reliance, Trouble, are_forward }
 import ./loops
 import ./state { Objection, State, Team }
 
@@ -14,7 +14,8 @@ pub data Question {
   trouble: Trouble,
   lead_id: Text,
   since: Moment,
-  objection: Objection?,
+  objection: Objection? = none,
+  dropper_id: Text? = none,
 }
 
 pub fn Question.awaits_reply(self) -> Bool {
@@ -101,9 +102,11 @@ pub fn all_questions(plans: Plans) -> List<Question> {
 
 fn questions_about(plans: Plans, id: Str, plan: Plan) -> List<Question> {
   claim every question in result { question.id == id }
-  claim result.is_empty() == every it in plan.reliances { firmness.is_settled(plans, plan, it) }
+  claim result.is_empty()
+    == (plan.dropped.is_empty()
+      and every it in plan.reliances { firmness.is_settled(plans, plan, it) })
 
-  var questions = List<Question>()
+  var questions = plan.dropped.map(it => question_about_dropped(id, plan, it, plans[it.relied_id]))
   for reliance in plan.reliances {
     if question_about(id, plan, reliance, plans[reliance.relied_id]) is some(question) {
       questions.push(question)
@@ -118,17 +121,26 @@ pub fn own_questions(db: State, id: Str) -> List<Question> {
   claim result.is_empty() == brief.has_nothing_to_answer(db, id)
 
   plan = Plan.load(db, id) else return []
-  var questions = List<Question>()
+  var questions =
+    plan.dropped.map(it => question_about_dropped(id, plan, it, relied_plan(db, it.relied_id)))
   for reliance in plan.reliances {
-    relied = Plan.load(db, reliance.relied_id) else panic("a milestone is never deleted")
+    relied = relied_plan(db, reliance.relied_id)
     if question_about(id, plan, reliance, relied) is some(question) { questions.push(question) }
   }
 
   questions
 }
 
+fn relied_plan(db: State, relied_id: Str) -> Plan {
+  Plan.load(db, relied_id) else panic("a milestone is never deleted")
+}
+
 pub fn open_question(db: State, id: Str, relied_id: Str) -> Question? {
   (plan, relied) = (try Plan.load(db, id), try Plan.load(db, relied_id))
+  if plan.dropped_reliance_on(relied_id) is some(dropped) {
+    return question_about_dropped(id, plan, dropped, relied)
+  }
+
   reliance = try plan.reliances.first_where(it => it.relied_id == relied_id)
   question_about(id, plan, reliance, relied)
 }
@@ -148,6 +160,19 @@ pub fn question_about(id: Str, plan: Plan, reliance: Reliance, relied: Plan) -> 
   // Nobody has kept others waiting from before they were a lead, or before there was a question.
   since = max(max(start, team.led_since), reliance.wait_start else reliance.accepted.at)
   Question { id, relied_id: reliance.relied_id, trouble, lead_id: team.lead_id, since, objection }
+}
+
+// The lead who has come back has to answer, and can't object.
+pub fn question_about_dropped(id: Str, plan: Plan, dropped: Dropped, relied: Plan) -> Question {
+  start = max(relied.milestone.changed_at, plan.team.led_since)
+  Question {
+    id,
+    relied_id: dropped.relied_id,
+    trouble: :dropped,
+    lead_id: plan.team.lead_id,
+    since: max(start, dropped.wait_start else start),
+    dropper_id: dropped.ending.lead_id,
+  }
 }
 
 // An objection lapses when the milestone changes again, or whoever raised it stops leading.

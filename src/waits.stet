@@ -8,8 +8,10 @@ import ./survey
 // change brings about starts now.
 pub fn note_starts(edit db: State, tx: Tx, id: Str) {
   starts = Map.of(survey.own_questions(db, id), it => (copy it.relied_id, it.since))
-  for key in db.reliances.all().under(id).keys() {
-    db.wait_starts.put(key, starts.get(key.1) else tx.now)
+  standing = db.reliances.all().under(id).keys().map(key => copy key.1)
+  left_behind = db.left_behind.all().under((id, tx.user_id)).keys().map(key => copy key.2)
+  for relied_id in Set.of(standing + left_behind) {
+    db.wait_starts.put((id, relied_id), starts.get(relied_id) else tx.now)
   }
 }
 

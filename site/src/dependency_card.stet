@@ -17,7 +17,7 @@ pub view DependencyCard(dependency: Dependency, names_both: Bool = false) {
       <h3>
         if names_both {
           <MilestoneLink card={dependency.relying}/>
-          " relies on "
+          if dependency.question?.trouble == :dropped { " relied on " } else { " relies on " }
         }
         <MilestoneLink card={@relied}/>
       </h3>
@@ -102,5 +102,9 @@ pub fn describe(dependency: Dependency) -> Text {
     some(:new_lead) =>
       "{accepted_by} accepted {title}, but no longer leads {relying.team}.{if_late}"
     some(:too_late) => lateness
+    some(:dropped) => {
+      dropper = question?.dropped_by else panic("such a question has one")
+      "{dropper} dropped {title} while {relying.lead} wasn't leading {relying.team}.{if_late}"
+    }
   }
 }

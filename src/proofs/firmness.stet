@@ -18,7 +18,9 @@ pub spec fn are_forward(plans: Plans, arrows: graph.Arrows) -> Bool {
 }
 
 spec fn has_nothing_wrong(plans: Plans, plan: Plan) -> Bool {
-  plan.milestone.stage != :withdrawn and every it in plan.reliances { is_settled(plans, plan, it) }
+  plan.milestone.stage != :withdrawn
+    and plan.dropped.is_empty()
+    and every it in plan.reliances { is_settled(plans, plan, it) }
 }
 
 proof fn what_is_not_shaken_is_firm(

@@ -3,7 +3,8 @@ part of survey
 
 spec fn has_trouble(plans: Plans, id: Text) -> Bool {
   plans.get(id) is some(plan)
-    and any it in plan.reliances { not firmness.is_settled(plans, plan, it) }
+    and (not plan.dropped.is_empty()
+      or any it in plan.reliances { not firmness.is_settled(plans, plan, it) })
 }
 
 spec fn is_asked(questions: [Question], id: Text) -> Bool {
