@@ -57,6 +57,8 @@ There are none.
   milestone that they left finished. They can't object to it, and it doesn't count towards loops.
 - That question shows who dropped the reliance last, and the promise as it stands, beside the one
   that was last accepted if they differ. A change to that promise asks the lead afresh.
+- The lead answers it by relying on the promise again, or by agreeing to drop it, and either adds a
+  line of history. One lead's agreement doesn't answer for another who had the same reliance.
 - A handover by a release that didn't note what a lead had raises no such question.
 - Delivering or reopening a milestone is a change for objections, waits and mail, so whoever then
   has a question about it is asked afresh. It doesn't undo an acceptance.
@@ -66,8 +68,8 @@ There are none.
   those still count when a loop is looked for.
 - A lead can object to a promise that's in question, and the milestone then waits for whoever made
   it. Their reply passes the question back, after which the lead may object again.
-- An objection or a Stop relying is refused if the other milestone has changed in any way since the
-  lead saw it, as by being withdrawn or reopened.
+- An objection, a Stop relying or an Agree to drop is refused if the other milestone has changed in
+  any way since the lead saw it, as by being withdrawn or reopened.
 - An objection lapses if that milestone changes again, or if whoever raised it accepts, stops
   relying or no longer leads. It doesn't come back after that.
 - An objection is only set aside while the objector's own milestone is finished, or has moved late

@@ -5,11 +5,11 @@ import server/scenarios { anonymous }
 import server/two_worlds
 import ./account { joined, signed_in }
 import ./main { play }
-import ./milestones { moved, promise_of, promised, seen_now }
+import ./milestones { moved, promise_of, promised }
 import ./objections { objecting, replying }
-import ./people { invited }
+import ./people { id_of, invited }
 import ./reliances { accepting, rely }
-import ./teams { Lead, lead_of }
+import ./teams { Lead, hand_over_by, lead_of }
 
 // This fails if a user can see or change what's another's, or use what's only for staff. It finds
 // each export by itself, so whatever the app is meant to share has to be listed here.
@@ -102,6 +102,15 @@ fn do_everything(lead: Lead) {
 
   spare = promised(lead, "Spare", "2027-04")
   rely(lead, app, spare)
-  lead.client.send(Server.reliances.end(app.id, spare.id, seen_now(spare)))
+  ending = Server.reliances.end(app.id, spare.id, Seen.of(spare.id))
+  lead.client.send(ending)
+
+  // The admin signs in just once, since too many sessions would end the one that the search uses.
+  rely(lead, app, spare)
+  admin = signed_in("admin")
+  hand_over_by(admin, lead.team_id, id_of(admin, "admin"))
+  admin.send(ending)
+  hand_over_by(admin, lead.team_id, lead.id)
+  lead.client.send(Server.reliances.agree_to_drop(app.id, spare.id, Seen.of(spare.id)))
   lead.client.send(Server.milestones.set_stage(spare.id, Seen.of(spare.id), :withdrawn))
 }

@@ -12,6 +12,7 @@ pub data Details {
   card: Card,
   revision: Text,
   relies_on: List<Dependency>,
+  dropped: List<Dependency>,  // Those that someone else dropped, and that its lead has to answer.
   further_back: List<Dependency>,  // Those in question that it only relies on through others.
   relied_on_by: List<Dependency>,
   further_along: List<Card>,  // All that a change to its promise would put in question.
@@ -39,6 +40,7 @@ export query get(user: User, db: State, now: Now, id: Text) -> Details {
     card: reading.card(id),
     revision: plan.milestone.revision,
     relies_on: dependencies_of(reading, id),
+    dropped: plan.dropped.map(it => Dependency(reading, id, it.relied_id)),
     further_back: survey.questions
       .filter(it => it.id != id and behind.has(it.id))
       .map(it => Dependency(reading, it.id, it.relied_id)),

@@ -1,13 +1,18 @@
 // What a lead is asked and told when they get their team back.
+import calls { Edit }
+import tasks
+import test_tabs { css }
 import server/scenarios
+import ./history
 import ./inbox
 import ./main { play }
 import ./milestones { moved, set_stage_of }
 import ./notices { only_mail }
+import ./objections { objecting }
 import ./people { invited }
-import ./reliances { Chain, firm_chain, rely, stop_relying }
+import ./reliances { Chain, accepting, agreeing_to_drop, firm_chain, rely, stop_relying }
 import ./roadmap { shaky }
-import ./teams { Lead, hand_over }
+import ./teams { Lead, TeamDetails, hand_over }
 
 with scenarios
 
@@ -74,5 +79,75 @@ test "a lead is asked about a reliance of a milestone that they'd left finished"
     stop_relying(meg, app, api)
     hand_over(bo.team_id, bo.id)
     expect shaky() == ["App: bo", "Launch: bo"]
+  })
+}
+
+test "a returning lead sees who dropped a reliance, and only they can agree" with test_tabs {
+  play(() => {
+    Chain { ann, bo, api, app, .. } = firm_chain()
+    late = moved(ann, api, "2027-11")
+    meg = borrow_from(bo)
+    stop_relying(meg, app, late)
+    hand_over(bo.team_id, bo.id)
+    expect meg.client.send(agreeing_to_drop(app, late)) fails e and e.kind is :forbidden
+    expect meg.client.open_tab("/milestones/{app.id}").count(css("main button")) == 0
+    for refused in [objecting(app, late), accepting(app, late)] {
+      expect bo.client.send(refused) fails e and e.message.contains("no longer relies")
+    }
+
+    tab = bo.client.open_tab("/inbox")
+    expect tab.texts(css("#to-answer h3, .trouble")) == [
+      "App relied on API",
+      "meg dropped API while bo wasn't leading Mobile. API is due in November 2027, after App in May 2027.",
+    ]
+    expect tab.texts(css(".now .month > *, .now .wording"))
+      == ["November 2027", "7 months later", "API is ready."]
+    expect tab.texts(css(".answers button")) == ["Agree to drop", "Rely again"]
+    tab.click("Agree to drop API")
+    tab.click("We don't need it")
+    expect shaky().is_empty()
+    tab.visit("/milestones/{app.id}")
+    expect tab.is_visible("Firm. It relies on no other milestone.")
+    expect tab.texts(css(".headline"))[0] == "bo agreed to drop API"
+  })
+}
+
+test "a returning lead can rely on a dropped promise again, unless it's withdrawn" with test_tabs {
+  play(() => {
+    Chain { ann, bo, api, app, .. } = firm_chain()
+    stop_relying(borrow_from(bo), app, api)
+    hand_over(bo.team_id, bo.id)
+    set_stage_of(ann, api, :withdrawn)
+    tab = bo.client.open_tab("/milestones/{app.id}")
+    expect tab.texts(css(".answers button")) == ["Agree to drop"]
+
+    stale = agreeing_to_drop(app, api)
+    set_stage_of(ann, api, :planned)
+    expect bo.client.send(stale) fails e and e.code == "changed_elsewhere"
+    tab.reload()
+    expect tab.is_visible("April 2027: API is ready.") and not tab.is_visible("Nothing.")
+    tab.click("Rely again on API")
+    expect shaky().is_empty() and tab.texts(css(".headline"))[0] == "bo accepted API for April 2027"
+  })
+}
+
+test "an agreement that races with a handover either counts, or leaves the question for later" {
+  play(() => {
+    Chain { bo, api, app, .. } = firm_chain()
+    meg = borrow_from(bo)
+    stop_relying(meg, app, api)
+    hand_over(bo.team_id, bo.id)
+    agreement = agreeing_to_drop(app, api)
+    led_by_bo = TeamDetails { name: "Mobile", lead_id: bo.id }
+    change = Edit.of(led_by_bo, TeamDetails { ..led_by_bo, lead_id: meg.id })
+    simulate(only: [], () => {
+      _ = tasks.map_index(2, i => match i {
+        0 => bo.client.post_call(agreement)
+        else => meg.client.post_call(Server.teams.update(bo.team_id, change))
+      })
+    })
+
+    hand_over(bo.team_id, bo.id)
+    expect shaky().is_empty() == (bo.client.send(Server.history.list(app.id))[0].person == "bo")
   })
 }

@@ -14,6 +14,7 @@ pub type Action =
   | rely(pair: Pair, seen: Promise)
   | accept(pair: Pair, seen: Promise)
   | stop_relying(pair: Pair, is_stale: Bool)
+  | agree_to_drop(pair: Pair, is_stale: Bool)
   | object(pair: Pair, is_stale: Bool)
   | reply(pair: Pair)
   | hand_over(team: Int, lead: Text)
@@ -102,8 +103,11 @@ pub fn Model.entitled_to(self, action: Action) -> Text {
   match action {
     :promise(team, _) => @leads[team]
     :revise(milestone, _) | :set_stage(milestone, _) => @lead_of(milestone)
-    :rely(pair, _) | :accept(pair, _) | :stop_relying(pair, _) | :object(pair, _) =>
-      @lead_of(pair.0)
+    :rely(pair, _)
+      | :accept(pair, _)
+      | :stop_relying(pair, _)
+      | :agree_to_drop(pair, _)
+      | :object(pair, _) => @lead_of(pair.0)
     :reply(pair) => @lead_of(pair.1)
     :hand_over(_, _) | :set_disabled(_, _) => manager
     :join(name) => name
@@ -133,6 +137,7 @@ pub fn Model.is_valid(self, action: Action) -> Bool {
       @milestones[own].stage == :planned and @is_on_offer(relied, seen) and not @needs(relied, own)
     :accept(pair, seen) => @pairs().has(pair) and @is_on_offer(pair.1, seen)
     :stop_relying(pair, is_stale) => @pairs().has(pair) and not is_stale
+    :agree_to_drop(pair, is_stale) => @dropped_pairs().has(pair) and not is_stale
     :object(pair, is_stale) =>
       @pairs().has(pair) and @is_in_question(pair) and not is_stale and not @awaits_reply(pair)
     :reply(pair) => @is_in_question(pair) and @awaits_reply(pair)
@@ -189,6 +194,7 @@ fn Model.apply(edit self, actor: Str, action: Action) {
       _ = @reliances.swap_remove(pair)
       @had.retain(it => it != (actor, pair))
     }
+    :agree_to_drop(pair, _) => @had.retain(it => it != (actor, pair))
     :object(pair, _) => @reliances[pair].dispute = :objected
     :reply(pair) => @reliances[pair].dispute = :replied
     :hand_over(team, lead) => @hand_over(team, lead)

@@ -104,6 +104,7 @@ fn draw_action(edit rng: Rng, model: Model) -> Action {
   is_finished = model.milestones[milestone].stage != :planned
   match kind {
     0..=2 => :rely(pair, seen)
+    4..=7 if model.dropped_pairs().has(pair) and rng.below(3) > 0 => :agree_to_drop(pair, is_stale)
     3..=4 => :accept(pair, seen)
     5 if existing.size > 2 => :stop_relying(pair, is_stale)
     5..=9 => :object(pair, is_stale)
@@ -127,6 +128,7 @@ fn draw_borrowing(edit rng: Rng, model: Model) -> Action {
     6..=10 => :rely(pair, model.milestones[pair.1].promise)
     11 => :rely((pair.1, 0), own.promise)
     12 => :set_stage(0, if rng.below(3) == 0 { :withdrawn } else { :delivered })
+    13 => :agree_to_drop(pair, false)
     else => draw_action(edit rng, model)
   }
 }
@@ -212,6 +214,10 @@ fn Run.send(edit self, actor: Str, action: Action) {
       client.send(Server.reliances.accept(ids[own], ids[relied], Seen.of(seen)))
     :stop_relying((own, relied), is_stale) =>
       client.send(Server.reliances.end(ids[own], ids[relied], @revision_of(relied, is_stale)))
+    :agree_to_drop((own, relied), is_stale) => {
+      revision = @revision_of(relied, is_stale)
+      client.send(Server.reliances.agree_to_drop(ids[own], ids[relied], revision))
+    }
     :object((own, relied), is_stale) => {
       revision = @revision_of(relied, is_stale)
       client.send(Server.objections.raise(ids[own], ids[relied], revision, "No."))
@@ -286,6 +292,7 @@ fn Run.check_details(self, place: Int) {
   shown = @clients[manager].send(Server.details.get(@ids[place]))
   expect shown.card.standing == model.standing(place)
   expect @pairs_of(shown.relies_on) == model.pairs().filter(pair => pair.0 == place)
+  expect @pairs_of(shown.dropped) == model.dropped_pairs().filter(pair => pair.0 == place)
   expect @pairs_of(shown.relied_on_by) == model.pairs().filter(pair => pair.1 == place)
   if model.milestones[place].stage != :planned { return }
 

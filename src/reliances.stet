@@ -4,6 +4,7 @@ import calls { Seen }
 import server/backend { Tx }
 import ../share/promise { Promise }
 import ./access
+import ./brief
 import ./loops
 import ./milestones { check_is_planned }
 import ./state { Acceptance, Milestone, State }
@@ -57,6 +58,32 @@ export mutation end(edit db: State, edit tx: Tx, id: Text, relied_id: Text, revi
   relied = at_revision(db, relied_id, revision)
   db.remove_reliance(id, relied_id, tx.user_id)
   db.record(edit tx, id, :stopped_relying(relied_id, relied.promise))
+}
+
+// A lead who has their team back agrees with whoever dropped a reliance. To disagree is to `add`
+// it.
+export mutation agree_to_drop(
+  edit db: State,
+  edit tx: Tx,
+  id: Text,
+  relied_id: Text,
+  revision: Seen<Text>,
+) {
+  claim if succeeds { not brief.is_dropped(db, id, relied_id) }
+  claim db.left_behind.differs_only_at(old db.left_behind, (id, tx.user_id, relied_id))
+  claim succeeds
+    == (leads_planned(old db, tx.user_id, id)
+      and brief.is_dropped(old db, id, relied_id)
+      and (old db).milestones.row(relied_id)?.revision == revision.value)
+
+  check_is_planned(access.own_milestone(db, tx, id))
+  if db.reliances.has((id, relied_id)) or not db.left_behind.has((id, tx.user_id, relied_id)) {
+    fail calls.invalid("There's no dropped reliance on that one for you to agree to.")
+  }
+
+  relied = at_revision(db, relied_id, revision)
+  db.let_go(id, relied_id, tx.user_id)
+  db.record(edit tx, id, :agreed_to_drop(relied_id, relied.promise))
 }
 
 spec fn leads_planned(db: State, user_id: Str, id: Str) -> Bool {

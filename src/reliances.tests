@@ -19,6 +19,10 @@ pub fn accepting(own: Known, relied: Known) -> calls.ExportCall<()> {
   Server.reliances.accept(own.id, relied.id, Seen.of(relied.promise))
 }
 
+pub fn agreeing_to_drop(own: Known, relied: Known) -> calls.ExportCall<()> {
+  Server.reliances.agree_to_drop(own.id, relied.id, seen_now(relied))
+}
+
 // Cy's launch in June relies on Bo's app in May, which relies on Ann's API in April.
 pub data Chain { ann: Lead, bo: Lead, cy: Lead, api: Known, app: Known, launch: Known }
 

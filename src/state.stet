@@ -55,6 +55,7 @@ pub type Deed =
   | stopped_relying(relied_id: Text, promise: Promise)
   | objected(relied_id: Text, promise: Promise, text: Sentence)
   | replied(relied_id: Text, promise: Promise, text: Sentence)
+  | agreed_to_drop(relied_id: Text, promise: Promise)
 
 // One line of a milestone's history.
 pub data Event { person_id: Text, at: Moment, deed: Deed }
@@ -244,10 +245,15 @@ pub fn State.put_reliance(edit self, id: Str, relied_id: Str, take acceptance: A
 pub fn State.remove_reliance(edit self, id: Str, relied_id: Str, lead_id: Str) {
   accepted = @reliances.get((id, relied_id)) else panic("the caller has found it")
   @endings.put((id, relied_id), Ending { accepted, lead_id })
-  @left_behind.remove((id, lead_id, relied_id))
+  @let_go(id, relied_id, lead_id)
   @reliances.remove((id, relied_id))
   @objections.remove((id, relied_id))
   @wait_starts.remove((id, relied_id))
+}
+
+// The lead won't be asked about this reliance, unless they lose the team again while it stands.
+pub fn State.let_go(edit self, id: Str, relied_id: Str, lead_id: Str) {
+  @left_behind.remove((id, lead_id, relied_id))
 }
 
 // Call this as a lead loses a team. A finished milestone's reliances count, since it may be

@@ -15,12 +15,13 @@ pub fn lead_of(team: TeamName, name: Str) -> Lead {
   Lead { client, id, team_id }
 }
 
-pub fn hand_over(team_id: Str, lead_id: Str) {
-  admin = signed_in("admin")
-  all_teams = admin.send(Server.teams.list())
+pub fn hand_over(team_id: Str, lead_id: Str) { hand_over_by(signed_in("admin"), team_id, lead_id) }
+
+pub fn hand_over_by(manager: TestClient, team_id: Str, lead_id: Str) {
+  all_teams = manager.send(Server.teams.list())
   team = all_teams.first_where(it => it.id == team_id) else panic("no such team")
   change = Edit.of(team.details, TeamDetails { ..team.details, lead_id })
-  _ = admin.send(Server.teams.update(team_id, change))
+  _ = manager.send(Server.teams.update(team_id, change))
 }
 
 test "a manager adds a team, and is warned before handing it over" with test_tabs {

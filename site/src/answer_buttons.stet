@@ -8,7 +8,13 @@ import ../../src/objections
 import ../../src/reliances
 
 pub view AnswerButtons(dependency: Dependency) {
-  if dependency.relying.is_mine { <RelyingLeadButtons dependency={dependency}/> }
+  if dependency.relying.is_mine {
+    if dependency.question?.trouble == :dropped {
+      <ReturningLeadButtons dependency={dependency}/>
+    } else {
+      <RelyingLeadButtons dependency={dependency}/>
+    }
+  }
   if dependency.relied.is_mine and unanswered(dependency) is some(objection) {
     <PromisingLeadButtons dependency={dependency} objection={objection}/>
   }
@@ -72,6 +78,40 @@ view RelyingLeadButtons(dependency: Dependency) {
       }
       on.close={@is_objecting = false}
     />
+  }
+}
+
+// Someone else dropped the reliance while this lead was away.
+view ReturningLeadButtons(dependency: Dependency) {
+  live own = dependency.relying
+  live relied = dependency.relied
+  live title = @relied.promise.title
+  live acceptance = calls.deciding_on(@relied.promise)
+  live decision = calls.deciding_on(dependency.relied_revision)
+
+  <button
+    aria-label="Agree to drop {@title}"
+    on.click={
+      detail = "This tells everyone that {@own.promise.title} no longer needs it."
+      if await dialog.confirm("Agree to drop {@title}?", detail, accept: "We don't need it") {
+        await Server.reliances.agree_to_drop(@own.id, @relied.id, @decision.seen)
+      }
+    }
+  >
+    "Agree to drop"
+  </button>
+  if @relied.standing != :withdrawn {
+    <button
+      class="primary"
+      aria-label="Rely again on {@title}"
+      on.click={
+        message = "You've accepted {@title}."
+        await Server.reliances.add(@own.id, @relied.id, @acceptance.seen)
+        toasts.show(message, kind: :success)
+      }
+    >
+      "Rely again"
+    </button>
   }
 }
 

@@ -78,7 +78,8 @@ fn verdict(card: Card, relies_on_any: Bool) -> Text {
 }
 
 view ReliesOn(milestone: Details) {
-  live questions_first = milestone.relies_on.sorted_by(it => it.question is none)
+  live questions_first =
+    (milestone.dropped + milestone.relies_on).sorted_by(it => it.question is none)
   var is_adding = false
 
   <section id="relies-on">
@@ -91,7 +92,7 @@ view ReliesOn(milestone: Details) {
     if @is_adding {
       <RelyDialog own={milestone.card} on.close={@is_adding = false}/>
     }
-    if milestone.relies_on.is_empty() { <p class="muted">"Nothing."</p> }
+    if @questions_first.is_empty() { <p class="muted">"Nothing."</p> }
     for dependency in @questions_first key dependency.relied.id {
       <DependencyCard dependency={dependency}/>
     }

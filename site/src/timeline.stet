@@ -16,7 +16,7 @@ pub view Timeline(events: List<Event>) {
             <Comparison was={was} now={now} was_label="Before" now_label="After"/>
             if not note.is_blank() { <q>{note}</q> }
           }
-          :staged(_) | :stopped_relying(_, _) => {}
+          :staged(_) | :stopped_relying(_, _) | :agreed_to_drop(_, _) => {}
         }
         <small class="muted"><RelativeTime at={event.at} is_past={true}/></small>
       </li>
@@ -33,6 +33,7 @@ fn headline(deed: Deed) -> Text {
     :staged(:withdrawn) => "withdrew it"
     :accepted(_, promise) => "accepted {title_and_month(promise)}"
     :stopped_relying(_, promise) => "stopped relying on {promise.title}"
+    :agreed_to_drop(_, promise) => "agreed to drop {promise.title}"
     :objected(_, promise, _) => "objected to {title_and_month(promise)}"
     :replied(_, promise, _) => "replied about {promise.title}"
   }
