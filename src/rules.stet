@@ -81,6 +81,53 @@ fn changes_reliances_apart(before: State, after: State) -> Bool {
       and after.teams.all_changes(before.teams, (_, _, _) => false))
 }
 
+fn saves_true_endings(before: State, after: State, user_id: Str) -> Bool {
+  are_saved = after.reliances.all_changes(before.reliances, (key, was, now) => {
+    ending = after.endings.get(key)
+    now is not none or (ending?.accepted == was and ending?.lead_id == user_id)
+  })
+
+  are_saved and after.endings.all_changes(before.endings, (key, _, _) => {
+    before.reliances.has(key) and not after.reliances.has(key)
+  })
+}
+
+// ## Handovers
+
+// This one reads every reliance, but only when a team changes hands.
+fn notes_all_that_is_left_behind(before: State, after: State) -> Bool {
+  after.teams.all_changes(before.teams, (team_id, was, now) => {
+    team = was else return true
+    now?.lead_id == team.lead_id or before.reliances.all().keys().all(((id, relied_id)) => {
+      before.milestones.get(id)?.team_id != team_id
+        or after.left_behind.has((id, team.lead_id, relied_id))
+    })
+  })
+}
+
+fn leaves_behind_only_own(before: State, after: State) -> Bool {
+  after.left_behind.all_changes(before.left_behind, ((id, lead_id, relied_id), _, now) => {
+    now is none or (before.leads_milestone(lead_id, id) and before.reliances.has((id, relied_id)))
+  })
+}
+
+fn lets_go_only_by_own_answer(before: State, after: State, user_id: Str) -> Bool {
+  has_new_line = not after.history.all_changes(before.history, (_, _, _) => false)
+  after.left_behind.all_changes(before.left_behind, ((id, lead_id, relied_id), _, now) => {
+    if now is not none { return true }
+    is_own = lead_id == user_id and before.leads_milestone(user_id, id)
+    is_own
+      and has_new_line
+      and after.history.all_changes(before.history, ((line_id, _), _, event) => {
+        line_id == id and match event?.deed {
+          some(:stopped_relying(named_id, _) | :agreed_to_drop(named_id, _)) =>
+            named_id == relied_id
+          else => false
+        }
+      })
+  })
+}
+
 // ## Objections
 
 fn speaks_only_for_self(before: State, after: State, user_id: Str) -> Bool {

@@ -186,6 +186,24 @@ pub State is saved_state.Stored {
     )
     proved require kept_apart
 
+    kept_endings = tx.keeps_rule(
+      "a reliance's ending has its last acceptance, and names whoever stopped relying",
+      saves_true_endings(before, after, tx.user_id),
+    )
+    proved require kept_endings
+
+    kept_handovers = tx.keeps_rule(
+      "a handover notes just the reliances that the old lead had",
+      notes_all_that_is_left_behind(before, after) and leaves_behind_only_own(before, after),
+    )
+    proved require kept_handovers
+
+    kept_left_behind = tx.keeps_rule(
+      "only a lead's own answer lets go of a reliance that they left behind",
+      lets_go_only_by_own_answer(before, after, tx.user_id),
+    )
+    proved require kept_left_behind
+
     // `invariants` guards this rule, and this shows that no mutation depends on that guard.
     if not tx.skips_proof {
       proved require if has_no_loop(before) { has_no_loop(after) }

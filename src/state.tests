@@ -10,12 +10,14 @@ pub fn empty_state() -> State { State {} }
 
 // Ann leads Platform, which has promised the API. Bo leads Mobile, which has promised the app. That
 // relies on the API, which has moved from March to April since Bo accepted it. Bo has objected.
+// Cy had that reliance when he led Mobile. While Bo was away, Cy dropped the site's.
 fn sample_state() -> State {
   var sample = State {}
   sample.teams.insert("platform", team_led_by("ann"))
   sample.teams.insert("mobile", team_led_by("bo"))
   sample.milestones.insert("api", milestone_of("platform", "2027-04"))
   sample.milestones.insert("app", milestone_of("mobile", "2027-05"))
+  sample.milestones.insert("site", milestone_of("mobile", "2027-05"))
   sample.milestones.insert("done", Milestone {
     ..milestone_of("platform", "2027-01"),
     stage: :delivered,
@@ -23,6 +25,13 @@ fn sample_state() -> State {
 
   sample.reliances.insert(("app", "api"), acceptance_by("bo", "2027-03"))
   sample.objections.insert(("app", "api"), objection_by("bo", "No."))
+  sample.left_behind.insert(("app", "cy", "api"), ())
+  sample.left_behind.insert(("site", "bo", "api"), ())
+  sample.endings.insert(("site", "api"), Ending {
+    accepted: acceptance_by("bo", "2027-04"),
+    lead_id: "cy",
+  })
+
   sample.history.insert(("done", "1"), delivery_by("ann"))
   sample
 }
@@ -59,7 +68,7 @@ fn accept(edit db: State, id: Str, relied_id: Str) {
 }
 
 fn drop_api(edit db: State) {
-  db.reliances.remove(("app", "api"))
+  db.remove_reliance("app", "api", "bo")
   deed = Deed.stopped_relying("api", promise_of("It", "2027-04"))
   db.history.put(("app", "2"), Event { person_id: "bo", at: today, deed })
 }
@@ -119,7 +128,7 @@ test "nothing is promised for a month that has ended" {
 test "no milestone is delivered while it has a question of its own" {
   expect staging("ann", "api", :delivered) is none
   expect staging("bo", "app", :withdrawn) is none
-  expect staging("bo", "app", :delivered)
+  expect staging("bo", each("app", "site"), :delivered)
     == "no milestone is delivered while it has a question of its own"
 }
 
@@ -177,6 +186,51 @@ test "changing a milestone or a team leaves every reliance alone" {
   })
 
   expect by_manager == broken
+}
+
+test "a reliance's ending has its last acceptance, and names whoever stopped relying" {
+  way = each(0..4)
+  ending = Ending { accepted: acceptance_by("bo", "2027-03"), lead_id: "bo" }
+  broken = broken_rule("bo", db => {
+    if way > 0 { drop_api(edit db) }
+    match way {
+      0 => db.endings.put(("app", "api"), ending)
+      1 => db.endings.put(("app", "api"), Ending { ..ending, lead_id: "cy" })
+      2 => db.endings.put(("app", "api"), Ending {
+        ..ending,
+        accepted: acceptance_by("bo", "2027-04"),
+      })
+      else => db.endings.remove(("app", "api"))
+    }
+  })
+
+  expect broken == "a reliance's ending has its last acceptance, and names whoever stopped relying"
+}
+
+test "a handover notes just the reliances that the old lead had" {
+  rule = "a handover notes just the reliances that the old lead had"
+  expect taking_mobile(noted_ids: ["bo"]) is none
+  expect taking_mobile(noted_ids: []) == rule
+  expect taking_mobile(noted_ids: ["bo", "ann"]) == rule
+  expect broken_rule("meg", db => db.left_behind.put(("app", "bo", "done"), ())) == rule
+}
+
+fn taking_mobile(noted_ids: [Str]) -> Text? {
+  broken_rule("meg", db => {
+    db.teams.put("mobile", team_led_by("meg"))
+    for lead_id in noted_ids { db.left_behind.put(("app", lead_id, "api"), ()) }
+  })
+}
+
+test "only a lead's own answer lets go of a reliance that they left behind" {
+  rule = "only a lead's own answer lets go of a reliance that they left behind"
+  expect broken_rule(each("bo", "meg"), db => db.let_go("site", "api", "bo")) == rule
+  for_another = broken_rule("bo", db => {
+    drop_api(edit db)
+    db.let_go("app", "api", "cy")
+  })
+
+  expect for_another == rule
 }
 
 test "nobody can object or reply for a lead" {
