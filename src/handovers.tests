@@ -6,7 +6,7 @@ import server/scenarios
 import ./history
 import ./inbox
 import ./main { play }
-import ./milestones { moved, set_stage_of }
+import ./milestones { moved, reworded, set_stage_of }
 import ./notices { only_mail }
 import ./objections { objecting }
 import ./people { invited }
@@ -149,5 +149,21 @@ test "an agreement that races with a handover either counts, or leaves the quest
 
     hand_over(bo.team_id, bo.id)
     expect shaky().is_empty() == (bo.client.send(Server.history.list(app.id))[0].person == "bo")
+  })
+}
+
+test "a returning lead is told what was delivered meanwhile, though it needs no answer" {
+  play(() => {
+    Chain { ann, bo, api, app, .. } = firm_chain()
+    less = reworded(ann, api)
+    meg = borrow_from(bo)
+    expect set_stage_of(meg, app, :delivered) fails e and e.message.contains("“API”")
+    meg.client.send(accepting(app, less))
+    set_stage_of(meg, app, :delivered)
+    expect only_mail("bo", () => hand_over(bo.team_id, bo.id))
+      == ["meg delivered App while you were away.", "https://app.example/milestones/{app.id}"]
+    expect shaky().is_empty() and bo.client.send(Server.inbox.count()) == 0
+    set_stage_of(bo, app, :planned)
+    expect shaky() == ["App: bo", "Launch: bo"]
   })
 }
