@@ -42,6 +42,10 @@ pub data Model {
 
   // What each lead relied on when they lost a team, and hasn't let go of since.
   had: List<(Text, Pair)> = [],
+
+  // For each lead who's away from a team, who last finished each of its milestones since they left.
+  missed: Map<(Text, Int), Map<Int, Text>> = Map(),
+  news_in: Map<(Int, Text), List<Text>> = Map(),  // What a step told a lead who came back in it.
 }
 
 // ## How it stands
@@ -159,17 +163,20 @@ fn Model.needs(self, start: Int, end: Int) -> Bool {
 
 // ## What an action does
 
-// Each lead whom a step mails, and how many questions their one mail has.
-pub fn Model.mailed_in(self, step: Int, actor: Str) -> List<(Text, Int)> {
-  asked =
-    @questions().filter(pair => @asked_in.get(pair) == step).filter_map(pair => @answerer(pair))
-  told = Set.of(asked).into_list().filter(lead => lead != actor and @can_sign_in(lead))
-  told.map(lead => (copy lead, asked.count(it => it == lead))).sorted()
+pub data Mail { to: Text, question_count: Int, news: List<Text> }
+
+// The one mail that a step sends to a lead, if any.
+pub fn Model.mail_in(self, step: Int, actor: Str, lead: Str) -> Mail? {
+  asked = @questions().count(pair => @asked_in.get(pair) == step and @answerer(pair) == lead)
+  question_count = if lead == actor { 0 } else { asked }
+  news = @news_in.get((step, lead)) else []
+  if not @can_sign_in(lead) or (question_count == 0 and news.is_empty()) { return none }
+  Mail { to: lead, question_count, news }
 }
 
 pub fn Model.take_step(edit self, step: Int, actor: Str, action: Action) {
   before = copy self
-  @apply(actor, action)
+  @apply(step, actor, action)
   for pair in @questions() {
     is_new_turn =
       before.answerer(pair) != @answerer(pair) or before.awaits_reply(pair) != @awaits_reply(pair)
@@ -177,13 +184,12 @@ pub fn Model.take_step(edit self, step: Int, actor: Str, action: Action) {
   }
 }
 
-fn Model.apply(edit self, actor: Str, action: Action) {
+fn Model.apply(edit self, step: Int, actor: Str, action: Action) {
   match action {
     :promise(team, promise) => @milestones.push(Milestone { team, promise })
     :revise(milestone, promise) =>
       @change(milestone, Milestone { ..@milestones[milestone], promise })
-    :set_stage(milestone, stage) =>
-      @change(milestone, Milestone { ..@milestones[milestone], stage })
+    :set_stage(milestone, stage) => @set_stage(milestone, stage, actor)
     :rely(pair, seen) | :accept(pair, seen) => @reliances[pair] = Reliance {
       accepted: seen,
       accepted_by: actor,
@@ -197,7 +203,7 @@ fn Model.apply(edit self, actor: Str, action: Action) {
     :agree_to_drop(pair, _) => @had.retain(it => it != (actor, pair))
     :object(pair, _) => @reliances[pair].dispute = :objected
     :reply(pair) => @reliances[pair].dispute = :replied
-    :hand_over(team, lead) => @hand_over(team, lead)
+    :hand_over(team, lead) => @hand_over(step, team, lead)
     :set_disabled(name, true) => @disabled.push(name)
     :set_disabled(name, false) => @disabled.retain(it => it != name)
     :join(name) => @yet_to_join.retain(it => it != name)
@@ -212,12 +218,30 @@ fn Model.change(edit self, milestone: Int, take changed: Milestone) {
   }
 }
 
-fn Model.hand_over(edit self, team: Int, lead: Str) {
+fn Model.set_stage(edit self, milestone: Int, stage: Stage, actor: Str) {
+  if stage == @milestones[milestone].stage { return }
+  @change(milestone, Milestone { ..@milestones[milestone], stage })
+  for absence in @missed.keys().filter(it => it.1 == @milestones[milestone].team) {
+    if stage == :planned {
+      _ = @missed[absence].swap_remove(milestone)
+    } else {
+      @missed[absence][milestone] = actor
+    }
+  }
+}
+
+fn Model.hand_over(edit self, step: Int, team: Int, lead: Str) {
   if lead == @leads[team] { return }
   for pair in @reliances.keys().filter(it => @milestones[it.0].team == team) {
     @reliances[pair].dispute = :quiet
     @had.push((@leads[team], pair))
   }
 
+  @missed[(copy @leads[team], team)] = Map()
   @leads[team] = lead
+  finishers = @missed.swap_remove((lead, team)) else return
+  @news_in[(step, lead)] = finishers.keys().sorted().map(place => {
+    verb = if @milestones[place].stage == :delivered { "delivered" } else { "withdrew" }
+    "{finishers[place]} {verb} {@milestones[place].promise.title} while you were away."
+  })
 }

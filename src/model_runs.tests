@@ -11,7 +11,7 @@ import ./details
 import ./inbox
 import ./main { play }
 import ./milestones { promise_of }
-import ./model { Action, Model, Pair, manager }
+import ./model { Action, Mail, Model, Pair, manager }
 import ./objections
 import ./people { Invitee, invite_only, invited }
 import ./reliances
@@ -194,7 +194,7 @@ fn Run.act(edit self, actor: Str, action: Action) {
   expect (action, was_allowed) == (action, @model.allows(actor, action))
   if was_allowed { @model.take_step(@step_starts.size, actor, action) }
   wait(2s)
-  expect mailed(since) == @model.mailed_in(@step_starts.size, actor)
+  expect mailed(since) == names.filter_map(name => @model.mail_in(@step_starts.size, actor, name))
 }
 
 fn Run.send(edit self, actor: Str, action: Action) {
@@ -244,13 +244,14 @@ fn Run.revision_of(self, milestone: Int, is_stale: Bool = false) -> Seen<Text> {
 
 // ## Comparing them
 
-// Each mail's receiver, and how many questions it has.
-fn mailed(since: Checkpoint) -> List<(Text, Int)> {
+fn mailed(since: Checkpoint) -> List<Mail> {
   names.flat_map(name => since.outgoing_calls("MAIL {name}@example.com").map(mail => {
-    (
-      copy name,
-      mail.body.lines().count(line => line.contains(" relies on ") or line.contains(" relied on ")),
-    )
+    lines = mail.body.lines().map(line => Text(line))
+    Mail {
+      to: name,
+      question_count: lines.count(it => it.contains(" relies on ") or it.contains(" relied on ")),
+      news: lines.filter(it => it.contains(" delivered ") or it.contains(" withdrew ")),
+    }
   }))
 }
 
