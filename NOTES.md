@@ -1,7 +1,10 @@
 # Notes
 
 ## Open questions
-There are none.
+Each says what the app does today.
+
+- **Is a manager who takes back their own team mailed what others finished meanwhile?** Yes, since
+  no inbox shows that. As with any action of their own, its questions aren't mailed.
 
 ## Rules that always hold
 
@@ -59,7 +62,10 @@ There are none.
   that was last accepted if they differ. A change to that promise asks the lead afresh.
 - The lead answers it by relying on the promise again, or by agreeing to drop it, and either adds a
   line of history. One lead's agreement doesn't answer for another who had the same reliance.
-- A handover by a release that didn't note what a lead had raises no such question.
+- What others delivered or withdrew while a lead was away stays so. The one mail at their return
+  names each such milestone that's still finished, and who did it, even if nothing needs an answer.
+- A lead who lost their team under a release that didn't note it gets neither those questions nor
+  that news.
 - Delivering or reopening a milestone is a change for objections, waits and mail, so whoever then
   has a question about it is asked afresh. It doesn't undo an acceptance.
 - A reason is refused unless it comes with a change. A changed promise is shown with the reason for

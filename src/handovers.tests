@@ -2,11 +2,11 @@
 import calls { Edit }
 import tasks
 import test_tabs { css }
-import server/scenarios
+import server/scenarios { kill, set_peer, start }
 import ./history
 import ./inbox
 import ./main { play }
-import ./milestones { moved, reworded, set_stage_of }
+import ./milestones { moved, promised, reworded, set_stage_of }
 import ./notices { only_mail }
 import ./objections { objecting }
 import ./people { invited }
@@ -165,5 +165,29 @@ test "a returning lead is told what was delivered meanwhile, though it needs no 
     expect shaky().is_empty() and bo.client.send(Server.inbox.count()) == 0
     set_stage_of(bo, app, :planned)
     expect shaky() == ["App: bo", "Launch: bo"]
+  })
+}
+
+test "the one mail has both kinds of news, and what's finished outlasts another handover" {
+  play(() => {
+    Chain { bo, api, app, .. } = firm_chain()
+    (old_app, watch) = (promised(bo, "Old app", "2027-04"), promised(bo, "Watch", "2027-09"))
+    set_stage_of(bo, old_app, :delivered)
+    meg = borrow_from(bo)
+    set_stage_of(meg, watch, :withdrawn)
+    stop_relying(meg, app, api)
+    is_taken_again = each(false, true)
+    lines = only_mail("bo", () => {
+      set_peer("smtp", :down)
+      hand_over(bo.team_id, bo.id)
+      if is_taken_again { hand_over(bo.team_id, meg.id) }
+      kill()
+      set_peer("smtp", :ok)
+      start([])
+    })
+
+    expect lines[0] == "meg withdrew Watch while you were away."
+    expect lines.count(line => line.contains("meg dropped")) == if is_taken_again { 0 } else { 1 }
+    expect not lines.any(line => line.contains("Old app"))
   })
 }

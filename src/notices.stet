@@ -1,4 +1,5 @@
-// The mail that tells a lead that their answer is needed.
+// The mail that tells a lead that their answer is needed, or what was finished while they were
+// away.
 import error
 import json { Json }
 import smtp
@@ -14,7 +15,13 @@ import ./state { database, State }
 import ./survey { Question }
 
 // The questions are looked up when the mail is sent, so it leaves out any that have been settled.
-data Notice { lead_id: Text, asked_at: Moment, asked: List<Asked>? = none }
+data Notice {
+  lead_id: Text,
+  asked_at: Moment,
+  asked: List<Asked>? = none,
+  finished: List<Finished> = [],
+}
+
 Notice is Json { is_saved = true }
 
 // If a later change asks afresh, the question has another `since`, and that change's mail has it.
@@ -25,6 +32,17 @@ fn Asked.new(question: Question) -> Asked {
   Asked { id: question.id, relied_id: question.relied_id, since: question.since }
 }
 
+// A milestone that someone delivered or withdrew. The mail leaves it out if it's been reopened
+// since.
+data Finished { id: Text, revision: Text, person_id: Text }
+Finished is Json { is_saved = true }
+
+fn Finished.new(db: State, id: Str, revision: Str) -> Finished {
+  events = db.history.all().under(id).values()
+  finishing = events.last_where(it => it.deed is :staged(_)) else panic("each stage is recorded")
+  Finished { id, revision, person_id: finishing.person_id }
+}
+
 data Notices {}
 
 Notices is jobs.Queue {
@@ -32,17 +50,37 @@ Notices is jobs.Queue {
   Value = Notice
 }
 
-// Ends a change by queueing one mail to each other lead for whom it has raised a question.
+// Ends a change by queueing one mail to each other lead for whom it has raised a question, and to
+// a lead whose team has come back with something finished.
 pub fn tell_leads(before: State, db: State, edit tx: Tx) {
-  raised = new_questions(before, db)
-  for lead_id in Set.of(raised.map(question => copy question.lead_id)) {
-    if lead_id == tx.user_id { continue }
-
+  raised = new_questions(before, db).filter(it => it.lead_id != tx.user_id)
+  missed = missed_by_returning_leads(before, db)
+  for lead_id in Set.of(raised.map(question => copy question.lead_id) + missed.keys()) {
     // `send` checks this too, but they might have joined by then, and missed mail isn't sent.
     if tx.members.get(lead_id)?.invited == true { continue }
     asked = raised.filter(it => it.lead_id == lead_id).map(it => Asked(it))
-    Notices {}.add(edit tx, lead_id, Notice { lead_id, asked_at: tx.now, asked })
+    finished = missed.get(lead_id) else []
+    Notices {}.add(edit tx, lead_id, Notice { lead_id, asked_at: tx.now, asked, finished })
   }
+}
+
+// By the lead's id.
+fn missed_by_returning_leads(before: State, db: State) -> Map<Text, List<Finished>> {
+  var missed = Map<Text, List<Finished>>()
+  for (team_id, team) in db.teams.all().to_list() {
+    if before.teams.get(team_id)?.lead_id == team.lead_id { continue }
+    departure = db.departures.get((team_id, team.lead_id)) else continue
+    for row in db.milestones.all() {
+      milestone = row.value()
+      if milestone.team_id == team_id
+          and milestone.stage != :planned
+          and milestone.revision > departure {
+        missed.get_or_insert(team.lead_id, []).push(Finished(db, row.key(), milestone.revision))
+      }
+    }
+  }
+
+  missed
 }
 
 // A question's time doesn't show which change raised it, since a clock can stop or go back.
@@ -70,16 +108,25 @@ fn send(mailer: Mailer, site_url: Href, notice: Notice) {
   db = database.state()
   plans = firmness.load_plans(db)
   questions = notice.open_questions(plans)
-  if lead.disabled or lead.invited or questions.is_empty() { return }
+  finished = notice.finished.filter(it => plans[it.id].milestone.revision == it.revision)
+  if lead.disabled or lead.invited or (questions.is_empty() and finished.is_empty()) { return }
+
+  var paragraphs = finished.map(it => describe_finished(db, plans, it, site_url))
+  paragraphs += questions.map(it => describe(db, plans, it))
+  inbox: Href = "{site_url}/inbox"
+  if not questions.is_empty() { paragraphs.push("Answer at {inbox}") }
 
   address =
     smtp.Address.parse_international(lead.name) else fail jobs.give_up(error.other("bad address"))
-  inbox: Href = "{site_url}/inbox"
   message = smtp.Mail {
     sender: smtp.Mailbox { name: "Roadmap of Promises", address: mailer.sender },
     to: [smtp.Mailbox { name: "", address }],
-    subject: "The roadmap is waiting for your answer",
-    text: "{questions.map(it => describe(db, plans, it)).join("\n\n")}\n\nAnswer at {inbox}\n",
+    subject: if questions.is_empty() {
+      "Your milestones changed while you were away"
+    } else {
+      "The roadmap is waiting for your answer"
+    },
+    text: "{paragraphs.join("\n\n")}\n",
   }
 
   with mail.Transport = mailer.relay { jobs.require_sent(mail.try_send("", message)) }
@@ -92,6 +139,16 @@ fn Notice.open_questions(self, plans: Plans) -> List<Question> {
   listed = @asked else return owed.filter(it => it.since == @asked_at)
   asked = Set.of(listed)
   owed.filter(it => asked.has(Asked(it)))
+}
+
+fn describe_finished(db: State, plans: Plans, finished: Finished, site_url: Href) -> Text {
+  milestone = plans[finished.id].milestone
+  verb = if milestone.stage == :delivered { "delivered" } else { "withdrew" }
+  link: Href = "{site_url}/milestones/{finished.id}"
+  """
+    {account.name_of(db, finished.person_id)} {verb} {milestone.promise.title} while you were away.
+    {link}
+    """
 }
 
 fn describe(db: State, plans: Plans, question: Question) -> Text {

@@ -77,6 +77,10 @@ pub type State {
   // key is the id of the milestone that relies, the lead's, and that of the one that it relies on.
   pub readonly left_behind: store.Table<(Text, Text, Text), ()> = store.Table(),
 
+  // By a team's id and a lead's, an id from when they last lost it. Unlike a time, that sorts
+  // before every later revision, whatever the clock does.
+  pub readonly departures: store.Table<(Text, Text), Text> = store.Table(),
+
   // By the milestone's id and then the event's, which sorts them by time.
   pub history: store.Table<(Text, Text), Event> = store.Table(),
 }
@@ -114,6 +118,7 @@ pub State is saved_state.Stored {
       wait_starts,
       endings: _,
       left_behind: _,
+      departures,
       history,
     } = after
 
@@ -204,6 +209,12 @@ pub State is saved_state.Stored {
     )
     proved require kept_left_behind
 
+    only_handovers = departures.all_changes(before.departures, ((team_id, lead_id), _, now) => {
+      now is not none and before.is_lead(lead_id, team_id) and not after.is_lead(lead_id, team_id)
+    })
+
+    tx.guard_rule("only a handover notes when a lead lost their team", only_handovers)
+
     // `invariants` guards this rule, and this shows that no mutation depends on that guard.
     if not tx.skips_proof {
       proved require if has_no_loop(before) { has_no_loop(after) }
@@ -276,7 +287,8 @@ pub fn State.let_go(edit self, id: Str, relied_id: Str, lead_id: Str) {
 
 // Call this as a lead loses a team. A finished milestone's reliances count, since it may be
 // reopened.
-pub fn State.note_departure(edit self, team_id: Str, lead_id: Str) {
+pub fn State.note_departure(edit self, edit tx: saved_state.Tx, team_id: Str, lead_id: Str) {
+  @departures.put((team_id, lead_id), tx.new_id())
   for (id, relied_id) in @reliances.all().keys() {
     if @milestones.get(id)?.team_id == team_id { @left_behind.put((id, lead_id, relied_id), ()) }
   }

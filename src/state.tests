@@ -233,6 +233,12 @@ test "only a lead's own answer lets go of a reliance that they left behind" {
   expect for_another == rule
 }
 
+test "only a handover notes when a lead lost their team" {
+  lead_id = each("bo", "cy")
+  expect broken_rule("meg", db => db.departures.put(("mobile", lead_id), "2"))
+    == "only a handover notes when a lead lost their team"
+}
+
 test "nobody can object or reply for a lead" {
   rule = "nobody can object or reply for a lead"
   expect saving("bo", objection_by("bo", "Never.")) is none

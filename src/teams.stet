@@ -64,7 +64,7 @@ export mutation update(
   team.name = details.name
   if details.lead_id != team.lead_id {
     check_can_lead(tx, details.lead_id)
-    db.note_departure(id, team.lead_id)
+    db.note_departure(edit tx, id, team.lead_id)
     team.lead_id = details.lead_id
     team.led_since = tx.now
     team.handovers += 1
