@@ -1,5 +1,5 @@
 // Any lead can give the roadmap any shape, and a request that runs out of CPU time is refused.
-import calls { Edit }
+import calls { Edit, Seen }
 import tasks
 import server/backend { fake_user }
 import server/saved_state { fake_tx }
@@ -13,7 +13,17 @@ import ./state { Acceptance, Milestone, State, Team, empty_state }
 import ./status
 
 type Shape = chain | backward_chain | needs_all | needed_by_all | hub | dense
-type Request = board | status | inbox | details | could_rely_on | loop_checks | revise | hand_over
+
+type Request =
+  | board
+  | status
+  | inbox
+  | details
+  | could_rely_on
+  | loop_checks
+  | revise
+  | deliver
+  | hand_over
 
 test "a team can be handed over when one of its milestones relies on all the others" {
   make_in_time(large_roadmap(:needs_all, accepted_by: "ann"), :hand_over)
@@ -29,6 +39,27 @@ test "every request is answered in time, whatever the roadmap's shape" {
   db = large_roadmap(Shape.all[each(0..6)], accepted_by)
   expect inbox.count(fake_user("ann"), db) == if accepted_by == "ann" { 0 } else { reliance_count }
   for request in Request.all { make_in_time(db, request) }
+}
+
+test "every request is answered in time when every reliance was dropped in a lead's absence" {
+  set_time_limit(5m)
+  var db = large_roadmap(Shape.all[each(0..6)], accepted_by: "ann")
+  var tx = fake_tx("bo", Moment.epoch())
+  db.note_departure(edit tx, "all", "ann")
+  for (id, relied_id) in db.reliances.all().keys() { db.remove_reliance(id, relied_id, "bo") }
+  expect inbox.count(fake_user("ann"), db) == reliance_count
+  for request in Request.all { make_in_time(db, request) }
+}
+
+test "a team can be handed back when all its milestones were delivered meanwhile" {
+  var db = large_roadmap(:chain, accepted_by: "ann"), tx = fake_tx("ann", Moment.epoch())
+  db.note_departure(edit tx, "all", "cy")
+  for (id, milestone) in db.milestones.all().to_list() {
+    db.milestones.put(id, Milestone { ..milestone, stage: :delivered, revision: tx.new_id() })
+    db.record(edit tx, id, :staged(:delivered))
+  }
+
+  expect make_in_time(db, :hand_over) succeeds
 }
 
 // A test counts its CPU time in calls and loop passes, so this is the same on any machine.
@@ -51,7 +82,20 @@ fn make(saved: State, request: Request) {
       change = Edit.of(promise_of("It", "2027-04"), promise_of("Less", "2027-04"))
       _ = milestones.revise(edit db, edit tx, id_of(0), change, "")
     }
+    :deliver => {
+      revision = Seen.of(Text(""))
+      milestones.set_stage(
+        edit db,
+        edit tx,
+        id_of(0),
+        revision,
+        :delivered,
+      ) catch calls.CallError(e) {
+        expect e.message.starts_with("Settle the question")
+      }
+    }
     :hand_over => {
+      db.note_departure(edit tx, "all", "ann")
       db.teams.put("all", Team { name: "All", lead_id: "cy", led_since: now, handovers: 1 })
       notices.tell_leads(saved, db, edit tx)
     }

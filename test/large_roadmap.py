@@ -1,9 +1,11 @@
 #!/usr/bin/env python3
-"""Gives the built server a chain of 1,000 milestones, and changes the promise at its far end."""
+"""Gives the built server a chain of 1,000 milestones, changes the promise at its far end, and
+has another lead drop every reliance."""
 import datetime
 import http.cookiejar
 import json
 import os
+import re
 import subprocess
 import time
 import urllib.error
@@ -48,7 +50,8 @@ def standings():
 
 def check_long_chain():
     call("account/sign_in", **LOGIN)
-    team_id = call("teams/add", details={"name": "All", "lead_id": call("people/list")[0]["id"]})
+    team = {"name": "All", "lead_id": call("people/list")[0]["id"]}
+    team_id = call("teams/add", details=team)
     promise = {"title": "Step", "wording": "x" * 300, "month": f"{datetime.date.today().year + 1}-06"}
     ids = [call("milestones/add", team_id=team_id, typed=promise) for _ in range(LENGTH)]
     for own, relied in zip(ids, ids[1:]):
@@ -63,6 +66,39 @@ def check_long_chain():
 
     timed("reliances/accept", id=ids[-2], relied_id=ids[-1], seen=smaller)
     assert standings() == ["firm"] * LENGTH
+    check_borrowing(team_id, team, ids)
+
+
+def mailed(pattern):
+    """With no mail settings, the server prints its mail."""
+    for _ in range(300):
+        if found := re.search(pattern, open("server.log").read()):
+            return found
+        time.sleep(0.1)
+    raise SystemExit(f"No mail has {pattern}")
+
+
+def check_borrowing(team_id, team, ids):
+    meg = {**LOGIN, "email": "meg@example.com"}
+    call("people/invite", name="Meg", email=meg["email"], role="manager")
+    call("reset/set_password", code=mailed(r"/reset#([\w.-]+)")[1], password=meg["password"])
+    call("account/sign_in", **meg)
+    meg_id = next(person["id"] for person in call("people/list") if person["name"] == "Meg")
+    borrowed = {**team, "lead_id": meg_id}
+    timed("teams/update", id=team_id, change={"was": team, "now": borrowed})
+
+    # A milestone's first revision is its id.
+    revisions = ids[:-1] + [call("details/get", id=ids[-1])["revision"]]
+    for own, relied, revision in zip(ids, ids[1:], revisions[1:]):
+        call("reliances/end", id=own, relied_id=relied, revision=revision)
+    timed("milestones/set_stage", id=ids[-1], revision=revisions[-1], stage="delivered")
+    timed("teams/update", id=team_id, change={"was": borrowed, "now": team})
+    assert standings() == ["shaky"] * (LENGTH - 1) + ["delivered"]
+    mailed("Meg delivered Step")
+
+    call("account/sign_in", **LOGIN)
+    timed("reliances/agree_to_drop", id=ids[0], relied_id=ids[1], revision=revisions[1])
+    assert len(timed("inbox/get")["to_answer"]) == LENGTH - 2
 
 
 settings = {**os.environ, "ADMIN_EMAIL": LOGIN["email"], "ADMIN_PASSWORD": LOGIN["password"]}
