@@ -32,6 +32,8 @@ export query get(user: User, db: State, now: Now, id: Text) -> Details {
     }
   }
 
+  claim if succeeds { shows_what_was_dropped(db, id, result.dropped) }
+
   reading = Reading(db, user, now)
   survey = reading.survey
   plan = survey.plans.get(id) else fail calls.not_found("There's no such milestone.")
@@ -40,7 +42,7 @@ export query get(user: User, db: State, now: Now, id: Text) -> Details {
     card: reading.card(id),
     revision: plan.milestone.revision,
     relies_on: dependencies_of(reading, id),
-    dropped: plan.dropped.map(it => Dependency(reading, id, it.relied_id)),
+    dropped: dropped_by_others(reading, id),
     further_back: survey.questions
       .filter(it => it.id != id and behind.has(it.id))
       .map(it => Dependency(reading, it.id, it.relied_id)),
@@ -62,6 +64,22 @@ fn dependencies_of(reading: Reading, id: Str) -> List<Dependency> {
   all_shown = reliances.map(it => Dependency(reading, id, it.relied_id))
   prove every i, it in reliances { all_shown[i].relied.id == it.relied_id }
   all_shown
+}
+
+fn dropped_by_others(reading: Reading, id: Str) -> List<Dependency> {
+  claim shows_what_was_dropped(reading.db, id, result)
+
+  dropped = reading.survey.plans[id].dropped
+  all_shown = dropped.map(it => Dependency(reading, id, it.relied_id))
+  prove every i, it in dropped { all_shown[i].relied.id == it.relied_id }
+  all_shown
+}
+
+spec fn shows_what_was_dropped(db: State, id: Text, all_shown: [Dependency]) -> Bool {
+  (every shown in all_shown { shown.relying.id == id and dependencies.is_true(db, shown) })
+    and every relied_id: Text {
+      brief.is_dropped(db, id, relied_id) == any shown in all_shown { shown.relied.id == relied_id }
+    }
 }
 
 // The milestones that this one could begin to rely on.

@@ -68,12 +68,29 @@ pub fn Plan.load(db: State, id: Str) -> Plan? {
 }
 
 fn load_dropped(db: State, id: Str, lead_id: Str) -> List<Dropped> {
-  keys = db.left_behind.all().under((id, lead_id)).keys()
-  keys.filter(key => not db.reliances.has((id, key.2))).map(key => Dropped {
+  proved require db.milestones.row(id) is some(own)
+    and own.stage == :planned
+    and db.teams.row(own.team_id)?.lead_id == lead_id
+  claim are_what_was_dropped(db, id, result)
+
+  had = db.left_behind.all().under((id, lead_id)).keys()
+  gone = had.filter(key => not db.reliances.has((id, key.2)))
+  dropped = gone.map(key => Dropped {
     relied_id: key.2,
     ending: db.endings.get((id, key.2)) else panic("each ending is saved"),
     wait_start: db.wait_starts.get((id, key.2)),
   })
+
+  prove every relied_id: Text {
+    if brief.is_dropped(db, id, relied_id) {
+      had.has((id, lead_id, relied_id)) and gone.has((id, lead_id, relied_id))
+    }
+  }
+
+  prove every key in had { key.0 == id and key.1 == lead_id }
+  prove every key in gone { brief.is_dropped(db, id, key.2) }
+  prove every i, key in gone { dropped[i].relied_id == key.2 }
+  dropped
 }
 
 // The reliances are in the order of their table, which is by `relied_id`.
@@ -238,7 +255,8 @@ spec fn is_chain(plans: Plans, ids: [Text]) -> Bool {
 }
 
 // The harm would be to trust a firm milestone when, however far back, it needs something that has
-// been withdrawn, that's still to come after it, or that isn't what was accepted.
+// been withdrawn, that's still to come after it, that isn't what was accepted, or that was dropped
+// behind its lead's back.
 pub proof fn nothing_is_wrong_behind_a_firm_milestone(
   plans: Plans,
   firm: Set<Text>,
@@ -251,6 +269,7 @@ pub proof fn nothing_is_wrong_behind_a_firm_milestone(
   claim plans[chain[depth]].milestone.stage != :withdrawn
   claim plans[chain[depth]].milestone.stage == :delivered
     or plans[chain[depth]].milestone.promise.month <= plans[chain[0]].milestone.promise.month
+  claim plans[chain[depth]].dropped.is_empty()
   claim every reliance in plans[chain[depth]].reliances {
     plans.get(reliance.relied_id)?.milestone.promise == reliance.accepted.promise
   }

@@ -289,7 +289,27 @@ pub fn State.let_go(edit self, id: Str, relied_id: Str, lead_id: Str) {
 // reopened.
 pub fn State.note_departure(edit self, edit tx: saved_state.Tx, team_id: Str, lead_id: Str) {
   @departures.put((team_id, lead_id), tx.new_id())
-  for (id, relied_id) in @reliances.all().keys() {
-    if @milestones.get(id)?.team_id == team_id { @left_behind.put((id, lead_id, relied_id), ()) }
+  had = @reliances.all().keys().filter(key => @milestones.get(key.0)?.team_id == team_id)
+  leave_behind(edit @left_behind, lead_id, had)
+}
+
+fn leave_behind(
+  edit left_behind: store.Table<(Text, Text, Text), ()>,
+  lead_id: Str,
+  had: [(Text, Text)],
+) {
+  claim every key: (Text, Text, Text) {
+    (left_behind.row(key) is not none)
+      == ((old left_behind).row(key) is not none or (key.1 == lead_id and had.has((key.0, key.2))))
+  }
+
+  for at, (id, relied_id) in had {
+    invariant every key: (Text, Text, Text) {
+      (left_behind.row(key) is not none)
+        == ((old left_behind).row(key) is not none
+          or (key.1 == lead_id and had[..at].has((key.0, key.2))))
+    }
+
+    left_behind.put((id, lead_id, relied_id), ())
   }
 }

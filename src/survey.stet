@@ -123,7 +123,11 @@ pub fn own_questions(db: State, id: Str) -> List<Question> {
   plan = Plan.load(db, id) else return []
   var questions =
     plan.dropped.map(it => question_about_dropped(id, plan, it, relied_plan(db, it.relied_id)))
-  for reliance in plan.reliances {
+  for at, reliance in plan.reliances {
+    invariant questions.is_empty()
+      == (plan.dropped.is_empty()
+        and every it in plan.reliances[..at] { brief.is_settled(db, id, it.relied_id) })
+
     relied = relied_plan(db, reliance.relied_id)
     if question_about(id, plan, reliance, relied) is some(question) { questions.push(question) }
   }
@@ -195,12 +199,13 @@ pub spec fn is_held_up(held_up: Map<Text, Set<Text>>, id: Text) -> Bool {
   any _, ids in held_up { ids.has(id) }
 }
 
-// A milestone waits for someone if a reliance isn't settled, or is on something that waits.
+// A milestone waits for someone if a reliance is dropped, unsettled, or on something that waits.
 spec fn misses_no_trouble(plans: Plans, held_up: Map<Text, Set<Text>>) -> Bool {
   every id, plan in plans {
-    is_held_up(held_up, id) or every reliance in plan.reliances {
-      firmness.is_settled(plans, plan, reliance) and not is_held_up(held_up, reliance.relied_id)
-    }
+    is_held_up(held_up, id)
+      or (plan.dropped.is_empty() and every reliance in plan.reliances {
+        firmness.is_settled(plans, plan, reliance) and not is_held_up(held_up, reliance.relied_id)
+      })
   }
 }
 
