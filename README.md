@@ -1,6 +1,6 @@
 # Roadmap of Promises
 
-A roadmap built from what teams have promised one another. A lead promises a milestone for a month, and accepts the promises that it relies on. When one of those changes, they see the old and the new side by side, and everything further along is shaky until they've answered. They can accept, object, move their own month or stop relying on it. Managers see what's firm, and whose answer the rest is waiting for.
+A roadmap built from what teams have promised one another. A lead promises a milestone for a month, and accepts the promises that it relies on. When one of those changes, they see the old and the new side by side, and everything further along is shaky until they've answered. They can accept, object, move their own month or stop relying on it. A lead who gets their team back is asked about each reliance that someone else dropped meanwhile, and told what was delivered or withdrawn. Managers see what's firm, and whose answer the rest is waiting for.
 
 ## Starting it
 
@@ -22,6 +22,8 @@ Of every mutation, including any that's added later:
 - Only a team's lead can add or change its milestones, or say what they rely on. Only a manager or an admin can add or change a team.
 - An acceptance is saved in the name of whoever gave it, and is of the promise as it stood then. Nobody can object or reply for a lead. "Lead" means whoever leads the team at that moment, and a manager can make that anyone, including themselves.
 - An action adds, renews or drops at most one reliance, and adds a line of history that names it. One that changes a milestone or a team leaves every reliance alone.
+- A handover notes just the reliances that the old lead had. Only that lead can let go of one, while they lead the team, with a line of history that names it. A dropped reliance is saved with the name of whoever dropped it.
+- No milestone becomes delivered while a reliance of its own is in question, or has been dropped without its current lead's answer. A question that's set aside for an absent lead doesn't count.
 - No milestone comes to rely on itself, directly or through others.
 - No team or milestone is deleted, no milestone changes teams, and a delivered or withdrawn promise stays as it is until it's reopened.
 - No milestone is added for a month before the current one, or moved to one. An overdue one can still be reworded or reopened. Working out the current month is only tested.
@@ -33,27 +35,34 @@ Of Rely, Accept and Stop relying, which are the only ways to change a reliance f
 - Rely and Accept go through exactly when the user leads a planned milestone, and has seen the current version of a promise that isn't withdrawn. For Rely it also mustn't make a loop, and for Accept the reliance has to be there.
 - Stop relying goes through exactly when the user leads a planned milestone that has the reliance, and sent the other milestone's current revision. That each change gives it a new revision is only tested.
 
+Of Agree to drop: it settles just the question that it names, and only for that lead. It goes through exactly when they have that question, and sent the other milestone's current revision.
+
+Of Mark delivered and Withdraw, on a planned milestone: each goes through exactly when its lead sent its current revision, and for Mark delivered it also has no question of its own. That the refusal names a promise is only tested.
+
+Of the mail: apart from the accounts' codes and links, just one function sends any, and only after finding an account that has joined. That the mail goes to that account's address, and that an invitation has nothing of the roadmap, aren't proved.
+
 Of changing a promise: if that succeeds, the promise that it returns is saved, and so is any reason that was given.
 
 Of what the server sends, starting from saved rows that have no loop:
-- A planned milestone is firm exactly when all that it relies on is firm or delivered, accepted as it stands by its current lead, and due no later. So nothing behind a firm milestone, however far back, is withdrawn, changed or due after it. A delivered milestone has nothing behind it.
+- A planned milestone is firm exactly when all that it relies on is accepted as it stands by its current lead, and is either delivered, or firm and due no later, and no reliance that a handover noted for that lead has gone without their answer. So nothing behind a firm milestone, however far back, is withdrawn, changed, still due after it, or has such a question. A delivered milestone has nothing behind it.
 - A planned milestone is waiting for someone exactly when it's shaky. Who that is, is only tested.
 - Those two hold on the board, in the status table, in the inbox's questions, and for a milestone and what it relies on, on its own screen. The other lists use the same proved function for each card, and have no claim of their own.
-- The board is sent every milestone, and the status table every planned one. A planned milestone's screen is sent all its reliances, each with the promise that was accepted and the one that stands now.
+- The board is sent every milestone, and the status table every planned one. A planned milestone's screen is sent all its reliances, and the dropped ones that its lead has to answer, each with the promise that was accepted and the one that stands now.
 
 The proofs stop there. Drawing the answer is only tested.
 
 ## What's checked as it runs
 
 - The rules of every mutation above are checked again before a change is saved. The check for loops shares no code with Rely's refusal, and also runs at a start on rows that another release saved. It's proved to miss no loop there. That it's run for each new reliance, and passes a roadmap that has no loop, is only tested.
-- Two rules are checked on every change, and aren't proved: only a manager can set someone else's name, and only a milestone's lead's actions note when its waits began.
+- Three rules are checked on every change, and aren't proved: only a manager can set someone else's name, only a handover notes when a lead lost their team, and only a milestone's lead's actions note when its waits began.
 
 ## What's only tested
 
-- Which questions an inbox lists, which promises Rely offers, whose answer is awaited, since when, who is mailed, when an objection lapses, and the board's arrows. Runs of 150 drawn actions go to the real server, with handovers, disabled accounts, stale promises and restarts, and each step is compared with a model of NOTES.md. The runs have up to six milestones. A few also compare the standings on the screens, and shorter ones move the server's clock both ways.
+- Which questions an inbox lists, which promises Rely offers, whose answer is awaited, since when, who is mailed, what a returning lead is told, when an objection lapses, and the board's arrows. Runs of 150 drawn actions go to the real server, with handovers, dropped reliances, a lead who joins late, disabled accounts, stale promises and restarts, and each step is compared with a model of NOTES.md. The runs have up to six milestones. A few also compare the standings on the screens, and shorter ones move the server's clock both ways.
 - That visitors and people who have left learn nothing of the roadmap, and that only managers and admins see email addresses. No table is `Private`, since everyone who is signed in may read every row.
+- That an invitation can't take another person's name.
 - The screens, the mail and the accounts, with stale screens, races, lost replies and crashes.
-- The built server, on a chain of 1,000 milestones. The roadmap's queries, a change and a handover are also held to a limit on their work, on six shapes of 10,000 reliances.
+- The built server, on a chain of 1,000 milestones. The roadmap's queries, a change, a delivery and a handover are also held to a limit on their work, on six shapes of 10,000 reliances, standing or dropped.
 
 Each query reads the whole roadmap. With 1,000 milestones and 3,000 reliances, one took 10 to 120 ms, and Chromium drew the board in under 2 s. Nothing limits how many milestones, changes or mails one lead can cause.
 
