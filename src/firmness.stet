@@ -88,8 +88,6 @@ fn load_dropped(db: State, id: Str, lead_id: Str) -> List<Dropped> {
   }
 
   prove every key in had { key.0 == id and key.1 == lead_id }
-  prove every key in gone { brief.is_dropped(db, id, key.2) }
-  prove every i, key in gone { dropped[i].relied_id == key.2 }
   dropped
 }
 

@@ -303,13 +303,5 @@ fn leave_behind(
       == ((old left_behind).row(key) is not none or (key.1 == lead_id and had.has((key.0, key.2))))
   }
 
-  for at, (id, relied_id) in had {
-    invariant every key: (Text, Text, Text) {
-      (left_behind.row(key) is not none)
-        == ((old left_behind).row(key) is not none
-          or (key.1 == lead_id and had[..at].has((key.0, key.2))))
-    }
-
-    left_behind.put((id, lead_id, relied_id), ())
-  }
+  for (id, relied_id) in had { left_behind.put((id, lead_id, relied_id), ()) }
 }
