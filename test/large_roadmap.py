@@ -70,7 +70,6 @@ def check_long_chain():
 
 
 def mailed(pattern):
-    """With no mail settings, the server prints its mail."""
     for _ in range(300):
         if found := re.search(pattern, open("server.log").read()):
             return found
@@ -102,6 +101,7 @@ def check_borrowing(team_id, team, ids):
 
 
 settings = {**os.environ, "ADMIN_EMAIL": LOGIN["email"], "ADMIN_PASSWORD": LOGIN["password"]}
+settings["SMTP"] = "log"  # so that the mail is printed to server.log
 server = subprocess.Popen([os.environ["PROGRAM"]], env=settings, stderr=open("server.log", "w"))
 try:
     wait_for_server()
