@@ -3,8 +3,12 @@
 ## Open questions
 Each says what the app does today.
 
-- **Is a manager who takes back their own team mailed what others finished meanwhile?** Yes, since
-  no inbox shows that. As with any action of their own, its questions aren't mailed.
+- **Does a dispute cover all of a lead's milestones that rely on the delivery?** No, just the one
+  that it was raised for. They dispute it for each milestone that's affected.
+- **Can a lead dispute a delivery by a team that they lead themselves?** Yes, just as they can
+  object to their own promise.
+- **Does "confirm receipt at any time" include while someone else leads the team?** No. It's allowed
+  whenever they lead it, even if the dispute is set aside or another question comes first.
 
 ## Rules that always hold
 
@@ -19,11 +23,14 @@ Each says what the app does today.
 
 ### Promises
 - An acceptance covers only the wording and month that the lead saw.
-- Nobody can accept for a lead, or object or reply in their name.
+- Nobody can accept for a lead, or object, dispute or reply in their name.
 - A milestone is firm only when everything it relies on is firm, accepted as it stands and due no
   later. So a changed promise makes everything further along shaky. A delivered promise is no longer
   due, so its month doesn't count unless it's reopened. It still has to be accepted as it stands.
-- No milestone becomes delivered while it has a question of its own open.
+- A planned milestone is never firm while it, or anything planned behind it, is overdue.
+- No milestone becomes delivered while a question about one of its own reliances is open.
+- Only whoever raised a dispute can end it. While they lead the team, its milestone can't be firm,
+  or become delivered, on the delivery that they dispute.
 - A reliance that a lead had when they lost their team can't go without their answer. Whenever they
   lead that team, its milestone isn't firm until they've given one or the reliance is back.
 - Every shaky milestone is waiting for someone's answer.
@@ -38,11 +45,10 @@ Each says what the app does today.
 - Nobody's name can be changed once they've joined. Every admin who's added by the settings is
   called Admin.
 - A month has ended once it has in every time zone. A promise can be for up to five years ahead.
-- A milestone whose month has ended is overdue until it's delivered, moved or withdrawn. That alone
-  doesn't make it shaky. It can be reworded, or reopened, without moving its month.
 - Mark delivered is refused while any of the milestone's own reliances is in question, even if its
-  lead has objected. The refusal names one such promise. A milestone that's shaky only from further
-  back can be delivered, any planned one can be withdrawn, and what's delivered stays so.
+  lead has objected or disputed. The refusal names one such promise. A milestone that's only overdue,
+  or shaky from further back, can be delivered, any planned one can be withdrawn, and what's
+  delivered stays so.
 - A delivered or withdrawn promise can't be changed, but its lead can reopen it.
 - A title has up to 60 characters, a team's name 40, and a sentence or a note 300.
 - A title, a sentence, a name, an objection or a reply can't be just invisible characters.
@@ -64,6 +70,7 @@ Each says what the app does today.
   line of history. One lead's agreement doesn't answer for another who had the same reliance.
 - What others delivered or withdrew while a lead was away stays so. The one mail at their return
   names each such milestone that's still finished, and who did it, even if nothing needs an answer.
+  A manager who takes back their own team gets that too, though not its questions.
 - A lead who lost their team under a release that didn't note it gets neither those questions nor
   that news.
 - Delivering or reopening a milestone is a change for objections, waits and mail, so whoever then
@@ -80,13 +87,49 @@ Each says what the app does today.
   relying or no longer leads. It doesn't come back after that.
 - An objection is only set aside while the objector's own milestone is finished, or has moved late
   enough. If they reopen it or move it back, the promiser is asked again.
-- A lead gets one email when someone else's change, withdrawal, objection, reply or handover needs
-  their answer, unless their account is disabled or they haven't joined. When they join, their
-  questions are in their inbox, and missed mail isn't sent.
-- A lead's wait is counted from the latest of those, or from when their own action raised the
-  question. Rewording their milestone, or accepting a promise that's too late, doesn't restart it.
-- The board hides what was delivered for an earlier month, and what's withdrawn and no longer relied
-  on, until someone asks to see what's finished.
+- A lead gets one email when someone else's action needs their answer.
+- A lead's wait is counted from the latest such action, or from when their own raised the question.
+  Rewording their milestone, or an acceptance that leaves them with a question, doesn't restart it.
+- No mail about the roadmap goes to a lead whose account is disabled, or who hasn't joined. When
+  they join, their questions are in their inbox, and missed mail isn't sent.
 - Someone can be given a team before they've joined. Teams then says that they haven't, and so does
   Status while anything is waiting for them.
 - A lead's invitation can't be withdrawn until their team has another lead.
+
+### Missed months
+- From the moment its month ends, a planned milestone is overdue. It's then shaky and waits for its
+  current lead, as does everything further along. That's one question, however many rely on it.
+- That wait runs from the month's end, or from a later handover or reopening.
+- The lead answers by delivering, moving or withdrawing it. It can be reworded, or reopened, without
+  moving its month, and neither is an answer.
+- Being overdue gives those who rely on it nothing to answer or object to. They can still accept it.
+- Within an hour of a month's end, each lead with a newly overdue milestone, or one further along,
+  gets one mail that names those promises. If the server was down, it's sent after the next start,
+  and leaves out what's settled. Restarts don't repeat it, and nor do later months.
+- Reopening a milestone whose month has ended doesn't send that mail. What's already overdue at the
+  upgrade is mailed once.
+
+### Disputed deliveries
+- Delivering mails each other lead whose planned milestone relies directly on it, in one mail with
+  any question. It's left out if it's reopened before the mail goes. Their silence leaves them firm.
+- A lead who has accepted a delivered promise as it stands can dispute it, with a sentence. Their
+  milestone and everything further along then wait for the promiser. They can't object to it too.
+- The promise stays delivered, and is marked as disputed while any dispute of it counts. Others who
+  rely on it stay firm.
+- The promiser replies or reopens it. A reply, or delivering it again, passes the question back. The
+  disputing lead may then dispute again, and may confirm receipt at any time.
+- A dispute belongs to whoever raised it, and ends only when they confirm receipt, stop relying or
+  agree to drop. Accepting isn't confirming. After confirming, they may raise a new one.
+- It counts whenever they lead the team, their milestone is planned and relies on the promise, and
+  that is delivered. Otherwise it's set aside. Any other question about that reliance comes first.
+- When a dispute comes back to the promiser, they're mailed again, and their wait starts again.
+- Disputing, replying and confirming each add a line to the history of the milestone that relies.
+  Each is refused if the promise's milestone has changed since the lead saw it, and a reply also if
+  the dispute's sentence has.
+
+### The board
+- It hides what was delivered for an earlier month and isn't disputed, and what's withdrawn and no
+  longer relied on, until someone asks to see what's finished.
+- Red arrows are drawn over amber, and amber over grey.
+- Only shaky leaves just the shaky milestones and what they directly rely on, even if that's
+  finished, and hides empty rows. Show finished makes no difference while it's on.
