@@ -19,6 +19,8 @@ pub fn has_words(text: Str) -> Bool { not unicode.trim(text).is_empty() }
 // A month has ended only once it has in every time zone, so that nobody is late too soon.
 pub fn current_month(now: Moment) -> YearMonth { time.date(now - 12h).year_month() }
 
+pub fn end_of(month: YearMonth) -> Moment { month.last_day().start_of_day() + 36h }
+
 // As in "March 2027".
 pub fn month_text(month: YearMonth) -> Text { "{time.month_names[month.month - 1]} {month.year}" }
 
@@ -26,4 +28,5 @@ test "a month lasts until noon UTC on the first day of the next" {
   noon = time.parse("2028-01-01T12:00:00Z") else never
   expect month_text(current_month(noon - 1ms)) == "December 2027"
   expect month_text(current_month(noon)) == "January 2028"
+  expect end_of(current_month(noon - 1ms)) == noon
 }

@@ -1,4 +1,5 @@
 // What "firm" means, in terms of the saved rows. Claims use this, and it calls none of the code.
+import time { YearMonth }
 import ./loops { has_no_loop, is_stuck, relies }
 import ./state { State }
 
@@ -27,7 +28,11 @@ pub spec fn is_dropped(db: State, id: Text, relied_id: Text) -> Bool {
     and not relies(db, id, relied_id)
 }
 
-// This leaves aside whatever is wrong further back.
+pub spec fn is_overdue(db: State, this_month: YearMonth, id: Text) -> Bool {
+  db.milestones.row(id) is some(own) and own.stage == :planned and own.promise.month < this_month
+}
+
+// This is about its own reliances, and leaves aside its month and whatever is wrong further back.
 pub spec fn has_nothing_to_answer(db: State, id: Text) -> Bool {
   every relied_id: Text {
     if needs(db, id, relied_id) {
@@ -38,7 +43,13 @@ pub spec fn has_nothing_to_answer(db: State, id: Text) -> Bool {
   }
 }
 
-pub spec fn deserves_to_be_firm(db: State, firm: Set<Text>, id: Text) -> Bool {
+pub spec fn deserves_to_be_firm(
+  db: State,
+  this_month: YearMonth,
+  firm: Set<Text>,
+  id: Text,
+) -> Bool {
+  if is_overdue(db, this_month, id) { return false }
   db.milestones.row(id) is some(own) and own.stage != :withdrawn and every relied_id: Text {
     if needs(db, id, relied_id) {
       firm.has(relied_id) and is_settled(db, id, relied_id)
@@ -48,25 +59,27 @@ pub spec fn deserves_to_be_firm(db: State, firm: Set<Text>, id: Text) -> Bool {
   }
 }
 
-pub spec fn is_what_is_firm(db: State, firm: Set<Text>) -> Bool {
-  every id: Text { firm.has(id) == deserves_to_be_firm(db, firm, id) }
+pub spec fn is_what_is_firm(db: State, this_month: YearMonth, firm: Set<Text>) -> Bool {
+  every id: Text {
+    firm.has(id) == deserves_to_be_firm(db, this_month, firm, id)
+  }
 }
 
-pub spec fn is_firm(db: State, id: Text) -> Bool {
+pub spec fn is_firm(db: State, this_month: YearMonth, id: Text) -> Bool {
   opaque
 
-  any firm: Set<Text> { is_what_is_firm(db, firm) and firm.has(id) }
+  any firm: Set<Text> { is_what_is_firm(db, this_month, firm) and firm.has(id) }
 }
 
 // Milestones in a loop could vouch for each other. Without one, the brief has just one answer.
-pub proof fn has_one_answer(db: State, firm: Set<Text>) {
-  require is_what_is_firm(db, firm)
+pub proof fn has_one_answer(db: State, this_month: YearMonth, firm: Set<Text>) {
+  require is_what_is_firm(db, this_month, firm)
   claim if has_no_loop(db) {
-    every id: Text { firm.has(id) == is_firm(db, id) }
+    every id: Text { firm.has(id) == is_firm(db, this_month, id) }
   }
 
   prove every other: Set<Text> {
-    if has_no_loop(db) and is_what_is_firm(db, other) {
+    if has_no_loop(db) and is_what_is_firm(db, this_month, other) {
       every id: Text { firm.has(id) or not other.has(id) }
     }
   } by {

@@ -1,4 +1,5 @@
 // A reliance as the screens show it: what was accepted, what's promised now, and who has to answer.
+import time { YearMonth }
 import ../share/promise { Promise }
 import ./brief
 import ./cards { Card, Reading }
@@ -30,7 +31,9 @@ pub data Dependency {
 }
 
 pub fn Dependency.new(reading: Reading, id: Str, relied_id: Str) -> Dependency {
-  claim result.relying.id == id and result.relied.id == relied_id and is_true(reading.db, result)
+  claim result.relying.id == id
+    and result.relied.id == relied_id
+    and is_true(reading.db, reading.survey.this_month, result)
 
   plan = reading.survey.plans[id]
   relied = reading.survey.plans[relied_id]
@@ -54,7 +57,7 @@ pub fn Dependency.new(reading: Reading, id: Str, relied_id: Str) -> Dependency {
 }
 
 // The old promise that it shows is the one that was accepted, and both of its cards are true.
-pub spec fn is_true(db: State, shown: Dependency) -> Bool {
+pub spec fn is_true(db: State, this_month: YearMonth, shown: Dependency) -> Bool {
   (id, relied_id) = (shown.relying.id, shown.relied.id)
   accepted = if brief.is_dropped(db, id, relied_id) {
     db.endings.row((id, relied_id))?.accepted
@@ -63,8 +66,8 @@ pub spec fn is_true(db: State, shown: Dependency) -> Bool {
   }
 
   accepted?.promise == shown.accepted
-    and cards.is_true(db, shown.relying)
-    and cards.is_true(db, shown.relied)
+    and cards.is_true(db, this_month, shown.relying)
+    and cards.is_true(db, this_month, shown.relied)
 }
 
 fn OpenQuestion.new(reading: Reading, question: Question) -> OpenQuestion {

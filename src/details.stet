@@ -1,28 +1,37 @@
 // Everything about one milestone.
 import calls
+import time { YearMonth }
 import server/backend { Now, User }
 import ../share/graph
+import ../share/promise { current_month }
 import ./access
 import ./brief
 import ./cards { Card, Reading }
 import ./dependencies { Dependency }
+import ./questions { Matter, Overdue }
 import ./state { State }
 
 pub data Details {
   card: Card,
   revision: Text,
+  overdue: Overdue?,
   relies_on: List<Dependency>,
-  dropped: List<Dependency>,  // Those that someone else dropped, and that its lead has to answer.
-  further_back: List<Dependency>,  // Those in question that it only relies on through others.
+  dropped: List<Dependency>,   // Those that someone else dropped, and that its lead has to answer.
+  further_back: List<Matter>,  // The questions of what it relies on, directly or through others.
   relied_on_by: List<Dependency>,
   further_along: List<Card>,  // All that a change to its promise would put in question.
 }
 
 export query get(user: User, db: State, now: Now, id: Text) -> Details {
   claim succeeds == (db.milestones.row(id) is not none)
-  claim if succeeds { result.card.id == id and cards.is_true(db, result.card) }
   claim if succeeds {
-    every shown in result.relies_on { shown.relying.id == id and dependencies.is_true(db, shown) }
+    result.card.id == id and cards.is_true(db, current_month(now), result.card)
+  }
+
+  claim if succeeds {
+    every shown in result.relies_on {
+      shown.relying.id == id and dependencies.is_true(db, current_month(now), shown)
+    }
   }
 
   claim if succeeds {
@@ -32,7 +41,9 @@ export query get(user: User, db: State, now: Now, id: Text) -> Details {
     }
   }
 
-  claim if succeeds { shows_what_was_dropped(db, id, result.dropped) }
+  claim if succeeds {
+    shows_what_was_dropped(db, current_month(now), id, result.dropped)
+  }
 
   reading = Reading(db, user, now)
   survey = reading.survey
@@ -41,11 +52,14 @@ export query get(user: User, db: State, now: Now, id: Text) -> Details {
   Details {
     card: reading.card(id),
     revision: plan.milestone.revision,
+    overdue: survey.questions
+      .first_where(it => it.id == id and it.trouble is :overdue)
+      .map(it => Overdue(reading, it)),
     relies_on: dependencies_of(reading, id),
     dropped: dropped_by_others(reading, id),
     further_back: survey.questions
       .filter(it => it.id != id and behind.has(it.id))
-      .map(it => Dependency(reading, it.id, it.relied_id)),
+      .map(it => Matter(reading, it)),
     relied_on_by: survey.relying_on(id).map(relying_id => Dependency(reading, relying_id, id)),
     further_along: reading.cards(survey.further_along(id)),
   }
@@ -53,7 +67,7 @@ export query get(user: User, db: State, now: Now, id: Text) -> Details {
 
 fn dependencies_of(reading: Reading, id: Str) -> List<Dependency> {
   claim every shown in result {
-    shown.relying.id == id and dependencies.is_true(reading.db, shown)
+    shown.relying.id == id and dependencies.is_true(reading.db, reading.survey.this_month, shown)
   }
 
   claim every relied_id: Text {
@@ -67,7 +81,7 @@ fn dependencies_of(reading: Reading, id: Str) -> List<Dependency> {
 }
 
 fn dropped_by_others(reading: Reading, id: Str) -> List<Dependency> {
-  claim shows_what_was_dropped(reading.db, id, result)
+  claim shows_what_was_dropped(reading.db, reading.survey.this_month, id, result)
 
   dropped = reading.survey.plans[id].dropped
   all_shown = dropped.map(it => Dependency(reading, id, it.relied_id))
@@ -75,8 +89,15 @@ fn dropped_by_others(reading: Reading, id: Str) -> List<Dependency> {
   all_shown
 }
 
-spec fn shows_what_was_dropped(db: State, id: Text, all_shown: [Dependency]) -> Bool {
-  (every shown in all_shown { shown.relying.id == id and dependencies.is_true(db, shown) })
+spec fn shows_what_was_dropped(
+  db: State,
+  this_month: YearMonth,
+  id: Text,
+  all_shown: [Dependency],
+) -> Bool {
+  (every shown in all_shown {
+    shown.relying.id == id and dependencies.is_true(db, this_month, shown)
+  })
     and every relied_id: Text {
       brief.is_dropped(db, id, relied_id) == any shown in all_shown { shown.relied.id == relied_id }
     }
@@ -85,7 +106,7 @@ spec fn shows_what_was_dropped(db: State, id: Text, all_shown: [Dependency]) -> 
 // The milestones that this one could begin to rely on.
 export query could_rely_on(user: User, db: State, now: Now, id: Text) -> List<Card> {
   claim if succeeds {
-    every card in result { cards.is_true(db, card) }
+    every card in result { cards.is_true(db, current_month(now), card) }
   }
 
   reading = Reading(db, user, now)

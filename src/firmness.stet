@@ -1,7 +1,9 @@
 // Which milestones are firm. That's never saved, so it can't fall behind a change.
 part proofs/firmness
 
+import time { YearMonth }
 import ../share/graph
+import ../share/promise { end_of }
 import ./brief
 import ./state { Acceptance, Ending, Milestone, Objection, State, Team }
 
@@ -21,6 +23,7 @@ pub data Plan {
   team: Team,
   reliances: List<Reliance>,
   dropped: List<Dropped> = [],
+  reopened_at: Moment? = none,  // This may be left out if it was before its month's end.
 }
 
 pub type Plans = Map<Text, Plan>  // by the milestone's id
@@ -64,7 +67,13 @@ pub fn Plan.load(db: State, id: Str) -> Plan? {
 
   prove every i, row in rows { reliances[i].relied_id == row.0.1 }
   dropped = load_dropped(db, id, team.lead_id)
-  Plan { milestone, team, reliances, dropped }
+  Plan { milestone, team, reliances, dropped, reopened_at: late_reopening(db, id, milestone) }
+}
+
+// Few planned milestones have changed since their month ended, so few have their history read.
+fn late_reopening(db: State, id: Str, milestone: Milestone) -> Moment? {
+  if milestone.changed_at <= end_of(milestone.promise.month) { return none }
+  db.history.all().under(id).values().last_where(it => it.deed is :staged(:planned))?.at
 }
 
 fn load_dropped(db: State, id: Str, lead_id: Str) -> List<Dropped> {
@@ -107,7 +116,11 @@ pub fn Plan.dropped_reliance_on(self, relied_id: Str) -> read Dropped? {
   if found.relied_id == relied_id { found } else { none }
 }
 
-pub type Trouble = withdrawn | changed | new_lead | too_late | dropped
+pub fn Plan.is_overdue(self, this_month: YearMonth) -> Bool {
+  @milestone.stage == :planned and @milestone.promise.month < this_month
+}
+
+pub type Trouble = withdrawn | changed | new_lead | too_late | dropped | overdue
 
 // What's wrong with one reliance, leaving aside whatever is wrong further back.
 pub fn trouble(plan: Plan, accepted: Acceptance, relied: Milestone) -> Trouble? {
@@ -120,23 +133,24 @@ pub fn trouble(plan: Plan, accepted: Acceptance, relied: Milestone) -> Trouble? 
 }
 
 // Everything is firm but what has something wrong with it, and all that's further along from there.
-pub fn firm_ids(plans: Plans) -> Set<Text> {
-  claim follows_the_brief(plans, result)
+pub fn firm_ids(plans: Plans, this_month: YearMonth) -> Set<Text> {
+  claim follows_the_brief(plans, this_month, result)
   claim every id in result { plans.has(id) }
 
   forward = forward_arrows(plans)
-  unsound = plans.keys().filter(id => not is_sound(plans, plans[id]))
+  unsound = plans.keys().filter(id => not is_sound(plans, this_month, plans[id]))
   shaken = graph.reach(forward, unsound)
   firm = Set.of(plans.keys().filter(id => not shaken.has(id)))
-  proof what_is_not_shaken_is_firm(plans, forward, unsound, shaken, firm)
+  proof what_is_not_shaken_is_firm(plans, this_month, forward, unsound, shaken, firm)
   firm
 }
 
 // This leaves aside whatever is wrong further back.
-fn is_sound(plans: Plans, plan: Plan) -> Bool {
-  claim result == has_nothing_wrong(plans, plan)
+fn is_sound(plans: Plans, this_month: YearMonth, plan: Plan) -> Bool {
+  claim result == has_nothing_wrong(plans, this_month, plan)
 
   plan.milestone.stage != :withdrawn
+    and not plan.is_overdue(this_month)
     and plan.dropped.is_empty()
     and plan.reliances.all(reliance => {
       plans.get(reliance.relied_id) is some(relied)
@@ -214,20 +228,23 @@ spec fn are_what_was_dropped(db: State, id: Text, dropped: [Dropped]) -> Bool {
 }
 
 // What's true of the plans is true of the saved rows.
-pub proof fn carries_over(db: State, plans: Plans, firm: Set<Text>) {
-  require are_loaded(db, plans) and follows_the_brief(plans, firm)
+pub proof fn carries_over(db: State, plans: Plans, this_month: YearMonth, firm: Set<Text>) {
+  require are_loaded(db, plans) and follows_the_brief(plans, this_month, firm)
   require every id in firm { plans.has(id) }
-  claim brief.is_what_is_firm(db, firm)
+  claim brief.is_what_is_firm(db, this_month, firm)
 }
 
-pub spec fn follows_the_brief(plans: Plans, firm: Set<Text>) -> Bool {
-  every id, plan in plans { firm.has(id) == should_be_firm(plans, firm, plan) }
+pub spec fn follows_the_brief(plans: Plans, this_month: YearMonth, firm: Set<Text>) -> Bool {
+  every id, plan in plans {
+    firm.has(id) == should_be_firm(plans, this_month, firm, plan)
+  }
 }
 
 // Everything that it relies on is firm, accepted as it stands by its own lead, and due no later.
-// Nothing has been dropped without that lead's answer.
-spec fn should_be_firm(plans: Plans, firm: Set<Text>, plan: Plan) -> Bool {
+// Nothing has been dropped without that lead's answer, and it isn't overdue.
+spec fn should_be_firm(plans: Plans, this_month: YearMonth, firm: Set<Text>, plan: Plan) -> Bool {
   plan.milestone.stage != :withdrawn
+    and not plan.is_overdue(this_month)
     and plan.dropped.is_empty()
     and every reliance in plan.reliances {
       firm.has(reliance.relied_id) and is_settled(plans, plan, reliance)
@@ -253,26 +270,31 @@ spec fn is_chain(plans: Plans, ids: [Text]) -> Bool {
 }
 
 // The harm would be to trust a firm milestone when, however far back, it needs something that has
-// been withdrawn, that's still to come after it, that isn't what was accepted, or that was dropped
-// behind its lead's back.
+// been withdrawn, that has missed its month, that's still to come after it, that isn't what was
+// accepted, or that was dropped behind its lead's back.
 pub proof fn nothing_is_wrong_behind_a_firm_milestone(
   plans: Plans,
+  this_month: YearMonth,
   firm: Set<Text>,
   chain: [Text],
   depth: Int,
 ) {
-  require follows_the_brief(plans, firm) and is_chain(plans, chain) and 0 <= depth < chain.size
+  require follows_the_brief(plans, this_month, firm)
+    and is_chain(plans, chain)
+    and 0 <= depth < chain.size
   require plans.has(chain[0]) and firm.has(chain[0])
   claim plans.has(chain[depth]) and firm.has(chain[depth])
   claim plans[chain[depth]].milestone.stage != :withdrawn
   claim plans[chain[depth]].milestone.stage == :delivered
     or plans[chain[depth]].milestone.promise.month <= plans[chain[0]].milestone.promise.month
+  claim plans[chain[depth]].milestone.stage == :delivered
+    or plans[chain[depth]].milestone.promise.month >= this_month
   claim plans[chain[depth]].dropped.is_empty()
   claim every reliance in plans[chain[depth]].reliances {
     plans.get(reliance.relied_id)?.milestone.promise == reliance.accepted.promise
   }
 
   if depth > 0 {
-    nothing_is_wrong_behind_a_firm_milestone(plans, firm, chain, depth - 1)
+    nothing_is_wrong_behind_a_firm_milestone(plans, this_month, firm, chain, depth - 1)
   }
 }

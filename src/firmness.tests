@@ -1,5 +1,7 @@
 import ./milestones { promise_of }
 
+pub const march = YearMonth.parse("2027-03") else never
+
 // Adds a milestone that accepts each of `relied_ids` as it stands. Its lead has its own id.
 pub fn add_plan(edit plans: Plans, id: Str, month: Str, relied_ids: [Str] = []) {
   at = Moment.epoch()
@@ -28,8 +30,8 @@ pub fn sample_plans() -> Plans {
   plans
 }
 
-fn not_firm(plans: Plans) -> List<Text> {
-  firm = firm_ids(plans)
+fn not_firm(plans: Plans, this_month: YearMonth = march) -> List<Text> {
+  firm = firm_ids(plans, this_month)
   plans.keys().filter(id => not firm.has(id))
 }
 
@@ -37,7 +39,7 @@ test "what's due in the same month or the year before is in time, in whatever or
   plans = sample_plans()
   expect not_firm(plans).is_empty()
   expect not_firm(Map.of(plans.keys().reversed(), id => (copy id, copy plans[id]))).is_empty()
-  expect firm_ids(Plans()).is_empty()
+  expect firm_ids(Plans(), march).is_empty()
 }
 
 test "a changed promise shakes everything further along, even if it now comes sooner" {
@@ -62,4 +64,13 @@ test "a withdrawn milestone isn't firm, and nor is what relies on it" {
   var plans = sample_plans()
   plans["docs"].milestone.stage = :withdrawn
   expect not_firm(plans) == ["docs", "launch"]
+}
+
+test "a milestone is shaky once its month has ended, and so is what relies on it" {
+  var plans = sample_plans()
+  (april, may) = (plans["docs"].milestone.promise.month, YearMonth.parse("2027-05") else never)
+  expect not_firm(plans, april).is_empty()
+  expect not_firm(plans, may) == ["docs", "launch"]
+  plans["docs"].milestone.stage = :delivered
+  expect not_firm(plans, may).is_empty()
 }

@@ -66,10 +66,10 @@ test "a lead accepts a slip, and then moves their own month from the inbox" {
   })
 }
 
-test "a lead is reminded of their own overdue milestones" {
+test "a lead is asked about just their own overdue milestones" {
   play(() => {
     _ = firm_chain()
     wait(24h * 100)  // It's now June 9.
-    expect signed_in("bo").open_tab("/inbox").texts(css("#overdue a")) == ["App"]
+    expect signed_in("bo").open_tab("/inbox").texts(css("#to-answer h3 a")) == ["App"]
   })
 }

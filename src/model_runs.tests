@@ -14,6 +14,7 @@ import ./milestones { promise_of }
 import ./model { Action, Mail, Model, Pair, manager }
 import ./objections
 import ./people { Invitee, invite_only, invited }
+import ./questions { Matter }
 import ./reliances
 import ./roadmap { Health }
 import ./status
@@ -311,14 +312,14 @@ fn Run.check_status(self) {
   expect awaited.map(lead => copy lead.name).sorted()
     == names.filter(it => not @owed_by(it).is_empty())
   for lead in awaited {
-    @check_questions(lead.questions, @owed_by(lead.name))
+    @check_matters(lead.questions, @owed_by(lead.name))
     expect lead.held_up_count == @ids.count(id => @model.awaited(@place_of(id)).has(lead.name))
   }
 }
 
 fn Run.check_inbox(self, name: Str) {
   shown = @clients[name].send(Server.inbox.get())
-  @check_questions(shown.to_answer, @owed_by(name))
+  @check_matters(shown.to_answer, @owed_by(name))
   @check_questions(shown.objected_to, @model.pairs().filter(pair => {
     @model.lead_of(pair.0) == name and @model.answerer(pair) is some(other) and other != name
   }))
@@ -328,6 +329,16 @@ fn Run.check_inbox(self, name: Str) {
 
 fn Run.owed_by(self, name: Str) -> List<Pair> {
   @model.questions().filter(pair => @model.answerer(pair) == name)
+}
+
+fn Run.check_matters(self, shown: [Matter], expected: [Pair]) {
+  @check_questions(
+    shown.map(it => match it {
+      :reliance(dependency) => copy dependency
+      :month(_) => panic("no month ends in a run")
+    }),
+    expected,
+  )
 }
 
 fn Run.check_questions(self, shown: [Dependency], expected: [Pair]) {

@@ -3,11 +3,12 @@
 import error
 import json { Json }
 import smtp
+import time { YearMonth }
 import server/backend { Tx }
 import server/jobs
 import server/mail
 import server/members
-import ../share/promise { month_text }
+import ../share/promise { current_month, month_text }
 import ./account
 import ./firmness { Plans }
 import ./mail_settings { Mailer }
@@ -53,7 +54,7 @@ Notices is jobs.Queue {
 // Ends a change by queueing one mail to each other lead for whom it has raised a question, and to
 // a lead whose team has come back with something finished.
 pub fn tell_leads(before: State, db: State, edit tx: Tx) {
-  raised = new_questions(before, db).filter(it => it.lead_id != tx.user_id)
+  raised = new_questions(before, db, current_month(tx.now)).filter(it => it.lead_id != tx.user_id)
   missed = missed_by_returning_leads(before, db)
   for lead_id in Set.of(raised.map(question => copy question.lead_id) + missed.keys()) {
     // `send` checks this too, but they might have joined by then, and missed mail isn't sent.
@@ -84,9 +85,9 @@ fn missed_by_returning_leads(before: State, db: State) -> Map<Text, List<Finishe
 }
 
 // A question's time doesn't show which change raised it, since a clock can stop or go back.
-fn new_questions(before: State, db: State) -> List<Question> {
-  earlier = Set.of(survey.all_questions(firmness.load_plans(before)))
-  survey.all_questions(firmness.load_plans(db)).filter(it => {
+fn new_questions(before: State, db: State, this_month: YearMonth) -> List<Question> {
+  earlier = Set.of(survey.all_questions(firmness.load_plans(before), this_month))
+  survey.all_questions(firmness.load_plans(db), this_month).filter(it => {
     not earlier.has(it)
       or before.milestones.get(it.relied_id)?.revision != db.milestones.get(it.relied_id)?.revision
   })
@@ -107,7 +108,7 @@ fn send(mailer: Mailer, site_url: Href, notice: Notice) {
   lead = database.members().get(notice.lead_id) else return
   db = database.state()
   plans = firmness.load_plans(db)
-  questions = notice.open_questions(plans)
+  questions = notice.open_questions(plans, current_month(Clock.now()))
   finished = notice.finished.filter(it => plans[it.id].milestone.revision == it.revision)
   if lead.disabled or lead.invited or (questions.is_empty() and finished.is_empty()) { return }
 
@@ -132,8 +133,8 @@ fn send(mailer: Mailer, site_url: Href, notice: Notice) {
   with mail.Transport = mailer.relay { jobs.require_sent(mail.try_send("", message)) }
 }
 
-fn Notice.open_questions(self, plans: Plans) -> List<Question> {
-  owed = survey.all_questions(plans).filter(it => it.lead_id == @lead_id)
+fn Notice.open_questions(self, plans: Plans, this_month: YearMonth) -> List<Question> {
+  owed = survey.all_questions(plans, this_month).filter(it => it.lead_id == @lead_id)
 
   // A notice that an earlier release queued has only its time.
   listed = @asked else return owed.filter(it => it.since == @asked_at)
@@ -162,9 +163,14 @@ fn describe(db: State, plans: Plans, question: Question) -> Text {
     headline(db, question)
   }
 
-  verb = if question.trouble is :dropped { "relied" } else { "relies" }
+  opening = match question.trouble {
+    :overdue => "is overdue"
+    :dropped => "relied on {promise.title}"
+    else => "relies on {promise.title}"
+  }
+
   """
-    {relying.milestone.promise.title} {verb} on {promise.title}. {news}
+    {relying.milestone.promise.title} {opening}. {news}
     {month_text(promise.month)}: {promise.wording}
     """
 }
@@ -175,6 +181,7 @@ fn headline(db: State, question: Question) -> Text {
     :changed => "That has changed."
     :new_lead => "As the new lead, you haven't accepted that yet."
     :too_late => "That's due too late."
+    :overdue => "Deliver, move or withdraw it."
     :dropped => {
       dropper_id = question.dropper_id else panic("such a question has one")
       "{account.name_of(db, dropper_id)} dropped that while you were away."

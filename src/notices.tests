@@ -1,6 +1,6 @@
 import server/scenarios { checkpoint, kill, last_as_reply, move_clock, set_peer, start, wait }
 import ./account { signed_in }
-import ./firmness { sample_plans }
+import ./firmness { march, sample_plans }
 import ./main { play }
 import ./milestones { moved, promised, reworded, set_stage_of }
 import ./objections { objecting, replying }
@@ -97,9 +97,9 @@ test "a notice that an earlier release queued has the questions of its time" {
   var plans = sample_plans()
   plans["api"].milestone.stage = :withdrawn
   notice = json.decode<Notice>(`{"lead_id": "app", "asked_at": "1970-01-01T00:00:00Z"}`)
-  expect notice.open_questions(plans).map(it => copy it.relied_id) == ["api"]
+  expect notice.open_questions(plans, march).map(it => copy it.relied_id) == ["api"]
   plans["api"].milestone.changed_at = Moment.epoch() + 1h
-  expect notice.open_questions(plans).is_empty()
+  expect notice.open_questions(plans, march).is_empty()
 }
 
 test "a lead who hasn't joined gets only their invitation, and later no mail that they missed" {

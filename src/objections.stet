@@ -21,7 +21,7 @@ export mutation raise(
   reliances.check_relies(db, tx, id, relied_id)
   relied = reliances.at_revision(db, relied_id, revision)
   question = survey.open_question(db, id, relied_id) else fail calls.invalid(
-    "You've accepted that promise and it's in time, so there's nothing to object to."
+    "You've accepted that promise and it isn't due after yours, so there's nothing to object to."
   )
   if question.awaits_reply() {
     fail calls.invalid("You've already objected, and they haven't replied yet.")

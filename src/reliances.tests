@@ -26,11 +26,11 @@ pub fn agreeing_to_drop(own: Known, relied: Known) -> calls.ExportCall<()> {
 // Cy's launch in June relies on Bo's app in May, which relies on Ann's API in April.
 pub data Chain { ann: Lead, bo: Lead, cy: Lead, api: Known, app: Known, launch: Known }
 
-pub fn firm_chain() -> Chain {
+pub fn firm_chain(app_month: Str = "2027-05", launch_month: Str = "2027-06") -> Chain {
   (ann, bo, cy) = (lead_of("Platform", "ann"), lead_of("Mobile", "bo"), lead_of("Growth", "cy"))
   api = promised(ann, "API", "2027-04")
-  app = promised(bo, "App", "2027-05")
-  launch = promised(cy, "Launch", "2027-06")
+  app = promised(bo, "App", app_month)
+  launch = promised(cy, "Launch", launch_month)
   rely(bo, app, api)
   rely(cy, launch, app)
   Chain { ann, bo, cy, api, app, launch }

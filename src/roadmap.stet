@@ -1,5 +1,6 @@
 // The whole roadmap, for the board to draw.
 import server/backend { Now, User }
+import ../share/promise { current_month }
 import ./cards { Card, Reading }
 import ./firmness
 import ./state { State }
@@ -12,7 +13,7 @@ pub data Link { id: Text, relied_id: Text, health: Health }
 pub data Overview { cards: List<Card>, links: List<Link> }
 
 export query overview(user: User, db: State, now: Now) -> Overview {
-  claim succeeds and every card in result.cards { cards.is_true(db, card) }
+  claim succeeds and every card in result.cards { cards.is_true(db, current_month(now), card) }
   claim succeeds and every id: Text {
     if db.milestones.row(id) is not none {
       any card in result.cards { card.id == id }

@@ -92,13 +92,13 @@ test "an acceptance that races with a second change never covers that" {
   })
 }
 
-test "a milestone is overdue once its month has ended, but isn't shaky for that" {
+test "a milestone is overdue once its month has ended, and it and all that's further along are shaky" {
   play(() => {
     _ = firm_chain()
     wait(24h * 70)  // It's now May 10.
     all_cards = signed_in("admin").send(Server.roadmap.overview()).cards
     expect all_cards.map(card => card.is_overdue) == [true, false, false]
-    expect shaky().is_empty()
+    expect shaky() == ["API: ann", "App: ann", "Launch: ann"]
   })
 }
 

@@ -37,7 +37,8 @@ test "every request is answered in time, whatever the roadmap's shape" {
   set_time_limit(5m)
   accepted_by = each("ann", "bo")
   db = large_roadmap(Shape.all[each(0..6)], accepted_by)
-  expect inbox.count(fake_user("ann"), db) == if accepted_by == "ann" { 0 } else { reliance_count }
+  expect inbox.count(fake_user("ann"), db, Moment.epoch())
+    == if accepted_by == "ann" { 0 } else { reliance_count }
   for request in Request.all { make_in_time(db, request) }
 }
 
@@ -47,7 +48,7 @@ test "every request is answered in time when every reliance was dropped in a lea
   var tx = fake_tx("bo", Moment.epoch())
   db.note_departure(edit tx, "all", "ann")
   for (id, relied_id) in db.reliances.all().keys() { db.remove_reliance(id, relied_id, "bo") }
-  expect inbox.count(fake_user("ann"), db) == reliance_count
+  expect inbox.count(fake_user("ann"), db, Moment.epoch()) == reliance_count
   for request in Request.all { make_in_time(db, request) }
 }
 
@@ -74,7 +75,7 @@ fn make(saved: State, request: Request) {
   match request {
     :board => _ = roadmap.overview(user, db, now)
     :status => _ = status.get(user, db, now)
-    :inbox => _ = (inbox.get(user, db, now), inbox.count(user, db))
+    :inbox => _ = (inbox.get(user, db, now), inbox.count(user, db, now))
     :details => _ = details.get(user, db, now, id_of(0))
     :could_rely_on => _ = details.could_rely_on(user, db, now, id_of(0))
     :loop_checks => _ = (loops.would_loop(db, id_of(1), id_of(0)), loops.can_be_ordered(db))

@@ -1,13 +1,14 @@
 // What a manager wants to know: which milestones are firm, and who is holding up the rest.
 import server/backend { Now, User }
+import ../share/promise { current_month }
 import ./cards { Card, Reading }
-import ./dependencies { Dependency }
+import ./questions { Matter }
 import ./state { State }
 
 pub data AwaitedLead {
   key id: Text,
   name: Text,
-  questions: List<Dependency>,
+  questions: List<Matter>,
   held_up_count: Int,  // How many milestones can't be firm until they answer.
 }
 
@@ -15,7 +16,7 @@ pub data AwaitedLead {
 pub data Status { planned: List<Card>, awaited: List<AwaitedLead> }
 
 export query get(user: User, db: State, now: Now) -> Status {
-  claim succeeds and every card in result.planned { cards.is_true(db, card) }
+  claim succeeds and every card in result.planned { cards.is_true(db, current_month(now), card) }
   claim succeeds and every id: Text {
     (db.milestones.row(id)?.stage == :planned) == any card in result.planned { card.id == id }
   }
@@ -25,9 +26,7 @@ export query get(user: User, db: State, now: Now) -> Status {
   awaited = survey.held_up.map((lead_id, held_up) => AwaitedLead {
     id: lead_id,
     name: reading.name_of(lead_id),
-    questions: survey.questions
-      .filter(it => it.lead_id == lead_id)
-      .map(it => Dependency(reading, it.id, it.relied_id)),
+    questions: survey.questions.filter(it => it.lead_id == lead_id).map(it => Matter(reading, it)),
     held_up_count: held_up.size,
   })
 

@@ -36,12 +36,15 @@ test "whoever holds up the most comes first, with how long they've been asked" {
     wait(24h * 3)
 
     tab = signed_in("admin").open_tab("/status")
-    expect tab.texts(css(".stats dd")) == ["6", "5", "3", "1"]
+    expect tab.texts(css(".stats dd")) == ["3", "8", "4", "1"]
     expect tab.texts(css(".leads h3")) == ["Priya", "Dana", "Marco"]
     expect tab.texts(css(".leads .badge"))
-      == ["3 milestones waiting", "2 milestones waiting", "2 milestones waiting"]
-    expect tab.texts(css(".leads time")) == ["3 days ago", "1 month ago", "1 month ago"]
+      == ["7 milestones waiting", "2 milestones waiting", "2 milestones waiting"]
+    expect tab.texts(css(".leads time"))
+      == ["3 days ago", "1 day ago", "1 month ago", "1 month ago"]
     expect tab.texts(css(".leads p"))[0].ends_with("Yuki has objected.")
+    expect tab.texts(css(".leads p"))[1]
+      == "Single sign-on is overdue. It was promised for March 2027."
     expect tab.is_visible("March 2027, overdue")
   })
 }

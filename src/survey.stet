@@ -1,16 +1,18 @@
 // How the whole roadmap stands: what's firm, and whose answer the rest is waiting for.
 part proofs/survey
 
+import time { YearMonth }
 import ../share/graph
+import ../share/promise { end_of }
 import ./brief
 import ./firmness { Dropped, Plan, Plans, Reliance, Trouble, are_forward }
 import ./loops
 import ./state { Objection, State, Team }
 
-// A reliance that's in trouble, and the lead who has to answer for that.
+// A reliance that's in trouble or a month that was missed, and the lead who has to answer for that.
 pub data Question {
   id: Text,
-  relied_id: Text,
+  relied_id: Text,  // The promise that it's about, which is the milestone's own if that's overdue.
   trouble: Trouble,
   lead_id: Text,
   since: Moment,
@@ -24,6 +26,7 @@ pub fn Question.awaits_reply(self) -> Bool {
 
 pub type Survey {
   pub readonly plans: Plans,
+  pub readonly this_month: YearMonth,
   pub readonly firm: Set<Text>,
   pub readonly questions: List<Question>,  // The oldest comes first.
 
@@ -31,20 +34,20 @@ pub type Survey {
   pub readonly held_up: Map<Text, Set<Text>>,
   forward: graph.Arrows,
 }
-  claim firmness.follows_the_brief(@plans, @firm)
+  claim firmness.follows_the_brief(@plans, @this_month, @firm)
   claim every id in @firm { @plans.has(id) }
-  claim misses_no_trouble(@plans, @held_up)
+  claim misses_no_trouble(@plans, @this_month, @held_up)
   claim every id in @firm { not is_held_up(@held_up, id) }
 
-pub fn Survey.new(take plans: Plans) -> Survey {
-  firm = firmness.firm_ids(plans)
-  questions = all_questions(plans)
+pub fn Survey.new(take plans: Plans, this_month: YearMonth) -> Survey {
+  firm = firmness.firm_ids(plans, this_month)
+  questions = all_questions(plans, this_month)
   forward = firmness.forward_arrows(plans)
   asked = graph.arrows_of(questions.map(question => (copy question.lead_id, copy question.id)))
   held_up = reach_from_each(forward, asked)
-  proof each_trouble_holds_up(plans, questions, forward, asked, held_up)
-  proof nothing_firm_is_held_up(plans, firm, questions, forward, asked, held_up)
-  Survey { plans, firm, questions, held_up, forward }
+  proof each_trouble_holds_up(plans, this_month, questions, forward, asked, held_up)
+  proof nothing_firm_is_held_up(plans, this_month, firm, questions, forward, asked, held_up)
+  Survey { plans, this_month, firm, questions, held_up, forward }
 }
 
 fn reach_from_each(forward: graph.Arrows, asked: graph.Arrows) -> Map<Text, Set<Text>> {
@@ -84,26 +87,29 @@ pub fn Survey.behind(self, id: Str) -> Set<Text> {
   graph.reach(backward, [id])
 }
 
-pub fn all_questions(plans: Plans) -> List<Question> {
-  claim are_all_asked(plans, result)
+pub fn all_questions(plans: Plans, this_month: YearMonth) -> List<Question> {
+  claim are_all_asked(plans, this_month, result)
 
   var questions = List<Question>()
   for id, plan in plans {
-    invariant every question in questions { has_trouble(plans, question.id) }
+    invariant every question in questions { has_trouble(plans, this_month, question.id) }
     invariant every done_id: Text {
-      if has_trouble(plans, done_id) and not _rest.has(done_id) { is_asked(questions, done_id) }
+      if has_trouble(plans, this_month, done_id) and not _rest.has(done_id) {
+        is_asked(questions, done_id)
+      }
     }
 
-    questions += questions_about(plans, id, plan)
+    questions += questions_about(plans, this_month, id, plan)
   }
 
   questions.sorted_by(question => question.since)
 }
 
-fn questions_about(plans: Plans, id: Str, plan: Plan) -> List<Question> {
+fn questions_about(plans: Plans, this_month: YearMonth, id: Str, plan: Plan) -> List<Question> {
   claim every question in result { question.id == id }
   claim result.is_empty()
-    == (plan.dropped.is_empty()
+    == (not plan.is_overdue(this_month)
+      and plan.dropped.is_empty()
       and every it in plan.reliances { firmness.is_settled(plans, plan, it) })
 
   var questions = plan.dropped.map(it => question_about_dropped(id, plan, it, plans[it.relied_id]))
@@ -113,6 +119,7 @@ fn questions_about(plans: Plans, id: Str, plan: Plan) -> List<Question> {
     }
   }
 
+  if plan.is_overdue(this_month) { questions.push(question_about_month(id, plan)) }
   questions
 }
 
@@ -179,6 +186,13 @@ pub fn question_about_dropped(id: Str, plan: Plan, dropped: Dropped, relied: Pla
   }
 }
 
+// The lead of an overdue milestone has to answer, whether or not anything relies on it.
+fn question_about_month(id: Str, plan: Plan) -> Question {
+  start = max(end_of(plan.milestone.promise.month), plan.team.led_since)
+  since = max(start, plan.reopened_at else start)
+  Question { id, relied_id: id, trouble: :overdue, lead_id: plan.team.lead_id, since }
+}
+
 // An objection lapses when the milestone changes again, or whoever raised it stops leading.
 fn standing_objection(plan: Plan, reliance: Reliance, relied: Plan) -> Objection? {
   objection = try reliance.objection
@@ -199,13 +213,20 @@ pub spec fn is_held_up(held_up: Map<Text, Set<Text>>, id: Text) -> Bool {
   any _, ids in held_up { ids.has(id) }
 }
 
-// A milestone waits for someone if a reliance is dropped, unsettled, or on something that waits.
-spec fn misses_no_trouble(plans: Plans, held_up: Map<Text, Set<Text>>) -> Bool {
+// A milestone waits for someone if it's overdue, or if a reliance is dropped, unsettled, or on
+// something that waits.
+spec fn misses_no_trouble(
+  plans: Plans,
+  this_month: YearMonth,
+  held_up: Map<Text, Set<Text>>,
+) -> Bool {
   every id, plan in plans {
     is_held_up(held_up, id)
-      or (plan.dropped.is_empty() and every reliance in plan.reliances {
-        firmness.is_settled(plans, plan, reliance) and not is_held_up(held_up, reliance.relied_id)
-      })
+      or (not plan.is_overdue(this_month)
+        and plan.dropped.is_empty()
+        and every reliance in plan.reliances {
+          firmness.is_settled(plans, plan, reliance) and not is_held_up(held_up, reliance.relied_id)
+        })
   }
 }
 

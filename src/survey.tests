@@ -1,14 +1,14 @@
-import ./firmness { add_plan, sample_plans }
+import ./firmness { add_plan, march, sample_plans }
 
 test "a milestone waits for the lead who has to accept, and not the one who made the change" {
   var plans = sample_plans()
   plans["api"].milestone.promise.wording = "Something else."
-  expect Survey(plans).awaited("launch") == ["app"]
-  expect Survey(plans).awaited(each("api", "docs")).is_empty()
+  expect Survey(plans, march).awaited("launch") == ["app"]
+  expect Survey(plans, march).awaited(each("api", "docs")).is_empty()
 
   plans["docs"].milestone.stage = :withdrawn
-  expect Survey(plans).awaited("launch") == ["app", "launch"]
-  expect Survey(plans).awaited("app") == ["app"]
+  expect Survey(plans, march).awaited("launch") == ["app", "launch"]
+  expect Survey(plans, march).awaited("app") == ["app"]
 }
 
 test "an earlier release's objection stands until its team changes hands" {
@@ -16,17 +16,17 @@ test "an earlier release's objection stands until its team changes hands" {
   plans["api"].milestone.promise.wording = "Something else."
   raised = state.Remark { lead_id: "app", text: "No.", at: Moment.epoch() + 1h }
   plans["app"].reliances[0].objection = Objection { revision: "", raised }
-  expect Survey(plans).awaited("app") == ["api"]
+  expect Survey(plans, march).awaited("app") == ["api"]
 
   was_before_the_upgrade = each(false, true)
   edit team = plans["app"].team
   if was_before_the_upgrade { team.led_since = Moment.epoch() + 2h } else { team.handovers = 2 }
-  expect Survey(plans).awaited("app") == ["app"]
+  expect Survey(plans, march).awaited("app") == ["app"]
 }
 
 // ## Against a slow, plain model
 
-type Mishap = reworded | withdrawn | handed_over | slipped
+type Mishap = reworded | withdrawn | handed_over | slipped | missed
 type Place = Int where 0 <= it < 7
 
 // A milestone only relies on those with lower numbers, since the server refuses a loop.
@@ -34,7 +34,14 @@ fn generated_plans(pairs: [(Place, Place)], mishaps: [(Place, Mishap)]) -> Plans
   var plans = Plans()
   ids: [Str] = ["0", "1", "2", "3", "4", "5", "6"]
   for place, id in ids {
-    month = if mishaps.has((place, :slipped)) { "2027-09" } else { "2027-04" }
+    month = if mishaps.has((place, :missed)) {
+      "2027-02"
+    } else if mishaps.has((place, :slipped)) {
+      "2027-09"
+    } else {
+      "2027-04"
+    }
+
     var relied_ids = List<Str>()
     for earlier in 0..place {
       if pairs.has((place, earlier)) or pairs.has((earlier, place)) {
@@ -51,7 +58,7 @@ fn generated_plans(pairs: [(Place, Place)], mishaps: [(Place, Mishap)]) -> Plans
       :reworded => plan.milestone.promise.wording = "Something else."
       :withdrawn => plan.milestone.stage = :withdrawn
       :handed_over => plan.team.lead_id = "newcomer"
-      :slipped => {}
+      :slipped | :missed => {}
     }
   }
 
@@ -61,6 +68,10 @@ fn generated_plans(pairs: [(Place, Place)], mishaps: [(Place, Mishap)]) -> Plans
 fn slowly_awaited(plans: Plans, id: Str) -> List<Text> {
   plan = plans[id]
   var leads = List<Text>()
+  if plan.milestone.stage == :planned and "{plan.milestone.promise.month}" < "2027-03" {
+    leads.push(plan.team.lead_id)
+  }
+
   for reliance in plan.reliances {
     relied = plans[reliance.relied_id].milestone
     is_settled = relied.stage != :withdrawn
@@ -79,7 +90,7 @@ test "a milestone waits for just the right leads, and is shaky just when there a
   mishaps: List<(Place, Mishap)>,
 ) {
   plans = generated_plans(pairs, mishaps)
-  survey = Survey(plans)
+  survey = Survey(plans, march)
   for id, plan in plans {
     leads = slowly_awaited(plans, id)
     expect Set.of(survey.awaited(id)) == Set.of(leads)

@@ -3,14 +3,15 @@ import ./inbox
 import ./main { play }
 import ./milestones { changed, moved, promise_of, promised, set_stage_of }
 import ./objections { objecting }
+import ./questions { since_of }
 import ./reliances { Chain, accepting, firm_chain, rely }
 import ./teams { Lead }
 
 with scenarios
 
 fn hours_waited(lead: Lead) -> List<Int> {
-  questions = lead.client.send(Server.inbox.get()).to_answer.filter_map(it => copy it.question)
-  questions.map(question => (checkpoint().at - question.since.ms()) / 1h.ms())
+  questions = lead.client.send(Server.inbox.get()).to_answer
+  questions.map(question => (checkpoint().at - since_of(question).ms()) / 1h.ms())
 }
 
 test "a lead can't restart their wait with something that doesn't settle the question" {

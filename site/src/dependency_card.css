@@ -5,5 +5,5 @@ header, h3, p { margin: 0 }
 .remark { padding-inline-start: .75rem; border-inline-start: 2px solid var(--input); overflow-wrap: anywhere }
 .awaited { font-size: .8125rem }
 .answers { justify-content: end }
-.answers .muted { margin-inline-end: auto }
+.awaited, .answers .muted { margin-inline-end: auto }
 li .remark { margin-block: .375rem }

@@ -78,11 +78,15 @@ view Exchange(dependency: Dependency) {
 view Remark(speaker: Str, text: Str) { <p class="remark"><b>"{speaker}: "</b>{text}</p> }
 
 view Awaited(dependency: Dependency) {
-  question = dependency.question else return
+  if dependency.question is some(question) {
+    <WaitingFor lead={question.lead} since={question.since}/>
+  }
+}
 
+pub view WaitingFor(lead: Str, since: Moment) {
   <span class="awaited muted">
-    "Waiting for {question.lead}, asked "
-    <RelativeTime at={question.since} is_past={true}/>
+    "Waiting for {lead}, asked "
+    <RelativeTime at={since} is_past={true}/>
   </span>
 }
 
@@ -102,9 +106,14 @@ pub fn describe(dependency: Dependency) -> Text {
     some(:new_lead) =>
       "{accepted_by} accepted {title}, but no longer leads {relying.team}.{if_late}"
     some(:too_late) => lateness
+    some(:overdue) => overdue_text(relied)
     some(:dropped) => {
       dropper = question?.dropped_by else panic("such a question has one")
       "{dropper} dropped {title} while {relying.lead} wasn't leading {relying.team}.{if_late}"
     }
   }
+}
+
+pub fn overdue_text(card: Card) -> Text {
+  "{card.promise.title} is overdue. It was promised for {month_text(card.promise.month)}."
 }

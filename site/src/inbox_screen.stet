@@ -1,10 +1,10 @@
 // The questions that a lead has to answer, with the oldest first.
 import icons { Icon }
-import ../../share/promise { month_text }
 import ../../src/dependencies { Dependency }
 import ../../src/inbox
-import ./dependency_card { DependencyCard, MilestoneLink }
+import ./dependency_card { DependencyCard }
 import ./layout { Shell }
+import ./question_cards { QuestionCard, key_of }
 
 view InboxScreen() at "/inbox" in Shell {
   live mine = await Server.inbox.get()
@@ -19,24 +19,9 @@ view InboxScreen() at "/inbox" in Shell {
       <p>"Nobody is waiting for your answer."</p>
     </div>
   }
-  <div id="to-answer"><Questions dependencies={@mine.to_answer}/></div>
-  if not @mine.overdue.is_empty() {
-    <section id="overdue">
-      <h2>"Overdue"</h2>
-      <ul class="list">
-        for card in @mine.overdue {
-          <li>
-            <div>
-              <MilestoneLink card={card}/>
-              <small>
-                "It was promised for {month_text(card.promise.month)}. Deliver, move or withdraw it."
-              </small>
-            </div>
-          </li>
-        }
-      </ul>
-    </section>
-  }
+  <div id="to-answer" class="stack">
+    for matter in @mine.to_answer key key_of(matter) { <QuestionCard matter={matter}/> }
+  </div>
   if not @mine.objected_to.is_empty() {
     <section id="objected-to">
       <h2>"You're waiting for a reply"</h2>

@@ -1,6 +1,7 @@
 // The buttons that a lead has on their own milestone.
 import calls
 import widgets/dialog
+import ../../src/cards { Card }
 import ../../src/details { Details }
 import ../../src/milestones
 import ./promise_forms { ReviseDialog }
@@ -15,24 +16,11 @@ pub view MilestoneActions(milestone: Details, edit is_revising: Bool) {
         "Reopen"
       </button>
     } else {
-      <button
-        class="ghost"
-        on.click={
-          question = "Withdraw {@card.promise.title}?"
-          detail = withdrawal_warning(milestone.further_along.size)
-          if await dialog.confirm(question, detail, accept: "Withdraw it", is_destructive: true) {
-            await Server.milestones.set_stage(@card.id, @decision.seen, :withdrawn)
-          }
-        }
-      >
-        "Withdraw"
-      </button>
-      <button
-        class="ghost"
-        on.click={await Server.milestones.set_stage(@card.id, @decision.seen, :delivered)}
-      >
-        "Mark delivered"
-      </button>
+      <FinishingButtons
+        card={@card}
+        revision={milestone.revision}
+        warning={withdrawal_warning(milestone.further_along.size)}
+      />
       <button on.click={@is_revising = true}>"Change the promise"</button>
     }
   </div>
@@ -43,6 +31,29 @@ pub view MilestoneActions(milestone: Details, edit is_revising: Bool) {
       on.close={@is_revising = false}
     />
   }
+}
+
+// `warning` says what withdrawing it would do.
+pub view FinishingButtons(card: Card, revision: Text, warning: Str) {
+  live decision = calls.deciding_on(revision)
+
+  <button
+    class="ghost"
+    on.click={
+      question = "Withdraw {card.promise.title}?"
+      if await dialog.confirm(question, warning, accept: "Withdraw it", is_destructive: true) {
+        await Server.milestones.set_stage(card.id, @decision.seen, :withdrawn)
+      }
+    }
+  >
+    "Withdraw"
+  </button>
+  <button
+    class="ghost"
+    on.click={await Server.milestones.set_stage(card.id, @decision.seen, :delivered)}
+  >
+    "Mark delivered"
+  </button>
 }
 
 fn withdrawal_warning(further_along: Int) -> Text {

@@ -6,9 +6,11 @@ import ../../src/cards { Card }
 import ../../src/dependencies { Dependency }
 import ../../src/details { Details }
 import ../../src/history
-import ./dependency_card { DependencyCard, DependencyRow }
+import ../../src/questions { Overdue }
+import ./dependency_card { DependencyCard, DependencyRow, WaitingFor }
 import ./layout { Shell }
 import ./milestone_actions { MilestoneActions }
+import ./question_cards { QuestionRow, key_of }
 import ./rely_dialog { RelyDialog }
 import ./standing
 import ./timeline { Timeline }
@@ -28,14 +30,22 @@ view MilestoneScreen(id: Text, edit revising: Bool = false) at "/milestones/{id}
       <MilestoneActions milestone={@milestone} is_revising={edit @revising}/>
     }
   </header>
-  <PromisePanel card={@card} relies_on_any={not @milestone.relies_on.is_empty()}/>
+  <PromisePanel
+    card={@card}
+    overdue={@milestone.overdue}
+    relies_on_any={not @milestone.relies_on.is_empty()}
+  />
   <div class="with-history">
     <div class="stack">
       <ReliesOn milestone={@milestone}/>
       if not @milestone.further_back.is_empty() {
         <section id="further-back">
           <h2>"In question further back"</h2>
-          <DependencyList dependencies={@milestone.further_back}/>
+          <ul class="list">
+            for matter in @milestone.further_back key key_of(matter) {
+              <QuestionRow matter={matter}/>
+            }
+          </ul>
         </section>
       }
       <section id="relied-on-by">
@@ -54,7 +64,7 @@ view MilestoneScreen(id: Text, edit revising: Bool = false) at "/milestones/{id}
   </div>
 }
 
-view PromisePanel(card: Card, relies_on_any: Bool) {
+view PromisePanel(card: Card, overdue: Overdue?, relies_on_any: Bool) {
   <div class="promise {card.standing.name}">
     <p class="row">
       <b>"Promised for {month_text(card.promise.month)}"</b>
@@ -64,6 +74,12 @@ view PromisePanel(card: Card, relies_on_any: Bool) {
     <p class="verdict">
       <standing.StandingIcon standing={card.standing}/>{verdict(card, relies_on_any)}
     </p>
+    if overdue is some(missed) {
+      <p id="overdue">
+        "Its month has ended, so it has to be delivered, moved or withdrawn. "
+        <WaitingFor lead={card.lead} since={missed.since}/>
+      </p>
+    }
   </div>
 }
 

@@ -1,11 +1,14 @@
 // The managers' view: how much is firm, and whose answer the rest is waiting for.
 import avatar { Avatar }
 import widgets/relative_time { RelativeTime }
+import ../../src/cards { Card }
+import ../../src/dependencies { Dependency }
 import ../../src/status { AwaitedLead }
 import ../../src/teams
-import ./dependency_card { MilestoneLink, describe }
+import ./dependency_card { MilestoneLink, describe, overdue_text }
 import ./layout { Shell }
 import ./milestone_table { MilestoneTable }
+import ./question_cards { key_of }
 
 view StatusScreen() at "/status" in Shell {
   live report = await Server.status.get()
@@ -60,23 +63,37 @@ view LeadCard(lead: AwaitedLead, has_left: Bool, is_invited: Bool) {
       </p>
     }
     <ul class="list">
-      for dependency in lead.questions key (dependency.relying.id, dependency.relied.id) {
-        question = dependency.question else continue
-        <li>
-          <div>
-            <MilestoneLink card={dependency.relying}/>
-            <p>
-              {describe(dependency)}
-              if question.reply is some(reply) {
-                " {reply.lead} has replied to an objection."
-              } else if question.objection is some(objection) {
-                " {objection.lead} has objected."
-              }
-            </p>
-            <small>"Asked " <RelativeTime at={question.since} is_past={true}/></small>
-          </div>
-        </li>
+      for matter in lead.questions key key_of(matter) {
+        match matter {
+          :reliance(dependency) => <RelianceRow dependency={dependency}/>
+          :month(overdue) => <AskedRow card={overdue.card} since={overdue.since}>
+            {overdue_text(overdue.card)}
+          </AskedRow>
+        }
       }
     </ul>
   </article>
+}
+
+view RelianceRow(dependency: Dependency) {
+  question = dependency.question else return
+
+  <AskedRow card={dependency.relying} since={question.since}>
+    {describe(dependency)}
+    if question.reply is some(reply) {
+      " {reply.lead} has replied to an objection."
+    } else if question.objection is some(objection) {
+      " {objection.lead} has objected."
+    }
+  </AskedRow>
+}
+
+view AskedRow(card: Card, since: Moment, children: view()) {
+  <li>
+    <div>
+      <MilestoneLink card={card}/>
+      <p>children()</p>
+      <small>"Asked " <RelativeTime at={since} is_past={true}/></small>
+    </div>
+  </li>
 }

@@ -1,9 +1,10 @@
 // How the steps of `Survey.new` add up to a Survey's claims.
 part of survey
 
-spec fn has_trouble(plans: Plans, id: Text) -> Bool {
+spec fn has_trouble(plans: Plans, this_month: YearMonth, id: Text) -> Bool {
   plans.get(id) is some(plan)
-    and (not plan.dropped.is_empty()
+    and (plan.is_overdue(this_month)
+      or not plan.dropped.is_empty()
       or any it in plan.reliances { not firmness.is_settled(plans, plan, it) })
 }
 
@@ -11,8 +12,10 @@ spec fn is_asked(questions: [Question], id: Text) -> Bool {
   any question in questions { question.id == id }
 }
 
-spec fn are_all_asked(plans: Plans, questions: [Question]) -> Bool {
-  every id: Text { is_asked(questions, id) == has_trouble(plans, id) }
+spec fn are_all_asked(plans: Plans, this_month: YearMonth, questions: [Question]) -> Bool {
+  every id: Text {
+    is_asked(questions, id) == has_trouble(plans, this_month, id)
+  }
 }
 
 // Each lead's arrows point to the milestones that they're asked about.
@@ -47,14 +50,15 @@ spec fn is_reach_from_each(
 
 proof fn each_trouble_holds_up(
   plans: Plans,
+  this_month: YearMonth,
   questions: [Question],
   forward: graph.Arrows,
   asked: graph.Arrows,
   held_up: Map<Text, Set<Text>>,
 ) {
-  require are_all_asked(plans, questions) and are_by_lead(questions, asked)
+  require are_all_asked(plans, this_month, questions) and are_by_lead(questions, asked)
   require are_forward(plans, forward) and is_reach_from_each(forward, asked, held_up)
-  claim misses_no_trouble(plans, held_up)
+  claim misses_no_trouble(plans, this_month, held_up)
 
   prove every question in questions {
     held_up.get(question.lead_id) is some(ids) and ids.has(question.id)
@@ -63,14 +67,15 @@ proof fn each_trouble_holds_up(
 
 proof fn nothing_firm_is_held_up(
   plans: Plans,
+  this_month: YearMonth,
   firm: Set<Text>,
   questions: [Question],
   forward: graph.Arrows,
   asked: graph.Arrows,
   held_up: Map<Text, Set<Text>>,
 ) {
-  require firmness.follows_the_brief(plans, firm)
-  require are_all_asked(plans, questions) and are_by_lead(questions, asked)
+  require firmness.follows_the_brief(plans, this_month, firm)
+  require are_all_asked(plans, this_month, questions) and are_by_lead(questions, asked)
   require are_forward(plans, forward) and is_reach_from_each(forward, asked, held_up)
   claim every id in firm { not is_held_up(held_up, id) }
 

@@ -1,0 +1,28 @@
+// A question as the screens list it, which is about a reliance or a missed month.
+import time { YearMonth }
+import ./cards { Card, Reading }
+import ./dependencies { Dependency }
+import ./state { State }
+import ./survey { Question }
+
+pub data Overdue { card: Card, revision: Text, since: Moment }
+pub type Matter = reliance(Dependency) | month(Overdue)
+
+pub fn Matter.new(reading: Reading, question: Question) -> Matter {
+  claim is_true(reading.db, reading.survey.this_month, result)
+
+  if question.trouble is :overdue { return :month(Overdue(reading, question)) }
+  :reliance(Dependency(reading, question.id, question.relied_id))
+}
+
+pub fn Overdue.new(reading: Reading, question: Question) -> Overdue {
+  revision = reading.survey.plans[question.id].milestone.revision
+  Overdue { card: reading.card(question.id), revision, since: question.since }
+}
+
+pub spec fn is_true(db: State, this_month: YearMonth, shown: Matter) -> Bool {
+  match shown {
+    :reliance(dependency) => dependencies.is_true(db, this_month, dependency)
+    :month(overdue) => cards.is_true(db, this_month, overdue.card)
+  }
+}
