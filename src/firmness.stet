@@ -176,6 +176,13 @@ pub fn forward_arrows(plans: Plans) -> graph.Arrows {
   arrows
 }
 
+// These point from each milestone to those that it relies on.
+pub fn backward_arrows(plans: Plans) -> graph.Arrows {
+  var arrows = graph.Arrows()
+  for id, plan in plans { arrows[id] = plan.reliances.map(it => copy it.relied_id) }
+  arrows
+}
+
 fn add_arrows(edit arrows: graph.Arrows, id: Str, plan: Plan) {
   claim every start: Text {
     every end: Text {

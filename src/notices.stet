@@ -1,5 +1,5 @@
-// The mail that tells a lead that their answer is needed, or what was finished while they were
-// away.
+// The mail that tells a lead that their answer is needed, that a promise has missed its month, or
+// what was finished while they were away.
 import error
 import json { Json }
 import smtp
@@ -8,9 +8,10 @@ import server/backend { Tx }
 import server/jobs
 import server/mail
 import server/members
+import ../share/graph
 import ../share/promise { current_month, month_text }
 import ./account
-import ./firmness { Plans }
+import ./firmness { Plan, Plans }
 import ./mail_settings { Mailer }
 import ./state { database, State }
 import ./survey { Question }
@@ -21,6 +22,7 @@ data Notice {
   asked_at: Moment,
   asked: List<Asked>? = none,
   finished: List<Finished> = [],
+  overdue: List<Overdue> = [],
 }
 
 Notice is Json { is_saved = true }
@@ -44,6 +46,10 @@ fn Finished.new(db: State, id: Str, revision: Str) -> Finished {
   Finished { id, revision, person_id: finishing.person_id }
 }
 
+// A milestone whose month has just ended. If it's moved and misses that too, that's another mail.
+data Overdue { id: Text, month: YearMonth }
+Overdue is Json { is_saved = true }
+
 data Notices {}
 
 Notices is jobs.Queue {
@@ -57,12 +63,42 @@ pub fn tell_leads(before: State, db: State, edit tx: Tx) {
   raised = new_questions(before, db, current_month(tx.now)).filter(it => it.lead_id != tx.user_id)
   missed = missed_by_returning_leads(before, db)
   for lead_id in Set.of(raised.map(question => copy question.lead_id) + missed.keys()) {
-    // `send` checks this too, but they might have joined by then, and missed mail isn't sent.
-    if tx.members.get(lead_id)?.invited == true { continue }
     asked = raised.filter(it => it.lead_id == lead_id).map(it => Asked(it))
     finished = missed.get(lead_id) else []
-    Notices {}.add(edit tx, lead_id, Notice { lead_id, asked_at: tx.now, asked, finished })
+    queue(edit tx, Notice { lead_id, asked_at: tx.now, asked, finished })
   }
+}
+
+// Queues one mail to each lead who has one of these milestones still planned, or one further along.
+pub fn tell_of_overdue(db: State, edit tx: Tx, ended_ids: [Text]) {
+  plans = firmness.load_plans(db)
+  backward = firmness.backward_arrows(plans)
+  ended = ended_ids.map(id => Overdue { id, month: plans[id].milestone.promise.month })
+  for lead_id in Set.of(plans.map((_, plan) => copy plan.team.lead_id)) {
+    overdue = concerning(lead_id, ended, plans, backward)
+    if overdue.is_empty() { continue }
+    queue(edit tx, Notice { lead_id, asked_at: tx.now, asked: some([]), overdue })
+  }
+}
+
+// Those that are still planned for that month, and are the lead's own or behind one of theirs.
+fn concerning(
+  lead_id: Str,
+  ended: [Overdue],
+  plans: Plans,
+  backward: graph.Arrows,
+) -> List<Overdue> {
+  behind = graph.reach(backward, plans.keys().filter(id => plans[id].team.lead_id == lead_id))
+  ended.filter(it => {
+    milestone = plans[it.id].milestone
+    behind.has(it.id) and milestone.stage == :planned and milestone.promise.month == it.month
+  })
+}
+
+fn queue(edit tx: Tx, notice: Notice) {
+  // `send` checks this too, but they might have joined by then, and missed mail isn't sent.
+  if tx.members.get(notice.lead_id)?.invited == true { return }
+  Notices {}.add(edit tx, notice.lead_id, notice)
 }
 
 // By the lead's id.
@@ -110,22 +146,29 @@ fn send(mailer: Mailer, site_url: Href, notice: Notice) {
   plans = firmness.load_plans(db)
   questions = notice.open_questions(plans, current_month(Clock.now()))
   finished = notice.finished.filter(it => plans[it.id].milestone.revision == it.revision)
-  if lead.disabled or lead.invited or (questions.is_empty() and finished.is_empty()) { return }
+  overdue = concerning(notice.lead_id, notice.overdue, plans, firmness.backward_arrows(plans))
 
   var paragraphs = finished.map(it => describe_finished(db, plans, it, site_url))
+  paragraphs += overdue.map(it => describe_overdue(plans[it.id], it.id, notice.lead_id, site_url))
   paragraphs += questions.map(it => describe(db, plans, it))
+  if lead.disabled or lead.invited or paragraphs.is_empty() { return }
+
+  owes_answer =
+    not questions.is_empty() or overdue.any(it => plans[it.id].team.lead_id == notice.lead_id)
   inbox: Href = "{site_url}/inbox"
-  if not questions.is_empty() { paragraphs.push("Answer at {inbox}") }
+  if owes_answer { paragraphs.push("Answer at {inbox}") }
 
   address =
     smtp.Address.parse_international(lead.name) else fail jobs.give_up(error.other("bad address"))
   message = smtp.Mail {
     sender: smtp.Mailbox { name: "Roadmap of Promises", address: mailer.sender },
     to: [smtp.Mailbox { name: "", address }],
-    subject: if questions.is_empty() {
-      "Your milestones changed while you were away"
-    } else {
+    subject: if owes_answer {
       "The roadmap is waiting for your answer"
+    } else if not overdue.is_empty() {
+      "A promise that you depend on is overdue"
+    } else {
+      "Your milestones changed while you were away"
     },
     text: "{paragraphs.join("\n\n")}\n",
   }
@@ -151,6 +194,24 @@ fn describe_finished(db: State, plans: Plans, finished: Finished, site_url: Href
     {link}
     """
 }
+
+fn describe_overdue(plan: Plan, id: Str, lead_id: Str, site_url: Href) -> Text {
+  promise = plan.milestone.promise
+  news = if plan.team.lead_id == lead_id {
+    overdue_answers
+  } else {
+    "Your plans that depend on it are shaky until {plan.team.name} answers."
+  }
+
+  link: Href = "{site_url}/milestones/{id}"
+  """
+    {promise.title} is overdue. {news}
+    {month_text(promise.month)}: {promise.wording}
+    {link}
+    """
+}
+
+const overdue_answers = "Deliver, move or withdraw it."
 
 fn describe(db: State, plans: Plans, question: Question) -> Text {
   (relying, relied) = (plans[question.id], plans[question.relied_id])
@@ -181,7 +242,7 @@ fn headline(db: State, question: Question) -> Text {
     :changed => "That has changed."
     :new_lead => "As the new lead, you haven't accepted that yet."
     :too_late => "That's due too late."
-    :overdue => "Deliver, move or withdraw it."
+    :overdue => overdue_answers
     :dropped => {
       dropper_id = question.dropper_id else panic("such a question has one")
       "{account.name_of(db, dropper_id)} dropped that while you were away."

@@ -15,7 +15,7 @@ import ./teams { hand_over }
 
 with scenarios, test_tabs
 
-const end_of_april = time.parse("2027-05-01T12:00:00Z") else never
+pub const end_of_april = time.parse("2027-05-01T12:00:00Z") else never
 
 // The API is due in April, the app in June and the launch in July.
 pub fn summer_chain() -> Chain { firm_chain(app_month: "2027-06", launch_month: "2027-07") }

@@ -7,6 +7,7 @@ import ./details
 import ./history
 import ./inbox
 import ./milestones
+import ./month_ends
 import ./notices
 import ./objections
 import ./people
@@ -41,6 +42,7 @@ pub fn add(edit router: backend.Router) {
   backend.add_sign_out(edit router, database)
   router.background(() => account_mail.send_codes(database))
   router.background(() => account_mail.send_links(database))
+  router.background(() => month_ends.watch())
   router.background(() => notices.send_all())
 }
 

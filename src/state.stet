@@ -2,6 +2,7 @@
 // synced to a log on disk before the reply is sent.
 part rules
 
+import time { YearMonth }
 import server/members
 import server/saved_state
 import server/store
@@ -81,6 +82,9 @@ pub type State {
   // before every later revision, whatever the clock does.
   pub readonly departures: store.Table<(Text, Text), Text> = store.Table(),
 
+  // By a milestone's id, the last of its months whose end has been dealt with. See month_ends.stet.
+  pub ended_months: store.Table<Text, YearMonth> = store.Table(),
+
   // By the milestone's id and then the event's, which sorts them by time.
   pub history: store.Table<(Text, Text), Event> = store.Table(),
 }
@@ -119,6 +123,7 @@ pub State is saved_state.Stored {
       endings: _,
       left_behind: _,
       departures,
+      ended_months,
       history,
     } = after
 
@@ -214,6 +219,14 @@ pub State is saved_state.Stored {
     })
 
     tx.guard_rule("only a handover notes when a lead lost their team", only_handovers)
+
+    only_ended = ended_months.all_changes(before.ended_months, (id, _, now) => {
+      now is some(month)
+        and after.milestones.get(id)?.promise.month == month
+        and month < current_month(tx.now)
+    })
+
+    tx.guard_rule("a milestone's month is only noted once it has ended", only_ended)
 
     // `invariants` guards this rule, and this shows that no mutation depends on that guard.
     if not tx.skips_proof {

@@ -274,3 +274,11 @@ test "the history is never rewritten, and names whoever acted" {
   expect broken_rule("ann", db => db.history.remove(("done", "1")))
     == "the history is never rewritten"
 }
+
+test "a milestone's month is only noted once it has ended" {
+  rule = "a milestone's month is only noted once it has ended"
+  (january, april) = (promise_of("It", "2027-01").month, promise_of("It", "2027-04").month)
+  expect broken_rule("", db => db.ended_months.put("done", january)) is none
+  expect broken_rule("", db => db.ended_months.put("api", april)) == rule
+  expect broken_rule("", db => db.ended_months.put("api", january)) == rule
+}

@@ -79,12 +79,7 @@ pub fn Survey.further_along(self, id: Str) -> List<Text> {
 
 // This milestone, and all that it relies on, directly or through others.
 pub fn Survey.behind(self, id: Str) -> Set<Text> {
-  var backward = graph.Arrows()
-  for relying_id, plan in @plans {
-    backward[relying_id] = plan.reliances.map(it => copy it.relied_id)
-  }
-
-  graph.reach(backward, [id])
+  graph.reach(firmness.backward_arrows(@plans), [id])
 }
 
 pub fn all_questions(plans: Plans, this_month: YearMonth) -> List<Question> {
