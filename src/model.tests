@@ -1,10 +1,11 @@
 // A slow, plain roadmap that's written from NOTES.md, and calls none of the server's code. People
 // go by their names, and teams and milestones by their places in a list.
+import time { YearMonth }
 import ../share/promise { Promise }
 import ./cards { Standing }
 import ./state { Stage }
 
-// A milestone, and one that it relies on.
+// A milestone, and one that it relies on. The question about its own month has it twice.
 pub type Pair = (Int, Int)
 
 pub type Action =
@@ -20,6 +21,7 @@ pub type Action =
   | hand_over(team: Int, lead: Text)
   | set_disabled(name: Text, is_disabled: Bool)
   | join(name: Text)
+  | end_month
 
 pub const manager = "meg"
 
@@ -33,6 +35,8 @@ pub data Drop { reliance: Reliance, dropped_by: Text }
 
 pub data Model {
   leads: List<Text>,  // by team
+  this_month: YearMonth = YearMonth.parse("2027-03") else never,
+  month_ended_in: Int? = none,  // The step in which the last one ended.
   disabled: List<Text> = [],
   yet_to_join: List<Text> = [],
   milestones: List<Milestone> = [],
@@ -63,11 +67,19 @@ pub fn Model.dropped_pairs(self) -> List<Pair> {
   gone.filter(pair => @had.has((@lead_of(pair.0), pair))).sorted()
 }
 
+pub fn Model.is_overdue(self, milestone: Int) -> Bool {
+  @milestones[milestone].stage == :planned and @has_ended(@milestones[milestone].promise.month)
+}
+
+fn Model.has_ended(self, month: YearMonth) -> Bool { "{month}" < "{@this_month}" }
+
 pub fn Model.questions(self) -> List<Pair> {
-  (@pairs() + @dropped_pairs()).filter(pair => @is_in_question(pair)).sorted()
+  own_months = List.filled_by(@milestones.size, place => (place, place))
+  (@pairs() + @dropped_pairs() + own_months).filter(pair => @is_in_question(pair)).sorted()
 }
 
 pub fn Model.is_in_question(self, pair: Pair) -> Bool {
+  if pair.0 == pair.1 { return @is_overdue(pair.0) }
   reliance = @reliances.get(pair) else return @dropped_pairs().has(pair)
   (own, relied) = (@milestones[pair.0], @milestones[pair.1])
   is_settled = relied.stage != :withdrawn
@@ -113,7 +125,7 @@ pub fn Model.entitled_to(self, action: Action) -> Text {
       | :agree_to_drop(pair, _)
       | :object(pair, _) => @lead_of(pair.0)
     :reply(pair) => @lead_of(pair.1)
-    :hand_over(_, _) | :set_disabled(_, _) => manager
+    :hand_over(_, _) | :set_disabled(_, _) | :end_month => manager
     :join(name) => name
   }
 }
@@ -130,10 +142,12 @@ pub fn Model.can_sign_in(self, name: Str) -> Bool {
 
 pub fn Model.is_valid(self, action: Action) -> Bool {
   match action {
-    :promise(_, _) | :join(_) => true
+    :join(_) | :end_month => true
+    :promise(_, promise) => not @has_ended(promise.month)
     :hand_over(team, lead) => lead == @leads[team] or not @disabled.has(lead)
     :set_disabled(name, _) => name != manager
-    :revise(milestone, _) => @milestones[milestone].stage == :planned
+    :revise(milestone, promise) => @milestones[milestone].stage == :planned
+      and (promise.month == @milestones[milestone].promise.month or not @has_ended(promise.month))
     :set_stage(milestone, :delivered) if @has_own_question(milestone) => false
     :set_stage(milestone, stage) =>
       stage == :planned or [Stage.planned, stage].has(@milestones[milestone].stage)
@@ -149,7 +163,7 @@ pub fn Model.is_valid(self, action: Action) -> Bool {
 }
 
 fn Model.has_own_question(self, milestone: Int) -> Bool {
-  @questions().any(pair => pair.0 == milestone)
+  @questions().any(pair => pair.0 == milestone and pair.1 != milestone)
 }
 
 fn Model.is_on_offer(self, milestone: Int, seen: Promise) -> Bool {
@@ -163,15 +177,32 @@ fn Model.needs(self, start: Int, end: Int) -> Bool {
 
 // ## What an action does
 
-pub data Mail { to: Text, question_count: Int, news: List<Text> }
+pub data Mail { to: Text, question_count: Int, overdue: List<Text>, news: List<Text> }
 
 // The one mail that a step sends to a lead, if any.
 pub fn Model.mail_in(self, step: Int, actor: Str, lead: Str) -> Mail? {
-  asked = @questions().count(pair => @asked_in.get(pair) == step and @answerer(pair) == lead)
-  question_count = if lead == actor { 0 } else { asked }
+  raised = @questions().filter(pair => @asked_in.get(pair) == step)
+  told = if @month_ended_in == step {
+    raised.filter(pair => @has_at_or_after(lead, pair.0))
+  } else {
+    raised.filter(pair => @answerer(pair) == lead and lead != actor)
+  }
+
+  missed = told.filter(pair => pair.0 == pair.1).map(pair => @milestones[pair.0].promise.title)
   news = @news_in.get((step, lead)) else []
-  if not @can_sign_in(lead) or (question_count == 0 and news.is_empty()) { return none }
-  Mail { to: lead, question_count, news }
+  if not @can_sign_in(lead) or (told.is_empty() and news.is_empty()) { return none }
+  Mail {
+    to: lead,
+    question_count: told.size - missed.size,
+    overdue: missed.map(title => Text(title)).sorted(),
+    news,
+  }
+}
+
+// Whether they lead this milestone, or one that's further along.
+fn Model.has_at_or_after(self, lead: Str, milestone: Int) -> Bool {
+  @lead_of(milestone) == lead
+    or @pairs().any(pair => pair.1 == milestone and @has_at_or_after(lead, pair.0))
 }
 
 pub fn Model.take_step(edit self, step: Int, actor: Str, action: Action) {
@@ -180,7 +211,8 @@ pub fn Model.take_step(edit self, step: Int, actor: Str, action: Action) {
   for pair in @questions() {
     is_new_turn =
       before.answerer(pair) != @answerer(pair) or before.awaits_reply(pair) != @awaits_reply(pair)
-    if is_new_turn or before.milestones[pair.1] != @milestones[pair.1] { @asked_in[pair] = step }
+    has_changed = pair.0 != pair.1 and before.milestones[pair.1] != @milestones[pair.1]
+    if is_new_turn or has_changed { @asked_in[pair] = step }
   }
 }
 
@@ -207,7 +239,12 @@ fn Model.apply(edit self, step: Int, actor: Str, action: Action) {
     :set_disabled(name, true) => @disabled.push(name)
     :set_disabled(name, false) => @disabled.retain(it => it != name)
     :join(name) => @yet_to_join.retain(it => it != name)
+    :end_month => (@this_month, @month_ended_in) = (@months_ahead(1), some(step))
   }
+}
+
+pub fn Model.months_ahead(self, count: Int) -> YearMonth {
+  @this_month.plus_months(count) else panic("a run is shorter than that")
 }
 
 fn Model.change(edit self, milestone: Int, take changed: Milestone) {

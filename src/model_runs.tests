@@ -1,6 +1,7 @@
 // Long runs of drawn actions, sent to the real server and compared with the model after each one.
 import calls { Edit, Seen }
 import random { Rng }
+import time
 import server/scenarios {
   Checkpoint, TestClient, anonymous, checkpoint, kill, move_clock, start, wait,
 }
@@ -13,8 +14,9 @@ import ./main { play }
 import ./milestones { promise_of }
 import ./model { Action, Mail, Model, Pair, manager }
 import ./objections
+import ./overdue { wait_until }
 import ./people { Invitee, invite_only, invited }
-import ./questions { Matter }
+import ./questions { Matter, since_of }
 import ./reliances
 import ./roadmap { Health }
 import ./status
@@ -50,6 +52,19 @@ test "the server agrees with the model while one team is passed from lead to lea
   })
 }
 
+test "the server agrees with the model as months end" (seed: u32) {
+  set_time_limit(5m)
+  play(() => {
+    var run = Run(), rng = random.new(seed)
+    run.act("cy", :join("cy"))  // An invitation only lasts a week.
+    for _ in 0..100 {
+      action = draw_lateness(edit rng, run.model)
+      run.act(run.model.entitled_to(action), action)
+      run.check_queries(edit rng)
+    }
+  })
+}
+
 test "who has to answer, and who is mailed, don't depend on the server's clock" (seed: u32) {
   set_time_limit(5m)
   play(() => {
@@ -69,15 +84,16 @@ const names: List<Text> = ["ann", "bo", "cy", manager]
 
 fn pick<T: Copy>(edit rng: Rng, choices: [T]) -> T { choices[rng.below(choices.size)] }
 
-fn draw_promise(edit rng: Rng) -> Promise {
-  promise = promise_of(if rng.below(4) == 0 { "Less" } else { "All" }, "2027-0{4 + rng.below(3)}")
+fn draw_promise(edit rng: Rng, model: Model) -> Promise {
+  title = if rng.below(4) == 0 { "Less" } else { "All" }
+  promise = promise_of(title, "{model.months_ahead(1 + rng.below(3))}")
   if rng.below(4) == 0 { Promise { ..promise, wording: "Some of it." } } else { promise }
 }
 
 fn draw_action(edit rng: Rng, model: Model) -> Action {
   (count, team) = (model.milestones.size, rng.below(model.leads.size))
   if count < 3 or (count < 6 and rng.below(25) == 0) {
-    return :promise(team, draw_promise(edit rng))
+    return :promise(team, draw_promise(edit rng, model))
   }
 
   if model.yet_to_join.first() is some(name) and rng.below(30) == 0 { return :join(name) }
@@ -100,7 +116,12 @@ fn draw_action(edit rng: Rng, model: Model) -> Action {
   }
 
   milestone = pick(edit rng, [pair.0, pair.1])
-  seen = if rng.below(10) == 0 { draw_promise(edit rng) } else { model.milestones[pair.1].promise }
+  seen = if rng.below(10) == 0 {
+    draw_promise(edit rng, model)
+  } else {
+    model.milestones[pair.1].promise
+  }
+
   is_stale = seen != model.milestones[pair.1].promise
   is_finished = model.milestones[milestone].stage != :planned
   match kind {
@@ -112,7 +133,7 @@ fn draw_action(edit rng: Rng, model: Model) -> Action {
     10..=11 => :reply(pair)
     12..=13 => :hand_over(model.milestones[milestone].team, pick(edit rng, names))
     14..=17 if is_finished => :set_stage(milestone, :planned)
-    14..=18 => :revise(milestone, draw_promise(edit rng))
+    14..=18 => :revise(milestone, draw_promise(edit rng, model))
     else => :set_stage(milestone, if rng.below(2) == 0 { :delivered } else { :withdrawn })
   }
 }
@@ -130,6 +151,17 @@ fn draw_borrowing(edit rng: Rng, model: Model) -> Action {
     11 => :rely((pair.1, 0), own.promise)
     12 => :set_stage(0, if rng.below(3) == 0 { :withdrawn } else { :delivered })
     13 => :agree_to_drop(pair, false)
+    else => draw_action(edit rng, model)
+  }
+}
+
+fn draw_lateness(edit rng: Rng, model: Model) -> Action {
+  if model.milestones.size < 3 { return draw_action(edit rng, model) }
+  place = rng.below(model.milestones.size)
+  month = pick(edit rng, model.milestones).promise.month
+  match rng.below(10) {
+    0 => :end_month
+    1 => :revise(place, Promise { ..draw_promise(edit rng, model), month })
     else => draw_action(edit rng, model)
   }
 }
@@ -235,6 +267,10 @@ fn Run.send(edit self, actor: Str, action: Action) {
       if not is_disabled { @clients[name] = signed_in(name) }
     }
     :join(name) => @clients[name] = @invitees[name].join()
+    :end_month => {
+      wait_until(time.parse("{@model.months_ahead(1)}-01T12:00:00Z") else never)
+      for name in names.filter(it => @model.can_sign_in(it)) { @clients[name] = signed_in(name) }
+    }
   }
 }
 
@@ -251,6 +287,10 @@ fn mailed(since: Checkpoint) -> List<Mail> {
     Mail {
       to: name,
       question_count: lines.count(it => it.contains(" relies on ") or it.contains(" relied on ")),
+      overdue: lines
+        .filter(it => it.contains(" is overdue. "))
+        .map(it => Text(it.cut(' ').0))
+        .sorted(),
       news: lines.filter(it => it.contains(" delivered ") or it.contains(" withdrew ")),
     }
   }))
@@ -278,6 +318,7 @@ fn Run.check_board(self) {
     expect (card.promise, card.lead) == (model.milestones[place].promise, model.lead_of(place))
     expect (card.standing, card.waiting_for.sorted())
       == (model.standing(place), model.awaited(place))
+    expect card.is_overdue == model.is_overdue(place)
   }
 
   links = overview.links.map(it => ((@place_of(it.id), @place_of(it.relied_id)), it.health))
@@ -293,6 +334,7 @@ fn Run.check_details(self, place: Int) {
   model = @model
   shown = @clients[manager].send(Server.details.get(@ids[place]))
   expect shown.card.standing == model.standing(place)
+  expect (shown.overdue is not none) == model.is_overdue(place)
   expect @pairs_of(shown.relies_on) == model.pairs().filter(pair => pair.0 == place)
   expect @pairs_of(shown.dropped) == model.dropped_pairs().filter(pair => pair.0 == place)
   expect @pairs_of(shown.relied_on_by) == model.pairs().filter(pair => pair.1 == place)
@@ -312,17 +354,20 @@ fn Run.check_status(self) {
   expect awaited.map(lead => copy lead.name).sorted()
     == names.filter(it => not @owed_by(it).is_empty())
   for lead in awaited {
-    @check_matters(lead.questions, @owed_by(lead.name))
+    @check_questions(lead.questions, @owed_by(lead.name))
     expect lead.held_up_count == @ids.count(id => @model.awaited(@place_of(id)).has(lead.name))
   }
 }
 
 fn Run.check_inbox(self, name: Str) {
   shown = @clients[name].send(Server.inbox.get())
-  @check_matters(shown.to_answer, @owed_by(name))
-  @check_questions(shown.objected_to, @model.pairs().filter(pair => {
-    @model.lead_of(pair.0) == name and @model.answerer(pair) is some(other) and other != name
-  }))
+  @check_questions(shown.to_answer, @owed_by(name))
+  @check_questions(
+    shown.objected_to.map(it => Matter.reliance(it)),
+    @model.pairs().filter(pair => {
+      @model.lead_of(pair.0) == name and @model.answerer(pair) is some(other) and other != name
+    }),
+  )
 
   expect @clients[name].send(Server.inbox.count()) == @owed_by(name).size
 }
@@ -331,31 +376,27 @@ fn Run.owed_by(self, name: Str) -> List<Pair> {
   @model.questions().filter(pair => @model.answerer(pair) == name)
 }
 
-fn Run.check_matters(self, shown: [Matter], expected: [Pair]) {
-  @check_questions(
-    shown.map(it => match it {
-      :reliance(dependency) => copy dependency
-      :month(_) => panic("no month ends in a run")
-    }),
-    expected,
-  )
-}
+fn Run.check_questions(self, shown: [Matter], expected: [Pair]) {
+  pairs = shown.map(matter => match matter {
+    :reliance(it) => (@place_of(it.relying.id), @place_of(it.relied.id))
+    :month(it) => (@place_of(it.card.id), @place_of(it.card.id))
+  })
 
-fn Run.check_questions(self, shown: [Dependency], expected: [Pair]) {
-  pairs = @pairs_of(shown)
   expect pairs.sorted() == expected
   expect pairs == pairs.sorted_by(pair => @model.asked_in[pair])
-  for i, dependency in shown {
-    reliance = @model.reliances.get(pairs[i]) else @model.drops[pairs[i]].reliance
-    question = dependency.question else panic("it's listed as a question")
-    expect (dependency.accepted, dependency.accepted_by)
-      == (reliance.accepted, reliance.accepted_by)
-    is_dropped = @model.dropped_pairs().has(pairs[i])
-    expect question.dropped_by
-      == if is_dropped { @model.drops.get(pairs[i])?.dropped_by } else { none }
-    expect question.lead == @model.answerer(pairs[i])
-    expect @step_starts.count(at => at <= question.since.ms()) == @model.asked_in[pairs[i]]
-    expect (question.objection is none) == (reliance.dispute == :quiet)
-    expect (question.reply is not none) == (reliance.dispute == :replied)
+  for i, matter in shown {
+    expect @step_starts.count(at => at <= since_of(matter).ms()) == @model.asked_in[pairs[i]]
+    if matter is :reliance(dependency) { @check_reliance(dependency, pairs[i]) }
   }
+}
+
+fn Run.check_reliance(self, shown: Dependency, pair: Pair) {
+  reliance = @model.reliances.get(pair) else @model.drops[pair].reliance
+  question = shown.question else panic("it's listed as a question")
+  expect (shown.accepted, shown.accepted_by) == (reliance.accepted, reliance.accepted_by)
+  is_dropped = @model.dropped_pairs().has(pair)
+  expect question.dropped_by == if is_dropped { @model.drops.get(pair)?.dropped_by } else { none }
+  expect question.lead == @model.answerer(pair)
+  expect (question.objection is none) == (reliance.dispute == :quiet)
+  expect (question.reply is not none) == (reliance.dispute == :replied)
 }
