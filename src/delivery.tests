@@ -2,14 +2,17 @@
 import calls { Edit }
 import tasks
 import test_tabs { css }
-import server/scenarios
+import server/scenarios { checkpoint, kill, set_peer, start, wait }
+import ./account { signed_in }
 import ./history
 import ./inbox
 import ./main { play }
 import ./milestones { moved, promise_of, promised, reworded, seen_now, set_stage_of }
+import ./notices { only_mail }
 import ./objections { objecting, replying }
-import ./reliances { Chain, accepting, firm_chain }
+import ./reliances { Chain, accepting, firm_chain, rely }
 import ./roadmap { shaky }
+import ./people
 
 with scenarios, test_tabs
 
@@ -87,5 +90,49 @@ test "a delivery that races with a change only goes through if it came first" {
     latest = [app, api].map(it => copy bo.client.send(Server.history.list(it.id))[0])
     expect latest[0].id < latest[1].id
     expect shaky().is_empty() == (latest[0].deed == :staged(:delivered))
+  })
+}
+
+test "a delivery is one mail to each other lead who relies directly on it, with any question" {
+  play(() => {
+    Chain { ann, bo, cy, api, app, .. } = firm_chain()
+    (docs, old) = (promised(ann, "Docs", "2027-09"), promised(cy, "Old", "2027-09"))
+    rely(ann, docs, api)
+    rely(cy, old, api)
+    set_stage_of(cy, old, :withdrawn)
+    less = reworded(ann, api)
+    watch = promised(bo, "Watch", "2027-09")
+    rely(bo, watch, less)
+    wait(1m)
+    expect only_mail("bo", () => set_stage_of(ann, less, :delivered)) == [
+      "Platform has delivered API.",
+      "If you haven't received it, say so on the milestone that needs it.",
+      "App: https://app.example/milestones/{app.id}",
+      "Watch: https://app.example/milestones/{watch.id}",
+      "",
+      "App relies on API. That has changed.",
+      "April 2027: Less of API is ready.",
+      "",
+      "Answer at https://app.example/inbox",
+    ]
+  })
+}
+
+test "a delivery isn't mailed if it's reopened first, or to a lead who has left" {
+  play(() => {
+    (Chain { ann, bo, api, .. }, since) = (firm_chain(), checkpoint())
+    set_peer("smtp", :down)
+    set_stage_of(ann, api, :delivered)
+    if each(false, true) {
+      set_stage_of(ann, api, :planned)
+    } else {
+      signed_in("admin").send(Server.people.set_disabled(bo.id, true))
+    }
+
+    kill()
+    set_peer("smtp", :ok)
+    start([])
+    wait(1h)
+    expect since.outgoing_calls("MAIL").is_empty() and shaky().is_empty()
   })
 }

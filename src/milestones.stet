@@ -92,7 +92,7 @@ export mutation set_stage(
   waits.note_starts(edit db, tx, id)
   db.milestones.put(id, Milestone { ..saved, stage, revision: tx.new_id(), changed_at: tx.now })
   db.record(edit tx, id, :staged(stage))
-  notices.tell_leads(before, db, edit tx)
+  notices.tell_leads(before, db, edit tx, delivered_id: if stage == :delivered { id } else { none })
 }
 
 pub fn check_is_planned(milestone: Milestone) {

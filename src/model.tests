@@ -24,6 +24,7 @@ pub type Action =
   | end_month
 
 pub const manager = "meg"
+pub const first_leads: List<Text> = ["ann", "bo", "cy"]  // Each team is named after its own.
 
 pub data Milestone { team: Int, promise: Promise, stage: Stage = :planned }
 
@@ -49,7 +50,7 @@ pub data Model {
 
   // For each lead who's away from a team, who last finished each of its milestones since they left.
   missed: Map<(Text, Int), Map<Int, Text>> = Map(),
-  news_in: Map<(Int, Text), List<Text>> = Map(),  // What a step told a lead who came back in it.
+  news_in: Map<(Int, Text), List<Text>> = Map(),  // What a step told a lead, besides questions.
 }
 
 // ## How it stands
@@ -221,7 +222,7 @@ fn Model.apply(edit self, step: Int, actor: Str, action: Action) {
     :promise(team, promise) => @milestones.push(Milestone { team, promise })
     :revise(milestone, promise) =>
       @change(milestone, Milestone { ..@milestones[milestone], promise })
-    :set_stage(milestone, stage) => @set_stage(milestone, stage, actor)
+    :set_stage(milestone, stage) => @set_stage(step, milestone, stage, actor)
     :rely(pair, seen) | :accept(pair, seen) => @reliances[pair] = Reliance {
       accepted: seen,
       accepted_by: actor,
@@ -255,9 +256,18 @@ fn Model.change(edit self, milestone: Int, take changed: Milestone) {
   }
 }
 
-fn Model.set_stage(edit self, milestone: Int, stage: Stage, actor: Str) {
+fn Model.set_stage(edit self, step: Int, milestone: Int, stage: Stage, actor: Str) {
   if stage == @milestones[milestone].stage { return }
   @change(milestone, Milestone { ..@milestones[milestone], stage })
+  if stage == :delivered {
+    news = "has delivered {@milestones[milestone].promise.title}."
+    for pair in @pairs().filter(it => it.1 == milestone and @lead_of(it.0) != actor) {
+      @news_in[(step, @lead_of(pair.0))] = [
+        "Team {first_leads[@milestones[milestone].team]} {news}",
+      ]
+    }
+  }
+
   for absence in @missed.keys().filter(it => it.1 == @milestones[milestone].team) {
     if stage == :planned {
       _ = @missed[absence].swap_remove(milestone)

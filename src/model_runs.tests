@@ -12,7 +12,7 @@ import ./details
 import ./inbox
 import ./main { play }
 import ./milestones { promise_of }
-import ./model { Action, Mail, Model, Pair, manager }
+import ./model { Action, Mail, Model, Pair, first_leads, manager }
 import ./objections
 import ./overdue { wait_until }
 import ./people { Invitee, invite_only, invited }
@@ -80,7 +80,7 @@ test "who has to answer, and who is mailed, don't depend on the server's clock" 
 // ## Drawing actions
 // There are few people, milestones and promises, so that things are often changed back.
 
-const names: List<Text> = ["ann", "bo", "cy", manager]
+const names: List<Text> = first_leads + [manager]
 
 fn pick<T: Copy>(edit rng: Rng, choices: [T]) -> T { choices[rng.below(choices.size)] }
 
@@ -183,7 +183,7 @@ pub type Run {
 pub fn Run.new() -> Run {
   var run = Run { model: Model { leads: [], yet_to_join: ["cy"] } }
   (client, id) = invited(manager, :manager)
-  for name in names.filter(it => it != manager) {
+  for name in first_leads {
     lead = invite_only(name)
     run.model.leads.push(name)
     run.team_ids.push(client.send(Server.teams.add(TeamDetails {

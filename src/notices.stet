@@ -1,5 +1,5 @@
-// The mail that tells a lead that their answer is needed, that a promise has missed its month, or
-// what was finished while they were away.
+// The mail that tells a lead that their answer is needed, that a promise has been delivered or has
+// missed its month, or what was finished while they were away.
 import error
 import json { Json }
 import smtp
@@ -23,6 +23,7 @@ data Notice {
   asked: List<Asked>? = none,
   finished: List<Finished> = [],
   overdue: List<Overdue> = [],
+  delivered: Finished? = none,  // A promise that they rely on.
 }
 
 Notice is Json { is_saved = true }
@@ -57,16 +58,30 @@ Notices is jobs.Queue {
   Value = Notice
 }
 
-// Ends a change by queueing one mail to each other lead for whom it has raised a question, and to
-// a lead whose team has come back with something finished.
-pub fn tell_leads(before: State, db: State, edit tx: Tx) {
-  raised = new_questions(before, db, current_month(tx.now)).filter(it => it.lead_id != tx.user_id)
+// Ends a change by queueing one mail to each other lead for whom it has raised a question, or who
+// relies on what it has delivered, and to a lead whose team has come back with something finished.
+pub fn tell_leads(before: State, db: State, edit tx: Tx, delivered_id: Str? = none) {
+  plans = firmness.load_plans(db)
+  raised = new_questions(firmness.load_plans(before), plans, current_month(tx.now))
+    .filter(it => it.lead_id != tx.user_id)
   missed = missed_by_returning_leads(before, db)
-  for lead_id in Set.of(raised.map(question => copy question.lead_id) + missed.keys()) {
+  delivery = delivered_id.map(id => Finished(db, id, plans[id].milestone.revision))
+  receivers = relying_on(delivery, plans)
+    .map(id => copy plans[id].team.lead_id)
+    .filter(it => it != tx.user_id)
+  for lead_id in Set.of(raised.map(question => copy question.lead_id) + missed.keys() + receivers) {
     asked = raised.filter(it => it.lead_id == lead_id).map(it => Asked(it))
     finished = missed.get(lead_id) else []
-    queue(edit tx, Notice { lead_id, asked_at: tx.now, asked, finished })
+    delivered = if receivers.has(lead_id) { delivery } else { none }
+    queue(edit tx, Notice { lead_id, asked_at: tx.now, asked, finished, delivered })
   }
+}
+
+// The planned milestones that rely directly on a delivery, unless that's been reopened since.
+fn relying_on(delivery: Finished?, plans: Plans) -> List<Text> {
+  Finished { id, revision, .. } = delivery else return []
+  if plans[id].milestone.revision != revision { return [] }
+  plans.keys().filter(it => plans[it].reliance_on(id) is not none)
 }
 
 // Queues one mail to each lead who has one of these milestones still planned, or one further along.
@@ -121,11 +136,11 @@ fn missed_by_returning_leads(before: State, db: State) -> Map<Text, List<Finishe
 }
 
 // A question's time doesn't show which change raised it, since a clock can stop or go back.
-fn new_questions(before: State, db: State, this_month: YearMonth) -> List<Question> {
-  earlier = Set.of(survey.all_questions(firmness.load_plans(before), this_month))
-  survey.all_questions(firmness.load_plans(db), this_month).filter(it => {
+fn new_questions(before: Plans, plans: Plans, this_month: YearMonth) -> List<Question> {
+  earlier = Set.of(survey.all_questions(before, this_month))
+  survey.all_questions(plans, this_month).filter(it => {
     not earlier.has(it)
-      or before.milestones.get(it.relied_id)?.revision != db.milestones.get(it.relied_id)?.revision
+      or before[it.relied_id].milestone.revision != plans[it.relied_id].milestone.revision
   })
 }
 
@@ -147,8 +162,14 @@ fn send(mailer: Mailer, site_url: Href, notice: Notice) {
   questions = notice.open_questions(plans, current_month(Clock.now()))
   finished = notice.finished.filter(it => plans[it.id].milestone.revision == it.revision)
   overdue = concerning(notice.lead_id, notice.overdue, plans, firmness.backward_arrows(plans))
+  receiving =
+    relying_on(notice.delivered, plans).filter(id => plans[id].team.lead_id == notice.lead_id)
 
   var paragraphs = finished.map(it => describe_finished(db, plans, it, site_url))
+  if notice.delivered is some(delivery) and not receiving.is_empty() {
+    paragraphs.push(describe_delivery(plans, delivery.id, receiving, site_url))
+  }
+
   paragraphs += overdue.map(it => describe_overdue(plans[it.id], it.id, notice.lead_id, site_url))
   paragraphs += questions.map(it => describe(db, plans, it))
   if lead.disabled or lead.invited or paragraphs.is_empty() { return }
@@ -167,6 +188,8 @@ fn send(mailer: Mailer, site_url: Href, notice: Notice) {
       "The roadmap is waiting for your answer"
     } else if not overdue.is_empty() {
       "A promise that you depend on is overdue"
+    } else if not receiving.is_empty() {
+      "A promise that you rely on has been delivered"
     } else {
       "Your milestones changed while you were away"
     },
@@ -192,6 +215,19 @@ fn describe_finished(db: State, plans: Plans, finished: Finished, site_url: Href
   """
     {account.name_of(db, finished.person_id)} {verb} {milestone.promise.title} while you were away.
     {link}
+    """
+}
+
+fn describe_delivery(plans: Plans, id: Str, relying_ids: [Text], site_url: Href) -> Text {
+  links = relying_ids.map(relying_id => {
+    link: Href = "{site_url}/milestones/{relying_id}"
+    "{plans[relying_id].milestone.promise.title}: {link}"
+  })
+
+  """
+    {plans[id].team.name} has delivered {plans[id].milestone.promise.title}.
+    If you haven't received it, say so on the milestone that needs it.
+    {links.join("\n")}
     """
 }
 

@@ -94,7 +94,8 @@ test "the wait for an overdue milestone starts again at a handover or a reopenin
     expect shaky() == ["API: cy", "App: cy", "Launch: cy"]
     expect waits_of("cy") is [since] and handed_at <= since.ms() < handed_at + 1m.ms()
 
-    set_stage_of(cy, api, :delivered)
+    expect only_mail("bo", () => set_stage_of(cy, api, :delivered))[0]
+      == "Platform has delivered API."
     expect shaky().is_empty()
     wait(48h)
     reopened_at = checkpoint().at
