@@ -4,6 +4,8 @@ import server/request_search
 import server/scenarios { anonymous }
 import server/two_worlds
 import ./account { joined, signed_in }
+import ./details
+import ./disputes
 import ./main { play }
 import ./milestones { moved, promise_of, promised }
 import ./objections { objecting, replying }
@@ -113,4 +115,12 @@ fn do_everything(lead: Lead) {
   hand_over_by(admin, lead.team_id, lead.id)
   lead.client.send(Server.reliances.agree_to_drop(app.id, spare.id, Seen.of(spare.id)))
   lead.client.send(Server.milestones.set_stage(spare.id, Seen.of(spare.id), :withdrawn))
+
+  done = promised(lead, "Done", "2027-04")
+  lead.client.send(Server.milestones.set_stage(done.id, Seen.of(done.id), :delivered))
+  rely(lead, app, done)
+  revision = Seen.of(lead.client.send(Server.details.get(done.id)).revision)
+  lead.client.send(Server.disputes.raise(app.id, done.id, revision, "Where?"))
+  lead.client.send(Server.disputes.reply(app.id, done.id, revision, Seen.of("Where?"), "Here."))
+  lead.client.send(Server.disputes.confirm_receipt(app.id, done.id, revision))
 }

@@ -8,7 +8,8 @@ pub spec fn needs(db: State, id: Text, relied_id: Text) -> Bool {
   db.milestones.row(id)?.stage == :planned and relies(db, id, relied_id)
 }
 
-// The promise stands, is accepted as it stands by the current lead, and is delivered or in time.
+// The promise stands, and is accepted as it stands by the current lead. It's in time, or else it's
+// delivered and they don't dispute that.
 pub spec fn is_settled(db: State, id: Text, relied_id: Text) -> Bool {
   db.milestones.row(id) is some(own)
     and db.milestones.row(relied_id) is some(relied)
@@ -17,6 +18,16 @@ pub spec fn is_settled(db: State, id: Text, relied_id: Text) -> Bool {
     and accepted.promise == relied.promise
     and db.teams.row(own.team_id)?.lead_id == accepted.lead_id
     and (relied.stage == :delivered or relied.promise.month <= own.promise.month)
+    and not is_disputed(db, id, relied_id)
+}
+
+// Its current lead has a dispute that counts.
+pub spec fn is_disputed(db: State, id: Text, relied_id: Text) -> Bool {
+  needs(db, id, relied_id)
+    and db.milestones.row(relied_id)?.stage == :delivered
+    and db.milestones.row(id) is some(own)
+    and db.teams.row(own.team_id) is some(team)
+    and db.disputes.row((id, team.lead_id, relied_id)) is not none
 }
 
 // Its lead had the reliance when they lost the team, and it has gone without their answer.

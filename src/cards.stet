@@ -19,6 +19,7 @@ pub data Card {
   lead: Text,
   standing: Standing,
   is_overdue: Bool,
+  is_disputed: Bool = false,
   is_mine: Bool = false,
   waiting_for: List<Text>,  // The names of the leads whose answers it needs.
 }
@@ -60,6 +61,7 @@ pub fn Reading.card(self, id: Str) -> Card {
     lead: @name_of(team.lead_id),
     standing: standing(milestone.stage, is_firm: @survey.firm.has(id)),
     is_overdue: @survey.plans[id].is_overdue(@survey.this_month),
+    is_disputed: @survey.disputed.has(id),
     is_mine: @own_team_ids.has(milestone.team_id),
     waiting_for: @survey.awaited(id).map(lead_id => @name_of(lead_id)),
   }

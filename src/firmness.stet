@@ -5,12 +5,13 @@ import time { YearMonth }
 import ../share/graph
 import ../share/promise { end_of }
 import ./brief
-import ./state { Acceptance, Ending, Milestone, Objection, State, Team }
+import ./state { Acceptance, Dispute, Ending, Milestone, Objection, State, Team }
 
 pub data Reliance {
   relied_id: Text,
   accepted: Acceptance,
   objection: Objection? = none,
+  dispute: Dispute? = none,  // That of the current lead, even if it's set aside.
   wait_start: Moment? = none,
 }
 
@@ -56,6 +57,7 @@ pub fn Plan.load(db: State, id: Str) -> Plan? {
     relied_id: key.1,
     accepted,
     objection: db.objections.get(key),
+    dispute: db.disputes.get((id, team.lead_id, key.1)),
     wait_start: db.wait_starts.get(key),
   })
 
@@ -120,16 +122,21 @@ pub fn Plan.is_overdue(self, this_month: YearMonth) -> Bool {
   @milestone.stage == :planned and @milestone.promise.month < this_month
 }
 
-pub type Trouble = withdrawn | changed | new_lead | too_late | dropped | overdue
+pub type Trouble = withdrawn | changed | new_lead | too_late | disputed | dropped | overdue
 
 // What's wrong with one reliance, leaving aside whatever is wrong further back.
-pub fn trouble(plan: Plan, accepted: Acceptance, relied: Milestone) -> Trouble? {
+pub fn trouble(plan: Plan, reliance: Reliance, relied: Milestone) -> Trouble? {
   if relied.stage == :withdrawn { return :withdrawn }
-  if accepted.promise != relied.promise { return :changed }
-  if accepted.lead_id != plan.team.lead_id { return :new_lead }
+  if reliance.accepted.promise != relied.promise { return :changed }
+  if reliance.accepted.lead_id != plan.team.lead_id { return :new_lead }
+  if reliance.disputes(relied) { return :disputed }
   if relied.stage == :delivered { return none }  // It's no longer due.
   if relied.promise.month > plan.milestone.promise.month { return :too_late }
   none
+}
+
+pub fn Reliance.disputes(self, relied: Milestone) -> Bool {
+  @dispute is not none and relied.stage == :delivered
 }
 
 // Everything is firm but what has something wrong with it, and all that's further along from there.
@@ -154,7 +161,7 @@ fn is_sound(plans: Plans, this_month: YearMonth, plan: Plan) -> Bool {
     and plan.dropped.is_empty()
     and plan.reliances.all(reliance => {
       plans.get(reliance.relied_id) is some(relied)
-        and trouble(plan, reliance.accepted, relied.milestone) is none
+        and trouble(plan, reliance, relied.milestone) is none
     })
 }
 
@@ -207,7 +214,7 @@ pub spec fn are_loaded(db: State, plans: Plans) -> Bool {
   }
 }
 
-// No reliance is lost or made up on the way in, and each has its saved acceptance.
+// No reliance is lost or made up on the way in, and each has its saved acceptance and dispute.
 pub spec fn is_loaded(db: State, id: Text, plan: Plan) -> Bool {
   db.milestones.row(id) == plan.milestone
     and db.teams.row(plan.milestone.team_id) == plan.team
@@ -215,6 +222,7 @@ pub spec fn is_loaded(db: State, id: Text, plan: Plan) -> Bool {
     and (every reliance in plan.reliances {
       brief.needs(db, id, reliance.relied_id)
         and db.reliances.row((id, reliance.relied_id)) == reliance.accepted
+        and db.disputes.row((id, plan.team.lead_id, reliance.relied_id)) == reliance.dispute
     })
     and every relied_id: Text {
       if brief.needs(db, id, relied_id) {
@@ -263,8 +271,11 @@ pub spec fn is_settled(plans: Plans, plan: Plan, reliance: Reliance) -> Bool {
     and relied.milestone.stage != :withdrawn
     and reliance.accepted.promise == relied.milestone.promise
     and reliance.accepted.lead_id == plan.team.lead_id
-    and (relied.milestone.stage == :delivered
-      or relied.milestone.promise.month <= plan.milestone.promise.month)
+    and if relied.milestone.stage == :delivered {
+      reliance.dispute is none
+    } else {
+      relied.milestone.promise.month <= plan.milestone.promise.month
+    }
 }
 
 // Each of these milestones relies on the next, which only a planned one can.

@@ -257,7 +257,7 @@ fn describe(db: State, plans: Plans, question: Question) -> Text {
   } else if question.objection is some(objection) {
     "{relying.team.name} objects: {objection.raised.text}"
   } else {
-    headline(db, question)
+    headline(db, plans, question)
   }
 
   opening = match question.trouble {
@@ -272,16 +272,28 @@ fn describe(db: State, plans: Plans, question: Question) -> Text {
     """
 }
 
-fn headline(db: State, question: Question) -> Text {
+fn headline(db: State, plans: Plans, question: Question) -> Text {
   match question.trouble {
     :withdrawn => "That has been withdrawn."
     :changed => "That has changed."
     :new_lead => "As the new lead, you haven't accepted that yet."
     :too_late => "That's due too late."
     :overdue => overdue_answers
+    :disputed => dispute_news(plans[question.id], plans[question.relied_id], question)
     :dropped => {
       dropper_id = question.dropper_id else panic("such a question has one")
       "{account.name_of(db, dropper_id)} dropped that while you were away."
     }
+  }
+}
+
+fn dispute_news(relying: Plan, relied: Plan, question: Question) -> Text {
+  dispute = relying.reliance_on(question.relied_id)?.dispute else panic("such a question has one")
+  if question.turn == :delivered_again {
+    "That has been delivered again. Have you received it?"
+  } else if dispute.reply is some(reply) {
+    "{relied.team.name} has replied: {reply.text}"
+  } else {
+    "{relying.team.name} hasn't received that: {dispute.raised.text}"
   }
 }

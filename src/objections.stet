@@ -23,6 +23,10 @@ export mutation raise(
   question = survey.open_question(db, id, relied_id) else fail calls.invalid(
     "You've accepted that promise and it isn't due after yours, so there's nothing to object to."
   )
+  if question.trouble is :disputed {
+    fail calls.invalid("You've disputed that delivery, so there's nothing else to object to.")
+  }
+
   if question.awaits_reply() {
     fail calls.invalid("You've already objected, and they haven't replied yet.")
   }

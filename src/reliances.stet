@@ -7,6 +7,7 @@ import ./access
 import ./brief
 import ./loops
 import ./milestones { check_is_planned }
+import ./notices
 import ./state { Acceptance, Milestone, State }
 import ./waits
 
@@ -131,8 +132,12 @@ fn save_acceptance(edit db: State, edit tx: Tx, id: Str, relied_id: Str, relied:
 
   earlier = db.reliances.get((id, relied_id))
   is_repeat = earlier?.promise == relied.promise and earlier?.lead_id == tx.user_id
-  if is_repeat and not db.objections.has((id, relied_id)) { return }
 
+  // Where a dispute is the question, any objection has lapsed, so there's none for this to end.
+  is_disputed = relied.stage == :delivered and db.disputes.has((id, tx.user_id, relied_id))
+  if is_repeat and (is_disputed or not db.objections.has((id, relied_id))) { return }
+
+  before = copy db
   waits.note_start(edit db, tx, id, relied_id)
   db.put_reliance(id, relied_id, Acceptance {
     promise: relied.promise,
@@ -141,4 +146,7 @@ fn save_acceptance(edit db: State, edit tx: Tx, id: Str, relied_id: Str, relied:
   })
 
   db.record(edit tx, id, :accepted(relied_id, relied.promise))
+
+  // Only a dispute that was waiting for this acceptance gives someone else a question.
+  if is_disputed { notices.tell_leads(before, db, edit tx) }
 }

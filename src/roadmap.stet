@@ -29,7 +29,7 @@ fn all_links(survey: Survey) -> List<Link> {
   for id, plan in survey.plans {
     for reliance in plan.reliances {
       relied_id = reliance.relied_id
-      trouble = firmness.trouble(plan, reliance.accepted, survey.plans[relied_id].milestone)
+      trouble = firmness.trouble(plan, reliance, survey.plans[relied_id].milestone)
       health = health_of(has_trouble: trouble is not none, is_firm: survey.firm.has(relied_id))
       links.push(Link { id, relied_id, health })
     }

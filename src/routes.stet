@@ -4,6 +4,7 @@ import server/http
 import ./account
 import ./account_mail
 import ./details
+import ./disputes
 import ./history
 import ./inbox
 import ./milestones
@@ -29,6 +30,7 @@ pub fn config() -> http.Config {
 pub fn add(edit router: backend.Router) {
   account.add_routes(edit router)
   details.add_routes(edit router)
+  disputes.add_routes(edit router)
   history.add_routes(edit router)
   inbox.add_routes(edit router)
   milestones.add_routes(edit router)

@@ -141,3 +141,38 @@ fn speaks_only_for_self(before: State, after: State, user_id: Str) -> Bool {
       and was?.raised == objection.raised
   })
 }
+
+// ## Disputes
+
+fn disputes_only_for_self(before: State, after: State, user_id: Str) -> Bool {
+  after.disputes.all_changes(before.disputes, ((id, lead_id, relied_id), was, now) => {
+    dispute = now else return true
+    reply = dispute.reply
+      else return lead_id == user_id
+        and dispute.raised.lead_id == user_id
+        and before.leads_milestone(user_id, id)
+
+    before.leads_milestone(user_id, relied_id)
+      and reply.lead_id == user_id
+      and was?.raised == dispute.raised
+      and was?.revision == dispute.revision
+  })
+}
+
+fn ends_disputes_only_by_own_answer(before: State, after: State, user_id: Str) -> Bool {
+  has_new_line = not after.history.all_changes(before.history, (_, _, _) => false)
+  after.disputes.all_changes(before.disputes, ((id, lead_id, relied_id), _, now) => {
+    if now is not none { return true }
+    is_own = lead_id == user_id and before.leads_milestone(user_id, id)
+    is_own
+      and has_new_line
+      and after.history.all_changes(before.history, ((line_id, _), _, event) => {
+        line_id == id and match event?.deed {
+          some(:confirmed_receipt(named_id, _)) => named_id == relied_id
+          some(:stopped_relying(named_id, _) | :agreed_to_drop(named_id, _)) =>
+            named_id == relied_id
+          else => false
+        }
+      })
+  })
+}

@@ -48,6 +48,9 @@ pub data Objection {
   reply: Remark? = none,
 }
 
+// "We haven't received this." `revision` is that of the delivery that it was last said of.
+pub data Dispute { revision: Text, raised: Remark, reply: Remark? = none }
+
 pub type Deed =
   | promised(promise: Promise)
   | revised(was: Promise, now: Promise, note: Note)
@@ -57,6 +60,8 @@ pub type Deed =
   | objected(relied_id: Text, promise: Promise, text: Sentence)
   | replied(relied_id: Text, promise: Promise, text: Sentence)
   | agreed_to_drop(relied_id: Text, promise: Promise)
+  | disputed(relied_id: Text, promise: Promise, text: Sentence)
+  | confirmed_receipt(relied_id: Text, promise: Promise)
 
 // One line of a milestone's history.
 pub data Event { person_id: Text, at: Moment, deed: Deed }
@@ -77,6 +82,9 @@ pub type State {
   // The reliances that a lead had when they lost a team, until they let go of each themselves. The
   // key is the id of the milestone that relies, the lead's, and that of the one that it relies on.
   pub readonly left_behind: store.Table<(Text, Text, Text), ()> = store.Table(),
+
+  // These have the same key, with the lead who raised each, so they outlast a handover.
+  pub disputes: store.Table<(Text, Text, Text), Dispute> = store.Table(),
 
   // By a team's id and a lead's, an id from when they last lost it. Unlike a time, that sorts
   // before every later revision, whatever the clock does.
@@ -122,6 +130,7 @@ pub State is saved_state.Stored {
       wait_starts,
       endings: _,
       left_behind: _,
+      disputes: _,
       departures,
       ended_months,
       history,
@@ -239,6 +248,18 @@ pub State is saved_state.Stored {
     )
     proved require kept_voices
 
+    kept_disputers = tx.keeps_rule(
+      "nobody can dispute a delivery, or reply to that, for a lead",
+      disputes_only_for_self(before, after, tx.user_id),
+    )
+    proved require kept_disputers
+
+    kept_disputes = tx.keeps_rule(
+      "only a lead's own answer ends their dispute",
+      ends_disputes_only_by_own_answer(before, after, tx.user_id),
+    )
+    proved require kept_disputes
+
     only_own_waits = wait_starts.all_changes(
       before.wait_starts,
       ((id, _), _, _) => before.leads_milestone(tx.user_id, id),
@@ -294,8 +315,10 @@ pub fn State.remove_reliance(edit self, id: Str, relied_id: Str, lead_id: Str) {
 }
 
 // The lead won't be asked about this reliance, unless they lose the team again while it stands.
+// Any dispute of theirs ends with it.
 pub fn State.let_go(edit self, id: Str, relied_id: Str, lead_id: Str) {
   @left_behind.remove((id, lead_id, relied_id))
+  @disputes.remove((id, lead_id, relied_id))
 }
 
 // Call this as a lead loses a team. A finished milestone's reliances count, since it may be

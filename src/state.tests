@@ -10,7 +10,8 @@ pub fn empty_state() -> State { State {} }
 
 // Ann leads Platform, which has promised the API. Bo leads Mobile, which has promised the app. That
 // relies on the API, which has moved from March to April since Bo accepted it. Bo has objected.
-// Cy had that reliance when he led Mobile. While Bo was away, Cy dropped the site's.
+// Cy had that reliance when he led Mobile. While Bo was away, Cy dropped the site's. Bo's
+// shop relies on Ann's old delivery, which he disputes, and which Cy did too.
 fn sample_state() -> State {
   var sample = State {}
   sample.teams.insert("platform", team_led_by("ann"))
@@ -32,6 +33,12 @@ fn sample_state() -> State {
     lead_id: "cy",
   })
 
+  sample.milestones.insert("shop", milestone_of("mobile", "2027-05"))
+  sample.reliances.insert(("shop", "done"), acceptance_by("bo", "2027-01"))
+  for lead_id in ["bo", "cy"] {
+    sample.disputes.insert(("shop", lead_id, "done"), dispute_by(lead_id, "Where?"))
+  }
+
   sample.history.insert(("done", "1"), delivery_by("ann"))
   sample
 }
@@ -47,6 +54,11 @@ fn acceptance_by(lead_id: Str, month: Str) -> Acceptance {
 fn objection_by(lead_id: Str, text: Sentence, replier_id: Str? = none) -> Objection {
   reply = replier_id.map(id => Remark { lead_id: id, text: "Sorry.", at: today })
   Objection { revision: "1", raised: Remark { lead_id, text, at: today }, reply }
+}
+
+fn dispute_by(lead_id: Str, text: Sentence, replier_id: Str? = none) -> Dispute {
+  Objection { revision, raised, reply, .. } = objection_by(lead_id, text, replier_id)
+  Dispute { revision, raised, reply }
 }
 
 fn delivery_by(person_id: Str) -> Event {
@@ -128,7 +140,7 @@ test "nothing is promised for a month that has ended" {
 test "no milestone is delivered while it has a question of its own" {
   expect staging("ann", "api", :delivered) is none
   expect staging("bo", "app", :withdrawn) is none
-  expect staging("bo", each("app", "site"), :delivered)
+  expect staging("bo", each("app", "site", "shop"), :delivered)
     == "no milestone is delivered while it has a question of its own"
 }
 
@@ -218,6 +230,7 @@ test "a handover notes just the reliances that the old lead had" {
 fn taking_mobile(noted_ids: [Str]) -> Text? {
   broken_rule("meg", db => {
     db.teams.put("mobile", team_led_by("meg"))
+    db.left_behind.put(("shop", "bo", "done"), ())
     for lead_id in noted_ids { db.left_behind.put(("app", lead_id, "api"), ()) }
   })
 }
@@ -254,6 +267,42 @@ test "nobody can object or reply for a lead" {
 
 fn saving(user_id: Str, objection: Objection) -> Text? {
   broken_rule(user_id, db => db.objections.put(("app", "api"), objection))
+}
+
+test "nobody can dispute a delivery, or reply to that, for a lead" {
+  rule = "nobody can dispute a delivery, or reply to that, for a lead"
+  expect saving_under("bo", "bo", dispute_by("bo", "Still not.")) is none
+  expect saving_under("bo", "ann", dispute_by("bo", "Where?", replier_id: "ann")) is none
+
+  expect saving_under("cy", "cy", dispute_by("cy", "Still not.")) == rule
+  expect saving_under("cy", "bo", dispute_by("bo", "Still not.")) == rule
+  expect saving_under("bo", "bo", dispute_by("cy", "Still not.")) == rule
+  expect saving_under("bo", "bo", dispute_by("bo", "Where?", replier_id: "bo")) == rule
+  expect saving_under("bo", "ann", dispute_by("bo", "Where?", replier_id: "meg")) == rule
+  expect saving_under("bo", "ann", dispute_by("bo", "Fine.", replier_id: "ann")) == rule
+}
+
+fn saving_under(lead_id: Str, user_id: Str, dispute: Dispute) -> Text? {
+  broken_rule(user_id, db => db.disputes.put(("shop", lead_id, "done"), dispute))
+}
+
+test "only a lead's own answer ends their dispute" {
+  rule = "only a lead's own answer ends their dispute"
+  promise = promise_of("It", "2027-01")
+  receipt = Deed.confirmed_receipt("done", promise)
+  expect ending_that_of("bo", "bo", receipt) is none
+  expect ending_that_of("bo", each("ann", "meg"), receipt) == rule
+  expect ending_that_of("cy", each("bo", "cy"), receipt) == rule
+  expect ending_that_of("bo", "bo", :accepted("done", promise)) == rule
+  expect ending_that_of("bo", "bo", :confirmed_receipt("api", promise)) == rule
+  expect broken_rule("bo", db => db.disputes.remove(("shop", "bo", "done"))) == rule
+}
+
+fn ending_that_of(lead_id: Str, user_id: Str, deed: Deed) -> Text? {
+  broken_rule(user_id, db => {
+    db.disputes.remove(("shop", lead_id, "done"))
+    db.history.put(("shop", "2"), Event { person_id: user_id, at: today, deed })
+  })
 }
 
 test "no milestone relies on itself" {

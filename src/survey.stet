@@ -7,7 +7,7 @@ import ../share/promise { end_of }
 import ./brief
 import ./firmness { Dropped, Plan, Plans, Reliance, Trouble, are_forward }
 import ./loops
-import ./state { Objection, State, Team }
+import ./state { Dispute, Objection, State, Team }
 
 // A reliance that's in trouble or a month that was missed, and the lead who has to answer for that.
 pub data Question {
@@ -18,16 +18,21 @@ pub data Question {
   since: Moment,
   objection: Objection? = none,
   dropper_id: Text? = none,
+  turn: Turn? = none,
 }
 
+// What last happened in a dispute.
+pub type Turn = raised | replied | delivered_again
+
 pub fn Question.awaits_reply(self) -> Bool {
-  @objection is some(objection) and objection.reply is none
+  @turn == :raised or (@objection is some(objection) and objection.reply is none)
 }
 
 pub type Survey {
   pub readonly plans: Plans,
   pub readonly this_month: YearMonth,
   pub readonly firm: Set<Text>,
+  pub readonly disputed: Set<Text>,        // The deliveries that have a dispute that counts.
   pub readonly questions: List<Question>,  // The oldest comes first.
 
   // For each lead who owes an answer, the milestones that can't be firm without it.
@@ -47,7 +52,19 @@ pub fn Survey.new(take plans: Plans, this_month: YearMonth) -> Survey {
   held_up = reach_from_each(forward, asked)
   proof each_trouble_holds_up(plans, this_month, questions, forward, asked, held_up)
   proof nothing_firm_is_held_up(plans, this_month, firm, questions, forward, asked, held_up)
-  Survey { plans, this_month, firm, questions, held_up, forward }
+  disputed = disputed_ids(plans)
+  Survey { plans, this_month, firm, disputed, questions, held_up, forward }
+}
+
+fn disputed_ids(plans: Plans) -> Set<Text> {
+  var ids = Set<Text>()
+  for _, plan in plans {
+    for reliance in plan.reliances {
+      if reliance.disputes(plans[reliance.relied_id].milestone) { ids.add(reliance.relied_id) }
+    }
+  }
+
+  ids
 }
 
 fn reach_from_each(forward: graph.Arrows, asked: graph.Arrows) -> Map<Text, Set<Text>> {
@@ -153,7 +170,11 @@ pub fn open_question(db: State, id: Str, relied_id: Str) -> Question? {
 
 // The lead who relies has to answer, unless they've objected and are waiting for a reply.
 pub fn question_about(id: Str, plan: Plan, reliance: Reliance, relied: Plan) -> Question? {
-  trouble = try firmness.trouble(plan, reliance.accepted, relied.milestone)
+  trouble = try firmness.trouble(plan, reliance, relied.milestone)
+  if trouble is :disputed and reliance.dispute is some(dispute) {
+    return question_about_receipt(id, plan, reliance, dispute, relied)
+  }
+
   objection = standing_objection(plan, reliance, relied)
   (team, start) = if objection?.reply is some(reply) {
     (plan.team, reply.at)
@@ -166,6 +187,38 @@ pub fn question_about(id: Str, plan: Plan, reliance: Reliance, relied: Plan) -> 
   // Nobody has kept others waiting from before they were a lead, or before there was a question.
   since = max(max(start, team.led_since), reliance.wait_start else reliance.accepted.at)
   Question { id, relied_id: reliance.relied_id, trouble, lead_id: team.lead_id, since, objection }
+}
+
+// The promiser has to answer a dispute, until they reply or deliver again.
+fn question_about_receipt(
+  id: Str,
+  plan: Plan,
+  reliance: Reliance,
+  dispute: Dispute,
+  relied: Plan,
+) -> Question {
+  (turn, team, start) = if dispute.revision != relied.milestone.revision {
+    (Turn.delivered_again, plan.team, relied.milestone.changed_at)
+  } else if dispute.reply is some(reply) {
+    (Turn.replied, plan.team, reply.at)
+  } else {
+    // It may have been set aside until its lead came back, or until they accepted again.
+    (
+      Turn.raised,
+      relied.team,
+      max(dispute.raised.at, max(plan.team.led_since, reliance.accepted.at)),
+    )
+  }
+
+  since = max(max(start, team.led_since), reliance.wait_start else start)
+  Question {
+    id,
+    relied_id: reliance.relied_id,
+    trouble: :disputed,
+    lead_id: team.lead_id,
+    since,
+    turn,
+  }
 }
 
 // The lead who has come back has to answer, and can't object.

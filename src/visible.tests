@@ -2,8 +2,9 @@ import calls { Edit, Seen }
 import server/scenarios
 import ../share/promise { Promise }
 import ./account { signed_in }
+import ./disputes { disputing, standing_by }
 import ./main { play }
-import ./milestones { changed, moved }
+import ./milestones { changed, moved, set_stage_of }
 import ./objections { objecting }
 import ./people
 import ./reliances { Chain, firm_chain }
@@ -18,6 +19,8 @@ type Field =
   | new_wording
   | objection
   | reply
+  | dispute
+  | dispute_reply
   | team
   | new_team_name
   | person
@@ -27,9 +30,11 @@ const invisible: List<Text> = ["\u{200b}", "\u{200e}", "\u{ad} \u{2060}", "\u{31
 test "each text that's required is taken just when there's something to see in it" {
   set_time_limit(5m)
   play(() => {
-    (chain, field) = (firm_chain(), Field.all[each(0..9)])
+    (chain, field) = (firm_chain(), Field.all[each(0..11)])
     if field is :objection | :reply { _ = moved(chain.ann, chain.api, "2027-08") }
     if field is :reply { chain.bo.client.send(objecting(chain.app, chain.api)) }
+    if field is :dispute | :dispute_reply { set_stage_of(chain.ann, chain.api, :delivered) }
+    if field is :dispute_reply { chain.bo.client.send(disputing(chain.app, chain.api)) }
 
     // A name's type already rules out what's blank, so such a call can't be made.
     is_name = field is :team | :new_team_name | :person
@@ -54,6 +59,8 @@ fn enter(chain: Chain, field: Field, text: Str) {
     :new_wording => _ = changed(ann, api, worded)
     :objection => bo.client.send(objecting(app, api, text))
     :reply => ann.client.send(Server.objections.reply(app.id, api.id, Seen.of("Too late."), text))
+    :dispute => bo.client.send(disputing(app, api, text))
+    :dispute_reply => ann.client.send(standing_by(app, api, text))
     :team => _ = admin.send(Server.teams.add(TeamDetails { ..team, name: text }))
     :new_team_name => {
       change = Edit.of(team, TeamDetails { ..team, name: text })

@@ -106,6 +106,7 @@ pub fn describe(dependency: Dependency) -> Text {
     some(:new_lead) =>
       "{accepted_by} accepted {title}, but no longer leads {relying.team}.{if_late}"
     some(:too_late) => lateness
+    some(:disputed) => "{relying.lead} hasn't received {title}."
     some(:overdue) => overdue_text(relied)
     some(:dropped) => {
       dropper = question?.dropped_by else panic("such a question has one")

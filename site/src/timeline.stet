@@ -11,12 +11,15 @@ pub view Timeline(events: List<Event>) {
         <p class="headline"><b>{event.person}</b>" {headline(event.deed)}"</p>
         match event.deed {
           :promised(promise) | :accepted(_, promise) => <q>{promise.wording}</q>
-          :objected(_, _, text) | :replied(_, _, text) => <q>{text}</q>
+          :objected(_, _, text) | :disputed(_, _, text) | :replied(_, _, text) => <q>{text}</q>
           :revised(was, now, note) => {
             <Comparison was={was} now={now} was_label="Before" now_label="After"/>
             if not note.is_blank() { <q>{note}</q> }
           }
-          :staged(_) | :stopped_relying(_, _) | :agreed_to_drop(_, _) => {}
+          :staged(_)
+            | :stopped_relying(_, _)
+            | :agreed_to_drop(_, _)
+            | :confirmed_receipt(_, _) => {}
         }
         <small class="muted"><RelativeTime at={event.at} is_past={true}/></small>
       </li>
@@ -35,6 +38,8 @@ fn headline(deed: Deed) -> Text {
     :stopped_relying(_, promise) => "stopped relying on {promise.title}"
     :agreed_to_drop(_, promise) => "agreed to drop {promise.title}"
     :objected(_, promise, _) => "objected to {title_and_month(promise)}"
+    :disputed(_, promise, _) => "disputed the delivery of {promise.title}"
+    :confirmed_receipt(_, promise) => "confirmed receipt of {promise.title}"
     :replied(_, promise, _) => "replied about {promise.title}"
   }
 }
