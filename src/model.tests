@@ -18,6 +18,9 @@ pub type Action =
   | agree_to_drop(pair: Pair, is_stale: Bool)
   | object(pair: Pair, is_stale: Bool)
   | reply(pair: Pair)
+  | dispute(pair: Pair, is_stale: Bool)
+  | stand_by(pair: Pair, is_stale: Bool)
+  | confirm(pair: Pair, is_stale: Bool)
   | hand_over(team: Int, lead: Text)
   | set_disabled(name: Text, is_disabled: Bool)
   | join(name: Text)
@@ -28,9 +31,11 @@ pub const first_leads: List<Text> = ["ann", "bo", "cy"]  // Each team is named a
 
 pub data Milestone { team: Int, promise: Promise, stage: Stage = :planned }
 
-pub type Dispute = quiet | objected | replied
+pub type Objection = quiet | objected | replied
 
-pub data Reliance { accepted: Promise, accepted_by: Text, dispute: Dispute = :quiet }
+pub data Reliance { accepted: Promise, accepted_by: Text, objection: Objection = :quiet }
+
+pub type Dispute = raised | replied | delivered_again
 
 pub data Drop { reliance: Reliance, dropped_by: Text }
 
@@ -44,6 +49,8 @@ pub data Model {
   reliances: Map<Pair, Reliance> = Map(),
   asked_in: Map<Pair, Int> = Map(),  // The step that last asked a lead about each reliance.
   drops: Map<Pair, Drop> = Map(),    // How each reliance was last dropped.
+
+  disputes: Map<(Text, Pair), Dispute> = Map(),  // by whoever raised each
 
   // What each lead relied on when they lost a team, and hasn't let go of since.
   had: List<(Text, Pair)> = [],
@@ -81,6 +88,22 @@ pub fn Model.questions(self) -> List<Pair> {
 
 pub fn Model.is_in_question(self, pair: Pair) -> Bool {
   if pair.0 == pair.1 { return @is_overdue(pair.0) }
+  @has_other_question(pair) or @counting_dispute(pair) is not none
+}
+
+// It counts whenever they lead the team, their milestone is planned and relies on the promise, and
+// that is delivered.
+pub fn Model.counting_dispute(self, pair: Pair) -> Dispute? {
+  if not @pairs().has(pair) or @milestones[pair.1].stage != :delivered { return none }
+  @disputes.get((@lead_of(pair.0), pair))
+}
+
+// Any other question about the reliance comes first.
+pub fn Model.dispute_asked(self, pair: Pair) -> Dispute? {
+  if @has_other_question(pair) { none } else { @counting_dispute(pair) }
+}
+
+fn Model.has_other_question(self, pair: Pair) -> Bool {
   reliance = @reliances.get(pair) else return @dropped_pairs().has(pair)
   (own, relied) = (@milestones[pair.0], @milestones[pair.1])
   is_settled = relied.stage != :withdrawn
@@ -90,12 +113,17 @@ pub fn Model.is_in_question(self, pair: Pair) -> Bool {
   own.stage == :planned and not is_settled
 }
 
-fn Model.awaits_reply(self, pair: Pair) -> Bool { @reliances.get(pair)?.dispute == :objected }
+fn Model.is_objected_to(self, pair: Pair) -> Bool { @reliances.get(pair)?.objection == :objected }
+
+// Whether it's the promiser's turn because of an objection, and whether because of a dispute.
+fn Model.replies_owed(self, pair: Pair) -> (Bool, Bool) {
+  (@is_objected_to(pair), @dispute_asked(pair) == :raised)
+}
 
 // Whose answer one reliance is waiting for.
 pub fn Model.answerer(self, pair: Pair) -> Text? {
   if not @is_in_question(pair) { return none }
-  @lead_of(if @awaits_reply(pair) { pair.1 } else { pair.0 })
+  @lead_of(if @replies_owed(pair) == (false, false) { pair.0 } else { pair.1 })
 }
 
 // Whose answers a milestone is waiting for, however far back.
@@ -124,8 +152,10 @@ pub fn Model.entitled_to(self, action: Action) -> Text {
       | :accept(pair, _)
       | :stop_relying(pair, _)
       | :agree_to_drop(pair, _)
-      | :object(pair, _) => @lead_of(pair.0)
-    :reply(pair) => @lead_of(pair.1)
+      | :object(pair, _)
+      | :dispute(pair, _)
+      | :confirm(pair, _) => @lead_of(pair.0)
+    :reply(pair) | :stand_by(pair, _) => @lead_of(pair.1)
     :hand_over(_, _) | :set_disabled(_, _) | :end_month => manager
     :join(name) => name
   }
@@ -158,8 +188,15 @@ pub fn Model.is_valid(self, action: Action) -> Bool {
     :stop_relying(pair, is_stale) => @pairs().has(pair) and not is_stale
     :agree_to_drop(pair, is_stale) => @dropped_pairs().has(pair) and not is_stale
     :object(pair, is_stale) =>
-      @pairs().has(pair) and @is_in_question(pair) and not is_stale and not @awaits_reply(pair)
-    :reply(pair) => @is_in_question(pair) and @awaits_reply(pair)
+      @pairs().has(pair) and @has_other_question(pair) and not is_stale and not @is_objected_to(pair)
+    :reply(pair) => @has_other_question(pair) and @is_objected_to(pair)
+    :dispute(pair, is_stale) => @pairs().has(pair)
+      and @milestones[pair.1].stage == :delivered
+      and not @has_other_question(pair)
+      and @dispute_asked(pair) != :raised
+      and not is_stale
+    :stand_by(pair, is_stale) => @dispute_asked(pair) == :raised and not is_stale
+    :confirm(pair, is_stale) => @disputes.has((@lead_of(pair.0), pair)) and not is_stale
   }
 }
 
@@ -211,7 +248,7 @@ pub fn Model.take_step(edit self, step: Int, actor: Str, action: Action) {
   @apply(step, actor, action)
   for pair in @questions() {
     is_new_turn =
-      before.answerer(pair) != @answerer(pair) or before.awaits_reply(pair) != @awaits_reply(pair)
+      before.answerer(pair) != @answerer(pair) or before.replies_owed(pair) != @replies_owed(pair)
     has_changed = pair.0 != pair.1 and before.milestones[pair.1] != @milestones[pair.1]
     if is_new_turn or has_changed { @asked_in[pair] = step }
   }
@@ -229,13 +266,20 @@ fn Model.apply(edit self, step: Int, actor: Str, action: Action) {
     }
     :stop_relying(pair, _) => {
       @drops[pair] = Drop { reliance: @reliances[pair], dropped_by: actor }
-      @drops[pair].reliance.dispute = :quiet
+      @drops[pair].reliance.objection = :quiet
       _ = @reliances.swap_remove(pair)
       @had.retain(it => it != (actor, pair))
+      _ = @disputes.swap_remove((actor, pair))
     }
-    :agree_to_drop(pair, _) => @had.retain(it => it != (actor, pair))
-    :object(pair, _) => @reliances[pair].dispute = :objected
-    :reply(pair) => @reliances[pair].dispute = :replied
+    :agree_to_drop(pair, _) => {
+      @had.retain(it => it != (actor, pair))
+      _ = @disputes.swap_remove((actor, pair))
+    }
+    :dispute(pair, _) => @disputes[(actor, pair)] = :raised
+    :stand_by(pair, _) => @disputes[(@lead_of(pair.0), pair)] = :replied
+    :confirm(pair, _) => _ = @disputes.swap_remove((actor, pair))
+    :object(pair, _) => @reliances[pair].objection = :objected
+    :reply(pair) => @reliances[pair].objection = :replied
     :hand_over(team, lead) => @hand_over(step, team, lead)
     :set_disabled(name, true) => @disabled.push(name)
     :set_disabled(name, false) => @disabled.retain(it => it != name)
@@ -252,7 +296,7 @@ fn Model.change(edit self, milestone: Int, take changed: Milestone) {
   if changed == @milestones[milestone] { return }
   @milestones[milestone] = changed
   for pair in @reliances.keys() {
-    if pair.1 == milestone { @reliances[pair].dispute = :quiet }
+    if pair.1 == milestone { @reliances[pair].objection = :quiet }
   }
 }
 
@@ -260,6 +304,7 @@ fn Model.set_stage(edit self, step: Int, milestone: Int, stage: Stage, actor: St
   if stage == @milestones[milestone].stage { return }
   @change(milestone, Milestone { ..@milestones[milestone], stage })
   if stage == :delivered {
+    for key in @disputes.keys().filter(it => it.1.1 == milestone) { @disputes[key] = :delivered_again }
     news = "has delivered {@milestones[milestone].promise.title}."
     for pair in @pairs().filter(it => it.1 == milestone and @lead_of(it.0) != actor) {
       @news_in[(step, @lead_of(pair.0))] = [
@@ -280,7 +325,7 @@ fn Model.set_stage(edit self, step: Int, milestone: Int, stage: Stage, actor: St
 fn Model.hand_over(edit self, step: Int, team: Int, lead: Str) {
   if lead == @leads[team] { return }
   for pair in @reliances.keys().filter(it => @milestones[it.0].team == team) {
-    @reliances[pair].dispute = :quiet
+    @reliances[pair].objection = :quiet
     @had.push((@leads[team], pair))
   }
 

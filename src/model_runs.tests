@@ -9,6 +9,7 @@ import ../share/promise { Promise }
 import ./account { signed_in }
 import ./dependencies { Dependency }
 import ./details
+import ./disputes
 import ./inbox
 import ./main { play }
 import ./milestones { promise_of }
@@ -65,6 +66,17 @@ test "the server agrees with the model as months end" (seed: u32) {
   })
 }
 
+test "the server agrees with the model while deliveries are disputed" (seed: u32) {
+  set_time_limit(5m)
+  play(() => {
+    var run = Run(), rng = random.new(seed)
+    for _ in 0..150 {
+      run.take_disputing_step(edit rng)
+      run.check_queries(edit rng)
+    }
+  })
+}
+
 test "who has to answer, and who is mailed, don't depend on the server's clock" (seed: u32) {
   set_time_limit(5m)
   play(() => {
@@ -72,6 +84,12 @@ test "who has to answer, and who is mailed, don't depend on the server's clock" 
     for _ in 0..80 {
       if rng.below(6) == 0 { move_clock(pick(edit rng, [-1h, -10m, 20m])) }
       run.take_drawn_step(edit rng)
+      run.check_board()
+    }
+
+    for _ in 0..40 {
+      if rng.below(6) == 0 { move_clock(pick(edit rng, [-1h, -10m, 20m])) }
+      run.take_disputing_step(edit rng)
       run.check_board()
     }
   })
@@ -155,6 +173,35 @@ fn draw_borrowing(edit rng: Rng, model: Model) -> Action {
   }
 }
 
+// This keeps to the reliances on the first milestone, which is usually delivered.
+fn draw_disputing(edit rng: Rng, model: Model) -> Action {
+  if model.milestones.size < 3 { return draw_action(edit rng, model) }
+  pair: Pair = (1 + rng.below(2), 0)
+  (own, relied, is_stale) = (model.milestones[pair.0], model.milestones[0], rng.below(12) == 0)
+  disputers = model.disputes.keys().filter(it => it.1 == pair).map(it => copy it.0)
+  kind = rng.below(30)
+  if kind < 15 and own.stage != :planned { return :set_stage(pair.0, :planned) }
+  if kind < 10 and relied.stage == :planned { return :set_stage(0, :delivered) }
+  match kind {
+    0..=14 if relied.stage == :withdrawn => :set_stage(0, :planned)
+    0..=6 if model.dropped_pairs().has(pair) => :agree_to_drop(pair, is_stale)
+    0..=12 if not model.reliances.has(pair) => :rely(pair, relied.promise)
+    0..=5 if model.dispute_asked(pair) is none and model.is_in_question(pair) =>
+      :accept(pair, relied.promise)
+    0..=8 => :dispute(pair, is_stale)
+    9..=12 => :stand_by(pair, is_stale)
+    13..=14 if relied.stage == :planned => :revise(0, draw_promise(edit rng, model))
+    13..=14 => :set_stage(0, :planned)
+    15 => :confirm(pair, is_stale)
+    16 => :accept(pair, relied.promise)
+    17..=18 => :hand_over(own.team, pick(edit rng, names))
+    19..=21 => :hand_over(own.team, pick(edit rng, disputers + [model.lead_of(pair.0)]))
+    22 => :stop_relying(pair, is_stale)
+    23 => :set_stage(pair.0, if rng.below(2) == 0 { :delivered } else { :withdrawn })
+    else => draw_action(edit rng, model)
+  }
+}
+
 fn draw_lateness(edit rng: Rng, model: Model) -> Action {
   if model.milestones.size < 3 { return draw_action(edit rng, model) }
   place = rng.below(model.milestones.size)
@@ -203,6 +250,16 @@ pub fn Run.new() -> Run {
 
 pub fn Run.take_drawn_step(edit self, edit rng: Rng) {
   action = draw_action(edit rng, @model)
+  @act_as_someone(edit rng, action)
+}
+
+pub fn Run.take_disputing_step(edit self, edit rng: Rng) {
+  action = draw_disputing(edit rng, @model)
+  @act_as_someone(edit rng, action)
+}
+
+// That's usually whoever is entitled to.
+fn Run.act_as_someone(edit self, edit rng: Rng, action: Action) {
   is_anyone = rng.below(12) == 0 and action is not :join(_)
   actor = if is_anyone { pick(edit rng, names) } else { @model.entitled_to(action) }
   @act(actor, action)
@@ -257,6 +314,17 @@ fn Run.send(edit self, actor: Str, action: Action) {
     }
     :reply((own, relied)) =>
       client.send(Server.objections.reply(ids[own], ids[relied], Seen.of("No."), "Sorry."))
+    :dispute((own, relied), is_stale) => client.send(
+      Server.disputes.raise(ids[own], ids[relied], @revision_of(relied, is_stale), "No.")
+    )
+    :stand_by((own, relied), is_stale) => {
+      revision = @revision_of(relied, is_stale)
+      client.send(Server.disputes.reply(ids[own], ids[relied], revision, Seen.of("No."), "Yes."))
+    }
+    :confirm((own, relied), is_stale) => {
+      revision = @revision_of(relied, is_stale)
+      client.send(Server.disputes.confirm_receipt(ids[own], ids[relied], revision))
+    }
     :hand_over(team, lead) => {
       was = TeamDetails { name: "Team {names[team]}", lead_id: @person_ids[@model.leads[team]] }
       change = Edit.of(was, TeamDetails { ..was, lead_id: @person_ids[lead] })
@@ -291,7 +359,10 @@ fn mailed(since: Checkpoint) -> List<Mail> {
         .filter(it => it.contains(" is overdue. "))
         .map(it => Text(it.cut(' ').0))
         .sorted(),
-      news: lines.filter(it => it.contains(" delivered ") or it.contains(" withdrew ")),
+      news: lines.filter(
+        it => (it.contains(" delivered ") and not it.contains(" relies on "))
+          or it.contains(" withdrew ")
+      ),
     }
   }))
 }
@@ -319,6 +390,8 @@ fn Run.check_board(self) {
     expect (card.standing, card.waiting_for.sorted())
       == (model.standing(place), model.awaited(place))
     expect card.is_overdue == model.is_overdue(place)
+    expect card.is_disputed
+      == model.pairs().any(pair => pair.1 == place and model.counting_dispute(pair) is not none)
   }
 
   links = overview.links.map(it => ((@place_of(it.id), @place_of(it.relied_id)), it.health))
@@ -397,6 +470,6 @@ fn Run.check_reliance(self, shown: Dependency, pair: Pair) {
   is_dropped = @model.dropped_pairs().has(pair)
   expect question.dropped_by == if is_dropped { @model.drops.get(pair)?.dropped_by } else { none }
   expect question.lead == @model.answerer(pair)
-  expect (question.objection is none) == (reliance.dispute == :quiet)
-  expect (question.reply is not none) == (reliance.dispute == :replied)
+  expect (question.objection is none) == (reliance.objection == :quiet)
+  expect (question.reply is not none) == (reliance.objection == :replied)
 }
