@@ -5,9 +5,10 @@ import ./brief
 import ./cards { Card, Reading }
 import ./firmness { Trouble }
 import ./state { State }
-import ./survey { Question }
+import ./survey { Question, Turn }
 
 pub data Remark { lead: Text, text: Text }
+pub data Dispute { raised: Remark, reply: Remark? }
 
 // `lead` is the name of whoever has to answer.
 pub data OpenQuestion {
@@ -17,6 +18,7 @@ pub data OpenQuestion {
   objection: Remark?,
   reply: Remark?,
   dropped_by: Text?,
+  turn: Turn?,
 }
 
 pub data Dependency {
@@ -28,6 +30,7 @@ pub data Dependency {
   accepted_at: Moment,
   note: Text,  // Why the promise last changed.
   question: OpenQuestion?,
+  dispute: Dispute?,  // That of the lead who relies, even if it isn't the question now.
 }
 
 pub fn Dependency.new(reading: Reading, id: Str, relied_id: Str) -> Dependency {
@@ -53,6 +56,7 @@ pub fn Dependency.new(reading: Reading, id: Str, relied_id: Str) -> Dependency {
     accepted_at: accepted.at,
     note: relied.milestone.note,
     question: asked.map(question => OpenQuestion(reading, question)),
+    dispute: (plan.reliance_on(relied_id)?.dispute).map(dispute => Dispute(reading, dispute)),
   }
 }
 
@@ -78,6 +82,14 @@ fn OpenQuestion.new(reading: Reading, question: Question) -> OpenQuestion {
     objection: question.objection.map(objection => Remark(reading, objection.raised)),
     reply: (question.objection?.reply).map(reply => Remark(reading, reply)),
     dropped_by: question.dropper_id.map(id => reading.name_of(id)),
+    turn: question.turn,
+  }
+}
+
+fn Dispute.new(reading: Reading, saved: state.Dispute) -> Dispute {
+  Dispute {
+    raised: Remark(reading, saved.raised),
+    reply: saved.reply.map(reply => Remark(reading, reply)),
   }
 }
 

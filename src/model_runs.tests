@@ -472,4 +472,8 @@ fn Run.check_reliance(self, shown: Dependency, pair: Pair) {
   expect question.lead == @model.answerer(pair)
   expect (question.objection is none) == (reliance.objection == :quiet)
   expect (question.reply is not none) == (reliance.objection == :replied)
+  expect question.turn.map(it => Text(it.name))
+    == @model.dispute_asked(pair).map(it => Text(it.name))
+  expect (shown.dispute is not none)
+    == (not is_dropped and @model.disputes.has((@model.lead_of(pair.0), pair)))
 }

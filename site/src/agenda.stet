@@ -30,6 +30,7 @@ view AgendaRow(card: Card) {
       </small>
     </div>
     if card.is_overdue { <span class="badge danger">"Overdue"</span> }
+    if card.is_disputed { <span class="badge danger">"Disputed"</span> }
     <StandingBadge standing={card.standing}/>
   </li>
 }

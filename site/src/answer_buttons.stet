@@ -6,6 +6,7 @@ import ../../share/promise { Sentence }
 import ../../src/dependencies { Dependency, Remark }
 import ../../src/objections
 import ../../src/reliances
+import ./dispute_buttons { DeliveringLeadButtons, ReceivingLeadButtons }
 
 pub view AnswerButtons(dependency: Dependency) {
   if dependency.relying.is_mine {
@@ -17,6 +18,11 @@ pub view AnswerButtons(dependency: Dependency) {
   }
   if dependency.relied.is_mine and unanswered(dependency) is some(objection) {
     <PromisingLeadButtons dependency={dependency} objection={objection}/>
+  }
+  if dependency.relied.is_mine
+      and dependency.question?.turn == :raised
+      and dependency.dispute is some(dispute) {
+    <DeliveringLeadButtons dependency={dependency} raised={dispute.raised}/>
   }
 }
 
@@ -48,7 +54,8 @@ view RelyingLeadButtons(dependency: Dependency) {
   >
     "Stop relying"
   </button>
-  if @trouble is not none and unanswered(dependency) is none {
+  <ReceivingLeadButtons dependency={dependency}/>
+  if @trouble is not none and @trouble != :disputed and unanswered(dependency) is none {
     <button aria-label="Object to {@title}" on.click={@is_objecting = true}>"Object"</button>
   }
   if @trouble is some(:too_late) {
@@ -138,7 +145,7 @@ view PromisingLeadButtons(dependency: Dependency, objection: Remark) {
   }
 }
 
-view RemarkDialog(title: Str, label: Str, hint: Str, on.send: Sentence, on.close) {
+pub view RemarkDialog(title: Str, label: Str, hint: Str, on.send: Sentence, on.close) {
   fn send(text: Sentence) { await on.send(text) }
 
   <dialog.Dialog class="roomy" aria-label={title} on.close={on.close()}>

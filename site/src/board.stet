@@ -73,6 +73,7 @@ view BoardCard(card: Card, spot: Spot, ...a) {
       <span>{caption(card)}</span>
     </small>
     if card.is_overdue { <span class="badge danger">"Overdue"</span> }
+    if card.is_disputed { <span class="badge danger">"Disputed"</span> }
   </a>
 }
 

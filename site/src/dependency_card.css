@@ -7,3 +7,4 @@ header, h3, p { margin: 0 }
 .answers { justify-content: end }
 .awaited, .answers .muted { margin-inline-end: auto }
 li .remark { margin-block: .375rem }
+.set-aside { font-size: .8125rem }

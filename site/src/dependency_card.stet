@@ -27,6 +27,7 @@ pub view DependencyCard(dependency: Dependency, names_both: Bool = false) {
         <StandingBadge standing={@relied.standing}/>
       }
       if @relied.is_overdue { <span class="badge danger">"Overdue"</span> }
+      if @relied.is_disputed { <span class="badge danger">"Disputed"</span> }
     </header>
     if dependency.question is not none { <p class="trouble">{describe(dependency)}</p> }
     if dependency.accepted == @relied.promise {
@@ -67,6 +68,13 @@ pub view DependencyRow(dependency: Dependency) {
 pub view MilestoneLink(card: Card) { <a href="/milestones/{card.id}">{card.promise.title}</a> }
 
 view Exchange(dependency: Dependency) {
+  if dependency.dispute is some(dispute) {
+    <Remark speaker="{dispute.raised.lead} disputes the delivery" text={dispute.raised.text}/>
+    if dispute.reply is some(reply) { <Remark speaker="{reply.lead} replies" text={reply.text}/> }
+    if dependency.relied.standing != :delivered {
+      <p class="muted set-aside">"That dispute is set aside until it's delivered again."</p>
+    }
+  }
   if dependency.question?.objection is some(objection) {
     <Remark speaker="{objection.lead} objects" text={objection.text}/>
   }
@@ -106,7 +114,11 @@ pub fn describe(dependency: Dependency) -> Text {
     some(:new_lead) =>
       "{accepted_by} accepted {title}, but no longer leads {relying.team}.{if_late}"
     some(:too_late) => lateness
-    some(:disputed) => "{relying.lead} hasn't received {title}."
+    some(:disputed) if question?.turn == :raised => "{relying.lead} hasn't received {title}."
+    some(:disputed) => {
+      news = if question?.turn == :replied { "replied about {title}" } else { "delivered {title} again" }
+      "{relied.team} has {news}. Has {relying.lead} received it?"
+    }
     some(:overdue) => overdue_text(relied)
     some(:dropped) => {
       dropper = question?.dropped_by else panic("such a question has one")

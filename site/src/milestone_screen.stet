@@ -69,6 +69,7 @@ view PromisePanel(card: Card, overdue: Overdue?, relies_on_any: Bool) {
     <p class="row">
       <b>"Promised for {month_text(card.promise.month)}"</b>
       if card.is_overdue { <span class="badge danger">"Overdue"</span> }
+      if card.is_disputed { <span class="badge danger">"Disputed"</span> }
     </p>
     <p class="sentence">{card.promise.wording}</p>
     <p class="verdict">
@@ -88,6 +89,7 @@ fn verdict(card: Card, relies_on_any: Bool) -> Text {
     :firm if relies_on_any => "Firm. All that it relies on is firm, accepted and due no later."
     :firm => "Firm. It relies on no other milestone."
     :shaky => "Shaky. It's waiting for {locale.list(card.waiting_for)} to answer."
+    :delivered if card.is_disputed => "Delivered, but a team that relies on it disputes that."
     :delivered => "Delivered."
     :withdrawn => "Withdrawn. Whatever still relies on it is shaky."
   }

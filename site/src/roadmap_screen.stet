@@ -49,7 +49,7 @@ view RoadmapScreen(edit finished: Bool = false) at "/" in Shell {
 fn is_current(card: Card, links: [Link], this_month: YearMonth) -> Bool {
   match card.standing {
     :firm | :shaky => true
-    :delivered => card.promise.month >= this_month
+    :delivered => card.promise.month >= this_month or card.is_disputed
     :withdrawn => links.any(link => link.relied_id == card.id)
   }
 }

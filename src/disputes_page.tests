@@ -1,0 +1,89 @@
+import test_tabs { css }
+import server/scenarios { becomes_true, wait }
+import ./disputes { disputed_chain }
+import ./history
+import ./main { play }
+import ./milestones { reworded, set_stage_of }
+import ./overdue { summer_chain }
+import ./reliances { Chain }
+import ./roadmap { shaky }
+
+with scenarios, test_tabs
+
+test "a lead disputes a delivery from the page, hears the reply, and confirms receipt" {
+  play(() => {
+    Chain { ann, bo, api, app, .. } = summer_chain()
+    expect bo.client.open_tab("/milestones/{app.id}").texts(css(".answers button"))
+      == ["Stop relying"]
+    set_stage_of(ann, api, :delivered)
+    (anns, bos) = (ann.client.open_tab("/inbox"), bo.client.open_tab("/milestones/{app.id}"))
+    bos.click("We haven't received this: API")
+    bos.type("What's missing?", "Refunds fail.")
+    bos.click("Send")
+    expect bos.is_visible("Shaky. It's waiting for ann to answer.")
+      and bos.count(css("dialog")) == 0
+    expect bos.texts(css(".dependency .badge")) == ["Delivered", "Disputed"]
+    bos.visit("/inbox")
+    expect bos.texts(css("#objected-to .answers button")) == ["Stop relying", "Confirm receipt"]
+
+    expect becomes_true(15s, () => anns.is_visible("bo disputes the delivery: Refunds fail."))
+    expect anns.texts(css(".trouble, .answers button"))
+      == ["bo hasn't received API.", "Reply", "Reopen"]
+    anns.click("Reply about App")
+    anns.type("Why is it delivered?", "They work in the US.")
+    anns.click("Send")
+    expect anns.is_visible("Nobody is waiting for your answer.")
+    anns.visit("/milestones/{api.id}")
+    expect anns.texts(css(".promise .badge, .verdict"))
+      == ["Disputed", "Delivered, but a team that relies on it disputes that."]
+
+    expect becomes_true(15s, () => bos.is_visible("ann replies: They work in the US."))
+    expect bos.texts(css("#to-answer .trouble"))
+      == ["Platform has replied about API. Has bo received it?"]
+    bos.click("Confirm receipt of API")
+    expect shaky().is_empty()
+    bos.visit("/milestones/{app.id}")
+    expect bos.texts(css(".headline"))[..3]
+      == ["bo confirmed receipt of API", "ann replied about API", "bo disputed the delivery of API"]
+    expect bos.texts(css(".timeline q"))[..2] == ["They work in the US.", "Refunds fail."]
+  })
+}
+
+test "after a second delivery, a lead is asked about the change and then about receipt" {
+  play(() => {
+    Chain { ann, bo, api, app, .. } = disputed_chain()
+    ann.client.open_tab("/inbox").click("Reopen API")
+    tab = bo.client.open_tab("/milestones/{app.id}")
+    expect shaky().is_empty() and tab.count(css(".set-aside")) == 1
+
+    set_stage_of(ann, reworded(ann, api), :delivered)
+    tab.visit("/inbox")
+    expect tab.texts(css(".trouble, ins"))
+      == ["Platform has changed API since bo accepted it.", "Less of"]
+    expect not tab.is_visible("We haven't received this: API")
+    tab.click("Accept API as it stands")
+    expect tab.texts(css(".trouble")) == ["Platform has delivered API again. Has bo received it?"]
+    expect tab.texts(css(".answers button"))
+      == ["Stop relying", "We haven't received this", "Confirm receipt"]
+
+    tab.click("We haven't received this: API")
+    tab.type("What's missing?", "Refunds still fail.")
+    tab.click("Send")
+    expect shaky() == ["App: ann", "Launch: ann"]
+  })
+}
+
+test "a dispute isn't saved of a delivery that was made again while it was being typed" {
+  play(() => {
+    Chain { ann, bo, api, app, .. } = summer_chain()
+    set_stage_of(ann, api, :delivered)
+    tab = bo.client.open_tab("/milestones/{app.id}")
+    tab.click("We haven't received this: API")
+    tab.type("What's missing?", "Refunds fail.")
+    set_stage_of(ann, api, :planned)
+    set_stage_of(ann, api, :delivered)
+    wait(10s)
+    tab.click("Send")
+    expect shaky().is_empty() and tab.value("What's missing?") == "Refunds fail."
+  })
+}
