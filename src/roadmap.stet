@@ -6,7 +6,8 @@ import ./firmness
 import ./state { State }
 import ./survey { Survey }
 
-// A reliance is `shaken` if it's accepted and in time, but what it relies on is shaky.
+// A reliance is `shaken` if it's accepted and in time, but what it relies on is shaky. These go
+// from best to worst.
 pub type Health = sound | shaken | in_question
 
 pub data Link { id: Text, relied_id: Text, health: Health }

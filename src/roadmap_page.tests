@@ -64,3 +64,12 @@ test "a phone gets the roadmap as a list of months" {
     expect tab.texts(css(".agenda small"))[2] == "Growth · waiting for bo"
   })
 }
+
+test "red arrows are drawn over amber, and amber over grey" {
+  play(() => {
+    tab = company().dana.client.open_tab("/")
+    expect tab.count(css(".arrows .sound ~ .shaken")) == 3
+    expect tab.count(css(".arrows .shaken ~ .in_question")) == 3
+    expect tab.count(css(".in_question ~ :not(.in_question), .shaken ~ .sound")) == 0
+  })
+}

@@ -99,7 +99,8 @@ view Arrows(layout: Layout, links: List<Link>, traced: Set<Text>?) {
     >
       <path class="head" d="M0 0 L8 4 L0 8 z"/>
     </marker>
-    for link in links key (link.id, link.relied_id) {
+    // What's drawn later is on top, so the worst comes last.
+    for link in links.sorted_by(it => Int(it.health)) key (link.id, link.relied_id) {
       start = layout.spots.get(link.relied_id) else continue
       end = layout.spots.get(link.id) else continue
       <path
