@@ -2,9 +2,12 @@ import test_tabs { css }
 import server/scenarios { becomes_true }
 import ./account { signed_in }
 import ./company { company }
+import ./disputes { confirming, disputing }
 import ./main { play }
-import ./milestones { moved }
+import ./milestones { moved, promised, reworded, set_stage_of }
+import ./overdue { end_of_april, summer_chain, wait_until }
 import ./reliances { Chain, firm_chain }
+import ./teams { lead_of }
 
 with scenarios, test_tabs
 
@@ -71,5 +74,62 @@ test "red arrows are drawn over amber, and amber over grey" {
     expect tab.count(css(".arrows .sound ~ .shaken")) == 3
     expect tab.count(css(".arrows .shaken ~ .in_question")) == 3
     expect tab.count(css(".in_question ~ :not(.in_question), .shaken ~ .sound")) == 0
+  })
+}
+
+test "a disputed delivery stays on the board, and Only shaky leaves just the trouble" {
+  play(() => {
+    Chain { ann, api, app, .. } = summer_chain()
+    _ = promised(lead_of("Brand", "dee"), "Logo", "2027-07")
+    set_stage_of(ann, api, :delivered)
+    wait_until(end_of_april + 48h)
+    bo = signed_in("bo")
+    tab = bo.open_tab("/")
+    expect tab.texts(css(".milestone strong")) == ["App", "Launch", "Logo"]
+
+    bo.send(disputing(app, api))
+    tab.reload()
+    expect tab.texts(css(".milestone strong")) == ["API", "App", "Launch", "Logo"]
+    expect tab.texts(css(".delivered small, .delivered .badge")) == ["Delivered", "Disputed"]
+    expect tab.attribute(css(".arrows .in_question"), "d") == "M184 58 C224 58 184 174 224 174 H428"
+
+    tab.click("Only shaky")
+    expect tab.texts(css(".milestone strong")) == ["API", "App", "Launch"]
+    expect tab.texts(css(".lane h2 small")) == ["ann", "bo", "cy"]
+    bo.send(confirming(app, api))
+    expect becomes_true(15s, () => tab.is_visible("Nothing is shaky."))
+    expect tab.is_checked("Only shaky") and tab.count(css(".lane")) == 0
+  })
+}
+
+test "Only shaky keeps what's relied on directly and no more, on a phone too" {
+  play(() => {
+    tab = company().dana.client.open_tab("/")
+    tab.resize(390, 800)
+    tab.click("Only shaky")
+    expect tab.texts(css(".agenda h2, .agenda a")) == [
+      "April 2027",
+      "Pricing review",
+      "May 2027",
+      "Billing API v2",
+      "Self-serve checkout",
+      "Revenue dashboard",
+      "June 2027",
+      "In-app upgrades",
+      "August 2027",
+      "Summer launch",
+    ]
+  })
+}
+
+test "Only shaky shows an earlier month's delivery that a shaky milestone relies on" {
+  play(() => {
+    Chain { ann, api, .. } = summer_chain()
+    set_stage_of(ann, reworded(ann, api), :delivered)
+    wait_until(end_of_april + 48h)
+    tab = signed_in("bo").open_tab("/")
+    expect tab.texts(css(".milestone strong")) == ["App", "Launch"]
+    tab.click("Only shaky")
+    expect tab.texts(css(".milestone strong")) == ["API", "App", "Launch"]
   })
 }

@@ -10,12 +10,20 @@ import ./layout { Shell }
 import ./months { local_month }
 import ./promise_forms { NewMilestoneDialog }
 
-view RoadmapScreen(edit finished: Bool = false) at "/" in Shell {
+view RoadmapScreen(edit finished: Bool = false, edit only_shaky: Bool = false) at "/" in Shell {
   live overview = await Server.roadmap.overview()
   live all_teams = await Server.teams.list()
   var this_month = local_month()
   live current = @overview.cards.filter(card => is_current(card, @overview.links, @this_month))
-  live shown = if @finished { @overview.cards } else { @current }
+  live shown = if @only_shaky {
+    shaky_and_relied_on(@overview.cards, @overview.links)
+  } else if @finished {
+    @overview.cards
+  } else {
+    @current
+  }
+  live shown_teams =
+    @all_teams.filter(team => not @only_shaky or @shown.any(card => card.team_id == team.id))
   live my_teams = @all_teams.filter(team => team.is_mine)
   var is_adding = false
 
@@ -23,7 +31,13 @@ view RoadmapScreen(edit finished: Bool = false) at "/" in Shell {
   <header class="full-width">
     <hgroup><h1>"Roadmap"</h1><p>{summary(@overview.cards)}</p></hgroup>
     if @current.size < @overview.cards.size {
-      <label><input type="checkbox" role="switch" checked={edit @finished}/>"Show finished"</label>
+      <label>
+        <input type="checkbox" role="switch" checked={edit @finished} disabled={@only_shaky}/>
+        "Show finished"
+      </label>
+    }
+    if not @all_teams.is_empty() {
+      <label><input type="checkbox" role="switch" checked={edit @only_shaky}/>"Only shaky"</label>
     }
     if not @my_teams.is_empty() {
       <button class="primary" on.click={@is_adding = true}>
@@ -39,8 +53,10 @@ view RoadmapScreen(edit finished: Bool = false) at "/" in Shell {
       <p>"A roadmap starts with its teams. A manager adds them, and gives each a lead."</p>
       <a class="button" href="/teams">"Go to the teams"</a>
     </div>
+  } else if @only_shaky and @shown.is_empty() {
+    <div class="empty"><Icon name={icons.anchor}/><p>"Nothing is shaky."</p></div>
   } else {
-    <Board teams={@all_teams} cards={@shown} links={@overview.links} this_month={@this_month}/>
+    <Board teams={@shown_teams} cards={@shown} links={@overview.links} this_month={@this_month}/>
     <Agenda cards={@shown}/>
   }
 }
@@ -52,6 +68,13 @@ fn is_current(card: Card, links: [Link], this_month: YearMonth) -> Bool {
     :delivered => card.promise.month >= this_month or card.is_disputed
     :withdrawn => links.any(link => link.relied_id == card.id)
   }
+}
+
+// What a shaky milestone relies on may be the cause, so it's kept even if it's long finished.
+fn shaky_and_relied_on(cards: [Card], links: [Link]) -> List<Card> {
+  shaky_ids = Set.of(cards.filter(card => card.standing == :shaky).map(card => copy card.id))
+  relied_ids = Set.of(links.filter(it => shaky_ids.has(it.id)).map(it => copy it.relied_id))
+  cards.filter(card => shaky_ids.has(card.id) or relied_ids.has(card.id))
 }
 
 fn summary(cards: [Card]) -> Text {
