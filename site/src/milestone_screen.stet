@@ -76,10 +76,10 @@ view PromisePanel(card: Card, overdue: Overdue?, relies_on_any: Bool) {
       <standing.StandingIcon standing={card.standing}/>{verdict(card, relies_on_any)}
     </p>
     if overdue is some(missed) {
-      <p id="overdue">
-        "Its month has ended, so it has to be delivered, moved or withdrawn. "
+      <div id="overdue">
+        <p>"Its month has ended, so it has to be delivered, moved or withdrawn."</p>
         <WaitingFor lead={card.lead} since={missed.since}/>
-      </p>
+      </div>
     }
   </div>
 }

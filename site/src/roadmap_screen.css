@@ -1,0 +1,1 @@
+header > label { margin-inline-end: .75rem }
