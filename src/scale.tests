@@ -1,15 +1,19 @@
 // Any lead can give the roadmap any shape, and a request that runs out of CPU time is refused.
 import calls { Edit, Seen }
 import tasks
-import server/backend { fake_user }
+import server/backend { Now, fake_user }
 import server/saved_state { fake_tx }
 import ./details
+import ./disputes
 import ./inbox
 import ./loops
 import ./milestones { promise_of }
+import ./month_ends
 import ./notices
+import ./overdue { end_of_april }
+import ./reliances
 import ./roadmap
-import ./state { Acceptance, Milestone, State, Team, empty_state }
+import ./state { Acceptance, Dispute, Milestone, Remark, State, Team, empty_state }
 import ./status
 
 type Shape = chain | backward_chain | needs_all | needed_by_all | hub | dense
@@ -24,6 +28,7 @@ type Request =
   | revise
   | deliver
   | hand_over
+  | month_end
 
 test "a team can be handed over when one of its milestones relies on all the others" {
   make_in_time(large_roadmap(:needs_all, accepted_by: "ann"), :hand_over)
@@ -52,6 +57,37 @@ test "every request is answered in time when every reliance was dropped in a lea
   for request in Request.all { make_in_time(db, request) }
 }
 
+test "every request is answered in time when every milestone is overdue" {
+  set_time_limit(5m)
+  db = large_roadmap(Shape.all[each(0..6)], accepted_by: "ann")
+  expect inbox.count(fake_user("ann"), db, end_of_april) == reliance_count + 1
+  for request in Request.all { make_in_time(db, request, now: end_of_april) }
+}
+
+test "every request is answered in time when every reliance is disputed" {
+  set_time_limit(5m)
+  var db = large_roadmap(each(Shape.needs_all, :needed_by_all, :dense), accepted_by: "ann")
+  raised = Remark { lead_id: "ann", text: "No.", at: Moment.epoch() }
+  for (id, relied_id) in db.reliances.all().keys() {
+    _ = db.milestones.update(relied_id, it => { it.stage = :delivered })
+    db.disputes.put((id, "ann", relied_id), Dispute { revision: "", raised })
+  }
+
+  expect inbox.count(fake_user("ann"), db, Moment.epoch()) == reliance_count
+  is_planned = db.milestones.get(id_of(0))?.stage == :planned
+  for request in Request.all.filter(it => is_planned or it != :revise) { make_in_time(db, request) }
+
+  in_time(() => take_each_turn(db))
+}
+
+fn take_each_turn(saved: State) {
+  ((id, relied_id), revision) = (saved.reliances.all().keys()[0], Seen.of(Text("")))
+  var db = copy saved, tx = fake_tx("ann", Moment.epoch())
+  disputes.reply(edit db, edit tx, id, relied_id, revision, Seen.of("No."), "Yes.")
+  disputes.raise(edit db, edit tx, id, relied_id, revision, "No.")
+  disputes.confirm_receipt(edit db, edit tx, id, relied_id, revision)
+}
+
 test "a team can be handed back when all its milestones were delivered meanwhile" {
   var db = large_roadmap(:chain, accepted_by: "ann"), tx = fake_tx("ann", Moment.epoch())
   db.note_departure(edit tx, "all", "cy")
@@ -64,13 +100,17 @@ test "a team can be handed back when all its milestones were delivered meanwhile
 }
 
 // A test counts its CPU time in calls and loop passes, so this is the same on any machine.
-fn make_in_time(db: State, request: Request) {
-  tasks.isolated(limits: tasks.Limits { cpu: :total(300ms) }, () => make(db, request))
+fn in_time(work: fn()) {
+  tasks.isolated(limits: tasks.Limits { cpu: :total(300ms) }, work)
+}
+
+fn make_in_time(db: State, request: Request, now: Now = Moment.epoch()) {
+  in_time(() => make(db, request, now))
 }
 
 // A request for one milestone is about the first.
-fn make(saved: State, request: Request) {
-  (user, now) = (fake_user("ann"), Moment.epoch())
+fn make(saved: State, request: Request, now: Now) {
+  user = fake_user("ann")
   var db = copy saved, tx = fake_tx("ann", now)
   match request {
     :board => _ = roadmap.overview(user, db, now)
@@ -100,6 +140,7 @@ fn make(saved: State, request: Request) {
       db.teams.put("all", Team { name: "All", lead_id: "cy", led_since: now, handovers: 1 })
       notices.tell_leads(saved, db, edit tx)
     }
+    :month_end => month_ends.note(edit db, edit tx)
   }
 }
 

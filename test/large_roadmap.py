@@ -1,6 +1,6 @@
 #!/usr/bin/env python3
-"""Gives the built server a chain of 1,000 milestones, changes the promise at its far end, and
-has another lead drop every reliance."""
+"""Gives the built server a chain of 1,000 milestones, changes the promise at its far end,
+disputes that promise's delivery, and has another lead drop every reliance."""
 import datetime
 import http.cookiejar
 import json
@@ -66,7 +66,22 @@ def check_long_chain():
 
     timed("reliances/accept", id=ids[-2], relied_id=ids[-1], seen=smaller)
     assert standings() == ["firm"] * LENGTH
+    check_dispute(ids)
     check_borrowing(team_id, team, ids)
+
+
+def check_dispute(ids):
+    def revision():
+        return call("details/get", id=ids[-1])["revision"]
+
+    timed("milestones/set_stage", id=ids[-1], revision=revision(), stage="delivered")
+    reliance = {"id": ids[-2], "relied_id": ids[-1], "revision": revision()}
+    timed("disputes/raise", **reliance, text="Where?")
+    assert standings() == ["shaky"] * (LENGTH - 1) + ["delivered"]
+    timed("disputes/reply", **reliance, seen="Where?", text="Here.")
+    timed("disputes/confirm_receipt", **reliance)
+    assert standings() == ["firm"] * (LENGTH - 1) + ["delivered"]
+    call("milestones/set_stage", id=ids[-1], revision=revision(), stage="planned")
 
 
 def mailed(pattern):
