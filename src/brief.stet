@@ -99,3 +99,14 @@ pub proof fn has_one_answer(db: State, this_month: YearMonth, firm: Set<Text>) {
     prove is_stuck(db, extra)
   }
 }
+
+// The harm would be for a lead to be held to a delivery that they say never came.
+pub proof fn a_dispute_holds_its_milestone(
+  db: State,
+  this_month: YearMonth,
+  id: Text,
+  relied_id: Text,
+) {
+  require is_disputed(db, id, relied_id)
+  claim not is_firm(db, this_month, id) and not has_nothing_to_answer(db, id)
+}

@@ -1,7 +1,6 @@
 import test_tabs { css }
 import server/scenarios { becomes_true, wait }
 import ./disputes { disputed_chain }
-import ./history
 import ./main { play }
 import ./milestones { reworded, set_stage_of }
 import ./overdue { summer_chain }

@@ -289,7 +289,7 @@ spec fn is_chain(plans: Plans, ids: [Text]) -> Bool {
 
 // The harm would be to trust a firm milestone when, however far back, it needs something that has
 // been withdrawn, that has missed its month, that's still to come after it, that isn't what was
-// accepted, or that was dropped behind its lead's back.
+// accepted, whose delivery is disputed, or that was dropped behind its lead's back.
 pub proof fn nothing_is_wrong_behind_a_firm_milestone(
   plans: Plans,
   this_month: YearMonth,
@@ -310,6 +310,10 @@ pub proof fn nothing_is_wrong_behind_a_firm_milestone(
   claim plans[chain[depth]].dropped.is_empty()
   claim every reliance in plans[chain[depth]].reliances {
     plans.get(reliance.relied_id)?.milestone.promise == reliance.accepted.promise
+  }
+
+  claim every reliance in plans[chain[depth]].reliances {
+    reliance.dispute is none or plans.get(reliance.relied_id)?.milestone.stage == :planned
   }
 
   if depth > 0 {

@@ -187,8 +187,10 @@ pub fn Model.is_valid(self, action: Action) -> Bool {
     :accept(pair, seen) => @pairs().has(pair) and @is_on_offer(pair.1, seen)
     :stop_relying(pair, is_stale) => @pairs().has(pair) and not is_stale
     :agree_to_drop(pair, is_stale) => @dropped_pairs().has(pair) and not is_stale
-    :object(pair, is_stale) =>
-      @pairs().has(pair) and @has_other_question(pair) and not is_stale and not @is_objected_to(pair)
+    :object(pair, is_stale) => @pairs().has(pair)
+      and @has_other_question(pair)
+      and not is_stale
+      and not @is_objected_to(pair)
     :reply(pair) => @has_other_question(pair) and @is_objected_to(pair)
     :dispute(pair, is_stale) => @pairs().has(pair)
       and @milestones[pair.1].stage == :delivered
@@ -304,7 +306,10 @@ fn Model.set_stage(edit self, step: Int, milestone: Int, stage: Stage, actor: St
   if stage == @milestones[milestone].stage { return }
   @change(milestone, Milestone { ..@milestones[milestone], stage })
   if stage == :delivered {
-    for key in @disputes.keys().filter(it => it.1.1 == milestone) { @disputes[key] = :delivered_again }
+    for key in @disputes.keys().filter(it => it.1.1 == milestone) {
+      @disputes[key] = :delivered_again
+    }
+
     news = "has delivered {@milestones[milestone].promise.title}."
     for pair in @pairs().filter(it => it.1 == milestone and @lead_of(it.0) != actor) {
       @news_in[(step, @lead_of(pair.0))] = [

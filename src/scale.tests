@@ -11,7 +11,6 @@ import ./milestones { promise_of }
 import ./month_ends
 import ./notices
 import ./overdue { end_of_april }
-import ./reliances
 import ./roadmap
 import ./state { Acceptance, Dispute, Milestone, Remark, State, Team, empty_state }
 import ./status

@@ -116,7 +116,12 @@ pub fn describe(dependency: Dependency) -> Text {
     some(:too_late) => lateness
     some(:disputed) if question?.turn == :raised => "{relying.lead} hasn't received {title}."
     some(:disputed) => {
-      news = if question?.turn == :replied { "replied about {title}" } else { "delivered {title} again" }
+      news = if question?.turn == :replied {
+        "replied about {title}"
+      } else {
+        "delivered {title} again"
+      }
+
       "{relied.team} has {news}. Has {relying.lead} received it?"
     }
     some(:overdue) => overdue_text(relied)

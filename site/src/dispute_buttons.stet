@@ -67,7 +67,9 @@ pub view DeliveringLeadButtons(dependency: Dependency, raised: Remark) {
       title="Reply to {raised.lead}"
       label="Why is it delivered?"
       hint="The question then goes back to {@theirs.lead}."
-      on.send={await Server.disputes.reply(@theirs.id, @own.id, @decision.seen, @hearing.seen, value)}
+      on.send={
+        await Server.disputes.reply(@theirs.id, @own.id, @decision.seen, @hearing.seen, value)
+      }
       on.close={@is_replying = false}
     />
   }

@@ -22,6 +22,7 @@ view RoadmapScreen(edit finished: Bool = false, edit only_shaky: Bool = false) a
   } else {
     @current
   }
+
   live shown_teams =
     @all_teams.filter(team => not @only_shaky or @shown.any(card => card.team_id == team.id))
   live my_teams = @all_teams.filter(team => team.is_mine)
