@@ -259,11 +259,15 @@ pub spec fn follows_the_brief(plans: Plans, this_month: YearMonth, firm: Set<Tex
 // Nothing has been dropped without that lead's answer, and it isn't overdue.
 spec fn should_be_firm(plans: Plans, this_month: YearMonth, firm: Set<Text>, plan: Plan) -> Bool {
   plan.milestone.stage != :withdrawn
-    and not plan.is_overdue(this_month)
+    and not has_missed_its_month(plan, this_month)
     and plan.dropped.is_empty()
     and every reliance in plan.reliances {
       firm.has(reliance.relied_id) and is_settled(plans, plan, reliance)
     }
+}
+
+pub spec fn has_missed_its_month(plan: Plan, this_month: YearMonth) -> Bool {
+  plan.milestone.stage == :planned and plan.milestone.promise.month < this_month
 }
 
 pub spec fn is_settled(plans: Plans, plan: Plan, reliance: Reliance) -> Bool {

@@ -120,7 +120,7 @@ pub fn all_questions(plans: Plans, this_month: YearMonth) -> List<Question> {
 fn questions_about(plans: Plans, this_month: YearMonth, id: Str, plan: Plan) -> List<Question> {
   claim every question in result { question.id == id }
   claim result.is_empty()
-    == (not plan.is_overdue(this_month)
+    == (not firmness.has_missed_its_month(plan, this_month)
       and plan.dropped.is_empty()
       and every it in plan.reliances { firmness.is_settled(plans, plan, it) })
 
@@ -270,7 +270,7 @@ spec fn misses_no_trouble(
 ) -> Bool {
   every id, plan in plans {
     is_held_up(held_up, id)
-      or (not plan.is_overdue(this_month)
+      or (not firmness.has_missed_its_month(plan, this_month)
         and plan.dropped.is_empty()
         and every reliance in plan.reliances {
           firmness.is_settled(plans, plan, reliance) and not is_held_up(held_up, reliance.relied_id)

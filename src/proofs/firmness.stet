@@ -19,7 +19,7 @@ pub spec fn are_forward(plans: Plans, arrows: graph.Arrows) -> Bool {
 
 spec fn has_nothing_wrong(plans: Plans, this_month: YearMonth, plan: Plan) -> Bool {
   plan.milestone.stage != :withdrawn
-    and not plan.is_overdue(this_month)
+    and not has_missed_its_month(plan, this_month)
     and plan.dropped.is_empty()
     and every it in plan.reliances { is_settled(plans, plan, it) }
 }

@@ -3,7 +3,7 @@ part of survey
 
 spec fn has_trouble(plans: Plans, this_month: YearMonth, id: Text) -> Bool {
   plans.get(id) is some(plan)
-    and (plan.is_overdue(this_month)
+    and (firmness.has_missed_its_month(plan, this_month)
       or not plan.dropped.is_empty()
       or any it in plan.reliances { not firmness.is_settled(plans, plan, it) })
 }
