@@ -119,6 +119,30 @@ test "a borrower can't end a lead's dispute, which counts again once they're bac
   })
 }
 
+test "the promiser is asked afresh when a lead whose acceptance stands gets their team back" {
+  play(() => {
+    Chain { bo, .. } = disputed_chain()
+    _ = borrow_from(bo)
+    wait(2h)
+    returned_at = checkpoint().at
+    expect only_mail("ann", () => hand_over(bo.team_id, bo.id))[0].ends_with("Refunds fail.")
+    expect waits_of("ann") is [since] and since.ms() >= returned_at
+  })
+}
+
+test "a lead can confirm receipt while their dispute is set aside, but not without their team" {
+  play(() => {
+    Chain { ann, bo, api, app, .. } = disputed_chain()
+    _ = borrow_from(bo)
+    expect bo.client.send(confirming(app, api)) fails e and e.kind is :forbidden
+    hand_over(bo.team_id, bo.id)
+    set_stage_of(ann, api, :planned)
+    bo.client.send(confirming(app, api))
+    set_stage_of(ann, api, :delivered)
+    expect shaky().is_empty()
+  })
+}
+
 test "a dispute outlasts a borrower's drop, unless its lead agrees to that" {
   play(() => {
     Chain { bo, api, app, .. } = disputed_chain()
