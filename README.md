@@ -1,6 +1,6 @@
 # Roadmap of Promises
 
-A roadmap built from what teams have promised one another. A lead promises a milestone for a month, and accepts the promises that it relies on. When one of those changes, they see the old and the new side by side, and everything further along is shaky until they've answered. They can accept, object, move their own month or stop relying on it. A lead who gets their team back is asked about each reliance that someone else dropped meanwhile, and told what was delivered or withdrawn. Managers see what's firm, and whose answer the rest is waiting for.
+A roadmap built from what teams have promised one another. A lead promises a milestone for a month, and accepts the promises that it relies on. When one of those changes, they see the old and the new side by side, and everything further along is shaky until they've answered. They can accept, object, move their own month or stop relying on it. A milestone that misses its month is shaky until its lead delivers, moves or withdraws it, and a lead who hasn't received a delivery can dispute it. A lead who gets their team back is asked about each reliance that someone else dropped meanwhile, and told what was delivered or withdrawn. Managers see what's firm, and whose answer the rest is waiting for.
 
 ## Starting it
 
@@ -20,10 +20,11 @@ The proofs take Stet's store on trust, and say nothing about a call that panics 
 
 Of every mutation, including any that's added later:
 - Only a team's lead can add or change its milestones, or say what they rely on. Only a manager or an admin can add or change a team.
-- An acceptance is saved in the name of whoever gave it, and is of the promise as it stood then. Nobody can object or reply for a lead. "Lead" means whoever leads the team at that moment, and a manager can make that anyone, including themselves.
+- An acceptance is saved in the name of whoever gave it, and is of the promise as it stood then. Nobody can object, dispute or reply for a lead. "Lead" means whoever leads the team at that moment, and a manager can make that anyone, including themselves.
 - An action adds, renews or drops at most one reliance, and adds a line of history that names it. One that changes a milestone or a team leaves every reliance alone.
 - A handover notes just the reliances that the old lead had. Only that lead can let go of one, while they lead the team, with a line of history that names it. A dropped reliance is saved with the name of whoever dropped it.
-- No milestone becomes delivered while a reliance of its own is in question, or has been dropped without its current lead's answer. A question that's set aside for an absent lead doesn't count.
+- A dispute only ends by an action of whoever raised it, while they lead the team, with a line of history that says that they confirmed receipt, stopped relying or agreed to drop.
+- No milestone becomes delivered while a reliance of its own is in question or disputed, or has been dropped without its current lead's answer. A question that's set aside for an absent lead doesn't count.
 - No milestone comes to rely on itself, directly or through others.
 - No team or milestone is deleted, no milestone changes teams, and a delivered or withdrawn promise stays as it is until it's reopened.
 - No milestone is added for a month before the current one, or moved to one. An overdue one can still be reworded or reopened. Working out the current month is only tested.
@@ -37,16 +38,19 @@ Of Rely, Accept and Stop relying, which are the only ways to change a reliance f
 
 Of Agree to drop: it settles just the question that it names, and only for that lead. It goes through exactly when they have that question, and sent the other milestone's current revision.
 
-Of Mark delivered and Withdraw, on a planned milestone: each goes through exactly when its lead sent its current revision, and for Mark delivered it also has no question of its own. That the refusal names a promise is only tested.
+Of disputes: one that's raised counts at once. Confirm receipt ends just the dispute that it names, and goes through exactly when the user leads the milestone, raised that dispute, and sent the promise's current revision. When a dispute or a reply is refused is only tested.
+
+Of Mark delivered and Withdraw, on a planned milestone: each goes through exactly when its lead sent its current revision, and for Mark delivered, none of its own reliances is in question. Being overdue doesn't stop either. That the refusal names a promise is only tested.
 
 Of the mail: apart from the accounts' codes and links, just one function sends any, and only after finding an account that has joined. That the mail goes to that account's address, and that an invitation has nothing of the roadmap, aren't proved.
 
 Of changing a promise: if that succeeds, the promise that it returns is saved, and so is any reason that was given.
 
 Of what the server sends, starting from saved rows that have no loop:
-- A planned milestone is firm exactly when all that it relies on is accepted as it stands by its current lead, and is either delivered, or firm and due no later, and no reliance that a handover noted for that lead has gone without their answer. So nothing behind a firm milestone, however far back, is withdrawn, changed, still due after it, or has such a question. A delivered milestone has nothing behind it.
+- A planned milestone is firm exactly when it isn't overdue, all that it relies on is accepted as it stands by its current lead, and is either delivered and not disputed for it by that lead, or firm and due no later, and no reliance that a handover noted for that lead has gone without their answer. So nothing behind a firm milestone, however far back, is withdrawn, changed, overdue, still due after it, disputed by a lead along the way, or has such a question. A delivered milestone has nothing behind it.
+- A milestone is marked overdue exactly when it's planned for a month before the current one. Working out the current month, and marking a delivery as disputed, are only tested.
 - A planned milestone is waiting for someone exactly when it's shaky. Who that is, is only tested.
-- Those two hold on the board, in the status table, in the inbox's questions, and for a milestone and what it relies on, on its own screen. The other lists use the same proved function for each card, and have no claim of their own.
+- Those three hold on the board, in the status table, in the inbox's questions, and for a milestone and what it relies on, on its own screen. The other lists use the same proved function for each card, and have no claim of their own.
 - The board is sent every milestone, and the status table every planned one. A planned milestone's screen is sent all its reliances, and the dropped ones that its lead has to answer, each with the promise that was accepted and the one that stands now.
 
 The proofs stop there. Drawing the answer is only tested.
@@ -54,21 +58,22 @@ The proofs stop there. Drawing the answer is only tested.
 ## What's checked as it runs
 
 - The rules of every mutation above are checked again before a change is saved. The check for loops shares no code with Rely's refusal, and also runs at a start on rows that another release saved. It's proved to miss no loop there. That it's run for each new reliance, and passes a roadmap that has no loop, is only tested.
-- Three rules are checked on every change, and aren't proved: only a manager can set someone else's name, only a handover notes when a lead lost their team, and only a milestone's lead's actions note when its waits began.
+- Four rules are checked on every change, and aren't proved: only a manager can set someone else's name, only a handover notes when a lead lost their team, only a milestone's lead's actions note when its waits began, and a month is only noted as ended once it has.
 
 ## What's only tested
 
-- Which questions an inbox lists, which promises Rely offers, whose answer is awaited, since when, who is mailed, what a returning lead is told, when an objection lapses, and the board's arrows. Runs of 150 drawn actions go to the real server, with handovers, dropped reliances, a lead who joins late, disabled accounts, stale promises and restarts, and each step is compared with a model of NOTES.md. The runs have up to six milestones. A few also compare the standings on the screens, and shorter ones move the server's clock both ways.
+- Which questions an inbox lists, which promises Rely offers, whose answer is awaited, since when, who is mailed, what a returning lead is told, when an objection lapses, whose turn it is in a dispute, and the board's arrows. Runs of 100 to 150 drawn actions go to the real server, with handovers, dropped reliances, disputes, months that end, a lead who joins late, disabled accounts, stale promises and restarts, and each step is compared with a model of NOTES.md. The runs have up to six milestones. A few also compare the standings on the screens, and shorter ones move the server's clock both ways.
 - That visitors and people who have left learn nothing of the roadmap, and that only managers and admins see email addresses. No table is `Private`, since everyone who is signed in may read every row.
+- That a month's end is mailed once, through restarts, outages and a clock that's wrong. As with any mail, a crash just as the relay takes it can send it twice.
 - That an invitation can't take another person's name.
 - The screens, the mail and the accounts, with stale screens, races, lost replies and crashes.
-- The built server, on a chain of 1,000 milestones. The roadmap's queries, a change, a delivery and a handover are also held to a limit on their work, on six shapes of 10,000 reliances, standing or dropped.
+- The built server, on a chain of 1,000 milestones. The roadmap's queries, a change, a delivery, a handover and a month's end are also held to a limit on their work, on six shapes of 10,000 reliances, standing, dropped or overdue. So is each step of a dispute, on three shapes in which all are disputed.
 
 Each query reads the whole roadmap. With 1,000 milestones and 3,000 reliances, one took 10 to 120 ms, and Chromium drew the board in under 2 s. Nothing limits how many milestones, changes or mails one lead can cause.
 
 ## Reading the code
 
-NOTES.md has the rules in plain words, and the open questions. src/state.stet has the saved data and its rules, and src/access.stet says who may do what. src/brief.stet defines firm for the proofs, src/firmness.stet works out what's firm, and src/survey.stet whose answer is needed. src/loops.stet keeps loops out, and src/model.tests is the model. The page starts in site/src/app.stet. src/company.tests has a realistic roadmap, which `stet eval src/main.stet` can open as `company()`.
+NOTES.md has the rules in plain words, and the open questions. src/state.stet has the saved data and its rules, and src/access.stet says who may do what. src/brief.stet defines firm for the proofs, src/firmness.stet works out what's firm, and src/survey.stet whose answer is needed. src/month_ends.stet is the hourly job that mails a missed month, src/loops.stet keeps loops out, and src/model.tests is the model. The page starts in site/src/app.stet. src/company.tests has a realistic roadmap, which `stet eval src/main.stet` can open as `company()`.
 
 The page uses Stet's look, data table, combobox, dialogs, toasts, tooltips and icons. It leaves out these parts:
 - extra/diff_view. Its side-by-side view is for files of numbered lines, and its prose view is inline, with a count of changed paragraphs. A promise is one sentence, so its two sides are drawn from `diff.words`.
