@@ -1,14 +1,7 @@
 # Notes
 
 ## Open questions
-Each says what the app does today.
-
-- **Does a dispute cover all of a lead's milestones that rely on the delivery?** No, just the one
-  that it was raised for. They dispute it for each milestone that's affected.
-- **Can a lead dispute a delivery by a team that they lead themselves?** Yes, just as they can
-  object to their own promise.
-- **Does "confirm receipt at any time" include while someone else leads the team?** No. It's allowed
-  whenever they lead it, even if the dispute is set aside or another question comes first.
+There are none.
 
 ## Rules that always hold
 
@@ -24,6 +17,8 @@ Each says what the app does today.
 ### Promises
 - An acceptance covers only the wording and month that the lead saw.
 - Nobody can accept for a lead, or object, dispute or reply in their name.
+- Accept all never adds or drops a reliance, and never ends a standing objection or a dispute. Its
+  message never counts an acceptance that wasn't saved.
 - A milestone is firm only when everything it relies on is firm, accepted as it stands and due no
   later. So a changed promise makes everything further along shaky. A delivered promise is no longer
   due, so its month doesn't count unless it's reopened. It still has to be accepted as it stands.
@@ -114,10 +109,13 @@ Each says what the app does today.
   any question. It's left out if it's reopened before the mail goes. Their silence leaves them firm.
 - A lead who has accepted a delivered promise as it stands can dispute it, with a sentence. Their
   milestone and everything further along then wait for the promiser. They can't object to it too.
+- A dispute covers just the milestone that it was raised for. A lead can dispute a delivery by a
+  team that they lead themselves.
 - The promise stays delivered, and is marked as disputed while any dispute of it counts. Others who
   rely on it stay firm.
 - The promiser replies or reopens it. A reply, or delivering it again, passes the question back. The
-  disputing lead may then dispute again, and may confirm receipt at any time.
+  disputing lead may then dispute again. They may confirm receipt whenever they lead the team, even
+  if the dispute is set aside or another question comes first.
 - A dispute belongs to whoever raised it, and ends only when they confirm receipt, stop relying or
   agree to drop. Accepting isn't confirming. After confirming, they may raise a new one.
 - It counts whenever they lead the team, their milestone is planned and relies on the promise, and
@@ -126,6 +124,20 @@ Each says what the app does today.
 - Disputing, replying and confirming each add a line to the history of the milestone that relies.
   Each is refused if the promise's milestone has changed since the lead saw it, and a reply also if
   the dispute's sentence has.
+
+### Accept all
+- The inbox offers it, with their number, when two or more questions wait for the lead's acceptance
+  because a promise has changed or they're the new lead. That's in all their teams, and each
+  reliance counts once.
+- It leaves out a question on which their objection stands, even after a reply, and every other kind
+  of question. An objection that has lapsed doesn't keep one out.
+- One press accepts them, with no dialog, and a message gives the number. Each has its own line of
+  history, and what follows is as after a single Accept.
+- It saves all that the button counted, or nothing. It's refused if one of those promises has another
+  wording or month by then, or if one no longer waits for that lead's acceptance.
+- A question that the page hadn't shown is left for later. If someone else changes what the button
+  covers while it's on the screen, the next press is stopped once, as with a single Accept.
+- If accepting brings disputes back to a promiser, they get one mail for the press.
 
 ### The board
 - It hides what was delivered for an earlier month and isn't disputed, and what's withdrawn and no
