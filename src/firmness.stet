@@ -48,18 +48,11 @@ pub fn load_plans(db: State) -> Plans {
 pub fn Plan.load(db: State, id: Str) -> Plan? {
   claim if result is some(plan) { is_loaded(db, id, plan) } else { db.milestones.row(id) is none }
 
-  milestone = try db.milestones.get(id)
-  team = db.teams.get(milestone.team_id) else panic("a team is never deleted")
+  Plan { milestone, team, .. } = try Plan.load_bare(db, id)
   if milestone.stage != :planned { return Plan { milestone, team, reliances: [] } }
 
   rows = db.reliances.all().under(id).to_list()
-  reliances = rows.map(((key, accepted)) => Reliance {
-    relied_id: key.1,
-    accepted,
-    objection: db.objections.get(key),
-    dispute: db.disputes.get((id, team.lead_id, key.1)),
-    wait_start: db.wait_starts.get(key),
-  })
+  reliances = rows.map(((key, accepted)) => Reliance.load(db, key, accepted, team.lead_id))
 
   prove every relied_id: Text {
     if brief.needs(db, id, relied_id) {
@@ -70,6 +63,23 @@ pub fn Plan.load(db: State, id: Str) -> Plan? {
   prove every i, row in rows { reliances[i].relied_id == row.0.1 }
   dropped = load_dropped(db, id, team.lead_id)
   Plan { milestone, team, reliances, dropped, reopened_at: late_reopening(db, id, milestone) }
+}
+
+// Just the milestone and its team, which is enough for a question about a single reliance.
+pub fn Plan.load_bare(db: State, id: Str) -> Plan? {
+  milestone = try db.milestones.get(id)
+  team = db.teams.get(milestone.team_id) else panic("a team is never deleted")
+  Plan { milestone, team, reliances: [] }
+}
+
+pub fn Reliance.load(db: State, key: (Text, Text), accepted: Acceptance, lead_id: Str) -> Reliance {
+  Reliance {
+    relied_id: key.1,
+    accepted,
+    objection: db.objections.get(key),
+    dispute: db.disputes.get((key.0, lead_id, key.1)),
+    wait_start: db.wait_starts.get(key),
+  }
 }
 
 // Few planned milestones have changed since their month ended, so few have their history read.

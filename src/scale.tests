@@ -14,6 +14,7 @@ import ./overdue { end_of_april }
 import ./roadmap
 import ./state { Acceptance, Dispute, Milestone, Remark, State, Team, empty_state }
 import ./status
+import ./survey
 
 type Shape = chain | backward_chain | needs_all | needed_by_all | hub | dense
 
@@ -35,6 +36,13 @@ test "a team can be handed over when one of its milestones relies on all the oth
 
 test "the board is sent when each milestone relies on the one that was added after it" {
   make_in_time(large_roadmap(:backward_chain, accepted_by: "ann"), :board)
+}
+
+test "a reliance's question is found without reading the milestone's other reliances" {
+  db = large_roadmap(each(Shape.needs_all, :hub), accepted_by: "bo")
+  in_time(() => {
+    expect db.reliances.all().keys().all(key => survey.open_question(db, key.0, key.1) is not none)
+  })
 }
 
 test "every request is answered in time, whatever the roadmap's shape" {

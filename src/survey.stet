@@ -158,14 +158,17 @@ fn relied_plan(db: State, relied_id: Str) -> Plan {
   Plan.load(db, relied_id) else panic("a milestone is never deleted")
 }
 
+// For a reliance that stands, this reads none of the others, so it can be called for each of many.
 pub fn open_question(db: State, id: Str, relied_id: Str) -> Question? {
-  (plan, relied) = (try Plan.load(db, id), try Plan.load(db, relied_id))
-  if plan.dropped_reliance_on(relied_id) is some(dropped) {
-    return question_about_dropped(id, plan, dropped, relied)
+  (plan, relied) = (try Plan.load_bare(db, id), try Plan.load_bare(db, relied_id))
+  if plan.milestone.stage != :planned { return none }
+  if db.reliances.get((id, relied_id)) is some(accepted) {
+    reliance = Reliance.load(db, (id, relied_id), accepted, plan.team.lead_id)
+    return question_about(id, plan, reliance, relied)
   }
 
-  reliance = try plan.reliances.first_where(it => it.relied_id == relied_id)
-  question_about(id, plan, reliance, relied)
+  whole = try Plan.load(db, id)
+  question_about_dropped(id, whole, try whole.dropped_reliance_on(relied_id), relied)
 }
 
 // The lead who relies has to answer, unless they've objected and are waiting for a reply.
