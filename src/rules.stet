@@ -75,6 +75,33 @@ fn changes_only_the_named_reliance(before: State, after: State) -> Bool {
   })
 }
 
+fn adds_or_drops_no_reliance(before: State, after: State) -> Bool {
+  after.reliances.all_changes(before.reliances, (_, was, now) => {
+    was is not none and now is not none
+  })
+}
+
+// If an action saves any acceptances, its new lines of history are those and no others.
+fn records_each_acceptance(before: State, after: State) -> Bool {
+  var saved = List<(Text, Text, Promise)>(), recorded = List<(Text, Text, Promise)?>()
+  _ = after.reliances.all_changes(before.reliances, ((id, relied_id), _, now) => {
+    if now is some(acceptance) { saved.push((id, relied_id, acceptance.promise)) }
+    true
+  })
+
+  _ = after.history.all_changes(before.history, ((id, _), _, event) => {
+    recorded.push(match event?.deed {
+      some(:accepted(relied_id, promise)) => some((id, relied_id, promise))
+      else => none
+    })
+
+    true
+  })
+
+  lines = Set.of(recorded)
+  saved.is_empty() or (recorded.size == saved.size and saved.all(it => lines.has(it)))
+}
+
 fn changes_reliances_apart(before: State, after: State) -> Bool {
   after.reliances.all_changes(before.reliances, (_, _, _) => false)
     or (after.milestones.all_changes(before.milestones, (_, _, _) => false)

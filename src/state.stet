@@ -194,10 +194,13 @@ pub State is saved_state.Stored {
     proved require kept_acceptances
 
     kept_answers = tx.keeps_rule(
-      "an action changes only the one reliance that its line of history names",
-      changes_only_the_named_reliance(before, after),
+      "adding or dropping a reliance changes only the one that its line of history names",
+      adds_or_drops_no_reliance(before, after) or changes_only_the_named_reliance(before, after),
     )
     proved require kept_answers
+
+    is_recorded = records_each_acceptance(before, after)
+    tx.guard_rule("each acceptance has its own line of history", is_recorded)
 
     kept_apart = tx.keeps_rule(
       "changing a milestone or a team leaves every reliance alone",

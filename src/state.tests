@@ -86,8 +86,12 @@ fn drop_api(edit db: State) {
 }
 
 // Returns the name of the rule that stops `user_id` from making this edit, if any does.
-fn broken_rule(user_id: Str, manager_id: Str = "meg", make_edit: fn(edit State)) -> Text? {
-  before = sample_state()
+fn broken_rule(
+  user_id: Str,
+  manager_id: Str = "meg",
+  before: State = sample_state(),
+  make_edit: fn(edit State),
+) -> Text? {
   role = if user_id == manager_id { Role.manager } else { Role.member }
   var after = copy before, tx = saved_state.fake_tx(user_id, today, role.rank())
   make_edit(edit after)
@@ -167,20 +171,53 @@ test "an acceptance is in the user's own name, and of the promise as it stands" 
     == "an acceptance is in the user's own name, and of the promise as it stands"
 }
 
-test "an action changes only the one reliance that its line of history names" {
+test "adding or dropping a reliance changes only the one that its line of history names" {
   way = each(0..6)
   renewed = acceptance_by("bo", "2027-04")
   broken = broken_rule("bo", db => {
     if way >= 2 { accept(edit db, "app", "done") }
     match way {
-      0 | 2 => db.reliances.put(("app", "api"), renewed)
+      0 => db.reliances.put(("site", "api"), renewed)
+      2 => db.reliances.put(("app", "api"), renewed)
       1 | 3 => db.reliances.remove(("app", "api"))
       4 => accept(edit db, "app", "api")
       else => drop_api(edit db)
     }
   })
 
-  expect broken == "an action changes only the one reliance that its line of history names"
+  expect broken
+    == "adding or dropping a reliance changes only the one that its line of history names"
+}
+
+test "several acceptances can be renewed at once, each with its own line of history" {
+  rule = "each acceptance has its own line of history"
+  (april, may) = (promise_of("It", "2027-04"), promise_of("It", "2027-05"))
+  first = ("app", Deed.accepted("api", april))
+  second = ("shop", Deed.accepted("api", april))
+  expect renewing(["app", "shop"], [first, second]) is none
+  expect renewing(["app"], []) == rule
+  expect renewing(["app"], [first, second]) == rule
+  expect renewing(["app", "shop"], [first]) == rule
+  expect renewing(["app", "shop"], [first, first]) == rule
+  expect renewing(["app", "shop"], [first, second, second]) == rule
+
+  wrong = each(Deed.accepted("api", may), :accepted("done", april), :stopped_relying("api", april))
+  expect renewing(["app", "shop"], [first, ("shop", wrong)]) == rule
+}
+
+// Bo renews these milestones' acceptances of the API, and adds these lines of history.
+fn renewing(ids: [Str], lines: [(Str, Deed)]) -> Text? {
+  var before = sample_state()
+  before.reliances.insert(("shop", "api"), acceptance_by("bo", "2027-03"))
+  broken_rule("bo", before: before, db => {
+    for id in ids {
+      db.reliances.put((id, "api"), acceptance_by("bo", "2027-04"))
+    }
+
+    for i, (id, deed) in lines {
+      db.history.put((id, "{i}"), Event { person_id: "bo", at: today, deed })
+    }
+  })
 }
 
 test "changing a milestone or a team leaves every reliance alone" {
