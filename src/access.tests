@@ -9,6 +9,7 @@ import ./disputes
 import ./main { play }
 import ./milestones { moved, promise_of, promised }
 import ./objections { objecting, replying }
+import ./offers { accepting_all }
 import ./people { id_of, invited }
 import ./reliances { accepting, rely }
 import ./teams { Lead, hand_over_by, lead_of }
@@ -101,6 +102,7 @@ fn do_everything(lead: Lead) {
   lead.client.send(objecting(app, late))
   lead.client.send(replying(app, late))
   lead.client.send(accepting(app, late))
+  _ = lead.client.send(accepting_all([(app, moved(lead, late, "2027-07"))]))
 
   spare = promised(lead, "Spare", "2027-04")
   rely(lead, app, spare)

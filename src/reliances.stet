@@ -138,15 +138,15 @@ fn save_acceptance(edit db: State, edit tx: Tx, id: Str, relied_id: Str, relied:
   if is_repeat and (is_disputed or not db.objections.has((id, relied_id))) { return }
 
   before = copy db
-  waits.note_start(edit db, tx, id, relied_id)
-  db.put_reliance(id, relied_id, Acceptance {
-    promise: relied.promise,
-    lead_id: tx.user_id,
-    at: tx.now,
-  })
-
-  db.record(edit tx, id, :accepted(relied_id, relied.promise))
+  record_acceptance(edit db, edit tx, id, relied_id, relied.promise)
 
   // Only a dispute that was waiting for this acceptance gives someone else a question.
   if is_disputed { notices.tell_leads(before, db, edit tx) }
+}
+
+// This checks nothing and mails nobody, so main.stet says who may call it.
+pub fn record_acceptance(edit db: State, edit tx: Tx, id: Str, relied_id: Str, promise: Promise) {
+  waits.note_start(edit db, tx, id, relied_id)
+  db.put_reliance(id, relied_id, Acceptance { promise, lead_id: tx.user_id, at: tx.now })
+  db.record(edit tx, id, :accepted(relied_id, promise))
 }

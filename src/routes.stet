@@ -11,6 +11,7 @@ import ./milestones
 import ./month_ends
 import ./notices
 import ./objections
+import ./offers
 import ./people
 import ./reliances
 import ./reset
@@ -35,6 +36,7 @@ pub fn add(edit router: backend.Router) {
   inbox.add_routes(edit router)
   milestones.add_routes(edit router)
   objections.add_routes(edit router)
+  offers.add_routes(edit router)
   people.add_routes(edit router)
   reliances.add_routes(edit router)
   reset.add_routes(edit router)

@@ -10,6 +10,7 @@ import ./loops
 import ./milestones { promise_of }
 import ./month_ends
 import ./notices
+import ./offers { Offer }
 import ./overdue { end_of_april }
 import ./roadmap
 import ./state { Acceptance, Dispute, Milestone, Remark, State, Team, empty_state }
@@ -42,6 +43,19 @@ test "a reliance's question is found without reading the milestone's other relia
   db = large_roadmap(each(Shape.needs_all, :hub), accepted_by: "bo")
   in_time(() => {
     expect db.reliances.all().keys().all(key => survey.open_question(db, key.0, key.1) is not none)
+  })
+}
+
+test "every reliance can be accepted at once, whatever the roadmap's shape" {
+  set_time_limit(5m)
+  saved = large_roadmap(Shape.all[each(0..6)], accepted_by: "bo")
+  promise = promise_of("It", "2027-04")
+  seen = saved.reliances.all().keys().map(((id, relied_id)) => Offer { id, relied_id, promise })
+  in_time(() => {
+    var db = copy saved, tx = fake_tx("ann", Moment.epoch())
+    expect offers.accept_all(edit db, edit tx, Seen.of(seen)) == reliance_count
+    saved_state.run_rules(saved, db, edit tx)
+    expect tx.broken_rule is none and inbox.count(fake_user("ann"), db, Moment.epoch()) == 0
   })
 }
 

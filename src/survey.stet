@@ -28,6 +28,11 @@ pub fn Question.awaits_reply(self) -> Bool {
   @turn == :raised or (@objection is some(objection) and objection.reply is none)
 }
 
+// Accept all covers these. An objection that stands, even after a reply, needs an answer of its own.
+pub fn Question.awaits_acceptance(self) -> Bool {
+  @trouble is :changed | :new_lead and @objection is none
+}
+
 pub type Survey {
   pub readonly plans: Plans,
   pub readonly this_month: YearMonth,
