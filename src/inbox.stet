@@ -4,12 +4,14 @@ import ../share/promise { current_month }
 import ./access
 import ./cards { Reading }
 import ./dependencies { Dependency }
+import ./offers { Offer }
 import ./questions { Matter }
 import ./state { State }
 import ./survey
 
 pub data Inbox {
   to_answer: List<Matter>,
+  to_accept: List<Offer>,         // Those of them that Accept all covers.
   objected_to: List<Dependency>,  // These are waiting for someone else's reply.
 }
 
@@ -20,10 +22,11 @@ export query get(user: User, db: State, now: Now) -> Inbox {
     and every shown in result.objected_to { dependencies.is_true(db, current_month(now), shown) }
 
   reading = Reading(db, user, now)
-  var inbox = Inbox { to_answer: [], objected_to: [] }
+  var inbox = Inbox { to_answer: [], to_accept: [], objected_to: [] }
   for question in reading.survey.questions {
     if question.lead_id == user.id {
       inbox.to_answer.push(Matter(reading, question))
+      if question.awaits_acceptance() { inbox.to_accept.push(Offer(reading, question)) }
     } else if reading.card(question.id).is_mine {
       inbox.objected_to.push(Dependency(reading, question.id, question.relied_id))
     }

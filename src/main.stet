@@ -22,7 +22,12 @@ import ./routes
 import ./state { database }
 
 // No other action renews or drops a reliance, and the server never makes up what a lead saw.
-claim never uses state.State.put_reliance except [reliances.add, reliances.accept, offers.accept_all]
+claim never uses state.State.put_reliance except [
+  reliances.add,
+  reliances.accept,
+  offers.accept_all,
+]
+
 claim never uses state.State.remove_reliance except [reliances.end]
 claim never uses calls.Seen.of
 

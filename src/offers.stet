@@ -3,13 +3,19 @@ import calls { Seen }
 import server/backend { Tx }
 import ../share/promise { Promise }
 import ./access
+import ./cards { Reading }
 import ./notices
 import ./reliances
 import ./state { State }
-import ./survey
+import ./survey { Question }
 
 // A promise as it's put to the lead of `id`, which relies on it.
 pub data Offer { id: Text, relied_id: Text, promise: Promise }
+
+pub fn Offer.new(reading: Reading, question: Question) -> Offer {
+  promise = reading.survey.plans[question.relied_id].milestone.promise
+  Offer { id: question.id, relied_id: question.relied_id, promise }
+}
 
 // Accepts just the offers that the lead saw, or else none of them, and returns how many that is.
 export mutation accept_all(edit db: State, edit tx: Tx, seen: Seen<List<Offer>>) -> Int {

@@ -28,7 +28,7 @@ pub fn Question.awaits_reply(self) -> Bool {
   @turn == :raised or (@objection is some(objection) and objection.reply is none)
 }
 
-// Accept all covers these. An objection that stands, even after a reply, needs an answer of its own.
+// Accept all covers these. It leaves out one whose objection stands, even after a reply.
 pub fn Question.awaits_acceptance(self) -> Bool {
   @trouble is :changed | :new_lead and @objection is none
 }
