@@ -8,12 +8,16 @@ import ./state { Stage }
 // A milestone, and one that it relies on. The question about its own month has it twice.
 pub type Pair = (Int, Int)
 
+// A reliance, and its promise as the lead saw it.
+pub type Offer = (Pair, Promise)
+
 pub type Action =
   | promise(team: Int, promise: Promise)
   | revise(milestone: Int, promise: Promise)
   | set_stage(milestone: Int, stage: Stage)
   | rely(pair: Pair, seen: Promise)
   | accept(pair: Pair, seen: Promise)
+  | accept_all(lead: Text, seen: List<Offer>)
   | stop_relying(pair: Pair, is_stale: Bool)
   | agree_to_drop(pair: Pair, is_stale: Bool)
   | object(pair: Pair, is_stale: Bool)
@@ -126,6 +130,20 @@ pub fn Model.answerer(self, pair: Pair) -> Text? {
   @lead_of(if @replies_owed(pair) == (false, false) { pair.0 } else { pair.1 })
 }
 
+// What Accept all covers: the questions that wait for the lead's acceptance, because a promise has
+// changed or they're the new lead, and on which they have no objection.
+pub fn Model.offers_to(self, lead: Str) -> List<Offer> {
+  covered = @pairs().filter(pair => {
+    (reliance, relied) = (@reliances[pair], @milestones[pair.1])
+    @lead_of(pair.0) == lead
+      and relied.stage != :withdrawn
+      and (reliance.accepted != relied.promise or reliance.accepted_by != lead)
+      and reliance.objection == :quiet
+  })
+
+  covered.map(pair => (pair, copy @milestones[pair.1].promise))
+}
+
 // Whose answers a milestone is waiting for, however far back.
 pub fn Model.awaited(self, milestone: Int) -> List<Text> {
   var leads = @questions().filter(it => it.0 == milestone).filter_map(pair => @answerer(pair))
@@ -157,7 +175,7 @@ pub fn Model.entitled_to(self, action: Action) -> Text {
       | :confirm(pair, _) => @lead_of(pair.0)
     :reply(pair) | :stand_by(pair, _) => @lead_of(pair.1)
     :hand_over(_, _) | :set_disabled(_, _) | :end_month => manager
-    :join(name) => name
+    :join(name) | :accept_all(name, _) => name
   }
 }
 
@@ -185,6 +203,8 @@ pub fn Model.is_valid(self, action: Action) -> Bool {
     :rely((own, relied), seen) =>
       @milestones[own].stage == :planned and @is_on_offer(relied, seen) and not @needs(relied, own)
     :accept(pair, seen) => @pairs().has(pair) and @is_on_offer(pair.1, seen)
+    :accept_all(lead, seen) =>
+      seen.all(offer => @offers_to(lead).has(offer) and seen.count(it => it == offer) == 1)
     :stop_relying(pair, is_stale) => @pairs().has(pair) and not is_stale
     :agree_to_drop(pair, is_stale) => @dropped_pairs().has(pair) and not is_stale
     :object(pair, is_stale) => @pairs().has(pair)
@@ -265,6 +285,9 @@ fn Model.apply(edit self, step: Int, actor: Str, action: Action) {
     :rely(pair, seen) | :accept(pair, seen) => @reliances[pair] = Reliance {
       accepted: seen,
       accepted_by: actor,
+    }
+    :accept_all(_, seen) => {
+      for (pair, promise) in seen { @apply(step, actor, :accept(pair, promise)) }
     }
     :stop_relying(pair, _) => {
       @drops[pair] = Drop { reliance: @reliances[pair], dropped_by: actor }

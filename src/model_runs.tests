@@ -15,6 +15,7 @@ import ./main { play }
 import ./milestones { promise_of }
 import ./model { Action, Mail, Model, Pair, first_leads, manager }
 import ./objections
+import ./offers { Offer }
 import ./overdue { wait_until }
 import ./people { Invitee, invite_only, invited }
 import ./questions { Matter, since_of }
@@ -72,6 +73,18 @@ test "the server agrees with the model while deliveries are disputed" (seed: u32
     var run = Run(), rng = random.new(seed)
     for _ in 0..150 {
       run.take_disputing_step(edit rng)
+      run.check_queries(edit rng)
+    }
+  })
+}
+
+test "the server agrees with the model as leads accept all" (seed: u32) {
+  set_time_limit(5m)
+  play(() => {
+    var run = Run(), rng = random.new(seed)
+    for _ in 0..150 {
+      action = draw_accepting_all(edit rng, run.model)
+      run.act_as_someone(edit rng, action)
       run.check_queries(edit rng)
     }
   })
@@ -202,6 +215,40 @@ fn draw_disputing(edit rng: Rng, model: Model) -> Action {
   }
 }
 
+// A press is usually of what the inbox has, and sometimes has another reliance or promise too.
+fn draw_accepting_all(edit rng: Rng, model: Model) -> Action {
+  if model.milestones.size < 3 { return draw_action(edit rng, model) }
+  lead = names.max_by(name => model.offers_to(name).size) else never
+  var seen = model.offers_to(lead)
+  if seen.is_empty() or rng.below(if seen.size == 1 { 6 } else { 2 }) > 0 {
+    return draw_questioning(edit rng, model)
+  }
+
+  pair = pick(edit rng, model.reliances.keys() + model.dropped_pairs())
+  match rng.below(8) {
+    0..=1 => seen.push((pair, model.milestones[pair.1].promise))
+    2 => seen[0].1 = draw_promise(edit rng, model)
+    else => {}
+  }
+
+  :accept_all(lead, seen)
+}
+
+// This often changes a promise or a lead, so that one lead has several questions at once.
+fn draw_questioning(edit rng: Rng, model: Model) -> Action {
+  if model.pairs().size < 2 { return draw_disputing(edit rng, model) }
+  pair = pick(edit rng, model.pairs())
+  match rng.below(12) {
+    0..=1 if model.milestones[pair.1].stage == :planned =>
+      :revise(pair.1, draw_promise(edit rng, model))
+    0..=3 => :hand_over(model.milestones[pair.0].team, pick(edit rng, names))
+    4 => :object(pair, false)
+    5 => :reply(pair)
+    6..=7 => draw_action(edit rng, model)
+    else => draw_disputing(edit rng, model)
+  }
+}
+
 fn draw_lateness(edit rng: Rng, model: Model) -> Action {
   if model.milestones.size < 3 { return draw_action(edit rng, model) }
   place = rng.below(model.milestones.size)
@@ -302,6 +349,16 @@ fn Run.send(edit self, actor: Str, action: Action) {
       client.send(Server.reliances.add(ids[own], ids[relied], Seen.of(seen)))
     :accept((own, relied), seen) =>
       client.send(Server.reliances.accept(ids[own], ids[relied], Seen.of(seen)))
+    :accept_all(_, seen) => {
+      sent = seen.map((((own, relied), promise)) => Offer {
+        id: ids[own],
+        relied_id: ids[relied],
+        promise,
+      })
+
+      count = client.send(Server.offers.accept_all(Seen.of(sent)))
+      expect count == seen.size
+    }
     :stop_relying((own, relied), is_stale) =>
       client.send(Server.reliances.end(ids[own], ids[relied], @revision_of(relied, is_stale)))
     :agree_to_drop((own, relied), is_stale) => {
@@ -442,6 +499,9 @@ fn Run.check_inbox(self, name: Str) {
     }),
   )
 
+  offered =
+    shown.to_accept.map(it => ((@place_of(it.id), @place_of(it.relied_id)), copy it.promise))
+  expect offered.sorted_by(it => it.0) == @model.offers_to(name)
   expect @clients[name].send(Server.inbox.count()) == @owed_by(name).size
 }
 
