@@ -36,13 +36,15 @@ pub fn add(edit router: backend.Router) {
   inbox.add_routes(edit router)
   milestones.add_routes(edit router)
   objections.add_routes(edit router)
-  offers.add_routes(edit router)
   people.add_routes(edit router)
   reliances.add_routes(edit router)
   reset.add_routes(edit router)
   roadmap.add_routes(edit router)
   status.add_routes(edit router)
   teams.add_routes(edit router)
+
+  // Accept all sends each promise as it was seen, and this has room for 10,000 of the longest.
+  router.with(http.Options { max_body: 20_000_000 }, group => offers.add_routes(edit group))
   backend.add_sign_out(edit router, database)
   router.background(() => account_mail.send_codes(database))
   router.background(() => account_mail.send_links(database))

@@ -1,6 +1,6 @@
 #!/usr/bin/env python3
 """Gives the built server a chain of 1,000 milestones, changes the promise at its far end,
-disputes that promise's delivery, and has another lead drop every reliance."""
+disputes that promise's delivery, and has another lead accept and then drop every reliance."""
 import datetime
 import http.cookiejar
 import json
@@ -52,7 +52,8 @@ def check_long_chain():
     call("account/sign_in", **LOGIN)
     team = {"name": "All", "lead_id": call("people/list")[0]["id"]}
     team_id = call("teams/add", details=team)
-    promise = {"title": "Step", "wording": "x" * 300, "month": f"{datetime.date.today().year + 1}-06"}
+    # These letters are long in JSON, so that Accept all sends more than the usual limit of 2 MB.
+    promise = {"title": "Step", "wording": "𝑥" * 300, "month": f"{datetime.date.today().year + 1}-06"}
     ids = [call("milestones/add", team_id=team_id, typed=promise) for _ in range(LENGTH)]
     for own, relied in zip(ids, ids[1:]):
         call("reliances/add", id=own, relied_id=relied, seen=promise)
@@ -100,6 +101,9 @@ def check_borrowing(team_id, team, ids):
     meg_id = next(person["id"] for person in call("people/list") if person["name"] == "Meg")
     borrowed = {**team, "lead_id": meg_id}
     timed("teams/update", id=team_id, change={"was": team, "now": borrowed})
+    offers = timed("inbox/get")["to_accept"]
+    assert timed("offers/accept_all", seen=offers) == LENGTH - 1
+    assert standings() == ["firm"] * LENGTH
 
     # A milestone's first revision is its id.
     revisions = ids[:-1] + [call("details/get", id=ids[-1])["revision"]]
