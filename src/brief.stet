@@ -39,6 +39,33 @@ pub spec fn is_dropped(db: State, id: Text, relied_id: Text) -> Bool {
     and not relies(db, id, relied_id)
 }
 
+// Its lead has objected, and since then neither the other milestone nor their team's lead has
+// changed. A reply makes no difference.
+pub spec fn has_standing_objection(db: State, id: Text, relied_id: Text) -> Bool {
+  db.objections.row((id, relied_id)) is some(objection)
+    and db.milestones.row(relied_id)?.revision == objection.revision
+    and db.milestones.row(id) is some(own)
+    and db.teams.row(own.team_id) is some(team)
+    and team.lead_id == objection.raised.lead_id
+    and if objection.handovers is some(count) {
+      count == team.handovers
+    } else {
+      team.handovers <= 0 and team.led_since <= objection.raised.at
+    }
+}
+
+// Its lead has yet to accept a promise that stands, and has no objection to it.
+pub spec fn awaits_acceptance(db: State, id: Text, relied_id: Text) -> Bool {
+  needs(db, id, relied_id)
+    and db.milestones.row(id) is some(own)
+    and db.milestones.row(relied_id) is some(relied)
+    and db.reliances.row((id, relied_id)) is some(accepted)
+    and relied.stage != :withdrawn
+    and (accepted.promise != relied.promise
+      or db.teams.row(own.team_id)?.lead_id != accepted.lead_id)
+    and not has_standing_objection(db, id, relied_id)
+}
+
 pub spec fn is_overdue(db: State, this_month: YearMonth, id: Text) -> Bool {
   db.milestones.row(id) is some(own) and own.stage == :planned and own.promise.month < this_month
 }

@@ -87,7 +87,7 @@ export mutation agree_to_drop(
   db.record(edit tx, id, :agreed_to_drop(relied_id, relied.promise))
 }
 
-spec fn leads_planned(db: State, user_id: Str, id: Str) -> Bool {
+pub spec fn leads_planned(db: State, user_id: Str, id: Str) -> Bool {
   db.milestones.row(id) is some(own)
     and own.stage == :planned
     and db.teams.row(own.team_id)?.lead_id == user_id

@@ -102,6 +102,20 @@ fn records_each_acceptance(before: State, after: State) -> Bool {
   saved.is_empty() or (recorded.size == saved.size and saved.all(it => lines.has(it)))
 }
 
+pub spec fn has_a_line_for_each_acceptance(before: State, after: State) -> Bool {
+  every key: (Text, Text) {
+    if after.reliances.row(key) is some(accepted) and before.reliances.row(key) != accepted {
+      has_gained_line(before, after, key.0, :accepted(key.1, accepted.promise))
+    }
+  }
+}
+
+spec fn has_gained_line(before: State, after: State, id: Text, deed: Deed) -> Bool {
+  any line_id: Text {
+    before.history.row((id, line_id)) is none and after.history.row((id, line_id))?.deed == deed
+  }
+}
+
 fn changes_reliances_apart(before: State, after: State) -> Bool {
   after.reliances.all_changes(before.reliances, (_, _, _) => false)
     or (after.milestones.all_changes(before.milestones, (_, _, _) => false)

@@ -201,6 +201,9 @@ pub State is saved_state.Stored {
 
     is_recorded = records_each_acceptance(before, after)
     tx.guard_rule("each acceptance has its own line of history", is_recorded)
+    if not tx.skips_proof {
+      proved require has_a_line_for_each_acceptance(before, after)
+    }
 
     kept_apart = tx.keeps_rule(
       "changing a milestone or a team leaves every reliance alone",
