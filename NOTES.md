@@ -133,8 +133,8 @@ There are none.
   of question. An objection that has lapsed doesn't keep one out.
 - One press accepts them, with no dialog, and a message gives the number. Each has its own line of
   history, and what follows is as after a single Accept.
-- It saves all that the button counted, or nothing. It's refused if one of those promises has another
-  wording or month by then, or if one no longer waits for that lead's acceptance.
+- It saves all that the button counted, or nothing. It's refused if by then one of those promises
+  has another wording or month, or the button would no longer cover one of those questions.
 - A question that the page hadn't shown is left for later. If someone else changes what the button
   covers while it's on the screen, the next press is stopped once, as with a single Accept.
 - If accepting brings disputes back to a promiser, they get one mail for the press.

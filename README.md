@@ -1,6 +1,6 @@
 # Roadmap of Promises
 
-A roadmap built from what teams have promised one another. A lead promises a milestone for a month, and accepts the promises that it relies on. When one of those changes, they see the old and the new side by side, and everything further along is shaky until they've answered. They can accept, object, move their own month or stop relying on it. A milestone that misses its month is shaky until its lead delivers, moves or withdraws it, and a lead who hasn't received a delivery can dispute it. A lead who gets their team back is asked about each reliance that someone else dropped meanwhile, and told what was delivered or withdrawn. Managers see what's firm, and whose answer the rest is waiting for.
+A roadmap built from what teams have promised one another. A lead promises a milestone for a month, and accepts the promises that it relies on. When one of those changes, they see the old and the new side by side, and everything further along is shaky until they've answered. They can accept, object, move their own month or stop relying on it. Accept all, in the inbox, answers in one press those that only need accepting. A milestone that misses its month is shaky until its lead delivers, moves or withdraws it, and a lead who hasn't received a delivery can dispute it. A lead who gets their team back is asked about each reliance that someone else dropped meanwhile, and told what was delivered or withdrawn. Managers see what's firm, and whose answer the rest is waiting for.
 
 ## Starting it
 
@@ -21,7 +21,7 @@ The proofs take Stet's store on trust, and say nothing about a call that panics 
 Of every mutation, including any that's added later:
 - Only a team's lead can add or change its milestones, or say what they rely on. Only a manager or an admin can add or change a team.
 - An acceptance is saved in the name of whoever gave it, and is of the promise as it stood then. Nobody can object, dispute or reply for a lead. "Lead" means whoever leads the team at that moment, and a manager can make that anyone, including themselves.
-- An action adds, renews or drops at most one reliance, and adds a line of history that names it. One that changes a milestone or a team leaves every reliance alone.
+- An action that adds or drops a reliance changes no other. Each reliance that's added, renewed or dropped gets a line of history that names it. An action that changes a milestone or a team leaves every reliance alone.
 - A handover notes just the reliances that the old lead had. Only that lead can let go of one, while they lead the team, with a line of history that names it. A dropped reliance is saved with the name of whoever dropped it.
 - A dispute only ends by an action of whoever raised it, while they lead the team, with a line of history that says that they confirmed receipt, stopped relying or agreed to drop.
 - No milestone becomes delivered while a reliance of its own is in question or disputed, or has been dropped without its current lead's answer. A question that's set aside for an absent lead doesn't count.
@@ -30,11 +30,16 @@ Of every mutation, including any that's added later:
 - No milestone is added for a month before the current one, or moved to one. An overdue one can still be reworded or reopened. Working out the current month is only tested.
 - A line of history names whoever acted, and is never changed. That the other actions each add one is only tested.
 
-Of Rely, Accept and Stop relying, which are the only ways to change a reliance from outside the State's own module:
+Of Rely, Accept and Stop relying, which with Accept all are the only ways to change a reliance from outside the State's own module:
 - Each leaves alone every reliance but the one that it names.
 - After Rely or Accept, the saved acceptance has just the title, wording and month that were sent as seen. That the page sends what it showed, and only for the button that was pressed, is only tested.
 - Rely and Accept go through exactly when the user leads a planned milestone, and has seen the current version of a promise that isn't withdrawn. For Rely it also mustn't make a loop, and for Accept the reliance has to be there.
 - Stop relying goes through exactly when the user leads a planned milestone that has the reliance, and sent the other milestone's current revision. That each change gives it a new revision is only tested.
+
+Of Accept all:
+- It never adds or drops a reliance, and leaves alone every dispute, every objection that stands, and every reliance that it wasn't sent.
+- It goes through exactly when each reliance that it's sent is listed once, is of a planned milestone that the user leads, and is waiting for their acceptance with no objection standing, and each promise is as they saw it and isn't withdrawn.
+- It then returns their number, and each is saved in the user's name with just the title, wording and month that were sent as seen. Which ones the inbox offers, that the page sends what it showed, and that its message gives that number, are only tested.
 
 Of Agree to drop: it settles just the question that it names, and only for that lead. It goes through exactly when they have that question, and sent the other milestone's current revision.
 
@@ -58,22 +63,22 @@ The proofs stop there. Drawing the answer is only tested.
 ## What's checked as it runs
 
 - The rules of every mutation above are checked again before a change is saved. The check for loops shares no code with Rely's refusal, and also runs at a start on rows that another release saved. It's proved to miss no loop there. That it's run for each new reliance, and passes a roadmap that has no loop, is only tested.
-- Four rules are checked on every change, and aren't proved: only a manager can set someone else's name, only a handover notes when a lead lost their team, only a milestone's lead's actions note when its waits began, and a month is only noted as ended once it has.
+- Five rules are checked on every change, and aren't proved: an action that saves acceptances adds no lines of history but theirs, only a manager can set someone else's name, only a handover notes when a lead lost their team, only a milestone's lead's actions note when its waits began, and a month is only noted as ended once it has.
 
 ## What's only tested
 
-- Which questions an inbox lists, which promises Rely offers, whose answer is awaited, since when, who is mailed, what a returning lead is told, when an objection lapses, whose turn it is in a dispute, and the board's arrows. Runs of 100 to 150 drawn actions go to the real server, with handovers, dropped reliances, disputes, months that end, a lead who joins late, disabled accounts, stale promises and restarts, and each step is compared with a model of NOTES.md. The runs have up to six milestones. A few also compare the standings on the screens, and shorter ones move the server's clock both ways.
+- Which questions an inbox lists, which promises Rely offers, whose answer is awaited, since when, who is mailed, what a returning lead is told, when an objection lapses, whose turn it is in a dispute, and the board's arrows. Runs of 100 to 150 drawn actions go to the real server, with handovers, Accept all, dropped reliances, disputes, months that end, a lead who joins late, disabled accounts, stale promises and restarts, and each step is compared with a model of NOTES.md. The runs have up to six milestones. A few also compare the standings on the screens, and shorter ones move the server's clock both ways.
 - That visitors and people who have left learn nothing of the roadmap, and that only managers and admins see email addresses. No table is `Private`, since everyone who is signed in may read every row.
 - That a month's end is mailed once, through restarts, outages and a clock that's wrong. As with any mail, a crash just as the relay takes it can send it twice.
 - That an invitation can't take another person's name.
 - The screens, the mail and the accounts, with stale screens, races, lost replies and crashes.
-- The built server, on a chain of 1,000 milestones. The roadmap's queries, a change, a delivery, a handover and a month's end are also held to a limit on their work, on six shapes of 10,000 reliances, standing, dropped or overdue. So is each step of a dispute, on three shapes in which all are disputed.
+- The built server, on a chain of 1,000 milestones. The roadmap's queries, a change, a delivery, a handover and a month's end are also held to a limit on their work, on six shapes of 10,000 reliances, standing, dropped or overdue. So is each step of a dispute, on three shapes in which all are disputed, and an Accept all of all 10,000.
 
-Each query reads the whole roadmap. With 1,000 milestones and 3,000 reliances, one took 10 to 120 ms, and Chromium drew the board in under 2 s. Nothing limits how many milestones, changes or mails one lead can cause.
+Each query reads the whole roadmap. With 1,000 milestones and 3,000 reliances, one took 10 to 120 ms, and Chromium drew the board in under 2 s. An Accept all of 10,000 of the longest promises took about a second, during which other changes wait. Its request can have up to 20 MB, of which those took 16. Nothing limits how many milestones, changes or mails one lead can cause.
 
 ## Reading the code
 
-NOTES.md has the rules in plain words, and the open questions. src/state.stet has the saved data and its rules, and src/access.stet says who may do what. src/brief.stet defines firm for the proofs, src/firmness.stet works out what's firm, and src/survey.stet whose answer is needed. src/month_ends.stet is the hourly job that mails a missed month, src/loops.stet keeps loops out, and src/model.tests is the model. The page starts in site/src/app.stet. src/company.tests has a realistic roadmap, which `stet eval src/main.stet` can open as `company()`.
+NOTES.md has the rules in plain words, and the open questions. src/state.stet has the saved data and its rules, and src/access.stet says who may do what. src/brief.stet defines firm for the proofs, src/firmness.stet works out what's firm, and src/survey.stet whose answer is needed. src/offers.stet is Accept all. src/month_ends.stet is the hourly job that mails a missed month, src/loops.stet keeps loops out, and src/model.tests is the model. The page starts in site/src/app.stet. src/company.tests has a realistic roadmap, which `stet eval src/main.stet` can open as `company()`.
 
 The page uses Stet's look, data table, combobox, dialogs, toasts, tooltips and icons. It leaves out these parts:
 - extra/diff_view. Its side-by-side view is for files of numbered lines, and its prose view is inline, with a count of changed paragraphs. A promise is one sentence, so its two sides are drawn from `diff.words`.
