@@ -7,7 +7,7 @@ import ./brief
 import ./cards { Reading }
 import ./notices
 import ./reliances
-import ./state { Acceptance, State }
+import ./state { State }
 import ./survey { Question }
 
 // A promise as it's put to the lead of `id`, which relies on it.
