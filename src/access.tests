@@ -99,10 +99,10 @@ fn do_everything(lead: Lead) {
   (api, app) = (promised(lead, "API", "2027-04"), promised(lead, "App", "2027-05"))
   rely(lead, app, api)
   late = moved(lead, api, "2027-06")
+  _ = lead.client.send(accepting_all([(app, late)]))
   lead.client.send(objecting(app, late))
   lead.client.send(replying(app, late))
   lead.client.send(accepting(app, late))
-  _ = lead.client.send(accepting_all([(app, moved(lead, late, "2027-07"))]))
 
   spare = promised(lead, "Spare", "2027-04")
   rely(lead, app, spare)
