@@ -16,53 +16,63 @@ An invitation can't have another person's name, but look-alike names can get thr
 
 ## What's proved
 
-The proofs take Stet's store on trust, and say nothing about a call that panics or never ends.
+The proofs are about the server. They have these limits in common:
+- They take Stet's store and sign-in on trust, and say nothing about a call that panics or never ends.
+- The page is only tested. That includes drawing what the server sends, and sending back what it showed, for just the button that was pressed.
+- "Lead" means whoever leads the team at that moment. A manager can make that anyone, including themselves.
+- "Allowed" means that the action's own checks let it through. It could still be refused for its size, or by one of the checks in the next section. That it isn't is only tested.
+- Some answers need the milestone to be "unchanged" since the lead saw it. The proofs go by its revision, and that each change gives it a new one is only tested.
+- Working out the current month is only tested.
 
-Of every mutation, including any that's added later:
+Of every action, including any that's added later:
 - Only a team's lead can add or change its milestones, or say what they rely on. Only a manager or an admin can add or change a team.
-- An acceptance is saved in the name of whoever gave it, and is of the promise as it stood then. Nobody can object, dispute or reply for a lead. "Lead" means whoever leads the team at that moment, and a manager can make that anyone, including themselves.
-- An action that adds or drops a reliance changes no other. Each reliance that's added, renewed or dropped gets a line of history that names it. An action that changes a milestone or a team leaves every reliance alone.
-- A handover notes just the reliances that the old lead had. Only that lead can let go of one, while they lead the team, with a line of history that names it. A dropped reliance is saved with the name of whoever dropped it.
-- A dispute only ends by an action of whoever raised it, while they lead the team, with a line of history that says that they confirmed receipt, stopped relying or agreed to drop.
-- No milestone becomes delivered while a reliance of its own is in question or disputed, or has been dropped without its current lead's answer. A question that's set aside for an absent lead doesn't count.
+- An acceptance is saved in the name of whoever gave it, and is of the promise as it stood then. Nobody can object, dispute or reply for a lead.
+- An action that adds or drops a reliance changes no other. One that changes a milestone or a team changes no reliance.
+- When a lead loses a team, the reliances that it had are remembered for them. Each is only forgotten when that lead, back in charge, stops relying or agrees to drop it. A dropped reliance is saved with the name of whoever dropped it.
+- Only whoever raised a dispute can end it, while they lead the team, by confirming receipt, ceasing to rely or agreeing to drop. It can be set aside without them, as while someone else has their team or the promise is reopened.
+- No milestone becomes delivered while one of its own reliances is in question, or is disputed by its lead, or was dropped while that lead was away and still needs their answer. An earlier lead's disputes and questions don't stop it.
 - No milestone comes to rely on itself, directly or through others.
-- No team or milestone is deleted, no milestone changes teams, and a delivered or withdrawn promise stays as it is until it's reopened.
-- No milestone is added for a month before the current one, or moved to one. An overdue one can still be reworded or reopened. Working out the current month is only tested.
-- A line of history names whoever acted, and is never changed. That the other actions each add one is only tested.
+- No team or milestone is deleted, and no milestone changes teams.
+- A delivered or withdrawn promise keeps its title, wording and month until it's reopened. That a delivered one can't be withdrawn without reopening it is only tested.
+- No milestone is added for a month before the current one, or moved to one. An overdue one can still be reworded or reopened.
+- A line of history names whoever acted, and is never changed or removed. There's a line for each acceptance, each reliance that's dropped, each Agree to drop and each dispute that ends. That other actions add one is only tested.
 
-Of Rely, Accept and Stop relying, which with Accept all are the only ways to change a reliance from outside the State's own module:
+Of Rely, Accept and Stop relying:
+- These and Accept all are the only actions that change a reliance, unless one is added to src/state.stet itself.
 - Each leaves alone every reliance but the one that it names.
-- After Rely or Accept, the saved acceptance has just the title, wording and month that were sent as seen. That the page sends what it showed, and only for the button that was pressed, is only tested.
-- Rely and Accept go through exactly when the user leads a planned milestone, and has seen the current version of a promise that isn't withdrawn. For Rely it also mustn't make a loop, and for Accept the reliance has to be there.
-- Stop relying goes through exactly when the user leads a planned milestone that has the reliance, and sent the other milestone's current revision. That each change gives it a new revision is only tested.
+- Rely and Accept are allowed exactly when the user leads the milestone, it's planned, and the promise is as they saw it and isn't withdrawn. Rely also mustn't make a loop, and Accept needs the reliance to be there.
+- Afterwards, the saved acceptance has the title, wording and month that they saw. That a new lead's Accept replaces the old lead's acceptance of the same promise is only tested.
+- Stop relying is allowed exactly when the user leads a planned milestone that has the reliance, and the other milestone is unchanged. The reliance is then gone.
 
-Of Accept all:
-- It never adds or drops a reliance, and leaves alone every dispute, every objection that stands, and every reliance that it wasn't sent.
-- It goes through exactly when each reliance that it's sent is listed once, is of a planned milestone that the user leads, and is waiting for their acceptance with no objection standing, and each promise is as they saw it and isn't withdrawn.
-- It then returns their number, and each is saved in the user's name with just the title, wording and month that were sent as seen. Which ones the inbox offers, that the page sends what it showed, and that its message gives that number, are only tested.
+Of Accept all, which is sent a list of questions:
+- It never adds or drops a reliance. It leaves alone every dispute, every objection that stands, and every reliance that isn't on the list.
+- It's allowed exactly when each question is listed once, is about a planned milestone that the user leads, and waits for their acceptance with no objection standing. Each promise also has to be as they saw it, and not withdrawn.
+- It then saves each acceptance in their name and as they saw it, and returns their number. Which questions the inbox puts on the list, and that the message shows that number, are only tested.
 
-Of Agree to drop: it settles just the question that it names, and only for that lead. It goes through exactly when they have that question, and sent the other milestone's current revision.
+Of a lead's other actions:
+- Agree to drop is allowed exactly when the lead has that question, and the other milestone is unchanged. It settles just that question, and only for them.
+- A dispute counts as soon as it's raised. When a dispute, an objection or a reply is refused is only tested.
+- Confirm receipt is allowed exactly when the user leads the milestone and raised the dispute, and the other milestone is unchanged. It ends just that dispute. The page doesn't always offer it, as REVIEWS.md says.
+- A planned milestone's lead is allowed to withdraw it exactly when it's unchanged. Mark delivered also needs none of its own reliances to be in question. Being overdue stops neither. That it's then saved as withdrawn or delivered, and that a refusal names a promise, are only tested.
+- When a lead changes a promise, the one that the server answers with is saved, and so is any reason that they gave. That it's the promise that they typed is only tested.
 
-Of disputes: one that's raised counts at once. Confirm receipt ends just the dispute that it names, and goes through exactly when the user leads the milestone, raised that dispute, and sent the promise's current revision. When a dispute or a reply is refused is only tested.
+Of the mail: apart from invitations and the accounts' other codes and links, a mail is only sent after finding an account that has joined. That it goes to that account's address, that it skips a disabled account, and that an invitation has nothing of the roadmap, aren't proved.
 
-Of Mark delivered and Withdraw, on a planned milestone: each goes through exactly when its lead sent its current revision, and for Mark delivered, none of its own reliances is in question. Being overdue doesn't stop either. That the refusal names a promise is only tested.
-
-Of the mail: apart from the accounts' codes and links, just one function sends any, and only after finding an account that has joined. That the mail goes to that account's address, and that an invitation has nothing of the roadmap, aren't proved.
-
-Of changing a promise: if that succeeds, the promise that it returns is saved, and so is any reason that was given.
-
-Of what the server sends, starting from saved rows that have no loop:
-- A planned milestone is firm exactly when it isn't overdue, all that it relies on is accepted as it stands by its current lead, and is either delivered and not disputed for it by that lead, or firm and due no later, and no reliance that a handover noted for that lead has gone without their answer. So nothing behind a firm milestone, however far back, is withdrawn, changed, overdue, still due after it, disputed by a lead along the way, or has such a question. A delivered milestone has nothing behind it.
-- A milestone is marked overdue exactly when it's planned for a month before the current one. Working out the current month, and marking a delivery as disputed, are only tested.
+Of what the server sends to the screens, given that the saved roadmap has no loop:
+- A planned milestone is firm exactly when all of these hold:
+  - It isn't overdue.
+  - Its lead has accepted everything that it relies on, as it stands.
+  - Each of those is either firm and due no later, or delivered and not disputed for this milestone by its lead.
+  - No reliance that was dropped while its lead was away still needs their answer.
+- So nothing behind a firm milestone, however far back, is withdrawn, changed, overdue, still due after it, disputed by a lead along the way, or dropped without an answer. A delivered milestone has nothing behind it.
+- A milestone is marked overdue exactly when it's planned for a month before the current one. Marking a delivery as disputed is only tested.
 - A planned milestone is waiting for someone exactly when it's shaky. Who that is, is only tested.
-- Those three hold on the board, in the status table, in the inbox's questions, and for a milestone and what it relies on, on its own screen. The other lists use the same proved function for each card, and have no claim of their own.
-- The board is sent every milestone, and the status table every planned one. A planned milestone's screen is sent all its reliances, and the dropped ones that its lead has to answer, each with the promise that was accepted and the one that stands now.
-
-The proofs stop there. Drawing the answer is only tested.
+- All that is proved for the board, the status table, the inbox's questions, and a milestone and what it relies on, on its own screen. The other lists use the same proved function, and have no claim of their own.
+- The board is sent every milestone, and the status table every planned one. A planned milestone's screen is sent all its reliances, and the dropped ones that its lead has to answer. Each comes with the promise that was last accepted and the one that stands now.
 
 ## What's checked as it runs
 
-- The rules of every mutation above are checked again before a change is saved. The check for loops shares no code with Rely's refusal, and also runs at a start on rows that another release saved. It's proved to miss no loop there. That it's run for each new reliance, and passes a roadmap that has no loop, is only tested.
+- The rules of every action above are checked again before a change is saved. The check for loops shares no code with Rely's refusal, and also runs at a start on rows that another release saved. It's proved to miss no loop there. That it's run for each new reliance, and passes a roadmap that has no loop, is only tested.
 - Five rules are checked on every change, and aren't proved: an action that saves acceptances adds no lines of history but theirs, only a manager can set someone else's name, only a handover notes when a lead lost their team, only a milestone's lead's actions note when its waits began, and a month is only noted as ended once it has.
 
 ## What's only tested
