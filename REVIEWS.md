@@ -42,3 +42,45 @@ I saw each of these. NOTES.md or README.md allows most of them, but they could h
 7. **Should look-alike names be refused?** "Bo" with a zero-width space can be invited beside "Bo", and "Bo  Li" with two spaces beside "Bo Li". Teams can be doubled with a second space too.
 8. **Should one lead's mail be limited?** Ann's 200 rewordings in a few seconds sent Bo 200 mails.
 9. **Is any team still on loan from before handovers were noted?** If Meg took Bo's team under such a release, she can still drop a reliance and give it back. His milestone is then firm, and he isn't asked.
+
+## 8 January 2027, a second look, at b90c859
+
+The code is as it was above, so those three bugs are still open. I tried what that review didn't list, mostly on the built server and in Chromium:
+- README.md's steps for starting, on a fresh clone.
+- Each roadmap screen at four widths, with long titles, links and Hebrew. Rely by mouse, touch and keys, the status table's search and team filter, twelve awkward comparisons, and three time zones.
+- Back with a dialog open, nine tabs, two managers in one form, and a session or a team that's lost while typing.
+- Invitations, resets, odd addresses, two admins disabling each other, a post from another origin, and control characters in mail.
+- A journal that's cut short, damaged, missing, linked or in use by another server.
+- 100 leads and 1,000 milestones, with every reliance in question, and a history of 1,000 changes. No screen took much over 3 s.
+
+I found three more bugs. I saw no lost rows, no panic, no leak and no wrong standing. Backups are still untried, since this machine lacks the tool that `stet deploy docker` needs.
+
+The people and milestones are the ticket's again. API is due in April, and App and Docs in June. Cy's Launch relies on App.
+
+### Bugs
+
+**1. After a slip, a milestone's screen doesn't fit a phone, and its questions are cut off.**
+- Input: Ann moves API to August, and opens API on a phone that's 390 px wide. Or Cy opens Launch.
+- Right answer: the screen fits, as it did before the move, and the sentences under "Relied on by" and "In question further back" can be read in full.
+- What it did: each sentence stayed on one line, and the page grew to 591 px. Launch's ends at "after A…", however far it's scrolled. The Shaky badges and the bar with Roadmap and Inbox were off the screen. "Change the promise" opened a dialog 557 px wide, with its warning cut off and Save out of sight.
+- A desktop has it too, with longer titles. At 1,280 px, "Billing API v2" and "In-app upgrades" were enough to cut the sentence short. With titles of about 60 characters, it ran through History, and the page was 1,788 px wide.
+
+**2. Started as README.md says, the app prints invitation links that open a blank page.**
+- Input: on a fresh clone, run README.md's `stet run --watch` command. Sign in on port 8081, invite Ann, and open the link that's printed.
+- Right answer: "Choose a password". That link is README.md's way for the leads to join.
+- What it did: the link was for port 8080, where the page stayed blank, with no message. It worked once I had changed the port to 8081 by hand. Links work without `--watch`, and on the built server.
+
+**3. Searching for a promise to rely on gives a false warning of lost work.**
+- Input: Cy presses "Rely on a promise", types "auth", and clicks or taps Auth. He then presses "Accept and rely on it".
+- Right answer: no warning, since nobody has changed anything and nothing is lost. There's none if he picks with Enter, or without searching.
+- What it did: as he picked Auth, it said "This page has changed, and your text may not have been saved. You had typed: “auth”". The reliance was saved, but the warning was still there 20 s afterwards. It did that each time.
+
+### For the owner to decide
+
+I saw each of these, and no rule forbids them.
+
+1. **Should a returning lead be told that their own promises were changed?** Bo accepts API for July, and objects that App needs it in June. Meg takes his team, moves App and Docs to July, and adds "also does billing" to App. Cy accepts that, and she gives the team back. Everything is firm, and Bo's objection has gone. He has no question and no mail, though App's new promise is shown under his name. Ann isn't told either if Meg reopens a promise that she had withdrawn, which makes it firm again.
+2. **Should Rely warn of a disputed delivery?** While Bo disputes API, Cy is offered it as "Platform promises", with nothing to say that it's delivered or disputed. Rely does warn of a promise that's shaky.
+3. **Should Rely say when it has left matches out?** It lists the 50 soonest, with no sign of more. With 60 earlier milestones whose sentences mention the billing API, a search for the exact title "Billing API" didn't list that milestone.
+4. **Should inviting someone again keep their role?** An admin invites Dee as a manager, and later types her name and address again to send a new link. The form starts at "member", so she becomes one, with no warning.
+5. **Should characters that reverse text be refused?** A sentence that's saved as "Limit is 91 seats", with U+202E and U+202C round the number, is shown to the accepting lead as "Limit is 19 seats".
