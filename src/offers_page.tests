@@ -1,11 +1,12 @@
 // The inbox's Accept all button.
 import test_tabs { BrowserTab, css }
 import server/scenarios { becomes_true, checkpoint, kill, start, wait }
+import ../share/promise { Promise }
 import ./account { signed_in }
 import ./details
 import ./disputes { disputing, standing_by }
 import ./main { play }
-import ./milestones { moved, reworded, set_stage_of }
+import ./milestones { changed, moved, reworded, set_stage_of }
 import ./objections { objecting, replying }
 import ./offers { Five, authors_of, five_milestones }
 import ./overdue { end_of_april, wait_until }
@@ -195,6 +196,50 @@ test "Accept all is stopped once if what it covers has changed under the lead's 
     expect shaky() == ["App: bo", "Docs: bo", "Launch: bo"]
     expect not tab.is_visible("{count} accepted.")
     accept_all(tab, count)
+  })
+}
+
+// Presses the button, which has to have this number, and is told of a change instead.
+fn is_stopped(tab: BrowserTab, count: Int) -> Bool {
+  before = shaky()
+  tab.click("Accept all {count}")
+  tab.has_text(css("body"), "this has changed since you opened it") and shaky() == before
+}
+
+test "Accept all is stopped once by a change that came while another answer was on its way" {
+  play(() => {
+    Five { ann, api, auth, .. } = five_milestones()
+    refunds = changed(ann, api, Promise { ..api.promise, wording: "API has refunds." })
+    _ = reworded(ann, auth)
+    tab = inbox_of("bo")
+    tab.set_network(:late_request(2s))
+    tab.click("Accept Auth as it stands")
+    is_reworded_again = each(false, true)
+    if is_reworded_again {
+      _ = changed(ann, refunds, Promise { ..api.promise, wording: "API has no refunds." })
+    }
+
+    wait(5s)
+    if is_reworded_again {
+      expect is_stopped(tab, 2) and shaky() == ["App: bo", "Docs: bo", "Launch: bo"]
+    }
+
+    accept_all(tab, 2)
+    expect shaky().is_empty()
+  })
+}
+
+test "Accept all is stopped once by a change that came before its button" {
+  play(() => {
+    Five { ann, api, auth, .. } = five_milestones()
+    new_auth = reworded(ann, auth)
+    tab = inbox_of("bo")
+    _ = reworded(ann, new_auth)
+    wait(each(0s, 15s))
+    _ = reworded(ann, api)
+    expect becomes_true(15s, () => tab.is_visible("Accept all 3"))
+    expect is_stopped(tab, 3)
+    accept_all(tab, 3)
   })
 }
 
