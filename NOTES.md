@@ -1,7 +1,9 @@
 # Notes
 
 ## Open questions
-There are none.
+- Should an answer that a lead gives in another tab stop Accept all in this one? Their own answers
+  aren't meant to, and what stopped it before is meant to go on doing so. A page can't tell its other
+  tabs from other people, so it's stopped once, which is the safer of the two.
 
 ## Rules that always hold
 
@@ -19,6 +21,7 @@ There are none.
 - Nobody can accept for a lead, or object, dispute or reply in their name.
 - Accept all never adds or drops a reliance, and never ends a standing objection or a dispute. Its
   message never counts an acceptance that wasn't saved.
+- Accept all never saves what one of its single Accepts would have been stopped from saving.
 - A milestone is firm only when everything it relies on is firm, accepted as it stands and due no
   later. So a changed promise makes everything further along shaky. A delivered promise is no longer
   due, so its month doesn't count unless it's reopened. It still has to be accepted as it stands.
@@ -137,6 +140,10 @@ There are none.
   has another wording or month, or the button would no longer cover one of those questions.
 - A question that the page hadn't shown is left for later. If someone else changes what the button
   covers while it's on the screen, the next press is stopped once, as with a single Accept.
+- It's also stopped once whenever a single Accept that it covers would be, even if the change came
+  before the button did, or while another answer was being saved. One stop does for all the changes
+  so far. The lead's own answers in that inbox never stop it.
+- A change stops counting if the lead answers something else, ten minutes or more after it was shown.
 - If accepting brings disputes back to a promiser, they get one mail for the press.
 
 ### The board

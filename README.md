@@ -80,6 +80,7 @@ Of what the server sends to the screens, given that the saved roadmap has no loo
 - Which questions an inbox lists, which promises Rely offers, whose answer is awaited, since when, who is mailed, what a returning lead is told, when an objection lapses, whose turn it is in a dispute, and the board's arrows. Runs of 100 to 150 drawn actions go to the real server, with handovers, Accept all, dropped reliances, disputes, months that end, a lead who joins late, disabled accounts, stale promises and restarts, and each step is compared with a model of NOTES.md. The runs have up to six milestones. A few also compare the standings on the screens, and shorter ones move the server's clock both ways.
 - That visitors and people who have left learn nothing of the roadmap, and that only managers and admins see email addresses. No table is `Private`, since everyone who is signed in may read every row.
 - That a month's end is mailed once, through restarts, outages and a clock that's wrong. As with any mail, a crash just as the relay takes it can send it twice.
+- That Accept all is stopped whenever a single Accept would be. Drawn runs compare two leads' open inboxes, where one presses Accept all and the other each Accept.
 - That an invitation can't take another person's name.
 - The screens, the mail and the accounts, with stale screens, races, lost replies and crashes.
 - The built server, on a chain of 1,000 milestones. The roadmap's queries, a change, a delivery, a handover and a month's end are also held to a limit on their work, on six shapes of 10,000 reliances, standing, dropped or overdue. So is each step of a dispute, on three shapes in which all are disputed, and an Accept all of all 10,000.
@@ -88,7 +89,7 @@ Each query reads the whole roadmap. With 1,000 milestones and 3,000 reliances, o
 
 ## Reading the code
 
-NOTES.md has the rules in plain words, and the open questions. src/state.stet has the saved data and its rules, and src/access.stet says who may do what. src/brief.stet defines firm for the proofs, src/firmness.stet works out what's firm, and src/survey.stet whose answer is needed. src/offers.stet is Accept all. src/month_ends.stet is the hourly job that mails a missed month, src/loops.stet keeps loops out, and src/model.tests is the model. The page starts in site/src/app.stet. src/company.tests has a realistic roadmap, which `stet eval src/main.stet` can open as `company()`.
+NOTES.md has the rules in plain words, and the open questions. src/state.stet has the saved data and its rules, and src/access.stet says who may do what. src/brief.stet defines firm for the proofs, src/firmness.stet works out what's firm, and src/survey.stet whose answer is needed. src/offers.stet is Accept all, and site/src/accept_all.stet stops it after a change. src/month_ends.stet is the hourly job that mails a missed month, src/loops.stet keeps loops out, and src/model.tests is the model. The page starts in site/src/app.stet. src/company.tests has a realistic roadmap, which `stet eval src/main.stet` can open as `company()`.
 
 The page uses Stet's look, data table, combobox, dialogs, toasts, tooltips and icons. It leaves out these parts:
 - extra/diff_view. Its side-by-side view is for files of numbered lines, and its prose view is inline, with a count of changed paragraphs. A promise is one sentence, so its two sides are drawn from `diff.words`.

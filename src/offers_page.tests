@@ -11,6 +11,7 @@ import ./objections { objecting, replying }
 import ./offers { Five, authors_of, five_milestones }
 import ./overdue { end_of_april, wait_until }
 import ./people { invited }
+import ./reliances { accepting }
 import ./roadmap { shaky }
 import ./teams { hand_over_by }
 
@@ -240,6 +241,54 @@ test "Accept all is stopped once by a change that came before its button" {
     expect becomes_true(15s, () => tab.is_visible("Accept all 3"))
     expect is_stopped(tab, 3)
     accept_all(tab, 3)
+  })
+}
+
+test "Accept all isn't stopped by the change that brings its questions, or their Accepts" {
+  play(() => {
+    Five { ann, bo, api, app, docs, .. } = five_milestones()
+    is_late = each(false, true)
+    known = if is_late { moved(ann, api, "2027-08") } else { api }
+    for own in [app, docs] { bo.client.send(accepting(own, known)) }
+    tab = inbox_of("bo")
+    _ = reworded(ann, known)
+    wait(15s)
+    accept_all(tab, 2)
+  })
+}
+
+test "a change stops counting when the lead answers something else, ten minutes after it" {
+  play(() => {
+    Five { ann, api, auth, .. } = five_milestones()
+    (new_api, _) = (reworded(ann, api), reworded(ann, auth))
+    tab = inbox_of("bo")
+    _ = reworded(ann, new_api)
+    delay = each(9m, 11m)
+    wait(delay)
+    tab.click("Accept Auth as it stands")
+    if delay < 10m { expect is_stopped(tab, 2) }
+    accept_all(tab, 2)
+  })
+}
+
+test "a double press doesn't get past the stop, and the button keeps the focus" {
+  play(() => {
+    Five { ann, api, .. } = five_milestones()
+    new_api = reworded(ann, api)
+    tab = inbox_of("bo")
+    _ = reworded(ann, new_api)
+    wait(15s)
+    if each(false, true) {
+      tab.double_click("Accept all 2")
+    } else {
+      tab.press_in("Accept all 2", "enter")
+      tab.press("enter")
+    }
+
+    wait(1s)
+    expect shaky() == ["App: bo", "Docs: bo", "Launch: bo"] and tab.is_focused("Accept all 2")
+    tab.press("enter")
+    expect tab.is_visible("2 accepted.") and not tab.has_text(css("body"), "wasn't saved")
   })
 }
 

@@ -1,10 +1,8 @@
 // The questions that a lead has to answer, with the oldest first.
-import calls
 import icons { Icon }
-import widgets/toasts
 import ../../src/dependencies { Dependency }
 import ../../src/inbox
-import ../../src/offers { Offer }
+import ./accept_all { AcceptAll }
 import ./dependency_card { DependencyCard }
 import ./layout { Shell }
 import ./question_cards { QuestionCard, key_of }
@@ -15,7 +13,7 @@ view InboxScreen() at "/inbox" in Shell {
   <title>"Inbox"</title>
   <header>
     <hgroup><h1>"Waiting for you"</h1><p>"Nobody else can answer these."</p></hgroup>
-    if @mine.to_accept.size >= 2 { <AcceptAllButton shown={@mine.to_accept}/> }
+    <AcceptAll inbox={@mine}/>
   </header>
   if @mine.to_answer.is_empty() {
     <div class="empty">
@@ -32,20 +30,6 @@ view InboxScreen() at "/inbox" in Shell {
       <Questions dependencies={@mine.objected_to}/>
     </section>
   }
-}
-
-view AcceptAllButton(shown: List<Offer>) {
-  live decision = calls.deciding_on(shown)
-
-  <button
-    class="primary"
-    on.click={
-      count = await Server.offers.accept_all(@decision.seen)
-      toasts.show("{count} accepted.", kind: :success)
-    }
-  >
-    "Accept all {shown.size}"
-  </button>
 }
 
 view Questions(dependencies: List<Dependency>) {
