@@ -1,14 +1,16 @@
 // What a lead is asked and told when they get their team back.
 import calls { Edit }
 import tasks
-import test_tabs { css }
+import test_tabs { BrowserTab, css }
 import server/scenarios { kill, set_peer, start }
+import ../share/promise { Promise }
 import ./history
 import ./inbox
 import ./main { play }
-import ./milestones { moved, promised, reworded, set_stage_of }
+import ./milestones { changed, moved, promised, reworded, set_stage_of }
 import ./notices { only_mail }
 import ./objections { objecting }
+import ./offers { Five, five_milestones }
 import ./people { invited }
 import ./reliances { Chain, accepting, agreeing_to_drop, firm_chain, rely, stop_relying }
 import ./roadmap { shaky }
@@ -189,5 +191,66 @@ test "the one mail has both kinds of news, and what's finished outlasts another 
     expect lines[0] == "meg withdrew Watch while you were away."
     expect lines.count(line => line.contains("meg dropped")) == if is_taken_again { 0 } else { 1 }
     expect not lines.any(line => line.contains("Old app"))
+  })
+}
+
+// ## What a returning lead had accepted
+
+// Bo had accepted "Passwords and single sign-on." for Auth. Meg has his team, and has accepted
+// less.
+fn cut_while_away() -> (Five, Lead) {
+  var five = five_milestones()
+  whole = Promise { ..five.auth.promise, wording: "Passwords and single sign-on." }
+  five.auth = changed(five.ann, five.auth, whole)
+  five.bo.client.send(accepting(five.app, five.auth))
+  meg = borrow_from(five.bo)
+  five.auth = changed(five.ann, five.auth, Promise { ..whole, wording: "Passwords." })
+  meg.client.send(accepting(five.app, five.auth))
+  (five, meg)
+}
+
+// The caption, month and wording on one side of the only comparison that a question has.
+fn side_of(tab: BrowserTab, side: Str) -> List<Text> {
+  tab.texts(css(".dependency .{side} :is(figcaption, .month, .wording)"))
+}
+
+test "a returning lead sees what they had accepted, beside what was accepted since" with test_tabs {
+  play(() => {
+    (Five { bo, app, .. }, _) = cut_while_away()
+    hand_over(bo.team_id, bo.id)
+    tab = bo.client.open_tab(each("/inbox", "/milestones/{app.id}"))
+    expect tab.texts(css(".trouble")) == ["meg accepted Auth, but no longer leads Mobile."]
+    expect side_of(tab, "was")
+      == ["bo accepted, Mar 1, 2027", "April 2027", "Passwords and single sign-on."]
+    expect side_of(tab, "now") == ["Promised now", "April 2027", "Passwords."]
+    expect tab.texts(css(".dependency del")) == ["and single sign-on"]
+    expect shaky() == ["App: bo", "Launch: bo"]
+    tab.click("Accept Auth as it stands")
+    expect shaky().is_empty() and side_of(tab, "was").is_empty()
+  })
+}
+
+test "a new lead sees just the promise that stands" with test_tabs {
+  play(() => {
+    ((Five { bo, .. }, _), (dee, dee_id)) = (cut_while_away(), invited("dee"))
+    hand_over(bo.team_id, dee_id)
+    tab = dee.open_tab("/inbox")
+    expect tab.is_visible("April 2027: Passwords.") and side_of(tab, "was").is_empty()
+  })
+}
+
+test "a returning lead sees what they had accepted of a reliance that was dropped" with test_tabs {
+  play(() => {
+    ((Five { ann, bo, auth, app, .. }, _), (client, id)) = (cut_while_away(), invited("dee"))
+    hand_over(bo.team_id, id)
+    in_may = moved(ann, auth, "2027-05")
+    client.send(accepting(app, in_may))
+    stop_relying(Lead { client, id, team_id: bo.team_id }, app, in_may)
+    hand_over(bo.team_id, bo.id)
+    tab = bo.client.open_tab(each("/inbox", "/milestones/{app.id}"))
+    expect tab.texts(css(".trouble")) == ["dee dropped Auth while bo wasn't leading Mobile."]
+    expect side_of(tab, "was")
+      == ["bo accepted, Mar 1, 2027", "April 2027", "Passwords and single sign-on."]
+    expect side_of(tab, "now") == ["Promised now", "May 2027 1 month later", "Passwords."]
   })
 }
