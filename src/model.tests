@@ -55,6 +55,7 @@ pub data Model {
   drops: Map<Pair, Drop> = Map(),    // How each reliance was last dropped.
 
   disputes: Map<(Text, Pair), Dispute> = Map(),  // by whoever raised each
+  last_accepted: Map<(Text, Pair), Promise> = Map(),  // by whoever accepted each
 
   // What each lead relied on when they lost a team, and hasn't let go of since.
   had: List<(Text, Pair)> = [],
@@ -128,6 +129,15 @@ fn Model.replies_owed(self, pair: Pair) -> (Bool, Bool) {
 pub fn Model.answerer(self, pair: Pair) -> Text? {
   if not @is_in_question(pair) { return none }
   @lead_of(if @replies_owed(pair) == (false, false) { pair.0 } else { pair.1 })
+}
+
+// Whose acceptance is shown beside the promise that stands, and of what. It's the lead's own last one
+// if that differs, and otherwise the last that anyone gave, if that does.
+pub fn Model.compared_with(self, pair: Pair) -> (Text, Promise)? {
+  (lead, standing) = (@lead_of(pair.0), @milestones[pair.1].promise)
+  if @last_accepted.get((lead, pair)) is some(own) and own != standing { return (lead, own) }
+  latest = @reliances.get(pair) else @drops[pair].reliance
+  if latest.accepted != standing { (latest.accepted_by, latest.accepted) } else { none }
 }
 
 // What Accept all covers: the questions that wait for the lead's acceptance, because a promise has
@@ -282,9 +292,9 @@ fn Model.apply(edit self, step: Int, actor: Str, action: Action) {
     :revise(milestone, promise) =>
       @change(milestone, Milestone { ..@milestones[milestone], promise })
     :set_stage(milestone, stage) => @set_stage(step, milestone, stage, actor)
-    :rely(pair, seen) | :accept(pair, seen) => @reliances[pair] = Reliance {
-      accepted: seen,
-      accepted_by: actor,
+    :rely(pair, seen) | :accept(pair, seen) => {
+      @reliances[pair] = Reliance { accepted: seen, accepted_by: actor }
+      @last_accepted[(actor, pair)] = seen
     }
     :accept_all(_, seen) => {
       for (pair, promise) in seen { @apply(step, actor, :accept(pair, promise)) }

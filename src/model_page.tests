@@ -2,9 +2,10 @@
 import random
 import test_tabs { BrowserTab, css }
 import server/scenarios
+import ../share/promise { month_text }
 import ./account { signed_in }
 import ./main { play }
-import ./model { manager }
+import ./model { Pair, manager }
 import ./model_runs { Run }
 
 with scenarios, test_tabs
@@ -54,4 +55,50 @@ fn check_own_screen(tab: BrowserTab, run: Run, place: Int) {
   verdict = tab.texts(css(".verdict"))[0].lower_ascii()
   expect verdict.starts_with(run.model.standing(place).name)
   expect run.model.awaited(place).all(lead => verdict.contains(lead))
+}
+
+test "each reliance shows the old promise that the model gives it, under whoever accepted that" {
+  set_time_limit(5m)
+  play(() => {
+    var run = Run(), rng = random.new(each(1, 2, 3))
+    while run.ids.size < 3 { run.take_lending_step(edit rng) }
+    for _ in 0..25 {
+      for _ in 0..4 { run.take_lending_step(edit rng) }
+      (model, lead) = (run.model, run.model.lead_of(0))
+      if not model.can_sign_in(lead) { continue }
+      pairs = (model.pairs() + model.dropped_pairs()).filter(pair => pair.0 == 0)
+      tab = signed_in(lead).open_tab("/milestones/{run.ids[0]}")
+      for pair in pairs {
+        check_old_promise(tab, run, pair, card_with([run.ids[pair.1]]))
+      }
+
+      tab.visit("/inbox")
+      for pair in pairs.filter(it => model.is_in_question(it)) {
+        check_old_promise(tab, run, pair, card_with([run.ids[0], run.ids[pair.1]]))
+      }
+
+      tab.close()
+    }
+  })
+}
+
+// Selects the card whose heading has links to these milestones, in this order.
+fn card_with(ids: [Text]) -> Text {
+  "article:has(h3 {ids.map(id => "a[href='/milestones/{id}']").join(" ~ ")})"
+}
+
+fn check_old_promise(tab: BrowserTab, run: Run, pair: Pair, card: Str) {
+  expect tab.count(css(card)) == 1
+  shown = tab.texts(css("{card} .was > *"))
+  (name, old_promise) = run.model.compared_with(pair) else {
+    expect shown.is_empty()
+    return
+  }
+
+  expect shown == [
+    "{name} accepted, Mar 1, 2027",
+    month_text(old_promise.month),
+    old_promise.title,
+    old_promise.wording,
+  ]
 }

@@ -186,6 +186,18 @@ fn draw_borrowing(edit rng: Rng, model: Model) -> Action {
   }
 }
 
+// This has each of those leads accept a promise that keeps changing.
+fn draw_lending(edit rng: Rng, model: Model) -> Action {
+  if model.milestones.size < 3 { return draw_action(edit rng, model) }
+  pair: Pair = (0, 1 + rng.below(2))
+  match rng.below(8) {
+    0 => :revise(pair.1, draw_promise(edit rng, model))
+    1..=2 => :rely(pair, model.milestones[pair.1].promise)
+    3 => :hand_over(model.milestones[0].team, pick(edit rng, names))
+    else => draw_borrowing(edit rng, model)
+  }
+}
+
 // This keeps to the reliances on the first milestone, which is usually delivered.
 fn draw_disputing(edit rng: Rng, model: Model) -> Action {
   if model.milestones.size < 3 { return draw_action(edit rng, model) }
@@ -303,6 +315,11 @@ pub fn Run.take_drawn_step(edit self, edit rng: Rng) {
 pub fn Run.take_disputing_step(edit self, edit rng: Rng) {
   action = draw_disputing(edit rng, @model)
   @act_as_someone(edit rng, action)
+}
+
+pub fn Run.take_lending_step(edit self, edit rng: Rng) {
+  action = draw_lending(edit rng, @model)
+  @act(@model.entitled_to(action), action)
 }
 
 // That's usually whoever is entitled to.
