@@ -18,6 +18,7 @@
 
 ### Promises
 - An acceptance covers only the wording and month that the lead saw.
+- A promise that's shown as accepted by someone is one that they really accepted.
 - Nobody can accept for a lead, or object, dispute or reply in their name.
 - Accept all never adds or drops a reliance, and never ends a standing objection or a dispute. Its
   message never counts an acceptance that wasn't saved.
@@ -57,13 +58,15 @@
 - A promise that's changed back is covered by its old acceptance. Whoever accepted the version in
   between is asked again.
 - A new lead is asked about each promise that their team relies on. A returning lead's own
-  acceptances count again, unless another lead has replaced them, and they then see what that lead
-  accepted. A disabled lead's acceptances count until their team is handed over.
+  acceptances count again, unless another lead has replaced them. A disabled lead's acceptances count
+  until their team is handed over.
+- A question shows the promise as it stands, beside the one that the milestone's lead last accepted
+  for it if they differ, however many have led the team since. Failing that, it's beside the one that
+  anyone accepted last, if that differs. Everyone who sees the question sees the same two.
 - If someone else has dropped a reliance that a lead had when they lost their team, it's that lead's
   question whenever they have the team and the milestone is planned. That includes a reliance of a
   milestone that they left finished. They can't object to it, and it doesn't count towards loops.
-- That question shows who dropped the reliance last, and the promise as it stands, beside the one
-  that was last accepted if they differ. A change to that promise asks the lead afresh.
+- That question shows who dropped the reliance last. A change to the promise asks the lead afresh.
 - The lead answers it by relying on the promise again, or by agreeing to drop it, and either adds a
   line of history. One lead's agreement doesn't answer for another who had the same reliance.
 - What others delivered or withdrew while a lead was away stays so. The one mail at their return

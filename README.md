@@ -1,6 +1,6 @@
 # Roadmap of Promises
 
-A roadmap built from what teams have promised one another. A lead promises a milestone for a month, and accepts the promises that it relies on. When one of those changes, they see the old and the new side by side, and everything further along is shaky until they've answered. They can accept, object, move their own month or stop relying on it. Accept all, in the inbox, answers in one press those that only need accepting. A milestone that misses its month is shaky until its lead delivers, moves or withdraws it, and a lead who hasn't received a delivery can dispute it. A lead who gets their team back is asked about each reliance that someone else dropped meanwhile, and told what was delivered or withdrawn. Managers see what's firm, and whose answer the rest is waiting for.
+A roadmap built from what teams have promised one another. A lead promises a milestone for a month, and accepts the promises that it relies on. When one of those changes, they see the old and the new side by side, and everything further along is shaky until they've answered. They can accept, object, move their own month or stop relying on it. Accept all, in the inbox, answers in one press those that only need accepting. A milestone that misses its month is shaky until its lead delivers, moves or withdraws it, and a lead who hasn't received a delivery can dispute it. A lead who gets their team back sees what has changed since they last accepted each promise, is asked about each reliance that someone else dropped meanwhile, and told what was delivered or withdrawn. Managers see what's firm, and whose answer the rest is waiting for.
 
 ## Starting it
 
@@ -69,6 +69,7 @@ Of what the server sends to the screens, given that the saved roadmap has no loo
 - A planned milestone is waiting for someone exactly when it's shaky. Who that is, is only tested.
 - All that is proved for the board, the status table, the inbox's questions, and a milestone and what it relies on, on its own screen. The other lists use the same proved function, and have no claim of their own.
 - The board is sent every milestone, and the status table every planned one. A planned milestone's screen is sent all its reliances, and the dropped ones that its lead has to answer. Each comes with the promise that was last accepted and the one that stands now.
+- If a reliance there or in the inbox also comes with its lead's own earlier acceptance, the milestone's history has a line in which that lead accepted that promise. That it's sent whenever it should be, that it's their last, and the name and date above it, are only tested.
 
 ## What's checked as it runs
 

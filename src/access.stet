@@ -2,8 +2,9 @@
 // test the user themselves. What's only for managers takes a `Staff` in place of a `User`.
 import calls
 import server/backend { Staff, Tx, User }
+import ./brief
 import ./firmness { Plans }
-import ./state { Event, Milestone, State, Team, UserName }
+import ./state { Acceptance, Event, Milestone, State, Team, UserName }
 
 // ## What's for everyone who is signed in
 // They may read the whole roadmap, so having a User is enough.
@@ -23,6 +24,22 @@ pub fn all_reliances(db: State, _user: User) -> List<(Text, Text)> { db.reliance
 
 pub fn history(db: State, _user: User, milestone_id: Str) -> Map<(Text, Text), Event> {
   db.history.all().under(milestone_id).to_map()
+}
+
+// What one lead last accepted for a reliance, even if another lead has replaced that since.
+pub fn last_acceptance(
+  db: State,
+  _user: User,
+  id: Str,
+  lead_id: Str,
+  relied_id: Str,
+) -> Acceptance? {
+  claim if result is some(it) { brief.has_accepted(db, lead_id, id, relied_id, it.promise) }
+
+  lines = db.history.all_with_key(it => it.acceptances, (id, lead_id, relied_id)).keys()
+  event = db.history.get(try lines.last()) else panic("it's just been listed")
+  :accepted(_, promise) = event.deed else panic("the index has only acceptances")
+  Acceptance { promise, lead_id, at: event.at }
 }
 
 // ## What's only for managers

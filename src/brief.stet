@@ -1,5 +1,6 @@
 // What "firm" means, in terms of the saved rows. Claims use this, and it calls none of the code.
 import time { YearMonth }
+import ../share/promise { Promise }
 import ./loops { has_no_loop, is_stuck, relies }
 import ./state { State }
 
@@ -64,6 +65,28 @@ pub spec fn awaits_acceptance(db: State, id: Text, relied_id: Text) -> Bool {
     and (accepted.promise != relied.promise
       or db.teams.row(own.team_id)?.lead_id != accepted.lead_id)
     and not has_standing_objection(db, id, relied_id)
+}
+
+// The milestone's history says that this person accepted this promise for it.
+pub spec fn has_accepted(
+  db: State,
+  person_id: Text,
+  id: Text,
+  relied_id: Text,
+  promise: Promise,
+) -> Bool {
+  any line_id: Text {
+    db.history.row((id, line_id)) is some(event)
+      and event.person_id == person_id
+      and event.deed == :accepted(relied_id, promise)
+  }
+}
+
+// The same, of whoever leads it now.
+pub spec fn lead_has_accepted(db: State, id: Text, relied_id: Text, promise: Promise) -> Bool {
+  db.milestones.row(id) is some(own)
+    and db.teams.row(own.team_id) is some(team)
+    and has_accepted(db, team.lead_id, id, relied_id, promise)
 }
 
 pub spec fn is_overdue(db: State, this_month: YearMonth, id: Text) -> Bool {

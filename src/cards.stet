@@ -4,9 +4,9 @@ import server/backend { User }
 import ../share/promise { Promise, current_month }
 import ./access
 import ./brief
-import ./firmness { Plan }
+import ./firmness { Plan, Plans }
 import ./loops { has_no_loop }
-import ./state { State }
+import ./state { Acceptance, State }
 import ./survey { Survey }
 
 pub type Standing = shaky | firm | delivered | withdrawn
@@ -29,19 +29,51 @@ pub type Reading {
   pub readonly survey: Survey,
   names: Map<Text, state.UserName>,
   own_team_ids: List<Text>,
+  pub readonly replaced: Replaced,
   pub readonly db: ProofOnly<State>,  // The rows that were read.
 }
   claim firmness.are_loaded(@db, @survey.plans)
+  claim were_accepted(@db, @replaced)
+
+// What each returning lead had last accepted, where another lead has accepted since. The key is a
+// reliance's.
+pub type Replaced = Map<(Text, Text), Acceptance>
 
 pub fn Reading.new(db: State, user: User, now: Moment) -> Reading {
   claim identical(result.db, db) and result.survey.this_month == current_month(now)
 
+  plans = access.plans(db, user)
+  replaced = replaced_acceptances(db, user, plans)
   Reading {
-    survey: Survey(access.plans(db, user), current_month(now)),
+    survey: Survey(plans, current_month(now)),
+    replaced,
     names: access.names(db, user),
     own_team_ids: access.own_team_ids(db, user),
     db: proof_only(db),
   }
+}
+
+fn replaced_acceptances(db: State, user: User, plans: Plans) -> Replaced {
+  proved require firmness.are_loaded(db, plans)
+  claim were_accepted(db, result)
+
+  var replaced = Replaced()
+  for id, plan in plans {
+    invariant were_accepted(db, replaced)
+
+    for relied_id in plan.accepted_by_others() {
+      invariant were_accepted(db, replaced)
+
+      own = access.last_acceptance(db, user, id, plan.team.lead_id, relied_id) else continue
+      replaced[(id, relied_id)] = own
+    }
+  }
+
+  replaced
+}
+
+spec fn were_accepted(db: State, replaced: Replaced) -> Bool {
+  every key, own in replaced { brief.lead_has_accepted(db, key.0, key.1, own.promise) }
 }
 
 pub fn Reading.name_of(self, person_id: Str) -> Text { @names[person_id] }

@@ -8,6 +8,7 @@ import ./state { State }
 import ./survey { Question, Turn }
 
 pub data Remark { lead: Text, text: Text }
+pub data OwnAcceptance { promise: Promise, at: Moment }
 pub data Dispute { raised: Remark, reply: Remark? }
 
 // `lead` is the name of whoever has to answer.
@@ -28,6 +29,10 @@ pub data Dependency {
   accepted: Promise,
   accepted_by: Text,
   accepted_at: Moment,
+
+  // What the lead who relies last accepted, if another lead has accepted since and it isn't the
+  // promise that stands.
+  own_acceptance: OwnAcceptance?,
   note: Text,  // Why the promise last changed.
   question: OpenQuestion?,
   dispute: Dispute?,  // That of the lead who relies, even if it isn't the question now.
@@ -54,13 +59,22 @@ pub fn Dependency.new(reading: Reading, id: Str, relied_id: Str) -> Dependency {
     accepted: accepted.promise,
     accepted_by: reading.name_of(accepted.lead_id),
     accepted_at: accepted.at,
+    own_acceptance: own_acceptance(reading, id, relied_id),
     note: relied.milestone.note,
     question: asked.map(question => OpenQuestion(reading, question)),
     dispute: (plan.reliance_on(relied_id)?.dispute).map(dispute => Dispute(reading, dispute)),
   }
 }
 
-// The old promise that it shows is the one that was accepted, and both of its cards are true.
+fn own_acceptance(reading: Reading, id: Str, relied_id: Str) -> OwnAcceptance? {
+  claim if result is some(own) { brief.lead_has_accepted(reading.db, id, relied_id, own.promise) }
+
+  own = try reading.replaced.get((id, relied_id))
+  if own.promise == reading.survey.plans[relied_id].milestone.promise { return none }
+  OwnAcceptance { promise: own.promise, at: own.at }
+}
+
+// Each old promise that it shows is one that was accepted, and both of its cards are true.
 pub spec fn is_true(db: State, this_month: YearMonth, shown: Dependency) -> Bool {
   (id, relied_id) = (shown.relying.id, shown.relied.id)
   accepted = if brief.is_dropped(db, id, relied_id) {
@@ -70,6 +84,9 @@ pub spec fn is_true(db: State, this_month: YearMonth, shown: Dependency) -> Bool
   }
 
   accepted?.promise == shown.accepted
+    and (if shown.own_acceptance is some(own) {
+      brief.lead_has_accepted(db, id, relied_id, own.promise)
+    })
     and cards.is_true(db, this_month, shown.relying)
     and cards.is_true(db, this_month, shown.relied)
 }

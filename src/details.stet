@@ -75,7 +75,7 @@ fn dependencies_of(reading: Reading, id: Str) -> List<Dependency> {
   }
 
   reliances = reading.survey.plans[id].reliances
-  all_shown = reliances.map(it => Dependency(reading, id, it.relied_id))
+  all_shown = dependencies_on(reading, id, reliances.map(it => copy it.relied_id))
   prove every i, it in reliances { all_shown[i].relied.id == it.relied_id }
   all_shown
 }
@@ -84,8 +84,20 @@ fn dropped_by_others(reading: Reading, id: Str) -> List<Dependency> {
   claim shows_what_was_dropped(reading.db, reading.survey.this_month, id, result)
 
   dropped = reading.survey.plans[id].dropped
-  all_shown = dropped.map(it => Dependency(reading, id, it.relied_id))
+  all_shown = dependencies_on(reading, id, dropped.map(it => copy it.relied_id))
   prove every i, it in dropped { all_shown[i].relied.id == it.relied_id }
+  all_shown
+}
+
+fn dependencies_on(reading: Reading, id: Str, relied_ids: [Text]) -> List<Dependency> {
+  claim result.size == relied_ids.size
+  claim every i, shown in result { shown.relied.id == relied_ids[i] }
+  claim every shown in result {
+    shown.relying.id == id and dependencies.is_true(reading.db, reading.survey.this_month, shown)
+  }
+
+  var all_shown = List<Dependency>()
+  for relied_id in relied_ids { all_shown.push(Dependency(reading, id, relied_id)) }
   all_shown
 }
 

@@ -230,6 +230,18 @@ test "a returning lead sees what they had accepted, beside what was accepted sin
   })
 }
 
+test "what a lead accepted outlasts a restart, and a second absence without an answer"
+    with test_tabs {
+  play(() => {
+    (Five { bo, .. }, meg) = cut_while_away()
+    for id in [copy bo.id, copy meg.id, copy bo.id] { hand_over(bo.team_id, id) }
+    kill()
+    start([])
+    expect side_of(bo.client.open_tab("/inbox"), "was")
+      == ["bo accepted, Mar 1, 2027", "April 2027", "Passwords and single sign-on."]
+  })
+}
+
 test "a new lead sees just the promise that stands" with test_tabs {
   play(() => {
     ((Five { bo, .. }, _), (dee, dee_id)) = (cut_while_away(), invited("dee"))

@@ -54,7 +54,7 @@ pub data Model {
   asked_in: Map<Pair, Int> = Map(),  // The step that last asked a lead about each reliance.
   drops: Map<Pair, Drop> = Map(),    // How each reliance was last dropped.
 
-  disputes: Map<(Text, Pair), Dispute> = Map(),  // by whoever raised each
+  disputes: Map<(Text, Pair), Dispute> = Map(),       // by whoever raised each
   last_accepted: Map<(Text, Pair), Promise> = Map(),  // by whoever accepted each
 
   // What each lead relied on when they lost a team, and hasn't let go of since.
@@ -131,8 +131,8 @@ pub fn Model.answerer(self, pair: Pair) -> Text? {
   @lead_of(if @replies_owed(pair) == (false, false) { pair.0 } else { pair.1 })
 }
 
-// Whose acceptance is shown beside the promise that stands, and of what. It's the lead's own last one
-// if that differs, and otherwise the last that anyone gave, if that does.
+// Whose acceptance is shown beside the promise that stands, and of what. It's the lead's own last
+// one if that differs, and otherwise the last that anyone gave, if that does.
 pub fn Model.compared_with(self, pair: Pair) -> (Text, Promise)? {
   (lead, standing) = (@lead_of(pair.0), @milestones[pair.1].promise)
   if @last_accepted.get((lead, pair)) is some(own) and own != standing { return (lead, own) }

@@ -544,6 +544,9 @@ fn Run.check_reliance(self, shown: Dependency, pair: Pair) {
   reliance = @model.reliances.get(pair) else @model.drops[pair].reliance
   question = shown.question else panic("it's listed as a question")
   expect (shown.accepted, shown.accepted_by) == (reliance.accepted, reliance.accepted_by)
+  compared = @model.compared_with(pair)
+  expect shown.own_acceptance.map(it => (copy shown.relying.lead, copy it.promise))
+    == if compared?.0 == reliance.accepted_by { none } else { compared }
   is_dropped = @model.dropped_pairs().has(pair)
   expect question.dropped_by == if is_dropped { @model.drops.get(pair)?.dropped_by } else { none }
   expect question.lead == @model.answerer(pair)

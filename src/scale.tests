@@ -109,6 +109,19 @@ fn take_each_turn(saved: State) {
   disputes.confirm_receipt(edit db, edit tx, id, relied_id, revision)
 }
 
+test "every request is answered in time when a returning lead had accepted other promises" {
+  set_time_limit(5m)
+  var db = large_roadmap(each(Shape.needs_all, :dense), accepted_by: "bo")
+  for (id, relied_id) in db.reliances.all().keys() {
+    deed = state.Deed.accepted(relied_id, promise_of("More", "2027-04"))
+    db.history.put((id, relied_id), state.Event { person_id: "ann", at: Moment.epoch(), deed })
+  }
+
+  shown = details.get(fake_user("ann"), db, Moment.epoch(), id_of(0)).relies_on
+  expect shown.all(it => it.own_acceptance?.promise.title == "More")
+  for request in Request.all { make_in_time(db, request) }
+}
+
 test "a team can be handed back when all its milestones were delivered meanwhile" {
   var db = large_roadmap(:chain, accepted_by: "ann"), tx = fake_tx("ann", Moment.epoch())
   db.note_departure(edit tx, "all", "cy")

@@ -94,10 +94,20 @@ pub type State {
   pub ended_months: store.Table<Text, YearMonth> = store.Table(),
 
   // By the milestone's id and then the event's, which sorts them by time.
-  pub history: store.Table<(Text, Text), Event> = store.Table(),
+  pub history: store.Table<(Text, Text), Event, store.InMemory, HistoryIndexes> = store.Table(),
 }
 
 pub State is store.Tables
+
+// By the id of the milestone that relies, the lead's, and that of the one that it relies on.
+pub data HistoryIndexes { acceptances: store.Index<(Text, Text, Text)> }
+
+pub HistoryIndexes is store.Indexes<(Text, Text), Event> {
+  fn add_keys(edit self, key: (Text, Text), event: Event) {
+    :accepted(relied_id, _) = event.deed else return
+    @acceptances.add((key.0, event.person_id, relied_id))
+  }
+}
 
 pub const database = saved_state.Database<State>.new()
 

@@ -11,6 +11,7 @@ import ./standing { StandingBadge, is_too_late }
 // `names_both` is for a screen that isn't about the milestone that relies.
 pub view DependencyCard(dependency: Dependency, names_both: Bool = false) {
   live relied = dependency.relied
+  live latest_acceptance = acceptance(dependency.accepted_by, dependency.accepted_at)
 
   <article class="card stack dependency" class.in-question={dependency.question is not none}>
     <header class="row">
@@ -30,13 +31,19 @@ pub view DependencyCard(dependency: Dependency, names_both: Bool = false) {
       if @relied.is_disputed { <span class="badge danger">"Disputed"</span> }
     </header>
     if dependency.question is not none { <p class="trouble">{describe(dependency)}</p> }
-    if dependency.accepted == @relied.promise {
+    (was, was_label) = if dependency.own_acceptance is some(own) {
+      (own.promise, acceptance(dependency.relying.lead, own.at))
+    } else {
+      (dependency.accepted, @latest_acceptance)
+    }
+
+    if was == @relied.promise {
       <p><b>"{month_text(@relied.promise.month)}: "</b>{@relied.promise.wording}</p>
     } else {
       <Comparison
-        was={dependency.accepted}
+        was={was}
         now={@relied.promise}
-        was_label={acceptance(dependency)}
+        was_label={was_label}
         now_label={
           if @relied.standing == :withdrawn { "When it was withdrawn" } else { "Promised now" }
         }
@@ -45,7 +52,7 @@ pub view DependencyCard(dependency: Dependency, names_both: Bool = false) {
     }
     <Exchange dependency={dependency}/>
     <div class="row answers">
-      if dependency.question is none { <small class="muted">{acceptance(dependency)}</small> }
+      if dependency.question is none { <small class="muted">{@latest_acceptance}</small> }
       <Awaited dependency={dependency}/>
       <AnswerButtons dependency={dependency}/>
     </div>
@@ -98,9 +105,7 @@ pub view WaitingFor(lead: Str, since: Moment) {
   </span>
 }
 
-fn acceptance(dependency: Dependency) -> Text {
-  "{dependency.accepted_by} accepted, {locale.moment_date(dependency.accepted_at)}"
-}
+fn acceptance(lead: Str, at: Moment) -> Text { "{lead} accepted, {locale.moment_date(at)}" }
 
 pub fn describe(dependency: Dependency) -> Text {
   Dependency { relying, relied, accepted_by, question, .. } = dependency
