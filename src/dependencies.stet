@@ -67,7 +67,9 @@ pub fn Dependency.new(reading: Reading, id: Str, relied_id: Str) -> Dependency {
 }
 
 fn own_acceptance(reading: Reading, id: Str, relied_id: Str) -> OwnAcceptance? {
-  claim if result is some(own) { brief.lead_has_accepted(reading.db, id, relied_id, own.promise) }
+  claim if result is some(own) {
+    brief.lead_has_accepted(reading.db, id, relied_id, own.promise)
+  }
 
   own = try reading.replaced.get((id, relied_id))
   if own.promise == reading.survey.plans[relied_id].milestone.promise { return none }

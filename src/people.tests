@@ -20,9 +20,9 @@ pub fn invited(name: Str, role: Role = :member) -> (TestClient, Text) {
 // Someone who has been mailed an invitation, and hasn't used it.
 pub data Invitee { name: Text, id: Text, code: Text }
 
-pub fn invite_only(name: Str, role: Role = :member) -> Invitee {
+pub fn invite_only(name: Str, role: Role = :member, full_name: Str? = none) -> Invitee {
   (admin, since) = (signed_in("admin"), checkpoint())
-  admin.send(Server.people.invite(name, "{name}@example.com", role))
+  admin.send(Server.people.invite(full_name else name, "{name}@example.com", role))
   Invitee { name, code: mailed_code(name, since), id: id_of(admin, name) }
 }
 
