@@ -49,6 +49,8 @@
   or shaky from further back, can be delivered, any planned one can be withdrawn, and what's
   delivered stays so.
 - A delivered or withdrawn promise can't be changed, but its lead can reopen it.
+- From 360 px up, every question can be read in full, and a milestone's screen and its dialogs don't
+  scroll sideways. A long word is broken to fit, and the bar shortens a long name.
 - A title has up to 60 characters, a team's name 40, and a sentence or a note 300.
 - A title, a sentence, a name, an objection or a reply can't be just invisible characters.
 - A milestone may rely on another of its own team's. Its lead then accepts their own changes too.

@@ -10,7 +10,7 @@ Open http://127.0.0.1:8081 and sign in. Invite the leads under People, and give 
 
 An invitation can't have another person's name, but look-alike names can get through, such as "Bo" with a Cyrillic о or an invisible character. People shows the address behind each name.
 
-    stet test --scripts    # runs the tests, which need Node 22.15 or later, and Python 3
+    stet test --scripts    # runs the tests, which need Node 22.15 or later, Python 3 and Chromium
     stet prove             # proves the claims
     stet accept            # records the saved types, after they change
 
@@ -83,6 +83,7 @@ Of what the server sends to the screens, given that the saved roadmap has no loo
 - That a month's end is mailed once, through restarts, outages and a clock that's wrong. As with any mail, a crash just as the relay takes it can send it twice.
 - That Accept all is stopped whenever a single Accept would be. Drawn runs compare two leads' open inboxes, where one presses Accept all and the other each Accept.
 - That an invitation can't take another person's name.
+- That a milestone's screen, its dialogs, the inbox and Status fit, with the longest names and titles. Chromium measures them at widths from 360 to 1,280 px.
 - The screens, the mail and the accounts, with stale screens, races, lost replies and crashes.
 - The built server, on a chain of 1,000 milestones. The roadmap's queries, a change, a delivery, a handover and a month's end are also held to a limit on their work, on six shapes of 10,000 reliances, standing, dropped or overdue. So is each step of a dispute, on three shapes in which all are disputed, and an Accept all of all 10,000.
 

@@ -7,10 +7,17 @@ main.flow:has(> .full-width) { max-width: none }
 @media (min-width: 64rem) { .shell > header { padding-inline: 2.5rem } }
 @media (40rem < width < 60rem) { .brand span { display: none } }
 .shell nav .badge { border-radius: 1rem; background: var(--destructive-fill); color: var(--destructive-foreground) }
-.person { display: inline-flex; align-items: center; gap: .5rem; color: inherit; text-decoration: none }
+.shell > header > .row { flex: 0 1 auto; flex-wrap: nowrap; min-width: 0 }
+.person { display: inline-flex; min-width: 0; align-items: center; gap: .5rem; color: inherit; text-decoration: none }
+.person .wide-only { max-width: 14vw; overflow: hidden; text-overflow: ellipsis; white-space: nowrap }
 dialog.roomy { width: 38rem }
 dialog form > p { margin-block: 0 }
 .short-form { max-width: 30rem }
+
+/* A title or a name may be long and have no spaces, and rows and options would keep to one line. */
+h1, h2, h3, p, li, [role=option], .toast-list { overflow-wrap: anywhere }
+.list li > div > *, [role=option] { white-space: normal }
+[role=option] { flex-wrap: wrap; row-gap: 0 }
 
 /* Signing in */
 .lobby { padding-top: 10vh }

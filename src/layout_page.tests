@@ -102,7 +102,7 @@ const boxes = "html, dialog, :is(h1, h2, h3, p, li, small, figure, article, [rol
 
 // The widths are a phone's, and those at which the bar and then History have least room.
 fn check_widths(tab: BrowserTab, place: Str) {
-  for width in [360, 641, 1024, 1280] {
+  for width in [360, 769, 1024, 1280] {
     tab.resize(width, 800)
     expect (place, width, tab.overflows_horizontally(css(boxes))) == (place, width, false)
   }
@@ -140,8 +140,9 @@ fn longest(start: Str, word: Str, size: Int) -> Text {
   "{"{start}{word.repeat(size)}".first_bytes(size - 1)}W"
 }
 
+// A manager's bar has the most in it.
 fn long_lead(name: Str, word: Str) -> Lead {
-  invitee = invite_only(name, full_name: longest(name, word, 100))
+  invitee = invite_only(name, :manager, full_name: longest(name, word, 100))
   details = TeamDetails { name: longest(name, word, 40), lead_id: invitee.id }
   team_id = signed_in("admin").send(Server.teams.add(details))
   Lead { client: invitee.join(), id: invitee.id, team_id }

@@ -74,7 +74,7 @@ pub view Shell(children: view()) in Layout {
     <main class="flow">children()</main>
   </div>
   <dialog.ConfirmDialog/>
-  <toasts.ToastList/>
+  <toasts.ToastList class="toast-list"/>
   <tooltips.Tooltips/>
 }
 
