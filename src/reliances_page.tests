@@ -1,7 +1,8 @@
-import test_tabs { css }
+import test_tabs { BrowserTab, css }
 import server/scenarios { becomes_true, wait }
 import ./main { play }
 import ./milestones { moved, promised, set_stage_of }
+import ./offers { Five, five_milestones }
 import ./reliances { Chain, firm_chain }
 import ./roadmap { shaky }
 import ./teams { hand_over }
@@ -104,5 +105,48 @@ test "a reliance isn't dropped for a withdrawal that has since been undone" {
     tab.click("We don't need it")
     _ = moved(ann, api, "2027-12")
     expect shaky() == ["App: bo", "Launch: bo"]
+  })
+}
+
+// ## Warnings of lost text
+
+fn warns_of_lost_text(tab: BrowserTab) -> Bool {
+  tab.has_text(css("body"), "your text may not have been saved")
+}
+
+type Picking = click | tap | enter
+
+fn pick_auth(tab: BrowserTab, picking: Picking) {
+  match picking {
+    :click => tab.click(css("[role=option] span", text: "Auth"))
+    :tap => tab.tap(css("[role=option] span", text: "Auth"))
+    :enter => tab.press_in("Search the milestones", "enter")
+  }
+}
+
+test "searching for a promise and picking it gives no warning" {
+  play(() => {
+    Five { cy, launch, .. } = five_milestones()
+    tab = cy.client.open_tab("/milestones/{launch.id}")
+    tab.click("Rely on a promise")
+    tab.type("Search the milestones", "auth")
+    pick_auth(tab, each(Picking.click, :tap, :enter))
+    expect not warns_of_lost_text(tab)
+    tab.click("Accept and rely on it")
+    wait(20s)
+    expect not warns_of_lost_text(tab) and tab.texts(css("#relies-on h3")) == ["App", "Auth"]
+  })
+}
+
+test "an objection that's lost as its question goes is still quoted in a warning" {
+  play(() => {
+    Chain { ann, bo, api, .. } = firm_chain()
+    in_may = moved(ann, api, "2027-05")
+    tab = bo.client.open_tab("/inbox")
+    tab.click("Object to API")
+    tab.type("What do you need instead?", "April, please.")
+    _ = moved(ann, in_may, "2027-04")
+    expect becomes_true(15s, () => warns_of_lost_text(tab))
+    expect tab.has_text(css("body"), "April, please.")
   })
 }
