@@ -138,6 +138,41 @@ test "searching for a promise and picking it gives no warning" {
   })
 }
 
+type Leaving = accept | cancel | escape | escape_unpicked | reload | withdraw
+
+test "a search never gives a warning, however it's used and left" {
+  set_time_limit(5m)
+  play(() => {
+    Five { ann, cy, auth, launch, .. } = five_milestones()
+    tab = cy.client.open_tab("/milestones/{launch.id}")
+    tab.click("Rely on a promise")
+    tab.type("Search the milestones", "auth")
+    picking = Picking.all[each(0..3)]
+    pick_auth(tab, picking)
+    tab.click("Back")
+    expect not warns_of_lost_text(tab) and tab.value("Search the milestones") == "auth"
+    expect tab.is_focused("Search the milestones")
+
+    tab.type("Search the milestones", "platform auth")
+    leaving = Leaving.all[each(0..6)]
+    if leaving is not :cancel | :escape_unpicked { pick_auth(tab, picking) }
+    match leaving {
+      :accept => tab.click("Accept and rely on it")
+      :cancel => tab.click("Cancel")
+      :escape | :escape_unpicked => tab.press("escape")
+      :reload => tab.reload()
+      :withdraw => set_stage_of(ann, auth, :withdrawn)
+    }
+
+    wait(20s)
+    expect not warns_of_lost_text(tab)
+    if tab.count(css("dialog")) == 0 {
+      tab.click("Rely on a promise")
+      expect tab.value("Search the milestones") == ""
+    }
+  })
+}
+
 test "an objection that's lost as its question goes is still quoted in a warning" {
   play(() => {
     Chain { ann, bo, api, .. } = firm_chain()
