@@ -78,6 +78,7 @@
   that news.
 - Delivering or reopening a milestone is a change for objections, waits and mail, so whoever then
   has a question about it is asked afresh. It doesn't undo an acceptance.
+- Picking from Rely's search, or closing it, gives no warning of lost text. A reload forgets it.
 - A reason is refused unless it comes with a change. A changed promise is shown with the reason for
   its latest change only, and its history has the others.
 - A delivered or withdrawn milestone relies on nothing. Reopening it brings its reliances back, so

@@ -24,7 +24,8 @@ pub view RelyDialog(own: Card, on.close) {
     if @chosen is [offered] {
       <Offer own={own} offered={offered} on.back={@chosen_id = none} on.accept={on.close()}/>
     } else {
-      <div class="stack">
+      // A form that saves nothing is known for a search, so its text isn't taken for unsaved work.
+      <form class="stack" role="search" data-never-store="" on.submit={}>
         <Combobox
           aria-label="Search the milestones"
           placeholder="Search by title, team or wording"
@@ -43,8 +44,10 @@ pub view RelyDialog(own: Card, on.close) {
         if @candidates is some([]) {
           <p class="muted">"There's no other milestone that it could rely on."</p>
         }
-        <div class="row"><button class="end" on.click={on.close()}>"Cancel"</button></div>
-      </div>
+        <div class="row">
+          <button type="button" class="end" on.click={on.close()}>"Cancel"</button>
+        </div>
+      </form>
     }
   </dialog.Dialog>
 }
