@@ -1,11 +1,17 @@
 import test_tabs { css }
-import server/scenarios { becomes_true, wait }
-import ./disputes { disputed_chain }
+import server/scenarios { becomes_true, checkpoint, wait }
+import ./details
+import ./disputes { disputed_chain, disputing }
+import ./handovers { borrow_from }
 import ./main { play }
 import ./milestones { reworded, set_stage_of }
+import ./offers { Five, authors_of, five_milestones }
 import ./overdue { summer_chain }
-import ./reliances { Chain }
+import ./people { invited }
+import ./reliances { Chain, stop_relying }
 import ./roadmap { shaky }
+import ./teams { hand_over }
+import ./inbox
 
 with scenarios, test_tabs
 
@@ -84,5 +90,64 @@ test "a dispute isn't saved of a delivery that was made again while it was being
     wait(10s)
     tab.click("Send")
     expect shaky().is_empty() and tab.value("What's missing?") == "Refunds fail."
+  })
+}
+
+// ## Disputes that are set aside
+
+// Ann has delivered the API, and Bo has disputed that for App.
+fn disputed_five() -> Five {
+  five = five_milestones()
+  set_stage_of(five.ann, five.api, :delivered)
+  five.bo.client.send(disputing(five.app, five.api))
+  five
+}
+
+test "a lead confirms receipt for a milestone that they've withdrawn" {
+  play(() => {
+    Five { ann, bo, api, app, .. } = disputed_five()
+    set_stage_of(bo, app, :withdrawn)
+    for other in [copy ann.client, invited("meg", :manager).0] {
+      expect not other.open_tab("/milestones/{app.id}").is_visible("Confirm receipt of API")
+    }
+
+    wait(1m)
+    (since, authors) = (checkpoint(), authors_of(app))
+    tab = bo.client.open_tab("/milestones/{app.id}")
+    expect tab.texts(css(".remark, .set-aside")) == [
+      "bo disputes the delivery: Refunds fail.",
+      "That dispute is set aside while App is withdrawn.",
+    ]
+
+    tab.click("Confirm receipt of API")
+    wait(1m)
+    expect tab.count(css(".remark")) == 0 and tab.has_text(css(".verdict"), "Withdrawn.")
+    expect authors_of(app) == ["bo"] + authors and since.outgoing_calls("MAIL").is_empty()
+    tab.click("Reopen")
+    expect shaky().is_empty() and not bo.client.send(Server.details.get(api.id)).card.is_disputed
+  })
+}
+
+test "a lead confirms receipt on the question about a dropped reliance, which stays" {
+  play(() => {
+    Five { ann, bo, api, app, .. } = disputed_five()
+    stop_relying(borrow_from(bo), app, api)
+    hand_over(bo.team_id, bo.id)
+    wait(1m)
+    since = checkpoint()
+    tab = bo.client.open_tab(each("/inbox", "/milestones/{app.id}"))
+    expect tab.texts(css(".remark, .set-aside")) == [
+      "bo disputes the delivery: Refunds fail.",
+      "That dispute is set aside while App doesn't rely on API.",
+    ]
+
+    tab.click("Confirm receipt of API")
+    wait(1m)
+    expect tab.count(css(".remark")) == 0 and shaky() == ["App: bo", "Launch: bo"]
+    expect tab.texts(css(".trouble")) == ["meg dropped API while bo wasn't leading Mobile."]
+    tab.click("Rely again on API")
+    wait(1m)
+    expect shaky().is_empty() and ann.client.send(Server.inbox.count()) == 0
+    expect since.outgoing_calls("MAIL").is_empty()
   })
 }
