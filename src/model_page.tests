@@ -102,3 +102,37 @@ fn check_old_promise(tab: BrowserTab, run: Run, pair: Pair, card: Str) {
     old_promise.wording,
   ]
 }
+
+test "a lead is shown each of their disputes, and whether it's set aside, and can end it" {
+  set_time_limit(5m)
+  play(() => {
+    var run = Run(), rng = random.new(each(1, 2, 3))
+    while run.ids.size < 3 { run.take_disputing_step(edit rng) }
+    for _ in 0..30 {
+      for _ in 0..5 { run.take_disputing_step(edit rng) }
+      for place in 1..=2 { check_disputes(run, (place, 0)) }
+    }
+  })
+}
+
+fn check_disputes(run: Run, pair: Pair) {
+  (model, lead) = (run.model, run.model.lead_of(pair.0))
+  if not model.can_sign_in(lead) or not model.disputes.any((key, _) => key.1 == pair) { return }
+  tab = signed_in(lead).open_tab("/milestones/{run.ids[pair.0]}")
+  check_dispute(tab, run, pair, card_with([run.ids[pair.1]]))
+  if model.is_in_question(pair) {
+    tab.visit("/inbox")
+    check_dispute(tab, run, pair, card_with([run.ids[pair.0], run.ids[pair.1]]))
+  }
+
+  tab.close()
+}
+
+fn check_dispute(tab: BrowserTab, run: Run, pair: Pair, card: Str) {
+  lead = run.model.lead_of(pair.0)
+  has_dispute = run.model.disputes.has((lead, pair))
+  is_set_aside = has_dispute and run.model.counting_dispute(pair) is none
+  expect tab.texts(css("{card} .remark")).has("{lead} disputes the delivery: No.") == has_dispute
+  expect tab.is_visible(css("{card} button", text: "Confirm receipt")) == has_dispute
+  expect tab.texts(css(card)).any(it => it.contains("set aside")) == is_set_aside
+}
