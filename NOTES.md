@@ -30,6 +30,7 @@
 - No milestone becomes delivered while a question about one of its own reliances is open.
 - Only whoever raised a dispute can end it. While they lead the team, its milestone can't be firm,
   or become delivered, on the delivery that they dispute.
+- A lead can end any dispute of theirs from the page, whenever they lead the team.
 - A reliance that a lead had when they lost their team can't go without their answer. Whenever they
   lead that team, its milestone isn't firm until they've given one or the reliance is back.
 - Every shaky milestone is waiting for someone's answer.
@@ -129,6 +130,9 @@
   agree to drop. Accepting isn't confirming. After confirming, they may raise a new one.
 - It counts whenever they lead the team, their milestone is planned and relies on the promise, and
   that is delivered. Otherwise it's set aside. Any other question about that reliance comes first.
+- A milestone's screen shows each dispute of its current lead's that hasn't ended, and says if it's
+  set aside. So does a dropped reliance's question in the inbox. Only that lead has Confirm receipt,
+  which ends just the dispute, and mails nobody.
 - When a dispute comes back to the promiser, they're mailed again, and their wait starts again.
 - Disputing, replying and confirming each add a line to the history of the milestone that relies.
   Each is refused if the promise's milestone has changed since the lead saw it, and a reply also if

@@ -52,7 +52,7 @@ Of Accept all, which is sent a list of questions:
 Of a lead's other actions:
 - Agree to drop is allowed exactly when the lead has that question, and the other milestone is unchanged. It settles just that question, and only for them.
 - A dispute counts as soon as it's raised. When a dispute, an objection or a reply is refused is only tested.
-- Confirm receipt is allowed exactly when the user leads the milestone and raised the dispute, and the other milestone is unchanged. It ends just that dispute. The page doesn't always offer it, as REVIEWS.md says.
+- Confirm receipt is allowed exactly when the user leads the milestone and raised the dispute, and the other milestone is unchanged. It ends just that dispute.
 - A planned milestone's lead is allowed to withdraw it exactly when it's unchanged. Mark delivered also needs none of its own reliances to be in question. Being overdue stops neither. That it's then saved as withdrawn or delivered, and that a refusal names a promise, are only tested.
 - When a lead changes a promise, the one that the server answers with is saved, and so is any reason that they gave. That it's the promise that they typed is only tested.
 
@@ -69,6 +69,7 @@ Of what the server sends to the screens, given that the saved roadmap has no loo
 - A planned milestone is waiting for someone exactly when it's shaky. Who that is, is only tested.
 - All that is proved for the board, the status table, the inbox's questions, and a milestone and what it relies on, on its own screen. The other lists use the same proved function, and have no claim of their own.
 - The board is sent every milestone, and the status table every planned one. A planned milestone's screen is sent all its reliances, and the dropped ones that its lead has to answer. Each comes with the promise that was last accepted and the one that stands now.
+- A milestone's screen is sent a dispute for just the promises that its current lead disputes, even if that's set aside, and a question in the inbox has its own. That it has the right sentence, and that the page offers Confirm receipt with it, are only tested.
 - If a reliance there or in the inbox also comes with its lead's own earlier acceptance, the milestone's history has a line in which that lead accepted that promise. That it's sent whenever it should be, that it's their last, and the name and date above it, are only tested.
 
 ## What's checked as it runs

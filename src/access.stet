@@ -4,7 +4,7 @@ import calls
 import server/backend { Staff, Tx, User }
 import ./brief
 import ./firmness { Plans }
-import ./state { Acceptance, Event, Milestone, State, Team, UserName }
+import ./state { Acceptance, Dispute, Event, Milestone, State, Team, UserName }
 
 // ## What's for everyone who is signed in
 // They may read the whole roadmap, so having a User is enough.
@@ -24,6 +24,16 @@ pub fn all_reliances(db: State, _user: User) -> List<(Text, Text)> { db.reliance
 
 pub fn history(db: State, _user: User, milestone_id: Str) -> Map<(Text, Text), Event> {
   db.history.all().under(milestone_id).to_map()
+}
+
+// One lead's disputes for a milestone, including those that are set aside.
+pub fn disputes(
+  db: State,
+  _user: User,
+  id: Str,
+  lead_id: Str,
+) -> List<((Text, Text, Text), Dispute)> {
+  db.disputes.all().under((id, lead_id)).to_list()
 }
 
 // What one lead last accepted for a reliance, even if another lead has replaced that since.

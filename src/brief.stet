@@ -22,13 +22,18 @@ pub spec fn is_settled(db: State, id: Text, relied_id: Text) -> Bool {
     and not is_disputed(db, id, relied_id)
 }
 
+// Its current lead has a dispute that they haven't ended, whether or not it's set aside.
+pub spec fn has_dispute(db: State, id: Text, relied_id: Text) -> Bool {
+  db.milestones.row(id) is some(own)
+    and db.teams.row(own.team_id) is some(team)
+    and db.disputes.row((id, team.lead_id, relied_id)) is not none
+}
+
 // Its current lead has a dispute that counts.
 pub spec fn is_disputed(db: State, id: Text, relied_id: Text) -> Bool {
   needs(db, id, relied_id)
     and db.milestones.row(relied_id)?.stage == :delivered
-    and db.milestones.row(id) is some(own)
-    and db.teams.row(own.team_id) is some(team)
-    and db.disputes.row((id, team.lead_id, relied_id)) is not none
+    and has_dispute(db, id, relied_id)
 }
 
 // Its lead had the reliance when they lost the team, and it has gone without their answer.

@@ -45,11 +45,12 @@ pub fn Dependency.new(reading: Reading, id: Str, relied_id: Str) -> Dependency {
 
   plan = reading.survey.plans[id]
   relied = reading.survey.plans[relied_id]
-  (accepted, asked) = if plan.reliance_on(relied_id) is some(reliance) {
-    (reliance.accepted, survey.question_about(id, plan, reliance, relied))
+  (accepted, dispute, asked) = if plan.reliance_on(relied_id) is some(reliance) {
+    (reliance.accepted, reliance.dispute, survey.question_about(id, plan, reliance, relied))
   } else {
     dropped = plan.dropped_reliance_on(relied_id) else panic("both ids come from the survey")
-    (dropped.ending.accepted, some(survey.question_about_dropped(id, plan, dropped, relied)))
+    question = survey.question_about_dropped(id, plan, dropped, relied)
+    (dropped.ending.accepted, dropped.dispute, some(question))
   }
 
   Dependency {
@@ -62,7 +63,7 @@ pub fn Dependency.new(reading: Reading, id: Str, relied_id: Str) -> Dependency {
     own_acceptance: own_acceptance(reading, id, relied_id),
     note: relied.milestone.note,
     question: asked.map(question => OpenQuestion(reading, question)),
-    dispute: (plan.reliance_on(relied_id)?.dispute).map(dispute => Dispute(reading, dispute)),
+    dispute: dispute.map(saved => Dispute(reading, saved)),
   }
 }
 
@@ -76,7 +77,8 @@ fn own_acceptance(reading: Reading, id: Str, relied_id: Str) -> OwnAcceptance? {
   OwnAcceptance { promise: own.promise, at: own.at }
 }
 
-// Each old promise that it shows is one that was accepted, and both of its cards are true.
+// Each old promise that it shows is one that was accepted, it has its lead's dispute if there's
+// one, and both of its cards are true.
 pub spec fn is_true(db: State, this_month: YearMonth, shown: Dependency) -> Bool {
   (id, relied_id) = (shown.relying.id, shown.relied.id)
   accepted = if brief.is_dropped(db, id, relied_id) {
@@ -89,6 +91,7 @@ pub spec fn is_true(db: State, this_month: YearMonth, shown: Dependency) -> Bool
     and (if shown.own_acceptance is some(own) {
       brief.lead_has_accepted(db, id, relied_id, own.promise)
     })
+    and (shown.dispute is not none) == brief.has_dispute(db, id, relied_id)
     and cards.is_true(db, this_month, shown.relying)
     and cards.is_true(db, this_month, shown.relied)
 }
@@ -105,7 +108,7 @@ fn OpenQuestion.new(reading: Reading, question: Question) -> OpenQuestion {
   }
 }
 
-fn Dispute.new(reading: Reading, saved: state.Dispute) -> Dispute {
+pub fn Dispute.new(reading: Reading, saved: state.Dispute) -> Dispute {
   Dispute {
     raised: Remark(reading, saved.raised),
     reply: saved.reply.map(reply => Remark(reading, reply)),

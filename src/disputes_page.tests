@@ -128,6 +128,20 @@ test "a lead confirms receipt for a milestone that they've withdrawn" {
   })
 }
 
+test "Confirm receipt is stopped once if the delivery has changed under the lead's eyes" {
+  play(() => {
+    Five { ann, bo, api, app, .. } = disputed_five()
+    if each(false, true) { set_stage_of(bo, app, :withdrawn) }
+    tab = bo.client.open_tab("/milestones/{app.id}")
+    set_stage_of(ann, api, :planned)
+    wait(15s)
+    tab.click("Confirm receipt of API")
+    expect tab.count(css(".remark")) == 1
+    tab.click("Confirm receipt of API")
+    expect tab.count(css(".remark")) == 0
+  })
+}
+
 test "a lead confirms receipt on the question about a dropped reliance, which stays" {
   play(() => {
     Five { ann, bo, api, app, .. } = disputed_five()

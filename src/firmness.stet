@@ -16,7 +16,7 @@ pub data Reliance {
 }
 
 // A reliance that someone else ended while the team's lead was away. Nothing is reached through it.
-pub data Dropped { relied_id: Text, ending: Ending, wait_start: Moment? }
+pub data Dropped { relied_id: Text, ending: Ending, dispute: Dispute?, wait_start: Moment? }
 
 // A milestone, with all that its firmness depends on.
 pub data Plan {
@@ -99,6 +99,7 @@ fn load_dropped(db: State, id: Str, lead_id: Str) -> List<Dropped> {
   dropped = gone.map(key => Dropped {
     relied_id: key.2,
     ending: db.endings.get((id, key.2)) else panic("each ending is saved"),
+    dispute: db.disputes.get((id, lead_id, key.2)),
     wait_start: db.wait_starts.get((id, key.2)),
   })
 
@@ -250,7 +251,9 @@ pub spec fn is_loaded(db: State, id: Text, plan: Plan) -> Bool {
 
 spec fn are_what_was_dropped(db: State, id: Text, dropped: [Dropped]) -> Bool {
   (every it in dropped {
-    brief.is_dropped(db, id, it.relied_id) and db.endings.row((id, it.relied_id)) == it.ending
+    brief.is_dropped(db, id, it.relied_id)
+      and db.endings.row((id, it.relied_id)) == it.ending
+      and brief.has_dispute(db, id, it.relied_id) == (it.dispute is not none)
   })
     and every relied_id: Text {
       if brief.is_dropped(db, id, relied_id) {

@@ -108,8 +108,8 @@ fn check_widths(tab: BrowserTab, place: Str) {
   }
 }
 
-// Bo has every kind of question about Ann's promises, and has objected to one and disputed another.
-// `pages` has each milestone's address.
+// Of Ann's promises, Bo has objected to one, is asked about one that was dropped, and disputes a
+// third, for two milestones. `pages` has the addresses of the screens that show all that.
 data Crowd { ann: Lead, bo: Lead, pages: List<Text> }
 
 fn Crowd.new(word: Str) -> Crowd {
@@ -127,13 +127,17 @@ fn Crowd.new(word: Str) -> Crowd {
   remark = longest("Where", word, 300)
   bo.client.send(disputing(app, done, remark))
   ann.client.send(Server.disputes.reply(app.id, done.id, seen_now(done), Seen.of(remark), remark))
+  docs = long_promise(bo, "Docs", word)
+  rely(bo, docs, done)
+  bo.client.send(disputing(docs, done, remark))
+  set_stage_of(bo, docs, :withdrawn)
   slipped = Promise {
     ..promise_of(late.promise.title, "2027-09"),
     wording: longest("Less", word, 300),
   }
 
   bo.client.send(objecting(app, changed(ann, late, slipped, note: longest("Why", word, 300))))
-  Crowd { ann, bo, pages: [app, launch, late, done].map(it => "/milestones/{it.id}") }
+  Crowd { ann, bo, pages: [app, launch, docs, late, done].map(it => "/milestones/{it.id}") }
 }
 
 fn longest(start: Str, word: Str, size: Int) -> Text {

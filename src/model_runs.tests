@@ -485,6 +485,11 @@ fn Run.check_details(self, place: Int) {
   expect @pairs_of(shown.relies_on) == model.pairs().filter(pair => pair.0 == place)
   expect @pairs_of(shown.dropped) == model.dropped_pairs().filter(pair => pair.0 == place)
   expect @pairs_of(shown.relied_on_by) == model.pairs().filter(pair => pair.1 == place)
+  with_dispute = (shown.relies_on + shown.dropped).filter(it => it.dispute is not none)
+  disputed = @pairs_of(with_dispute) + shown.set_aside.map(it => (place, @place_of(it.relied.id)))
+  own_disputes =
+    model.disputes.keys().filter(it => it.0 == model.lead_of(place) and it.1.0 == place)
+  expect disputed.sorted() == own_disputes.map(it => it.1).sorted()
   if model.milestones[place].stage != :planned { return }
 
   // A lead is offered just the new reliances that they'd be allowed.
@@ -554,6 +559,5 @@ fn Run.check_reliance(self, shown: Dependency, pair: Pair) {
   expect (question.reply is not none) == (reliance.objection == :replied)
   expect question.turn.map(it => Text(it.name))
     == @model.dispute_asked(pair).map(it => Text(it.name))
-  expect (shown.dispute is not none)
-    == (not is_dropped and @model.disputes.has((@model.lead_of(pair.0), pair)))
+  expect (shown.dispute is not none) == @model.disputes.has((@model.lead_of(pair.0), pair))
 }

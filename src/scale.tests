@@ -99,6 +99,9 @@ test "every request is answered in time when every reliance is disputed" {
   for request in Request.all.filter(it => is_planned or it != :revise) { make_in_time(db, request) }
 
   in_time(() => take_each_turn(db))
+
+  _ = db.milestones.update(id_of(0), it => { it.stage = :withdrawn })
+  make_in_time(db, :details)
 }
 
 fn take_each_turn(saved: State) {

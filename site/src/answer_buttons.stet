@@ -6,7 +6,7 @@ import ../../share/promise { Sentence }
 import ../../src/dependencies { Dependency, Remark }
 import ../../src/objections
 import ../../src/reliances
-import ./dispute_buttons { DeliveringLeadButtons, ReceivingLeadButtons }
+import ./dispute_buttons { ConfirmReceiptButton, DeliveringLeadButtons, ReceivingLeadButtons }
 
 pub view AnswerButtons(dependency: Dependency) {
   if dependency.relying.is_mine {
@@ -96,6 +96,9 @@ view ReturningLeadButtons(dependency: Dependency) {
   live acceptance = calls.deciding_on(@relied.promise)
   live decision = calls.deciding_on(dependency.relied_revision)
 
+  if dependency.dispute is not none {
+    <ConfirmReceiptButton own={@own} relied={@relied} revision={@decision.seen}/>
+  }
   <button
     aria-label="Agree to drop {@title}"
     on.click={

@@ -1,11 +1,14 @@
 // One milestone's reliance on another, in full or as a row of a list.
+import calls
 import locale
 import widgets/relative_time { RelativeTime }
 import ../../share/promise { month_text }
 import ../../src/cards { Card }
-import ../../src/dependencies { Dependency }
+import ../../src/dependencies { Dependency, Dispute }
+import ../../src/details { SetAside }
 import ./answer_buttons { AnswerButtons }
 import ./comparison { Comparison }
+import ./dispute_buttons { ConfirmReceiptButton }
 import ./standing { StandingBadge, is_too_late }
 
 // `names_both` is for a screen that isn't about the milestone that relies.
@@ -59,6 +62,27 @@ pub view DependencyCard(dependency: Dependency, names_both: Bool = false) {
   </article>
 }
 
+// A dispute that has no reliance to be shown with.
+pub view SetAsideCard(own: Card, set_aside: SetAside) {
+  live relied = set_aside.relied
+  live decision = calls.deciding_on(set_aside.relied_revision)
+
+  <article class="card stack dependency">
+    <header class="row">
+      <h3><MilestoneLink card={@relied}/></h3>
+      <span class="muted">"{@relied.team} · {@relied.lead}"</span>
+      <StandingBadge standing={@relied.standing}/>
+    </header>
+    <p><b>"{month_text(@relied.promise.month)}: "</b>{@relied.promise.wording}</p>
+    <DisputeRemarks dispute={set_aside.dispute} set_aside={while_not_relying(own, @relied)}/>
+    if own.is_mine {
+      <div class="row answers">
+        <ConfirmReceiptButton own={own} relied={@relied} revision={@decision.seen}/>
+      </div>
+    }
+  </article>
+}
+
 // Shows a reliance from the side of the milestone that relies.
 pub view DependencyRow(dependency: Dependency) {
   <li>
@@ -76,11 +100,7 @@ pub view MilestoneLink(card: Card) { <a href="/milestones/{card.id}">{card.promi
 
 view Exchange(dependency: Dependency) {
   if dependency.dispute is some(dispute) {
-    <Remark speaker="{dispute.raised.lead} disputes the delivery" text={dispute.raised.text}/>
-    if dispute.reply is some(reply) { <Remark speaker="{reply.lead} replies" text={reply.text}/> }
-    if dependency.relied.standing != :delivered {
-      <p class="muted set-aside">"That dispute is set aside until it's delivered again."</p>
-    }
+    <DisputeRemarks dispute={dispute} set_aside={how_long_set_aside(dependency)}/>
   }
   if dependency.question?.objection is some(objection) {
     <Remark speaker="{objection.lead} objects" text={objection.text}/>
@@ -88,6 +108,29 @@ view Exchange(dependency: Dependency) {
   if dependency.question?.reply is some(reply) {
     <Remark speaker="{reply.lead} replies" text={reply.text}/>
   }
+}
+
+// `set_aside` says for how long it is, if it is.
+view DisputeRemarks(dispute: Dispute, set_aside: Text?) {
+  <Remark speaker="{dispute.raised.lead} disputes the delivery" text={dispute.raised.text}/>
+  if dispute.reply is some(reply) { <Remark speaker="{reply.lead} replies" text={reply.text}/> }
+  if set_aside is some(how_long) {
+    <p class="muted set-aside">"That dispute is set aside {how_long}."</p>
+  }
+}
+
+fn how_long_set_aside(dependency: Dependency) -> Text? {
+  Dependency { relying, relied, question, .. } = dependency
+  if question?.trouble == :dropped { return while_not_relying(relying, relied) }
+  if relied.standing != :delivered { "until it's delivered again" } else { none }
+}
+
+fn while_not_relying(own: Card, relied: Card) -> Text {
+  if own.standing is :delivered | :withdrawn {
+    return "while {own.promise.title} is {own.standing.name}"
+  }
+
+  "while {own.promise.title} doesn't rely on {relied.promise.title}"
 }
 
 view Remark(speaker: Str, text: Str) { <p class="remark"><b>"{speaker}: "</b>{text}</p> }

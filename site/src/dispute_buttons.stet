@@ -1,6 +1,7 @@
 // What each of the two leads can do about whether a delivery has arrived.
-import calls
+import calls { Seen }
 import widgets/toasts
+import ../../src/cards { Card }
 import ../../src/dependencies { Dependency, Remark }
 import ../../src/disputes
 import ../../src/milestones
@@ -20,17 +21,12 @@ pub view ReceivingLeadButtons(dependency: Dependency) {
     </button>
   }
   if dependency.dispute is not none {
-    <button
-      class.primary={@is_asked}
-      aria-label="Confirm receipt of {@title}"
-      on.click={
-        message = "You've confirmed receipt of {@title}."
-        await Server.disputes.confirm_receipt(@own.id, @relied.id, @decision.seen)
-        toasts.show(message, kind: :success)
-      }
-    >
-      "Confirm receipt"
-    </button>
+    <ConfirmReceiptButton
+      own={@own}
+      relied={@relied}
+      revision={@decision.seen}
+      is_primary={@is_asked}
+    />
   }
   if @is_disputing {
     <RemarkDialog
@@ -44,6 +40,25 @@ pub view ReceivingLeadButtons(dependency: Dependency) {
       on.close={@is_disputing = false}
     />
   }
+}
+
+pub view ConfirmReceiptButton(
+  own: Card,
+  relied: Card,
+  revision: Seen<Text>,
+  is_primary: Bool = false,
+) {
+  <button
+    class.primary={is_primary}
+    aria-label="Confirm receipt of {relied.promise.title}"
+    on.click={
+      message = "You've confirmed receipt of {relied.promise.title}."
+      await Server.disputes.confirm_receipt(own.id, relied.id, revision)
+      toasts.show(message, kind: :success)
+    }
+  >
+    "Confirm receipt"
+  </button>
 }
 
 pub view DeliveringLeadButtons(dependency: Dependency, raised: Remark) {

@@ -7,7 +7,7 @@ import ../../src/dependencies { Dependency }
 import ../../src/details { Details }
 import ../../src/history
 import ../../src/questions { Overdue }
-import ./dependency_card { DependencyCard, DependencyRow, WaitingFor }
+import ./dependency_card { DependencyCard, DependencyRow, SetAsideCard, WaitingFor }
 import ./layout { Shell }
 import ./milestone_actions { MilestoneActions }
 import ./question_cards { QuestionRow, key_of }
@@ -38,6 +38,14 @@ view MilestoneScreen(id: Text, edit revising: Bool = false) at "/milestones/{id}
   <div class="with-history">
     <div class="stack">
       <ReliesOn milestone={@milestone}/>
+      if not @milestone.set_aside.is_empty() {
+        <section id="set-aside">
+          <h2>"Disputes set aside"</h2>
+          for set_aside in @milestone.set_aside key set_aside.relied.id {
+            <SetAsideCard own={@card} set_aside={set_aside}/>
+          }
+        </section>
+      }
       if not @milestone.further_back.is_empty() {
         <section id="further-back">
           <h2>"In question further back"</h2>
