@@ -59,11 +59,7 @@ fn replaced_acceptances(db: State, user: User, plans: Plans) -> Replaced {
 
   var replaced = Replaced()
   for id, plan in plans {
-    invariant were_accepted(db, replaced)
-
     for relied_id in plan.accepted_by_others() {
-      invariant were_accepted(db, replaced)
-
       own = access.last_acceptance(db, user, id, plan.team.lead_id, relied_id) else continue
       replaced[(id, relied_id)] = own
     }

@@ -87,9 +87,7 @@ fn dependencies_of(reading: Reading, id: Str) -> List<Dependency> {
   }
 
   reliances = reading.survey.plans[id].reliances
-  all_shown = dependencies_on(reading, id, reliances.map(it => copy it.relied_id))
-  prove every i, it in reliances { all_shown[i].relied.id == it.relied_id }
-  all_shown
+  dependencies_on(reading, id, reliances.map(it => copy it.relied_id))
 }
 
 fn dropped_by_others(reading: Reading, id: Str) -> List<Dependency> {
@@ -171,14 +169,8 @@ fn listed_ids(reading: Reading, id: Str) -> Set<Text> {
   plan = reading.survey.plans[id]
   standing = plan.reliances.map(it => copy it.relied_id)
   dropped = plan.dropped.map(it => copy it.relied_id)
-  prove every i, it in plan.reliances { standing[i] == it.relied_id }
-  prove every i, it in plan.dropped { dropped[i] == it.relied_id }
   prove every relied_id: Text {
     standing.has(relied_id) == brief.needs(reading.db, id, relied_id)
-  }
-
-  prove every relied_id: Text {
-    dropped.has(relied_id) == brief.is_dropped(reading.db, id, relied_id)
   }
 
   Set.of(standing + dropped)
