@@ -92,7 +92,7 @@ Each query reads the whole roadmap. With 1,000 milestones and 3,000 reliances, o
 
 ## Reading the code
 
-NOTES.md has the rules in plain words, and the open questions. src/state.stet has the saved data and its rules, and src/access.stet says who may do what. src/brief.stet defines firm for the proofs, src/firmness.stet works out what's firm, and src/survey.stet whose answer is needed. src/offers.stet is Accept all, and site/src/accept_all.stet stops it after a change. src/month_ends.stet is the hourly job that mails a missed month, src/loops.stet keeps loops out, and src/model.tests is the model. The page starts in site/src/app.stet. src/company.tests has a realistic roadmap, which `stet eval src/main.stet` can open as `company()`.
+NOTES.md has the rules in plain words, and the open questions. src/state.stet has the saved data and its rules, and src/access.stet says who may do what. src/brief.stet defines firm for the proofs, src/firmness.stet works out what's firm, and src/survey.stet whose answer is needed. src/offers.stet is Accept all, and site/src/accept_all.stet stops it after a change. src/month_ends.stet is the hourly job that mails a missed month, src/loops.stet keeps loops out, and src/model.tests is the model. The page starts in site/src/app.stet. src/helpers/company.tests has a realistic roadmap, which `stet eval src/main.stet` can open as `company()`.
 
 The page uses Stet's look, data table, combobox, dialogs, toasts, tooltips and icons. It leaves out these parts:
 - extra/diff_view. Its side-by-side view is for files of numbered lines, and its prose view is inline, with a count of changed paragraphs. A promise is one sentence, so its two sides are drawn from `diff.words`.

@@ -6,13 +6,14 @@ import server/two_worlds
 import ./account { joined, signed_in }
 import ./details
 import ./disputes
+import ./helpers/actions {
+  accepting, accepting_all, moved, objecting, promise_of, promised, rely, replying,
+}
+import ./helpers/leads { Lead, hand_over_by, lead_of }
 import ./main { play }
-import ./milestones { moved, promise_of, promised }
-import ./objections { objecting, replying }
-import ./offers { accepting_all }
+import ./milestones
 import ./people { id_of, invited }
-import ./reliances { accepting, rely }
-import ./teams { Lead, hand_over_by, lead_of }
+import ./reliances
 
 // This fails if a user can see or change what's another's, or use what's only for staff. It finds
 // each export by itself, so whatever the app is meant to share has to be listed here.

@@ -1,11 +1,11 @@
 // Tries each answer that a lead can give against each thing that the promiser can do meanwhile.
 import test_tabs { BrowserTab }
 import server/scenarios { wait }
+import ./helpers/actions { Known, moved, set_stage_of }
+import ./helpers/leads { Lead }
+import ./helpers/samples { Chain, firm_chain }
 import ./history
 import ./main { play }
-import ./milestones { Known, moved, set_stage_of }
-import ./reliances { Chain, firm_chain }
-import ./teams { Lead }
 
 with scenarios, test_tabs
 

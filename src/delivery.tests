@@ -4,14 +4,16 @@ import tasks
 import test_tabs { css }
 import server/scenarios { checkpoint, kill, set_peer, start, wait }
 import ./account { signed_in }
+import ./helpers/actions {
+  accepting, moved, objecting, promise_of, promised, rely, replying, reworded, seen_now,
+  set_stage_of,
+}
+import ./helpers/outcomes { only_mail, shaky }
+import ./helpers/samples { Chain, firm_chain }
 import ./history
 import ./inbox
 import ./main { play }
-import ./milestones { moved, promise_of, promised, reworded, seen_now, set_stage_of }
-import ./notices { only_mail }
-import ./objections { objecting, replying }
-import ./reliances { Chain, accepting, firm_chain, rely }
-import ./roadmap { shaky }
+import ./milestones
 import ./people
 
 with scenarios, test_tabs

@@ -1,9 +1,9 @@
 import test_tabs { css }
 import server/scenarios
-import ./company { company }
+import ./helpers/actions { moved, set_stage_of }
+import ./helpers/company { company }
+import ./helpers/samples { Chain, firm_chain }
 import ./main { play }
-import ./milestones { moved, set_stage_of }
-import ./reliances { Chain, firm_chain }
 
 with scenarios, test_tabs
 

@@ -3,41 +3,20 @@ import tasks
 import server/scenarios { checkpoint, kill, start, wait }
 import ./account { signed_in }
 import ./details
-import ./handovers { borrow_from }
+import ./helpers/actions {
+  Known, accepting, agreeing_to_drop, confirming, disputing, moved, objecting, promised, rely,
+  reworded, seen_now, set_stage_of, standing_by, stop_relying,
+}
+import ./helpers/leads { borrow_from, hand_over }
+import ./helpers/outcomes { only_mail, shaky, waits_of }
+import ./helpers/samples { Chain, disputed_chain, summer_chain }
 import ./history
 import ./inbox
 import ./main { play }
-import ./milestones { Known, promised, reworded, seen_now, set_stage_of }
-import ./notices { only_mail }
-import ./objections { objecting }
-import ./overdue { summer_chain, waits_of }
+import ./milestones
 import ./people { invited }
-import ./reliances { Chain, accepting, agreeing_to_drop, rely, stop_relying }
-import ./roadmap { shaky }
-import ./teams { hand_over }
 
 with scenarios
-
-pub fn disputing(own: Known, relied: Known, text: Sentence = "Refunds fail.") -> ExportCall<()> {
-  Server.disputes.raise(own.id, relied.id, seen_now(relied), text)
-}
-
-pub fn standing_by(theirs: Known, own: Known, text: Sentence = "They work.") -> ExportCall<()> {
-  Server.disputes.reply(theirs.id, own.id, seen_now(own), Seen.of("Refunds fail."), text)
-}
-
-pub fn confirming(own: Known, relied: Known) -> ExportCall<()> {
-  Server.disputes.confirm_receipt(own.id, relied.id, seen_now(relied))
-}
-
-// Ann has delivered the API, and Bo has disputed that.
-pub fn disputed_chain() -> Chain {
-  chain = summer_chain()
-  set_stage_of(chain.ann, chain.api, :delivered)
-  chain.bo.client.send(disputing(chain.app, chain.api))
-  wait(1m)
-  chain
-}
 
 fn is_marked_disputed(known: Known) -> Bool {
   card = signed_in("admin").send(Server.details.get(known.id)).card
@@ -177,7 +156,7 @@ test "each step of a dispute is refused if the delivery has changed since the le
 test "accepting again doesn't restart the promiser's wait, even after an objection has lapsed" {
   play(() => {
     Chain { ann, bo, api, app, .. } = summer_chain()
-    late = milestones.moved(ann, api, "2027-08")
+    late = moved(ann, api, "2027-08")
     bo.client.send(accepting(app, late))
     bo.client.send(objecting(app, late))
     set_stage_of(ann, late, :delivered)

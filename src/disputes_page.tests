@@ -1,17 +1,13 @@
 import test_tabs { css }
 import server/scenarios { becomes_true, checkpoint, wait }
 import ./details
-import ./disputes { disputed_chain, disputing }
-import ./handovers { borrow_from }
-import ./main { play }
-import ./milestones { reworded, set_stage_of }
-import ./offers { Five, authors_of, five_milestones }
-import ./overdue { summer_chain }
-import ./people { invited }
-import ./reliances { Chain, stop_relying }
-import ./roadmap { shaky }
-import ./teams { hand_over }
+import ./helpers/actions { disputing, reworded, set_stage_of, stop_relying }
+import ./helpers/leads { borrow_from, hand_over }
+import ./helpers/outcomes { authors_of, shaky }
+import ./helpers/samples { Chain, Five, disputed_chain, five_milestones, summer_chain }
 import ./inbox
+import ./main { play }
+import ./people { invited }
 
 with scenarios, test_tabs
 

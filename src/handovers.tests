@@ -4,26 +4,20 @@ import tasks
 import test_tabs { BrowserTab, css }
 import server/scenarios { kill, set_peer, start }
 import ../share/promise { Promise }
+import ./helpers/actions {
+  accepting, agreeing_to_drop, changed, moved, objecting, promised, rely, reworded, set_stage_of,
+  stop_relying,
+}
+import ./helpers/leads { Lead, borrow_from, hand_over }
+import ./helpers/outcomes { only_mail, shaky }
+import ./helpers/samples { Chain, Five, firm_chain, five_milestones }
 import ./history
 import ./inbox
 import ./main { play }
-import ./milestones { changed, moved, promised, reworded, set_stage_of }
-import ./notices { only_mail }
-import ./objections { objecting }
-import ./offers { Five, five_milestones }
 import ./people { invited }
-import ./reliances { Chain, accepting, agreeing_to_drop, firm_chain, rely, stop_relying }
-import ./roadmap { shaky }
-import ./teams { Lead, TeamDetails, hand_over }
+import ./teams { TeamDetails }
 
 with scenarios
-
-// Makes Meg, a new manager, the lead of someone's team.
-pub fn borrow_from(lead: Lead) -> Lead {
-  (client, id) = invited("meg", :manager)
-  hand_over(lead.team_id, id)
-  Lead { client, id, team_id: lead.team_id }
-}
 
 test "a manager can't make a milestone firm by borrowing its team and dropping a reliance" {
   play(() => {

@@ -1,10 +1,9 @@
 import test_tabs { css }
 import server/scenarios
+import ./helpers/actions { accepting, moved, objecting, replying, set_stage_of }
+import ./helpers/outcomes { shaky }
+import ./helpers/samples { Chain, firm_chain }
 import ./main { play }
-import ./milestones { moved, set_stage_of }
-import ./objections { objecting, replying }
-import ./reliances { Chain, accepting, firm_chain }
-import ./roadmap { shaky }
 
 with scenarios
 

@@ -1,10 +1,10 @@
 import test_tabs { css }
 import server/scenarios { becomes_true, wait }
 import ./account { signed_in }
+import ./helpers/actions { moved, promised, rely }
+import ./helpers/outcomes { shaky }
+import ./helpers/samples { Chain, firm_chain }
 import ./main { play }
-import ./milestones { moved, promised }
-import ./reliances { Chain, firm_chain, rely }
-import ./roadmap { shaky }
 
 with scenarios, test_tabs
 

@@ -4,14 +4,16 @@ import test_tabs { BrowserTab, css }
 import server/scenarios
 import ../share/promise { Promise }
 import ./account { signed_in }
-import ./disputes { disputing }
+import ./disputes
+import ./helpers/actions {
+  Known, changed, disputing, objecting, promise_of, rely, seen_now, set_stage_of, stop_relying,
+}
+import ./helpers/leads { Lead, hand_over }
+import ./helpers/samples { Five, five_milestones }
 import ./main { play }
-import ./milestones { Known, changed, promise_of, seen_now, set_stage_of }
-import ./objections { objecting }
-import ./offers { Five, five_milestones }
+import ./milestones
 import ./people { invite_only }
-import ./reliances { rely, stop_relying }
-import ./teams { Lead, TeamDetails, hand_over }
+import ./teams { TeamDetails }
 
 with scenarios, test_tabs
 

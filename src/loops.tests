@@ -1,4 +1,4 @@
-import ./milestones { promise_of }
+import ./helpers/actions { promise_of }
 import ./state { Acceptance, empty_state }
 
 type Place = Int where 0 <= it < 6

@@ -1,46 +1,12 @@
 import server/scenarios { anonymous, wait }
 import ../share/promise { Title }
 import ./account { signed_in }
-import ./main { play }
-import ./teams { Lead, lead_of }
 import ./details
+import ./helpers/actions { changed, moved, promise_of, promised, set_stage_of }
+import ./helpers/leads { lead_of }
+import ./main { play }
 
 with scenarios
-
-// A milestone, as a test knows it.
-pub data Known { id: Text, promise: Promise }
-
-// Scenes start in March 2027.
-pub fn promise_of(title: Title, month: Str) -> Promise {
-  Promise { title, wording: "{title} is ready.", month: YearMonth.parse(month) else never }
-}
-
-pub fn promised(lead: Lead, title: Title, month: Str) -> Known {
-  promise = promise_of(title, month)
-  Known { id: lead.client.send(Server.milestones.add(lead.team_id, promise)), promise }
-}
-
-pub fn changed(lead: Lead, known: Known, promise: Promise, note: Note = "") -> Known {
-  revising = Server.milestones.revise(known.id, Edit.of(known.promise, promise), note)
-  Known { id: known.id, promise: lead.client.send(revising) }
-}
-
-pub fn moved(lead: Lead, known: Known, month: Str) -> Known {
-  changed(lead, known, Promise { ..known.promise, month: YearMonth.parse(month) else never })
-}
-
-pub fn reworded(lead: Lead, known: Known) -> Known {
-  changed(lead, known, Promise { ..known.promise, wording: "Less of {known.promise.wording}" })
-}
-
-pub fn seen_now(known: Known) -> Seen<Text> {
-  Seen.of(signed_in("admin").send(Server.details.get(known.id)).revision)
-}
-
-pub fn set_stage_of(lead: Lead, known: Known, stage: Stage) {
-  revision = lead.client.send(Server.details.get(known.id)).revision
-  lead.client.send(Server.milestones.set_stage(known.id, Seen.of(revision), stage))
-}
 
 test "only a team's lead can add or change its milestones, and not even an admin can" {
   play(() => {

@@ -1,11 +1,11 @@
 import test_tabs { css }
 import server/scenarios { wait }
 import ./account { signed_in }
+import ./helpers/actions { set_stage_of }
+import ./helpers/leads { hand_over, lead_of }
+import ./helpers/outcomes { shaky }
+import ./helpers/samples { Chain, firm_chain }
 import ./main { play }
-import ./milestones { set_stage_of }
-import ./reliances { Chain, firm_chain }
-import ./roadmap { shaky }
-import ./teams { hand_over, lead_of }
 
 with scenarios, test_tabs
 

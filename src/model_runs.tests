@@ -10,15 +10,17 @@ import ./account { signed_in }
 import ./dependencies { Dependency }
 import ./details
 import ./disputes
+import ./helpers/actions { promise_of }
+import ./helpers/calendar { wait_until }
+import ./helpers/outcomes { since_of }
 import ./inbox
 import ./main { play }
-import ./milestones { promise_of }
+import ./milestones
 import ./model { Action, Mail, Model, Pair, first_leads, manager }
 import ./objections
 import ./offers { Offer }
-import ./overdue { wait_until }
 import ./people { Invitee, invite_only, invited }
-import ./questions { Matter, since_of }
+import ./questions { Matter }
 import ./reliances
 import ./roadmap { Health }
 import ./status

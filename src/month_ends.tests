@@ -3,13 +3,13 @@ import server/scenarios {
   Checkpoint, becomes_true, checkpoint, kill, move_clock, set_peer, start, wait,
 }
 import ./account { signed_in }
+import ./helpers/actions { moved, promised, rely, reworded, set_stage_of }
+import ./helpers/calendar { end_of_april, wait_until }
+import ./helpers/leads { hand_over }
+import ./helpers/outcomes { shaky }
+import ./helpers/samples { Chain, signed_in_again, summer_chain }
 import ./main { play }
-import ./milestones { moved, promised, reworded, set_stage_of }
-import ./overdue { end_of_april, signed_in_again, summer_chain, wait_until }
 import ./people { invite_only, invited }
-import ./reliances { Chain, rely }
-import ./roadmap { shaky }
-import ./teams { hand_over }
 
 with scenarios
 

@@ -1,25 +1,16 @@
 import server/scenarios { checkpoint, kill, last_as_reply, move_clock, set_peer, start, wait }
 import ./account { signed_in }
-import ./firmness { march, sample_plans }
+import ./helpers/actions {
+  accepting, moved, objecting, promised, rely, replying, reworded, set_stage_of,
+}
+import ./helpers/leads { hand_over }
+import ./helpers/outcomes { only_mail }
+import ./helpers/plans { march, sample_plans }
+import ./helpers/samples { Chain, firm_chain }
 import ./main { play }
-import ./milestones { moved, promised, reworded, set_stage_of }
-import ./objections { objecting, replying }
-import ./reliances { Chain, accepting, firm_chain, rely }
-import ./teams { hand_over }
 import ./people { invite_only }
 
 with scenarios
-
-// Returns the lines of the only mail that `act` causes, which has to go to `name`.
-pub fn only_mail(name: Str, act: fn()) -> List<Text> {
-  since = checkpoint()
-  act()
-  wait(1m)
-  expect since.outgoing_calls("MAIL").size == 1
-  last_as_reply(since.outgoing_calls("MAIL {name}@example.com")).body
-    .lines()
-    .map(line => Text(line))
-}
 
 test "each turn of a disagreement is mailed to just the lead who has to answer" {
   play(() => {

@@ -1,20 +1,12 @@
 import server/scenarios { move_clock }
 import ./account { signed_in }
+import ./helpers/actions { accepting, moved, objecting, replying, set_stage_of }
+import ./helpers/leads { hand_over }
+import ./helpers/outcomes { shaky }
+import ./helpers/samples { Chain, firm_chain }
 import ./main { play }
-import ./milestones { Known, moved, seen_now, set_stage_of }
-import ./reliances { Chain, accepting, firm_chain }
-import ./roadmap { shaky }
-import ./teams { hand_over }
 
 with scenarios
-
-pub fn objecting(own: Known, relied: Known, text: Sentence = "Too late.") -> calls.ExportCall<()> {
-  Server.objections.raise(own.id, relied.id, seen_now(relied), text)
-}
-
-pub fn replying(theirs: Known, own: Known) -> calls.ExportCall<()> {
-  Server.objections.reply(theirs.id, own.id, Seen.of("Too late."), "Sorry.")
-}
 
 test "an objection passes the question to the promiser, and a reply passes it back" {
   play(() => {

@@ -1,55 +1,16 @@
-import calls { ExportCall }
 import tasks
 import server/scenarios { wait }
 import ./account { signed_in }
-import ./disputes { disputing }
-import ./handovers { borrow_from }
-import ./history
+import ./helpers/actions {
+  accepting, accepting_all, disputing, moved, objecting, replying, reworded, set_stage_of,
+  stop_relying,
+}
+import ./helpers/leads { borrow_from, hand_over }
+import ./helpers/outcomes { authors_of, only_mail, shaky, waits_of }
+import ./helpers/samples { Five, five_milestones }
 import ./main { play }
-import ./milestones { Known, moved, promised, reworded, set_stage_of }
-import ./notices { only_mail }
-import ./objections { objecting, replying }
-import ./overdue { summer_chain, waits_of }
-import ./reliances { Chain, accepting, rely, stop_relying }
-import ./roadmap { shaky }
-import ./teams { Lead, hand_over }
 
 with scenarios
-
-pub data Five {
-  ann: Lead,
-  bo: Lead,
-  cy: Lead,
-  api: Known,
-  auth: Known,
-  app: Known,
-  docs: Known,
-  launch: Known,
-}
-
-// Ann's API and Auth are due in April, Bo's App and Docs in June, and Cy's Launch in July. App
-// relies on API and Auth, Docs on API, and Launch on App.
-pub fn five_milestones() -> Five {
-  Chain { ann, bo, cy, api, app, launch } = summer_chain()
-  (auth, docs) = (promised(ann, "Auth", "2027-04"), promised(bo, "Docs", "2027-06"))
-  rely(bo, app, auth)
-  rely(bo, docs, api)
-  Five { ann, bo, cy, api, auth, app, docs, launch }
-}
-
-// Each pair is a lead's own milestone, and the promise as they saw it.
-pub fn accepting_all(pairs: [(Known, Known)]) -> ExportCall<Int> {
-  Server.offers.accept_all(Seen.of(pairs.map(((own, relied)) => Offer {
-    id: own.id,
-    relied_id: relied.id,
-    promise: relied.promise,
-  })))
-}
-
-// Who wrote each line of a milestone's history, newest first.
-pub fn authors_of(known: Known) -> List<Text> {
-  signed_in("admin").send(Server.history.list(known.id)).map(event => copy event.person)
-}
 
 test "Accept all accepts just the offers that were sent" {
   play(() => {

@@ -4,16 +4,15 @@ import server/scenarios { becomes_true, checkpoint, kill, start, wait }
 import ../share/promise { Promise }
 import ./account { signed_in }
 import ./details
-import ./disputes { disputing, standing_by }
+import ./helpers/actions {
+  accepting, changed, disputing, moved, objecting, replying, reworded, set_stage_of, standing_by,
+}
+import ./helpers/calendar { end_of_april, wait_until }
+import ./helpers/leads { Lead, hand_over_by }
+import ./helpers/outcomes { authors_of, shaky }
+import ./helpers/samples { Five, five_milestones }
 import ./main { play }
-import ./milestones { changed, moved, reworded, set_stage_of }
-import ./objections { objecting, replying }
-import ./offers { Five, authors_of, five_milestones }
-import ./overdue { end_of_april, wait_until }
 import ./people { invited }
-import ./reliances { accepting }
-import ./roadmap { shaky }
-import ./teams { hand_over_by }
 
 with scenarios, test_tabs
 
@@ -145,7 +144,7 @@ test "Accept all leaves a missed month alone, but accepts a change to what's ove
     anns = inbox_of("ann")
     expect questions_in(anns) == ["API is overdue", "Auth is overdue"]
     expect top_buttons(anns).is_empty()
-    _ = reworded(teams.Lead { ..ann, client: signed_in("ann") }, api)
+    _ = reworded(Lead { ..ann, client: signed_in("ann") }, api)
     tab = inbox_of("bo")
     accept_all(tab, 2)
     expect questions_in(tab).is_empty()

@@ -4,12 +4,12 @@ import random { Rng }
 import test_tabs { BrowserTab, css }
 import server/scenarios { wait }
 import ../share/promise { Promise }
+import ./helpers/actions {
+  Known, changed, objecting, promise_of, promised, rely, replying, set_stage_of,
+}
+import ./helpers/leads { Lead, lead_of }
 import ./inbox
 import ./main { play }
-import ./milestones { Known, changed, promise_of, promised, set_stage_of }
-import ./objections { objecting, replying }
-import ./reliances { rely }
-import ./teams { Lead, lead_of }
 
 with scenarios, test_tabs
 

@@ -3,41 +3,14 @@ import test_tabs { css }
 import time
 import server/scenarios { checkpoint, wait }
 import ./account { signed_in }
-import ./inbox
+import ./helpers/actions { accepting, moved, objecting, promised, rely, reworded, set_stage_of }
+import ./helpers/calendar { end_of_april, wait_until }
+import ./helpers/leads { hand_over }
+import ./helpers/outcomes { only_mail, shaky, waits_of }
+import ./helpers/samples { Chain, chain_on_may_3, summer_chain }
 import ./main { play }
-import ./milestones { moved, promised, reworded, set_stage_of }
-import ./notices { only_mail }
-import ./objections { objecting }
-import ./questions { since_of }
-import ./reliances { Chain, accepting, firm_chain, rely }
-import ./roadmap { shaky }
-import ./teams { hand_over }
 
 with scenarios, test_tabs
-
-pub const end_of_april = time.parse("2027-05-01T12:00:00Z") else never
-
-// The API is due in April, the app in June and the launch in July.
-pub fn summer_chain() -> Chain { firm_chain(app_month: "2027-06", launch_month: "2027-07") }
-
-pub fn wait_until(moment: Moment) { wait(Duration.from_ms(moment.ms() - checkpoint().at)) }
-
-// A session doesn't last for months.
-pub fn signed_in_again(take chain: Chain) -> Chain {
-  (chain.ann.client, chain.bo.client) = (signed_in("ann"), signed_in("bo"))
-  chain.cy.client = signed_in("cy")
-  chain
-}
-
-pub fn chain_on_may_3() -> Chain {
-  chain = summer_chain()
-  wait_until(end_of_april + 48h)
-  signed_in_again(chain)
-}
-
-pub fn waits_of(name: Str) -> List<Moment> {
-  signed_in(name).send(Server.inbox.get()).to_answer.map(it => since_of(it))
-}
 
 test "a missed month is one question, for its lead, and all that's further along waits for it" {
   play(() => {

@@ -3,13 +3,13 @@ import test_tabs { open_tab }
 import server/scenarios { TestClient, anonymous, checkpoint, wait }
 import ./account { mailed_code, signed_in }
 import ./details
+import ./helpers/leads { hand_over }
+import ./helpers/samples { Chain, firm_chain }
 import ./main { play }
 import ./people
-import ./reliances { Chain, firm_chain }
 import ./reset
 import ./roles { Role }
 import ./state { empty_state }
-import ./teams { hand_over }
 
 // Returns someone whom the admin has invited, and their account's id.
 pub fn invited(name: Str, role: Role = :member) -> (TestClient, Text) {

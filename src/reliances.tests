@@ -1,40 +1,13 @@
 import tasks
 import server/scenarios
 import ./account { signed_in }
+import ./helpers/actions { accepting, changed, moved, promised, rely, seen_now }
+import ./helpers/leads { hand_over, lead_of }
+import ./helpers/samples { Chain, firm_chain }
 import ./main { play }
-import ./milestones { Known, changed, moved, promised, seen_now }
-import ./teams { Lead, hand_over, lead_of }
+import ./milestones
 
 with scenarios
-
-pub fn rely(lead: Lead, own: Known, relied: Known) {
-  lead.client.send(Server.reliances.add(own.id, relied.id, Seen.of(relied.promise)))
-}
-
-pub fn stop_relying(lead: Lead, own: Known, relied: Known) {
-  lead.client.send(Server.reliances.end(own.id, relied.id, seen_now(relied)))
-}
-
-pub fn accepting(own: Known, relied: Known) -> calls.ExportCall<()> {
-  Server.reliances.accept(own.id, relied.id, Seen.of(relied.promise))
-}
-
-pub fn agreeing_to_drop(own: Known, relied: Known) -> calls.ExportCall<()> {
-  Server.reliances.agree_to_drop(own.id, relied.id, seen_now(relied))
-}
-
-// Cy's launch in June relies on Bo's app in May, which relies on Ann's API in April.
-pub data Chain { ann: Lead, bo: Lead, cy: Lead, api: Known, app: Known, launch: Known }
-
-pub fn firm_chain(app_month: Str = "2027-05", launch_month: Str = "2027-06") -> Chain {
-  (ann, bo, cy) = (lead_of("Platform", "ann"), lead_of("Mobile", "bo"), lead_of("Growth", "cy"))
-  api = promised(ann, "API", "2027-04")
-  app = promised(bo, "App", app_month)
-  launch = promised(cy, "Launch", launch_month)
-  rely(bo, app, api)
-  rely(cy, launch, app)
-  Chain { ann, bo, cy, api, app, launch }
-}
 
 test "a promise isn't accepted if its month, wording or title has changed since the lead saw it" {
   play(() => {

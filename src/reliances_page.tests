@@ -1,11 +1,10 @@
 import test_tabs { BrowserTab, css }
 import server/scenarios { becomes_true, wait }
+import ./helpers/actions { moved, promised, set_stage_of }
+import ./helpers/leads { hand_over }
+import ./helpers/outcomes { shaky }
+import ./helpers/samples { Chain, Five, firm_chain, five_milestones }
 import ./main { play }
-import ./milestones { moved, promised, set_stage_of }
-import ./offers { Five, five_milestones }
-import ./reliances { Chain, firm_chain }
-import ./roadmap { shaky }
-import ./teams { hand_over }
 
 with scenarios, test_tabs
 

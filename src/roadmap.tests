@@ -1,23 +1,17 @@
 import calls { Edit }
 import tasks
 import server/scenarios { kill, start, wait }
-import ./account { signed_in }
-import ./main { play }
-import ./milestones { changed, moved, promise_of, set_stage_of }
-import ./people { invited }
-import ./reliances { Chain, accepting, firm_chain }
-import ./teams { hand_over }
 import ../share/promise { Promise }
+import ./account { signed_in }
+import ./helpers/actions { accepting, changed, moved, promise_of, set_stage_of }
+import ./helpers/leads { hand_over }
+import ./helpers/outcomes { shaky }
+import ./helpers/samples { Chain, firm_chain }
+import ./main { play }
+import ./milestones
+import ./people { invited }
 
 with scenarios
-
-// Says whom each shaky milestone is waiting for, as in "Launch: bo, cy".
-pub fn shaky() -> List<Text> {
-  all_cards = signed_in("admin").send(Server.roadmap.overview()).cards
-  all_cards
-    .filter(card => card.standing == :shaky)
-    .map(card => "{card.promise.title}: {card.waiting_for.join(", ")}")
-}
 
 test "a change makes everything further along shaky until it's accepted, even after a restart" {
   play(() => {

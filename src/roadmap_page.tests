@@ -1,13 +1,12 @@
 import test_tabs { css }
 import server/scenarios { becomes_true }
 import ./account { signed_in }
-import ./company { company }
-import ./disputes { confirming, disputing }
+import ./helpers/actions { confirming, disputing, moved, promised, reworded, set_stage_of }
+import ./helpers/calendar { end_of_april, wait_until }
+import ./helpers/company { company }
+import ./helpers/leads { lead_of }
+import ./helpers/samples { Chain, firm_chain, summer_chain }
 import ./main { play }
-import ./milestones { moved, promised, reworded, set_stage_of }
-import ./overdue { end_of_april, summer_chain, wait_until }
-import ./reliances { Chain, firm_chain }
-import ./teams { lead_of }
 
 with scenarios, test_tabs
 

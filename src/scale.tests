@@ -5,13 +5,14 @@ import server/backend { Now, fake_user }
 import server/saved_state { fake_tx }
 import ./details
 import ./disputes
+import ./helpers/actions { promise_of }
+import ./helpers/calendar { end_of_april }
 import ./inbox
 import ./loops
-import ./milestones { promise_of }
+import ./milestones
 import ./month_ends
 import ./notices
 import ./offers { Offer }
-import ./overdue { end_of_april }
 import ./roadmap
 import ./state { Acceptance, Dispute, Milestone, Remark, State, Team, empty_state }
 import ./status

@@ -2,7 +2,7 @@
 // rule were weakened or removed.
 
 import time
-import ./milestones { promise_of }
+import ./helpers/actions { promise_of }
 
 const today = time.parse("2027-03-15T09:00:00Z") else never
 

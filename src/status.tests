@@ -1,13 +1,12 @@
 import test_tabs { BrowserTab, css }
 import server/scenarios { becomes_true, wait }
 import ./account { signed_in }
-import ./company { company }
+import ./helpers/actions { objecting, promised, rely, reworded }
+import ./helpers/company { company }
+import ./helpers/leads { Lead, hand_over }
+import ./helpers/samples { Chain, firm_chain }
 import ./main { play }
-import ./milestones { promised, reworded }
-import ./objections { objecting }
 import ./people { invite_only, invited }
-import ./reliances { Chain, firm_chain, rely }
-import ./teams { hand_over }
 
 with scenarios, test_tabs
 

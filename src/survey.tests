@@ -1,4 +1,4 @@
-import ./firmness { add_plan, march, sample_plans }
+import ./helpers/plans { add_plan, march, sample_plans }
 
 test "a milestone waits for the lead who has to accept, and not the one who made the change" {
   var plans = sample_plans()

@@ -2,12 +2,12 @@ import calls { Edit, Seen }
 import server/scenarios
 import ../share/promise { Promise }
 import ./account { signed_in }
-import ./disputes { disputing, standing_by }
+import ./helpers/actions { changed, disputing, moved, objecting, set_stage_of, standing_by }
+import ./helpers/samples { Chain, firm_chain }
 import ./main { play }
-import ./milestones { changed, moved, set_stage_of }
-import ./objections { objecting }
+import ./milestones
+import ./objections
 import ./people
-import ./reliances { Chain, firm_chain }
 import ./teams { TeamDetails }
 
 with scenarios

@@ -1,11 +1,12 @@
 import server/scenarios { checkpoint, wait }
+import ./helpers/actions {
+  accepting, changed, moved, objecting, promise_of, promised, rely, set_stage_of,
+}
+import ./helpers/leads { Lead }
+import ./helpers/outcomes { since_of }
+import ./helpers/samples { Chain, firm_chain }
 import ./inbox
 import ./main { play }
-import ./milestones { changed, moved, promise_of, promised, set_stage_of }
-import ./objections { objecting }
-import ./questions { since_of }
-import ./reliances { Chain, accepting, firm_chain, rely }
-import ./teams { Lead }
 
 with scenarios
 

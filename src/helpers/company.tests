@@ -1,9 +1,9 @@
 // A company's roadmap in the middle of a busy month, for the page's tests and for screenshots.
 import calls { Seen }
-import ../share/promise { Promise, Sentence, Title }
-import ./milestones { Known, changed, promise_of }
-import ./reliances { accepting, rely }
-import ./teams { Lead, lead_of }
+import ../../share/promise { Promise, Sentence, Title }
+import ../milestones
+import ./actions { Known, accepting, changed, moved, promise_of, rely }
+import ./leads { Lead, lead_of }
 
 pub data Company {
   priya: Lead,
@@ -65,7 +65,7 @@ pub fn company() -> Company {
   for relied in [checkout, copy app, copy pricing] { rely(dana, launch, relied) }
 
   omar.client.send(Server.milestones.set_stage(events.id, Seen.of(events.id), :delivered))
-  dana.client.send(accepting(pricing, milestones.moved(omar, revenue, "2027-05")))
+  dana.client.send(accepting(pricing, moved(omar, revenue, "2027-05")))
   smaller = Promise {
     ..promise_of("Billing API v2", "2027-05"),
     wording: "Subscriptions and invoices are live in the US.",
