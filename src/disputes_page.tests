@@ -4,7 +4,7 @@ import ./details
 import ./helpers/actions { disputing, reworded, set_stage_of, stop_relying }
 import ./helpers/leads { borrow_from, hand_over }
 import ./helpers/outcomes { authors_of, shaky }
-import ./helpers/samples { Chain, Five, disputed_chain, five_milestones, summer_chain }
+import ./helpers/samples { Chain, Five, disputed_chain, summer_chain, with_auth_and_docs }
 import ./inbox
 import ./main { play }
 import ./people { invited }
@@ -91,17 +91,9 @@ test "a dispute isn't saved of a delivery that was made again while it was being
 
 // ## Disputes that are set aside
 
-// Ann has delivered the API, and Bo has disputed that for App.
-fn disputed_five() -> Five {
-  five = five_milestones()
-  set_stage_of(five.ann, five.api, :delivered)
-  five.bo.client.send(disputing(five.app, five.api))
-  five
-}
-
 test "a lead confirms receipt for a milestone that they've withdrawn" {
   play(() => {
-    Five { ann, bo, api, app, .. } = disputed_five()
+    Five { ann, bo, api, app, .. } = with_auth_and_docs(disputed_chain())
     set_stage_of(bo, app, :withdrawn)
     for other in [copy ann.client, invited("meg", :manager).0] {
       expect not other.open_tab("/milestones/{app.id}").is_visible("Confirm receipt of API")
@@ -126,7 +118,7 @@ test "a lead confirms receipt for a milestone that they've withdrawn" {
 
 test "Confirm receipt is stopped once if the delivery has changed under the lead's eyes" {
   play(() => {
-    Five { ann, bo, api, app, .. } = disputed_five()
+    Five { ann, bo, api, app, .. } = with_auth_and_docs(disputed_chain())
     if each(false, true) { set_stage_of(bo, app, :withdrawn) }
     tab = bo.client.open_tab("/milestones/{app.id}")
     set_stage_of(ann, api, :planned)
@@ -140,7 +132,7 @@ test "Confirm receipt is stopped once if the delivery has changed under the lead
 
 test "a lead confirms receipt on the question about a dropped reliance, which stays" {
   play(() => {
-    Five { ann, bo, api, app, .. } = disputed_five()
+    Five { ann, bo, api, app, .. } = with_auth_and_docs(disputed_chain())
     stop_relying(borrow_from(bo), app, api)
     hand_over(bo.team_id, bo.id)
     wait(1m)

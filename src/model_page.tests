@@ -15,7 +15,7 @@ test "each screen shows the standing that the model gives a milestone" {
   play(() => {
     var run = Run(), rng = random.new(each(1, 2, 3))
     for _ in 0..3 {
-      for _ in 0..40 { run.take_drawn_step(edit rng) }
+      for _ in 0..40 { run.take_step(edit rng, :anything) }
       tab = signed_in(manager).open_tab("/?finished=true")
       for place, _ in run.ids { check_board(tab, run, place) }
       tab.visit("/status")
@@ -61,9 +61,9 @@ test "each reliance shows the old promise that the model gives it, under whoever
   set_time_limit(5m)
   play(() => {
     var run = Run(), rng = random.new(each(1, 2, 3))
-    while run.ids.size < 3 { run.take_lending_step(edit rng) }
+    while run.ids.size < 3 { run.take_step(edit rng, :lending) }
     for _ in 0..25 {
-      for _ in 0..4 { run.take_lending_step(edit rng) }
+      for _ in 0..4 { run.take_step(edit rng, :lending) }
       (model, lead) = (run.model, run.model.lead_of(0))
       if not model.can_sign_in(lead) { continue }
       pairs = (model.pairs() + model.dropped_pairs()).filter(pair => pair.0 == 0)
@@ -107,9 +107,9 @@ test "a lead is shown each of their disputes, and whether it's set aside, and ca
   set_time_limit(5m)
   play(() => {
     var run = Run(), rng = random.new(each(1, 2, 3))
-    while run.ids.size < 3 { run.take_disputing_step(edit rng) }
+    while run.ids.size < 3 { run.take_step(edit rng, :disputing) }
     for _ in 0..30 {
-      for _ in 0..5 { run.take_disputing_step(edit rng) }
+      for _ in 0..5 { run.take_step(edit rng, :disputing) }
       for place in 1..=2 { check_disputes(run, (place, 0)) }
     }
   })

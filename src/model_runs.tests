@@ -32,13 +32,10 @@ test "the server agrees with the model through a long run of actions" (seed: u32
   set_time_limit(5m)
   play(() => {
     var run = Run(), rng = random.new(seed)
-    for step in 1..=150 {
-      run.take_drawn_step(edit rng)
-      if step % 75 == 0 {
-        kill()
-        start([])
-      }
-
+    for _ in 0..2 {
+      run.check_steps(edit rng, :anything, 75)
+      kill()
+      start([])
       run.check_queries(edit rng)
     }
   })
@@ -46,14 +43,7 @@ test "the server agrees with the model through a long run of actions" (seed: u32
 
 test "the server agrees with the model while one team is passed from lead to lead" (seed: u32) {
   set_time_limit(5m)
-  play(() => {
-    var run = Run(), rng = random.new(seed)
-    for _ in 0..150 {
-      action = draw_borrowing(edit rng, run.model)
-      run.act(run.model.entitled_to(action), action)
-      run.check_queries(edit rng)
-    }
-  })
+  check_run(seed, :borrowing)
 }
 
 test "the server agrees with the model as months end" (seed: u32) {
@@ -61,52 +51,36 @@ test "the server agrees with the model as months end" (seed: u32) {
   play(() => {
     var run = Run(), rng = random.new(seed)
     run.act("cy", :join("cy"))  // An invitation only lasts a week.
-    for _ in 0..100 {
-      action = draw_lateness(edit rng, run.model)
-      run.act(run.model.entitled_to(action), action)
-      run.check_queries(edit rng)
-    }
+    run.check_steps(edit rng, :lateness, 100)
   })
 }
 
 test "the server agrees with the model while deliveries are disputed" (seed: u32) {
   set_time_limit(5m)
-  play(() => {
-    var run = Run(), rng = random.new(seed)
-    for _ in 0..150 {
-      run.take_disputing_step(edit rng)
-      run.check_queries(edit rng)
-    }
-  })
+  check_run(seed, :disputing)
 }
 
 test "the server agrees with the model as leads accept all" (seed: u32) {
   set_time_limit(5m)
-  play(() => {
-    var run = Run(), rng = random.new(seed)
-    for _ in 0..150 {
-      action = draw_accepting_all(edit rng, run.model)
-      run.act_as_someone(edit rng, action)
-      run.check_queries(edit rng)
-    }
-  })
+  check_run(seed, :accepting_all)
 }
 
 test "who has to answer, and who is mailed, don't depend on the server's clock" (seed: u32) {
   set_time_limit(5m)
   play(() => {
     var run = Run(), rng = random.new(seed)
-    for _ in 0..80 {
+    for step in 0..120 {
       if rng.below(6) == 0 { move_clock(pick(edit rng, [-1h, -10m, 20m])) }
-      run.take_drawn_step(edit rng)
+      run.take_step(edit rng, if step < 80 { :anything } else { :disputing })
       run.check_board()
     }
+  })
+}
 
-    for _ in 0..40 {
-      if rng.below(6) == 0 { move_clock(pick(edit rng, [-1h, -10m, 20m])) }
-      run.take_disputing_step(edit rng)
-      run.check_board()
-    }
+fn check_run(seed: u32, theme: Theme) {
+  play(() => {
+    var run = Run(), rng = random.new(seed)
+    run.check_steps(edit rng, theme, 150)
   })
 }
 
@@ -114,6 +88,28 @@ test "who has to answer, and who is mailed, don't depend on the server's clock" 
 // There are few people, milestones and promises, so that things are often changed back.
 
 const names: List<Text> = first_leads + [manager]
+
+// What a run's actions are mostly about, and whether the wrong person sometimes tries one.
+pub table Theme | has_intruders: Bool {
+  anything      | true
+  borrowing     | false
+  lending       | false
+  lateness      | false
+  disputing     | true
+  accepting_all | true
+}
+
+fn draw(edit rng: Rng, model: Model, theme: Theme) -> Action {
+  if model.milestones.size < 3 { return draw_action(edit rng, model) }
+  match theme {
+    :anything => draw_action(edit rng, model)
+    :borrowing => draw_borrowing(edit rng, model)
+    :lending => draw_lending(edit rng, model)
+    :lateness => draw_lateness(edit rng, model)
+    :disputing => draw_disputing(edit rng, model)
+    :accepting_all => draw_accepting_all(edit rng, model)
+  }
+}
 
 fn pick<T: Copy>(edit rng: Rng, choices: [T]) -> T { choices[rng.below(choices.size)] }
 
@@ -173,7 +169,6 @@ fn draw_action(edit rng: Rng, model: Model) -> Action {
 
 // This keeps to the first milestone, so that its leads often come back to find it changed.
 fn draw_borrowing(edit rng: Rng, model: Model) -> Action {
-  if model.milestones.size < 3 { return draw_action(edit rng, model) }
   own = model.milestones[0]
   pair: Pair = (0, 1 + rng.below(2))
   match rng.below(20) {
@@ -190,7 +185,6 @@ fn draw_borrowing(edit rng: Rng, model: Model) -> Action {
 
 // This has each of those leads accept a promise that keeps changing.
 fn draw_lending(edit rng: Rng, model: Model) -> Action {
-  if model.milestones.size < 3 { return draw_action(edit rng, model) }
   pair: Pair = (0, 1 + rng.below(2))
   match rng.below(8) {
     0 => :revise(pair.1, draw_promise(edit rng, model))
@@ -202,7 +196,6 @@ fn draw_lending(edit rng: Rng, model: Model) -> Action {
 
 // This keeps to the reliances on the first milestone, which is usually delivered.
 fn draw_disputing(edit rng: Rng, model: Model) -> Action {
-  if model.milestones.size < 3 { return draw_action(edit rng, model) }
   pair: Pair = (1 + rng.below(2), 0)
   (own, relied, is_stale) = (model.milestones[pair.0], model.milestones[0], rng.below(12) == 0)
   disputers = model.disputes.keys().filter(it => it.1 == pair).map(it => copy it.0)
@@ -231,7 +224,6 @@ fn draw_disputing(edit rng: Rng, model: Model) -> Action {
 
 // A press is usually of what the inbox has, and sometimes has another reliance or promise too.
 fn draw_accepting_all(edit rng: Rng, model: Model) -> Action {
-  if model.milestones.size < 3 { return draw_action(edit rng, model) }
   lead = names.max_by(name => model.offers_to(name).size) else never
   var seen = model.offers_to(lead)
   if seen.is_empty() or rng.below(if seen.size == 1 { 6 } else { 2 }) > 0 {
@@ -264,7 +256,6 @@ fn draw_questioning(edit rng: Rng, model: Model) -> Action {
 }
 
 fn draw_lateness(edit rng: Rng, model: Model) -> Action {
-  if model.milestones.size < 3 { return draw_action(edit rng, model) }
   place = rng.below(model.milestones.size)
   month = pick(edit rng, model.milestones).promise.month
   match rng.below(10) {
@@ -309,24 +300,16 @@ pub fn Run.new() -> Run {
   run
 }
 
-pub fn Run.take_drawn_step(edit self, edit rng: Rng) {
-  action = draw_action(edit rng, @model)
-  @act_as_someone(edit rng, action)
+fn Run.check_steps(edit self, edit rng: Rng, theme: Theme, count: Int) {
+  for _ in 0..count {
+    @take_step(edit rng, theme)
+    @check_queries(edit rng)
+  }
 }
 
-pub fn Run.take_disputing_step(edit self, edit rng: Rng) {
-  action = draw_disputing(edit rng, @model)
-  @act_as_someone(edit rng, action)
-}
-
-pub fn Run.take_lending_step(edit self, edit rng: Rng) {
-  action = draw_lending(edit rng, @model)
-  @act(@model.entitled_to(action), action)
-}
-
-// That's usually whoever is entitled to.
-fn Run.act_as_someone(edit self, edit rng: Rng, action: Action) {
-  is_anyone = rng.below(12) == 0 and action is not :join(_)
+pub fn Run.take_step(edit self, edit rng: Rng, theme: Theme) {
+  action = draw(edit rng, @model, theme)
+  is_anyone = theme.has_intruders and rng.below(12) == 0 and action is not :join(_)
   actor = if is_anyone { pick(edit rng, names) } else { @model.entitled_to(action) }
   @act(actor, action)
 }

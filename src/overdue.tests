@@ -6,7 +6,7 @@ import ./account { signed_in }
 import ./helpers/actions { accepting, moved, objecting, promised, rely, reworded, set_stage_of }
 import ./helpers/calendar { end_of_april, wait_until }
 import ./helpers/leads { hand_over }
-import ./helpers/outcomes { only_mail, shaky, waits_of }
+import ./helpers/outcomes { only_mail, shaky, waits_of, was_asked_at }
 import ./helpers/samples { Chain, chain_on_may_3, summer_chain }
 import ./main { play }
 
@@ -65,7 +65,7 @@ test "the wait for an overdue milestone starts again at a handover or a reopenin
       "Answer at https://app.example/inbox",
     ]
     expect shaky() == ["API: cy", "App: cy", "Launch: cy"]
-    expect waits_of("cy") is [since] and handed_at <= since.ms() < handed_at + 1m.ms()
+    expect was_asked_at("cy", handed_at)
 
     expect only_mail("bo", () => set_stage_of(cy, api, :delivered))[0]
       == "Platform has delivered API."
@@ -76,7 +76,7 @@ test "the wait for an overdue milestone starts again at a handover or a reopenin
     wait(2h)
     expect shaky() == ["API: cy", "App: cy", "Launch: cy"]
     if each(false, true) { _ = reworded(cy, api) }
-    expect waits_of("cy") is [since] and reopened_at <= since.ms() < reopened_at + 1m.ms()
+    expect was_asked_at("cy", reopened_at)
   })
 }
 

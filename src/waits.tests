@@ -2,27 +2,21 @@ import server/scenarios { checkpoint, wait }
 import ./helpers/actions {
   accepting, changed, moved, objecting, promise_of, promised, rely, set_stage_of,
 }
-import ./helpers/leads { Lead }
-import ./helpers/outcomes { since_of }
+import ./helpers/outcomes { was_asked_at }
 import ./helpers/samples { Chain, firm_chain }
-import ./inbox
 import ./main { play }
 
 with scenarios
 
-fn hours_waited(lead: Lead) -> List<Int> {
-  questions = lead.client.send(Server.inbox.get()).to_answer
-  questions.map(question => (checkpoint().at - since_of(question).ms()) / 1h.ms())
-}
-
 test "a lead can't restart their wait with something that doesn't settle the question" {
   play(() => {
     Chain { ann, bo, api, app, .. } = firm_chain()
+    moved_at = checkpoint().at
     late = moved(ann, api, "2027-08")
     wait(2h)
     bo.client.send(accepting(app, late))
     _ = changed(bo, app, each(promise_of("Better app", "2027-05"), promise_of("App", "2027-06")))
-    expect hours_waited(bo) == [2]
+    expect was_asked_at("bo", moved_at)
   })
 }
 
@@ -33,10 +27,11 @@ test "a wait doesn't count the time when no answer was owed" {
     set_stage_of(bo, app, :delivered)
     _ = moved(ann, api, "2027-05")
     wait(2h)
+    later = checkpoint().at
     _ = moved(cy, launch, "2027-04")
-    expect hours_waited(cy) == [0]
+    expect was_asked_at("cy", later)
     set_stage_of(bo, app, :planned)
-    expect hours_waited(bo) == [0]
+    expect was_asked_at("bo", later)
   })
 }
 
@@ -45,7 +40,8 @@ test "a wait starts again when an objection lapses" {
     Chain { ann, bo, api, app, .. } = firm_chain()
     bo.client.send(objecting(app, moved(ann, api, "2027-08")))
     wait(2h)
+    later = checkpoint().at
     set_stage_of(ann, api, :delivered)
-    expect hours_waited(bo) == [0]
+    expect was_asked_at("bo", later)
   })
 }

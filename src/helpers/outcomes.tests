@@ -15,8 +15,14 @@ pub fn shaky() -> List<Text> {
     .map(card => "{card.promise.title}: {card.waiting_for.join(", ")}")
 }
 
+// When each question in their inbox was asked.
 pub fn waits_of(name: Str) -> List<Moment> {
   signed_in(name).send(Server.inbox.get()).to_answer.map(it => since_of(it))
+}
+
+// Whether they have just one question, which was asked in the minute after a checkpoint's `at`.
+pub fn was_asked_at(name: Str, at: Int) -> Bool {
+  waits_of(name) is [since] and at <= since.ms() < at + 1m.ms()
 }
 
 pub fn since_of(matter: Matter) -> Moment {

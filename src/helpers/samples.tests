@@ -56,8 +56,10 @@ pub data Five {
 
 // Ann's API and Auth are due in April, Bo's App and Docs in June, and Cy's Launch in July. App
 // relies on API and Auth, Docs on API, and Launch on App.
-pub fn five_milestones() -> Five {
-  Chain { ann, bo, cy, api, app, launch } = summer_chain()
+pub fn five_milestones() -> Five { with_auth_and_docs(summer_chain()) }
+
+pub fn with_auth_and_docs(chain: Chain) -> Five {
+  Chain { ann, bo, cy, api, app, launch } = chain
   (auth, docs) = (promised(ann, "Auth", "2027-04"), promised(bo, "Docs", "2027-06"))
   rely(bo, app, auth)
   rely(bo, docs, api)
