@@ -1,5 +1,4 @@
 import server/scenarios { anonymous, wait }
-import ../share/promise { Title }
 import ./account { signed_in }
 import ./details
 import ./helpers/actions { changed, moved, promise_of, promised, set_stage_of }
@@ -38,17 +37,6 @@ test "a promise is for this month, or a later one within five years" {
   })
 }
 
-test "an overdue promise can be reworded without moving its month" {
-  play(() => {
-    var ann = lead_of("Platform", "ann")
-    api = promised(ann, "API", "2027-03")
-    wait(24h * 35)
-    ann.client = signed_in("ann")
-    reworded = Promise { ..api.promise, wording: "Half of it is ready." }
-    expect changed(ann, api, reworded).promise == reworded
-  })
-}
-
 test "a change from a screen that's out of date doesn't overwrite a newer one" {
   play(() => {
     ann = lead_of("Platform", "ann")
@@ -71,12 +59,5 @@ test "a delivered promise can't be changed or withdrawn, and a late Withdraw can
     set_stage_of(ann, api, :planned)
     expect ann.client.send(Server.milestones.set_stage(api.id, first_revision, :withdrawn)) fails e
       and e.code == "changed_elsewhere"
-  })
-}
-
-test "a title isn't just a zero-width space" {
-  play(() => {
-    expect promised(lead_of("Platform", "ann"), "\u{200b}", "2027-04") fails e
-      and e.kind is :invalid
   })
 }

@@ -2,6 +2,7 @@
 import test_tabs { css }
 import time
 import server/scenarios { checkpoint, wait }
+import ../share/promise { Promise }
 import ./account { signed_in }
 import ./helpers/actions { accepting, moved, objecting, promised, rely, reworded, set_stage_of }
 import ./helpers/calendar { end_of_april, wait_until }
@@ -40,6 +41,7 @@ test "rewording an overdue promise isn't an answer, and moving it is" {
   play(() => {
     Chain { ann, bo, api, app, .. } = chain_on_may_3()
     less = reworded(ann, api)
+    expect less.promise == Promise { ..api.promise, wording: "Less of API is ready." }
     expect shaky() == ["API: ann", "App: ann, bo", "Launch: ann, bo"]
     bo.client.send(accepting(app, less))
     expect shaky() == ["API: ann", "App: ann", "Launch: ann"]

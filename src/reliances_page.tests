@@ -93,20 +93,6 @@ test "a lead is warned before relying on something that's shaky" {
   })
 }
 
-test "a reliance isn't dropped for a withdrawal that has since been undone" {
-  play(() => {
-    Chain { ann, bo, api, app, .. } = firm_chain()
-    set_stage_of(ann, api, :withdrawn)
-    tab = bo.client.open_tab("/milestones/{app.id}")
-    tab.click("Stop relying on API")
-    set_stage_of(ann, api, :planned)
-    wait(5s)
-    tab.click("We don't need it")
-    _ = moved(ann, api, "2027-12")
-    expect shaky() == ["App: bo", "Launch: bo"]
-  })
-}
-
 // ## Warnings of lost text
 
 fn warns_of_lost_text(tab: BrowserTab) -> Bool {

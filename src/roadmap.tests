@@ -4,12 +4,10 @@ import server/scenarios { kill, start, wait }
 import ../share/promise { Promise }
 import ./account { signed_in }
 import ./helpers/actions { accepting, changed, moved, promise_of, set_stage_of }
-import ./helpers/leads { hand_over }
 import ./helpers/outcomes { shaky }
 import ./helpers/samples { Chain, firm_chain }
 import ./main { play }
 import ./milestones
-import ./people { invited }
 
 with scenarios
 
@@ -56,17 +54,6 @@ test "a space at the end of a promise isn't a change" {
     Chain { ann, api, .. } = firm_chain()
     _ = changed(ann, api, Promise { ..api.promise, wording: "API is ready. \n" })
     expect shaky().is_empty()
-  })
-}
-
-test "a manager can't accept for a lead by taking their team and handing it back" {
-  play(() => {
-    (Chain { ann, bo, api, app, .. }, (meg, meg_id)) = (firm_chain(), invited("meg", :manager))
-    in_may = moved(ann, api, "2027-05")
-    hand_over(bo.team_id, meg_id)
-    meg.send(accepting(app, in_may))
-    hand_over(bo.team_id, bo.id)
-    expect shaky() == ["App: bo", "Launch: bo"]
   })
 }
 

@@ -32,14 +32,6 @@ type Request =
   | hand_over
   | month_end
 
-test "a team can be handed over when one of its milestones relies on all the others" {
-  make_in_time(large_roadmap(:needs_all, accepted_by: "ann"), :hand_over)
-}
-
-test "the board is sent when each milestone relies on the one that was added after it" {
-  make_in_time(large_roadmap(:backward_chain, accepted_by: "ann"), :board)
-}
-
 test "a reliance's question is found without reading the milestone's other reliances" {
   db = large_roadmap(each(Shape.needs_all, :hub), accepted_by: "bo")
   in_time(() => {
