@@ -5,22 +5,20 @@ import ./brief
 import ./cards { Card, Reading }
 import ./firmness { Trouble }
 import ./state { State }
-import ./survey { Question, Turn }
+import ./survey { RelianceQuestion, Turn }
 
 pub data Remark { lead: Text, text: Text }
 pub data OwnAcceptance { promise: Promise, at: Moment }
+pub data Objection { raised: Remark, reply: Remark? }
 pub data Dispute { raised: Remark, reply: Remark? }
 
 // `lead` is the name of whoever has to answer.
-pub data OpenQuestion {
-  trouble: Trouble,
-  lead: Text,
-  since: Moment,
-  objection: Remark?,
-  reply: Remark?,
-  dropped_by: Text?,
-  turn: Turn?,
-}
+pub data OpenQuestion { lead: Text, since: Moment, issue: Issue }
+
+pub type Issue =
+  | unsettled(trouble: Trouble, objection: Objection?)
+  | disputed(turn: Turn)
+  | dropped(dropper: Text)
 
 pub data Dependency {
   relying: Card,
@@ -96,15 +94,23 @@ pub spec fn is_true(db: State, this_month: YearMonth, shown: Dependency) -> Bool
     and cards.is_true(db, this_month, shown.relied)
 }
 
-fn OpenQuestion.new(reading: Reading, question: Question) -> OpenQuestion {
+fn OpenQuestion.new(reading: Reading, question: RelianceQuestion) -> OpenQuestion {
   OpenQuestion {
-    trouble: question.trouble,
     lead: reading.name_of(question.lead_id),
     since: question.since,
-    objection: question.objection.map(objection => Remark(reading, objection.raised)),
-    reply: (question.objection?.reply).map(reply => Remark(reading, reply)),
-    dropped_by: question.dropper_id.map(id => reading.name_of(id)),
-    turn: question.turn,
+    issue: match question.issue {
+      :unsettled(trouble, objection) =>
+        :unsettled(trouble, objection.map(saved => Objection(reading, saved)))
+      :disputed(turn, _, _) => :disputed(turn)
+      :dropped(dropper_id) => :dropped(reading.name_of(dropper_id))
+    },
+  }
+}
+
+fn Objection.new(reading: Reading, saved: state.Objection) -> Objection {
+  Objection {
+    raised: Remark(reading, saved.raised),
+    reply: saved.reply.map(reply => Remark(reading, reply)),
   }
 }
 

@@ -63,14 +63,12 @@ export query get(user: User, db: State, now: Now, id: Text) -> Details {
   Details {
     card: reading.card(id),
     revision: plan.milestone.revision,
-    overdue: survey.questions
-      .first_where(it => it.id == id and it.trouble is :overdue)
-      .map(it => Overdue(reading, it)),
+    overdue: survey.missed_month(id).map(it => Overdue(reading, it)),
     relies_on: dependencies_of(reading, id),
     dropped: dropped_by_others(reading, id),
     set_aside: other_disputes(reading, db, user, id),
     further_back: survey.questions
-      .filter(it => it.id != id and behind.has(it.id))
+      .filter(it => it.id() != id and behind.has(it.id()))
       .map(it => Matter(reading, it)),
     relied_on_by: survey.relying_on(id).map(relying_id => Dependency(reading, relying_id, id)),
     further_along: reading.cards(survey.further_along(id)),

@@ -29,7 +29,7 @@ export mutation raise(
   }
 
   if survey.open_question(db, id, relied_id) is some(question) {
-    if question.trouble is not :disputed {
+    if question.issue is not :disputed(_, _, _) {
       fail calls.invalid("Accept “{relied.promise.title}” as it stands before you dispute it.")
     }
 
@@ -58,20 +58,14 @@ export mutation reply(
 ) {
   _ = access.own_milestone(db, tx, relied_id)
   own = reliances.at_revision(db, relied_id, revision)
-  if survey.open_question(db, id, relied_id)?.turn != :raised {
-    fail calls.invalid("That dispute is no longer waiting for your reply.")
-  }
-
-  // A dispute is only the question once its lead's acceptance is the saved one.
-  lead_id =
-    db.reliances.get((id, relied_id))?.lead_id else panic("its question has just been found")
-  dispute = db.disputes.get((id, lead_id, relied_id)) else panic("its question has just been found")
+  some(:disputed(:raised, disputer_id, dispute)) = survey.open_question(db, id, relied_id)?.issue
+    else fail calls.invalid("That dispute is no longer waiting for your reply.")
   seen.check_unchanged(dispute.raised.text)
 
   check_is_visible(text, field: "text")
   answer = Remark { lead_id: tx.user_id, text, at: tx.now }
   before = copy db
-  db.disputes.put((id, lead_id, relied_id), Dispute { ..dispute, reply: answer })
+  db.disputes.put((id, disputer_id, relied_id), Dispute { ..dispute, reply: answer })
   db.record(edit tx, id, :replied(relied_id, own.promise, text))
   notices.tell_leads(before, db, edit tx)
 }

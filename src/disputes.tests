@@ -66,7 +66,7 @@ test "a dispute is set aside by a reopening, and outlasts an acceptance of the n
     set_stage_of(ann, less, :delivered)
     expect shaky() == ["App: bo", "Launch: bo"] and is_marked_disputed(api)
     expect bo.client.send(Server.inbox.get()).to_answer is [:reliance(shown)]
-      and shown.question?.trouble == :changed
+      and shown.question?.issue is some(:unsettled(:changed, _))
     expect bo.client.send(disputing(app, less)) fails e and e.message.starts_with("Accept “API”")
 
     bo.client.send(accepting(app, less))

@@ -140,17 +140,20 @@ pub fn Plan.is_overdue(self, this_month: YearMonth) -> Bool {
   @milestone.stage == :planned and @milestone.promise.month < this_month
 }
 
-pub type Trouble = withdrawn | changed | new_lead | too_late | disputed | dropped | overdue
+pub type Trouble = withdrawn | changed | new_lead | too_late
 
-// What's wrong with one reliance, leaving aside whatever is wrong further back.
+// What's wrong with the promise that's relied on, leaving aside whatever is wrong further back.
 pub fn trouble(plan: Plan, reliance: Reliance, relied: Milestone) -> Trouble? {
   if relied.stage == :withdrawn { return :withdrawn }
   if reliance.accepted.promise != relied.promise { return :changed }
   if reliance.accepted.lead_id != plan.team.lead_id { return :new_lead }
-  if reliance.disputes(relied) { return :disputed }
   if relied.stage == :delivered { return none }  // It's no longer due.
   if relied.promise.month > plan.milestone.promise.month { return :too_late }
   none
+}
+
+pub fn is_in_question(plan: Plan, reliance: Reliance, relied: Milestone) -> Bool {
+  trouble(plan, reliance, relied) is not none or reliance.disputes(relied)
 }
 
 pub fn Reliance.disputes(self, relied: Milestone) -> Bool {
@@ -179,7 +182,7 @@ fn is_sound(plans: Plans, this_month: YearMonth, plan: Plan) -> Bool {
     and plan.dropped.is_empty()
     and plan.reliances.all(reliance => {
       plans.get(reliance.relied_id) is some(relied)
-        and trouble(plan, reliance, relied.milestone) is none
+        and not is_in_question(plan, reliance, relied.milestone)
     })
 }
 

@@ -24,11 +24,13 @@ export query get(user: User, db: State, now: Now) -> Inbox {
   reading = Reading(db, user, now)
   var inbox = Inbox { to_answer: [], to_accept: [], objected_to: [] }
   for question in reading.survey.questions {
-    if question.lead_id == user.id {
+    if question.lead_id() == user.id {
       inbox.to_answer.push(Matter(reading, question))
-      if question.awaits_acceptance() { inbox.to_accept.push(Offer(reading, question)) }
-    } else if reading.card(question.id).is_mine {
-      inbox.objected_to.push(Dependency(reading, question.id, question.relied_id))
+      if question is :reliance(it) and it.awaits_acceptance() {
+        inbox.to_accept.push(Offer(reading, it))
+      }
+    } else if question is :reliance(it) and reading.card(it.id).is_mine {
+      inbox.objected_to.push(Dependency(reading, it.id, it.relied_id))
     }
   }
 
@@ -38,5 +40,5 @@ export query get(user: User, db: State, now: Now) -> Inbox {
 // How many answers the user owes, for the badge that's on every screen.
 export query count(user: User, db: State, now: Now) -> Int {
   survey.all_questions(access.plans(db, user), current_month(now))
-    .count(question => question.lead_id == user.id)
+    .count(question => question.lead_id() == user.id)
 }

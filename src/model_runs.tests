@@ -537,12 +537,17 @@ fn Run.check_reliance(self, shown: Dependency, pair: Pair) {
   compared = @model.compared_with(pair)
   expect shown.own_acceptance.map(it => (copy shown.relying.lead, copy it.promise))
     == if compared?.0 == reliance.accepted_by { none } else { compared }
-  is_dropped = @model.dropped_pairs().has(pair)
-  expect question.dropped_by == if is_dropped { @model.drops.get(pair)?.dropped_by } else { none }
   expect question.lead == @model.answerer(pair)
-  expect (question.objection is none) == (reliance.objection == :quiet)
-  expect (question.reply is not none) == (reliance.objection == :replied)
-  expect question.turn.map(it => Text(it.name))
-    == @model.dispute_asked(pair).map(it => Text(it.name))
+  is_dropped = @model.dropped_pairs().has(pair)
+  expect (question.issue is :dropped(_)) == is_dropped
+  expect (question.issue is :disputed(_)) == (@model.dispute_asked(pair) is not none)
+  expect (question.issue is :unsettled(_, some(_))) == (reliance.objection != :quiet)
+  match question.issue {
+    :unsettled(_, objection) =>
+      expect (objection?.reply is not none) == (reliance.objection == :replied)
+    :disputed(turn) => expect turn.name == @model.dispute_asked(pair)?.name
+    :dropped(dropper) => expect dropper == @model.drops[pair].dropped_by
+  }
+
   expect (shown.dispute is not none) == @model.disputes.has((@model.lead_of(pair.0), pair))
 }

@@ -11,10 +11,10 @@ import server/members
 import ../share/graph
 import ../share/promise { current_month, month_text }
 import ./account
-import ./firmness { Plan, Plans }
+import ./firmness { Plan, Plans, Trouble }
 import ./mail_settings { Mailer }
 import ./state { database, State }
-import ./survey { Question }
+import ./survey { Question, RelianceQuestion }
 
 // The questions are looked up when the mail is sent, so it leaves out any that have been settled.
 data Notice {
@@ -29,11 +29,12 @@ data Notice {
 Notice is Json { is_saved = true }
 
 // If a later change asks afresh, the question has another `since`, and that change's mail has it.
+// A missed month has its own milestone's id twice.
 data Asked { id: Text, relied_id: Text, since: Moment }
 Asked is Json { is_saved = true }
 
 fn Asked.new(question: Question) -> Asked {
-  Asked { id: question.id, relied_id: question.relied_id, since: question.since }
+  Asked { id: question.id(), relied_id: question.promise_id(), since: question.since() }
 }
 
 // A milestone that someone delivered or withdrew. The mail leaves it out if it's been reopened
@@ -63,14 +64,16 @@ Notices is jobs.Queue {
 pub fn tell_leads(before: State, db: State, edit tx: Tx, delivered_id: Str? = none) {
   plans = firmness.load_plans(db)
   raised = new_questions(firmness.load_plans(before), plans, current_month(tx.now))
-    .filter(it => it.lead_id != tx.user_id)
+    .filter(it => it.lead_id() != tx.user_id)
   missed = missed_by_returning_leads(before, db)
   delivery = delivered_id.map(id => Finished(db, id, plans[id].milestone.revision))
   receivers = relying_on(delivery, plans)
     .map(id => copy plans[id].team.lead_id)
     .filter(it => it != tx.user_id)
-  for lead_id in Set.of(raised.map(question => copy question.lead_id) + missed.keys() + receivers) {
-    asked = raised.filter(it => it.lead_id == lead_id).map(it => Asked(it))
+  for lead_id in Set.of(
+    raised.map(question => Text(question.lead_id())) + missed.keys() + receivers
+  ) {
+    asked = raised.filter(it => it.lead_id() == lead_id).map(it => Asked(it))
     finished = missed.get(lead_id) else []
     delivered = if receivers.has(lead_id) { delivery } else { none }
     queue(edit tx, Notice { lead_id, asked_at: tx.now, asked, finished, delivered })
@@ -140,7 +143,7 @@ fn new_questions(before: Plans, plans: Plans, this_month: YearMonth) -> List<Que
   earlier = Set.of(survey.all_questions(before, this_month))
   survey.all_questions(plans, this_month).filter(it => {
     not earlier.has(it)
-      or before[it.relied_id].milestone.revision != plans[it.relied_id].milestone.revision
+      or before[it.promise_id()].milestone.revision != plans[it.promise_id()].milestone.revision
   })
 }
 
@@ -200,10 +203,10 @@ fn send(mailer: Mailer, site_url: Href, notice: Notice) {
 }
 
 fn Notice.open_questions(self, plans: Plans, this_month: YearMonth) -> List<Question> {
-  owed = survey.all_questions(plans, this_month).filter(it => it.lead_id == @lead_id)
+  owed = survey.all_questions(plans, this_month).filter(it => it.lead_id() == @lead_id)
 
   // A notice that an earlier release queued has only its time.
-  listed = @asked else return owed.filter(it => it.since == @asked_at)
+  listed = @asked else return owed.filter(it => it.since() == @asked_at)
   asked = Set.of(listed)
   owed.filter(it => asked.has(Asked(it)))
 }
@@ -250,50 +253,41 @@ fn describe_overdue(plan: Plan, id: Str, lead_id: Str, site_url: Href) -> Text {
 const overdue_answers = "Deliver, move or withdraw it."
 
 fn describe(db: State, plans: Plans, question: Question) -> Text {
-  (relying, relied) = (plans[question.id], plans[question.relied_id])
-  promise = relied.milestone.promise
-  news = if question.objection?.reply is some(reply) {
-    "{relied.team.name} has replied: {reply.text}"
-  } else if question.objection is some(objection) {
-    "{relying.team.name} objects: {objection.raised.text}"
-  } else {
-    headline(db, plans, question)
-  }
-
-  opening = match question.trouble {
-    :overdue => "is overdue"
-    :dropped => "relied on {promise.title}"
-    else => "relies on {promise.title}"
+  promise = plans[question.promise_id()].milestone.promise
+  news = match question {
+    :reliance(it) => describe_reliance(db, plans, it)
+    :month(_) => "{promise.title} is overdue. {overdue_answers}"
   }
 
   """
-    {relying.milestone.promise.title} {opening}. {news}
+    {news}
     {month_text(promise.month)}: {promise.wording}
     """
 }
 
-fn headline(db: State, plans: Plans, question: Question) -> Text {
-  match question.trouble {
-    :withdrawn => "That has been withdrawn."
-    :changed => "That has changed."
-    :new_lead => "As the new lead, you haven't accepted that yet."
-    :too_late => "That's due too late."
-    :overdue => overdue_answers
-    :disputed => dispute_news(plans[question.id], plans[question.relied_id], question)
-    :dropped => {
-      dropper_id = question.dropper_id else panic("such a question has one")
-      "{account.name_of(db, dropper_id)} dropped that while you were away."
+fn describe_reliance(db: State, plans: Plans, question: RelianceQuestion) -> Text {
+  (own, relied) = (plans[question.id], plans[question.relied_id])
+  news: Text = match question.issue {
+    :unsettled(trouble, none) => describe_trouble(trouble)
+    :unsettled(_, some(objection)) => match objection.reply {
+      some(reply) => "{relied.team.name} has replied: {reply.text}"
+      none => "{own.team.name} objects: {objection.raised.text}"
     }
+    :disputed(:delivered_again, _, _) => "That has been delivered again. Have you received it?"
+    :disputed(_, _, dispute) => match dispute.reply {
+      some(reply) => "{relied.team.name} has replied: {reply.text}"
+      none => "{own.team.name} hasn't received that: {dispute.raised.text}"
+    }
+    :dropped(dropper_id) => "{account.name_of(db, dropper_id)} dropped that while you were away."
   }
+
+  verb = if question.issue is :dropped(_) { "relied" } else { "relies" }
+  "{own.milestone.promise.title} {verb} on {relied.milestone.promise.title}. {news}"
 }
 
-fn dispute_news(relying: Plan, relied: Plan, question: Question) -> Text {
-  dispute = relying.reliance_on(question.relied_id)?.dispute else panic("such a question has one")
-  if question.turn == :delivered_again {
-    "That has been delivered again. Have you received it?"
-  } else if dispute.reply is some(reply) {
-    "{relied.team.name} has replied: {reply.text}"
-  } else {
-    "{relying.team.name} hasn't received that: {dispute.raised.text}"
-  }
+table describe_trouble(trouble: Trouble) -> Str {
+  :withdrawn => "That has been withdrawn."
+  :changed   => "That has changed."
+  :new_lead  => "As the new lead, you haven't accepted that yet."
+  :too_late  => "That's due too late."
 }

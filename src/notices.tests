@@ -88,7 +88,7 @@ test "a notice that an earlier release queued has the questions of its time" {
   var plans = sample_plans()
   plans["api"].milestone.stage = :withdrawn
   notice = json.decode<Notice>(`{"lead_id": "app", "asked_at": "1970-01-01T00:00:00Z"}`)
-  expect notice.open_questions(plans, march).map(it => copy it.relied_id) == ["api"]
+  expect notice.open_questions(plans, march).map(it => Text(it.promise_id())) == ["api"]
   plans["api"].milestone.changed_at = Moment.epoch() + 1h
   expect notice.open_questions(plans, march).is_empty()
 }

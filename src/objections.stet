@@ -23,7 +23,7 @@ export mutation raise(
   question = survey.open_question(db, id, relied_id) else fail calls.invalid(
     "You've accepted that promise and it isn't due after yours, so there's nothing to object to."
   )
-  if question.trouble is :disputed {
+  if question.issue is :disputed(_, _, _) {
     fail calls.invalid("You've disputed that delivery, so there's nothing else to object to.")
   }
 
@@ -51,11 +51,8 @@ export mutation reply(
   text: Sentence,
 ) {
   own = access.own_milestone(db, tx, relied_id)
-  if survey.open_question(db, id, relied_id)?.objection is none {
-    fail calls.invalid("That objection no longer stands.")
-  }
-
-  objection = db.objections.get((id, relied_id)) else panic("its question has just been found")
+  some(:unsettled(_, some(objection))) = survey.open_question(db, id, relied_id)?.issue
+    else fail calls.invalid("That objection no longer stands.")
   if objection.reply is not none {
     fail calls.invalid("That objection has already had a reply.")
   }

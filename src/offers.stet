@@ -8,12 +8,12 @@ import ./cards { Reading }
 import ./notices
 import ./reliances
 import ./state { State }
-import ./survey { Question }
+import ./survey { RelianceQuestion }
 
 // A promise as it's put to the lead of `id`, which relies on it.
 pub data Offer { id: Text, relied_id: Text, promise: Promise }
 
-pub fn Offer.new(reading: Reading, question: Question) -> Offer {
+pub fn Offer.new(reading: Reading, question: RelianceQuestion) -> Offer {
   promise = reading.survey.plans[question.relied_id].milestone.promise
   Offer { id: question.id, relied_id: question.relied_id, promise }
 }

@@ -3,7 +3,7 @@ import time { YearMonth }
 import ./cards { Card, Reading }
 import ./dependencies { Dependency }
 import ./state { State }
-import ./survey { Question }
+import ./survey { MonthQuestion, Question }
 
 pub data Overdue { card: Card, revision: Text, since: Moment }
 pub type Matter = reliance(Dependency) | month(Overdue)
@@ -11,11 +11,13 @@ pub type Matter = reliance(Dependency) | month(Overdue)
 pub fn Matter.new(reading: Reading, question: Question) -> Matter {
   claim is_true(reading.db, reading.survey.this_month, result)
 
-  if question.trouble is :overdue { return :month(Overdue(reading, question)) }
-  :reliance(Dependency(reading, question.id, question.relied_id))
+  match question {
+    :reliance(it) => :reliance(Dependency(reading, it.id, it.relied_id))
+    :month(it) => :month(Overdue(reading, it))
+  }
 }
 
-pub fn Overdue.new(reading: Reading, question: Question) -> Overdue {
+pub fn Overdue.new(reading: Reading, question: MonthQuestion) -> Overdue {
   revision = reading.survey.plans[question.id].milestone.revision
   Overdue { card: reading.card(question.id), revision, since: question.since }
 }

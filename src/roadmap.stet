@@ -30,8 +30,8 @@ fn all_links(survey: Survey) -> List<Link> {
   for id, plan in survey.plans {
     for reliance in plan.reliances {
       relied_id = reliance.relied_id
-      trouble = firmness.trouble(plan, reliance, survey.plans[relied_id].milestone)
-      health = health_of(has_trouble: trouble is not none, is_firm: survey.firm.has(relied_id))
+      is_in_question = firmness.is_in_question(plan, reliance, survey.plans[relied_id].milestone)
+      health = health_of(is_in_question, is_firm: survey.firm.has(relied_id))
       links.push(Link { id, relied_id, health })
     }
   }
@@ -39,7 +39,7 @@ fn all_links(survey: Survey) -> List<Link> {
   links
 }
 
-table health_of(has_trouble: Bool, is_firm: Bool) -> Health {
+table health_of(is_in_question: Bool, is_firm: Bool) -> Health {
   true  | _     => :in_question
   false | false => :shaken
   false | true  => :sound

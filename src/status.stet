@@ -26,7 +26,9 @@ export query get(user: User, db: State, now: Now) -> Status {
   awaited = survey.held_up.map((lead_id, held_up) => AwaitedLead {
     id: lead_id,
     name: reading.name_of(lead_id),
-    questions: survey.questions.filter(it => it.lead_id == lead_id).map(it => Matter(reading, it)),
+    questions: survey.questions
+      .filter(it => it.lead_id() == lead_id)
+      .map(it => Matter(reading, it)),
     held_up_count: held_up.size,
   })
 

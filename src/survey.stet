@@ -9,28 +9,61 @@ import ./firmness { Dropped, Plan, Plans, Reliance, Trouble, are_forward }
 import ./loops
 import ./state { Dispute, Objection, State, Team }
 
-// A reliance that's in trouble or a month that was missed, and the lead who has to answer for that.
-pub data Question {
-  id: Text,
-  relied_id: Text,  // The promise that it's about, which is the milestone's own if that's overdue.
-  trouble: Trouble,
-  lead_id: Text,
-  since: Moment,
-  objection: Objection? = none,
-  dropper_id: Text? = none,
-  turn: Turn? = none,
-}
+// Something that one milestone is waiting for a lead to answer.
+pub type Question = reliance(RelianceQuestion) | month(MonthQuestion)
+
+// In both, `id` is the milestone that's waiting, and `lead_id` is whoever has to answer.
+pub data RelianceQuestion { id: Text, relied_id: Text, lead_id: Text, since: Moment, issue: Issue }
+pub data MonthQuestion { id: Text, lead_id: Text, since: Moment }
+
+pub type Issue =
+  | unsettled(trouble: Trouble, objection: Objection?)
+  | disputed(turn: Turn, disputer_id: Text, dispute: Dispute)
+  | dropped(dropper_id: Text)
 
 // What last happened in a dispute.
 pub type Turn = raised | replied | delivered_again
 
-pub fn Question.awaits_reply(self) -> Bool {
-  @turn == :raised or (@objection is some(objection) and objection.reply is none)
+pub fn Question.id(self) -> Str {
+  match self {
+    :reliance(it) => it.id
+    :month(it) => it.id
+  }
+}
+
+pub fn Question.lead_id(self) -> Str {
+  match self {
+    :reliance(it) => it.lead_id
+    :month(it) => it.lead_id
+  }
+}
+
+pub fn Question.since(self) -> Moment {
+  match self {
+    :reliance(it) => it.since
+    :month(it) => it.since
+  }
+}
+
+// The milestone whose promise it's about.
+pub fn Question.promise_id(self) -> Str {
+  match self {
+    :reliance(it) => it.relied_id
+    :month(it) => it.id
+  }
+}
+
+pub fn RelianceQuestion.awaits_reply(self) -> Bool {
+  match @issue {
+    :unsettled(_, objection) => objection is some(raised) and raised.reply is none
+    :disputed(turn, _, _) => turn == :raised
+    :dropped(_) => false
+  }
 }
 
 // Accept all covers these. It leaves out one whose objection stands, even after a reply.
-pub fn Question.awaits_acceptance(self) -> Bool {
-  @trouble is :changed | :new_lead and @objection is none
+pub fn RelianceQuestion.awaits_acceptance(self) -> Bool {
+  @issue is :unsettled(:changed | :new_lead, none)
 }
 
 pub type Survey {
@@ -53,7 +86,8 @@ pub fn Survey.new(take plans: Plans, this_month: YearMonth) -> Survey {
   firm = firmness.firm_ids(plans, this_month)
   questions = all_questions(plans, this_month)
   forward = firmness.forward_arrows(plans)
-  asked = graph.arrows_of(questions.map(question => (copy question.lead_id, copy question.id)))
+  asked =
+    graph.arrows_of(questions.map(question => (Text(question.lead_id()), Text(question.id()))))
   held_up = reach_from_each(forward, asked)
   proof each_trouble_holds_up(plans, this_month, questions, forward, asked, held_up)
   proof nothing_firm_is_held_up(plans, this_month, firm, questions, forward, asked, held_up)
@@ -92,6 +126,10 @@ pub fn Survey.awaited(self, id: Str) -> List<Text> {
   @held_up.keys().filter(lead_id => @held_up[lead_id].has(id))
 }
 
+pub fn Survey.missed_month(self, id: Str) -> MonthQuestion? {
+  if @plans[id].is_overdue(@this_month) { question_about_month(id, @plans[id]) } else { none }
+}
+
 pub fn Survey.relying_on(self, id: Str) -> List<Text> { @forward.get(id) else [] }
 
 // The milestones that rely on this one, directly or through others.
@@ -109,7 +147,7 @@ pub fn all_questions(plans: Plans, this_month: YearMonth) -> List<Question> {
 
   var questions = List<Question>()
   for id, plan in plans {
-    invariant every question in questions { has_trouble(plans, this_month, question.id) }
+    invariant every question in questions { has_trouble(plans, this_month, question.id()) }
     invariant every done_id: Text {
       if has_trouble(plans, this_month, done_id) and not _rest.has(done_id) {
         is_asked(questions, done_id)
@@ -119,29 +157,32 @@ pub fn all_questions(plans: Plans, this_month: YearMonth) -> List<Question> {
     questions += questions_about(plans, this_month, id, plan)
   }
 
-  questions.sorted_by(question => question.since)
+  questions.sorted_by(question => question.since())
 }
 
 fn questions_about(plans: Plans, this_month: YearMonth, id: Str, plan: Plan) -> List<Question> {
-  claim every question in result { question.id == id }
+  claim every question in result { question.id() == id }
   claim result.is_empty()
     == (not firmness.has_missed_its_month(plan, this_month)
       and plan.dropped.is_empty()
       and every it in plan.reliances { firmness.is_settled(plans, plan, it) })
 
-  var questions = plan.dropped.map(it => question_about_dropped(id, plan, it, plans[it.relied_id]))
+  var questions = plan.dropped.map(it => {
+    Question.reliance(question_about_dropped(id, plan, it, plans[it.relied_id]))
+  })
+
   for reliance in plan.reliances {
     if question_about(id, plan, reliance, plans[reliance.relied_id]) is some(question) {
-      questions.push(question)
+      questions.push(:reliance(question))
     }
   }
 
-  if plan.is_overdue(this_month) { questions.push(question_about_month(id, plan)) }
+  if plan.is_overdue(this_month) { questions.push(:month(question_about_month(id, plan))) }
   questions
 }
 
 // The questions about one milestone's own reliances, whoever has to answer them.
-pub fn own_questions(db: State, id: Str) -> List<Question> {
+pub fn own_questions(db: State, id: Str) -> List<RelianceQuestion> {
   claim result.is_empty() == brief.has_nothing_to_answer(db, id)
 
   plan = Plan.load(db, id) else return []
@@ -164,7 +205,7 @@ fn relied_plan(db: State, relied_id: Str) -> Plan {
 }
 
 // For a reliance that stands, this reads none of the others, so it can be called for each of many.
-pub fn open_question(db: State, id: Str, relied_id: Str) -> Question? {
+pub fn open_question(db: State, id: Str, relied_id: Str) -> RelianceQuestion? {
   (plan, relied) = (try Plan.load_bare(db, id), try Plan.load_bare(db, relied_id))
   if plan.milestone.stage != :planned { return none }
   if db.reliances.get((id, relied_id)) is some(accepted) {
@@ -176,13 +217,24 @@ pub fn open_question(db: State, id: Str, relied_id: Str) -> Question? {
   question_about_dropped(id, whole, try whole.dropped_reliance_on(relied_id), relied)
 }
 
-// The lead who relies has to answer, unless they've objected and are waiting for a reply.
-pub fn question_about(id: Str, plan: Plan, reliance: Reliance, relied: Plan) -> Question? {
-  trouble = try firmness.trouble(plan, reliance, relied.milestone)
-  if trouble is :disputed and reliance.dispute is some(dispute) {
-    return question_about_receipt(id, plan, reliance, dispute, relied)
+// Any trouble with the promise comes before a dispute of its delivery.
+pub fn question_about(id: Str, plan: Plan, reliance: Reliance, relied: Plan) -> RelianceQuestion? {
+  if firmness.trouble(plan, reliance, relied.milestone) is some(trouble) {
+    return question_about_promise(id, plan, reliance, trouble, relied)
   }
 
+  if not reliance.disputes(relied.milestone) { return none }
+  question_about_receipt(id, plan, reliance, try reliance.dispute, relied)
+}
+
+// The lead who relies has to answer, unless they've objected and are waiting for a reply.
+fn question_about_promise(
+  id: Str,
+  plan: Plan,
+  reliance: Reliance,
+  trouble: Trouble,
+  relied: Plan,
+) -> RelianceQuestion {
   objection = standing_objection(plan, reliance, relied)
   (team, start) = if objection?.reply is some(reply) {
     (plan.team, reply.at)
@@ -194,7 +246,8 @@ pub fn question_about(id: Str, plan: Plan, reliance: Reliance, relied: Plan) -> 
 
   // Nobody has kept others waiting from before they were a lead, or before there was a question.
   since = max(max(start, team.led_since), reliance.wait_start else reliance.accepted.at)
-  Question { id, relied_id: reliance.relied_id, trouble, lead_id: team.lead_id, since, objection }
+  issue = Issue.unsettled(trouble, objection)
+  RelianceQuestion { id, relied_id: reliance.relied_id, lead_id: team.lead_id, since, issue }
 }
 
 // The promiser has to answer a dispute, until they reply or deliver again.
@@ -204,7 +257,7 @@ fn question_about_receipt(
   reliance: Reliance,
   dispute: Dispute,
   relied: Plan,
-) -> Question {
+) -> RelianceQuestion {
   (turn, team, start) = if dispute.revision != relied.milestone.revision {
     (Turn.delivered_again, plan.team, relied.milestone.changed_at)
   } else if dispute.reply is some(reply) {
@@ -219,34 +272,32 @@ fn question_about_receipt(
   }
 
   since = max(max(start, team.led_since), reliance.wait_start else start)
-  Question {
-    id,
-    relied_id: reliance.relied_id,
-    trouble: :disputed,
-    lead_id: team.lead_id,
-    since,
-    turn,
-  }
+  issue = Issue.disputed(turn, plan.team.lead_id, dispute)
+  RelianceQuestion { id, relied_id: reliance.relied_id, lead_id: team.lead_id, since, issue }
 }
 
 // The lead who has come back has to answer, and can't object.
-pub fn question_about_dropped(id: Str, plan: Plan, dropped: Dropped, relied: Plan) -> Question {
+pub fn question_about_dropped(
+  id: Str,
+  plan: Plan,
+  dropped: Dropped,
+  relied: Plan,
+) -> RelianceQuestion {
   start = max(relied.milestone.changed_at, plan.team.led_since)
-  Question {
+  RelianceQuestion {
     id,
     relied_id: dropped.relied_id,
-    trouble: :dropped,
     lead_id: plan.team.lead_id,
     since: max(start, dropped.wait_start else start),
-    dropper_id: dropped.ending.lead_id,
+    issue: :dropped(dropped.ending.lead_id),
   }
 }
 
 // The lead of an overdue milestone has to answer, whether or not anything relies on it.
-fn question_about_month(id: Str, plan: Plan) -> Question {
+fn question_about_month(id: Str, plan: Plan) -> MonthQuestion {
   start = max(end_of(plan.milestone.promise.month), plan.team.led_since)
   since = max(start, plan.reopened_at else start)
-  Question { id, relied_id: id, trouble: :overdue, lead_id: plan.team.lead_id, since }
+  MonthQuestion { id, lead_id: plan.team.lead_id, since }
 }
 
 // An objection lapses when the milestone changes again, or whoever raised it stops leading.

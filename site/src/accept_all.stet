@@ -106,7 +106,7 @@ helper watching_promises(inbox: Inbox, stops: Int) {
       key = (copy it.relying.id, copy it.relied.id)
       if @shown.get(key) is some(earlier) {
         if earlier != it.relied.promise { @unread_since[key] = Clock.monotonic() }
-      } else if it.question?.trouble is not some(:changed | :new_lead) {
+      } else if it.question?.issue is not some(:unsettled(:changed | :new_lead, _)) {
         continue
       }
 

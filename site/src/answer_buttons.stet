@@ -10,7 +10,7 @@ import ./dispute_buttons { ConfirmReceiptButton, DeliveringLeadButtons, Receivin
 
 pub view AnswerButtons(dependency: Dependency) {
   if dependency.relying.is_mine {
-    if dependency.question?.trouble == :dropped {
+    if dependency.question?.issue is some(:dropped(_)) {
       <ReturningLeadButtons dependency={dependency}/>
     } else {
       <RelyingLeadButtons dependency={dependency}/>
@@ -20,22 +20,22 @@ pub view AnswerButtons(dependency: Dependency) {
     <PromisingLeadButtons dependency={dependency} objection={objection}/>
   }
   if dependency.relied.is_mine
-      and dependency.question?.turn == :raised
+      and dependency.question?.issue is some(:disputed(:raised))
       and dependency.dispute is some(dispute) {
     <DeliveringLeadButtons dependency={dependency} raised={dispute.raised}/>
   }
 }
 
 fn unanswered(dependency: Dependency) -> Remark? {
-  question = try dependency.question
-  if question.reply is none { question.objection } else { none }
+  some(:unsettled(_, some(objection))) = dependency.question?.issue else return none
+  if objection.reply is none { objection.raised } else { none }
 }
 
 view RelyingLeadButtons(dependency: Dependency) {
   live own = dependency.relying
   live relied = dependency.relied
   live title = @relied.promise.title
-  live trouble = dependency.question?.trouble
+  live issue = dependency.question?.issue
   var is_objecting = false
 
   // An acceptance is of just the words and the month. The other answers depend on the stage too.
@@ -55,13 +55,13 @@ view RelyingLeadButtons(dependency: Dependency) {
     "Stop relying"
   </button>
   <ReceivingLeadButtons dependency={dependency}/>
-  if @trouble is not none and @trouble != :disputed and unanswered(dependency) is none {
+  if @issue is some(:unsettled(_, _)) and unanswered(dependency) is none {
     <button aria-label="Object to {@title}" on.click={@is_objecting = true}>"Object"</button>
   }
-  if @trouble is some(:too_late) {
+  if @issue is some(:unsettled(:too_late, _)) {
     <a class="button primary" href="/milestones/{@own.id}?revising=true">"Move ours"</a>
   }
-  if @trouble is some(:changed | :new_lead) {
+  if @issue is some(:unsettled(:changed | :new_lead, _)) {
     <button
       class="primary"
       aria-label="Accept {@title} as it stands"

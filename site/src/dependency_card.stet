@@ -21,7 +21,11 @@ pub view DependencyCard(dependency: Dependency, names_both: Bool = false) {
       <h3>
         if names_both {
           <MilestoneLink card={dependency.relying}/>
-          if dependency.question?.trouble == :dropped { " relied on " } else { " relies on " }
+          if dependency.question?.issue is some(:dropped(_)) {
+            " relied on "
+          } else {
+            " relies on "
+          }
         }
         <MilestoneLink card={@relied}/>
       </h3>
@@ -102,11 +106,9 @@ view Exchange(dependency: Dependency) {
   if dependency.dispute is some(dispute) {
     <DisputeRemarks dispute={dispute} set_aside={how_long_set_aside(dependency)}/>
   }
-  if dependency.question?.objection is some(objection) {
-    <Remark speaker="{objection.lead} objects" text={objection.text}/>
-  }
-  if dependency.question?.reply is some(reply) {
-    <Remark speaker="{reply.lead} replies" text={reply.text}/>
+  if dependency.question?.issue is some(:unsettled(_, some(objection))) {
+    <Remark speaker="{objection.raised.lead} objects" text={objection.raised.text}/>
+    if objection.reply is some(reply) { <Remark speaker="{reply.lead} replies" text={reply.text}/> }
   }
 }
 
@@ -121,7 +123,7 @@ view DisputeRemarks(dispute: Dispute, set_aside: Text?) {
 
 fn how_long_set_aside(dependency: Dependency) -> Text? {
   Dependency { relying, relied, question, .. } = dependency
-  if question?.trouble == :dropped { return while_not_relying(relying, relied) }
+  if question?.issue is some(:dropped(_)) { return while_not_relying(relying, relied) }
   if relied.standing != :delivered { "until it's delivered again" } else { none }
 }
 
@@ -155,31 +157,20 @@ pub fn describe(dependency: Dependency) -> Text {
   (title, own_title) = (relied.promise.title, relying.promise.title)
   lateness = "{title} is due in {month_text(relied.promise.month)}, after {own_title} in {month_text(relying.promise.month)}."
   if_late = if is_too_late(relied, relying) { " {lateness}" } else { "" }
-  match question?.trouble {
-    none => "{accepted_by} has accepted {title} as it stands."
-    some(:withdrawn) => "{relied.team} has withdrawn {title}."
-    some(:changed) => "{relied.team} has changed {title} since {accepted_by} accepted it.{if_late}"
-    some(:new_lead) =>
+  issue = question?.issue else return "{accepted_by} has accepted {title} as it stands."
+  match issue {
+    :unsettled(:withdrawn, _) => "{relied.team} has withdrawn {title}."
+    :unsettled(:changed, _) =>
+      "{relied.team} has changed {title} since {accepted_by} accepted it.{if_late}"
+    :unsettled(:new_lead, _) =>
       "{accepted_by} accepted {title}, but no longer leads {relying.team}.{if_late}"
-    some(:too_late) => lateness
-    some(:disputed) if question?.turn == :raised => "{relying.lead} hasn't received {title}."
-    some(:disputed) => {
-      news = if question?.turn == :replied {
-        "replied about {title}"
-      } else {
-        "delivered {title} again"
-      }
-
-      "{relied.team} has {news}. Has {relying.lead} received it?"
-    }
-    some(:overdue) => overdue_text(relied)
-    some(:dropped) => {
-      dropper = question?.dropped_by else panic("such a question has one")
+    :unsettled(:too_late, _) => lateness
+    :disputed(:raised) => "{relying.lead} hasn't received {title}."
+    :disputed(:replied) =>
+      "{relied.team} has replied about {title}. Has {relying.lead} received it?"
+    :disputed(:delivered_again) =>
+      "{relied.team} has delivered {title} again. Has {relying.lead} received it?"
+    :dropped(dropper) =>
       "{dropper} dropped {title} while {relying.lead} wasn't leading {relying.team}.{if_late}"
-    }
   }
-}
-
-pub fn overdue_text(card: Card) -> Text {
-  "{card.promise.title} is overdue. It was promised for {month_text(card.promise.month)}."
 }

@@ -11,7 +11,7 @@ pub view ReceivingLeadButtons(dependency: Dependency) {
   live own = dependency.relying
   live relied = dependency.relied
   live title = @relied.promise.title
-  live is_asked = dependency.question?.turn is some(:replied | :delivered_again)
+  live is_asked = dependency.question?.issue is some(:disputed(:replied | :delivered_again))
   live decision = calls.deciding_on(dependency.relied_revision)
   var is_disputing = false
 

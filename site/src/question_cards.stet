@@ -1,7 +1,8 @@
 // A question in full or as a row of a list, whether it's about a reliance or a missed month.
 import ../../share/promise { month_text }
+import ../../src/cards { Card }
 import ../../src/questions { Matter, Overdue }
-import ./dependency_card { DependencyCard, DependencyRow, MilestoneLink, WaitingFor, overdue_text }
+import ./dependency_card { DependencyCard, DependencyRow, MilestoneLink, WaitingFor }
 import ./milestone_actions { FinishingButtons }
 import ./standing { StandingBadge }
 
@@ -64,4 +65,8 @@ view OverdueRow(overdue: Overdue) {
     </div>
     <StandingBadge standing={overdue.card.standing}/>
   </li>
+}
+
+pub fn overdue_text(card: Card) -> Text {
+  "{card.promise.title} is overdue. It was promised for {month_text(card.promise.month)}."
 }

@@ -5,10 +5,10 @@ import ../../src/cards { Card }
 import ../../src/dependencies { Dependency }
 import ../../src/status { AwaitedLead }
 import ../../src/teams
-import ./dependency_card { MilestoneLink, describe, overdue_text }
+import ./dependency_card { MilestoneLink, describe }
 import ./layout { Shell }
 import ./milestone_table { MilestoneTable }
-import ./question_cards { key_of }
+import ./question_cards { key_of, overdue_text }
 
 view StatusScreen() at "/status" in Shell {
   live report = await Server.status.get()
@@ -80,10 +80,11 @@ view RelianceRow(dependency: Dependency) {
 
   <AskedRow card={dependency.relying} since={question.since}>
     {describe(dependency)}
-    if question.reply is some(reply) {
-      " {reply.lead} has replied to an objection."
-    } else if question.objection is some(objection) {
-      " {objection.lead} has objected."
+    if question.issue is :unsettled(_, some(objection)) {
+      match objection.reply {
+        some(reply) => " {reply.lead} has replied to an objection."
+        none => " {objection.raised.lead} has objected."
+      }
     }
   </AskedRow>
 }

@@ -9,7 +9,7 @@ spec fn has_trouble(plans: Plans, this_month: YearMonth, id: Text) -> Bool {
 }
 
 spec fn is_asked(questions: [Question], id: Text) -> Bool {
-  any question in questions { question.id == id }
+  any question in questions { question.id() == id }
 }
 
 spec fn are_all_asked(plans: Plans, this_month: YearMonth, questions: [Question]) -> Bool {
@@ -20,7 +20,7 @@ spec fn are_all_asked(plans: Plans, this_month: YearMonth, questions: [Question]
 
 // Each lead's arrows point to the milestones that they're asked about.
 spec fn are_by_lead(questions: [Question], asked: graph.Arrows) -> Bool {
-  (every question in questions { graph.points(asked, question.lead_id, question.id) })
+  (every question in questions { graph.points(asked, question.lead_id(), question.id()) })
     and every lead_id: Text {
       every id: Text {
         if graph.points(asked, lead_id, id) { is_asked(questions, id) }
@@ -61,7 +61,7 @@ proof fn each_trouble_holds_up(
   claim misses_no_trouble(plans, this_month, held_up)
 
   prove every question in questions {
-    held_up.get(question.lead_id) is some(ids) and ids.has(question.id)
+    held_up.get(question.lead_id()) is some(ids) and ids.has(question.id())
   }
 }
 
