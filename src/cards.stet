@@ -4,9 +4,9 @@ import server/backend { User }
 import ../share/promise { Promise, current_month }
 import ./access
 import ./brief
-import ./firmness { Plan, Plans }
+import ./firmness { Plan }
 import ./loops { has_no_loop }
-import ./state { Acceptance, State }
+import ./state { State }
 import ./survey { Survey }
 
 pub type Standing = shaky | firm | delivered | withdrawn
@@ -29,47 +29,23 @@ pub type Reading {
   pub readonly survey: Survey,
   names: Map<Text, state.UserName>,
   own_team_ids: List<Text>,
-  pub readonly replaced: Replaced,
-  pub readonly db: ProofOnly<State>,  // The rows that were read.
+
+  // The rows that were read, and who by, for getting more of them from access.stet.
+  pub readonly db: read State,
+  pub readonly user: User,
 }
   claim firmness.are_loaded(@db, @survey.plans)
-  claim were_accepted(@db, @replaced)
-
-// What each returning lead had last accepted, where another lead has accepted since. The key is a
-// reliance's.
-pub type Replaced = Map<(Text, Text), Acceptance>
 
 pub fn Reading.new(db: State, user: User, now: Moment) -> Reading {
   claim identical(result.db, db) and result.survey.this_month == current_month(now)
 
-  plans = access.plans(db, user)
-  replaced = replaced_acceptances(db, user, plans)
   Reading {
-    survey: Survey(plans, current_month(now)),
-    replaced,
+    survey: Survey(access.plans(db, user), current_month(now)),
     names: access.names(db, user),
     own_team_ids: access.own_team_ids(db, user),
-    db: proof_only(db),
+    db,
+    user,
   }
-}
-
-fn replaced_acceptances(db: State, user: User, plans: Plans) -> Replaced {
-  proved require firmness.are_loaded(db, plans)
-  claim were_accepted(db, result)
-
-  var replaced = Replaced()
-  for id, plan in plans {
-    for relied_id in plan.accepted_by_others() {
-      own = access.last_acceptance(db, user, id, plan.team.lead_id, relied_id) else continue
-      replaced[(id, relied_id)] = own
-    }
-  }
-
-  replaced
-}
-
-spec fn were_accepted(db: State, replaced: Replaced) -> Bool {
-  every key, own in replaced { brief.lead_has_accepted(db, key.0, key.1, own.promise) }
 }
 
 pub fn Reading.name_of(self, person_id: Str) -> Text { @names[person_id] }

@@ -1,6 +1,7 @@
 // A reliance as the screens show it: what was accepted, what's promised now, and who has to answer.
 import time { YearMonth }
 import ../share/promise { Promise }
+import ./access
 import ./brief
 import ./cards { Card, Reading }
 import ./firmness { Trouble }
@@ -8,7 +9,8 @@ import ./state { State }
 import ./survey { RelianceQuestion, Turn }
 
 pub data Remark { lead: Text, text: Text }
-pub data OwnAcceptance { promise: Promise, at: Moment }
+pub data Acceptance { lead: Text, at: Moment }
+pub data OldPromise { promise: Promise, accepted: Acceptance }
 pub data Objection { raised: Remark, reply: Remark? }
 pub data Dispute { raised: Remark, reply: Remark? }
 
@@ -24,14 +26,9 @@ pub data Dependency {
   relying: Card,
   relied: Card,
   relied_revision: Text,
-  accepted: Promise,
-  accepted_by: Text,
-  accepted_at: Moment,
-
-  // What the lead who relies last accepted, if another lead has accepted since and it isn't the
-  // promise that stands.
-  own_acceptance: OwnAcceptance?,
-  note: Text,  // Why the promise last changed.
+  last_accepted: Acceptance,
+  old_promise: OldPromise?,  // What to show beside the promise that stands.
+  note: Text,                // Why the promise last changed.
   question: OpenQuestion?,
   dispute: Dispute?,  // That of the lead who relies, even if it isn't the question now.
 }
@@ -55,28 +52,31 @@ pub fn Dependency.new(reading: Reading, id: Str, relied_id: Str) -> Dependency {
     relying: reading.card(id),
     relied: reading.card(relied_id),
     relied_revision: relied.milestone.revision,
-    accepted: accepted.promise,
-    accepted_by: reading.name_of(accepted.lead_id),
-    accepted_at: accepted.at,
-    own_acceptance: own_acceptance(reading, id, relied_id),
+    last_accepted: Acceptance(reading, accepted),
+    old_promise: old_promise(reading, id, relied_id, accepted),
     note: relied.milestone.note,
     question: asked.map(question => OpenQuestion(reading, question)),
     dispute: dispute.map(saved => Dispute(reading, saved)),
   }
 }
 
-fn own_acceptance(reading: Reading, id: Str, relied_id: Str) -> OwnAcceptance? {
-  claim if result is some(own) {
-    brief.lead_has_accepted(reading.db, id, relied_id, own.promise)
+// That's what the milestone's own lead last accepted, if it differs from the promise that stands.
+// Failing that it's the latest acceptance, which may be another lead's, if that differs.
+fn old_promise(reading: Reading, id: Str, relied_id: Str, latest: state.Acceptance) -> OldPromise? {
+  lead_id = reading.survey.plans[id].team.lead_id
+  standing = reading.survey.plans[relied_id].milestone.promise
+  if latest.lead_id != lead_id
+      and access.last_acceptance(reading.db, reading.user, id, lead_id, relied_id) is some(own)
+      and own.promise != standing {
+    return OldPromise { promise: own.promise, accepted: Acceptance(reading, own) }
   }
 
-  own = try reading.replaced.get((id, relied_id))
-  if own.promise == reading.survey.plans[relied_id].milestone.promise { return none }
-  OwnAcceptance { promise: own.promise, at: own.at }
+  if latest.promise == standing { return none }
+  OldPromise { promise: latest.promise, accepted: Acceptance(reading, latest) }
 }
 
-// Each old promise that it shows is one that was accepted, it has its lead's dispute if there's
-// one, and both of its cards are true.
+// It has an old promise if the one that was accepted last has changed, and any that it has was
+// accepted. It has its lead's dispute if there's one, and both of its cards are true.
 pub spec fn is_true(db: State, this_month: YearMonth, shown: Dependency) -> Bool {
   (id, relied_id) = (shown.relying.id, shown.relied.id)
   accepted = if brief.is_dropped(db, id, relied_id) {
@@ -85,13 +85,21 @@ pub spec fn is_true(db: State, this_month: YearMonth, shown: Dependency) -> Bool
     db.reliances.row((id, relied_id))
   }
 
-  accepted?.promise == shown.accepted
-    and (if shown.own_acceptance is some(own) {
-      brief.lead_has_accepted(db, id, relied_id, own.promise)
-    })
+  latest = accepted else return false
+  has_true_promise = match shown.old_promise {
+    none => latest.promise == shown.relied.promise
+    some(was) => was.promise != shown.relied.promise
+      and (was.promise == latest.promise or brief.lead_has_accepted(db, id, relied_id, was.promise))
+  }
+
+  has_true_promise
     and (shown.dispute is not none) == brief.has_dispute(db, id, relied_id)
     and cards.is_true(db, this_month, shown.relying)
     and cards.is_true(db, this_month, shown.relied)
+}
+
+fn Acceptance.new(reading: Reading, saved: state.Acceptance) -> Acceptance {
+  Acceptance { lead: reading.name_of(saved.lead_id), at: saved.at }
 }
 
 fn OpenQuestion.new(reading: Reading, question: RelianceQuestion) -> OpenQuestion {

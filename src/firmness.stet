@@ -129,13 +129,6 @@ pub fn Plan.dropped_reliance_on(self, relied_id: Str) -> read Dropped? {
   if found.relied_id == relied_id { found } else { none }
 }
 
-// The ids of what it relies on, or did until that was dropped, where another lead accepted last.
-pub fn Plan.accepted_by_others(self) -> List<Text> {
-  standing = @reliances.filter(it => it.accepted.lead_id != @team.lead_id)
-  dropped = @dropped.filter(it => it.ending.accepted.lead_id != @team.lead_id)
-  standing.map(it => copy it.relied_id) + dropped.map(it => copy it.relied_id)
-}
-
 pub fn Plan.is_overdue(self, this_month: YearMonth) -> Bool {
   @milestone.stage == :planned and @milestone.promise.month < this_month
 }

@@ -533,10 +533,9 @@ fn Run.check_questions(self, shown: [Matter], expected: [Pair]) {
 fn Run.check_reliance(self, shown: Dependency, pair: Pair) {
   reliance = @model.reliances.get(pair) else @model.drops[pair].reliance
   question = shown.question else panic("it's listed as a question")
-  expect (shown.accepted, shown.accepted_by) == (reliance.accepted, reliance.accepted_by)
-  compared = @model.compared_with(pair)
-  expect shown.own_acceptance.map(it => (copy shown.relying.lead, copy it.promise))
-    == if compared?.0 == reliance.accepted_by { none } else { compared }
+  expect shown.last_accepted.lead == reliance.accepted_by
+  expect shown.old_promise.map(it => (copy it.accepted.lead, copy it.promise))
+    == @model.compared_with(pair)
   expect question.lead == @model.answerer(pair)
   is_dropped = @model.dropped_pairs().has(pair)
   expect (question.issue is :dropped(_)) == is_dropped

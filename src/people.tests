@@ -82,7 +82,7 @@ test "a former lead can't be deleted, since their acceptances still name them" w
     hand_over(bo.team_id, cy.id)
     admin.send(Server.people.set_disabled(bo.id, each(false, true)))
     expect admin.send(Server.people.withdraw(bo.id)) fails e and e.code == "in_use"
-    expect admin.send(Server.details.get(app.id)).relies_on[0].accepted_by == "bo"
+    expect admin.send(Server.details.get(app.id)).relies_on[0].last_accepted.lead == "bo"
   })
 }
 

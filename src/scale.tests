@@ -114,7 +114,7 @@ test "every request is answered in time when a returning lead had accepted other
   }
 
   shown = details.get(fake_user("ann"), db, Moment.epoch(), id_of(0)).relies_on
-  expect shown.all(it => it.own_acceptance?.promise.title == "More")
+  expect shown.all(it => it.old_promise?.promise.title == "More")
   for request in Request.all { make_in_time(db, request) }
 }
 

@@ -4,7 +4,7 @@ import locale
 import widgets/relative_time { RelativeTime }
 import ../../share/promise { month_text }
 import ../../src/cards { Card }
-import ../../src/dependencies { Dependency, Dispute }
+import ../../src/dependencies { Acceptance, Dependency, Dispute }
 import ../../src/details { SetAside }
 import ./answer_buttons { AnswerButtons }
 import ./comparison { Comparison }
@@ -14,7 +14,6 @@ import ./standing { StandingBadge, is_too_late }
 // `names_both` is for a screen that isn't about the milestone that relies.
 pub view DependencyCard(dependency: Dependency, names_both: Bool = false) {
   live relied = dependency.relied
-  live latest_acceptance = acceptance(dependency.accepted_by, dependency.accepted_at)
 
   <article class="card stack dependency" class.in-question={dependency.question is not none}>
     <header class="row">
@@ -38,28 +37,24 @@ pub view DependencyCard(dependency: Dependency, names_both: Bool = false) {
       if @relied.is_disputed { <span class="badge danger">"Disputed"</span> }
     </header>
     if dependency.question is not none { <p class="trouble">{describe(dependency)}</p> }
-    (was, was_label) = if dependency.own_acceptance is some(own) {
-      (own.promise, acceptance(dependency.relying.lead, own.at))
-    } else {
-      (dependency.accepted, @latest_acceptance)
-    }
-
-    if was == @relied.promise {
-      <p><b>"{month_text(@relied.promise.month)}: "</b>{@relied.promise.wording}</p>
-    } else {
+    if dependency.old_promise is some(was) {
       <Comparison
-        was={was}
+        was={was.promise}
         now={@relied.promise}
-        was_label={was_label}
+        was_label={acceptance_text(was.accepted)}
         now_label={
           if @relied.standing == :withdrawn { "When it was withdrawn" } else { "Promised now" }
         }
       />
       if not dependency.note.is_blank() { <Remark speaker={@relied.team} text={dependency.note}/> }
+    } else {
+      <p><b>"{month_text(@relied.promise.month)}: "</b>{@relied.promise.wording}</p>
     }
     <Exchange dependency={dependency}/>
     <div class="row answers">
-      if dependency.question is none { <small class="muted">{@latest_acceptance}</small> }
+      if dependency.question is none {
+        <small class="muted">{acceptance_text(dependency.last_accepted)}</small>
+      }
       <Awaited dependency={dependency}/>
       <AnswerButtons dependency={dependency}/>
     </div>
@@ -150,10 +145,13 @@ pub view WaitingFor(lead: Str, since: Moment) {
   </span>
 }
 
-fn acceptance(lead: Str, at: Moment) -> Text { "{lead} accepted, {locale.moment_date(at)}" }
+fn acceptance_text(accepted: Acceptance) -> Text {
+  "{accepted.lead} accepted, {locale.moment_date(accepted.at)}"
+}
 
 pub fn describe(dependency: Dependency) -> Text {
-  Dependency { relying, relied, accepted_by, question, .. } = dependency
+  Dependency { relying, relied, question, .. } = dependency
+  accepted_by = dependency.last_accepted.lead
   (title, own_title) = (relied.promise.title, relying.promise.title)
   lateness = "{title} is due in {month_text(relied.promise.month)}, after {own_title} in {month_text(relying.promise.month)}."
   if_late = if is_too_late(relied, relying) { " {lateness}" } else { "" }
