@@ -5,14 +5,13 @@ import ./access
 import ./brief
 import ./cards { Card, Reading }
 import ./firmness { Trouble }
+import ./relied { Relied, Remark }
 import ./state { State }
 import ./survey { RelianceQuestion, Turn }
 
-pub data Remark { lead: Text, text: Text }
 pub data Acceptance { lead: Text, at: Moment }
 pub data OldPromise { promise: Promise, accepted: Acceptance }
 pub data Objection { raised: Remark, reply: Remark? }
-pub data Dispute { raised: Remark, reply: Remark? }
 
 // `lead` is the name of whoever has to answer.
 pub data OpenQuestion { lead: Text, since: Moment, issue: Issue }
@@ -24,39 +23,35 @@ pub type Issue =
 
 pub data Dependency {
   relying: Card,
-  relied: Card,
-  relied_revision: Text,
+  relied: Relied,
   last_accepted: Acceptance,
   old_promise: OldPromise?,  // What to show beside the promise that stands.
   note: Text,                // Why the promise last changed.
   question: OpenQuestion?,
-  dispute: Dispute?,  // That of the lead who relies, even if it isn't the question now.
 }
 
 pub fn Dependency.new(reading: Reading, id: Str, relied_id: Str) -> Dependency {
   claim result.relying.id == id
-    and result.relied.id == relied_id
+    and result.relied.card.id == relied_id
     and is_true(reading.db, reading.survey.this_month, result)
 
   plan = reading.survey.plans[id]
-  relied = reading.survey.plans[relied_id]
+  other = reading.survey.plans[relied_id]
   (accepted, dispute, asked) = if plan.reliance_on(relied_id) is some(reliance) {
-    (reliance.accepted, reliance.dispute, survey.question_about(id, plan, reliance, relied))
+    (reliance.accepted, reliance.dispute, survey.question_about(id, plan, reliance, other))
   } else {
     dropped = plan.dropped_reliance_on(relied_id) else panic("both ids come from the survey")
-    question = survey.question_about_dropped(id, plan, dropped, relied)
+    question = survey.question_about_dropped(id, plan, dropped, other)
     (dropped.ending.accepted, dropped.dispute, some(question))
   }
 
   Dependency {
     relying: reading.card(id),
-    relied: reading.card(relied_id),
-    relied_revision: relied.milestone.revision,
+    relied: Relied(reading, id, relied_id, dispute),
     last_accepted: Acceptance(reading, accepted),
     old_promise: old_promise(reading, id, relied_id, accepted),
-    note: relied.milestone.note,
+    note: other.milestone.note,
     question: asked.map(question => OpenQuestion(reading, question)),
-    dispute: dispute.map(saved => Dispute(reading, saved)),
   }
 }
 
@@ -76,9 +71,9 @@ fn old_promise(reading: Reading, id: Str, relied_id: Str, latest: state.Acceptan
 }
 
 // It has an old promise if the one that was accepted last has changed, and any that it has was
-// accepted. It has its lead's dispute if there's one, and both of its cards are true.
+// accepted. What it says of both milestones is true.
 pub spec fn is_true(db: State, this_month: YearMonth, shown: Dependency) -> Bool {
-  (id, relied_id) = (shown.relying.id, shown.relied.id)
+  (id, relied_id) = (shown.relying.id, shown.relied.card.id)
   accepted = if brief.is_dropped(db, id, relied_id) {
     db.endings.row((id, relied_id))?.accepted
   } else {
@@ -87,15 +82,14 @@ pub spec fn is_true(db: State, this_month: YearMonth, shown: Dependency) -> Bool
 
   latest = accepted else return false
   has_true_promise = match shown.old_promise {
-    none => latest.promise == shown.relied.promise
-    some(was) => was.promise != shown.relied.promise
+    none => latest.promise == shown.relied.card.promise
+    some(was) => was.promise != shown.relied.card.promise
       and (was.promise == latest.promise or brief.lead_has_accepted(db, id, relied_id, was.promise))
   }
 
   has_true_promise
-    and (shown.dispute is not none) == brief.has_dispute(db, id, relied_id)
     and cards.is_true(db, this_month, shown.relying)
-    and cards.is_true(db, this_month, shown.relied)
+    and relied.is_true(db, this_month, id, shown.relied)
 }
 
 fn Acceptance.new(reading: Reading, saved: state.Acceptance) -> Acceptance {
@@ -120,15 +114,4 @@ fn Objection.new(reading: Reading, saved: state.Objection) -> Objection {
     raised: Remark(reading, saved.raised),
     reply: saved.reply.map(reply => Remark(reading, reply)),
   }
-}
-
-pub fn Dispute.new(reading: Reading, saved: state.Dispute) -> Dispute {
-  Dispute {
-    raised: Remark(reading, saved.raised),
-    reply: saved.reply.map(reply => Remark(reading, reply)),
-  }
-}
-
-fn Remark.new(reading: Reading, saved: state.Remark) -> Remark {
-  Remark { lead: reading.name_of(saved.lead_id), text: saved.text }
 }

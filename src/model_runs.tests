@@ -429,7 +429,7 @@ fn mailed(since: Checkpoint) -> List<Mail> {
 fn Run.place_of(self, id: Text) -> Int { @ids.find(id) else panic("nobody promised that") }
 
 fn Run.pairs_of(self, shown: [Dependency]) -> List<Pair> {
-  shown.map(it => (@place_of(it.relying.id), @place_of(it.relied.id)))
+  shown.map(it => (@place_of(it.relying.id), @place_of(it.relied.card.id)))
 }
 
 fn Run.check_queries(self, edit rng: Rng) {
@@ -470,8 +470,8 @@ fn Run.check_details(self, place: Int) {
   expect @pairs_of(shown.relies_on) == model.pairs().filter(pair => pair.0 == place)
   expect @pairs_of(shown.dropped) == model.dropped_pairs().filter(pair => pair.0 == place)
   expect @pairs_of(shown.relied_on_by) == model.pairs().filter(pair => pair.1 == place)
-  with_dispute = (shown.relies_on + shown.dropped).filter(it => it.dispute is not none)
-  disputed = @pairs_of(with_dispute) + shown.set_aside.map(it => (place, @place_of(it.relied.id)))
+  with_dispute = (shown.relies_on + shown.dropped).filter(it => it.relied.dispute is not none)
+  disputed = @pairs_of(with_dispute) + shown.only_disputed.map(it => (place, @place_of(it.card.id)))
   own_disputes =
     model.disputes.keys().filter(it => it.0 == model.lead_of(place) and it.1.0 == place)
   expect disputed.sorted() == own_disputes.map(it => it.1).sorted()
@@ -518,7 +518,7 @@ fn Run.owed_by(self, name: Str) -> List<Pair> {
 
 fn Run.check_questions(self, shown: [Matter], expected: [Pair]) {
   pairs = shown.map(matter => match matter {
-    :reliance(it) => (@place_of(it.relying.id), @place_of(it.relied.id))
+    :reliance(it) => (@place_of(it.relying.id), @place_of(it.relied.card.id))
     :month(it) => (@place_of(it.card.id), @place_of(it.card.id))
   })
 
@@ -548,5 +548,5 @@ fn Run.check_reliance(self, shown: Dependency, pair: Pair) {
     :dropped(dropper) => expect dropper == @model.drops[pair].dropped_by
   }
 
-  expect (shown.dispute is not none) == @model.disputes.has((@model.lead_of(pair.0), pair))
+  expect (shown.relied.dispute is not none) == @model.disputes.has((@model.lead_of(pair.0), pair))
 }

@@ -103,14 +103,14 @@ helper watching_promises(inbox: Inbox, stops: Int) {
     var latest = Map<(Text, Text), Promise>()
     for matter in inbox.to_answer {
       :reliance(it) = matter else continue
-      key = (copy it.relying.id, copy it.relied.id)
+      key = (copy it.relying.id, copy it.relied.card.id)
       if @shown.get(key) is some(earlier) {
-        if earlier != it.relied.promise { @unread_since[key] = Clock.monotonic() }
+        if earlier != it.relied.card.promise { @unread_since[key] = Clock.monotonic() }
       } else if it.question?.issue is not some(:unsettled(:changed | :new_lead, _)) {
         continue
       }
 
-      latest[key] = it.relied.promise
+      latest[key] = it.relied.card.promise
     }
 
     @unread_since.retain((key, _) => latest.has(key))

@@ -2,40 +2,33 @@
 import calls
 import locale
 import widgets/relative_time { RelativeTime }
-import ../../share/promise { month_text }
+import ../../share/promise { Promise, month_text }
 import ../../src/cards { Card }
-import ../../src/dependencies { Acceptance, Dependency, Dispute }
-import ../../src/details { SetAside }
+import ../../src/dependencies { Acceptance, Dependency }
+import ../../src/relied { Relied, SetAside }
 import ./answer_buttons { AnswerButtons }
 import ./comparison { Comparison }
-import ./dispute_buttons { ConfirmReceiptButton }
+import ./relying_buttons { ConfirmReceiptButton }
 import ./standing { StandingBadge, is_too_late }
 
 // `names_both` is for a screen that isn't about the milestone that relies.
 pub view DependencyCard(dependency: Dependency, names_both: Bool = false) {
-  live relied = dependency.relied
+  live relied = dependency.relied.card
+  live verb = if dependency.question?.issue is some(:dropped(_)) {
+    "relied on"
+  } else {
+    "relies on"
+  }
 
   <article class="card stack dependency" class.in-question={dependency.question is not none}>
-    <header class="row">
-      <h3>
-        if names_both {
-          <MilestoneLink card={dependency.relying}/>
-          if dependency.question?.issue is some(:dropped(_)) {
-            " relied on "
-          } else {
-            " relies on "
-          }
-        }
-        <MilestoneLink card={@relied}/>
-      </h3>
-      <span class="muted">"{@relied.team} · {@relied.lead}"</span>
+    <Heading own={dependency.relying} verb={if names_both { @verb } else { none }} relied={@relied}>
       // "Firm" beside a question would look as if nothing were wrong.
       if dependency.question is none or @relied.standing != :firm {
         <StandingBadge standing={@relied.standing}/>
       }
       if @relied.is_overdue { <span class="badge danger">"Overdue"</span> }
       if @relied.is_disputed { <span class="badge danger">"Disputed"</span> }
-    </header>
+    </Heading>
     if dependency.question is not none { <p class="trouble">{describe(dependency)}</p> }
     if dependency.old_promise is some(was) {
       <Comparison
@@ -48,7 +41,7 @@ pub view DependencyCard(dependency: Dependency, names_both: Bool = false) {
       />
       if not dependency.note.is_blank() { <Remark speaker={@relied.team} text={dependency.note}/> }
     } else {
-      <p><b>"{month_text(@relied.promise.month)}: "</b>{@relied.promise.wording}</p>
+      <PromiseLine promise={@relied.promise}/>
     }
     <Exchange dependency={dependency}/>
     <div class="row answers">
@@ -62,24 +55,37 @@ pub view DependencyCard(dependency: Dependency, names_both: Bool = false) {
 }
 
 // A dispute that has no reliance to be shown with.
-pub view SetAsideCard(own: Card, set_aside: SetAside) {
-  live relied = set_aside.relied
-  live decision = calls.deciding_on(set_aside.relied_revision)
+pub view SetAsideCard(own: Card, relied: Relied) {
+  live decision = calls.deciding_on(relied.revision)
 
   <article class="card stack dependency">
-    <header class="row">
-      <h3><MilestoneLink card={@relied}/></h3>
-      <span class="muted">"{@relied.team} · {@relied.lead}"</span>
-      <StandingBadge standing={@relied.standing}/>
-    </header>
-    <p><b>"{month_text(@relied.promise.month)}: "</b>{@relied.promise.wording}</p>
-    <DisputeRemarks dispute={set_aside.dispute} set_aside={while_not_relying(own, @relied)}/>
+    <Heading own={own} relied={relied.card}>
+      <StandingBadge standing={relied.card.standing}/>
+    </Heading>
+    <PromiseLine promise={relied.card.promise}/>
+    <DisputeRemarks own={own} relied={relied}/>
     if own.is_mine {
       <div class="row answers">
-        <ConfirmReceiptButton own={own} relied={@relied} revision={@decision.seen}/>
+        <ConfirmReceiptButton own={own} relied={relied.card} revision={@decision.seen}/>
       </div>
     }
   </article>
+}
+
+// It only names `own` if there's a verb to put between the two. `children` are the badges.
+view Heading(own: Card, verb: Str? = none, relied: Card, children: view()) {
+  <header class="row">
+    <h3>
+      if verb is some(words) { <MilestoneLink card={own}/>" {words} " }
+      <MilestoneLink card={relied}/>
+    </h3>
+    <span class="muted">"{relied.team} · {relied.lead}"</span>
+    children()
+  </header>
+}
+
+view PromiseLine(promise: Promise) {
+  <p><b>"{month_text(promise.month)}: "</b>{promise.wording}</p>
 }
 
 // Shows a reliance from the side of the milestone that relies.
@@ -98,36 +104,30 @@ pub view DependencyRow(dependency: Dependency) {
 pub view MilestoneLink(card: Card) { <a href="/milestones/{card.id}">{card.promise.title}</a> }
 
 view Exchange(dependency: Dependency) {
-  if dependency.dispute is some(dispute) {
-    <DisputeRemarks dispute={dispute} set_aside={how_long_set_aside(dependency)}/>
-  }
+  <DisputeRemarks own={dependency.relying} relied={dependency.relied}/>
   if dependency.question?.issue is some(:unsettled(_, some(objection))) {
     <Remark speaker="{objection.raised.lead} objects" text={objection.raised.text}/>
     if objection.reply is some(reply) { <Remark speaker="{reply.lead} replies" text={reply.text}/> }
   }
 }
 
-// `set_aside` says for how long it is, if it is.
-view DisputeRemarks(dispute: Dispute, set_aside: Text?) {
+view DisputeRemarks(own: Card, relied: Relied) {
+  dispute = relied.dispute else return
+
   <Remark speaker="{dispute.raised.lead} disputes the delivery" text={dispute.raised.text}/>
   if dispute.reply is some(reply) { <Remark speaker="{reply.lead} replies" text={reply.text}/> }
-  if set_aside is some(how_long) {
-    <p class="muted set-aside">"That dispute is set aside {how_long}."</p>
+  if dispute.set_aside is some(reason) {
+    <p class="muted set-aside">"That dispute is set aside {how_long(reason, own, relied.card)}."</p>
   }
 }
 
-fn how_long_set_aside(dependency: Dependency) -> Text? {
-  Dependency { relying, relied, question, .. } = dependency
-  if question?.issue is some(:dropped(_)) { return while_not_relying(relying, relied) }
-  if relied.standing != :delivered { "until it's delivered again" } else { none }
-}
-
-fn while_not_relying(own: Card, relied: Card) -> Text {
-  if own.standing is :delivered | :withdrawn {
-    return "while {own.promise.title} is {own.standing.name}"
+fn how_long(reason: SetAside, own: Card, relied: Card) -> Text {
+  match reason {
+    :not_delivered => "until it's delivered again"
+    :no_reliance if own.standing is :delivered | :withdrawn =>
+      "while {own.promise.title} is {own.standing.name}"
+    :no_reliance | :dropped => "while {own.promise.title} doesn't rely on {relied.promise.title}"
   }
-
-  "while {own.promise.title} doesn't rely on {relied.promise.title}"
 }
 
 view Remark(speaker: Str, text: Str) { <p class="remark"><b>"{speaker}: "</b>{text}</p> }
@@ -150,8 +150,8 @@ fn acceptance_text(accepted: Acceptance) -> Text {
 }
 
 pub fn describe(dependency: Dependency) -> Text {
-  Dependency { relying, relied, question, .. } = dependency
-  accepted_by = dependency.last_accepted.lead
+  Dependency { relying, question, .. } = dependency
+  (relied, accepted_by) = (dependency.relied.card, dependency.last_accepted.lead)
   (title, own_title) = (relied.promise.title, relying.promise.title)
   lateness = "{title} is due in {month_text(relied.promise.month)}, after {own_title} in {month_text(relying.promise.month)}."
   if_late = if is_too_late(relied, relying) { " {lateness}" } else { "" }

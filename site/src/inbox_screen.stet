@@ -34,7 +34,7 @@ view InboxScreen() at "/inbox" in Shell {
 
 view Questions(dependencies: List<Dependency>) {
   <div class="stack">
-    for dependency in dependencies key (dependency.relying.id, dependency.relied.id) {
+    for dependency in dependencies key (dependency.relying.id, dependency.relied.card.id) {
       <DependencyCard dependency={dependency} names_both={true}/>
     }
   </div>

@@ -38,11 +38,11 @@ view MilestoneScreen(id: Text, edit revising: Bool = false) at "/milestones/{id}
   <div class="with-history">
     <div class="stack">
       <ReliesOn milestone={@milestone}/>
-      if not @milestone.set_aside.is_empty() {
+      if not @milestone.only_disputed.is_empty() {
         <section id="set-aside">
           <h2>"Disputes set aside"</h2>
-          for set_aside in @milestone.set_aside key set_aside.relied.id {
-            <SetAsideCard own={@card} set_aside={set_aside}/>
+          for relied in @milestone.only_disputed key relied.card.id {
+            <SetAsideCard own={@card} relied={relied}/>
           }
         </section>
       }
@@ -119,7 +119,7 @@ view ReliesOn(milestone: Details) {
       <RelyDialog own={milestone.card} on.close={@is_adding = false}/>
     }
     if @questions_first.is_empty() { <p class="muted">"Nothing."</p> }
-    for dependency in @questions_first key dependency.relied.id {
+    for dependency in @questions_first key dependency.relied.card.id {
       <DependencyCard dependency={dependency}/>
     }
   </section>
@@ -127,7 +127,7 @@ view ReliesOn(milestone: Details) {
 
 view DependencyList(dependencies: List<Dependency>) {
   <ul class="list">
-    for dependency in dependencies key (dependency.relying.id, dependency.relied.id) {
+    for dependency in dependencies key (dependency.relying.id, dependency.relied.card.id) {
       <DependencyRow dependency={dependency}/>
     }
   </ul>

@@ -8,7 +8,7 @@ import ./standing { StandingBadge }
 
 pub fn key_of(matter: Matter) -> (Text, Text) {
   match matter {
-    :reliance(dependency) => (dependency.relying.id, dependency.relied.id)
+    :reliance(dependency) => (dependency.relying.id, dependency.relied.card.id)
     :month(overdue) => (overdue.card.id, overdue.card.id)
   }
 }
