@@ -2,7 +2,7 @@
 import ../../share/promise { month_text }
 import ../../src/cards { Card }
 import ./dependency_card { MilestoneLink }
-import ./standing { StandingBadge }
+import ./standing { StandingBadge, WarningBadges }
 
 // `cards` has the soonest first.
 pub view Agenda(cards: List<Card>) {
@@ -29,8 +29,7 @@ view AgendaRow(card: Card) {
         if not card.waiting_for.is_empty() { " · waiting for {card.waiting_for.join(", ")}" }
       </small>
     </div>
-    if card.is_overdue { <span class="badge danger">"Overdue"</span> }
-    if card.is_disputed { <span class="badge danger">"Disputed"</span> }
+    <WarningBadges card={card}/>
     <StandingBadge standing={card.standing}/>
   </li>
 }

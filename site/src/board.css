@@ -42,7 +42,7 @@
 .milestone strong { display: -webkit-box; overflow: hidden; font-size: 14px; line-height: 18px; overflow-wrap: anywhere; -webkit-box-orient: vertical; -webkit-line-clamp: 2 }
 .milestone small { display: flex; align-items: center; gap: 5px; color: var(--tone); font-size: 12px; font-weight: 500 }
 .milestone small span { overflow: hidden; text-overflow: ellipsis; white-space: nowrap }
-.milestone .badge { position: absolute; top: -12px; right: 6px; outline: 1px solid; background: var(--card); font-size: 11px }
+.milestone :global(.badge) { position: absolute; top: -12px; right: 6px; outline: 1px solid; background: var(--card); font-size: 11px }
 
 .arrows { position: absolute; top: 0; left: var(--names); max-width: none; pointer-events: none }
 .arrows .arrow { marker-end: url(#head) }

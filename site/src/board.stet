@@ -6,7 +6,7 @@ import ../../src/cards { Card }
 import ../../src/roadmap { Health, Link }
 import ../../src/teams { Team }
 import ./board_layout { Layout, Spot, card_height, card_width }
-import ./standing { StandingIcon }
+import ./standing { StandingIcon, WarningBadges }
 
 pub view Board(teams: List<Team>, cards: List<Card>, links: List<Link>, this_month: YearMonth) {
   var pointed_id: Text? = none
@@ -72,8 +72,7 @@ view BoardCard(card: Card, spot: Spot, ...a) {
       <StandingIcon standing={card.standing}/>
       <span>{caption(card)}</span>
     </small>
-    if card.is_overdue { <span class="badge danger">"Overdue"</span> }
-    if card.is_disputed { <span class="badge danger">"Disputed"</span> }
+    <WarningBadges card={card}/>
   </a>
 }
 

@@ -9,7 +9,7 @@ import ../../src/relied { Relied, SetAside }
 import ./answer_buttons { AnswerButtons }
 import ./comparison { Comparison }
 import ./relying_buttons { ConfirmReceiptButton }
-import ./standing { StandingBadge, is_too_late }
+import ./standing { StandingBadge, WarningBadges, is_too_late }
 
 // `names_both` is for a screen that isn't about the milestone that relies.
 pub view DependencyCard(dependency: Dependency, names_both: Bool = false) {
@@ -26,8 +26,7 @@ pub view DependencyCard(dependency: Dependency, names_both: Bool = false) {
       if dependency.question is none or @relied.standing != :firm {
         <StandingBadge standing={@relied.standing}/>
       }
-      if @relied.is_overdue { <span class="badge danger">"Overdue"</span> }
-      if @relied.is_disputed { <span class="badge danger">"Disputed"</span> }
+      <WarningBadges card={@relied}/>
     </Heading>
     if dependency.question is not none { <p class="trouble">{describe(dependency)}</p> }
     if dependency.old_promise is some(was) {

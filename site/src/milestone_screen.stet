@@ -12,7 +12,7 @@ import ./layout { Shell }
 import ./milestone_actions { MilestoneActions }
 import ./question_cards { QuestionRow, key_of }
 import ./rely_dialog { RelyDialog }
-import ./standing
+import ./standing { StandingIcon, WarningBadges }
 import ./timeline { Timeline }
 
 view MilestoneScreen(id: Text, edit revising: Bool = false) at "/milestones/{id}" in Shell {
@@ -76,12 +76,11 @@ view PromisePanel(card: Card, overdue: Overdue?, relies_on_any: Bool) {
   <div class="promise {card.standing.name}">
     <p class="row">
       <b>"Promised for {month_text(card.promise.month)}"</b>
-      if card.is_overdue { <span class="badge danger">"Overdue"</span> }
-      if card.is_disputed { <span class="badge danger">"Disputed"</span> }
+      <WarningBadges card={card}/>
     </p>
     <p class="sentence">{card.promise.wording}</p>
     <p class="verdict">
-      <standing.StandingIcon standing={card.standing}/>{verdict(card, relies_on_any)}
+      <StandingIcon standing={card.standing}/>{verdict(card, relies_on_any)}
     </p>
     if overdue is some(missed) {
       <div id="overdue">

@@ -32,3 +32,8 @@ pub view StandingIcon(standing: Standing) {
 pub view StandingBadge(standing: Standing) {
   <span class="badge {tone(standing)}"><StandingIcon standing={standing}/>{label(standing)}</span>
 }
+
+pub view WarningBadges(card: Card) {
+  if card.is_overdue { <span class="badge danger">"Overdue"</span> }
+  if card.is_disputed { <span class="badge danger">"Disputed"</span> }
+}
