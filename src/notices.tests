@@ -93,6 +93,26 @@ test "a notice that an earlier release queued has the questions of its time" {
   expect notice.open_questions(plans, march).is_empty()
 }
 
+test "a notice that the last release queued still has all of its news" {
+  var plans = sample_plans()
+  plans["api"].milestone.stage = :delivered
+  plans["docs"].milestone.stage = :withdrawn
+  queued = """
+    \{"lead_id": "app", "asked_at": "1970-01-01T00:00:00Z", "asked": [],
+     "finished": [\{"id": "docs", "revision": "", "person_id": "meg"}],
+     "overdue": [\{"id": "app", "month": "2028-01"}],
+     "delivered": \{"id": "api", "revision": "", "person_id": "ann"}}
+    """
+
+  expect json.decode<Notice>(queued).still_true(plans, march) == News {
+    lead_id: "app",
+    finished: [Finishing { id: "docs", person_id: "meg" }],
+    arrival: Arrival { id: "api", relying_ids: ["app"] },
+    overdue_ids: ["app"],
+    questions: [],
+  }
+}
+
 test "a lead who hasn't joined gets only their invitation, and later no mail that they missed" {
   play(() => {
     (Chain { ann, bo, api, .. }, since) = (firm_chain(), checkpoint())
