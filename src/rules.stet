@@ -1,10 +1,70 @@
-// The tests behind `State.rules`. Each looks only at the rows that a change has touched.
+// The rules that every change has to keep. Each group lists its rules, and their tests follow it.
+// A `guard_rule` is checked on every change. So is a `keeps_rule`, and its `proved require` also
+// shows that no mutation can break it. A test looks only at the rows that the change has touched.
 part of state
+
+// ## People and teams
+
+fn keep_team_rules(before: State, after: State, edit tx: saved_state.Tx) {
+  is_manager = tx.role >= Role.manager.rank()
+
+  tx.guard_rule(
+    "only a manager can set someone else's name",
+    is_manager or sets_only_own_name(before, after, tx.user_id),
+  )
+
+  kept_managers = tx.keeps_rule(
+    "only a manager can add or change a team",
+    is_manager or is_unchanged(before.teams, after.teams),
+  )
+  proved require kept_managers
+
+  kept_teams = tx.keeps_rule("a team is never deleted", deletes_no_team(before, after))
+  proved require kept_teams
+}
+
+fn sets_only_own_name(before: State, after: State, user_id: Str) -> Bool {
+  after.names.all_changes(before.names, (id, _, _) => id == user_id)
+}
+
+fn deletes_no_team(before: State, after: State) -> Bool {
+  after.teams.all_changes(before.teams, (_, _, now) => now is not none)
+}
 
 // ## Milestones
 
-fn State.is_lead(self, user_id: Str, team_id: Str) -> Bool {
-  @teams.get(team_id)?.lead_id == user_id
+fn keep_milestone_rules(before: State, after: State, edit tx: saved_state.Tx) {
+  kept_leads = tx.keeps_rule(
+    "only its lead can change a milestone, and nobody can delete one",
+    changes_only_own_milestones(before, after, tx.user_id),
+  )
+  proved require kept_leads
+
+  kept_owners = tx.keeps_rule("a milestone stays with its team", moves_no_milestone(before, after))
+  proved require kept_owners
+
+  kept_promises = tx.keeps_rule(
+    "only a planned milestone's promise can change",
+    changes_only_planned_promises(before, after),
+  )
+  proved require kept_promises
+
+  kept_months = tx.keeps_rule(
+    "nothing is promised for a month that has ended",
+    promises_no_past_month(before, after, tx.now),
+  )
+  proved require kept_months
+
+  kept_questions = tx.keeps_rule(
+    "no milestone is delivered while it has a question of its own",
+    delivers_nothing_in_question(before, after),
+  )
+  proved require kept_questions
+
+  tx.guard_rule(
+    "a milestone's month is only noted once it has ended",
+    notes_only_ended_months(before, after, tx.now),
+  )
 }
 
 fn changes_only_own_milestones(before: State, after: State, user_id: Str) -> Bool {
@@ -41,10 +101,59 @@ fn delivers_nothing_in_question(before: State, after: State) -> Bool {
   })
 }
 
+fn notes_only_ended_months(before: State, after: State, now: Moment) -> Bool {
+  after.ended_months.all_changes(before.ended_months, (id, _, noted) => {
+    noted is some(month)
+      and after.milestones.get(id)?.promise.month == month
+      and month < current_month(now)
+  })
+}
+
 // ## Reliances
 
-fn State.leads_milestone(self, user_id: Str, id: Str) -> Bool {
-  @milestones.get(id) is some(milestone) and @is_lead(user_id, milestone.team_id)
+fn keep_reliance_rules(before: State, after: State, edit tx: saved_state.Tx) {
+  kept_reliances = tx.keeps_rule(
+    "only its lead can say what a milestone relies on",
+    changes_only_own_reliances(before, after, tx.user_id),
+  )
+  proved require kept_reliances
+
+  kept_acceptances = tx.keeps_rule(
+    "an acceptance is in the user's own name, and of the promise as it stands",
+    accepts_only_current_promises(before, after, tx.user_id),
+  )
+  proved require kept_acceptances
+
+  kept_answers = tx.keeps_rule(
+    "adding or dropping a reliance changes only the one that its line of history names",
+    adds_or_drops_no_reliance(before, after) or changes_only_the_named_reliance(before, after),
+  )
+  proved require kept_answers
+
+  tx.guard_rule(
+    "each acceptance has its own line of history",
+    records_each_acceptance(before, after),
+  )
+  if not tx.skips_proof {
+    proved require has_a_line_for_each_acceptance(before, after)
+  }
+
+  kept_apart = tx.keeps_rule(
+    "changing a milestone or a team leaves every reliance alone",
+    changes_reliances_apart(before, after),
+  )
+  proved require kept_apart
+
+  kept_endings = tx.keeps_rule(
+    "a reliance's ending has its last acceptance, and names whoever stopped relying",
+    saves_true_endings(before, after, tx.user_id),
+  )
+  proved require kept_endings
+
+  tx.guard_rule(
+    "only its lead's actions note when a milestone's wait began",
+    notes_only_own_waits(before, after, tx.user_id),
+  )
 }
 
 fn changes_only_own_reliances(before: State, after: State, user_id: Str) -> Bool {
@@ -63,14 +172,11 @@ fn accepts_only_current_promises(before: State, after: State, user_id: Str) -> B
 
 // Every new line has to name each reliance that changed, so there can't be two.
 fn changes_only_the_named_reliance(before: State, after: State) -> Bool {
-  has_new_line = not after.history.all_changes(before.history, (_, _, _) => false)
   after.reliances.all_changes(before.reliances, ((id, relied_id), _, now) => {
-    has_new_line and after.history.all_changes(before.history, ((line_id, _), _, event) => {
-      line_id == id and match event?.deed {
-        some(:accepted(named_id, promise)) => named_id == relied_id and now?.promise == promise
-        some(:stopped_relying(named_id, _)) => named_id == relied_id and now is none
-        else => false
-      }
+    adds_only_such_lines(before, after, id, deed => match deed {
+      :accepted(named_id, promise) => named_id == relied_id and now?.promise == promise
+      :stopped_relying(named_id, _) => named_id == relied_id and now is none
+      else => false
     })
   })
 }
@@ -84,18 +190,15 @@ fn adds_or_drops_no_reliance(before: State, after: State) -> Bool {
 // If an action saves any acceptances, its new lines of history are those and no others.
 fn records_each_acceptance(before: State, after: State) -> Bool {
   var saved = List<(Text, Text, Promise)>(), recorded = List<(Text, Text, Promise)?>()
-  _ = after.reliances.all_changes(before.reliances, ((id, relied_id), _, now) => {
+  for_each_change(before.reliances, after.reliances, ((id, relied_id), now) => {
     if now is some(acceptance) { saved.push((id, relied_id, acceptance.promise)) }
-    true
   })
 
-  _ = after.history.all_changes(before.history, ((id, _), _, event) => {
+  for_each_change(before.history, after.history, ((id, _), event) => {
     recorded.push(match event?.deed {
       some(:accepted(relied_id, promise)) => some((id, relied_id, promise))
       else => none
     })
-
-    true
   })
 
   lines = Set.of(recorded)
@@ -117,9 +220,9 @@ spec fn has_gained_line(before: State, after: State, id: Text, deed: Deed) -> Bo
 }
 
 fn changes_reliances_apart(before: State, after: State) -> Bool {
-  after.reliances.all_changes(before.reliances, (_, _, _) => false)
-    or (after.milestones.all_changes(before.milestones, (_, _, _) => false)
-      and after.teams.all_changes(before.teams, (_, _, _) => false))
+  is_unchanged(before.reliances, after.reliances)
+    or (is_unchanged(before.milestones, after.milestones)
+      and is_unchanged(before.teams, after.teams))
 }
 
 fn saves_true_endings(before: State, after: State, user_id: Str) -> Bool {
@@ -133,7 +236,33 @@ fn saves_true_endings(before: State, after: State, user_id: Str) -> Bool {
   })
 }
 
+fn notes_only_own_waits(before: State, after: State, user_id: Str) -> Bool {
+  after.wait_starts.all_changes(
+    before.wait_starts,
+    ((id, _), _, _) => before.leads_milestone(user_id, id),
+  )
+}
+
 // ## Handovers
+
+fn keep_handover_rules(before: State, after: State, edit tx: saved_state.Tx) {
+  kept_handovers = tx.keeps_rule(
+    "a handover notes just the reliances that the old lead had",
+    notes_all_that_is_left_behind(before, after) and leaves_behind_only_own(before, after),
+  )
+  proved require kept_handovers
+
+  kept_left_behind = tx.keeps_rule(
+    "only a lead's own answer lets go of a reliance that they left behind",
+    lets_go_only_by_own_answer(before, after, tx.user_id),
+  )
+  proved require kept_left_behind
+
+  tx.guard_rule(
+    "only a handover notes when a lead lost their team",
+    notes_only_true_departures(before, after),
+  )
+}
 
 // This one reads every reliance, but only when a team changes hands.
 fn notes_all_that_is_left_behind(before: State, after: State) -> Bool {
@@ -153,23 +282,42 @@ fn leaves_behind_only_own(before: State, after: State) -> Bool {
 }
 
 fn lets_go_only_by_own_answer(before: State, after: State, user_id: Str) -> Bool {
-  has_new_line = not after.history.all_changes(before.history, (_, _, _) => false)
-  after.left_behind.all_changes(before.left_behind, ((id, lead_id, relied_id), _, now) => {
-    if now is not none { return true }
-    is_own = lead_id == user_id and before.leads_milestone(user_id, id)
-    is_own
-      and has_new_line
-      and after.history.all_changes(before.history, ((line_id, _), _, event) => {
-        line_id == id and match event?.deed {
-          some(:stopped_relying(named_id, _) | :agreed_to_drop(named_id, _)) =>
-            named_id == relied_id
-          else => false
-        }
-      })
+  after.left_behind.all_changes(before.left_behind, (key, _, now) => {
+    now is not none or is_own_answer(before, after, user_id, key, lets_go_of)
   })
 }
 
-// ## Objections
+fn lets_go_of(deed: Deed, relied_id: Str) -> Bool {
+  deed is :stopped_relying(named_id, _) | :agreed_to_drop(named_id, _) and named_id == relied_id
+}
+
+fn notes_only_true_departures(before: State, after: State) -> Bool {
+  after.departures.all_changes(before.departures, ((team_id, lead_id), _, now) => {
+    now is not none and before.is_lead(lead_id, team_id) and not after.is_lead(lead_id, team_id)
+  })
+}
+
+// ## Objections and disputes
+
+fn keep_disagreement_rules(before: State, after: State, edit tx: saved_state.Tx) {
+  kept_voices = tx.keeps_rule(
+    "nobody can object or reply for a lead",
+    speaks_only_for_self(before, after, tx.user_id),
+  )
+  proved require kept_voices
+
+  kept_disputers = tx.keeps_rule(
+    "nobody can dispute a delivery, or reply to that, for a lead",
+    disputes_only_for_self(before, after, tx.user_id),
+  )
+  proved require kept_disputers
+
+  kept_disputes = tx.keeps_rule(
+    "only a lead's own answer ends their dispute",
+    ends_disputes_only_by_own_answer(before, after, tx.user_id),
+  )
+  proved require kept_disputes
+}
 
 fn speaks_only_for_self(before: State, after: State, user_id: Str) -> Bool {
   after.objections.all_changes(before.objections, ((id, relied_id), was, now) => {
@@ -182,8 +330,6 @@ fn speaks_only_for_self(before: State, after: State, user_id: Str) -> Bool {
       and was?.raised == objection.raised
   })
 }
-
-// ## Disputes
 
 fn disputes_only_for_self(before: State, after: State, user_id: Str) -> Bool {
   after.disputes.all_changes(before.disputes, ((id, lead_id, relied_id), was, now) => {
@@ -201,19 +347,84 @@ fn disputes_only_for_self(before: State, after: State, user_id: Str) -> Bool {
 }
 
 fn ends_disputes_only_by_own_answer(before: State, after: State, user_id: Str) -> Bool {
-  has_new_line = not after.history.all_changes(before.history, (_, _, _) => false)
-  after.disputes.all_changes(before.disputes, ((id, lead_id, relied_id), _, now) => {
-    if now is not none { return true }
-    is_own = lead_id == user_id and before.leads_milestone(user_id, id)
-    is_own
-      and has_new_line
-      and after.history.all_changes(before.history, ((line_id, _), _, event) => {
-        line_id == id and match event?.deed {
-          some(:confirmed_receipt(named_id, _)) => named_id == relied_id
-          some(:stopped_relying(named_id, _) | :agreed_to_drop(named_id, _)) =>
-            named_id == relied_id
-          else => false
-        }
-      })
+  after.disputes.all_changes(before.disputes, (key, _, now) => {
+    now is not none or is_own_answer(before, after, user_id, key, ends_dispute_of)
+  })
+}
+
+fn ends_dispute_of(deed: Deed, relied_id: Str) -> Bool {
+  lets_go_of(deed, relied_id) or (deed is :confirmed_receipt(named_id, _) and named_id == relied_id)
+}
+
+// ## The history
+
+fn keep_history_rules(before: State, after: State, edit tx: saved_state.Tx) {
+  kept_history = tx.keeps_rule("the history is never rewritten", rewrites_no_line(before, after))
+  proved require kept_history
+
+  kept_authors =
+    tx.keeps_rule("the history names whoever acted", adds_only_own_lines(before, after, tx.user_id))
+  proved require kept_authors
+}
+
+fn rewrites_no_line(before: State, after: State) -> Bool {
+  after.history.all_old_rows(before.history, _ => false)
+}
+
+fn adds_only_own_lines(before: State, after: State, user_id: Str) -> Bool {
+  after.history.all_new_values(before.history, event => event.person_id, id => id == user_id)
+}
+
+// ## What the tests share
+
+fn State.is_lead(self, user_id: Str, team_id: Str) -> Bool {
+  @teams.get(team_id)?.lead_id == user_id
+}
+
+fn State.leads_milestone(self, user_id: Str, id: Str) -> Bool {
+  @milestones.get(id) is some(milestone) and @is_lead(user_id, milestone.team_id)
+}
+
+// The row with this key is the user's own, they lead its milestone, and the history has their
+// answer about its reliance.
+fn is_own_answer(
+  before: State,
+  after: State,
+  user_id: Str,
+  key: (Text, Text, Text),
+  is_answer: fn(Deed, Str) -> Bool,
+) -> Bool {
+  (id, lead_id, relied_id) = key
+  lead_id == user_id
+    and before.leads_milestone(user_id, id)
+    and adds_only_such_lines(before, after, id, deed => is_answer(deed, relied_id))
+}
+
+// The change adds to this milestone's history and no other's, and each line that it adds fits.
+fn adds_only_such_lines(before: State, after: State, id: Str, fits: fn(Deed) -> Bool) -> Bool {
+  not is_unchanged(before.history, after.history)
+    and after.history.all_changes(before.history, ((line_id, _), _, now) => {
+      line_id == id and now is some(event) and fits(event.deed)
+    })
+}
+
+// A test that no row can pass is only true of all the changes if there are none.
+fn is_unchanged<K: store.SavedKey, V: Copy + Owned + Equal, By: store.Indexes<K, V>>(
+  before: store.Table<K, V, store.InMemory, By>,
+  after: store.Table<K, V, store.InMemory, By>,
+) -> Bool {
+  after.all_changes(before, (_, _, _) => false)
+}
+
+// A table can't list the rows that a change has touched, but only test them. So this gives it a
+// test that always passes, and `visit` sees each row once, as it is now.
+fn for_each_change<K: store.SavedKey, V: Copy + Owned + Equal, By: store.Indexes<K, V>>(
+  before: store.Table<K, V, store.InMemory, By>,
+  after: store.Table<K, V, store.InMemory, By>,
+  visit: fn(K, V?),
+) {
+  _ = after.all_changes(before, (key, _, now) => {
+    visit(key, now)
+    true
   })
 }

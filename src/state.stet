@@ -128,171 +128,37 @@ pub State is saved_state.Stored {
   staff_role = Role.manager.rank()  // The lowest rank for an export that takes `Staff`.
 
   // This runs after every change, whichever mutation, job or sign-up made it. If a rule is broken,
-  // nothing is saved. A `proved require` shows that no mutation can break that rule.
+  // nothing is saved. The rules are in rules.stet.
   fn rules(before: State, after: State, edit tx: saved_state.Tx) {
     // A new table won't compile until it's listed here, as a reminder to give it a rule.
     State {
-      names,
-      teams,
+      names: _,
+      teams: _,
       milestones: _,
       reliances: _,
       objections: _,
-      wait_starts,
+      wait_starts: _,
       endings: _,
       left_behind: _,
       disputes: _,
-      departures,
-      ended_months,
-      history,
+      departures: _,
+      ended_months: _,
+      history: _,
     } = after
 
-    is_manager = tx.role >= Role.manager.rank()
+    keep_team_rules(before, after, edit tx)
+    keep_milestone_rules(before, after, edit tx)
+    keep_reliance_rules(before, after, edit tx)
+    keep_handover_rules(before, after, edit tx)
+    keep_disagreement_rules(before, after, edit tx)
+    keep_history_rules(before, after, edit tx)
 
-    only_own_name = names.all_changes(before.names, (id, _, _) => id == tx.user_id)
-    tx.guard_rule("only a manager can set someone else's name", only_own_name or is_manager)
-
-    kept_managers = tx.keeps_rule(
-      "only a manager can add or change a team",
-      is_manager or teams.all_changes(before.teams, (_, _, _) => false),
-    )
-    proved require kept_managers
-
-    kept_teams = tx.keeps_rule(
-      "a team is never deleted",
-      teams.all_changes(before.teams, (_, _, team) => team is not none),
-    )
-    proved require kept_teams
-
-    kept_leads = tx.keeps_rule(
-      "only its lead can change a milestone, and nobody can delete one",
-      changes_only_own_milestones(before, after, tx.user_id),
-    )
-    proved require kept_leads
-
-    kept_owners =
-      tx.keeps_rule("a milestone stays with its team", moves_no_milestone(before, after))
-    proved require kept_owners
-
-    kept_promises = tx.keeps_rule(
-      "only a planned milestone's promise can change",
-      changes_only_planned_promises(before, after),
-    )
-    proved require kept_promises
-
-    kept_months = tx.keeps_rule(
-      "nothing is promised for a month that has ended",
-      promises_no_past_month(before, after, tx.now),
-    )
-    proved require kept_months
-
-    kept_questions = tx.keeps_rule(
-      "no milestone is delivered while it has a question of its own",
-      delivers_nothing_in_question(before, after),
-    )
-    proved require kept_questions
-
-    kept_reliances = tx.keeps_rule(
-      "only its lead can say what a milestone relies on",
-      changes_only_own_reliances(before, after, tx.user_id),
-    )
-    proved require kept_reliances
-
-    kept_acceptances = tx.keeps_rule(
-      "an acceptance is in the user's own name, and of the promise as it stands",
-      accepts_only_current_promises(before, after, tx.user_id),
-    )
-    proved require kept_acceptances
-
-    kept_answers = tx.keeps_rule(
-      "adding or dropping a reliance changes only the one that its line of history names",
-      adds_or_drops_no_reliance(before, after) or changes_only_the_named_reliance(before, after),
-    )
-    proved require kept_answers
-
-    is_recorded = records_each_acceptance(before, after)
-    tx.guard_rule("each acceptance has its own line of history", is_recorded)
-    if not tx.skips_proof {
-      proved require has_a_line_for_each_acceptance(before, after)
-    }
-
-    kept_apart = tx.keeps_rule(
-      "changing a milestone or a team leaves every reliance alone",
-      changes_reliances_apart(before, after),
-    )
-    proved require kept_apart
-
-    kept_endings = tx.keeps_rule(
-      "a reliance's ending has its last acceptance, and names whoever stopped relying",
-      saves_true_endings(before, after, tx.user_id),
-    )
-    proved require kept_endings
-
-    kept_handovers = tx.keeps_rule(
-      "a handover notes just the reliances that the old lead had",
-      notes_all_that_is_left_behind(before, after) and leaves_behind_only_own(before, after),
-    )
-    proved require kept_handovers
-
-    kept_left_behind = tx.keeps_rule(
-      "only a lead's own answer lets go of a reliance that they left behind",
-      lets_go_only_by_own_answer(before, after, tx.user_id),
-    )
-    proved require kept_left_behind
-
-    only_handovers = departures.all_changes(before.departures, ((team_id, lead_id), _, now) => {
-      now is not none and before.is_lead(lead_id, team_id) and not after.is_lead(lead_id, team_id)
-    })
-
-    tx.guard_rule("only a handover notes when a lead lost their team", only_handovers)
-
-    only_ended = ended_months.all_changes(before.ended_months, (id, _, now) => {
-      now is some(month)
-        and after.milestones.get(id)?.promise.month == month
-        and month < current_month(tx.now)
-    })
-
-    tx.guard_rule("a milestone's month is only noted once it has ended", only_ended)
-
-    // `invariants` guards this rule, and this shows that no mutation depends on that guard.
+    // `invariants` guards this rule, and this shows that no mutation depends on that guard. Keep it
+    // here, since the groups' proofs are only passed on to each mutation if this has one of its
+    // own.
     if not tx.skips_proof {
       proved require if has_no_loop(before) { has_no_loop(after) }
     }
-
-    kept_voices = tx.keeps_rule(
-      "nobody can object or reply for a lead",
-      speaks_only_for_self(before, after, tx.user_id),
-    )
-    proved require kept_voices
-
-    kept_disputers = tx.keeps_rule(
-      "nobody can dispute a delivery, or reply to that, for a lead",
-      disputes_only_for_self(before, after, tx.user_id),
-    )
-    proved require kept_disputers
-
-    kept_disputes = tx.keeps_rule(
-      "only a lead's own answer ends their dispute",
-      ends_disputes_only_by_own_answer(before, after, tx.user_id),
-    )
-    proved require kept_disputes
-
-    only_own_waits = wait_starts.all_changes(
-      before.wait_starts,
-      ((id, _), _, _) => before.leads_milestone(tx.user_id, id),
-    )
-    tx.guard_rule("only its lead's actions note when a milestone's wait began", only_own_waits)
-
-    kept_history = tx.keeps_rule(
-      "the history is never rewritten",
-      history.all_old_rows(before.history, _ => false),
-    )
-    proved require kept_history
-
-    kept_authors = tx.keeps_rule(
-      "the history names whoever acted",
-      history.all_new_values(before.history, event => event.person_id, id => id == tx.user_id),
-    )
-    proved require kept_authors
   }
 
   // This runs after every change too, and on all the rows if another release has saved them.
