@@ -22,13 +22,9 @@ pub fn plans(db: State, _user: User) -> Plans { firmness.load_plans(db) }
 // Unlike the plans, these include the reliances of milestones that are finished.
 pub fn all_reliances(db: State, _user: User) -> List<(Text, Text)> { db.reliances.all().keys() }
 
-pub fn relies(db: State, _user: User, id: Str, relied_id: Str) -> Bool {
-  db.reliances.has((id, relied_id))
-}
-
-// Whether a lead had this reliance when they lost the team, and hasn't let go of it since.
-pub fn left_behind(db: State, _user: User, id: Str, lead_id: Str, relied_id: Str) -> Bool {
-  db.left_behind.has((id, lead_id, relied_id))
+// Whether a reliance is saved, or this lead left it behind and hasn't let go of it since.
+pub fn has_or_had(db: State, _user: User, id: Str, lead_id: Str, relied_id: Str) -> Bool {
+  db.reliances.has((id, relied_id)) or db.left_behind.has((id, lead_id, relied_id))
 }
 
 pub fn history(db: State, _user: User, milestone_id: Str) -> Map<(Text, Text), Event> {

@@ -5,7 +5,7 @@ import ./access
 import ./brief
 import ./cards { Card, Reading }
 import ./firmness { Trouble }
-import ./relied { Relied, Remark }
+import ./relied { Relied, Remark, SetAside }
 import ./state { State }
 import ./survey { RelianceQuestion, Turn }
 
@@ -37,17 +37,25 @@ pub fn Dependency.new(reading: Reading, id: Str, relied_id: Str) -> Dependency {
 
   plan = reading.survey.plans[id]
   other = reading.survey.plans[relied_id]
-  (accepted, dispute, asked) = if plan.reliance_on(relied_id) is some(reliance) {
-    (reliance.accepted, reliance.dispute, survey.question_about(id, plan, reliance, other))
+  (accepted, shown, asked) = if plan.reliance_on(relied_id) is some(reliance) {
+    set_aside: SetAside? = if other.milestone.stage == :delivered { none } else { :not_delivered }
+    (
+      reliance.accepted,
+      Relied(reading, relied_id, reliance.dispute, set_aside),
+      survey.question_about(id, plan, reliance, other),
+    )
   } else {
     dropped = plan.dropped_reliance_on(relied_id) else panic("both ids come from the survey")
-    question = survey.question_about_dropped(id, plan, dropped, other)
-    (dropped.ending.accepted, dropped.dispute, some(question))
+    (
+      dropped.ending.accepted,
+      Relied(reading, relied_id, dropped.dispute, :dropped),
+      some(survey.question_about_dropped(id, plan, dropped, other)),
+    )
   }
 
   Dependency {
     relying: reading.card(id),
-    relied: Relied(reading, id, relied_id, dispute),
+    relied: shown,
     last_accepted: Acceptance(reading, accepted),
     old_promise: old_promise(reading, id, relied_id, accepted),
     note: other.milestone.note,

@@ -65,7 +65,7 @@ export mutation reply(
   check_is_visible(text, field: "text")
   answer = Remark { lead_id: tx.user_id, text, at: tx.now }
   before = copy db
-  db.disputes.put((id, disputer_id, relied_id), Dispute { ..dispute, reply: answer })
+  db.disputes.put((id, disputer_id, relied_id), Dispute { ..dispute.value, reply: answer })
   db.record(edit tx, id, :replied(relied_id, own.promise, text))
   notices.tell_leads(before, db, edit tx)
 }

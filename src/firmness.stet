@@ -11,12 +11,13 @@ pub data Reliance {
   relied_id: Text,
   accepted: Acceptance,
   objection: Objection? = none,
-  dispute: Dispute? = none,  // That of the current lead, even if it's set aside.
+  // The current lead's, even if it's set aside. Its question shares it.
+  dispute: Frozen<Dispute>? = none,
   wait_start: Moment? = none,
 }
 
 // A reliance that someone else ended while the team's lead was away. Nothing is reached through it.
-pub data Dropped { relied_id: Text, ending: Ending, dispute: Dispute?, wait_start: Moment? }
+pub data Dropped { relied_id: Text, ending: Ending, dispute: Frozen<Dispute>?, wait_start: Moment? }
 
 // A milestone, with all that its firmness depends on.
 pub data Plan {
@@ -77,9 +78,13 @@ pub fn Reliance.load(db: State, key: (Text, Text), accepted: Acceptance, lead_id
     relied_id: key.1,
     accepted,
     objection: db.objections.get(key),
-    dispute: db.disputes.get((key.0, lead_id, key.1)),
+    dispute: load_dispute(db, key.0, lead_id, key.1),
     wait_start: db.wait_starts.get(key),
   }
+}
+
+fn load_dispute(db: State, id: Str, lead_id: Str, relied_id: Str) -> Frozen<Dispute>? {
+  Frozen.of(try db.disputes.get((id, lead_id, relied_id)))
 }
 
 // Few planned milestones have changed since their month ended, so few have their history read.
@@ -99,7 +104,7 @@ fn load_dropped(db: State, id: Str, lead_id: Str) -> List<Dropped> {
   dropped = gone.map(key => Dropped {
     relied_id: key.2,
     ending: db.endings.get((id, key.2)) else panic("each ending is saved"),
-    dispute: db.disputes.get((id, lead_id, key.2)),
+    dispute: load_dispute(db, id, lead_id, key.2),
     wait_start: db.wait_starts.get((id, key.2)),
   })
 
@@ -236,7 +241,7 @@ pub spec fn is_loaded(db: State, id: Text, plan: Plan) -> Bool {
     and (every reliance in plan.reliances {
       brief.needs(db, id, reliance.relied_id)
         and db.reliances.row((id, reliance.relied_id)) == reliance.accepted
-        and db.disputes.row((id, plan.team.lead_id, reliance.relied_id)) == reliance.dispute
+        and db.disputes.row((id, plan.team.lead_id, reliance.relied_id)) == reliance.dispute?.value
     })
     and every relied_id: Text {
       if brief.needs(db, id, relied_id) {

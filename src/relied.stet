@@ -14,40 +14,26 @@ pub data Remark { lead: Text, text: Text }
 // Why a dispute doesn't count. A finished milestone has no reliances.
 pub type SetAside = no_reliance | dropped | not_delivered
 
-// `saved` is the dispute of whoever leads `id`.
-pub fn Relied.new(reading: Reading, id: Str, relied_id: Str, saved: state.Dispute?) -> Relied {
-  proved require (saved is not none) == brief.has_dispute(reading.db, id, relied_id)
-  claim result.card.id == relied_id and is_true(reading.db, reading.survey.this_month, id, result)
-
+// `saved` is any dispute of the lead who relies, and `set_aside` is why that wouldn't count.
+pub fn Relied.new(
+  reading: Reading,
+  relied_id: Str,
+  saved: Frozen<state.Dispute>?,
+  set_aside: SetAside?,
+) -> Relied {
   Relied {
     card: reading.card(relied_id),
     revision: reading.survey.plans[relied_id].milestone.revision,
     dispute: saved.map(dispute => Dispute {
       raised: Remark(reading, dispute.raised),
       reply: dispute.reply.map(reply => Remark(reading, reply)),
-      set_aside: why_set_aside(reading, id, relied_id),
+      set_aside,
     }),
   }
 }
 
 pub fn Remark.new(reading: Reading, saved: state.Remark) -> Remark {
   Remark { lead: reading.name_of(saved.lead_id), text: saved.text }
-}
-
-fn why_set_aside(reading: Reading, id: Str, relied_id: Str) -> SetAside? {
-  claim (result == :no_reliance) == has_no_reliance(reading.db, id, relied_id)
-  claim if brief.has_dispute(reading.db, id, relied_id) {
-    (result is none) == brief.is_disputed(reading.db, id, relied_id)
-  }
-
-  (db, user, plan) = (reading.db, reading.user, reading.survey.plans[id])
-  if plan.milestone.stage != :planned { return :no_reliance }
-  if not access.relies(db, user, id, relied_id) {
-    was_left = access.left_behind(db, user, id, plan.team.lead_id, relied_id)
-    return if was_left { :dropped } else { :no_reliance }
-  }
-
-  if reading.survey.plans[relied_id].milestone.stage != :delivered { :not_delivered } else { none }
 }
 
 // The promises that a milestone's lead disputes, and that have no reliance to be shown with.
@@ -58,7 +44,8 @@ pub fn only_disputed(reading: Reading, id: Str) -> List<Relied> {
       == any shown in result { shown.card.id == relied_id }
   }
 
-  rows = access.disputes(reading.db, reading.user, id, reading.survey.plans[id].team.lead_id)
+  plan = reading.survey.plans[id]
+  rows = access.disputes(reading.db, reading.user, id, plan.team.lead_id)
   prove every relied_id: Text {
     brief.has_dispute(reading.db, id, relied_id) == any row in rows { row.0.2 == relied_id }
   }
@@ -72,9 +59,12 @@ pub fn only_disputed(reading: Reading, id: Str) -> List<Relied> {
           and any row in rows[..at] { row.0.2 == other_id })
     }
 
-    if why_set_aside(reading, id, relied_id) == :no_reliance {
-      all_shown.push(Relied(reading, id, relied_id, saved))
+    if plan.milestone.stage == :planned
+        and access.has_or_had(reading.db, reading.user, id, plan.team.lead_id, relied_id) {
+      continue
     }
+
+    all_shown.push(Relied(reading, relied_id, Frozen.of(saved), :no_reliance))
   }
 
   all_shown

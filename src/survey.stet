@@ -18,7 +18,7 @@ pub data MonthQuestion { id: Text, lead_id: Text, since: Moment }
 
 pub type Issue =
   | unsettled(trouble: Trouble, objection: Objection?)
-  | disputed(turn: Turn, disputer_id: Text, dispute: Dispute)
+  | disputed(turn: Turn, disputer_id: Text, dispute: Frozen<Dispute>)
   | dropped(dropper_id: Text)
 
 // What last happened in a dispute.
@@ -255,22 +255,19 @@ fn question_about_receipt(
   id: Str,
   plan: Plan,
   reliance: Reliance,
-  dispute: Dispute,
+  dispute: Frozen<Dispute>,
   relied: Plan,
 ) -> RelianceQuestion {
-  (turn, team, start) = if dispute.revision != relied.milestone.revision {
-    (Turn.delivered_again, plan.team, relied.milestone.changed_at)
+  (turn, start) = if dispute.revision != relied.milestone.revision {
+    (Turn.delivered_again, relied.milestone.changed_at)
   } else if dispute.reply is some(reply) {
-    (Turn.replied, plan.team, reply.at)
+    (Turn.replied, reply.at)
   } else {
     // It may have been set aside until its lead came back, or until they accepted again.
-    (
-      Turn.raised,
-      relied.team,
-      max(dispute.raised.at, max(plan.team.led_since, reliance.accepted.at)),
-    )
+    (Turn.raised, max(dispute.raised.at, max(plan.team.led_since, reliance.accepted.at)))
   }
 
+  team = if turn == :raised { relied.team } else { plan.team }
   since = max(max(start, team.led_since), reliance.wait_start else start)
   issue = Issue.disputed(turn, plan.team.lead_id, dispute)
   RelianceQuestion { id, relied_id: reliance.relied_id, lead_id: team.lead_id, since, issue }
