@@ -47,6 +47,10 @@ export query get(user: User, db: State, now: Now, id: Text) -> Details {
     shows_what_was_dropped(db, current_month(now), id, result.dropped)
   }
 
+  claim if succeeds {
+    every shown in result.only_disputed { relied.is_true(db, current_month(now), id, shown) }
+  }
+
   // The harm would be a dispute that its lead has no way to end.
   claim if succeeds {
     every relied_id: Text {
